@@ -1,0 +1,124 @@
+// Reads the dates in a table's cells, and names the periods that they fall in.
+import json { Json }
+import time { Date }
+
+// The lengths of time that a date can stand for, from the shortest.
+pub table Grain | noun: Str {
+  day           | "day"
+  month         | "month"
+  quarter       | "quarter"
+  year          | "year"
+}
+
+pub Grain is Json
+
+// A date keeps its time of day, so that two readings from one day aren't taken for one moment.
+pub data Stamp { start: Moment, grain: Grain }
+
+// Periods are numbered so that each is one more than the period before it.
+pub fn Grain.period_of(self, moment: Moment) -> Int {
+  date = time.date(moment)
+  match self {
+    :day => date.day_number()
+    :month => date.year * 12 + date.month - 1
+    :quarter => date.year * 4 + (date.month - 1) / 3
+    :year => date.year
+  }
+}
+
+pub fn Grain.period_name(self, period: Int) -> Text {
+  match self {
+    :day => {
+      date = Date.from_day_number(period)
+      "{date.day} {month_name(date.month)} {date.year}"
+    }
+    :month => "{month_name(period % 12 + 1)} {period / 12}"
+    :quarter => "Q{period % 4 + 1} {period / 4}"
+    :year => "{period}"
+  }
+}
+
+pub fn Grain.date_name(self, moment: Moment) -> Text {
+  name = @period_name(@period_of(moment))
+  clock = time.time_of_day(moment)
+  if clock.ms_since_midnight() == 0 { return name }
+  "{name}, {Int(clock.hour).zero_pad(2)}:{Int(clock.minute).zero_pad(2)}"
+}
+
+fn month_name(month: Int) -> Str { time.month_names[month - 1][..3] }
+
+// Reads a date such as "2026-03-09", "2026-03", "March 2026", "Q1 2026" or "3/9/2026 2:30 PM".
+// Only in the last of those forms does `is_day_first` matter.
+pub fn read_date(cell: Str, is_day_first: Bool) -> Stamp? {
+  (day_text, time_text) = cut_time(cell)
+  stamp = try read_calendar_date(day_text, is_day_first)
+  if time_text.is_empty() { return stamp }
+  if stamp.grain != :day { return none }
+  Stamp { start: stamp.start + try read_time(time_text), grain: :day }
+}
+
+// Whether a cell is a month or a quarter with no year, such as "March" or "Q2".
+pub fn is_part_of_year(cell: Str) -> Bool { read_part(cell) is some(:month(_) | :quarter(_)) }
+
+type Part = year(Int) | quarter(Int) | month(Int) | number(Int)
+
+fn read_part(word: Str) -> Part? {
+  if word.parse_digits(10) is some(number) {
+    if word.size == 4 and number >= 1000 { return :year(number) }
+    return if word.size <= 2 { :number(number) } else { none }
+  }
+
+  lower = word.lower_ascii()
+  if lower is "q1" | "q2" | "q3" | "q4" { return :quarter(Int(lower[1] - '0')) }
+  if lower.size < 3 { return none }
+  :month(1 + try time.month_names.find_where(name => name.lower_ascii().starts_with(lower)))
+}
+
+fn read_calendar_date(text: Str, is_day_first: Bool) -> Stamp? {
+  if text.size > 24 { return none }
+  spaced = text.replace("-", " ").replace("/", " ").replace(".", " ").replace(",", " ")
+  var parts = List<Part>()
+  for word in spaced.words() { parts.push(try read_part(word)) }
+
+  match parts {
+    [:year(year)] if text.size == 4 => stamp_of(year, 1, 1, :year)
+    [:year(year), :quarter(quarter)] | [:quarter(quarter), :year(year)] =>
+      stamp_of(year, quarter * 3 - 2, 1, :quarter)
+    [:year(year), :month(month)] | [:month(month), :year(year)] => stamp_of(year, month, 1, :month)
+    // With a point, this would be a number such as 2026.5.
+    [:year(year), :number(month)] | [:number(month), :year(year)] if not text.has('.') =>
+      stamp_of(year, month, 1, :month)
+    [:year(year), :number(month) | :month(month), :number(day)] => stamp_of(year, month, day, :day)
+    [:number(day), :month(month), :year(year)] | [:month(month), :number(day), :year(year)] =>
+      stamp_of(year, month, day, :day)
+    [:number(day), :number(month), :year(year)] if is_day_first => stamp_of(year, month, day, :day)
+    [:number(month), :number(day), :year(year)] => stamp_of(year, month, day, :day)
+    else => none
+  }
+}
+
+fn stamp_of(year: Int, month: Int, day: Int, grain: Grain) -> Stamp? {
+  Stamp { start: (try Date.of(year, month, day)).start_of_day(), grain }
+}
+
+// Splits a cell just before its time of day, if it has one.
+fn cut_time(cell: Str) -> (Str, Str) {
+  colon = cell.find(':') else return (cell, "")
+  gap = cell.bytes[..colon].find_last_where(byte => byte is ' ' | 'T') else return (cell, "")
+  (cell[..gap], cell[gap + 1..])
+}
+
+// Reads "14:30", "14:30:00.000Z" or "2:30 PM" as it's written, without regard to time zones.
+fn read_time(text: Str) -> Duration? {
+  end = text.bytes.find_where(byte => byte is not '0'..='9' | ':') else text.size
+  var numbers = List<Int>()
+  for digits in text[..end].split(':') { numbers.push(try digits.parse_digits(10)) }
+  [written_hour, minute, ..] = numbers else return none
+  hour = match text[end..].trim().lower_ascii() {
+    "am" => written_hour % 12
+    "pm" => written_hour % 12 + 12
+    else => written_hour
+  }
+
+  Duration.from_ms((try time.TimeOfDay.of(hour, minute, numbers.get(2) else 0)).ms_since_midnight())
+}

@@ -1,0 +1,43 @@
+fn name_of(cell: Str, is_day_first: Bool = false) -> Text? {
+  stamp = try read_date(cell, is_day_first)
+  stamp.grain.date_name(stamp.start)
+}
+
+test "a day is read in its usual forms" {
+  cell = each("2026-03-09", "2026/3/9", "9 Mar 2026", "March 9, 2026", "03/09/2026 12:00:00 AM")
+  expect name_of(cell) == "9 Mar 2026"
+}
+
+test "months, quarters and years keep their length" {
+  for cell in ["2026-09", "Sept 2026", "9/2026"] { expect name_of(cell) == "Sep 2026" }
+  for cell in ["2026-Q4", "q4 2026"] { expect name_of(cell) == "Q4 2026" }
+  expect name_of("2026") == "2026"
+}
+
+test "the order of day and month matters only if the year comes last" {
+  expect name_of("3/9/2026", is_day_first: true) == "3 Sep 2026"
+  expect name_of("2026-03-09", is_day_first: true) == "9 Mar 2026"
+}
+
+test "a time of day is kept" {
+  expect name_of("2026-03-09T14:30:00.000Z") == "9 Mar 2026, 14:30"
+  expect name_of("3/9/2026 2:30 PM") == "9 Mar 2026, 14:30"
+}
+
+test "what isn't a date isn't read" {
+  cell = each("", "March", "2026-02-30", "2026-13", "2026.5", "-2026", "3/9/26", "2026-03-09 25:00")
+  expect name_of(cell) is none
+}
+
+test "a period's number goes up by one at the new year" (grain: Grain) {
+  before = read_date("2026-12-31 23:59", false) else panic("that's a date")
+  expect grain.period_of(before.start + 1m) == grain.period_of(before.start) + 1
+}
+
+test "a period's name reads back as that period" (grain: Grain, days: u16) {
+  period = grain.period_of(Date.from_day_number(days).start_of_day())
+  stamp = read_date(grain.period_name(period), false) else panic("the name wasn't read")
+  expect stamp.grain == grain and grain.period_of(stamp.start) == period
+}
+
+test "no cell makes it panic" (cell: Text) { _ = name_of(cell) }
