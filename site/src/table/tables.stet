@@ -1,0 +1,90 @@
+// Turns pasted text into a table of named columns. It doesn't know yet what any of them means.
+import csv
+import unicode
+
+// The browser keeps about 5 MB for a site, and the table has to fit there with the page.
+pub const max_bytes = 3_000_000
+pub const max_columns = 100
+
+pub data Column { name: Text, cells: List<Text> }
+
+pub data Table { row_count: Size, columns: List<Column> }
+  where columns.all(column => column.cells.size == row_count)
+
+pub fn Table.names(self) -> List<Text> { @columns.map(column => column.name) }
+
+pub type Unreadable =
+  | empty
+  | no_rows
+  | too_large
+  | too_many_columns
+  | repeated_name(Text)
+  | extra_cells(line: Int)
+  | malformed(line: Int, reason: Text)
+
+pub fn Unreadable.message(self) -> Text {
+  match self {
+    :empty => "There's no table here yet."
+    :no_rows => "This is only one line. A table needs a line of column names, and rows under it."
+    :too_large => "This table is over 3 MB, which is more than the browser can keep."
+    :too_many_columns => "This table has more than {max_columns} columns."
+    :repeated_name(name) => "Two columns are called “{name}”. Give each a name of its own."
+    :extra_cells(line) => "Line {line} has more cells than there are column names."
+    :malformed(line, reason) => "Line {line} can't be read: {reason}."
+  }
+}
+
+// Reads CSV, or the tab-separated text that a spreadsheet copies. The first line names the columns.
+pub fn read_table(text: Str) -> Table fails Unreadable {
+  if text.size > max_bytes { fail Unreadable.too_large }
+  rows = read_rows(text) catch error {
+    fail Unreadable.malformed(error.line, "{error.kind.message()}")
+  }
+
+  header = rows.first() else fail Unreadable.empty
+  if rows.size == 1 { fail Unreadable.no_rows }
+  width = header.cells.size
+  if width > max_columns { fail Unreadable.too_many_columns }
+
+  // An extra cell usually means that a comma has split a value, and moved the rest along.
+  if rows.first_where(row => row.has_cells_past(width)) is some(row) {
+    fail Unreadable.extra_cells(row.line)
+  }
+
+  Table { row_count: rows.size - 1, columns: columns_of(header.cells, rows[1..]) }
+}
+
+data Row { line: Int, cells: List<Text> }
+
+fn Row.has_cells_past(self, width: Size) -> Bool {
+  @cells[min(width, @cells.size)..].any(cell => not cell.is_empty())
+}
+
+// A line with nothing in any cell isn't a row.
+fn read_rows(text: Str) -> List<Row> {
+  separator = csv.guess_separator(text)
+  leniency = csv.Leniency { quotes: :allow_bare, trim_around_quotes: separator != '\t' }
+  repaired = csv.repair(text, separator, leniency)
+  var reader = csv.reader(repaired, separator), rows = List<Row>()
+  while reader.next() {
+    row = Row { line: reader.line, cells: reader.row.map(cell => Text(unicode.trim(cell))) }
+    if row.has_cells_past(0) { rows.push(row) }
+  }
+
+  rows
+}
+
+fn columns_of(headings: [Text], rows: [Row]) -> List<Column> {
+  var columns = List<Column>()
+  for at, heading in headings {
+    cells = rows.map(row => Text(row.cells.get(at) else ""))
+    if heading.is_empty() and cells.all(cell => cell.is_empty()) { continue }
+
+    // A heading that was wrapped in its spreadsheet is still the same column.
+    name = if heading.is_empty() { "Column {at + 1}" } else { heading.words().list().join(" ") }
+    if columns.any(column => column.name == name) { fail Unreadable.repeated_name(name) }
+    columns.push(Column { name, cells })
+  }
+
+  columns
+}

@@ -1,0 +1,39 @@
+fn cells_of(text: Str) -> List<List<Text>> { read_table(text).columns.map(column => column.cells) }
+
+test "commas, semicolons and tabs all separate cells" {
+  gap = each(",", ";", "\t")
+  text = "Ward{gap}Trees\r\nNorth{gap} 12 \r\nSouth{gap}7\r\n"
+  expect read_table(text).names() == ["Ward", "Trees"]
+  expect cells_of(text) == [["North", "South"], ["12", "7"]]
+}
+
+test "a quoted cell may hold a comma or a line break" {
+  text = "Ward,\"Street\ntrees\"\n\"Hill, North\",\"1,200\""
+  expect read_table(text).names() == ["Ward", "Street trees"]
+  expect cells_of(text) == [["Hill, North"], ["1,200"]]
+}
+
+test "empty lines aren't rows, and a short row ends in blanks" {
+  expect cells_of("Ward,Trees\n\nNorth\n,\nSouth,7,,\n") == [["North", "South"], ["", "7"]]
+}
+
+test "a column with no name is given one, unless it's empty" {
+  expect read_table(",Trees,\nNorth,12,").names() == ["Column 1", "Trees"]
+}
+
+test "a table that could be misread is refused" {
+  expect read_table(" \n") fails :empty
+  expect read_table("Ward,Trees") fails :no_rows
+  expect read_table("Ward,Trees,Trees\nNorth,1,2") fails :repeated_name("Trees")
+  expect read_table("Ward,Trees\nNorth,12\nSouth,1,200") fails :extra_cells(3)
+  expect read_table("Ward,Trees\n\"North,12") fails :malformed(2, _)
+}
+
+test "a table that's too large is refused" {
+  expect read_table("a\n".repeat(max_bytes / 2 + 1)) fails :too_large
+  expect read_table("a,".repeat(max_columns) + "a\n1,2") fails :too_many_columns
+}
+
+test "no text makes it panic" (text: Text) {
+  _ = read_table(text) catch _ { return }
+}
