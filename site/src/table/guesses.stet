@@ -1,0 +1,146 @@
+// Suggests a role for each column, from its name and its cells. The editor has the last word.
+import unicode
+import ./amounts { Amount, read_amount }
+import ./dates { read_date }
+import ./roles { Kind, Per, Role }
+import ./tables { Column, Table }
+
+// A guess looks at no more than this many cells of a column.
+const sample_size = 200
+
+const date_words = "date year yr month quarter week day period time fy"
+const rate_words = "rate ratio percent percentage pct per share average avg mean median density"
+const snapshot_words = """
+  population pop residents inhabitants households open backlog balance stock inventory enrollment
+  enrolment enrolled members cardholders headcount staff employees active capacity outstanding
+  pending occupied vacant waiting level
+  """
+const id_words = "id code zip zipcode postcode phone latitude longitude lat lon lng"
+const area_words = "ward district precinct zone beat route tract"
+
+pub fn guess_role(table: Table, column: Column) -> Role {
+  kind = guess_kind(column)
+  if kind is :count | :rate and find_formula(table, column, is_rate: kind == :rate) is some(role) {
+    return role
+  }
+
+  Role { kind, is_day_first: kind == :date and is_day_first(column) }
+}
+
+fn guess_kind(column: Column) -> Kind {
+  cells = sample_of(column)
+  if looks_like_dates(column) and mostly(cells, cell => is_date(cell)) { return :date }
+  if not mostly(cells, cell => read_amount(cell) is not none) {
+    is_mostly_unique = cells.size > 50 and Set.of(cells).size * 10 > cells.size * 9
+    return if cells.is_empty() or is_mostly_unique { :other } else { :category }
+  }
+
+  words = words_of(column.name)
+  if column.name.has('%') or cells.any(cell => cell.has('%')) { return :rate }
+  if mentions(words, rate_words) { return :rate }
+  if mentions(words, id_words) { return :other }
+  if mentions(words, snapshot_words) { return :snapshot }
+  if mentions(words, area_words) and words.size == 1 { return :category }
+  if looks_like_dates(column) { :category } else { :count }
+}
+
+// Whether a column tells rows apart by time. That includes one such as "Month", with "Jan" or "1"
+// in its cells, which can't be read as dates without a year.
+pub fn looks_like_dates(column: Column) -> Bool {
+  cells = sample_of(column)
+  words = words_of(column.name)
+  is_named_for_time = mentions(words, date_words) and not mentions(words, rate_words)
+  if mostly(cells, cell => read_amount(cell) is not none) {
+    return is_named_for_time and (words.size == 1 or mostly(cells, cell => is_date(cell)))
+  }
+
+  if is_named_for_time and words.size == 1 { return true }
+  mostly(cells, cell => is_date(cell) or dates.is_part_of_year(cell))
+}
+
+fn is_date(cell: Str) -> Bool {
+  (read_date(cell, false) else read_date(cell, true)) is not none
+}
+
+fn is_day_first(column: Column) -> Bool {
+  column.cells.any(cell => read_date(cell, false) is none and read_date(cell, true) is not none)
+}
+
+// Looks for two columns that give this one when they're divided.
+fn find_formula(table: Table, column: Column, is_rate: Bool) -> Role? {
+  // Whole numbers divide into each other too often for that alone to make one a rate.
+  if not is_rate and not sample_of(column).any(cell => cell.has('.')) { return none }
+  parts =
+    table.columns.filter(it => it.name != column.name and guess_kind(it) is :count | :snapshot)
+  rows = first_filled_rows(column, 20)
+  for top in parts {
+    for bottom in parts {
+      if top.name == bottom.name { continue }
+      per = Per.all.first_where(it => fits(column, top, bottom, it, rows)) else continue
+      return Role { kind: :rate, numerator: top.name, denominator: bottom.name, per }
+    }
+  }
+
+  none
+}
+
+fn first_filled_rows(column: Column, limit: Int) -> List<Int> {
+  var rows = List<Int>()
+  for row, cell in column.cells {
+    if rows.size == limit { break }
+    if (read_amount(cell) else 0) != 0 { rows.push(row) }
+  }
+
+  rows
+}
+
+// One row may disagree, since a published table can have a slip in it.
+fn fits(rate: Column, top: Column, bottom: Column, per: Per, rows: [Int]) -> Bool {
+  var hits = 0, misses = 0
+  for row in rows {
+    is_hit = agrees(rate.cells[row], top.cells[row], bottom.cells[row], per) else continue
+    if is_hit { hits += 1 } else { misses += 1 }
+    if misses > 1 { return false }
+  }
+
+  hits > misses * 3
+}
+
+// Whether a rate's cell is its numerator over its denominator, to as many places as it's written
+// with. It's none if the three can't be compared.
+pub fn agrees(rate: Str, numerator: Str, denominator: Str, per: Per) -> Bool? {
+  (written, top, bottom) =
+    (try read_amount(rate), try read_amount(numerator), try read_amount(denominator))
+  if bottom <= 0 { return none }
+  exact = top * per.factor * amounts.one / bottom
+  (exact - written).abs() <= half_of_last_place(rate) + 1
+}
+
+fn half_of_last_place(cell: Str) -> Amount {
+  decimals = (cell.cut('.').1 else "").bytes.count(byte => byte.is_digit())
+  amounts.one / 10.pow(min(decimals, 6)) / 2
+}
+
+fn sample_of(column: Column) -> List<Text> {
+  var sample = List<Text>()
+  for cell in column.cells {
+    if sample.size == sample_size { break }
+    if not cell.is_empty() { sample.push(cell) }
+  }
+
+  sample
+}
+
+fn mostly(cells: [Text], is_such: fn(Str) -> Bool) -> Bool {
+  cells.count(cell => is_such(cell)) * 3 >= cells.size * 2 and not cells.is_empty()
+}
+
+fn words_of(name: Str) -> List<Text> {
+  var spaced = unicode.lower(name)
+  for mark in ["_", "-", "(", ")", ".", "/"] { spaced = spaced.replace(mark, " ") }
+  spaced.words().list().map(word => Text(word))
+}
+
+fn mentions(words: [Text], vocabulary: Str) -> Bool {
+  vocabulary.words().list().any(known => words.any(word => word == known))
+}

@@ -1,0 +1,46 @@
+fn roles_of(text: Str) -> List<Role> {
+  table = tables.read_table(text)
+  table.columns.map(column => guess_role(table, column))
+}
+
+fn kinds_of(text: Str) -> List<Kind> { roles_of(text).map(role => role.kind) }
+
+test "each kind is recognized" {
+  text = """
+    Month,Ward,Permit ID,Trees planted,Population,Survival rate
+    2026-01,1,8841,2010,51000,91%
+    2026-02,2,8842,1995,32000,88%
+    """
+  expect kinds_of(text) == [:date, :category, :other, :count, :snapshot, :rate]
+}
+
+test "four digits are a year only if the column's name says so" {
+  expect kinds_of("Fiscal year,Visits\n2025,2025\n2026,2026") == [:date, :count]
+}
+
+test "a month with no year is a category, which is known to hold dates" {
+  text = each("Month\n1\n2", "Name\nJan\nFeb")
+  expect kinds_of(text) == [:category]
+  expect looks_like_dates(tables.read_table(text).columns[0])
+}
+
+test "the day comes first if any date needs it to" {
+  expect roles_of("When\n1/2/2026\n13/2/2026")[0].is_day_first
+  expect not roles_of("When\n1/2/2026\n2/13/2026")[0].is_day_first
+}
+
+test "a rate's parts are found by dividing, whatever it's called" {
+  text = "Residents,Parks,Fires,Risk\n52000,4,13,25.0\n31000,9,4,12.9\n8000,1,,\n"
+  expect roles_of(text)[3]
+    == Role { kind: :rate, numerator: "Fires", denominator: "Residents", per: :hundred_thousand }
+}
+
+test "a rate that no two columns give is left without parts" {
+  expect roles_of("Homes,Sold,Median price\n50,4,310000\n31,9,280000")[2] == Role { kind: :rate }
+}
+
+test "a rate agrees with its parts to the places that it's written with" {
+  expect agrees("33%", "1", "3", :hundred) == true
+  expect agrees("33.0%", "1", "3", :hundred) == false
+  expect agrees("33%", "1", "0", :hundred) is none
+}

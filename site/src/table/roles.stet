@@ -1,0 +1,34 @@
+// What an editor says about each column. Everything that the builder allows follows from this.
+import json { Json }
+
+pub table Kind | label: Str | meaning: Str {
+  category     | "Category" | "Names that rows can be grouped by"
+  date         | "Date"     | "When each row applies"
+  count        | "Count"    | "An amount that builds up, so that rows can be added"
+  snapshot     | "Snapshot" | "A level on a date, such as a population"
+  rate         | "Rate"     | "One column divided by another"
+  other        | "Other"    | "Ids, notes and anything else that isn't summarized"
+}
+
+// What a rate is multiplied by.
+pub table Per      | factor: Int | label: Str {
+  one              | 1           | "a plain ratio"
+  hundred          | 100         | "a percentage"
+  thousand         | 1000        | "per 1,000"
+  ten_thousand     | 10_000      | "per 10,000"
+  hundred_thousand | 100_000     | "per 100,000"
+}
+
+// Only a date uses `is_day_first`, and only a rate uses the fields after it. They're kept for
+// every kind, so that a wrong click doesn't lose them.
+pub data Role {
+  kind: Kind,
+  is_day_first: Bool = false,
+  numerator: Text? = none,
+  denominator: Text? = none,
+  per: Per = :hundred,
+}
+
+pub Kind is Json
+pub Per is Json
+pub Role is Json
