@@ -1,0 +1,24 @@
+// Small tables that several files' tests share.
+import ./table/datasets { Dataset }
+import ./table/guesses
+import ./table/roles { Kind, Role }
+import ./table/tables
+
+// The wards differ so much in size that a wrong way of combining them gives a plainly wrong answer.
+pub const wards = """
+  Month,Ward,Requests,Fixed,Fixed rate,Population,Requests per 1000
+  2025-12,North,10,9,90%,1000,10.0
+  2025-12,South,90,45,50%,4000,22.5
+  2026-01,North,20,16,80%,1100,18.2
+  2026-01,South,80,20,25%,4100,19.5
+  2026-02,North,30,30,100%,1200,25.0
+  2026-02,South,170,85,50%,4500,37.8
+  """
+
+// Reads a table with the roles that the builder guesses, apart from the kinds in `marked`.
+pub fn dataset_of(text: Str, marked: [(Str, Kind)] = []) -> Dataset {
+  table = tables.read_table(text) catch problem { panic("a sample can't be read") }
+  var known = Map.of(table.columns, column => (column.name, guesses.guess_role(table, column)))
+  for (name, kind) in marked { known[name] = Role { kind } }
+  datasets.read_dataset(table, known)
+}

@@ -1,0 +1,118 @@
+// A table whose cells have been read as the editor says they should be.
+import ./amounts { Amount }
+import ./dates { Grain }
+import ./guesses
+import ./roles { Role }
+import ./tables { Column, Table }
+
+// A column and its role. Only a number has `amounts`, and only a date has `dates`.
+pub data Field {
+  name: Text,
+  role: Role,
+  cells: List<Text>,
+  amounts: List<Amount?> = [],
+  dates: List<Moment?> = [],
+  grain: Grain = :day,
+  looks_like_dates: Bool = false,
+  // Another column that tells this one's dates apart, as "Month" does for "Year".
+  divided_by: Text? = none,
+}
+
+pub fn Field.amount(self, row: Int) -> Amount? { try @amounts.get(row) }
+pub fn Field.date(self, row: Int) -> Moment? { try @dates.get(row) }
+
+// `total_lines` are the rows that add up other rows, such as a spreadsheet's last line.
+pub data Dataset { row_count: Size, fields: List<Field>, total_lines: Set<Int> }
+
+pub fn Dataset.field(self, name: Str) -> read Field? { @fields.first_where(it => it.name == name) }
+pub fn Dataset.has(self, name: Str) -> Bool { @fields.any(field => field.name == name) }
+
+pub fn Dataset.names_of(self, kind: roles.Kind) -> List<Text> {
+  @fields.filter_map(field => if field.role.kind == kind { field.name } else { none })
+}
+
+// Whether any column holds dates, whatever the editor has called it.
+pub fn Dataset.has_dates(self) -> Bool {
+  @fields.any(field => field.role.kind == :date or field.looks_like_dates)
+}
+
+// A column that has no role is read as Other.
+pub fn read_dataset(table: Table, roles: Map<Text, Role>) -> Dataset {
+  var fields =
+    table.columns.map(it => read_field(it, roles.get(it.name) else Role { kind: :other }))
+  for at in 0..fields.size { fields[at].divided_by = find_divider(fields, fields[at]) }
+  Dataset { row_count: table.row_count, total_lines: find_total_lines(fields), fields }
+}
+
+fn read_field(column: Column, role: Role) -> Field {
+  var field = Field { name: column.name, role, cells: column.cells }
+  field.looks_like_dates = guesses.looks_like_dates(column)
+  match role.kind {
+    :count | :snapshot | :rate => field.amounts = column.cells.map(it => amounts.read_amount(it))
+    :date => (field.grain, field.dates) = read_dates(column.cells, role.is_day_first)
+    :category | :other => {}
+  }
+
+  field
+}
+
+// A column's dates have to be of one length. A lone "2026" among months isn't January.
+fn read_dates(cells: [Text], is_day_first: Bool) -> (Grain, List<Moment?>) {
+  stamps = cells.map(cell => dates.read_date(cell, is_day_first))
+  grain = Grain.all.max_by(it => stamps.count(stamp => stamp?.grain == it)) else Grain.day
+  (grain, stamps.map(stamp => if stamp?.grain == grain { stamp?.start } else { none }))
+}
+
+// The editor can set a second column of dates aside, such as "Opened on", by marking it Other.
+fn find_divider(fields: [Field], date: Field) -> Text? {
+  if date.role.kind != :date { return none }
+  for other in fields {
+    holds_dates =
+      other.role.kind == :date or other.role.kind == :category and other.looks_like_dates
+    if holds_dates and other.name != date.name and divides(other, date) { return other.name }
+  }
+
+  none
+}
+
+// Whether two rows have the same `date` but differ in `other`.
+fn divides(other: Field, date: Field) -> Bool {
+  var first_rows = Map<Moment, Int>()
+  for row, cell in other.cells {
+    moment = date.date(row) else continue
+    if is_total_word(cell) { continue }
+    if other.cells[first_rows.get_or_insert(moment, row)] != cell { return true }
+  }
+
+  false
+}
+
+fn find_total_lines(fields: [Field]) -> Set<Int> {
+  var rows = Set<Int>()
+  for at, field in fields {
+    // A spreadsheet puts the word in its first column, whatever that is.
+    if at > 0 and field.role.kind is not :category | :date { continue }
+
+    // Where every row says "Total", there are no other rows for them to add up.
+    if field.cells.all(cell => is_total_word(cell)) { continue }
+    for row, cell in field.cells {
+      if is_total_word(cell) { rows.add(row) }
+    }
+  }
+
+  rows
+}
+
+fn is_total_word(cell: Str) -> Bool {
+  cell.size <= 11 and cell.lower_ascii() is "total" | "totals" | "subtotal" | "grand total"
+}
+
+// A category's different values, in the order that they first appear.
+pub fn Dataset.values_of(self, field: Field) -> List<Text> {
+  var values = Set<Text>()
+  for row, cell in field.cells {
+    if not cell.is_empty() and not @total_lines.has(row) { values.add(cell) }
+  }
+
+  values.keys()
+}

@@ -1,0 +1,36 @@
+import ../samples { dataset_of, wards }
+
+test "cells are read by their column's role" {
+  dataset = dataset_of(wards)
+  expect dataset.names_of(:rate) == ["Fixed rate", "Requests per 1000"]
+  expect dataset.field("Requests")?.amount(1) == i128(90_000_000)
+  expect dataset.field("Month")?.grain == :month
+  expect dataset.values_of(dataset.fields[1]) == ["North", "South"]
+}
+
+test "a date of another length than the rest isn't read" {
+  month = dataset_of("Month,Trees\n2026-01,1\n2026-02,2\n2026,3").fields[0]
+  expect month.dates.map(date => date is none) == [false, false, true]
+}
+
+test "dates are noticed whatever their column is marked as" (kind: roles.Kind) {
+  expect dataset_of(wards, [("Month", kind)]).has_dates()
+  expect not dataset_of("Ward,Population\nNorth,1000").has_dates()
+}
+
+test "a year is divided by its months, but a month isn't by its year" {
+  dataset = dataset_of("Year,Month,Population\n2026,2026-01,5\n2026,2026-02,6")
+  expect dataset.fields.map(field => field.divided_by) == ["Month", none, none]
+}
+
+test "months' names divide a year too, unless they're set aside" {
+  text = "Year,Month,Population\n2026,Jan,5\n2026,Feb,6"
+  expect dataset_of(text).fields[0].divided_by == "Month"
+  expect dataset_of(text, [("Month", :other)]).fields[0].divided_by is none
+}
+
+test "a spreadsheet's total line is found" {
+  dataset = dataset_of("Ward,Age,Trees\nNorth,Total,1\nTotal Hill,Total,2\nTOTAL,Total,3")
+  expect dataset.total_lines.keys() == [2]
+  expect dataset.values_of(dataset.fields[0]) == ["North", "Total Hill"]
+}
