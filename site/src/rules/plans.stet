@@ -1,0 +1,215 @@
+// Decides whether a table can answer a question, and how. The page offers only what `plan` accepts,
+// and computes only what it returns.
+import ../table/datasets { Dataset, Field }
+import ../table/roles { Kind, Per }
+import ./questions { Question, Summary }
+import ./refusals { Refusal }
+
+// How the rows of one group become one figure.
+pub type Operation = add | mean_of_rows | mean_of_dates | divide(Per)
+
+// `top` and `bottom` are the positions of the columns to add up. With no `top`, each row counts as
+// one, and only a rate has a `bottom`.
+pub data Method { top: Size?, bottom: Size? = none, operation: Operation }
+
+// A question, with the positions of the columns that it needs.
+pub data Plan { method: Method, date: Size?, category: Size?, filter: Size? }
+
+pub fn plan(dataset: Dataset, question: Question) -> Plan fails Refusal {
+  claim every name: Text {
+    if question.names(name) and not dataset.has(name) { fails }
+  }
+
+  claim if succeeds { measures_what_was_asked(dataset, question, result.method) }
+  claim if succeeds and dataset.has_dates() and adds_snapshot(dataset, result.method) {
+    goes_by_whole_dates(dataset, result)
+      and (question.summary == :latest or result.method.operation == :mean_of_dates)
+      and not question.has_running_total()
+  }
+
+  // A vanished column comes first, since no other choice would mend it.
+  measure = locate(dataset, question.measure)
+  date = locate(dataset, question.date)
+  category = locate(dataset, question.category())
+  filter = locate(dataset, question.filter?.column)
+
+  method = choose_method(dataset, measure, question.summary)
+  check_kind(dataset, category, :category)
+  check_kind(dataset, filter, :category)
+  check_chart(dataset, question, method)
+  if not needs_date(question, method) { return Plan { method, date: none, category, filter } }
+
+  check_kind(dataset, date, :date)
+  check_date(dataset, dataset.fields[date else fail Refusal.no_date], question, method)
+  Plan { method, date, category, filter }
+}
+
+// A rate is divided out from the two columns that its role names. Anything else that's measured is
+// a count or a snapshot, and its own column is what's added up.
+pub spec fn measures_what_was_asked(dataset: Dataset, question: Question, method: Method) -> Bool {
+  name = question.measure else return method == Method { top: none, operation: :add }
+  field = dataset.field(name) else return false
+  role = field.role
+  if role.kind == :rate {
+    method.operation == :divide(role.per)
+      and is_addable(dataset, method.top, role.numerator)
+      and is_addable(dataset, method.bottom, role.denominator)
+  } else {
+    method.operation is not :divide(_) and is_addable(dataset, method.top, name)
+  }
+}
+
+spec fn is_addable(dataset: Dataset, position: Size?, name: Text?) -> Bool {
+  at = position else return false
+  field = dataset.fields.get(at) else return false
+  field.name == name and field.role.kind is :count | :snapshot
+}
+
+pub spec fn adds_snapshot(dataset: Dataset, method: Method) -> Bool {
+  any at in 0..dataset.fields.size {
+    dataset.fields[at].role.kind == :snapshot and (method.top == at or method.bottom == at)
+  }
+}
+
+pub spec fn goes_by_whole_dates(dataset: Dataset, chosen: Plan) -> Bool {
+  at = chosen.date else return false
+  date = dataset.fields.get(at) else return false
+  date.role.kind == :date and date.divided_by is none
+}
+
+// Refusing everything would keep the rules above, so this says what's always offered.
+pub proof fn plain_questions_are_accepted(dataset: Dataset, name: Text, date: Text) {
+  spec kind = dataset.field(name)?.role.kind
+  spec is_dated =
+    dataset.field(date) is some(it) and it.role.kind == :date and it.divided_by is none
+  claim if kind == :count {
+    refusal(dataset, Question { measure: name, summary: :total }) is none
+  }
+
+  claim if kind == :snapshot and is_dated {
+    refusal(dataset, Question { measure: name, summary: :latest, date }) is none
+  }
+
+  claim if dataset.field(name) is some(rate) and is_rate_of_counts(dataset, rate) {
+    refusal(dataset, Question { measure: name, summary: :combined }) is none
+  }
+}
+
+spec fn is_rate_of_counts(dataset: Dataset, rate: Field) -> Bool {
+  top = rate.role.numerator else return false
+  bottom = rate.role.denominator else return false
+  rate.role.kind == :rate
+    and dataset.field(top)?.role.kind == :count
+    and dataset.field(bottom)?.role.kind == :count
+}
+
+pub fn refusal(dataset: Dataset, question: Question) -> Refusal? {
+  _ = plan(dataset, question) catch refusal { return refusal }
+  none
+}
+
+fn needs_date(question: Question, method: Method) -> Bool {
+  question.shape is :trend(_) or question.summary == :latest or method.operation == :mean_of_dates
+}
+
+fn locate(dataset: Dataset, name: Text?) -> Size? fails Refusal {
+  wanted = name else return none
+  dataset.fields.find_where(field => field.name == wanted) else fail Refusal.vanished(wanted)
+}
+
+fn check_kind(dataset: Dataset, position: Size?, needed: Kind) fails Refusal {
+  field = dataset.fields[position else return]
+  if field.role.kind != needed { fail Refusal.wrong_kind(field.name, needed) }
+}
+
+fn choose_method(dataset: Dataset, measure: Size?, summary: Summary) -> Method fails Refusal {
+  top = measure else return count_rows(summary)
+  field = dataset.fields[top]
+  match field.role.kind {
+    :count => Method { top, operation: operation_on_amounts(summary) }
+    :snapshot => Method { top, operation: operation_on_snapshot(dataset, field, summary) }
+    :rate => recombine(dataset, field, summary)
+    :category | :date | :other => fail Refusal.not_a_number(field.name, field.role.kind)
+  }
+}
+
+fn count_rows(summary: Summary) -> Method fails Refusal {
+  if summary == :average { fail Refusal.rows_averaged }
+  Method { top: none, operation: operation_on_amounts(summary) }
+}
+
+fn operation_on_amounts(summary: Summary) -> Operation fails Refusal {
+  match summary {
+    :total | :latest => :add
+    :average => :mean_of_rows
+    :combined => fail Refusal.not_a_rate
+  }
+}
+
+// In a table with no dates, all of a snapshot's rows are from one moment, and can be added.
+fn operation_on_snapshot(dataset: Dataset, field: Field, summary: Summary) -> Operation
+    fails Refusal {
+  if dataset.has_dates() {
+    if summary == :total { fail Refusal.snapshot_added(field.name) }
+    if summary == :average { return :mean_of_dates }
+  }
+
+  operation_on_amounts(summary)
+}
+
+// A rate's own cells are never used. It's worked out again from its parts.
+fn recombine(dataset: Dataset, rate: Field, summary: Summary) -> Method fails Refusal {
+  top = locate_part(dataset, rate, rate.role.numerator)
+  bottom = locate_part(dataset, rate, rate.role.denominator)
+  if summary == :total { fail Refusal.rate_added(rate.name) }
+  if summary == :average { fail Refusal.rate_averaged(rate.name) }
+
+  method = Method { top, bottom, operation: :divide(rate.role.per) }
+  if summary == :combined and dataset.has_dates() and snapshot_in(dataset, method) is some(name) {
+    fail Refusal.snapshot_in_rate(rate.name, name)
+  }
+
+  method
+}
+
+fn locate_part(dataset: Dataset, rate: Field, name: Text?) -> Size fails Refusal {
+  position = locate(dataset, name) else fail Refusal.rate_lacks_parts(rate.name)
+  part = dataset.fields[position]
+  if part.role.kind is not :count | :snapshot { fail Refusal.unfit_part(rate.name, part.name) }
+  position
+}
+
+fn snapshot_in(dataset: Dataset, method: Method) -> Text? {
+  snapshot_at(dataset, method.top) else snapshot_at(dataset, method.bottom)
+}
+
+fn snapshot_at(dataset: Dataset, position: Size?) -> Text? {
+  field = dataset.fields[try position]
+  if field.role.kind == :snapshot { field.name } else { none }
+}
+
+fn check_date(dataset: Dataset, date: Field, question: Question, method: Method) fails Refusal {
+  if question.step() is some(step) and Int(step) < Int(date.grain) {
+    fail Refusal.step_too_short(date.name, date.grain)
+  }
+
+  if snapshot_in(dataset, method) is some(snapshot) and date.divided_by is some(other) {
+    fail Refusal.divided_date(snapshot, date.name, other)
+  }
+}
+
+// Two of the charts add the figures once more: shares across groups, and a running total across
+// dates.
+fn check_chart(dataset: Dataset, question: Question, method: Method) fails Refusal {
+  if question.has_running_total() {
+    if question.summary != :total or snapshot_in(dataset, method) is not none {
+      fail Refusal.nothing_accumulates
+    }
+  }
+
+  if question.has_shares() {
+    if method.operation != :add { fail Refusal.no_whole }
+    field = dataset.fields[method.top else return]
+    if field.amounts.any(amount => (amount else 0) < 0) { fail Refusal.negative_shares(field.name) }
+  }
+}

@@ -1,0 +1,77 @@
+// What a block asks of a table. A question names its columns, so it can be put to next month's
+// table too.
+import json { Json }
+import ../table/dates { Grain }
+
+pub table Summary | label: Str {
+  total           | "Total"
+  combined        | "Combined rate"
+  latest          | "Latest date"
+  average         | "Average"
+}
+
+pub table RankingChart | label: Str {
+  bars                 | "Bars"
+  shares               | "Shares of the whole"
+}
+
+pub table TrendChart | label: Str {
+  line               | "Line"
+  columns            | "Columns"
+  running_total      | "Running total"
+}
+
+// How many places a ranking shows.
+pub type Places = Int where 1 <= it <= 50
+
+pub data Ranking {
+  category: Text,
+  chart: RankingChart = :bars,
+  places: Places = 10,
+  is_lowest_first: Bool = false,
+}
+
+pub data Trend { step: Grain, chart: TrendChart = :line }
+
+pub type Shape = headline | ranking(Ranking) | trend(Trend)
+
+// Keeps only the rows that have this value in this column.
+pub data Filter { column: Text, value: Text }
+
+// With no `measure`, it counts rows. `date` is none unless the question goes by dates.
+pub data Question {
+  shape: Shape = :headline,
+  measure: Text?,
+  summary: Summary,
+  date: Text? = none,
+  filter: Filter? = none,
+}
+
+pub fn Question.category(self) -> Text? {
+  if @shape is :ranking(ranking) { ranking.category } else { none }
+}
+
+pub fn Question.step(self) -> Grain? {
+  if @shape is :trend(trend) { trend.step } else { none }
+}
+
+pub fn Question.has_shares(self) -> Bool {
+  @shape is :ranking(ranking) and ranking.chart == :shares
+}
+
+pub fn Question.has_running_total(self) -> Bool {
+  @shape is :trend(trend) and trend.chart == :running_total
+}
+
+pub fn Question.names(self, column: Str) -> Bool {
+  @measure == column or @date == column or @category() == column or @filter?.column == column
+}
+
+pub Summary is Json
+pub RankingChart is Json
+pub TrendChart is Json
+pub Ranking is Json
+pub Trend is Json
+pub Shape is Json
+pub Filter is Json
+pub Question is Json

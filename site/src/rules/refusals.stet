@@ -1,0 +1,47 @@
+// The reasons that a table can't answer a question, and how each is explained to the editor.
+import ../table/dates { Grain }
+import ../table/roles { Kind }
+
+pub type Refusal =
+  | vanished(column: Text)
+  | wrong_kind(column: Text, needed: Kind)
+  | not_a_number(column: Text, kind: Kind)
+  | not_a_rate
+  | rows_averaged
+  | rate_added(rate: Text)
+  | rate_averaged(rate: Text)
+  | rate_lacks_parts(rate: Text)
+  | unfit_part(rate: Text, part: Text)
+  | snapshot_added(snapshot: Text)
+  | snapshot_in_rate(rate: Text, snapshot: Text)
+  | no_date
+  | divided_date(snapshot: Text, date: Text, other: Text)
+  | step_too_short(date: Text, grain: Grain)
+  | no_whole
+  | negative_shares(column: Text)
+  | nothing_accumulates
+
+pub fn Refusal.explanation(self) -> Text {
+  match self {
+    :vanished(column) => "“{column}” is no longer in the table."
+    :wrong_kind(column, needed) => "“{column}” isn't marked as a {needed.name}."
+    :not_a_number(column, :date) => "“{column}” holds dates, which can't be added or averaged."
+    :not_a_number(column, _) => "“{column}” holds labels, which can't be added or averaged."
+    :not_a_rate => "Only a rate has a numerator and a denominator to combine."
+    :rows_averaged => "Each row counts as one, so the average would always be 1."
+    :rate_added(rate) => "“{rate}” is a rate, and rates don't add up: 60% and 70% don't make 130%."
+    :rate_averaged(_) => "An average of rates gives a row of 10 as much weight as a row of 10,000."
+    :rate_lacks_parts(rate) =>
+      "“{rate}” can't be combined until it has a numerator and a denominator, under Columns."
+    :unfit_part(rate, part) => "“{rate}” is made from “{part}”, which isn't a count or a snapshot."
+    :snapshot_added(snapshot) => "“{snapshot}” is a snapshot. Adding it across dates would count the same things again at each."
+    :snapshot_in_rate(_, snapshot) => "This would add “{snapshot}”, a snapshot, across dates."
+    :no_date => "This needs a column that's marked as a date."
+    :divided_date(snapshot, date, other) =>
+      "Rows with one “{date}” differ in “{other}”, so “{snapshot}” would be added across dates."
+    :step_too_short(date, grain) => "“{date}” is only given to the {grain.noun}."
+    :no_whole => "Rates and averages aren't parts of a whole, so they have no shares."
+    :negative_shares(column) => "“{column}” has negative values, which can't be shares of a whole."
+    :nothing_accumulates => "Only the totals of a count build up from one date to the next."
+  }
+}
