@@ -1,0 +1,113 @@
+// Decides for each row of the table whether a block uses it, and if not, why.
+import ../table/amounts { Amount }
+import ../table/datasets { Dataset, Field }
+import ./plans { Plan }
+import ./questions { Question }
+
+// A row is omitted for the first of these that applies.
+pub type Omission =
+  | total_line
+  | filtered_out
+  | earlier_date
+  | blank(column: Text)
+  | unreadable(column: Text)
+  | outranked
+
+// Whether the table is at fault, and not just the editor's choice of what to show.
+pub fn Omission.is_fault(self) -> Bool { self is :blank(_) | :unreadable(_) }
+
+// The figure that a row belongs to. Only a trend has periods, and only a ranking has categories.
+pub data Group { period: Int, category: Text }
+
+// One row, as a block sees it.
+pub data Reading {
+  row: Size,
+  group: Group,
+  date: Moment?,
+  top: Amount,
+  bottom: Amount,
+  omission: Omission?,
+}
+
+pub fn Reading.is_used(self) -> Bool { @omission is none }
+
+pub fn read_rows(dataset: Dataset, question: Question, plan: Plan) -> List<Reading> {
+  readings = List.filled_by(dataset.row_count, row => read_row(dataset, question, plan, row))
+  if question.summary != :latest { return readings }
+  latest = latest_dates(readings)
+  readings.map(reading => unless_earlier(reading, latest.get(reading.group.period)))
+}
+
+fn read_row(dataset: Dataset, question: Question, plan: Plan, row: Size) -> Reading {
+  date = if plan.date is some(at) { dataset.fields[at].date(row) } else { none }
+  period = if question.step() is some(step) and date is some(it) { step.period_of(it) } else { 0 }
+  Reading {
+    row,
+    group: Group { period, category: cell_at(dataset, plan.category, row) else "" },
+    date,
+    top: amount_at(dataset, plan.method.top, row) else 0,
+    bottom: amount_at(dataset, plan.method.bottom, row) else 0,
+    omission: find_omission(dataset, question, plan, row),
+  }
+}
+
+fn cell_at(dataset: Dataset, position: Size?, row: Size) -> Str? {
+  dataset.fields[try position].cells[row]
+}
+
+// With no column to add up, each row counts as one.
+fn amount_at(dataset: Dataset, position: Size?, row: Size) -> Amount? {
+  dataset.fields[position else return i128(amounts.one)].amount(row)
+}
+
+// A rate's row needs both of its parts, or it would be in one sum and not in the other.
+fn find_omission(dataset: Dataset, question: Question, plan: Plan, row: Size) -> Omission? {
+  if dataset.total_lines.has(row) { return :total_line }
+  if question.filter is some(filter) and cell_at(dataset, plan.filter, row) != filter.value {
+    return :filtered_out
+  }
+
+  find_fault(dataset, plan.date, row)
+    else find_fault(dataset, plan.category, row)
+    else find_fault(dataset, plan.method.top, row)
+    else find_fault(dataset, plan.method.bottom, row)
+}
+
+fn find_fault(dataset: Dataset, position: Size?, row: Size) -> Omission? {
+  field = dataset.fields[try position]
+  if field.cells[row].is_empty() { return :blank(field.name) }
+  if is_readable(field, row) { none } else { :unreadable(field.name) }
+}
+
+fn is_readable(field: Field, row: Size) -> Bool {
+  match field.role.kind {
+    :date => field.date(row) is not none
+    :count | :snapshot | :rate => field.amount(row) is not none
+    :category | :other => true
+  }
+}
+
+// The last date in each period that has a usable row. A ranking is all one period, so its
+// categories are compared at the same date.
+fn latest_dates(readings: [Reading]) -> Map<Int, Moment> {
+  var latest = Map<Int, Moment>()
+  for reading in readings {
+    if reading.is_used() and reading.date is some(date) {
+      edit so_far = latest.get_or_insert(reading.group.period, date)
+      so_far = max(so_far, date)
+    }
+  }
+
+  latest
+}
+
+// A gap at an earlier date does no harm, so it isn't reported as one.
+fn unless_earlier(reading: Reading, latest: Moment?) -> Reading {
+  is_earlier = match reading.omission {
+    none => reading.date != latest
+    some(omission) =>
+      omission.is_fault() and reading.date is some(date) and latest is some(last) and date < last
+  }
+
+  if is_earlier { Reading { ..reading, omission: :earlier_date } } else { reading }
+}
