@@ -2,7 +2,7 @@
 import ../table/amounts { Amount }
 import ../table/datasets { Dataset }
 import ./plans { Operation, Plan }
-import ./questions { Question, Ranking }
+import ./questions { Question, Ranking, Shape }
 import ./readings { Group, Reading }
 import ./refusals { Refusal }
 
@@ -20,29 +20,124 @@ pub data Answer { plan: Plan, figures: List<Figure>, omitted: List<Reading> }
 pub fn Answer.used_count(self) -> Int { @figures.sum(figure => figure.readings.size) }
 
 pub fn answer(dataset: Dataset, question: Question) -> Answer fails Refusal {
-  plan = plans.plan(dataset, question)
-  all = readings.read_rows(dataset, question, plan)
-  var figures = add_up(all.filter(it => it.is_used()), plan.method.operation)
-  var omitted = all.filter(it => not it.is_used())
-  match question.shape {
-    :headline => {}
-    :trend(_) => figures.sort_by(figure => figure.group.period)
-    :ranking(ranking) => {
-      figures.sort_by(figure => rank_key(figure, ranking))
-      omitted.append(cut_off(edit figures, ranking))
-    }
+  // A question that names a vanished column gets no answer.
+  claim every name: Text {
+    if question.names(name) and not dataset.has(name) { fails }
   }
 
-  Answer { plan, figures, omitted }
+  // The counts that a block states add up, and every row is in exactly one place.
+  claim if succeeds {
+    result.figures.sum(it => it.readings.size) + result.omitted.size == dataset.row_count
+  }
+
+  claim if succeeds {
+    every row in 0..dataset.row_count { times_counted(result, row) == 1 }
+  }
+
+  claim if succeeds { result.omitted.all(reading => reading.omission is not none) }
+
+  // Each figure is made from the right columns, in the rows that it lists.
+  claim if succeeds {
+    plans.measures_what_was_asked(dataset, question, result.plan.method)
+  }
+
+  claim if succeeds {
+    result.figures.all(figure => is_made_from(dataset, result.plan, figure))
+  }
+
+  // Unless it's being averaged, a snapshot is added only within one date.
+  claim if succeeds and dataset.has_dates() and plans.adds_snapshot(dataset, result.plan.method) {
+    plans.goes_by_whole_dates(dataset, result.plan)
+      and (result.plan.method.operation == :mean_of_dates
+        or result.figures.all(figure => is_of_one_date(dataset, result.plan, figure)))
+  }
+
+  plan = plans.plan(dataset, question)
+  (used, unused) = split_by_use(readings.read_rows(dataset, question, plan))
+  var figures = add_up(used, plan.method.operation)
+  outranked = arrange(edit figures, question.shape)
+  Answer { plan, figures, omitted: unused + outranked }
+}
+
+fn split_by_use(all: [Reading]) -> (List<Reading>, List<Reading>) {
+  proved require every at, reading in all { reading.row == at }
+  claim result.0.size + result.1.size == all.size
+  claim every row in 0..all.size { times_in(result.0, row) + times_in(result.1, row) == 1 } by {
+    appears_once(all, row)
+  }
+
+  claim every reading in result.0 { reading.is_used() and all.has(reading) }
+  claim every reading in result.1 { not reading.is_used() }
+
+  (all.filter(it => it.is_used()), all.filter(it => not it.is_used()))
+}
+
+spec fn times_counted(given: Answer, row: Int) -> Int {
+  times_used(given.figures, row) + times_in(given.omitted, row)
+}
+
+spec fn times_used(figures: [Figure], row: Int) -> Int {
+  figures.sum(figure => times_in(figure.readings, row))
+}
+
+spec fn times_in(readings: [Reading], row: Int) -> Int { readings.count(it => it.row == row) }
+
+spec fn is_made_from(dataset: Dataset, plan: Plan, figure: Figure) -> Bool {
+  figure.value == value_of(figure.readings, plan.method.operation)
+    and figure.readings.all(reading => readings.is_true_to_table(dataset, plan, reading))
+}
+
+spec fn is_of_one_date(dataset: Dataset, plan: Plan, figure: Figure) -> Bool {
+  at = plan.date else return false
+  dates = dataset.fields.get(at) else return false
+  every a in figure.readings {
+    every b in figure.readings {
+      dates.date(a.row) is not none and dates.date(a.row) == dates.date(b.row)
+    }
+  }
 }
 
 fn add_up(used: [Reading], operation: Operation) -> List<Figure> {
-  used
-    .group_by(reading => reading.group)
-    .map((group, readings) => Figure { group, readings, value: value_of(readings, operation) })
+  claim result.sum(figure => figure.readings.size) == used.size
+  claim every row: Int { times_used(result, row) == times_in(used, row) }
+  claim every figure in result {
+    figure.value == value_of(figure.readings, operation)
+      and every reading in figure.readings { reading.group == figure.group and used.has(reading) }
+  }
+
+  groups = used.group_by(reading => reading.group)
+  proof sum_by_groups(used, reading => reading.group, groups, _ => 1)
+  prove every row: Int {
+    groups.entry_list().sum(entry => times_in(entry.value, row)) == times_in(used, row)
+  } by {
+    sum_by_groups(used, reading => reading.group, groups, it => if it.row == row { 1 } else { 0 })
+  }
+
+  groups.map((group, readings) => Figure { group, readings, value: value_of(readings, operation) })
+}
+
+proof fn appears_once(readings: [Reading], row: Int) {
+  require every at, reading in readings { reading.row == at }
+  claim times_in(readings, row) == if 0 <= row < readings.size { 1 } else { 0 }
+
+  if readings.size > 0 { appears_once(readings[..readings.size - 1], row) }
 }
 
 pub fn value_of(readings: [Reading], operation: Operation) -> Fraction? {
+  spec tops = readings.sum(reading => reading.top)
+  spec bottoms = readings.sum(reading => reading.bottom)
+  claim if operation is :divide(per) {
+    if result is some(rate) {
+      rate.top == tops * per.factor and rate.bottom == bottoms
+    } else {
+      bottoms <= 0
+    }
+  }
+
+  claim if operation == :add {
+    result is some(sum) and sum.top == tops and sum.bottom == amounts.one
+  }
+
   top = readings.sum(reading => reading.top)
   match operation {
     :add => fraction(top, amounts.one)
@@ -58,6 +153,25 @@ fn fraction(top: i128, bottom: i128) -> Fraction? {
 
 pub fn count_dates(readings: [Reading]) -> Int { Set.of(readings.filter_map(it => it.date)).size }
 
+// Puts the figures in the order that they're shown, and returns the rows of any that aren't.
+fn arrange(edit figures: List<Figure>, shape: Shape) -> List<Reading> {
+  claim figures.sum(it => it.readings.size) + result.size == old figures.sum(it => it.readings.size)
+  claim every row: Int {
+    times_used(figures, row) + times_in(result, row) == times_used(old figures, row)
+  }
+
+  claim every figure in figures { (old figures).has(figure) }
+  claim result.all(reading => reading.omission == :outranked)
+
+  :ranking(ranking) = shape else {
+    figures.sort_by(figure => figure.group.period)
+    return []
+  }
+
+  figures.sort_by(figure => rank_key(figure, ranking))
+  cut_off(edit figures, ranking)
+}
+
 // A figure with no value comes last, and a tie goes by name.
 fn rank_key(figure: Figure, ranking: Ranking) -> (Bool, i128, Str) {
   size = figure.value?.millionths() else 0
@@ -67,8 +181,16 @@ fn rank_key(figure: Figure, ranking: Ranking) -> (Bool, i128, Str) {
 // Removes the figures that a ranking has no room for, and returns their rows. Shares keep every
 // figure, since each is part of the whole.
 fn cut_off(edit figures: List<Figure>, ranking: Ranking) -> List<Reading> {
+  claim figures.sum(it => it.readings.size) + result.size == old figures.sum(it => it.readings.size)
+  claim every row: Int {
+    times_used(figures, row) + times_in(result, row) == times_used(old figures, row)
+  }
+
+  claim (old figures).starts_with(figures)
+  claim result.all(reading => reading.omission == :outranked)
+
   if ranking.chart == :shares or figures.size <= ranking.places { return [] }
-  figures.split_off(ranking.places).flat_map(figure => figure.readings.map(outranked))
+  figures.split_off(ranking.places).flat_map(figure => figure.readings.map(as_outranked))
 }
 
-fn outranked(reading: Reading) -> Reading { Reading { ..reading, omission: :outranked } }
+fn as_outranked(reading: Reading) -> Reading { Reading { ..reading, omission: :outranked } }

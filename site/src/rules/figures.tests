@@ -1,5 +1,6 @@
 import ../samples { dataset_of, wards }
-import ./questions { Filter, Shape, Summary, Trend }
+import ../table/roles
+import ./questions { Filter, Summary, Trend }
 import ./readings { Omission }
 
 const by_ward = Shape.ranking(Ranking { category: "Ward" })
@@ -83,4 +84,64 @@ test "a date with no usable row isn't the latest" {
   latest = ask("Month,Population\n2026-01,\n2026-02,6\n2026-03,7\n2026-04,", "Population", :latest)
   expect latest.values() == ["7.00"]
   expect latest.omissions() == [(0, :earlier_date), (1, :earlier_date), (3, :blank("Population"))]
+}
+
+// The rest of this file checks rankings against a plain model, on small tables full of gaps.
+type Small = Int where 0 <= it <= 3
+data Line { month: Small, ward: Small, asked: Small?, fixed: Small?, people: Small? }
+
+fn Line.text(self) -> Text {
+  cells = [@asked, @fixed, @people].map(cell => if cell is some(number) { "{number}" } else { "" })
+  "2026-0{@month + 1},W{@ward},{cells.join(",")},0%"
+}
+
+fn rank(lines: [Line], measure: Str, summary: Summary) -> Answer {
+  text = "Month,Ward,Asked,Fixed,People,Rate\n{lines.map(line => line.text()).join("\n")}"
+  var dataset = dataset_of(text, [("Asked", :count), ("Fixed", :count), ("People", :snapshot)])
+  dataset.fields[5].role = roles.Role { kind: :rate, numerator: "Fixed", denominator: "Asked" }
+  answer(dataset, Question { shape: by_ward, measure, summary, date: "Month" })
+}
+
+// Each ward that has a line in `used` is shown, with the fraction that `value` gives for its lines.
+fn expect_ranking(given: Answer, used: [Line], value: fn([Line]) -> (Int, Int)) {
+  expect given.used_count() == used.size
+  expect given.figures.filter_map(it => it.value?.millionths()).reversed().is_sorted()
+  for ward in 0..=3 {
+    own = used.filter(line => line.ward == ward)
+    figure = given.figures.first_where(it => it.group.category == "W{ward}")
+    expect (figure is none) == own.is_empty()
+    (top, bottom) = value(own)
+    if figure?.value is some(shown) {
+      expect bottom > 0 and shown.top * bottom == shown.bottom * top
+    } else {
+      expect own.is_empty() or bottom == 0
+    }
+  }
+}
+
+test "rankings agree with a plain model" (first: Line, rest: List<Line>) {
+  lines = [first] + rest
+  rated = lines.filter(line => line.asked is not none and line.fixed is not none)
+  expect_ranking(
+    rank(lines, "Rate", :combined),
+    rated,
+    own => (100 * own.sum(it => it.fixed else 0), own.sum(it => it.asked else 0)),
+  )
+
+  counted = lines.filter(line => line.people is not none)
+  expect_ranking(
+    rank(lines, "People", :average),
+    counted,
+    own => (
+      own.sum(it => it.people else 0),
+      [0, 1, 2, 3].count(month => own.any(it => it.month == month)),
+    ),
+  )
+
+  newest = counted.filter(line => counted.all(other => other.month <= line.month))
+  expect_ranking(
+    rank(lines, "People", :latest),
+    newest,
+    own => (own.sum(it => it.people else 0), 1),
+  )
 }

@@ -31,7 +31,34 @@ pub data Reading {
 
 pub fn Reading.is_used(self) -> Bool { @omission is none }
 
+// A used row has what the table has, in every column that the plan adds up or dates it by.
+pub spec fn is_true_to_table(dataset: Dataset, plan: Plan, reading: Reading) -> Bool {
+  every at, field in dataset.fields {
+    (if plan.method.top == at { field.amount(reading.row) == reading.top })
+      and (if plan.method.bottom == at { field.amount(reading.row) == reading.bottom })
+      and (if plan.date == at {
+        reading.date is not none and field.date(reading.row) == reading.date
+      })
+  }
+}
+
+pub spec fn has_one_date_to_a_group(readings: [Reading]) -> Bool {
+  every a in readings {
+    every b in readings {
+      if a.is_used() and b.is_used() and a.group == b.group { a.date == b.date }
+    }
+  }
+}
+
 pub fn read_rows(dataset: Dataset, question: Question, plan: Plan) -> List<Reading> {
+  claim result.size == dataset.row_count
+  claim every at, reading in result { reading.row == at }
+  claim every it in result {
+    if it.is_used() { is_true_to_table(dataset, plan, it) }
+  }
+
+  claim if question.summary == :latest { has_one_date_to_a_group(result) }
+
   readings = List.filled_by(dataset.row_count, row => read_row(dataset, question, plan, row))
   if question.summary != :latest { return readings }
   latest = latest_dates(readings)
@@ -39,6 +66,9 @@ pub fn read_rows(dataset: Dataset, question: Question, plan: Plan) -> List<Readi
 }
 
 fn read_row(dataset: Dataset, question: Question, plan: Plan, row: Size) -> Reading {
+  claim result.row == row
+  claim if result.is_used() { is_true_to_table(dataset, plan, result) }
+
   date = if plan.date is some(at) { dataset.fields[at].date(row) } else { none }
   period = if question.step() is some(step) and date is some(it) { step.period_of(it) } else { 0 }
   Reading {
@@ -67,24 +97,21 @@ fn find_omission(dataset: Dataset, question: Question, plan: Plan, row: Size) ->
     return :filtered_out
   }
 
-  find_fault(dataset, plan.date, row)
-    else find_fault(dataset, plan.category, row)
-    else find_fault(dataset, plan.method.top, row)
-    else find_fault(dataset, plan.method.bottom, row)
+  find_fault(dataset, plan.date, row, field => field.date(row) is not none)
+    else find_fault(dataset, plan.category, row, _ => true)
+    else find_fault(dataset, plan.method.top, row, field => field.amount(row) is not none)
+    else find_fault(dataset, plan.method.bottom, row, field => field.amount(row) is not none)
 }
 
-fn find_fault(dataset: Dataset, position: Size?, row: Size) -> Omission? {
+fn find_fault(
+  dataset: Dataset,
+  position: Size?,
+  row: Size,
+  can_read: fn(Field) -> Bool,
+) -> Omission? {
   field = dataset.fields[try position]
   if field.cells[row].is_empty() { return :blank(field.name) }
-  if is_readable(field, row) { none } else { :unreadable(field.name) }
-}
-
-fn is_readable(field: Field, row: Size) -> Bool {
-  match field.role.kind {
-    :date => field.date(row) is not none
-    :count | :snapshot | :rate => field.amount(row) is not none
-    :category | :other => true
-  }
+  if can_read(field) { none } else { :unreadable(field.name) }
 }
 
 // The last date in each period that has a usable row. A ranking is all one period, so its
