@@ -1,0 +1,114 @@
+// Chooses suitable summaries for a question, and keeps them suitable as the editor changes it.
+import ../table/datasets { Dataset, Field }
+import ../table/dates { Grain }
+import ./plans { refusal }
+import ./questions { Question, Ranking, Shape, Summary, Trend }
+import ./refusals { Refusal }
+
+// A new trend takes the shortest step that gives no more points than this.
+const comfortable_points = 60
+
+// Why a question's measure can't be summarized in this way, whatever is done with the figures.
+pub fn summary_refusal(dataset: Dataset, question: Question, summary: Summary) -> Refusal? {
+  plain = Question { measure: question.measure, summary, date: question.date }
+  refusal(dataset, dated(dataset, plain))
+}
+
+// The summary is kept if the new measure is like the old one, or takes the place of one that has
+// vanished.
+pub fn with_measure(dataset: Dataset, question: Question, measure: Text?) -> Question {
+  changed = Question { ..question, measure }
+  usual = usual_summary(dataset, changed)
+  has_vanished = question.measure is some(name) and not dataset.has(name)
+  is_kept = (has_vanished or usual == usual_summary(dataset, question))
+    and summary_refusal(dataset, changed, question.summary) is none | some(:vanished(_))
+  with_summary(dataset, changed, if is_kept { question.summary } else { usual })
+}
+
+// A chart that doesn't suit the new summary gives way to the plain one.
+pub fn with_summary(dataset: Dataset, question: Question, summary: Summary) -> Question {
+  var changed = Question { ..question, summary }
+  if refusal(dataset, changed) is some(:no_whole | :negative_shares(_) | :nothing_accumulates) {
+    match edit changed.shape {
+      :ranking(ranking) => ranking.chart = :bars
+      :trend(trend) => trend.chart = :line
+      :headline => {}
+    }
+  }
+
+  dated(dataset, changed)
+}
+
+pub fn with_date(dataset: Dataset, question: Question, date: Str) -> Question {
+  var changed = Question { ..question, date }
+  if refusal(dataset, changed) is some(:step_too_short(_, grain))
+      and edit changed.shape is :trend(trend) {
+    trend.step = grain
+  }
+
+  changed
+}
+
+// A question names a date column only while it needs one, so that it doesn't break over a column
+// that it doesn't use.
+fn dated(dataset: Dataset, question: Question) -> Question {
+  undated = Question { ..question, date: none }
+  match refusal(dataset, undated) {
+    none => undated
+    some(:no_date) => Question { ..question, date: question.date else best_date(dataset)?.name }
+    else => question
+  }
+}
+
+fn usual_summary(dataset: Dataset, question: Question) -> Summary {
+  field = dataset.field(question.measure else return :total) else return :total
+  natural = if field.role.kind == :rate { Summary.combined } else { Summary.total }
+  match summary_refusal(dataset, question, natural) {
+    some(:snapshot_added(_) | :snapshot_in_rate(_, _)) => :latest
+    else => natural
+  }
+}
+
+fn best_date(dataset: Dataset) -> read Field? {
+  dataset.fields.first_where(field => field.role.kind == :date and field.divided_by is none)
+    else dataset.fields.first_where(field => field.role.kind == :date)
+}
+
+// A ranking's shape for a new block, unless the table has no categories.
+pub fn new_ranking(dataset: Dataset) -> Shape? {
+  category = dataset.fields.first_where(field => is_worth_ranking(dataset, field))?.name
+    else try dataset.names_of(:category).first()
+  :ranking(Ranking { category })
+}
+
+fn is_worth_ranking(dataset: Dataset, field: Field) -> Bool {
+  field.role.kind == :category and not field.looks_like_dates and dataset.values_of(field).size > 1
+}
+
+// A trend's shape for a new block, unless the table has no dates.
+pub fn new_trend(dataset: Dataset) -> Shape? {
+  date = try best_date(dataset)
+  moments = date.dates.filter_map(it => it)
+  (first, last) = (try moments.min(), try moments.max())
+  step = Grain.all.first_where(
+    it => Int(it) >= Int(date.grain)
+      and it.period_of(last) - it.period_of(first) < comfortable_points
+  )
+  :trend(Trend { step: step else Grain.year })
+}
+
+// The questions of this shape that the table can answer: one for each column of numbers, and then
+// one that counts rows.
+pub fn questions_for(dataset: Dataset, shape: Shape) -> List<Question> {
+  measures: List<Text?> = dataset.fields.map(field => some(field.name)) + [none]
+  measures.filter_map(measure => {
+    var question = Question { shape, measure, summary: :total }
+    question.summary = usual_summary(dataset, question)
+    if question.summary == :total and edit question.shape is :trend(trend) {
+      trend.chart = :columns
+    }
+
+    question = dated(dataset, question)
+    if refusal(dataset, question) is none { question } else { none }
+  })
+}
