@@ -20,11 +20,10 @@ const area_words = "ward district precinct zone beat route tract"
 
 pub fn guess_role(table: Table, column: Column) -> Role {
   kind = guess_kind(column)
-  if kind is :count | :rate and find_formula(table, column, is_rate: kind == :rate) is some(role) {
-    return role
-  }
-
-  Role { kind, is_day_first: kind == :date and is_day_first(column) }
+  var role = Role { kind, is_day_first: kind == :date and is_day_first(column) }
+  if kind is :count | :rate { role = find_formula(table, column, kind == :rate) else role }
+  role.unit = sample_of(column).filter_map(cell => amounts.currency_sign(cell)).first() else ""
+  role
 }
 
 fn guess_kind(column: Column) -> Kind {

@@ -20,9 +20,10 @@ pub table Per      | factor: Int | label: Str {
 }
 
 // Only a date uses `is_day_first`, and only a rate uses the fields after it. They're kept for
-// every kind, so that a wrong click doesn't lose them.
+// every kind, so that a wrong click doesn't lose them. A `unit` is a currency sign, or a word.
 pub data Role {
   kind: Kind,
+  unit: Text = "",
   is_day_first: Bool = false,
   numerator: Text? = none,
   denominator: Text? = none,

@@ -1,0 +1,61 @@
+// Writes exact values as people read them. This is the only place where a figure is rounded.
+import ../rules/figures { Fraction }
+import ../table/amounts
+import ../table/roles { Role }
+
+// How all the figures in one block are written. `unit` is in words, so there's room for it only
+// once in a chart.
+pub data Style { places: Int, prefix: Text = "", suffix: Text = "", unit: Text = "" }
+
+// A sum keeps its cents, and anything else has about three digits in the largest value.
+pub fn style_for(role: Role?, values: [Fraction], is_sum: Bool) -> Style {
+  largest = values.map(value => value.millionths().abs()).max() else 0
+  places = if not is_sum {
+    places_for(largest)
+  } else if values.all(value => value.top % value.bottom == 0) {
+    0
+  } else {
+    max(2, places_for(largest))
+  }
+
+  with_unit(Style { places }, role else return Style { places })
+}
+
+fn places_for(millionths: i128) -> Int {
+  match "{millionths}".size {
+    1 | 8 | 9 => 1
+    2..=7 => min(6, 9 - "{millionths}".size)
+    else => 0
+  }
+}
+
+fn with_unit(plain: Style, role: Role) -> Style {
+  if role.kind == :rate and role.per == :hundred { return Style { ..plain, suffix: "%" } }
+  per = if role.kind == :rate and role.per != :one { role.per.label } else { "" }
+  if amounts.is_currency_sign(role.unit) { return Style { ..plain, prefix: role.unit, unit: per } }
+  Style { ..plain, unit: "{role.unit} {per}".trim() }
+}
+
+pub fn Style.write(self, value: Fraction?) -> Text {
+  exact = value else return "—"
+  scale = 10.pow(@places)
+  rounded = (exact.top * scale).div_round(exact.bottom, :half_up) else panic("bottom is positive")
+  sign = if rounded < 0 { "−" } else { "" }
+  decimals = if @places == 0 { "" } else { ".{Int(rounded.abs() % scale).zero_pad(@places)}" }
+  "{sign}{@prefix}{with_commas(rounded.abs() / scale)}{decimals}{@suffix}"
+}
+
+fn with_commas(whole: i128) -> Text {
+  if whole < 1000 {
+    "{whole}"
+  } else {
+    "{with_commas(whole / 1000)},{Int(whole % 1000).zero_pad(3)}"
+  }
+}
+
+// An amount from the table, or a sum of them, with all of its decimal places.
+pub fn write_amount(amount: amounts.Amount) -> Text {
+  var places = 0
+  while amount * 10.pow(places) % amounts.one != 0 { places += 1 }
+  Style { places }.write(Fraction { top: amount, bottom: amounts.one })
+}

@@ -1,0 +1,104 @@
+// The sentences that say what a block shows, how it was worked out and which rows it rests on.
+import ../rules/figures { Answer }
+import ../rules/questions { Question }
+import ../rules/readings { Omission, Reading }
+import ../table/datasets { Dataset }
+import ./numbers
+
+pub fn title(question: Question) -> Text {
+  measure = question.measure else "Rows"
+  subject = if question.summary == :average { "{measure}, on average" } else { measure }
+  split = match question.shape {
+    :headline => ""
+    :ranking(ranking) => " by {in_sentence(ranking.category)}"
+    :trend(_) if question.has_running_total() => ", running total"
+    :trend(trend) => " by {trend.step.noun}"
+  }
+
+  only = if question.filter is some(filter) { " ({filter.value})" } else { "" }
+  comma = if question.summary == :average and split.starts_with(" ") { "," } else { "" }
+  "{subject}{comma}{split}{only}"
+}
+
+// A name such as "District" loses its capital, but one such as "ZIP code" doesn't.
+fn in_sentence(name: Str) -> Text {
+  if name.bytes.count(byte => byte is 'A'..='Z') == 1 { name.lower_ascii() } else { name }
+}
+
+pub fn method(dataset: Dataset, question: Question, answer: Answer) -> Text {
+  name = question.measure else "Rows"
+  how = match answer.plan.method.operation {
+    :add if question.measure is none => "A count of rows"
+    :add => "The sum of {name}"
+    :mean_of_rows => "The sum of {name}, divided by the number of rows"
+    :mean_of_dates => "The sum of {name} at each date, averaged over the dates"
+    :divide(_) => division(dataset, question, answer)
+  }
+
+  at = match question.shape {
+    _ if question.summary != :latest => ""
+    :trend(trend) => ", at the last date in each {trend.step.noun}"
+    else => ", at the latest date"
+  }
+
+  only = if question.filter is some(it) { ", where {it.column} is “{it.value}”" } else { "" }
+  "{how}{at}{only}."
+}
+
+// A headline has one numerator and one denominator, so a reader can be given both.
+fn division(dataset: Dataset, question: Question, answer: Answer) -> Text {
+  (some(top), some(bottom)) =
+    (answer.plan.method.top, answer.plan.method.bottom) else panic("a rate has both of its parts")
+  (numerator, denominator) = (dataset.fields[top].name, dataset.fields[bottom].name)
+  if question.shape == :headline and answer.figures is [figure] {
+    above = numbers.write_amount(figure.readings.sum(it => it.top))
+    below = numbers.write_amount(figure.readings.sum(it => it.bottom))
+    return "{numerator} ({above}) ÷ {denominator} ({below})"
+  }
+
+  "The sum of {numerator} ÷ the sum of {denominator}"
+}
+
+// The dates of the rows that were used, such as "Jan 2026 to Nov 2026". It's none if any of those
+// rows has no date.
+pub fn span(dataset: Dataset, answer: Answer) -> Text? {
+  at = answer.plan.date else try dataset.fields.find_where(field => field.role.kind == :date)
+  field = dataset.fields[at]
+  moments = answer.figures.flat_map(figure => figure.readings.filter_map(it => field.date(it.row)))
+  if moments.size < answer.used_count() { return none }
+  date_range(field, moments)
+}
+
+pub fn date_range(field: datasets.Field, moments: [Moment]) -> Text? {
+  first = field.grain.date_name(try moments.min())
+  last = field.grain.date_name(try moments.max())
+  if first == last { first } else { "{first} to {last}" }
+}
+
+// The rows that were omitted for one reason, by their numbers in the table, which start at 1.
+pub data OmittedRows { omission: Omission, numbers: List<Int> }
+
+pub fn group_omitted(omitted: [Reading]) -> List<OmittedRows> {
+  omitted
+    .group_by(reading => reading.omission else panic("an omitted row has a reason"))
+    .map((omission, rows) => OmittedRows { omission, numbers: rows.map(it => it.row + 1).sorted() })
+}
+
+pub fn OmittedRows.text(self) -> Text {
+  count = @numbers.size.with_commas()
+  match @omission {
+    :total_line => @numbers.size.with_noun("total line", "total lines")
+    :filtered_out => "{count} outside the filter"
+    :earlier_date => "{count} from an earlier date"
+    :blank(column) => "{count} with {column} blank"
+    :unreadable(column) => "{count} with {column} unreadable"
+    :outranked => "{count} outside the places shown"
+  }
+}
+
+// What every block says about its rows.
+pub fn tally(used: Int, row_count: Int, omitted: [OmittedRows]) -> Text {
+  count = omitted.sum(rows => rows.numbers.size)
+  reasons = if count == 0 { "" } else { ": {omitted.map(rows => rows.text()).join(", ")}" }
+  "Used {used.with_commas()} of {row_count.with_noun("row", "rows")}. Omitted {count.with_commas()}{reasons}."
+}
