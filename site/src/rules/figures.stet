@@ -175,7 +175,8 @@ fn arrange(edit figures: List<Figure>, shape: Shape) -> List<Reading> {
 // A figure with no value comes last, and a tie goes by name.
 fn rank_key(figure: Figure, ranking: Ranking) -> (Bool, i128, Str) {
   size = figure.value?.millionths() else 0
-  (figure.value is none, if ranking.is_lowest_first { size } else { -size }, figure.group.category)
+  is_rising = ranking.is_lowest_first and ranking.chart == :bars
+  (figure.value is none, if is_rising { size } else { -size }, figure.group.category)
 }
 
 // Removes the figures that a ranking has no room for, and returns their rows. Shares keep every

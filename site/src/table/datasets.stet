@@ -1,4 +1,5 @@
 // A table whose cells have been read as the editor says they should be.
+import time
 import ./amounts { Amount }
 import ./dates { Grain }
 import ./guesses
@@ -60,7 +61,14 @@ fn read_field(column: Column, role: Role) -> Field {
 fn read_dates(cells: [Text], is_day_first: Bool) -> (Grain, List<Moment?>) {
   stamps = cells.map(cell => dates.read_date(cell, is_day_first))
   grain = Grain.all.max_by(it => stamps.count(stamp => stamp?.grain == it)) else Grain.day
-  (grain, stamps.map(stamp => if stamp?.grain == grain { stamp?.start } else { none }))
+  moments = stamps.map(stamp => if stamp?.grain == grain { stamp?.start } else { none })
+  (if grain == :day and are_months(moments) { :month } else { grain }, moments)
+}
+
+// Data portals often write a month as midnight on its first day.
+fn are_months(moments: [Moment?]) -> Bool {
+  known = Set.of(moments.filter_map(it => it)).keys()
+  known.size > 2 and known.all(it => it == time.date(it).year_month().first_day().start_of_day())
 }
 
 // The editor can set a second column of dates aside, such as "Opened on", by marking it Other.

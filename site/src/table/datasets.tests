@@ -13,6 +13,11 @@ test "a date of another length than the rest isn't read" {
   expect month.dates.map(date => date is none) == [false, false, true]
 }
 
+test "days that are all the first of a month are months" {
+  expect dataset_of("When\n1/1/2026\n2/1/2026\n3/1/2026").fields[0].grain == :month
+  expect dataset_of("When\n1/1/2026\n2/1/2026\n3/2/2026").fields[0].grain == :day
+}
+
 test "dates are noticed whatever their column is marked as" (kind: roles.Kind) {
   expect dataset_of(wards, [("Month", kind)]).has_dates()
   expect not dataset_of("Ward,Population\nNorth,1000").has_dates()

@@ -45,6 +45,28 @@ pub fn Grain.date_name(self, moment: Moment) -> Text {
   "{name}, {Int(clock.hour).zero_pad(2)}:{Int(clock.minute).zero_pad(2)}"
 }
 
+// Whether the period of this length that starts at `moment` is the last one in its `longer` period.
+pub fn Grain.ends(self, longer: Grain, moment: Moment) -> Bool {
+  date = time.date(moment)
+  next = match self {
+    :day => date.plus_days(1)
+    :month => date.plus_months(1)
+    :quarter => date.plus_months(3)
+    :year => date.plus_months(12)
+  }
+
+  longer.starts_on(next else return true)
+}
+
+pub fn Grain.starts_on(self, date: Date) -> Bool {
+  match self {
+    :day => true
+    :month => date.day == 1
+    :quarter => date.day == 1 and date.month % 3 == 1
+    :year => date.day == 1 and date.month == 1
+  }
+}
+
 fn month_name(month: Int) -> Str { time.month_names[month - 1][..3] }
 
 // Reads a date such as "2026-03-09", "2026-03", "March 2026", "Q1 2026" or "3/9/2026 2:30 PM".
