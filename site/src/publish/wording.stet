@@ -79,9 +79,14 @@ pub fn date_range(field: datasets.Field, moments: [Moment]) -> Text? {
 pub data OmittedRows { omission: Omission, numbers: List<Int> }
 
 pub fn group_omitted(omitted: [Reading]) -> List<OmittedRows> {
-  omitted
-    .group_by(reading => reading.omission else panic("an omitted row has a reason"))
-    .map((omission, rows) => OmittedRows { omission, numbers: rows.map(it => it.row + 1).sorted() })
+  claim result.sum(rows => rows.numbers.size) == omitted.size
+
+  groups = omitted.group_by(reading => reading.omission)
+  proof sum_by_groups(omitted, reading => reading.omission, groups, _ => 1)
+  groups.map((omission, rows) => OmittedRows {
+    omission: omission else panic("an omitted row has a reason"),
+    numbers: rows.map(it => it.row + 1).sorted(),
+  })
 }
 
 pub fn OmittedRows.text(self) -> Text {

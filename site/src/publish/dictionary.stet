@@ -1,0 +1,82 @@
+// Describes each column: what it holds, and what a reader may do with it.
+import ../rules/choices
+import ../rules/questions { Question }
+import ../table/datasets { Dataset, Field }
+import ../table/roles { Kind }
+import ./wording
+
+const values_named = 4
+
+// `gaps` is empty if every cell could be read.
+pub data Entry { name: Text, kind: Kind, usage: Text, values: Text, gaps: Text }
+
+pub fn entry_for(dataset: Dataset, field: Field) -> Entry {
+  rows =
+    List.filled_by(dataset.row_count, row => row).filter(row => not dataset.total_lines.has(row))
+  Entry {
+    name: field.name,
+    kind: field.role.kind,
+    usage: usage_of(dataset, field),
+    values: describe_values(dataset, field, rows) else "No values",
+    gaps: describe_gaps(field, rows),
+  }
+}
+
+fn usage_of(dataset: Dataset, field: Field) -> Text {
+  match field.role.kind {
+    :category => "Group or filter by it."
+    :date => "Given to the {field.grain.noun}."
+    :count => "May be added or averaged."
+    :snapshot => "May be added within one date, or averaged. Never add it across dates."
+    :rate => "Never add or average it.{describe_formula(dataset, field) else ""}"
+    :other => "Not for adding or averaging."
+  }
+}
+
+fn describe_formula(dataset: Dataset, rate: Field) -> Text? {
+  question = Question { measure: rate.name, summary: :combined }
+  limit = match choices.summary_refusal(dataset, question, :combined) {
+    none => ""
+    some(:snapshot_in_rate(_, _)) => ", one date at a time"
+    else => return none
+  }
+
+  formula = "{try rate.role.numerator} ÷ {try rate.role.denominator}"
+  " Combine it as {formula} ({rate.role.per.label}){limit}."
+}
+
+fn describe_values(dataset: Dataset, field: Field, rows: [Int]) -> Text? {
+  match field.role.kind {
+    :date => wording.date_range(field, rows.filter_map(row => field.date(row)))
+    :category | :other => describe_labels(dataset.values_of(field))
+    :count | :snapshot | :rate => {
+      readable = rows.filter_map(row => field.amount(row).map(amount => (amount, row)))
+      (least, most) = (try readable.min(), try readable.max())
+      if least.0 == most.0 { return field.cells[least.1] }
+      "{field.cells[least.1]} to {field.cells[most.1]}"
+    }
+  }
+}
+
+fn describe_labels(values: [Text]) -> Text? {
+  if values.is_empty() { return none }
+  if values.size <= values_named { return values.map(shorten).join(", ") }
+  named = values[..values_named - 1].map(shorten).join(", ")
+  "{named} and {(values.size - values_named + 1).with_commas()} more"
+}
+
+fn shorten(value: Text) -> Text {
+  if value.size > 40 { "{value.first_bytes(36)}…" } else { value }
+}
+
+fn describe_gaps(field: Field, rows: [Int]) -> Text {
+  blank = rows.count(row => field.cells[row].is_empty())
+  unreadable = if field.role.kind is :category | :other {
+    0
+  } else {
+    rows.count(row => field.amount(row) is none and field.date(row) is none) - blank
+  }
+
+  counts = [(blank, "blank"), (unreadable, "unreadable")].filter(((count, _)) => count > 0)
+  counts.map(((count, word)) => "{count.with_commas()} {word}").join(", ")
+}

@@ -1,0 +1,31 @@
+import ../samples { dataset_of, wards }
+
+fn entries_of(text: Str) -> List<Entry> {
+  dataset = dataset_of(text)
+  dataset.fields.map(field => entry_for(dataset, field))
+}
+
+test "each column's values are summed up, leaving out a total line" {
+  expect entries_of("{wards}\nTotal,,400,205,,,").map(entry => entry.values) == [
+    "Dec 2025 to Feb 2026",
+    "North, South",
+    "10 to 170",
+    "9 to 85",
+    "25% to 100%",
+    "1000 to 4500",
+    "10.0 to 37.8",
+  ]
+}
+
+test "a rate's entry says how to combine it" {
+  entries = entries_of(wards)
+  expect entries[4].usage
+    == "Never add or average it. Combine it as Fixed ÷ Requests (a percentage)."
+  expect entries[6].usage.ends_with("Requests ÷ Population (per 1,000), one date at a time.")
+}
+
+test "blank and unreadable cells are counted apart" {
+  entries = entries_of("Ward,Trees,Notes\nA,1,\nB,2,\nC,,\nD,n/a,\nE,3,")
+  expect entries.map(entry => entry.gaps) == ["", "1 blank, 1 unreadable", "5 blank"]
+  expect entries.map(entry => entry.values) == ["A, B, C and 2 more", "1 to 3", "No values"]
+}

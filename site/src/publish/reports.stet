@@ -1,0 +1,98 @@
+// Everything that a block shows, or else the reason that it's broken.
+import ../rules/drafts { Content }
+import ../rules/figures
+import ../rules/questions { Question }
+import ../rules/refusals { Refusal }
+import ../table/datasets { Dataset }
+import ./dictionary { Entry }
+import ./series { Series }
+import ./wording { OmittedRows }
+
+pub type Drawing = number | bars | shares | line | columns
+
+pub type Body = chart(Drawing, Series) | dictionary(List<Entry>)
+
+pub data Report {
+  title: Text,
+  dates: Text?,
+  method: Text,
+  body: Body,
+  used: Int,
+  omitted: List<OmittedRows>,
+  row_count: Int,
+}
+
+pub fn Report.tally(self) -> Text { wording.tally(@used, @row_count, @omitted) }
+
+pub type Problem = refused(Refusal) | no_rows(tally: Text) | no_value | no_columns
+
+pub fn Problem.explanation(self) -> Text {
+  match self {
+    :refused(refusal) => refusal.explanation()
+    :no_rows(tally) => "There are no rows that this block can use. {tally}"
+    :no_value => "There's no rate to show, since its denominator doesn't add up to more than zero."
+    :no_columns => "This dictionary doesn't list any columns."
+  }
+}
+
+pub type Outcome = shown(Report) | broken(Problem)
+
+pub fn outcome_of(dataset: Dataset, content: Content) -> Outcome {
+  claim every name: Text {
+    if content.names(name) and not dataset.has(name) { result is :broken(_) }
+  }
+
+  claim if result is :shown(report) {
+    report.row_count == dataset.row_count
+      and report.used + report.omitted.sum(rows => rows.numbers.size) == dataset.row_count
+  }
+
+  match content {
+    :question(question) => report_on_question(dataset, question)
+    :dictionary(columns) => report_on_columns(dataset, columns)
+  }
+}
+
+fn report_on_question(dataset: Dataset, question: Question) -> Outcome {
+  answer = figures.answer(dataset, question) catch refusal { return :broken(:refused(refusal)) }
+  report = Report {
+    title: wording.title(question),
+    dates: wording.span(dataset, answer),
+    method: wording.method(dataset, question, answer),
+    body: :chart(drawing_for(question), series.series_of(dataset, question, answer)),
+    used: answer.used_count(),
+    omitted: wording.group_omitted(answer.omitted),
+    row_count: dataset.row_count,
+  }
+
+  if answer.figures.is_empty() { return :broken(:no_rows(report.tally())) }
+  if answer.figures.all(figure => figure.value is none) { return :broken(:no_value) }
+  :shown(report)
+}
+
+fn drawing_for(question: Question) -> Drawing {
+  match question.shape {
+    :headline => :number
+    :ranking(ranking) => if ranking.chart == :shares { :shares } else { :bars }
+    :trend(trend) => if trend.chart == :columns { :columns } else { :line }
+  }
+}
+
+fn report_on_columns(dataset: Dataset, columns: [Text]) -> Outcome {
+  if columns.first_where(name => not dataset.has(name)) is some(name) {
+    return :broken(:refused(:vanished(name)))
+  }
+
+  if columns.is_empty() { return :broken(:no_columns) }
+  listed = dataset.fields.filter(field => columns.has(field.name))
+  numbers = dataset.total_lines.keys().map(row => row + 1).sorted()
+  :shown(Report {
+    title: "What's in the table",
+    dates: none,
+    method: "Lists {listed.size} of {dataset.fields.size.with_noun("column", "columns")}.",
+    body: :dictionary(listed.map(field => dictionary.entry_for(dataset, field))),
+    used: dataset.row_count - numbers.size,
+    omitted: if numbers.is_empty() { [] } else { [OmittedRows { omission: :total_line, numbers }] },
+    row_count: dataset.row_count,
+  })
+}
