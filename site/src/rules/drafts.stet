@@ -65,6 +65,10 @@ pub fn Draft.start(table: Table) -> Draft {
   Draft { roles, unconfirmed: table.names() }
 }
 
+pub fn Draft.heading(self) -> Str {
+  if @title.is_blank() { "Untitled dataset" } else { @title.trim() }
+}
+
 pub fn Draft.confirm(edit self, column: Str) { @unconfirmed.retain(name => name != column) }
 
 pub fn Draft.block(self, id: Int) -> edit Block? { @blocks.first_where(block => block.id == id) }
