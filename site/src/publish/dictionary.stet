@@ -52,11 +52,14 @@ fn describe_values(dataset: Dataset, field: Field, rows: [Int]) -> Text? {
     :count | :snapshot | :rate => {
       readable = rows.filter_map(row => field.amount(row).map(amount => (amount, row)))
       (least, most) = (try readable.min(), try readable.max())
-      if least.0 == most.0 { return field.cells[least.1] }
-      "{field.cells[least.1]} to {field.cells[most.1]}"
+      (low, high) = (tidy(field.cells[least.1]), tidy(field.cells[most.1]))
+      if least.0 == most.0 { low } else { "{low} to {high}" }
     }
   }
 }
+
+// A plain whole number gets commas, and any other stays as the table writes it.
+fn tidy(cell: Str) -> Text { cell.to_int()?.with_commas() else cell }
 
 fn describe_labels(values: [Text]) -> Text? {
   if values.is_empty() { return none }

@@ -12,7 +12,7 @@ test "each column's values are summed up, leaving out a total line" {
     "10 to 170",
     "9 to 85",
     "25% to 100%",
-    "1000 to 4500",
+    "1,000 to 4,500",
     "10.0 to 37.8",
   ]
 }

@@ -11,7 +11,7 @@ fn verdict(text: Str, content: Content) -> Text {
 
 test "a dictionary states its rows too" {
   expect verdict("{wards}\nTotal", :dictionary(["Ward"]))
-    == "Used 6 of 7 rows. Omitted 1: 1 total line."
+    == "Used 6 of 7 rows. Omitted 1 total line."
 }
 
 test "a dictionary is broken by a vanished column, or by having none" {
@@ -22,7 +22,7 @@ test "a dictionary is broken by a vanished column, or by having none" {
 test "a total of no rows is broken, and not zero" {
   filter = Filter { column: "Ward", value: "East" }
   expect verdict(wards, :question(Question { measure: "Requests", summary: :total, filter }))
-    .ends_with("can use. Used 0 of 6 rows. Omitted 6: 6 outside the filter.")
+    .ends_with("can use. Used 0 of 6 rows. Omitted 6 outside the filter.")
 }
 
 test "a rate over nothing is broken" {

@@ -62,8 +62,10 @@ fn point_for(question: Question, figure: Figure, is_partial: Bool) -> Point {
   Point { label, period, value: figure.value, is_partial }
 }
 
-// A row with no date belongs to no period of a trend.
+// A headline needs no mark, since its tally says what it lacks. A row with no date belongs to no
+// period of a trend.
 fn groups_with_gaps(question: Question, answer: Answer) -> Set<Group> {
+  if question.shape == :headline { return Set() }
   faulty = answer.omitted.filter(it => it.omission is some(omission) and omission.is_fault())
   Set.of(faulty.filter(it => question.step() is none or it.date is not none).map(it => it.group))
 }

@@ -103,7 +103,13 @@ pub fn OmittedRows.text(self) -> Text {
 
 // What every block says about its rows.
 pub fn tally(used: Int, row_count: Int, omitted: [OmittedRows]) -> Text {
-  count = omitted.sum(rows => rows.numbers.size)
-  reasons = if count == 0 { "" } else { ": {omitted.map(rows => rows.text()).join(", ")}" }
-  "Used {used.with_commas()} of {row_count.with_noun("row", "rows")}. Omitted {count.with_commas()}{reasons}."
+  reasons = omitted.map(rows => rows.text()).join(", ")
+  count = omitted.sum(rows => rows.numbers.size).with_commas()
+  rest = match omitted.size {
+    0 => "0"
+    1 => reasons
+    else => "{count}: {reasons}"
+  }
+
+  "Used {used.with_commas()} of {row_count.with_noun("row", "rows")}. Omitted {rest}."
 }

@@ -51,7 +51,7 @@ test "a filter and an average are both in the title" {
     "Population, on average, by year (North)",
     "Dec 2025 to Feb 2026",
     "The sum of Population at each date, averaged over the dates, where Ward is “North”.",
-    "Used 3 of 6 rows. Omitted 3: 3 outside the filter.",
+    "Used 3 of 6 rows. Omitted 3 outside the filter.",
   ]
 }
 
