@@ -2,3 +2,60 @@
 @import "./published.css";
 
 @palette { color: #0f6b6b; gray: warm }
+
+:root { --font-size: 14px; --radius: 8px }
+
+/* The frame */
+
+.app { display: flex; flex-direction: column; height: 100dvh }
+
+.top-bar { display: flex; gap: 8px 24px; align-items: center; min-height: 54px; padding: 0 16px; border-bottom: 1px solid var(--border); background: var(--card) }
+.top-bar .brand { display: flex; gap: 8px; align-items: center; margin: 0; font: 700 21px Charter, Georgia, serif }
+.top-bar .brand svg { color: var(--primary-text) }
+.top-bar .actions { display: flex; gap: 6px; align-items: center; margin-left: auto }
+
+.banner { display: flex; flex-wrap: wrap; gap: 6px 12px; align-items: center; justify-content: center; margin: 0; padding: 7px 16px; border-bottom: 1px solid var(--border); background: color-mix(in srgb, var(--primary) 9%, var(--card)) }
+.banner.danger { background: color-mix(in srgb, var(--destructive) 12%, var(--card)) }
+
+/* The builder: an outline, the page on a desk, and an inspector */
+
+.builder { display: grid; flex: 1; grid-template-columns: 248px minmax(0, 1fr) 336px; min-height: 0 }
+.builder > * { overflow-y: auto }
+
+.outline { padding: 4px 12px 20px; border-right: 1px solid var(--border); background: var(--card) }
+.outline h2 { margin: 16px 6px 6px; color: var(--muted-foreground); font-size: 11.5px; font-weight: 650; letter-spacing: .07em; text-transform: uppercase }
+.outline-row { display: flex; gap: 8px; align-items: center; width: 100%; min-width: 0; padding: 7px 8px; border-radius: 6px; text-align: left }
+.outline-row:hover { background: var(--muted) }
+.outline-row[aria-current=true] { background: color-mix(in srgb, var(--primary) 13%, var(--card)); color: var(--primary-text) }
+.outline-row span { flex: 1; overflow: hidden; text-overflow: ellipsis; white-space: nowrap }
+.outline-row svg { flex: none; color: var(--muted-foreground) }
+.adders { display: grid; grid-auto-flow: dense; grid-template-columns: 1fr 1fr; gap: 6px }
+.adders button { justify-content: start; padding-inline: 8px }
+.adders small { grid-column: 1 / -1; order: 1; color: var(--muted-foreground) }
+
+.desk { padding: 24px; background: light-dark(#e9e7e0, #17191a) }
+.desk .published { border-radius: 3px; box-shadow: 0 1px 2px #0002, 0 10px 30px #0001 }
+.pickable { position: relative; border-radius: 1px; outline: 2px solid transparent; outline-offset: 8px; scroll-margin: 32px; cursor: pointer }
+.pickable:hover { outline-color: #0f6b6b33 }
+.pickable.is-selected { outline-color: #0f6b6b }
+
+.inspector { display: flex; flex-direction: column; gap: 16px; padding: 10px 18px 28px; border-left: 1px solid var(--border); outline: none; background: var(--card) }
+.inspector > header { display: flex; gap: 6px; align-items: center; min-height: 36px; margin-bottom: -6px }
+.inspector h2 { display: flex; flex: 1; gap: 8px; align-items: center; margin: 0; font-size: 16px }
+.inspector p { margin: 0 }
+.closes-inspector { display: none }
+
+/* On a narrow screen, the page scrolls as one, and the inspector slides over its lower half. */
+@media (width < 980px) {
+  .app { height: auto; min-height: 100dvh }
+  .builder { display: flex; flex-direction: column }
+  .builder > * { overflow-y: visible }
+  .outline { border-right: 0 }
+  .desk { padding: 12px 8px }
+  .builder:has(.inspector.is-open) .desk { padding-bottom: 56dvh }
+  .pickable { scroll-margin-bottom: 57dvh }
+  .inspector { position: fixed; z-index: 2; inset: auto 0 0; height: 55dvh; overflow-y: auto; border: 0; border-radius: 14px 14px 0 0; box-shadow: 0 -4px 24px #0004 }
+  .inspector:not(.is-open) { display: none }
+  .inspector > header { position: sticky; z-index: 1; top: -10px; padding-block: 6px; background: var(--card) }
+  .closes-inspector { display: inline-flex }
+}

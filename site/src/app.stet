@@ -1,5 +1,66 @@
+// Preface builds the page that introduces an open dataset. README.md has a map of the code.
+import icons { Icon }
+import widgets/shortcuts
+import widgets/toasts
+import widgets/tooltips
+import ./editor/inspector { Inspector }
+import ./editor/outline { Outline }
 import ./editor/preview { Preview }
+import ./editor/work
+
+type Command = undo | redo
+
+const commands = [
+  shortcuts.Command { id: Command.undo, label: "Undo", keys: "mod+z" },
+  shortcuts.Command { id: Command.redo, label: "Redo", keys: "mod+shift+z" },
+]
 
 view Page() {
-  <main><Preview/></main>
+  var listener = shortcuts.Listener()
+
+  <div
+    class="app"
+    on.keydown={match @listener.press(event, commands) else return {
+      :undo => work.undo()
+      :redo => work.redo()
+    }}
+  >
+    <TopBar/>
+    if work.has_save_failed {
+      <p class="banner danger" role="alert">"This browser couldn't save your changes."</p>
+    }
+    <main class="builder">
+      <Outline/>
+      <div class="desk"><Preview/></div>
+      <Inspector/>
+    </main>
+    <toasts.ToastList/>
+    <tooltips.Tooltips/>
+  </div>
+}
+
+view TopBar() {
+  <header class="top-bar">
+    <p class="brand"><Icon name={icons.book_open_check}/>"Preface"</p>
+    <div class="actions">
+      <button
+        class="ghost icon"
+        aria-label="Undo"
+        data-tip="Undo"
+        disabled={not work.can_undo}
+        on.click={work.undo()}
+      >
+        <Icon name={icons.undo_2}/>
+      </button>
+      <button
+        class="ghost icon"
+        aria-label="Redo"
+        data-tip="Redo"
+        disabled={not work.can_redo}
+        on.click={work.redo()}
+      >
+        <Icon name={icons.redo_2}/>
+      </button>
+    </div>
+  </header>
 }

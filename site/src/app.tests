@@ -1,8 +1,68 @@
-import test_tabs { css, open_tab }
+import test_tabs { BrowserTab, css, open_tab }
 
 with test_tabs
+
+fn titles(tab: BrowserTab) -> List<Text> { tab.texts(css(".pb-block h2")) }
 
 test "a first visit shows the example" {
   tab = open_tab("/")
   expect tab.texts(css(".published h1")) == ["Street repair requests"]
+  expect tab.count(css(".pb-block")) == 8 and tab.count(css(".pb-tally")) == 8
+}
+
+test "a new block goes after the selected one, and shows something new" {
+  tab = open_tab("/")
+  tab.click("Headline: Requests")
+  tab.click("Add a headline")
+  expect titles(tab)[..3] == ["Requests", "Fixed on time", "On-time rate"]
+  tab.click("Remove block")
+  expect titles(tab)[..3] == ["Requests", "On-time rate", "Population"]
+}
+
+test "blocks are put in order by dragging" {
+  tab = open_tab("/")
+  tab.drag("Headline: Population", "Headline: Requests")
+  expect titles(tab)[..3] == ["Population", "Requests", "On-time rate"]
+}
+
+test "what's typed shows at once, and is still there after a reload" {
+  tab = open_tab("/")
+  tab.click("Title and introduction")
+  tab.type("Page title", "Potholes")
+  tab.click(css(".pb-block h2", text: "Population"))
+  tab.type("Block title", "Residents")
+  tab.type("Caption", "An estimate.")
+  tab.reload()
+  expect tab.texts(css(".published h1")) == ["Potholes"] and titles(tab)[2] == "Residents"
+  expect tab.texts(css(".pb-caption"))[0] == "An estimate."
+}
+
+test "a run of typing is one step to undo, and a removal is another" {
+  tab = open_tab("/")
+  expect tab.is_disabled("Undo")
+  tab.click("Headline: Requests")
+  tab.type("Block title", "Re")
+  tab.type("Block title", "Reports")
+  tab.click("Remove block")
+  tab.press("ctrl+z")
+  expect titles(tab)[0] == "Reports"
+  tab.click("Undo")
+  expect titles(tab)[0] == "Requests" and tab.is_disabled("Undo")
+  tab.click("Redo")
+  expect titles(tab)[0] == "Reports"
+}
+
+test "two tabs share one page, and neither can undo the other's work" {
+  (first, second) = (open_tab("/"), open_tab("/"))
+  first.click("Add a dictionary")
+  second.click("Add a trend")
+  expect titles(first).size == 10 and titles(first) == titles(second)
+  expect first.is_disabled("Undo")
+}
+
+test "the editor is told if her work can't be saved" {
+  tab = open_tab("/")
+  tab.set_storage_full(true)
+  tab.click("Add a headline")
+  expect tab.count(css(".banner.danger")) == 1 and titles(tab).size == 9
 }

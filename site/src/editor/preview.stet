@@ -4,11 +4,19 @@ import markup
 import ../publish/blocks
 import ../publish/reports { Outcome }
 import ../rules/drafts { Block }
+import ./place
 import ./work
 
 pub view Preview() {
   <article class="published" aria-label="Preview">
-    <Published html={blocks.draw_masthead(work.draft)}/>
+    <div
+      id="masthead"
+      class="pickable"
+      class.is-selected={place.selected is none}
+      on.click={place.select(none)}
+    >
+      <Published html={blocks.draw_masthead(work.draft)}/>
+    </div>
     <div class="pb-blocks">
       for block in work.draft.blocks {
         outcome = work.outcomes.get(block.id) else continue
@@ -19,7 +27,12 @@ pub view Preview() {
 }
 
 view BlockPreview(block: Block, outcome: Outcome) {
-  <div class="pb-{block.content.kind().name}-place">
+  <div
+    id="block-{block.id}"
+    class="pickable pb-{block.content.kind().name}-place"
+    class.is-selected={place.selected?.id == block.id}
+    on.click={place.select(block.id)}
+  >
     match outcome {
       :shown(report) => <Published
         html={blocks.draw_block(block, report, work.draft.descriptions)}

@@ -1,14 +1,81 @@
-// The table and the draft that the editor is working on, and what's worked out from them.
+// The table and the draft that the editor is working on, and what's worked out from them. Every
+// change goes through `change`, which saves it in the browser and makes it a step to undo.
+import json { Json }
+import storage
+import extra/undo { History }
 import ../example/example
-import ../publish/reports { Outcome }
+import ../publish/reports
+import ../rules/drafts { Block, Draft }
 import ../table/datasets
-import ../table/tables
+import ../table/tables { Table }
 
-var source: Text = example.november
-pub var draft = example.draft()
+// `source` is the table as it was pasted.
+pub data Work { source: Text, draft: Draft }
+pub Work is Json
 
-live table = tables.read_table(@source) catch _ { tables.Table { row_count: 0, columns: [] } }
-pub live dataset = datasets.read_dataset(@table, @draft.roles)
+var history = History<Work>.new(200)
+
+// The field that the last change was typed in, if any.
+var typing_in: Text? = none
+
+live store =
+  storage.slot("work", example_work(), shows_notice: false, on.outside_change: forget_steps())
+
+pub live has_save_failed = @store.has_failed
+pub live can_undo = @history.can_undo()
+pub live can_redo = @history.can_redo()
+
+// Each of these depends on as little as it can, so that typing a caption doesn't add up the table
+// again.
+live source = @store.value.source
+pub live draft = @store.value.draft
+live roles = @draft.roles
+live contents = @draft.blocks.map(block => (block.id, block.content))
+
+pub live table = tables.read_table(@source) catch _ { Table { row_count: 0, columns: [] } }
+pub live dataset = datasets.read_dataset(@table, @roles)
 
 // Each block's outcome, by its id.
-pub live outcomes = Map.of(@draft.blocks, it => (it.id, reports.outcome_of(@dataset, it.content)))
+pub live outcomes =
+  Map.of(@contents, ((id, content)) => (id, reports.outcome_of(@dataset, content)))
+
+fn example_work() -> Work { Work { source: example.november, draft: example.draft() } }
+
+// A run of changes to one `field` is undone as one step.
+pub fn change(make_change: fn(edit Draft), field: Text? = none) {
+  var next = copy @store.value
+  make_change(edit next.draft)
+  replace_with(next, field)
+}
+
+pub fn change_block(id: Int, make_change: fn(edit Block), field: Text? = none) {
+  change(draft => if edit draft.block(id) is some(block) { make_change(edit block) }, field: field)
+}
+
+fn replace_with(next: Work, field: Text? = none) {
+  if next == @store.value { return }
+  if field is none or field != @typing_in { @history.record(@store.value) }
+  @typing_in = field
+  @store.set(next)
+}
+
+pub fn undo() {
+  var work = copy @store.value
+  if @history.undo(edit work) { restore(work) }
+}
+
+pub fn redo() {
+  var work = copy @store.value
+  if @history.redo(edit work) { restore(work) }
+}
+
+fn restore(work: Work) {
+  @typing_in = none
+  @store.set(work)
+}
+
+// Undo mustn't erase what another tab has done.
+fn forget_steps() {
+  @history.clear()
+  @typing_in = none
+}

@@ -1,0 +1,24 @@
+// Where the editor is in the builder. None of this is saved.
+import ../rules/drafts { Block }
+import ./work
+
+// With no block selected, the inspector shows the page's title and introduction.
+var selected_id: Int? = none
+
+// On a phone, the inspector covers the page, so it stays closed until something is picked.
+pub var is_inspector_open = false
+
+pub live selected: Block? = work.draft.blocks.first_where(block => block.id == @selected_id)
+
+pub fn select(id: Int?) {
+  @selected_id = id
+  @is_inspector_open = true
+}
+
+// Selects a block, or the masthead, and scrolls the preview to it.
+pub fn go_to(id: Int?) {
+  select(id)
+  Window.scroll_into_view(if id is some(block) { "block-{block}" } else { "masthead" })
+}
+
+pub fn close_inspector() { @is_inspector_open = false }
