@@ -11,7 +11,6 @@
 
 .top-bar { display: flex; gap: 8px 24px; align-items: center; min-height: 54px; padding: 0 16px; border-bottom: 1px solid var(--border); background: var(--card) }
 .top-bar .brand { display: flex; gap: 8px; align-items: center; margin: 0; font: 700 21px Charter, Georgia, serif }
-.top-bar .brand svg { color: var(--primary-text) }
 .top-bar .actions { display: flex; gap: 6px; align-items: center; margin-left: auto }
 
 .banner { display: flex; flex-wrap: wrap; gap: 6px 12px; align-items: center; justify-content: center; margin: 0; padding: 7px 16px; border-bottom: 1px solid var(--border); background: color-mix(in srgb, var(--primary) 9%, var(--card)) }
@@ -19,7 +18,7 @@
 
 /* The builder: an outline, the page on a desk, and an inspector */
 
-.builder { display: grid; flex: 1; grid-template-columns: 248px minmax(0, 1fr) 336px; min-height: 0 }
+.builder { display: grid; flex: 1; grid-template-columns: 264px minmax(0, 1fr) 336px; min-height: 0 }
 .builder > * { overflow-y: auto }
 
 .outline { padding: 4px 12px 20px; border-right: 1px solid var(--border); background: var(--card) }
@@ -29,6 +28,10 @@
 .outline-row[aria-current=true] { background: color-mix(in srgb, var(--primary) 13%, var(--card)); color: var(--primary-text) }
 .outline-row span { flex: 1; overflow: hidden; text-overflow: ellipsis; white-space: nowrap }
 .outline-row svg { flex: none; color: var(--muted-foreground) }
+.outline ul { gap: 1px }
+.outline li { gap: 0; min-width: 0; min-height: 0; padding: 0; border-color: transparent }
+.outline li .outline-row { flex: 1 1 0; width: auto }
+.outline > .outline-row { padding-left: 41px }
 .adders { display: grid; grid-auto-flow: dense; grid-template-columns: 1fr 1fr; gap: 6px }
 .adders button { justify-content: start; padding-inline: 8px }
 .adders small { grid-column: 1 / -1; order: 1; color: var(--muted-foreground) }
@@ -59,3 +62,31 @@
   .inspector > header { position: sticky; z-index: 1; top: -10px; padding-block: 6px; background: var(--card) }
   .closes-inspector { display: inline-flex }
 }
+
+/* The inspector's fields */
+
+.inspector :is(label, legend) { font-weight: 600 }
+.inspector :is(small, select, input, textarea), .inspector .tick { font-weight: 400 }
+.inspector fieldset { min-width: 0; margin: 0; padding: 0; border: 0 }
+.inspector select { width: 100% }
+.inspector legend { margin-bottom: 6px; padding: 0 }
+.pair { display: grid; grid-auto-columns: minmax(0, 1fr); grid-auto-flow: column; gap: 10px; align-items: end }
+.pair .tick { padding-bottom: 8px }
+.ticks { display: grid; gap: 6px }
+
+.choices { display: grid; gap: 5px }
+.choice { display: grid; grid-template-columns: auto 1fr auto; gap: 1px 9px; align-items: center; padding: 7px 10px; border: 1px solid var(--border); border-radius: var(--radius); cursor: pointer }
+.choice input { grid-area: 1 / 1 }
+.choice b { grid-area: 1 / 2; font-weight: 600 }
+.choice svg { grid-area: 1 / 3 }
+.choice small { grid-area: 2 / 2 / 3 / 4; margin: 0; padding: 0; color: var(--muted-foreground); line-height: 1.35 }
+.choice:has(:checked) { border-color: var(--primary); background: color-mix(in srgb, var(--primary) 8%, var(--card)) }
+.choice.is-refused { border-style: dashed; background: var(--muted); color: var(--muted-foreground); opacity: 1; cursor: not-allowed }
+.choice.is-refused:has(:checked) { border-color: var(--destructive) }
+
+.account { padding-block: 14px; border-block: 1px solid var(--border) }
+.account h3 { margin: 0 0 6px; font-size: 14px }
+.account progress { display: block; width: 100% }
+.account ul { margin: 0; padding: 0; list-style: none }
+.account li { margin-top: 6px }
+.account small { color: var(--muted-foreground) }

@@ -1,8 +1,10 @@
 // The panel where the selected block, or the page's masthead, is edited.
 import icons { Icon }
-import ../rules/drafts { Block }
+import ../publish/reports { Report }
+import ../rules/drafts { Block, Content }
 import ./outline { KindIcon }
 import ./place
+import ./question_fields { QuestionFields }
 import ./work
 
 pub view Inspector() {
@@ -45,6 +47,10 @@ view MastheadInspector() {
 }
 
 view BlockInspector(block: Block) {
+  live outcome = work.outcomes.get(block.id)
+
+  fn show(content: Content) { work.change_block(block.id, it => it.content = content) }
+
   <header>
     <h2><KindIcon kind={block.content.kind()}/>{block.content.kind().label}</h2>
     <button
@@ -57,6 +63,14 @@ view BlockInspector(block: Block) {
     </button>
     <DoneButton/>
   </header>
+  if @outcome is some(:broken(problem)) {
+    <p class="alert danger" role="alert">{problem.explanation()}</p>
+  }
+  match block.content {
+    :question(question) => <QuestionFields question={question} on.change={show(:question(value))}/>
+    :dictionary(listed) => <DictionaryFields listed={listed} on.change={show(:dictionary(value))}/>
+  }
+  if @outcome is some(:shown(report)) { <RowAccount report={report}/> }
   <label>
     "Block title"
     <input
@@ -83,4 +97,42 @@ fn remove(id: Int) {
   work.change(draft => draft.blocks.retain(block => block.id != id))
   place.select(none)
   place.close_inspector()
+}
+
+view DictionaryFields(listed: [Text], on.change: List<Text>) {
+  live names = work.table.names() + listed.filter(name => not work.dataset.has(name))
+
+  <fieldset class="ticks">
+    <legend>"Columns to list"</legend>
+    for name in @names {
+      <label class="tick">
+        <input
+          type="checkbox"
+          checked={listed.has(name)}
+          on.change={on.change(@names.filter(it => if it == name {
+            checked
+          } else {
+            listed.has(it)
+          }))}
+        />
+        if work.dataset.has(name) { {name} } else { "{name} (vanished)" }
+      </label>
+    }
+  </fieldset>
+  <p class="muted">"Their descriptions are written under Columns."</p>
+}
+
+// Says just which rows were omitted, so that they can be looked up in the table.
+view RowAccount(report: Report) {
+  <section class="account" aria-label="Rows">
+    <h3>"{report.used.with_commas()} of {report.row_count.with_noun("row", "rows")} used"</h3>
+    <progress value={report.used} max={report.row_count} aria-hidden="true"></progress>
+    <ul>
+      for i, rows in report.omitted key i {
+        <li class.warning={rows.omission.is_fault()}>
+          "{rows.text()} "<small>{rows.list()}</small>
+        </li>
+      }
+    </ul>
+  </section>
 }

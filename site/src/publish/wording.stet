@@ -5,6 +5,8 @@ import ../rules/readings { Omission, Reading }
 import ../table/datasets { Dataset }
 import ./numbers
 
+const runs_named = 8
+
 pub fn title(question: Question) -> Text {
   measure = question.measure else "Rows"
   subject = if question.summary == :average { "{measure}, on average" } else { measure }
@@ -99,6 +101,22 @@ pub fn OmittedRows.text(self) -> Text {
     :unreadable(column) => "{count} with {column} unreadable"
     :outranked => "{count} outside the places shown"
   }
+}
+
+// The rows' numbers, such as "rows 1–60, 63".
+pub fn OmittedRows.list(self) -> Text {
+  var runs = List<(Int, Int)>()
+  for number in @numbers {
+    if edit runs.last() is some(run) and run.1 == number - 1 {
+      run.1 = number
+    } else {
+      runs.push((number, number))
+    }
+  }
+
+  named = runs.first_items(runs_named).map(((a, b)) => if a == b { "{a}" } else { "{a}–{b}" })
+  more = if runs.size > runs_named { " and more" } else { "" }
+  "{if @numbers.size == 1 { "row" } else { "rows" }} {named.join(", ")}{more}"
 }
 
 // What every block says about its rows.

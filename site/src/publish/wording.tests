@@ -60,6 +60,12 @@ test "no dates are given if a row that was used has none" {
   expect words_for(text, Question { measure: "Requests", summary: :total })[1] == ""
 }
 
+test "omitted rows are listed in runs" {
+  expect OmittedRows { omission: :outranked, numbers: [4] }.list() == "row 4"
+  expect OmittedRows { omission: :outranked, numbers: [1, 2, 3, 7, 9, 10] }.list()
+    == "rows 1–3, 7, 9–10"
+}
+
 test "a large count has commas" {
   expect tally(1200, 1200, []) == "Used 1,200 of 1,200 rows. Omitted 0."
 }

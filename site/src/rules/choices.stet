@@ -14,6 +14,21 @@ pub fn summary_refusal(dataset: Dataset, question: Question, summary: Summary) -
   refusal(dataset, dated(dataset, plain))
 }
 
+// Why a question's figures can't be drawn in this shape's chart.
+pub fn chart_refusal(dataset: Dataset, question: Question, shape: Shape) -> Refusal? {
+  reason = try refusal(dataset, Question { ..question, shape })
+  if reason is :no_whole | :negative_shares(_) | :nothing_accumulates { reason } else { none }
+}
+
+// The columns that hold numbers.
+pub fn measures(dataset: Dataset) -> List<Text> {
+  dataset.fields.filter_map(it => if it.role.kind is :count | :snapshot | :rate {
+    it.name
+  } else {
+    none
+  })
+}
+
 // The summary is kept if the new measure is like the old one, or takes the place of one that has
 // vanished.
 pub fn with_measure(dataset: Dataset, question: Question, measure: Text?) -> Question {
@@ -28,7 +43,7 @@ pub fn with_measure(dataset: Dataset, question: Question, measure: Text?) -> Que
 // A chart that doesn't suit the new summary gives way to the plain one.
 pub fn with_summary(dataset: Dataset, question: Question, summary: Summary) -> Question {
   var changed = Question { ..question, summary }
-  if refusal(dataset, changed) is some(:no_whole | :negative_shares(_) | :nothing_accumulates) {
+  if chart_refusal(dataset, changed, changed.shape) is not none {
     match edit changed.shape {
       :ranking(ranking) => ranking.chart = :bars
       :trend(trend) => trend.chart = :line
@@ -100,8 +115,8 @@ pub fn new_trend(dataset: Dataset) -> Shape? {
 // The questions of this shape that the table can answer: one for each column of numbers, and then
 // one that counts rows.
 pub fn questions_for(dataset: Dataset, shape: Shape) -> List<Question> {
-  measures: List<Text?> = dataset.fields.map(field => some(field.name)) + [none]
-  measures.filter_map(measure => {
+  candidates: List<Text?> = measures(dataset).map(name => some(name)) + [none]
+  candidates.filter_map(measure => {
     var question = Question { shape, measure, summary: :total }
     question.summary = usual_summary(dataset, question)
     if question.summary == :total and edit question.shape is :trend(trend) {

@@ -57,10 +57,10 @@ test "no run of offered choices leads to a refused question" (
     :ranking(Ranking { category: "Ward", chart: :shares })
   }
 
-  measures = questions_for(dataset, :headline).map(it => it.measure)
+  offered = questions_for(dataset, :headline).map(it => it.measure)
   var question = dated(dataset, Question { shape, measure: "Requests", summary: :total })
   for (pick, summary) in steps {
-    question = with_measure(dataset, question, measures[pick])
+    question = with_measure(dataset, question, offered[pick])
     expect refusal(dataset, question) is none
     if summary_refusal(dataset, question, summary) is none {
       question = with_summary(dataset, question, summary)
