@@ -13,6 +13,10 @@
 .top-bar .brand { display: flex; gap: 8px; align-items: center; margin: 0; font: 700 21px Charter, Georgia, serif }
 .top-bar .actions { display: flex; gap: 6px; align-items: center; margin-left: auto }
 
+.top-bar [role=tablist] { align-self: stretch; margin: 0; border: 0; box-shadow: none }
+.top-bar [role=tab] { height: auto }
+.screen { display: flex; flex: 1; flex-direction: column; min-height: 0; margin: 0; padding: 0; overflow-y: auto; outline: none }
+
 .banner { display: flex; flex-wrap: wrap; gap: 6px 12px; align-items: center; justify-content: center; margin: 0; padding: 7px 16px; border-bottom: 1px solid var(--border); background: color-mix(in srgb, var(--primary) 9%, var(--card)) }
 .banner.danger { background: color-mix(in srgb, var(--destructive) 12%, var(--card)) }
 
@@ -41,6 +45,12 @@
 .pickable { position: relative; border-radius: 1px; outline: 2px solid transparent; outline-offset: 8px; scroll-margin: 32px; cursor: pointer }
 .pickable:hover { outline-color: #0f6b6b33 }
 .pickable.is-selected { outline-color: #0f6b6b }
+
+.broken { height: 100%; padding: 14px 16px; border: 1.5px dashed #c2412d; border-radius: 6px; background: #fdf1ed; font-size: 15px }
+.broken h2 { margin: 2px 0; color: inherit; font: 700 19px/1.25 var(--serif) }
+.broken p { margin: 0 }
+.broken small { color: var(--soft-ink) }
+.flag { display: flex; gap: 5px; align-items: center; color: #ab3320; font-size: 12px; font-weight: 700; letter-spacing: .06em; text-transform: uppercase }
 
 .inspector { display: flex; flex-direction: column; gap: 16px; padding: 10px 18px 28px; border-left: 1px solid var(--border); outline: none; background: var(--card) }
 .inspector > header { display: flex; gap: 6px; align-items: center; min-height: 36px; margin-bottom: -6px }
@@ -90,3 +100,34 @@
 .account ul { margin: 0; padding: 0; list-style: none }
 .account li { margin-top: 6px }
 .account small { color: var(--muted-foreground) }
+
+/* The screens that are read from top to bottom */
+
+.sheet { display: flex; flex-direction: column; gap: 12px; width: min(100%, 1040px); margin: 0 auto; padding: 28px 16px 48px }
+.sheet > header { display: flex; flex-wrap: wrap; gap: 12px; align-items: center; justify-content: space-between }
+.sheet h1 { margin: 0; font: 700 28px/1.2 Charter, Georgia, serif }
+.sheet p { margin: 0 }
+
+.kind-guide { display: grid; grid-template-columns: repeat(auto-fit, minmax(140px, 1fr)); gap: 10px 16px; margin: 8px 0 }
+.kind-guide dd { margin: 4px 0 0; color: var(--muted-foreground); font-size: 12.5px; line-height: 1.35 }
+
+.column-card { display: grid; grid-template-columns: 240px minmax(0, 1fr); gap: 10px 24px; padding: 16px 18px; border: 1px solid var(--border); border-radius: 10px; background: var(--card) }
+.column-card.is-unconfirmed { border-color: #d9a441; box-shadow: inset 4px 0 #d9a441 }
+.column-card h2 { margin: 0; font-size: 16px }
+.column-name { display: flex; flex-direction: column; gap: 3px; align-items: start; overflow-wrap: anywhere }
+.column-name button { margin-top: 6px }
+.confirmed { display: flex; gap: 4px; align-items: center; color: var(--primary-text); font-size: 13px }
+.column-role { display: grid; gap: 9px }
+.column-role .segmented { flex-wrap: wrap; justify-self: start }
+.column-role .segmented [aria-pressed=true] { background: var(--primary); color: var(--primary-foreground) }
+.formula { display: flex; flex-wrap: wrap; gap: 8px; align-items: end }
+.formula label { flex: 1 1 150px; font-size: 13px }
+.formula span { padding-bottom: 4px; font-size: 20px }
+.agreement { font-size: 13px }
+.column-words { display: flex; gap: 8px }
+.column-words input { flex: 1; min-width: 0 }
+.column-words input + input { flex: 0 0 110px }
+
+@media (width < 720px) {
+  .column-card { grid-template-columns: minmax(0, 1fr); padding: 14px }
+}

@@ -1,10 +1,13 @@
 // Preface builds the page that introduces an open dataset. README.md has a map of the code.
 import icons { Icon }
 import widgets/shortcuts
+import widgets/tabs
 import widgets/toasts
 import widgets/tooltips
+import ./editor/columns { Columns }
 import ./editor/inspector { Inspector }
 import ./editor/outline { Outline }
+import ./editor/place { Screen }
 import ./editor/preview { Preview }
 import ./editor/work
 
@@ -29,19 +32,37 @@ view Page() {
     if work.has_save_failed {
       <p class="banner danger" role="alert">"This browser couldn't save your changes."</p>
     }
-    <main class="builder">
-      <Outline/>
-      <div class="desk"><Preview/></div>
-      <Inspector/>
-    </main>
+    <tabs.Panel id="screens" class="screen">
+      match place.screen {
+        :columns => <Columns/>
+        :page => <Builder/>
+      }
+    </tabs.Panel>
     <toasts.ToastList/>
     <tooltips.Tooltips/>
   </div>
 }
 
+view Builder() {
+  <main class="builder">
+    <Outline/>
+    <div class="desk"><Preview/></div>
+    <Inspector/>
+  </main>
+}
+
 view TopBar() {
   <header class="top-bar">
     <p class="brand"><Icon name={icons.book_open_check}/>"Preface"</p>
+    <tabs.Tabs
+      id="screens"
+      aria-label="Screens"
+      items={Screen.all}
+      selected={place.screen}
+      on.select={place.show(value)}
+    >
+      view label(screen) { {screen.label} }
+    </tabs.Tabs>
     <div class="actions">
       <button
         class="ghost icon"

@@ -2,6 +2,13 @@
 import ../rules/drafts { Block }
 import ./work
 
+pub table Screen | label: Str {
+  columns        | "Columns"
+  page           | "Page"
+}
+
+pub var screen = Screen.page
+
 // With no block selected, the inspector shows the page's title and introduction.
 var selected_id: Int? = none
 
@@ -9,6 +16,8 @@ var selected_id: Int? = none
 pub var is_inspector_open = false
 
 pub live selected: Block? = work.draft.blocks.first_where(block => block.id == @selected_id)
+
+pub fn show(screen: Screen) { @screen = screen }
 
 pub fn select(id: Int?) {
   @selected_id = id

@@ -1,9 +1,11 @@
 // The page as it will be published.
 import browser
+import icons { Icon }
 import markup
 import ../publish/blocks
-import ../publish/reports { Outcome }
+import ../publish/reports { Outcome, Problem }
 import ../rules/drafts { Block }
+import ./outline
 import ./place
 import ./work
 
@@ -37,9 +39,23 @@ view BlockPreview(block: Block, outcome: Outcome) {
       :shown(report) => <Published
         html={blocks.draw_block(block, report, work.draft.descriptions)}
       />
-      :broken(problem) => <p>{problem.explanation()}</p>
+      :broken(problem) => <BrokenBlock block={block} problem={problem}/>
     }
   </div>
+}
+
+// A broken block shows no figures, not even its last ones.
+view BrokenBlock(block: Block, problem: Problem) {
+  rows = work.dataset.row_count
+
+  <section class="broken">
+    <p class="flag"><Icon name={icons.unlink}/>"Broken"</p>
+    <h2>{outline.name_of(block)}</h2>
+    <p>{problem.explanation()}</p>
+    if problem is not :no_rows(_) {
+      <small>"Used 0 of {rows.with_noun("row", "rows")}. Omitted {rows.with_commas()}."</small>
+    }
+  </section>
 }
 
 // A view can't draw an Html, so it's handed to the browser, again whenever it changes.

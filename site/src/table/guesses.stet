@@ -26,6 +26,15 @@ pub fn guess_role(table: Table, column: Column) -> Role {
   role
 }
 
+// A role with the kind that the editor has picked, and a guess at what else that kind needs.
+pub fn as_kind(table: Table, column: Column, role: Role, kind: Kind) -> Role {
+  if kind == :rate and role.numerator is none and find_formula(table, column, true) is some(rate) {
+    return Role { ..rate, unit: role.unit }
+  }
+
+  Role { ..role, kind, is_day_first: role.is_day_first or kind == :date and is_day_first(column) }
+}
+
 fn guess_kind(column: Column) -> Kind {
   cells = sample_of(column)
   if looks_like_dates(column) and mostly(cells, cell => is_date(cell)) { return :date }
@@ -63,6 +72,11 @@ fn is_date(cell: Str) -> Bool {
 
 fn is_day_first(column: Column) -> Bool {
   column.cells.any(cell => read_date(cell, false) is none and read_date(cell, true) is not none)
+}
+
+// Whether any of these dates depends on which comes first, the day or the month.
+pub fn date_order_matters(cells: [Text]) -> Bool {
+  cells.any(cell => read_date(cell, false) != read_date(cell, true))
 }
 
 // Looks for two columns that give this one when they're divided.

@@ -35,6 +35,13 @@ test "a rate's parts are found by dividing, whatever it's called" {
     == Role { kind: :rate, numerator: "Fires", denominator: "Residents", per: :hundred_thousand }
 }
 
+test "a column that's picked as a rate has its parts found" {
+  table = tables.read_table("Seats,Taken,Use\n50,25,50\n20,5,25")
+  guess = guess_role(table, table.columns[2])
+  expect guess.kind == :count
+  expect as_kind(table, table.columns[2], guess, :rate).denominator == "Seats"
+}
+
 test "a rate that no two columns give is left without parts" {
   expect roles_of("Homes,Sold,Median price\n50,4,310000\n31,9,280000")[2] == Role { kind: :rate }
 }
