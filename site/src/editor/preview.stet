@@ -9,10 +9,12 @@ import ./outline
 import ./place
 import ./work
 
+// A click on a part selects it. The outline does the same for the keyboard.
 pub view Preview() {
   <article class="published" aria-label="Preview">
     <div
       id="masthead"
+      role="presentation"
       class="pickable"
       class.is-selected={place.selected is none}
       on.click={place.select(none)}
@@ -31,6 +33,7 @@ pub view Preview() {
 view BlockPreview(block: Block, outcome: Outcome) {
   <div
     id="block-{block.id}"
+    role="presentation"
     class="pickable pb-{block.content.kind().name}-place"
     class.is-selected={place.selected?.id == block.id}
     on.click={place.select(block.id)}

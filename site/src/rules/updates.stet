@@ -1,0 +1,93 @@
+// Carries a draft over to a new table, and from a column that has vanished to its replacement.
+import ../table/guesses
+import ../table/roles { Role }
+import ../table/tables { Table }
+import ./drafts { Content, Draft }
+import ./questions { Question }
+
+// A column keeps its role, but has to be confirmed again if it no longer looks as it did. No block
+// is moved to another column, however alike the two are.
+pub fn carry_over(edit draft: Draft, before: Table, after: Table) {
+  draft.unconfirmed.retain(name => after.names().has(name))
+  for column in after.columns {
+    guess = guesses.guess_role(after, column)
+    is_new = not draft.roles.has(column.name)
+    if is_new { draft.roles[column.name] = guess }
+    is_as_before = before.columns.first_where(it => it.name == column.name) is some(earlier)
+      and looks_alike(guesses.guess_role(before, earlier), guess)
+    if is_new or not is_as_before { draft.unconfirmed.push_unique(column.name) }
+  }
+
+  // A dictionary of the whole table goes on being one.
+  for edit block in draft.blocks {
+    if edit block.content is :dictionary(listed) and before.names().all(name => listed.has(name)) {
+      for name in after.names() { listed.push_unique(name) }
+    }
+  }
+}
+
+fn looks_alike(before: Role, after: Role) -> Bool {
+  before.kind == after.kind and before.is_day_first == after.is_day_first
+}
+
+// The columns that the table lacks and that a block needs, itself or as part of a rate.
+pub fn vanished_columns(draft: Draft, table: Table) -> List<Text> {
+  present = table.names()
+  draft.roles.keys().filter(
+    name => not present.has(name) and draft.blocks.any(block => needs(draft, block.content, name))
+  )
+}
+
+pub fn needs(draft: Draft, content: Content, column: Str) -> Bool {
+  if content.names(column) { return true }
+  :question(question) = content else return false
+  role = draft.roles.get(question.measure else return false) else return false
+  role.kind == :rate and (role.numerator == column or role.denominator == column)
+}
+
+// Puts the column `to` wherever `from` was used. If the editor hasn't confirmed `to`, it's taken to
+// be `from` under a new name, and gets its role.
+pub fn reassign(edit draft: Draft, from: Str, to: Str) {
+  claim draft.blocks.size == old draft.blocks.size
+  claim if from != to {
+    every block in draft.blocks { not block.content.names(from) }
+  }
+
+  if draft.unconfirmed.has(to) and draft.roles.get(from) is some(role) {
+    draft.roles[to] = role
+    draft.confirm(to)
+  }
+
+  if (draft.descriptions.get(to) else "").is_blank()
+      and draft.descriptions.get(from) is some(text) {
+    draft.descriptions[to] = text
+  }
+
+  for _, edit role in draft.roles {
+    if role.numerator == from { role.numerator = to }
+    if role.denominator == from { role.denominator = to }
+  }
+
+  for edit block in draft.blocks { block.content = renamed(block.content, from, to) }
+}
+
+fn renamed(content: Content, from: Str, to: Str) -> Content {
+  claim if from != to { not result.names(from) }
+  claim if content.names(from) { result.names(to) } else { result == content }
+
+  match content {
+    :question(question) => :question(renamed_in(question, from, to))
+    :dictionary(listed) if listed.has(to) and from != to =>
+      :dictionary(listed.filter(name => name != from))
+    :dictionary(listed) =>
+      :dictionary(listed.map(name => if name == from { Text(to) } else { name }))
+  }
+}
+
+fn renamed_in(take question: Question, from: Str, to: Str) -> Question {
+  if question.measure == from { question.measure = to }
+  if question.date == from { question.date = to }
+  if edit question.shape is :ranking(ranking) and ranking.category == from { ranking.category = to }
+  if edit question.filter is some(filter) and filter.column == from { filter.column = to }
+  question
+}

@@ -1,0 +1,58 @@
+import ../samples { wards }
+
+// A confirmed page about the wards, carried over to the table `next`.
+fn carried_to(next: Str) -> Draft {
+  before = tables.read_table(wards)
+  var draft = Draft { ..Draft.start(before), unconfirmed: [] }
+  draft.descriptions["Population"] = "Residents."
+  draft.add(:question(Question { measure: "Requests per 1000", summary: :latest, date: "Month" }))
+  draft.add(:dictionary(before.names()))
+  draft.add(:dictionary(["Ward"]))
+  carry_over(edit draft, before, tables.read_table(next))
+  draft
+}
+
+test "more rows leave nothing to confirm" {
+  expect carried_to("{wards}\n2026-03,North,5,5,100%,1250,4.0").unconfirmed == []
+}
+
+test "a column that has changed its nature is to be confirmed again, and keeps its role" {
+  draft = carried_to("Ward,Fixed\nNorth,90%\nSouth,50%")
+  expect draft.unconfirmed == ["Fixed"] and draft.roles["Fixed"].kind == :count
+}
+
+test "dates that turn out to be day first are to be confirmed again" {
+  before = tables.read_table("When\n1/2/2026")
+  var draft = Draft { ..Draft.start(before), unconfirmed: [] }
+  carry_over(edit draft, before, tables.read_table("When\n1/2/2026\n13/2/2026"))
+  expect draft.unconfirmed == ["When"]
+}
+
+test "a new column is to be confirmed, and joins only a whole dictionary" {
+  draft = carried_to(wards.replace("Population", "Heads"))
+  expect draft.unconfirmed.has("Heads")
+  expect draft.blocks.map(block => block.content.names("Heads")) == [false, true, false]
+}
+
+test "a rate's vanished part counts as needed" {
+  next = wards.replace("Population", "Heads")
+  var draft = carried_to(next)
+  draft.blocks.remove(1)
+  expect vanished_columns(draft, tables.read_table(next)) == ["Population"]
+}
+
+test "a renamed column is given the old one's role, description and uses" {
+  next = wards.replace("Population", "Heads")
+  var draft = carried_to(next)
+  expect draft.roles["Heads"].kind == :count
+  reassign(edit draft, "Population", "Heads")
+  expect draft.roles["Heads"].kind == :snapshot and draft.descriptions["Heads"] == "Residents."
+  expect draft.roles["Requests per 1000"].denominator == "Heads"
+  expect draft.unconfirmed == [] and vanished_columns(draft, tables.read_table(next)) == []
+}
+
+test "a column that's been confirmed keeps its own role" {
+  var draft = carried_to(wards.replace("Population", "Heads"))
+  reassign(edit draft, "Population", "Fixed")
+  expect draft.roles["Fixed"].kind == :count
+}
