@@ -5,8 +5,6 @@ import ../table/datasets { Dataset, Field }
 import ../table/roles { Kind }
 import ./wording
 
-const values_named = 4
-
 // `gaps` is empty if every cell could be read.
 pub data Entry { name: Text, kind: Kind, usage: Text, values: Text, gaps: Text }
 
@@ -48,7 +46,7 @@ fn describe_formula(dataset: Dataset, rate: Field) -> Text? {
 fn describe_values(dataset: Dataset, field: Field, rows: [Int]) -> Text? {
   match field.role.kind {
     :date => wording.date_range(field, rows.filter_map(row => field.date(row)))
-    :category | :other => describe_labels(dataset.values_of(field))
+    :category | :other => wording.name_some(dataset.values_of(field))
     :count | :snapshot | :rate => {
       readable = rows.filter_map(row => field.amount(row).map(amount => (amount, row)))
       (least, most) = (try readable.min(), try readable.max())
@@ -60,17 +58,6 @@ fn describe_values(dataset: Dataset, field: Field, rows: [Int]) -> Text? {
 
 // A plain whole number gets commas, and any other stays as the table writes it.
 fn tidy(cell: Str) -> Text { cell.to_int()?.with_commas() else cell }
-
-fn describe_labels(values: [Text]) -> Text? {
-  if values.is_empty() { return none }
-  if values.size <= values_named { return values.map(shorten).join(", ") }
-  named = values[..values_named - 1].map(shorten).join(", ")
-  "{named} and {(values.size - values_named + 1).with_commas()} more"
-}
-
-fn shorten(value: Text) -> Text {
-  if value.size > 40 { "{value.first_bytes(36)}…" } else { value }
-}
 
 fn describe_gaps(field: Field, rows: [Int]) -> Text {
   blank = rows.count(row => field.cells[row].is_empty())

@@ -20,6 +20,8 @@ pub data Report {
   used: Int,
   omitted: List<OmittedRows>,
   row_count: Int,
+  // Whether it's a trend whose periods can each hold several of the table's dates.
+  has_long_steps: Bool = false,
 }
 
 pub fn Report.tally(self) -> Text { wording.tally(@used, @row_count, @omitted) }
@@ -63,6 +65,9 @@ fn report_on_question(dataset: Dataset, question: Question) -> Outcome {
     used: answer.used_count(),
     omitted: wording.group_omitted(answer.omitted),
     row_count: dataset.row_count,
+    has_long_steps: question.step() is some(step)
+      and answer.plan.date is some(date)
+      and step != dataset.fields[date].grain,
   }
 
   if answer.figures.is_empty() { return :broken(:no_rows(report.tally())) }

@@ -5,6 +5,7 @@ import ../rules/readings { Omission, Reading }
 import ../table/datasets { Dataset }
 import ./numbers
 
+const values_named = 4
 const runs_named = 8
 
 pub fn title(question: Question) -> Text {
@@ -75,6 +76,18 @@ pub fn date_range(field: datasets.Field, moments: [Moment]) -> Text? {
   first = field.grain.date_name(try moments.min())
   last = field.grain.date_name(try moments.max())
   if first == last { first } else { "{first} to {last}" }
+}
+
+// Names the first few of a list, and counts the rest.
+pub fn name_some(values: [Text]) -> Text? {
+  if values.is_empty() { return none }
+  if values.size <= values_named { return values.map(shorten).join(", ") }
+  named = values[..values_named - 1].map(shorten).join(", ")
+  "{named} and {(values.size - values_named + 1).with_commas()} more"
+}
+
+fn shorten(value: Text) -> Text {
+  if value.size > 40 { "{value.first_bytes(36)}…" } else { value }
 }
 
 // The rows that were omitted for one reason, by their numbers in the table, which start at 1.

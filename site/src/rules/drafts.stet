@@ -1,5 +1,5 @@
-// The page that an editor is building. It holds no figures, which are always worked out afresh from
-// the table.
+// The page that an editor is building. The figures that it shows aren't kept here, but are always
+// worked out afresh from the table.
 import json { Json }
 import ../table/datasets { Dataset }
 import ../table/guesses
@@ -34,14 +34,20 @@ pub fn Content.names(self, column: Str) -> Bool {
   }
 }
 
-// With an empty `title`, the builder writes one. `notices` say what a new table has changed, and
-// stay until the editor has looked at them.
+// One figure as it was shown. `size` is in millionths.
+pub data PastFigure { label: Text, text: Text, size: i128? }
+
+// How a block stood before a new table was pasted. `words` are the editor's title and caption.
+pub data Baseline { words: Text, used: Int, faults: Int, figures: List<PastFigure> }
+
+// With an empty `title`, the builder writes one. A block has a `baseline` from when a new table is
+// pasted until the editor has looked at what that changed.
 pub data Block {
   key id: Int,
   content: Content,
   title: Text = "",
   caption: Text = "",
-  notices: List<Text> = [],
+  baseline: Baseline? = none,
 }
 
 // Roles and descriptions outlast their columns, so that they can go to a column's replacement.
@@ -56,6 +62,8 @@ pub data Draft {
 }
 
 pub Content is Json
+pub PastFigure is Json
+pub Baseline is Json
 pub Block is Json
 pub Draft is Json
 

@@ -1,0 +1,131 @@
+// Finds the blocks that need the editor's attention, by comparing each with how it stood before the
+// table was replaced.
+import ../rules/drafts { Baseline, Block, Draft, PastFigure }
+import ../rules/updates
+import ../table/datasets
+import ../table/tables { Table }
+import ./reports { Outcome, Problem, Report }
+import ./wording
+
+// A headline that moves by more than this percentage is worth a second look.
+const large_change = 25
+
+pub type Status = ready | to_check(notices: List<Text>) | broken(Problem)
+
+pub fn status_of(block: Block, outcome: Outcome) -> Status {
+  claim (result is :broken(_)) == (outcome is :broken(_))
+
+  match outcome {
+    :broken(problem) => :broken(problem)
+    :shown(report) => {
+      notices = notices_for(block, block.baseline else return :ready, report)
+      if notices.is_empty() { :ready } else { :to_check(notices) }
+    }
+  }
+}
+
+// The draft for a new table. A block that still needs attention keeps its baseline, so that to
+// paste a table twice doesn't pass for having looked at it.
+pub fn move_to(take draft: Draft, before: Table, after: Table) -> Draft {
+  dataset = datasets.read_dataset(before, draft.roles)
+  for edit block in draft.blocks {
+    outcome = reports.outcome_of(dataset, block.content)
+    if outcome is :shown(report) and status_of(block, outcome) == :ready {
+      block.baseline = baseline_of(block, report)
+    }
+  }
+
+  updates.carry_over(edit draft, before, after)
+  draft
+}
+
+fn baseline_of(block: Block, report: Report) -> Baseline {
+  figures: List<PastFigure> = match report.body {
+    :dictionary(_) => []
+    :chart(_, series) => series.points.map(point => PastFigure {
+      label: point.label,
+      text: series.style.write(point.value),
+      size: point.value?.millionths(),
+    })
+  }
+
+  Baseline {
+    words: "{block.title}\n{block.caption}",
+    used: report.used,
+    faults: report.omitted.sum(it => if it.omission.is_fault() { it.numbers.size } else { 0 }),
+    figures,
+  }
+}
+
+fn notices_for(block: Block, before: Baseline, report: Report) -> List<Text> {
+  now = baseline_of(block, report)
+  var notices = List<Text>()
+  if now.faults > before.faults {
+    faults = report.omitted.filter(it => it.omission.is_fault()).map(it => it.text())
+    notices.push("More rows can't be used than before: {faults.join(", ")}.")
+  } else if now.used < before.used {
+    notices.push(
+      "It uses {now.used.with_noun("row", "rows")}, down from {before.used.with_commas()}."
+    )
+  }
+
+  notices.append(match block.content.kind() {
+    :headline => headline_notices(before.figures, now.figures)
+    :ranking => ranking_notices(before.figures, now.figures)
+    :trend => trend_notices(before.figures, now.figures, report.has_long_steps)
+    :dictionary => []
+  })
+
+  if now.figures != before.figures and now.words == before.words and not now.words.is_blank() {
+    part = if block.caption.is_blank() { "title" } else { "caption" }
+    notices.push("The figures have changed since you wrote its {part}. Is that still true?")
+  }
+
+  notices
+}
+
+fn headline_notices(before: [PastFigure], now: [PastFigure]) -> List<Text> {
+  ([past], [present]) = (before, now) else return []
+  (some(from), some(to)) = (past.size, present.size) else return []
+  if (to - from).abs() <= from.abs() * large_change / 100 { return [] }
+  ["It has gone from {past.text} to {present.text}."]
+}
+
+fn ranking_notices(before: [PastFigure], now: [PastFigure]) -> List<Text> {
+  var notices = List<Text>()
+  if before.first() is some(past) and now.first() is some(present) and past.label != present.label {
+    notices.push("{present.label} is now first, in place of {past.label}.")
+  }
+
+  if list_missing(now, before) is some(labels) { notices.push("Newly shown: {labels}.") }
+  if list_missing(before, now) is some(labels) { notices.push("No longer shown: {labels}.") }
+  notices
+}
+
+// A new point is expected, and so is a change to the last one if its period may not have ended.
+fn trend_notices(before: [PastFigure], now: [PastFigure], has_long_steps: Bool) -> List<Text> {
+  current = Map.of(now, figure => (figure.label, figure))
+  settled = if has_long_steps { before[..max(0, before.size - 1)] } else { before }
+  revised = settled.filter(past => current.get(past.label) is some(it) and it.size != past.size)
+  var notices = List<Text>()
+  if revised.first() is some(past) {
+    others = if revised.size > 1 {
+      ", along with {(revised.size - 1).with_noun("other point", "other points")}"
+    } else {
+      ""
+    }
+
+    notices.push(
+      "{past.label} has been revised from {past.text} to {current[past.label].text}{others}."
+    )
+  }
+
+  if list_missing(before, now) is some(labels) { notices.push("No longer shown: {labels}.") }
+  notices
+}
+
+// Names the figures that aren't among `others`.
+fn list_missing(figures: [PastFigure], others: [PastFigure]) -> Text? {
+  known = Set.of(others.map(figure => figure.label))
+  wording.name_some(figures.map(figure => figure.label).filter(label => not known.has(label)))
+}

@@ -1,0 +1,77 @@
+import ../rules/questions { Question, Ranking, Shape, Summary, Trend }
+import ../samples { wards }
+
+const march = "{wards}\n2026-03,North,10,9,90%,1250,8.0\n2026-03,South,50,25,50%,4600,10.9"
+
+fn page_of(shape: Shape, measure: Str, summary: Summary) -> Draft {
+  var draft = Draft.start(tables.read_table(wards) catch _ { panic("the sample can be read") })
+  draft.add(:question(Question { shape, measure, summary, date: "Month" }))
+  draft
+}
+
+// The status of a page's one block, once these tables have been pasted in turn.
+fn status_after(take draft: Draft, pasted: [Str]) -> Status {
+  var table = tables.read_table(wards)
+  for text in pasted {
+    next = tables.read_table(text)
+    draft = move_to(draft, table, next)
+    table = next
+  }
+
+  block = draft.blocks[0]
+  status_of(block, reports.outcome_of(datasets.read_dataset(table, draft.roles), block.content))
+}
+
+test "an ordinary new month needs no attention" {
+  shape =
+    each(Shape.headline, :ranking(Ranking { category: "Ward" }), :trend(Trend { step: :month }))
+  expect status_after(page_of(shape, "Requests", :total), [march]) == :ready
+  expect status_after(page_of(shape, "Population", :latest), [march]) == :ready
+}
+
+test "a new gap is noticed, even after a second paste, until a table mends it" {
+  page = page_of(:headline, "Population", :latest)
+  faulty = march.replace("1250", "soon")
+  notice = Status.to_check(["More rows can't be used than before: 1 with Population unreadable."])
+  expect status_after(page, [faulty]) == notice
+  expect status_after(page, [faulty, faulty]) == notice
+  expect status_after(page, [faulty, march]) == :ready
+}
+
+test "a table of only the new month is noticed" {
+  alone = "{wards.lines()[0]}\n2026-03,North,10,9,90%,1250,8.0"
+  expect status_after(page_of(:headline, "Requests", :total), [alone])
+    == :to_check(["It uses 1 row, down from 6.", "It has gone from 400 to 10."])
+}
+
+test "a ranking's new leader and new names are noticed" {
+  page = page_of(:ranking(Ranking { category: "Ward" }), "Requests", :total)
+  expect status_after(page, [wards.replace("South", "Bay")]) == :to_check([
+    "Bay is now first, in place of South.",
+    "Newly shown: Bay.",
+    "No longer shown: South.",
+  ])
+}
+
+test "a revised figure is noticed, but a quarter that fills up isn't" {
+  monthly = page_of(:trend(Trend { step: :month }), "Requests", :total)
+  expect status_after(monthly, [march.replace("170,85", "175,85")])
+    == :to_check(["Feb 2026 has been revised from 200 to 205."])
+  quarterly = Shape.trend(Trend { step: :quarter })
+  expect status_after(page_of(quarterly, "Requests", :total), [march]) == :ready
+  expect status_after(page_of(quarterly, "Population", :latest), [march]) == :ready
+}
+
+test "a caption is to be checked if the figures under it have changed" {
+  var page = page_of(:headline, "Requests", :total)
+  page.blocks[0].caption = "Four hundred in all."
+  expect status_after(page, [wards]) == :ready
+  expect status_after(page, [march]) is :to_check([_])
+}
+
+test "a block stays broken for as long as its column is missing" {
+  page = page_of(:headline, "Population", :latest)
+  renamed = march.replace("Population", "Residents")
+  expect status_after(page, [renamed, renamed]) == :broken(:refused(:vanished("Population")))
+  expect status_after(page, [renamed, march]) == :ready
+}
