@@ -131,3 +131,13 @@
 @media (width < 720px) {
   .column-card { grid-template-columns: minmax(0, 1fr); padding: 14px }
 }
+
+/* Dialogs */
+
+dialog.paste { width: min(720px, 100vw - 24px); max-width: none }
+.paste textarea { width: 100%; height: min(260px, 34dvh); field-sizing: fixed; font: 12.5px/1.5 ui-monospace, monospace; white-space: pre }
+.paste .drop-zone { padding: 0; border: 0 }
+.paste footer { display: flex; flex-wrap: wrap; gap: 8px; justify-content: end }
+.paste footer > button:first-of-type { margin-right: auto }
+.verdict { min-height: 4lh }
+.verdict p { margin: 0 }

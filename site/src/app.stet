@@ -1,5 +1,6 @@
 // Preface builds the page that introduces an open dataset. README.md has a map of the code.
 import icons { Icon }
+import widgets/dialog
 import widgets/shortcuts
 import widgets/tabs
 import widgets/toasts
@@ -7,9 +8,11 @@ import widgets/tooltips
 import ./editor/columns { Columns }
 import ./editor/inspector { Inspector }
 import ./editor/outline { Outline }
+import ./editor/paste { PasteDialog }
 import ./editor/place { Screen }
 import ./editor/preview { Preview }
 import ./editor/work
+import ./example/example
 
 type Command = undo | redo
 
@@ -27,8 +30,10 @@ view Page() {
       :undo => work.undo()
       :redo => work.redo()
     }}
+    on.paste={if not event.in_text_field and event.text.has('\n') { paste.open(pasted: event.text) }}
   >
     <TopBar/>
+    if work.is_example { <ExampleBanner/> }
     if work.has_save_failed {
       <p class="banner danger" role="alert">"This browser couldn't save your changes."</p>
     }
@@ -38,15 +43,24 @@ view Page() {
         :page => <Builder/>
       }
     </tabs.Panel>
+    if paste.is_open { <PasteDialog/> }
+    <dialog.ConfirmDialog/>
     <toasts.ToastList/>
     <tooltips.Tooltips/>
   </div>
 }
 
+view ExampleBanner() {
+  <p class="banner">
+    "This is an example, about a city that doesn't exist. Pick any block to see what it may show."
+    <button class="link" on.click={paste.open(pasted: example.december)}>"Try next month's table"</button>
+  </p>
+}
+
 view Builder() {
   <main class="builder">
     <Outline/>
-    <div class="desk"><Preview/></div>
+    <div id="desk" class="desk"><Preview/></div>
     <Inspector/>
   </main>
 }
@@ -82,6 +96,7 @@ view TopBar() {
       >
         <Icon name={icons.redo_2}/>
       </button>
+      <button on.click={paste.open()}><Icon name={icons.clipboard_paste}/>"Paste a table"</button>
     </div>
   </header>
 }

@@ -19,6 +19,17 @@ pub live selected: Block? = work.draft.blocks.first_where(block => block.id == @
 
 pub fn show(screen: Screen) { @screen = screen }
 
+pub fn start_over(screen: Screen) {
+  @screen = screen
+  @selected_id = none
+  @is_inspector_open = false
+}
+
+pub fn show_top_of_page() {
+  start_over(:page)
+  Window.scroll("desk", 0, 0)
+}
+
 pub fn select(id: Int?) {
   @selected_id = id
   @is_inspector_open = true

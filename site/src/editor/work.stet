@@ -5,6 +5,7 @@ import storage
 import extra/undo { History }
 import ../example/example
 import ../publish/reports
+import ../publish/review
 import ../rules/drafts { Block, Draft }
 import ../table/datasets
 import ../table/tables { Table }
@@ -39,6 +40,9 @@ pub live dataset = datasets.read_dataset(@table, @roles)
 pub live outcomes =
   Map.of(@contents, ((id, content)) => (id, reports.outcome_of(@dataset, content)))
 
+pub live is_example = @source == example.november
+pub live is_untouched_example = @is_example and @draft == example.draft()
+
 fn example_work() -> Work { Work { source: example.november, draft: example.draft() } }
 
 // A run of changes to one `field` is undone as one step.
@@ -50,6 +54,14 @@ pub fn change(make_change: fn(edit Draft), field: Text? = none) {
 
 pub fn change_block(id: Int, make_change: fn(edit Block), field: Text? = none) {
   change(draft => if edit draft.block(id) is some(block) { make_change(edit block) }, field: field)
+}
+
+// Starts a new page about `table`, which was read from `source`.
+pub fn start(source: Str, table: Table) { replace_with(Work { source, draft: Draft.start(table) }) }
+
+// Keeps the page, and puts `next` in place of its table.
+pub fn move_to(source: Str, next: Table) {
+  replace_with(Work { source, draft: review.move_to(@draft, @table, next) })
 }
 
 fn replace_with(next: Work, field: Text? = none) {

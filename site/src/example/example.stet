@@ -5,6 +5,9 @@ import ../table/tables
 
 pub const november: Str = embed "november.csv"
 
+// A month later, one column has been renamed, and one cell isn't a number yet.
+pub const december: Str = embed "december.csv"
+
 const descriptions = [
   ("Month", "The month in which the requests were made."),
   ("District", "The council district that the street is in."),

@@ -1,0 +1,81 @@
+import test_tabs { BrowserTab, css, open_tab }
+import ../samples { wards }
+
+with test_tabs
+
+fn paste_table(tab: BrowserTab, text: Str) {
+  tab.click("Paste a table")
+  tab.type("Table text", text)
+}
+
+test "a pasted table is confirmed, and gets a first page" {
+  tab = open_tab("/")
+  paste_table(tab, wards.replace(",", "\t"))
+  expect tab.texts(css(".verdict b")) == ["6 rows and 7 columns."]
+  tab.click("Start a new page")
+  expect tab.count(css(".column-card.is-unconfirmed")) == 7
+  tab.click("Confirm Month")
+  tab.click("Ward is Category")
+  expect tab.count(css(".column-card.is-unconfirmed")) == 5
+  tab.click("Confirm all and build the page")
+  expect tab.texts(css(".pb-number")) == ["400", "51.3%", "5,700"]
+  expect tab.texts(css(".pb-bars li")) == ["South 340", "North 60"]
+}
+
+test "a table that can't be read says why, and can't be used" {
+  tab = open_tab("/")
+  paste_table(tab, "Ward,Trees\nNorth,1,200")
+  expect tab.is_visible("Line 2 has more cells than there are column names.")
+  expect tab.is_disabled("Start a new page") and tab.is_disabled("Update this page")
+}
+
+test "closing the dialog keeps what was pasted, and changes nothing" {
+  tab = open_tab("/")
+  paste_table(tab, wards)
+  tab.press("escape")
+  expect tab.is_disabled("Undo")
+  tab.click("Paste a table")
+  expect tab.value("Table text") == wards
+}
+
+test "a page that's been worked on is replaced only after asking, and Undo brings it back" {
+  tab = open_tab("/")
+  tab.type("Page title", "Potholes")
+  paste_table(tab, wards)
+  tab.click("Start a new page")
+  tab.press("escape")
+  expect tab.texts(css(".published h1")) == ["Potholes"]
+  tab.click("Start a new page")
+  tab.click("Replace it")
+  expect tab.count(css(".column-card")) == 7
+  tab.click("Undo")
+  tab.click("Page")
+  expect tab.texts(css(".published h1")) == ["Potholes"]
+    and tab.texts(css(".pb-number"))[0] == "15,951"
+}
+
+test "a file is read into the dialog, unless it isn't text" {
+  tab = open_tab("/")
+  tab.add_file("wards.csv", "text/csv", wards.bytes)
+  tab.add_file("wards.xlsx", "application/zip", [0x50, 0x4b, 0xff, 0xfe])
+  tab.click("Paste a table")
+  tab.drop_files("Table text", ["wards.csv"])
+  expect tab.texts(css(".verdict b")) == ["6 rows and 7 columns."]
+  tab.drop_files("Table text", ["wards.xlsx"])
+  expect tab.has_text(css(".verdict"), "isn't text") and tab.is_disabled("Start a new page")
+}
+
+test "a table can be pasted straight onto the page" {
+  tab = open_tab("/")
+  tab.paste("Title and introduction", wards)
+  expect tab.value("Table text") == wards
+}
+
+test "dates can be read with the day first" {
+  tab = open_tab("/")
+  paste_table(tab, "When,Trees\n1/2/2026,4\n1/3/2026,5")
+  tab.click("Start a new page")
+  expect tab.is_visible("2 Jan 2026 to 3 Jan 2026")
+  tab.click("The day comes first, so 3/9/2026 is in September")
+  expect tab.is_visible("1 Feb 2026 to 1 Mar 2026")
+}
