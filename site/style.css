@@ -30,8 +30,8 @@
 .outline-row { display: flex; gap: 8px; align-items: center; width: 100%; min-width: 0; padding: 7px 8px; border-radius: 6px; text-align: left }
 .outline-row:hover { background: var(--muted) }
 .outline-row[aria-current=true] { background: color-mix(in srgb, var(--primary) 13%, var(--card)); color: var(--primary-text) }
-.outline-row span { flex: 1; overflow: hidden; text-overflow: ellipsis; white-space: nowrap }
-.outline-row svg { flex: none; color: var(--muted-foreground) }
+.outline-row .row-name { flex: 1; overflow: hidden; text-overflow: ellipsis; white-space: nowrap }
+.outline-row > svg { flex: none; color: var(--muted-foreground) }
 .outline ul { gap: 1px }
 .outline li { gap: 0; min-width: 0; min-height: 0; padding: 0; border-color: transparent }
 .outline li .outline-row { flex: 1 1 0; width: auto }
@@ -51,6 +51,23 @@
 .broken p { margin: 0 }
 .broken small { color: var(--soft-ink) }
 .flag { display: flex; gap: 5px; align-items: center; color: #ab3320; font-size: 12px; font-weight: 700; letter-spacing: .06em; text-transform: uppercase }
+
+.notice { margin-bottom: 12px; padding: 10px 12px; border-radius: 6px; background: #fdf3dc; font-size: 14px; line-height: 1.35 }
+.notice .flag { margin: 0; color: #86560a }
+.notice ul { margin: 3px 0 8px; padding: 0; list-style: none }
+.notice button { background: #fff; box-shadow: 0 0 0 1px #d9a441 }
+
+.attention { max-width: 880px; margin: 0 auto 20px; padding: 16px 20px; border-top: 4px solid #d9a441; border-radius: 6px; background: var(--card); box-shadow: 0 1px 2px #0002 }
+.attention h2 { margin: 0 0 10px; font-size: 16px }
+.attention-list { display: grid; gap: 7px; margin: 0; padding: 0; outline: none; list-style: none; overflow-wrap: anywhere }
+.attention-list li { display: flex; gap: 8px; margin: 0 }
+.attention-list li > :is(svg, .status-icon) { flex: none; margin-top: 3px }
+.attention-list .link { text-align: left; white-space: normal }
+.attention-list small { margin-left: 8px; color: var(--muted-foreground) }
+.attention-list .vanished { flex-wrap: wrap; align-items: center; margin-bottom: 4px; padding: 10px 12px; border-radius: 6px; background: color-mix(in srgb, var(--destructive) 9%, var(--card)) }
+.vanished p { margin: 0 }
+.vanished select { flex: 1 1 120px; width: auto; min-width: 0 }
+.status-icon { display: flex }
 
 .inspector { display: flex; flex-direction: column; gap: 16px; padding: 10px 18px 28px; border-left: 1px solid var(--border); outline: none; background: var(--card) }
 .inspector > header { display: flex; gap: 6px; align-items: center; min-height: 36px; margin-bottom: -6px }

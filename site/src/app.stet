@@ -5,6 +5,7 @@ import widgets/shortcuts
 import widgets/tabs
 import widgets/toasts
 import widgets/tooltips
+import ./editor/attention { AttentionList }
 import ./editor/columns { Columns }
 import ./editor/inspector { Inspector }
 import ./editor/outline { Outline }
@@ -30,7 +31,9 @@ view Page() {
       :undo => work.undo()
       :redo => work.redo()
     }}
-    on.paste={if not event.in_text_field and event.text.has('\n') { paste.open(pasted: event.text) }}
+    on.paste={
+      if not event.in_text_field and event.text.has('\n') { paste.open(pasted: event.text) }
+    }
   >
     <TopBar/>
     if work.is_example { <ExampleBanner/> }
@@ -53,14 +56,24 @@ view Page() {
 view ExampleBanner() {
   <p class="banner">
     "This is an example, about a city that doesn't exist. Pick any block to see what it may show."
-    <button class="link" on.click={paste.open(pasted: example.december)}>"Try next month's table"</button>
+    <button class="link" on.click={paste.open(pasted: example.december)}>
+      "Try next month's table"
+    </button>
   </p>
 }
 
 view Builder() {
   <main class="builder">
     <Outline/>
-    <div id="desk" class="desk"><Preview/></div>
+    <div id="desk" class="desk">
+      if attention.count > 0 {
+        <section class="attention" aria-label="Needs attention">
+          <h2>"Before this page can be exported"</h2>
+          <AttentionList/>
+        </section>
+      }
+      <Preview/>
+    </div>
     <Inspector/>
   </main>
 }

@@ -49,7 +49,14 @@ view MastheadInspector() {
 view BlockInspector(block: Block) {
   live outcome = work.outcomes.get(block.id)
 
-  fn show(content: Content) { work.change_block(block.id, it => it.content = content) }
+  // There's nothing to compare a different question with, unless it's mending a broken one.
+  fn show(content: Content) {
+    is_mending = @outcome is some(:broken(_))
+    work.change_block(block.id, it => {
+      it.content = content
+      if not is_mending { it.baseline = none }
+    })
+  }
 
   <header>
     <h2><KindIcon kind={block.content.kind()}/>{block.content.kind().label}</h2>

@@ -3,6 +3,7 @@ import icons { Icon }
 import extra/sortable { Sortable }
 import ../publish/wording
 import ../rules/drafts { Block, BlockKind, Draft }
+import ./attention { StatusIcon }
 import ./place
 import ./work
 
@@ -15,7 +16,7 @@ pub view Outline() {
       on.click={place.go_to(none)}
     >
       <Icon name={icons.heading}/>
-      <span>"Title and introduction"</span>
+      <span class="row-name">"Title and introduction"</span>
     </button>
     <Sortable
       items={work.draft.blocks}
@@ -46,7 +47,8 @@ view OutlineRow(block: Block) {
     on.click={place.go_to(block.id)}
   >
     <KindIcon kind={block.content.kind()}/>
-    <span>{name_of(block)}</span>
+    <span class="row-name">{name_of(block)}</span>
+    <StatusIcon status={work.status(block.id)}/>
   </button>
 }
 

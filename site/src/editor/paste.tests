@@ -5,7 +5,7 @@ with test_tabs
 
 fn paste_table(tab: BrowserTab, text: Str) {
   tab.click("Paste a table")
-  tab.type("Table text", text)
+  tab.paste("Table text", text)
 }
 
 test "a pasted table is confirmed, and gets a first page" {

@@ -37,6 +37,7 @@ pub fn select(id: Int?) {
 
 // Selects a block, or the masthead, and scrolls the preview to it.
 pub fn go_to(id: Int?) {
+  @screen = :page
   select(id)
   Window.scroll_into_view(if id is some(block) { "block-{block}" } else { "masthead" })
 }

@@ -11,7 +11,7 @@ import ./work
 
 // A click on a part selects it. The outline does the same for the keyboard.
 pub view Preview() {
-  <article class="published" aria-label="Preview">
+  <article class="published light" aria-label="Preview">
     <div
       id="masthead"
       role="presentation"
@@ -38,12 +38,32 @@ view BlockPreview(block: Block, outcome: Outcome) {
     class.is-selected={place.selected?.id == block.id}
     on.click={place.select(block.id)}
   >
+    if work.status(block.id) is :to_check(notices) { <Notice block={block} notices={notices}/> }
     match outcome {
       :shown(report) => <Published
         html={blocks.draw_block(block, report, work.draft.descriptions)}
       />
       :broken(problem) => <BrokenBlock block={block} problem={problem}/>
     }
+  </div>
+}
+
+view Notice(block: Block, notices: [Text]) {
+  <div class="notice">
+    <p class="flag"><Icon name={icons.eye}/>"To check"</p>
+    <ul>
+      for notice in notices { <li>{notice}</li> }
+    </ul>
+    <button
+      class="small"
+      aria-label="{outline.name_of(block)} looks right"
+      on.click={
+        event.stop_propagation()
+        work.change_block(block.id, it => it.baseline = none)
+      }
+    >
+      <Icon name={icons.check}/>"Looks right"
+    </button>
   </div>
 }
 

@@ -5,7 +5,7 @@ import storage
 import extra/undo { History }
 import ../example/example
 import ../publish/reports
-import ../publish/review
+import ../publish/review { Status }
 import ../rules/drafts { Block, Draft }
 import ../table/datasets
 import ../table/tables { Table }
@@ -39,6 +39,10 @@ pub live dataset = datasets.read_dataset(@table, @roles)
 // Each block's outcome, by its id.
 pub live outcomes =
   Map.of(@contents, ((id, content)) => (id, reports.outcome_of(@dataset, content)))
+
+live statuses = Map.of(@draft.blocks, it => (it.id, review.status_of(it, @outcomes[it.id])))
+
+pub fn status(id: Int) -> Status { @statuses.get(id) else Status.ready }
 
 pub live is_example = @source == example.november
 pub live is_untouched_example = @is_example and @draft == example.draft()

@@ -1,0 +1,88 @@
+import test_tabs { BrowserTab, css, open_tab }
+import ../example/example
+
+with test_tabs
+
+fn open_december() -> BrowserTab {
+  tab = open_tab("/")
+  tab.click("Try next month's table")
+  expect tab.is_visible("Gone: Open cases") and tab.is_visible("New: Backlog")
+  tab.click("Update this page")
+  tab
+}
+
+fn update(tab: BrowserTab, text: Str) {
+  tab.click("Paste a table")
+  tab.paste("Table text", text)
+  tab.click("Update this page")
+}
+
+fn broken(tab: BrowserTab) -> List<Text> { tab.texts(css(".broken h2")) }
+
+test "next month's table breaks the vanished column's blocks, and flags two others" {
+  tab = open_december()
+  expect broken(tab) == ["Open cases by month", "Open cases by district", "Dictionary"]
+  expect tab.texts(css(".notice li")) == [
+    "More rows can't be used than before: 1 with Population unreadable.",
+    "The figures have changed since you wrote its caption. Is that still true?",
+  ]
+
+  expect tab.texts(css(".pb-number"))[0] == "17,576"
+  expect tab.count(css(".outline .status-icon")) == 5
+  tab.reload()
+  expect broken(tab).size == 3 and tab.count(css(".notice")) == 2
+}
+
+test "reassigning the column mends all of its blocks, with the new figures" {
+  tab = open_december()
+  tab.click("Reassign Open cases")
+  expect broken(tab) == [] and tab.texts(css(".pb-ring b")) == ["741"]
+  expect tab.texts(css(".pb-name"))[5] == "Backlog"
+  expect tab.texts(css(".pb-description"))[5].starts_with("Requests still waiting")
+  tab.click("Undo")
+  expect broken(tab).size == 3
+}
+
+test "one block can be reassigned by itself" {
+  tab = open_december()
+  tab.click("Trend: Open cases by month")
+  tab.type("Show", "Backlog")
+  tab.click("Dictionary: Dictionary")
+  tab.click("Open cases (vanished)")
+  expect broken(tab) == ["Open cases by district"]
+}
+
+test "changing something else doesn't mend a broken block" {
+  tab = open_december()
+  tab.click("Ranking: Open cases by district")
+  tab.click("Bars")
+  tab.type("Only rows where", "District")
+  expect broken(tab).size == 3
+}
+
+test "a notice goes when the block is approved or its caption is rewritten" {
+  tab = open_december()
+  tab.click("Reassign Open cases")
+  tab.click("Population looks right")
+  expect tab.count(css(".attention")) == 1
+  tab.click("Trend: Requests by month")
+  tab.type("Caption", "Requests rose again in December.")
+  expect tab.count(css(".notice")) == 0 and tab.count(css(".attention")) == 0
+}
+
+test "a rate is broken when its denominator vanishes" {
+  tab = open_tab("/")
+  update(tab, example.november.replace("District,Requests,", "District,Reports,"))
+  expect broken(tab).has("On-time rate by district")
+  tab.click("Reassign Requests")
+  expect broken(tab) == [] and tab.texts(css(".pb-number"))[1] == "76.7%"
+}
+
+test "a vanished date breaks only the blocks that go by it" {
+  tab = open_tab("/")
+  update(tab, example.november.replace("Month,", "Period,"))
+  expect tab.texts(css(".pb-block h2")) == ["Requests", "On-time rate", "On-time rate by district"]
+  tab.click("Headline: Population")
+  tab.type("Dated by", "Period")
+  expect tab.texts(css(".is-selected .pb-number")) == ["264,471"]
+}
