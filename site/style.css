@@ -15,6 +15,7 @@
 
 .top-bar [role=tablist] { align-self: stretch; margin: 0; border: 0; box-shadow: none }
 .top-bar [role=tab] { height: auto }
+.count-badge { min-width: 18px; padding: 0 5px; border-radius: 9px; background: #f6cf78; color: #432b02; font-size: 12px; font-weight: 700; line-height: 18px }
 .screen { display: flex; flex: 1; flex-direction: column; min-height: 0; margin: 0; padding: 0; overflow-y: auto; outline: none }
 
 .banner { display: flex; flex-wrap: wrap; gap: 6px 12px; align-items: center; justify-content: center; margin: 0; padding: 7px 16px; border-bottom: 1px solid var(--border); background: color-mix(in srgb, var(--primary) 9%, var(--card)) }
@@ -154,7 +155,8 @@
 dialog.paste { width: min(720px, 100vw - 24px); max-width: none }
 .paste textarea { width: 100%; height: min(260px, 34dvh); field-sizing: fixed; font: 12.5px/1.5 ui-monospace, monospace; white-space: pre }
 .paste .drop-zone { padding: 0; border: 0 }
-.paste footer { display: flex; flex-wrap: wrap; gap: 8px; justify-content: end }
+dialog.not-ready { width: min(640px, 100vw - 24px); max-width: none }
+:is(.paste, .not-ready) footer { display: flex; flex-wrap: wrap; gap: 8px; justify-content: end }
 .paste footer > button:first-of-type { margin-right: auto }
 .verdict { min-height: 4lh }
 .verdict p { margin: 0 }

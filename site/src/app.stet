@@ -7,6 +7,7 @@ import widgets/toasts
 import widgets/tooltips
 import ./editor/attention { AttentionList }
 import ./editor/columns { Columns }
+import ./editor/exporting { ExportButton }
 import ./editor/inspector { Inspector }
 import ./editor/outline { Outline }
 import ./editor/paste { PasteDialog }
@@ -110,6 +111,7 @@ view TopBar() {
         <Icon name={icons.redo_2}/>
       </button>
       <button on.click={paste.open()}><Icon name={icons.clipboard_paste}/>"Paste a table"</button>
+      <ExportButton/>
     </div>
   </header>
 }

@@ -1,0 +1,41 @@
+import test_tabs { css, open_tab }
+
+with test_tabs
+
+test "a page that's ready is downloaded, with the figures that the preview shows" {
+  tab = open_tab("/")
+  tab.click("Export")
+  [file] = tab.downloads() else panic("one file is downloaded")
+  expect file.name == "street-repair-requests.html"
+  page = file.text()
+  for figure in tab.texts(css(".pb-number b, .pb-amount, .pb-tally")) {
+    expect page.contains(">{figure}<")
+  }
+}
+
+test "next month's page is exported only once everything has been dealt with" {
+  tab = open_tab("/")
+  tab.click("Try next month's table")
+  tab.click("Update this page")
+  expect tab.texts(css(".count-badge")) == ["6"]
+  tab.click("Export")
+  tab.click(css("dialog .vanished button"))
+  tab.click(css("dialog .link", text: "Population"))
+  tab.click("Population looks right")
+  tab.click("Export")
+  expect tab.texts(css("dialog .link")) == ["Requests by month"] and tab.downloads().is_empty()
+  tab.click("Close")
+  tab.click("Requests by month looks right")
+  tab.click("Export")
+  page = tab.downloads()[0].text()
+  expect page.contains("17,576") and page.contains("Backlog") and not page.contains("Open cases")
+}
+
+test "a page with no blocks isn't exported" {
+  tab = open_tab("/")
+  tab.click("Paste a table")
+  tab.paste("Table text", "Trees\n4")
+  tab.click("Start a new page")
+  tab.click("Export")
+  expect tab.is_visible("It has no blocks yet.") and tab.downloads().is_empty()
+}
