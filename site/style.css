@@ -117,6 +117,7 @@
 .account progress { display: block; width: 100% }
 .account ul { margin: 0; padding: 0; list-style: none }
 .account li { margin-top: 6px }
+.account .link { margin-top: 8px }
 .account small { color: var(--muted-foreground) }
 
 /* The screens that are read from top to bottom */
@@ -124,6 +125,7 @@
 .sheet { display: flex; flex-direction: column; gap: 12px; width: min(100%, 1040px); margin: 0 auto; padding: 28px 16px 48px }
 .sheet > header { display: flex; flex-wrap: wrap; gap: 12px; align-items: center; justify-content: space-between }
 .sheet h1 { margin: 0; font: 700 28px/1.2 Charter, Georgia, serif }
+.sheet.rows { width: min(100%, 1320px) }
 .sheet p { margin: 0 }
 
 .kind-guide { display: grid; grid-template-columns: repeat(auto-fit, minmax(140px, 1fr)); gap: 10px 16px; margin: 8px 0 }

@@ -13,6 +13,7 @@ import ./editor/outline { Outline }
 import ./editor/paste { PasteDialog }
 import ./editor/place { Screen }
 import ./editor/preview { Preview }
+import ./editor/rows { Rows }
 import ./editor/work
 import ./example/example
 
@@ -43,6 +44,7 @@ view Page() {
     }
     <tabs.Panel id="screens" class="screen">
       match place.screen {
+        :table => <Rows/>
         :columns => <Columns/>
         :page => <Builder/>
       }

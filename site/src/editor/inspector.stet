@@ -141,5 +141,6 @@ view RowAccount(report: Report) {
         </li>
       }
     </ul>
+    <button class="link" on.click={place.show(:table)}>"See the rows"</button>
   </section>
 }

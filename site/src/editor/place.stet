@@ -3,6 +3,7 @@ import ../rules/drafts { Block }
 import ./work
 
 pub table Screen | label: Str {
+  table | "Table"
   columns        | "Columns"
   page           | "Page"
 }

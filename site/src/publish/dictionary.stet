@@ -61,12 +61,7 @@ fn tidy(cell: Str) -> Text { cell.to_int()?.with_commas() else cell }
 
 fn describe_gaps(field: Field, rows: [Int]) -> Text {
   blank = rows.count(row => field.cells[row].is_empty())
-  unreadable = if field.role.kind is :category | :other {
-    0
-  } else {
-    rows.count(row => field.amount(row) is none and field.date(row) is none) - blank
-  }
-
+  unreadable = rows.count(row => field.is_unreadable(row))
   counts = [(blank, "blank"), (unreadable, "unreadable")].filter(((count, _)) => count > 0)
   counts.map(((count, word)) => "{count.with_commas()} {word}").join(", ")
 }

@@ -108,11 +108,8 @@ pub fn OmittedRows.text(self) -> Text {
   count = @numbers.size.with_commas()
   match @omission {
     :total_line => @numbers.size.with_noun("total line", "total lines")
-    :filtered_out => "{count} outside the filter"
-    :earlier_date => "{count} from an earlier date"
-    :blank(column) => "{count} with {column} blank"
-    :unreadable(column) => "{count} with {column} unreadable"
-    :outranked => "{count} outside the places shown"
+    :blank(_) | :unreadable(_) => "{count} with {@omission.label()}"
+    else => "{count} {@omission.label()}"
   }
 }
 

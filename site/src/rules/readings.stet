@@ -16,6 +16,17 @@ pub type Omission =
 // Whether the table is at fault, and not just the editor's choice of what to show.
 pub fn Omission.is_fault(self) -> Bool { self is :blank(_) | :unreadable(_) }
 
+pub fn Omission.label(self) -> Text {
+  match self {
+    :total_line => "a total line"
+    :filtered_out => "outside the filter"
+    :earlier_date => "from an earlier date"
+    :blank(column) => "{column} blank"
+    :unreadable(column) => "{column} unreadable"
+    :outranked => "outside the places shown"
+  }
+}
+
 // The figure that a row belongs to. Only a trend has periods, and only a ranking has categories.
 pub data Group { period: Int, category: Text }
 

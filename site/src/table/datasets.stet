@@ -22,6 +22,14 @@ pub data Field {
 pub fn Field.amount(self, row: Int) -> Amount? { try @amounts.get(row) }
 pub fn Field.date(self, row: Int) -> Moment? { try @dates.get(row) }
 
+// Whether a cell has something in it that isn't the number or the date that it should be.
+pub fn Field.is_unreadable(self, row: Int) -> Bool {
+  @role.kind is not :category | :other
+    and not @cells[row].is_empty()
+    and @amount(row) is none
+    and @date(row) is none
+}
+
 // `total_lines` are the rows that add up other rows, such as a spreadsheet's last line.
 pub data Dataset { row_count: Size, fields: List<Field>, total_lines: Set<Int> }
 
