@@ -13,6 +13,7 @@
 .top-bar .brand { display: flex; gap: 8px; align-items: center; margin: 0; font: 700 21px Charter, Georgia, serif }
 .top-bar .actions { display: flex; gap: 6px; align-items: center; margin-left: auto }
 
+.top-bar .main-actions { margin-left: -12px }
 .top-bar [role=tablist] { align-self: stretch; margin: 0; border: 0; box-shadow: none }
 .top-bar [role=tab] { height: auto }
 .count-badge { min-width: 18px; padding: 0 5px; border-radius: 9px; background: #f6cf78; color: #432b02; font-size: 12px; font-weight: 700; line-height: 18px }
@@ -81,9 +82,9 @@
   .app { height: auto; min-height: 100dvh }
   .builder { display: flex; flex-direction: column }
   .builder > * { overflow-y: visible }
-  .outline { border-right: 0 }
+  .outline { order: 1; border-right: 0 }
   .desk { padding: 12px 8px }
-  .builder:has(.inspector.is-open) .desk { padding-bottom: 56dvh }
+  .builder:has(.inspector.is-open) .outline { padding-bottom: 56dvh }
   .pickable { scroll-margin-bottom: 57dvh }
   .inspector { position: fixed; z-index: 2; inset: auto 0 0; height: 55dvh; overflow-y: auto; border: 0; border-radius: 14px 14px 0 0; box-shadow: 0 -4px 24px #0004 }
   .inspector:not(.is-open) { display: none }
@@ -148,7 +149,15 @@
 .column-words input { flex: 1; min-width: 0 }
 .column-words input + input { flex: 0 0 110px }
 
+/* On a phone, the top bar takes two rows. */
 @media (width < 720px) {
+  .top-bar { display: grid; grid-template-columns: auto 1fr auto; gap: 0; padding: 8px 12px 0 }
+  .top-bar .brand { grid-area: 1 / 1; font-size: 19px }
+  .top-bar .brand svg { display: none }
+  .top-bar .main-actions { grid-area: 1 / 2 / 2 / 4; margin-left: auto }
+  .top-bar .actions:not(.main-actions) { grid-area: 2 / 3; gap: 0 }
+  .top-bar [role=tablist] { grid-area: 2 / 1 / 3 / 3; gap: 14px; min-height: 42px }
+  .column-role .segmented { display: grid; grid-template-columns: repeat(3, 1fr); justify-self: stretch; height: auto }
   .column-card { grid-template-columns: minmax(0, 1fr); padding: 14px }
 }
 

@@ -7,6 +7,7 @@ import widgets/toasts
 import widgets/tooltips
 import ./editor/attention { AttentionList }
 import ./editor/columns { Columns }
+import ./editor/draft_files { DraftButtons }
 import ./editor/exporting { ExportButton }
 import ./editor/inspector { Inspector }
 import ./editor/outline { Outline }
@@ -40,7 +41,9 @@ view Page() {
     <TopBar/>
     if work.is_example { <ExampleBanner/> }
     if work.has_save_failed {
-      <p class="banner danger" role="alert">"This browser couldn't save your changes."</p>
+      <p class="banner danger" role="alert">
+        "This browser couldn't keep your changes. Save the draft before you leave."
+      </p>
     }
     <tabs.Panel id="screens" class="screen">
       match place.screen {
@@ -112,6 +115,9 @@ view TopBar() {
       >
         <Icon name={icons.redo_2}/>
       </button>
+      <DraftButtons/>
+    </div>
+    <div class="actions main-actions">
       <button on.click={paste.open()}><Icon name={icons.clipboard_paste}/>"Paste a table"</button>
       <ExportButton/>
     </div>

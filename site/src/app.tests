@@ -66,3 +66,17 @@ test "the editor is told if her work can't be saved" {
   tab.click("Add a headline")
   expect tab.count(css(".banner.danger")) == 1 and titles(tab).size == 9
 }
+
+test "every screen fits a phone, where the inspector opens only when it's asked for" {
+  tab = open_tab("/")
+  tab.resize(360, 740)
+  expect not tab.is_visible(css(".inspector"))
+  tab.click("Headline: Population")
+  expect tab.is_visible(css(".inspector"))
+  tab.click("Done")
+  for screen in ["Page", "Columns", "Table"] {
+    tab.click(css("[role=tab]", text: screen))
+    expect not tab.overflows_horizontally(css("html"))
+      and not tab.overflows_horizontally(css(".screen"))
+  }
+}

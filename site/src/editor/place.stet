@@ -3,7 +3,7 @@ import ../rules/drafts { Block }
 import ./work
 
 pub table Screen | label: Str {
-  table | "Table"
+  table          | "Table"
   columns        | "Columns"
   page           | "Page"
 }

@@ -12,6 +12,8 @@ import ../table/tables { Table }
 
 // `source` is the table as it was pasted.
 pub data Work { source: Text, draft: Draft }
+  where Set.of(draft.blocks.map(block => block.id)).size == draft.blocks.size
+
 pub Work is Json
 
 var history = History<Work>.new(200)
@@ -22,6 +24,7 @@ var typing_in: Text? = none
 live store =
   storage.slot("work", example_work(), shows_notice: false, on.outside_change: forget_steps())
 
+pub live whole = @store.value
 pub live has_save_failed = @store.has_failed
 pub live can_undo = @history.can_undo()
 pub live can_redo = @history.can_redo()
@@ -59,6 +62,8 @@ pub fn change(make_change: fn(edit Draft), field: Text? = none) {
 pub fn change_block(id: Int, make_change: fn(edit Block), field: Text? = none) {
   change(draft => if edit draft.block(id) is some(block) { make_change(edit block) }, field: field)
 }
+
+pub fn open(work: Work) { replace_with(work) }
 
 // Starts a new page about `table`, which was read from `source`.
 pub fn start(source: Str, table: Table) { replace_with(Work { source, draft: Draft.start(table) }) }

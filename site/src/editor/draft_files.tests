@@ -1,0 +1,33 @@
+import test_tabs { BrowserTab, css, open_tab }
+
+with test_tabs
+
+fn saved_draft(tab: BrowserTab) -> Text {
+  tab.click("Save the draft")
+  tab.downloads()[0].text()
+}
+
+fn open_file(tab: BrowserTab, text: Str) {
+  tab.add_file("draft.json", "application/json", text.bytes)
+  tab.type(css(".top-bar input[type=file]"), "draft.json")
+}
+
+test "a colleague opens a draft just as it was left, broken blocks and all" {
+  tab = open_tab("/")
+  tab.click("Try next month's table")
+  tab.click("Update this page")
+  colleague = open_tab("/", browser: "colleague")
+  open_file(colleague, saved_draft(tab))
+  expect colleague.texts(css(".pb-number"))[0] == "17,576"
+  expect colleague.count(css(".broken")) == 3 and colleague.count(css(".notice")) == 2
+}
+
+test "a file that isn't a sound draft changes nothing" {
+  tab = open_tab("/")
+  draft = saved_draft(tab)
+  open_file(
+    tab,
+    each("Ward,Trees", draft.replace(`"id":2`, `"id":1`), draft.replace("Month,", "District,")),
+  )
+  expect tab.is_visible("That file isn't a draft that Preface saved.") and tab.is_disabled("Undo")
+}
