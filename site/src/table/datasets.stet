@@ -55,7 +55,7 @@ pub fn read_dataset(table: Table, roles: Map<Text, Role>) -> Dataset {
 
 fn read_field(column: Column, role: Role) -> Field {
   var field = Field { name: column.name, role, cells: column.cells }
-  field.looks_like_dates = guesses.looks_like_dates(column)
+  field.looks_like_dates = guesses.looks_like_dates(column, role.kind)
   match role.kind {
     :count | :snapshot | :rate => field.amounts = column.cells.map(it => amounts.read_amount(it))
     :date => (field.grain, field.dates) = read_dates(column.cells, role.is_day_first)

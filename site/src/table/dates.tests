@@ -19,13 +19,17 @@ test "the order of day and month matters only if the year comes last" {
   expect name_of("2026-03-09", is_day_first: true) == "9 Mar 2026"
 }
 
+test "a spreadsheet's short years are read" {
+  expect name_of("Jan-26") == "Jan 2026" and name_of("3/9/99") == "9 Mar 1999"
+}
+
 test "a time of day is kept" {
   expect name_of("2026-03-09T14:30:00.000Z") == "9 Mar 2026, 14:30"
   expect name_of("3/9/2026 2:30 PM") == "9 Mar 2026, 14:30"
 }
 
 test "what isn't a date isn't read" {
-  cell = each("", "March", "2026-02-30", "2026-13", "2026.5", "-2026", "3/9/26", "2026-03-09 25:00")
+  cell = each("", "March", "2026-02-30", "2026-13", "2026.5", "-2026", "Jan 26", "2026-03-09 25:00")
   expect name_of(cell) is none
 }
 

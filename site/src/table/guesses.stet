@@ -37,8 +37,10 @@ pub fn as_kind(table: Table, column: Column, role: Role, kind: Kind) -> Role {
 
 fn guess_kind(column: Column) -> Kind {
   cells = sample_of(column)
-  if looks_like_dates(column) and mostly(cells, cell => is_date(cell)) { return :date }
-  if not mostly(cells, cell => read_amount(cell) is not none) {
+  are_numbers = mostly(cells, cell => read_amount(cell) is not none)
+  is_time = is_numbered_time(column.name, cells)
+  if (is_time or not are_numbers) and mostly(cells, cell => is_date(cell)) { return :date }
+  if not are_numbers {
     is_mostly_unique = cells.size > 50 and Set.of(cells).size * 10 > cells.size * 9
     return if cells.is_empty() or is_mostly_unique { :other } else { :category }
   }
@@ -49,21 +51,25 @@ fn guess_kind(column: Column) -> Kind {
   if mentions(words, id_words) { return :other }
   if mentions(words, snapshot_words) { return :snapshot }
   if mentions(words, area_words) and words.size == 1 { return :category }
-  if looks_like_dates(column) { :category } else { :count }
+  if is_time { :category } else { :count }
 }
 
-// Whether a column tells rows apart by time. That includes one such as "Month", with "Jan" or "1"
-// in its cells, which can't be read as dates without a year.
-pub fn looks_like_dates(column: Column) -> Bool {
+// Whether a column seems to tell rows apart by time, even if its cells can't be read as dates. A
+// wrong yes only stops a snapshot from being added, so this leans that way.
+pub fn looks_like_dates(column: Column, kind: Kind) -> Bool {
   cells = sample_of(column)
+  if kind is :count | :snapshot | :rate { return is_numbered_time(column.name, cells) }
   words = words_of(column.name)
-  is_named_for_time = mentions(words, date_words) and not mentions(words, rate_words)
-  if mostly(cells, cell => read_amount(cell) is not none) {
-    return is_named_for_time and (words.size == 1 or mostly(cells, cell => is_date(cell)))
-  }
+  mentions(words, date_words)
+    or not mentions(words, id_words) and mostly(cells, it => is_date(it) or dates.hints_at_time(it))
+}
 
-  if is_named_for_time and words.size == 1 { return true }
-  mostly(cells, cell => is_date(cell) or dates.is_part_of_year(cell))
+// Numbers are a time only if their name says so, as with "Month" or "Fiscal year".
+fn is_numbered_time(name: Str, cells: [Text]) -> Bool {
+  words = words_of(name)
+  mentions(words, date_words)
+    and not mentions(words, rate_words)
+    and (words.size == 1 or mostly(cells, cell => dates.hints_at_time(cell)))
 }
 
 fn is_date(cell: Str) -> Bool {

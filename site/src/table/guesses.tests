@@ -16,12 +16,28 @@ test "each kind is recognized" {
 
 test "four digits are a year only if the column's name says so" {
   expect kinds_of("Fiscal year,Visits\n2025,2025\n2026,2026") == [:date, :count]
+  expect kinds_of("Day passes\n1312\n4676") == [:count]
 }
 
 test "a month with no year is a category, which is known to hold dates" {
   text = each("Month\n1\n2", "Name\nJan\nFeb")
   expect kinds_of(text) == [:category]
-  expect looks_like_dates(tables.read_table(text).columns[0])
+  expect looks_like_dates(tables.read_table(text).columns[0], :category)
+}
+
+test "dates in a form that can't be read are still noticed" {
+  text = each(
+    "Census\n2010\n2020",
+    "Term\n2023–24\n2024–25",
+    "As of\nFY2025\nFY2026",
+    "Report week\nW1\nW2",
+  )
+  expect looks_like_dates(tables.read_table(text).columns[0], :category)
+}
+
+test "names and codes aren't taken for dates" {
+  text = each("Ward\nNorth\nMay Hill", "Postcode\n2000\n2010", "Route\n12\n140")
+  expect not looks_like_dates(tables.read_table(text).columns[0], :category)
 }
 
 test "the day comes first if any date needs it to" {
