@@ -15,6 +15,15 @@ pub const wards = """
   2026-02,South,170,85,50%,4500,37.8
   """
 
+// Each ward's population is repeated for every offense.
+pub const crimes = """
+  Month,Ward,Offense,Cases,Population
+  2026-01,North,Theft,1,1000
+  2026-01,North,Fraud,2,1000
+  2026-01,South,Theft,3,4000
+  2026-01,South,Fraud,4,4000
+  """
+
 // Reads a table with the roles that the builder guesses, apart from the kinds in `marked`.
 pub fn dataset_of(text: Str, marked: [(Str, Kind)] = []) -> Dataset {
   table = tables.read_table(text) catch problem { panic("a sample can't be read") }

@@ -98,6 +98,7 @@ view ColumnCard(at: Int, field: Field) {
       if field.role.kind == :date and guesses.date_order_matters(field.cells) {
         <DateOrder field={field} on.change={set_role(value)}/>
       }
+      if not field.repeated_for.is_empty() { <Repeats field={field} on.change={set_role(value)}/> }
       <Wording field={field} on.change={set_role(value)}/>
     </div>
   </section>
@@ -168,6 +169,17 @@ view DateOrder(field: Field, on.change: Role) {
       on.change={on.change(Role { ..field.role, is_day_first: checked })}
     />
     "The day comes first, so 3/9/2026 is in September"
+  </label>
+}
+
+view Repeats(field: Field, on.change: Role) {
+  <label class="tick">
+    <input
+      type="checkbox"
+      checked={field.role.is_equal_by_chance}
+      on.change={on.change(Role { ..field.role, is_equal_by_chance: checked })}
+    />
+    "It isn't repeated: each row has its own value, and they happen to be equal"
   </label>
 }
 

@@ -1,4 +1,5 @@
 import test_tabs { BrowserTab, css, open_tab }
+import ../samples { crimes }
 
 with test_tabs
 
@@ -48,6 +49,20 @@ test "without a date, a trend isn't offered and a snapshot still isn't added" {
   expect tab.is_disabled("Add a trend") and tab.is_visible("A trend needs a column of dates.")
   tab.click("Headline: Population")
   expect tab.is_disabled("Total") and tab.count(css(".is-selected .broken")) == 1
+}
+
+test "a population that's repeated for each offense is shown only through a filter" {
+  tab = open_tab("/")
+  tab.click("Paste a table")
+  tab.paste("Table text", crimes)
+  tab.click("Start a new page")
+  expect tab.is_visible("Repeated for each Offense. Never add it across those, or across dates.")
+  tab.click("Confirm all and build the page")
+  tab.click("Headline: Cases")
+  tab.type("Show", "Population")
+  expect tab.has_text(css(".broken"), "is repeated for each “Offense”")
+  tab.type("Only rows where", "Offense")
+  expect tab.texts(css(".is-selected .pb-number")) == ["5,000"]
 }
 
 test "a description and a unit reach the page" {

@@ -25,6 +25,9 @@ fn usage_of(dataset: Dataset, field: Field) -> Text {
     :category => "Group or filter by it."
     :date => "Given to the {field.grain.noun}."
     :count => "May be added or averaged."
+    :snapshot
+      if not field.role.is_equal_by_chance and field.repeated_for.first() is some(category) =>
+        "Repeated for each {category}. Never add it across those, or across dates."
     :snapshot => "May be added within one date, or averaged. Never add it across dates."
     :rate => "Never add or average it.{describe_formula(dataset, field) else ""}"
     :other => "Not for adding or averaging."

@@ -11,7 +11,10 @@ const comfortable_points = 60
 // Why a question's measure can't be summarized in this way, whatever is done with the figures.
 pub fn summary_refusal(dataset: Dataset, question: Question, summary: Summary) -> Refusal? {
   plain = Question { measure: question.measure, summary, date: question.date }
-  refusal(dataset, dated(dataset, plain))
+  reason = try refusal(dataset, dated(dataset, plain))
+
+  // It's a filter that mends this one, and not another summary.
+  if reason is :snapshot_repeated(_, _) { none } else { reason }
 }
 
 // Why a question's figures can't be drawn in this shape's chart.
@@ -69,7 +72,7 @@ pub fn with_date(dataset: Dataset, question: Question, date: Str) -> Question {
 fn dated(dataset: Dataset, question: Question) -> Question {
   undated = Question { ..question, date: none }
   match refusal(dataset, undated) {
-    none => undated
+    none | some(:snapshot_repeated(_, _)) => undated
     some(:no_date) => Question { ..question, date: question.date else best_date(dataset)?.name }
     else => question
   }

@@ -37,11 +37,15 @@ pub fn plan(dataset: Dataset, question: Question) -> Plan fails Refusal {
   check_kind(dataset, category, :category)
   check_kind(dataset, filter, :category)
   check_chart(dataset, question, method)
-  if not needs_date(question, method) { return Plan { method, date: none, category, filter } }
+  is_dated = needs_date(question, method)
+  if is_dated {
+    check_kind(dataset, date, :date)
+    check_date(dataset, dataset.fields[date else fail Refusal.no_date], question, method)
+  }
 
-  check_kind(dataset, date, :date)
-  check_date(dataset, dataset.fields[date else fail Refusal.no_date], question, method)
-  Plan { method, date, category, filter }
+  check_repeats(dataset, method.top, question)
+  check_repeats(dataset, method.bottom, question)
+  Plan { method, date: if is_dated { date } else { none }, category, filter }
 }
 
 // A rate is divided out from the two columns that its role names. Anything else that's measured is
@@ -86,7 +90,7 @@ pub proof fn plain_questions_are_accepted(dataset: Dataset, name: Text, date: Te
     refusal(dataset, Question { measure: name, summary: :total }) is none
   }
 
-  claim if kind == :snapshot and is_dated {
+  claim if kind == :snapshot and is_dated and dataset.field(name)?.repeated_for == [] {
     refusal(dataset, Question { measure: name, summary: :latest, date }) is none
   }
 
@@ -195,6 +199,17 @@ fn check_date(dataset: Dataset, date: Field, question: Question, method: Method)
 
   if snapshot_in(dataset, method) is some(snapshot) and date.divided_by is some(other) {
     fail Refusal.divided_date(snapshot, date.name, other)
+  }
+}
+
+// A repeated snapshot is safe where each figure has just one of the category's values.
+fn check_repeats(dataset: Dataset, position: Size?, question: Question) fails Refusal {
+  field = dataset.fields[position else return]
+  if field.role.kind != :snapshot or field.role.is_equal_by_chance { return }
+  for category in field.repeated_for {
+    is_kept_apart = question.filter?.column == category
+      or question.category() == category and not question.has_shares()
+    if not is_kept_apart { fail Refusal.snapshot_repeated(field.name, category) }
   }
 }
 

@@ -1,4 +1,4 @@
-import ../samples { dataset_of, wards }
+import ../samples { crimes, dataset_of, wards }
 import ./questions { Filter, Ranking, Shape, Trend }
 
 fn ask(measure: Text?, summary: Summary, shape: Shape = :headline) -> Question {
@@ -36,6 +36,23 @@ test "a snapshot can't go by a year that has several months" {
   by_year = Question { ..by_month, date: "Year" }
   expect refusal(dataset, by_month) is none
   expect refusal(dataset, by_year) == :divided_date("Population", "Year", "Month")
+}
+
+test "a repeated snapshot is added only where its copies are kept apart" {
+  var dataset = dataset_of(crimes)
+  latest = ask("Population", :latest)
+  by_offense = Ranking { category: "Offense" }
+  shares = Question { ..latest, shape: :ranking(Ranking { ..by_offense, chart: :shares }) }
+  repeated = Refusal.snapshot_repeated("Population", "Offense")
+  expect refusal(dataset, latest) == repeated and refusal(dataset, shares) == repeated
+  expect refusal(dataset, Question { ..latest, shape: :ranking(by_offense) }) is none
+  expect refusal(dataset, Question {
+    ..latest,
+    filter: Filter { column: "Offense", value: "Theft" },
+  }) is none
+
+  dataset.fields[4].role.is_equal_by_chance = true
+  expect refusal(dataset, latest) is none
 }
 
 test "a rate needs parts that can be added" {

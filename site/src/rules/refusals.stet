@@ -14,6 +14,7 @@ pub type Refusal =
   | unfit_part(rate: Text, part: Text)
   | snapshot_added(snapshot: Text)
   | snapshot_in_rate(rate: Text, snapshot: Text)
+  | snapshot_repeated(snapshot: Text, category: Text)
   | no_date
   | divided_date(snapshot: Text, date: Text, other: Text)
   | step_too_short(date: Text, grain: Grain)
@@ -36,6 +37,7 @@ pub fn Refusal.explanation(self) -> Text {
     :unfit_part(rate, part) => "“{rate}” is made from “{part}”, which isn't a count or a snapshot."
     :snapshot_added(snapshot) => "“{snapshot}” is a snapshot. Adding it across dates would count the same things again at each."
     :snapshot_in_rate(_, snapshot) => "This would add “{snapshot}”, a snapshot, across dates."
+    :snapshot_repeated(snapshot, category) => "“{snapshot}” is repeated for each “{category}”, so adding it would count it several times. Keep only the rows of one “{category}”."
     :no_date => "This needs a column that's marked as a date."
     :divided_date(snapshot, date, other) =>
       "Rows with one “{date}” differ in “{other}”, so “{snapshot}” would be added across dates."

@@ -3,6 +3,7 @@ import time
 import ./amounts { Amount }
 import ./dates { Grain }
 import ./guesses
+import ./repeats
 import ./roles { Role }
 import ./tables { Column, Table }
 
@@ -17,6 +18,8 @@ pub data Field {
   looks_like_dates: Bool = false,
   // Another column that tells this one's dates apart, as "Month" does for "Year".
   divided_by: Text? = none,
+  // The categories that a snapshot's value seems to be copied across.
+  repeated_for: List<Text> = [],
 }
 
 pub fn Field.amount(self, row: Int) -> Amount? { try @amounts.get(row) }
@@ -49,8 +52,13 @@ pub fn Dataset.has_dates(self) -> Bool {
 pub fn read_dataset(table: Table, roles: Map<Text, Role>) -> Dataset {
   var fields =
     table.columns.map(it => read_field(it, roles.get(it.name) else Role { kind: :other }))
-  for at in 0..fields.size { fields[at].divided_by = find_divider(fields, fields[at]) }
-  Dataset { row_count: table.row_count, total_lines: find_total_lines(fields), fields }
+  total_lines = find_total_lines(fields)
+  for at in 0..fields.size {
+    fields[at].divided_by = find_divider(fields, fields[at])
+    fields[at].repeated_for = repeats.find_repeats(fields, fields[at], total_lines)
+  }
+
+  Dataset { row_count: table.row_count, fields, total_lines }
 }
 
 fn read_field(column: Column, role: Role) -> Field {

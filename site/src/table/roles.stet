@@ -19,12 +19,16 @@ pub table Per      | factor: Int | label: Str {
   hundred_thousand | 100_000     | "per 100,000"
 }
 
-// Only a date uses `is_day_first`, and only a rate uses the fields after it. They're kept for
-// every kind, so that a wrong click doesn't lose them. A `unit` is a currency sign, or a word.
+// Fields that only one kind uses are kept for every kind, so that a wrong click doesn't lose them.
 pub data Role {
   kind: Kind,
+  // A currency sign, or a word.
   unit: Text = "",
+  // For a date.
   is_day_first: Bool = false,
+  // For a snapshot that looks as if it's repeated, but where each row really has its own value.
+  is_equal_by_chance: Bool = false,
+  // For a rate.
   numerator: Text? = none,
   denominator: Text? = none,
   per: Per = :hundred,
