@@ -46,7 +46,8 @@ pub fn needs(draft: Draft, content: Content, column: Str) -> Bool {
 }
 
 // Puts the column `to` wherever `from` was used. If the editor hasn't confirmed `to`, it's taken to
-// be `from` under a new name, and gets its role.
+// be `from` under a new name, and gets its role. That confirms it, unless it looked like another
+// kind.
 pub fn reassign(edit draft: Draft, from: Str, to: Str) {
   claim draft.blocks.size == old draft.blocks.size
   claim if from != to {
@@ -54,8 +55,9 @@ pub fn reassign(edit draft: Draft, from: Str, to: Str) {
   }
 
   if draft.unconfirmed.has(to) and draft.roles.get(from) is some(role) {
+    looked_the_same = draft.roles.get(to)?.kind == role.kind
     draft.roles[to] = role
-    draft.confirm(to)
+    if looked_the_same { draft.confirm(to) }
   }
 
   if (draft.descriptions.get(to) else "").is_blank()

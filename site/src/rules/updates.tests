@@ -48,7 +48,14 @@ test "a renamed column is given the old one's role, description and uses" {
   reassign(edit draft, "Population", "Heads")
   expect draft.roles["Heads"].kind == :snapshot and draft.descriptions["Heads"] == "Residents."
   expect draft.roles["Requests per 1000"].denominator == "Heads"
-  expect draft.unconfirmed == [] and vanished_columns(draft, tables.read_table(next)) == []
+  expect vanished_columns(draft, tables.read_table(next)) == []
+}
+
+test "a replacement is confirmed only if it looked like the same kind" {
+  (name, waiting) = each(("Residents", 0), ("Heads", 1))
+  var draft = carried_to(wards.replace("Population", name))
+  reassign(edit draft, "Population", name)
+  expect draft.unconfirmed.size == waiting
 }
 
 test "a column that's been confirmed keeps its own role" {
