@@ -37,7 +37,7 @@
 
 .pb-blocks { display: flex; flex-wrap: wrap; gap: 40px 24px; margin-top: 28px }
 .pb-blocks > * { flex: 1 1 100%; min-width: 0; break-inside: avoid }
-.pb-blocks > .pb-headline-place { flex-basis: 170px }
+.pb-blocks > .pb-headline-place { flex-basis: 150px }
 
 .pb-block { padding-top: 14px; border-top: 1px solid var(--rule) }
 .published .pb-block h2 { font: 700 23px/1.25 var(--serif) }
@@ -93,7 +93,8 @@
 .pb-zero { stroke: var(--soft-ink) }
 .pb-line { fill: none; stroke: var(--accent); stroke-width: 2.5; stroke-linejoin: round; vector-effect: non-scaling-stroke }
 .pb-dot { fill: var(--accent); stroke: var(--accent); stroke-width: 1.5 }
-.many .pb-dot { r: 1.5px }
+.many .pb-dot { r: 2px }
+.many .pb-point:last-child .pb-value { text-anchor: end; translate: 10px }
 .partial .pb-dot, .pb-point:hover .pb-dot { r: 4px }
 .partial .pb-dot { fill: var(--paper) }
 .pb-slot { fill: transparent }
@@ -120,11 +121,11 @@
 .pb-kind.snapshot { background: #fbecd0; color: #7a4e06 }
 .pb-kind.rate { background: #f3e3f1; color: #74406f }
 
-@container published (width >= 540px) {
+@container published (width >= 500px) {
   .pb-plot.few .pb-value { visibility: visible }
 }
 
-@container published (width < 540px) {
+@container published (width < 500px) {
   .pb-dates text:nth-child(even) { display: none }
   .published .pb-dictionary thead { display: none }
   .published .pb-dictionary tr { display: block; padding: 10px 0; border-bottom: 1px solid var(--rule) }

@@ -40,6 +40,11 @@ view Page() {
   >
     <TopBar/>
     if work.is_example { <ExampleBanner/> }
+    if work.is_unreadable {
+      <p class="banner danger" role="alert">
+        "The page that this browser had kept couldn't be read."
+      </p>
+    }
     if work.has_save_failed {
       <p class="banner danger" role="alert">
         "This browser couldn't keep your changes. Save the draft before you leave."

@@ -8,6 +8,7 @@ test "a first visit shows the example" {
   tab = open_tab("/")
   expect tab.texts(css(".published h1")) == ["Street repair requests"]
   expect tab.count(css(".pb-block")) == 8 and tab.count(css(".pb-tally")) == 8
+  expect tab.texts(css(".is-selected h2")) == ["Population"]
 }
 
 test "a new block goes after the selected one, and shows something new" {
@@ -65,6 +66,24 @@ test "the editor is told if her work can't be saved" {
   tab.set_storage_full(true)
   tab.click("Add a headline")
   expect tab.count(css(".banner.danger")) == 1 and titles(tab).size == 9
+}
+
+test "the editor is told if what was kept is damaged" {
+  tab = open_tab("/")
+  tab.store(:local, "work", "\{")
+  tab.reload()
+  expect tab.is_visible("The page that this browser had kept couldn't be read.")
+}
+
+test "nothing that's clicked or typed at random makes the page panic" {
+  set_time_limit(120s)
+  tab = open_tab("/")
+  if each(false, true) {
+    tab.click("Try next month's table")
+    tab.click("Update this page")
+  }
+
+  tab.run_random_steps(80)
 }
 
 test "every screen fits a phone, where the inspector opens only when it's asked for" {

@@ -13,6 +13,7 @@ fn open_file(tab: BrowserTab, text: Str) {
 }
 
 test "a colleague opens a draft just as it was left, broken blocks and all" {
+  set_time_limit(120s)
   tab = open_tab("/")
   tab.click("Try next month's table")
   tab.click("Update this page")

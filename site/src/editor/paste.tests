@@ -40,6 +40,7 @@ test "closing the dialog keeps what was pasted, and changes nothing" {
 
 test "a page that's been worked on is replaced only after asking, and Undo brings it back" {
   tab = open_tab("/")
+  tab.click("Title and introduction")
   tab.type("Page title", "Potholes")
   paste_table(tab, wards)
   tab.click("Start a new page")

@@ -1,4 +1,5 @@
 // Where the editor is in the builder. None of this is saved.
+import ../example/example
 import ../rules/drafts { Block }
 import ./work
 
@@ -11,7 +12,7 @@ pub table Screen | label: Str {
 pub var screen = Screen.page
 
 // With no block selected, the inspector shows the page's title and introduction.
-var selected_id: Int? = none
+var selected_id: Int? = if work.is_untouched_example { example.first_pick } else { none }
 
 // On a phone, the inspector covers the page, so it stays closed until something is picked.
 pub var is_inspector_open = false

@@ -21,6 +21,11 @@ pub view Preview() {
     >
       <Published html={blocks.draw_masthead(work.draft)}/>
     </div>
+    if work.draft.blocks.is_empty() {
+      <p class="empty">
+        "There are no blocks yet. Add a headline, a ranking, a trend or a dictionary."
+      </p>
+    }
     <div class="pb-blocks">
       for block in work.draft.blocks {
         outcome = work.outcomes.get(block.id) else continue

@@ -26,6 +26,7 @@ live store =
 
 pub live whole = @store.value
 pub live has_save_failed = @store.has_failed
+pub live is_unreadable = @store.is_unreadable
 pub live can_undo = @history.can_undo()
 pub live can_redo = @history.can_redo()
 

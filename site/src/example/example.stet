@@ -8,6 +8,9 @@ pub const november: Str = embed "november.csv"
 // A month later, one column has been renamed, and one cell isn't a number yet.
 pub const december: Str = embed "december.csv"
 
+// The id of the population's headline. A first visit opens on it, since it has a refusal to show.
+pub const first_pick = 3
+
 const descriptions = [
   ("Month", "The month in which the requests were made."),
   ("District", "The council district that the street is in."),

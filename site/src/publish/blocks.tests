@@ -1,6 +1,7 @@
 import html
 import ../rules/drafts { Content }
 import ../rules/questions { Question, Ranking }
+import ../table/roles
 import ../samples { dataset_of, wards }
 
 fn drawn(text: Str, content: Content, caption: Str = "") -> Html {
@@ -42,4 +43,50 @@ test "cells and captions can't become markup" {
   block = drawn(text, :dictionary(["Ward"]), caption: "<script>").into_text()
   expect not block.contains("<img") and block.contains("&lt;img src=x&gt;")
   expect not block.contains("<script") and block.contains("&lt;script&gt;")
+}
+
+table Odd   | cell: Str {
+  blank     | ""
+  zero      | "0"
+  tiny      | "0.000001"
+  huge      | "999999999999999"
+  debt      | "-999999999999999.5"
+  word      | "n/a"
+  total     | "Total"
+  first_day | "1000-01-01"
+  last_day  | "9999-12-31 23:59"
+}
+
+type Name = a | b | c
+
+test "whatever a table holds, and whatever is asked of it, a block is drawn or broken" (
+  rows: List<(Odd, Odd, Odd, Odd)>,
+  measure: Name?,
+  summary: questions.Summary,
+  trend: questions.Trend,
+  chart: questions.RankingChart,
+  per: roles.Per,
+) {
+  lines = rows.map(((day, ward, a, b)) => "{day.cell},{ward.cell},{a.cell},{b.cell},1%")
+  text = "Day,Ward,a,b,c\n2026-01-01,North,1,1,1%\n{lines.join("\n")}"
+  var dataset =
+    dataset_of(text, [("Day", :date), ("Ward", :category), ("a", :count), ("b", :snapshot)])
+  dataset.fields[4].role = roles.Role { kind: :rate, numerator: "a", denominator: "b", per }
+  for shape in [
+    questions.Shape.headline,
+    :ranking(Ranking { category: "Ward", chart }),
+    :trend(trend),
+  ] {
+    content = Content.question(Question {
+      shape,
+      measure: measure.map(it => Text(it.name)),
+      summary,
+      date: "Day",
+    })
+
+    :shown(report) = reports.outcome_of(dataset, content) else continue
+    block = draw_block(Block { id: 1, content }, report, Map())
+    expect block.text().contains("Used {report.used} of {rows.size + 1} row")
+    expect not block.text().contains("NaN") and not block.text().lower_ascii().contains("inf")
+  }
 }

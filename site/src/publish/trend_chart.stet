@@ -4,8 +4,8 @@ import markup
 import ./axes { Axis }
 import ./series { Point, Series }
 
-// Up to this many points, each has its value written beside it.
-const few_points = 14
+// Each point has its value written above it, if this many characters across are enough for that.
+const characters_across = 66
 
 // The least distance between two dates on the axis, as a percentage of its width.
 const date_spacing = 16.0
@@ -20,7 +20,9 @@ pub fn draw(trend: Series, has_columns: Bool, label: Str) -> Html {
   line: Html = if has_columns { "" } else { draw_line(spots) }
   base: F64? = if has_columns { axis.position(0) } else { none }
   marks = spots.map(spot => draw_point(trend, spot, width, base))
-  density: Literal = if spots.size <= few_points { "few" } else { "many" }
+  longest = trend.points.map(point => trend.text(point).char_count()).max() else 0
+  has_room = F64(max(longest, 3)) <= width * F64(characters_across) / 100.0
+  density: Literal = if has_room { "few" } else { "many" }
   """
     <div class="pb-plot {density}"><svg role="img" aria-label="{label}">
     {draw_grid(trend, axis)}{draw_dates(spots)}{line}<g>{marks}</g>

@@ -38,6 +38,12 @@ test "weekly readings are joined" {
   expect read_back(chart, "pb-line", "d") == ["M25.00 100.00L75.00 0.00"]
 }
 
+test "values are written out only where they fit" {
+  (value, density) = each((1200, "few"), (1_200_000, "many"))
+  chart = draw(trend_of(List.filled_by(12, month => (month, value))), true, "")
+  expect chart.text().contains("pb-plot {density}")
+}
+
 test "a lone point is in the middle" {
   expect read_back(draw(trend_of([(5, 7)]), false, ""), "pb-dot", "cx") == ["50.00%"]
 }
