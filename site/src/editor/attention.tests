@@ -86,3 +86,13 @@ test "a vanished date breaks only the blocks that go by it" {
   tab.type("Dated by", "Period")
   expect tab.texts(css(".is-selected .pb-number")) == ["264,471"]
 }
+
+test "a block that's mended by hand is still compared with last month's" {
+  tab = open_tab("/")
+  update(tab, example.december.replace("262,66.0%,247", "262,66.0%,250"))
+  tab.click("Trend: Open cases by month")
+  tab.type("Show", "Backlog")
+  expect tab.texts(css(".is-selected .notice li")) == ["Jan 2026 has been revised from 677 to 680."]
+  tab.type("Show", "Requests")
+  expect tab.count(css(".is-selected .notice")) == 0
+}

@@ -1,4 +1,5 @@
 import test_tabs { css, open_tab }
+import ../example/example
 
 with test_tabs
 
@@ -38,4 +39,16 @@ test "a page with no blocks isn't exported" {
   tab.click("Start a new page")
   tab.click("Export")
   expect tab.is_visible("It has no blocks yet.") and tab.downloads().is_empty()
+}
+
+test "a page that's mended in the dialog can be exported from there" {
+  tab = open_tab("/")
+  tab.click("Paste a table")
+  tab.paste("Table text", example.november.replace("Open cases", "Backlog"))
+  tab.click("Update this page")
+  tab.click("Export")
+  expect not tab.is_visible("Export it")
+  tab.click(css("dialog .vanished button"))
+  tab.click("Export it")
+  expect tab.downloads().size == 1 and tab.count(css("dialog")) == 0
 }
