@@ -44,6 +44,13 @@ test "a table of only the new month is noticed" {
     == :to_check(["It uses 1 row, down from 6.", "It has gone from 400 to 10."])
 }
 
+test "a headline is noticed once it moves by more than a quarter" {
+  page = page_of(:headline, "Requests", :total)
+  expect status_after(page, [wards.replace("170,", "270,")]) == :ready
+  expect status_after(page, [wards.replace("170,", "271,")])
+    == :to_check(["It has gone from 400 to 501."])
+}
+
 test "a ranking's new leader and new names are noticed" {
   page = page_of(:ranking(Ranking { category: "Ward" }), "Requests", :total)
   expect status_after(page, [wards.replace("South", "Bay")]) == :to_check([

@@ -28,6 +28,12 @@ test "columns stand on zero, and hang from it if they're negative" {
   expect read_back(chart, "pb-column", "height") == ["60.00%", "30.00%", "40.00%"]
 }
 
+test "columns start at zero even where a line wouldn't" {
+  trend = trend_of([(1, 80), (2, 100)])
+  expect read_back(draw(trend, true, ""), "pb-column", "height") == ["80.00%", "100.00%"]
+  expect read_back(draw(trend, false, ""), "pb-dot", "cy") == ["100.00%", "0.00%"]
+}
+
 test "a missing period leaves a gap in the line" {
   chart = draw(trend_of([(1, 0), (2, 10), (4, 5), (5, 10)]), false, "")
   expect read_back(chart, "pb-line", "d") == ["M10.00 100.00L30.00 0.00M70.00 50.00L90.00 0.00"]

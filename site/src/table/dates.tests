@@ -25,6 +25,7 @@ test "a spreadsheet's short years are read" {
 
 test "a time of day is kept" {
   expect name_of("2026-03-09T14:30:00.000Z") == "9 Mar 2026, 14:30"
+  expect name_of("3/9/2026 12:30 PM") == "9 Mar 2026, 12:30"
   expect name_of("3/9/2026 2:30 PM") == "9 Mar 2026, 14:30"
 }
 
