@@ -45,7 +45,8 @@ The proofs are about a table whose cells have already been read, and about calls
 - **A snapshot is never added across dates.** Proved: in a table that's known to have dates, a figure
   that uses a snapshot, by itself or in a rate, comes from rows of a single date or is the average
   over dates, and is never drawn as a running total. Noticing that a column holds dates, finding that
-  one date column divides another, and the average's arithmetic are only tested.
+  one date column divides another, giving all of a ranking's figures the same date, and the
+  average's arithmetic are only tested.
 - **Every block states how many rows it used and omitted.** Proved: the two counts add up to the
   table's rows. In a headline, a ranking or a trend, each row is in exactly one figure or is omitted
   with a reason. That the right rows are omitted, and the sentence itself, are only tested.
