@@ -24,6 +24,27 @@ pub const crimes = """
   2026-01,South,Fraud,4,4000
   """
 
+// One branch in three months, with the date split over two columns.
+pub const cardholders = """
+  Year,Month,Branch,Cardholders
+  2026,Jan,Central,5000
+  2026,Feb,Central,5010
+  2026,Mar,Central,5020
+  """
+
+// Rows 3 and 4 are the same.
+pub const doubled_ward = """
+  Month,Ward,Population
+  2026-01,North,1000
+  2026-01,South,4000
+  2026-02,North,1100
+  2026-02,North,1100
+  2026-02,South,4100
+  """
+
+// The same table a month later, when the repeated row is no longer at the latest date.
+pub const once_doubled_ward = "{doubled_ward}\n2026-03,North,1200\n2026-03,South,4200"
+
 // Reads a table with the roles that the builder guesses, apart from the kinds in `marked`.
 pub fn dataset_of(text: Str, marked: [(Str, Kind)] = []) -> Dataset {
   table = tables.read_table(text) catch problem { panic("a sample can't be read") }
