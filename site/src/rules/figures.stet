@@ -1,6 +1,7 @@
 // Adds up the rows that a block uses, into the figures that it shows.
 import ../table/amounts { Amount }
 import ../table/datasets { Dataset }
+import ./doubles
 import ./plans { Operation, Plan }
 import ./questions { Question, Ranking, Shape }
 import ./readings { Group, Reading }
@@ -18,6 +19,8 @@ pub data Figure { group: Group, readings: List<Reading>, value: Fraction? }
 pub data Answer { plan: Plan, figures: List<Figure>, omitted: List<Reading> }
 
 pub fn Answer.used_count(self) -> Int { @figures.sum(figure => figure.readings.size) }
+
+fn Answer.used(self) -> List<Reading> { @figures.flat_map(figure => figure.readings) }
 
 pub fn answer(dataset: Dataset, question: Question) -> Answer fails Refusal {
   // A question that names a vanished column gets no answer.
@@ -50,6 +53,23 @@ pub fn answer(dataset: Dataset, question: Question) -> Answer fails Refusal {
     plans.goes_by_whole_dates(dataset, result.plan)
       and (result.plan.method.operation == :mean_of_dates
         or result.figures.all(figure => is_of_one_date(dataset, result.plan, figure)))
+  }
+
+  // Within a date, or in a table that has none, it's added only over plainly different things.
+  claim if succeeds and plans.adds_snapshot(dataset, result.plan.method) {
+    every a in result.used() {
+      every b in result.used() {
+        if a.row != b.row and a.date == b.date {
+          doubles.are_plainly_different(dataset, result.plan.date, a.row, b.row)
+        }
+      }
+    }
+  }
+
+  // So nothing is counted twice because its row was repeated, or came again with only other dates
+  // and numbers.
+  claim if succeeds and plans.adds_snapshot(dataset, result.plan.method) {
+    result.figures.all(figure => counts_nothing_twice(dataset, figure))
   }
 
   plan = plans.plan(dataset, question)
@@ -93,6 +113,20 @@ spec fn is_of_one_date(dataset: Dataset, plan: Plan, figure: Figure) -> Bool {
   every a in figure.readings {
     every b in figure.readings {
       dates.date(a.row) is not none and dates.date(a.row) == dates.date(b.row)
+    }
+  }
+}
+
+spec fn counts_nothing_twice(dataset: Dataset, figure: Figure) -> Bool {
+  every a in figure.readings {
+    every b in figure.readings {
+      if a.row != b.row and a.date == b.date {
+        any field in dataset.fields {
+          field.role.kind is :category | :other
+            and not field.looks_like_dates
+            and field.cells.get(a.row) != field.cells.get(b.row)
+        }
+      }
     }
   }
 }

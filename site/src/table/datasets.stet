@@ -25,6 +25,9 @@ pub data Field {
 pub fn Field.amount(self, row: Int) -> Amount? { try @amounts.get(row) }
 pub fn Field.date(self, row: Int) -> Moment? { try @dates.get(row) }
 
+// Whether it holds dates, whatever the editor has called it.
+pub fn Field.holds_dates(self) -> Bool { @role.kind == :date or @looks_like_dates }
+
 // Whether a cell has something in it that isn't the number or the date that it should be.
 pub fn Field.is_unreadable(self, row: Int) -> Bool {
   @role.kind is not :category | :other
