@@ -35,6 +35,20 @@ The browser keeps one page, with Undo. To keep several, save each one's draft to
 
 Shares are offered only for sums with nothing negative in them, and a running total only for counts.
 
+A snapshot is added over two rows of one date, or of a table with no dates, only if they're plainly
+different things:
+
+- they differ in a Category, or
+- they differ in an Other column, such as an id, and in no column that holds dates, however that one
+  is marked.
+
+A difference in a count, a snapshot or a rate doesn't tell rows apart. A block that would add any other
+pair is refused, with the numbers of two such rows. Rows that the block omits don't matter, whether
+they're filtered out, from an earlier date or outside a ranking's places.
+
+**The builder can't recognize every time.** A Category such as Term (Spring, Fall) looks like any other,
+so a snapshot is added across its values. Put the whole date in one column, or filter to one term.
+
 ## The rules, and what's proved
 
 The proofs are about a table whose cells have already been read, and about calls that don't panic.
@@ -75,8 +89,10 @@ saving, and the editor. Rankings are compared with a plain model, on generated t
 - A row that says “Total” in its first column, a category or a date is omitted, and counted as such.
 - A snapshot that seems to be copied across a category, such as a ward's population on the row of each
   offense, isn't added across it. That's a guess from the values, and the editor can overrule it.
-- A snapshot is refused if rows of one date differ in a second column of dates, as with Year and
-  Month. Marking that column Other sets it aside.
+- A snapshot is refused if rows of one date differ in a second column of dates. If that's the rest of
+  the date, as with Year and Month, put the whole date in one column, since marking it Other won't
+  get the months added. If it's a fact about each thing, such as Opened on, mark it Other, and keep the
+  column that names the things as a Category.
 - Numbers are read as in English (1,234.5), to six decimal places. A cell such as “12,5” is unreadable,
   but “1.234” is taken as a little over one. Time zones in cells are ignored.
 - A table can have 3 MB and 100 columns. One of 50,000 rows took about four seconds to paste and open.

@@ -76,7 +76,15 @@ pub fn answer(dataset: Dataset, question: Question) -> Answer fails Refusal {
   (used, unused) = split_by_use(readings.read_rows(dataset, question, plan))
   var figures = add_up(used, plan.method.operation)
   outranked = arrange(edit figures, question.shape)
-  Answer { plan, figures, omitted: unused + outranked }
+  given = Answer { plan, figures, omitted: unused + outranked }
+
+  // This comes last, since it's only now known which rows a ranking omits.
+  if plans.snapshot_in(dataset, plan.method) is some(snapshot)
+      and doubles.find_double(dataset, plan.date, given.used()) is some((row, other_row)) {
+    fail Refusal.snapshot_doubled(snapshot, row, other_row)
+  }
+
+  given
 }
 
 fn split_by_use(all: [Reading]) -> (List<Reading>, List<Reading>) {

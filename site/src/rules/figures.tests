@@ -95,8 +95,10 @@ fn Line.text(self) -> Text {
   "2026-0{@month + 1},W{@ward},{cells.join(",")},0%"
 }
 
+// Each line gets an id of its own, so that a ward's lines may be added within a month.
 fn rank(lines: [Line], measure: Str, summary: Summary) -> Answer {
-  text = "Month,Ward,Asked,Fixed,People,Rate\n{lines.map(line => line.text()).join("\n")}"
+  var text = "Month,Ward,Asked,Fixed,People,Rate,Site ID"
+  for id, line in lines { text.add("\n{line.text()},{id}") }
   var dataset = dataset_of(text, [("Asked", :count), ("Fixed", :count), ("People", :snapshot)])
   dataset.fields[5].role = roles.Role { kind: :rate, numerator: "Fixed", denominator: "Asked" }
   answer(dataset, Question { shape: by_ward, measure, summary, date: "Month" })

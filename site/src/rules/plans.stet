@@ -1,5 +1,5 @@
-// Decides whether a table can answer a question, and how. The page offers only what `plan` accepts,
-// and computes only what it returns.
+// Decides from a table's columns whether it can answer a question, and how. The page offers only
+// what `plan` accepts, and computes only what it returns.
 import ../table/datasets { Dataset, Field }
 import ../table/roles { Kind, Per }
 import ./questions { Question, Summary }
@@ -183,7 +183,7 @@ fn locate_part(dataset: Dataset, rate: Field, name: Text?) -> Size fails Refusal
   position
 }
 
-fn snapshot_in(dataset: Dataset, method: Method) -> Text? {
+pub fn snapshot_in(dataset: Dataset, method: Method) -> Text? {
   snapshot_at(dataset, method.top) else snapshot_at(dataset, method.bottom)
 }
 

@@ -15,6 +15,7 @@ pub type Refusal =
   | snapshot_added(snapshot: Text)
   | snapshot_in_rate(rate: Text, snapshot: Text)
   | snapshot_repeated(snapshot: Text, category: Text)
+  | snapshot_doubled(snapshot: Text, row: Size, other_row: Size)
   | no_date
   | divided_date(snapshot: Text, date: Text, other: Text)
   | step_too_short(date: Text, grain: Grain)
@@ -38,6 +39,7 @@ pub fn Refusal.explanation(self) -> Text {
     :snapshot_added(snapshot) => "“{snapshot}” is a snapshot. Adding it across dates would count the same things again at each."
     :snapshot_in_rate(_, snapshot) => "This would add “{snapshot}”, a snapshot, across dates."
     :snapshot_repeated(snapshot, category) => "“{snapshot}” is repeated for each “{category}”, so adding it would count it several times. Keep only the rows of one “{category}”."
+    :snapshot_doubled(snapshot, row, other_row) => "“{snapshot}” would be added over rows {row + 1} and {other_row + 1}, which may be the same thing counted twice. Mark the column that tells them apart as a Category, put the whole date in one column, or remove the repeated row."
     :no_date => "This needs a column that's marked as a date."
     :divided_date(snapshot, date, other) =>
       "Rows with one “{date}” differ in “{other}”, so “{snapshot}” would be added across dates."

@@ -90,7 +90,8 @@ fn are_months(moments: [Moment?]) -> Bool {
   known.size > 2 and known.all(it => it == time.date(it).year_month().first_day().start_of_day())
 }
 
-// The editor can set a second column of dates aside, such as "Opened on", by marking it Other.
+// A second column of dates that's marked Other, such as "Opened on", is no divider. Rows that differ
+// in it are instead checked pair by pair, in rules/doubles.stet.
 fn find_divider(fields: [Field], date: Field) -> Text? {
   if date.role.kind != :date { return none }
   for other in fields {
