@@ -47,8 +47,12 @@ pub const once_doubled_ward = "{doubled_ward}\n2026-03,North,1200\n2026-03,South
 
 // Reads a table with the roles that the builder guesses, apart from the kinds in `marked`.
 pub fn dataset_of(text: Str, marked: [(Str, Kind)] = []) -> Dataset {
+  dataset_with_roles(text, marked.map(((name, kind)) => (name, Role { kind })))
+}
+
+pub fn dataset_with_roles(text: Str, given: [(Str, Role)]) -> Dataset {
   table = tables.read_table(text) catch problem { panic("a sample can't be read") }
   var known = Map.of(table.columns, column => (column.name, guesses.guess_role(table, column)))
-  for (name, kind) in marked { known[name] = Role { kind } }
+  for (name, role) in given { known[name] = role }
   datasets.read_dataset(table, known)
 }

@@ -1,8 +1,8 @@
 import html
 import ../rules/drafts { Content }
 import ../rules/questions { Question, Ranking }
-import ../table/roles
-import ../samples { dataset_of, wards }
+import ../table/roles { Role }
+import ../samples { dataset_of, dataset_with_roles, wards }
 
 fn drawn(text: Str, content: Content, caption: Str = "") -> Html {
   :shown(report) = reports.outcome_of(dataset_of(text), content) else panic("the block is broken")
@@ -66,12 +66,21 @@ test "whatever a table holds, and whatever is asked of it, a block is drawn or b
   trend: questions.Trend,
   chart: questions.RankingChart,
   per: roles.Per,
+  has_ids: Bool,
 ) {
-  lines = rows.map(((day, ward, a, b)) => "{day.cell},{ward.cell},{a.cell},{b.cell},1%")
-  text = "Day,Ward,a,b,c\n2026-01-01,North,1,1,1%\n{lines.join("\n")}"
-  var dataset =
-    dataset_of(text, [("Day", :date), ("Ward", :category), ("a", :count), ("b", :snapshot)])
-  dataset.fields[4].role = roles.Role { kind: :rate, numerator: "a", denominator: "b", per }
+  var text = "Day,Ward,a,b,c,ID\n2026-01-01,North,1,1,1%,"
+  for id, (day, ward, a, b) in rows {
+    text.add("\n{day.cell},{ward.cell},{a.cell},{b.cell},1%,{if has_ids { id } else { 0 }}")
+  }
+
+  dataset = dataset_with_roles(text, [
+    ("Day", Role { kind: :date }),
+    ("Ward", Role { kind: :category }),
+    ("a", Role { kind: :count }),
+    ("b", Role { kind: :snapshot }),
+    ("c", Role { kind: :rate, numerator: "a", denominator: "b", per }),
+  ])
+
   for shape in [
     questions.Shape.headline,
     :ranking(Ranking { category: "Ward", chart }),

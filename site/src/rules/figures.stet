@@ -1,7 +1,7 @@
 // Adds up the rows that a block uses, into the figures that it shows.
 import ../table/amounts { Amount }
 import ../table/datasets { Dataset }
-import ./doubles
+import ../table/doubles
 import ./plans { Operation, Plan }
 import ./questions { Question, Ranking, Shape }
 import ./readings { Group, Reading }
@@ -19,8 +19,6 @@ pub data Figure { group: Group, readings: List<Reading>, value: Fraction? }
 pub data Answer { plan: Plan, figures: List<Figure>, omitted: List<Reading> }
 
 pub fn Answer.used_count(self) -> Int { @figures.sum(figure => figure.readings.size) }
-
-fn Answer.used(self) -> List<Reading> { @figures.flat_map(figure => figure.readings) }
 
 pub fn answer(dataset: Dataset, question: Question) -> Answer fails Refusal {
   // A question that names a vanished column gets no answer.
@@ -57,13 +55,7 @@ pub fn answer(dataset: Dataset, question: Question) -> Answer fails Refusal {
 
   // Within a date, or in a table that has none, it's added only over plainly different things.
   claim if succeeds and plans.adds_snapshot(dataset, result.plan.method) {
-    every a in result.used() {
-      every b in result.used() {
-        if a.row != b.row and a.date == b.date {
-          doubles.are_plainly_different(dataset, result.plan.date, a.row, b.row)
-        }
-      }
-    }
+    has_no_doubles(dataset, result.plan, result.figures)
   }
 
   // So nothing is counted twice because its row was repeated, or came again with only other dates
@@ -72,19 +64,39 @@ pub fn answer(dataset: Dataset, question: Question) -> Answer fails Refusal {
     result.figures.all(figure => counts_nothing_twice(dataset, figure))
   }
 
+  // What the columns allow is refused only for a snapshot, and only by naming a real double.
+  claim if plans.plan(dataset, question) returns chosen {
+    if fails refusal { names_a_double(dataset, chosen, refusal) }
+  }
+
   plan = plans.plan(dataset, question)
   (used, unused) = split_by_use(readings.read_rows(dataset, question, plan))
   var figures = add_up(used, plan.method.operation)
   outranked = arrange(edit figures, question.shape)
-  given = Answer { plan, figures, omitted: unused + outranked }
 
   // This comes last, since it's only now known which rows a ranking omits.
-  if plans.snapshot_in(dataset, plan.method) is some(snapshot)
-      and doubles.find_double(dataset, plan.date, given.used()) is some((row, other_row)) {
-    fail Refusal.snapshot_doubled(snapshot, row, other_row)
+  check_doubles(dataset, plan, figures)
+  proof without_doubles(dataset, plan, figures)
+  Answer { plan, figures, omitted: unused + outranked }
+}
+
+// The figures are searched together, since shares add them all up once more.
+fn check_doubles(dataset: Dataset, plan: Plan, figures: [Figure]) fails Refusal {
+  proved require every figure in figures {
+    every it in figure.readings { it.row < dataset.row_count }
   }
 
-  given
+  claim if succeeds and plans.adds_snapshot(dataset, plan.method) {
+    has_no_doubles(dataset, plan, figures)
+  }
+
+  claim if fails refusal { names_a_double(dataset, plan, refusal) }
+
+  snapshot = plans.snapshot_at_risk(dataset, plan) else return
+  rows: List<Int> = figures.flat_map(figure => figure.readings.map(reading => reading.row))
+  if doubles.find_double(dataset.fields, plan.date, rows) is some((row, other_row)) {
+    fail Refusal.snapshot_doubled(snapshot, row, other_row)
+  }
 }
 
 fn split_by_use(all: [Reading]) -> (List<Reading>, List<Reading>) {
@@ -125,6 +137,26 @@ spec fn is_of_one_date(dataset: Dataset, plan: Plan, figure: Figure) -> Bool {
   }
 }
 
+spec fn has_no_doubles(dataset: Dataset, plan: Plan, figures: [Figure]) -> Bool {
+  every one in figures {
+    every other in figures {
+      every a in one.readings {
+        every b in other.readings {
+          not doubles.is_double(dataset.fields, plan.date, a.row, b.row)
+        }
+      }
+    }
+  }
+}
+
+spec fn names_a_double(dataset: Dataset, plan: Plan, refusal: Refusal) -> Bool {
+  :snapshot_doubled(_, a, b) = refusal else return false
+  plans.adds_snapshot(dataset, plan.method)
+    and 0 <= a < dataset.row_count
+    and 0 <= b < dataset.row_count
+    and doubles.is_double(dataset.fields, plan.date, a, b)
+}
+
 spec fn counts_nothing_twice(dataset: Dataset, figure: Figure) -> Bool {
   every a in figure.readings {
     every b in figure.readings {
@@ -136,6 +168,14 @@ spec fn counts_nothing_twice(dataset: Dataset, figure: Figure) -> Bool {
         }
       }
     }
+  }
+}
+
+proof fn without_doubles(dataset: Dataset, plan: Plan, figures: [Figure]) {
+  require figures.all(figure => is_made_from(dataset, plan, figure))
+  require if plan.date is some(at) { dataset.fields.get(at)?.role.kind == :date }
+  claim if has_no_doubles(dataset, plan, figures) {
+    figures.all(figure => counts_nothing_twice(dataset, figure))
   }
 }
 

@@ -1,5 +1,5 @@
-import ../samples { dataset_of, wards }
-import ../table/roles
+import ../samples { dataset_of, dataset_with_roles, wards }
+import ../table/roles { Role }
 import ./questions { Filter, Summary, Trend }
 import ./readings { Omission }
 
@@ -99,8 +99,13 @@ fn Line.text(self) -> Text {
 fn rank(lines: [Line], measure: Str, summary: Summary) -> Answer {
   var text = "Month,Ward,Asked,Fixed,People,Rate,Site ID"
   for id, line in lines { text.add("\n{line.text()},{id}") }
-  var dataset = dataset_of(text, [("Asked", :count), ("Fixed", :count), ("People", :snapshot)])
-  dataset.fields[5].role = roles.Role { kind: :rate, numerator: "Fixed", denominator: "Asked" }
+  dataset = dataset_with_roles(text, [
+    ("Asked", Role { kind: :count }),
+    ("Fixed", Role { kind: :count }),
+    ("People", Role { kind: :snapshot }),
+    ("Rate", Role { kind: :rate, numerator: "Fixed", denominator: "Asked" }),
+  ])
+
   answer(dataset, Question { shape: by_ward, measure, summary, date: "Month" })
 }
 

@@ -183,7 +183,12 @@ fn locate_part(dataset: Dataset, rate: Field, name: Text?) -> Size fails Refusal
   position
 }
 
-pub fn snapshot_in(dataset: Dataset, method: Method) -> Text? {
+// The snapshot that a plan adds up, if there may be a double among its rows.
+pub fn snapshot_at_risk(dataset: Dataset, chosen: Plan) -> Text? {
+  if dataset.free_of_doubles.has(chosen.date) { none } else { snapshot_in(dataset, chosen.method) }
+}
+
+fn snapshot_in(dataset: Dataset, method: Method) -> Text? {
   snapshot_at(dataset, method.top) else snapshot_at(dataset, method.bottom)
 }
 

@@ -1,4 +1,5 @@
-import ../samples { crimes, dataset_of, wards }
+import ../samples { crimes, dataset_of, dataset_with_roles, wards }
+import ../table/roles { Role }
 import ./questions { Filter, Ranking, Shape, Trend }
 
 fn ask(measure: Text?, summary: Summary, shape: Shape = :headline) -> Question {
@@ -39,7 +40,7 @@ test "a snapshot can't go by a year that has several months" {
 }
 
 test "a repeated snapshot is added only where its copies are kept apart" {
-  var dataset = dataset_of(crimes)
+  dataset = dataset_of(crimes)
   latest = ask("Population", :latest)
   by_offense = Ranking { category: "Offense" }
   shares = Question { ..latest, shape: :ranking(Ranking { ..by_offense, chart: :shares }) }
@@ -51,8 +52,8 @@ test "a repeated snapshot is added only where its copies are kept apart" {
     filter: Filter { column: "Offense", value: "Theft" },
   }) is none
 
-  dataset.fields[4].role.is_equal_by_chance = true
-  expect refusal(dataset, latest) is none
+  by_chance = Role { kind: :snapshot, is_equal_by_chance: true }
+  expect refusal(dataset_with_roles(crimes, [("Population", by_chance)]), latest) is none
 }
 
 test "a rate needs parts that can be added" {

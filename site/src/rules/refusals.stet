@@ -15,7 +15,7 @@ pub type Refusal =
   | snapshot_added(snapshot: Text)
   | snapshot_in_rate(rate: Text, snapshot: Text)
   | snapshot_repeated(snapshot: Text, category: Text)
-  | snapshot_doubled(snapshot: Text, row: Size, other_row: Size)
+  | snapshot_doubled(snapshot: Text, row: Int, other_row: Int)
   | no_date
   | divided_date(snapshot: Text, date: Text, other: Text)
   | step_too_short(date: Text, grain: Grain)

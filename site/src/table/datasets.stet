@@ -2,6 +2,7 @@
 import time
 import ./amounts { Amount }
 import ./dates { Grain }
+import ./doubles
 import ./guesses
 import ./repeats
 import ./roles { Role }
@@ -37,7 +38,19 @@ pub fn Field.is_unreadable(self, row: Int) -> Bool {
 }
 
 // `total_lines` are the rows that add up other rows, such as a spreadsheet's last line.
-pub data Dataset { row_count: Size, fields: List<Field>, total_lines: Set<Int> }
+pub type Dataset {
+  pub readonly row_count: Size,
+  pub readonly fields: List<Field>,
+  pub readonly total_lines: Set<Int>,
+  // The ways of dating the rows under which the whole table is known to have no doubles. It saves
+  // searching each block's rows again after every edit.
+  pub readonly free_of_doubles: List<Size?>,
+}
+  claim every date in @free_of_doubles {
+    every a in 0..@row_count {
+      every b in 0..@row_count { not doubles.is_double(@fields, date, a, b) }
+    }
+  }
 
 pub fn Dataset.field(self, name: Str) -> read Field? { @fields.first_where(it => it.name == name) }
 pub fn Dataset.has(self, name: Str) -> Bool { @fields.any(field => field.name == name) }
@@ -61,7 +74,21 @@ pub fn read_dataset(table: Table, roles: Map<Text, Role>) -> Dataset {
     fields[at].repeated_for = repeats.find_repeats(fields, fields[at], total_lines)
   }
 
-  Dataset { row_count: table.row_count, fields, total_lines }
+  rows = List.filled_by(table.row_count, row => row)
+  free_of_doubles =
+    dates_for_snapshots(fields).filter(date => doubles.find_double(fields, date, rows) is none)
+  Dataset { row_count: table.row_count, fields, total_lines, free_of_doubles }
+}
+
+// The positions of the columns that a snapshot can be dated by, or just none if there are no dates.
+fn dates_for_snapshots(fields: [Field]) -> List<Size?> {
+  if not fields.any(field => field.role.kind == :snapshot) { return [] }
+  var dates = List<Size?>()
+  for at, field in fields {
+    if field.role.kind == :date and field.divided_by is none { dates.push(at) }
+  }
+
+  if dates.is_empty() { [none] } else { dates }
 }
 
 fn read_field(column: Column, role: Role) -> Field {
@@ -90,8 +117,8 @@ fn are_months(moments: [Moment?]) -> Bool {
   known.size > 2 and known.all(it => it == time.date(it).year_month().first_day().start_of_day())
 }
 
-// A second column of dates that's marked Other, such as "Opened on", is no divider. Rows that differ
-// in it are instead checked pair by pair, in rules/doubles.stet.
+// A second column of dates that's marked Other, such as "Opened on", is no divider. Rows that
+// differ in it are instead checked pair by pair, in doubles.stet.
 fn find_divider(fields: [Field], date: Field) -> Text? {
   if date.role.kind != :date { return none }
   for other in fields {

@@ -1,9 +1,9 @@
 // Checks which blocks are refused against a plain model, on small tables full of similar rows.
-import ../samples { dataset_of }
-import ../table/roles { Kind }
-import ./figures
-import ./questions { Filter, Question, Ranking, Shape, Trend }
-import ./refusals { Refusal }
+import ../samples { dataset_of, dataset_with_roles }
+import ./roles { Kind, Role }
+import ../rules/figures
+import ../rules/questions { Filter, Question, Ranking, Shape, Trend }
+import ../rules/refusals { Refusal }
 
 type Bit = Int where 0 <= it <= 1
 data Line { month: Bit, ward: Bit, site: Bit, opened: Bit, visits: Bit, people: Bit? }
@@ -21,13 +21,14 @@ fn is_double(a: Line, b: Line, is_ward_a_category: Bool) -> Bool {
 
 // `is_used` picks out the lines that the question should use.
 fn expect_verdict(lines: [Line], ward_kind: Kind, question: Question, is_used: fn(Line) -> Bool) {
-  var dataset = dataset_of(
-    "Month,Ward,Site ID,Opened on,Visits,People\n{lines.map(it => it.text()).join("\n")}",
-    [("Ward", ward_kind), ("Opened on", :other), ("Visits", :count), ("People", :snapshot)],
-  )
-
-  // The guess that a value was copied across wards has its own refusal, and its own tests.
-  dataset.fields[5].role.is_equal_by_chance = true
+  text = "Month,Ward,Site ID,Opened on,Visits,People\n{lines.map(it => it.text()).join("\n")}"
+  dataset = dataset_with_roles(text, [
+    ("Ward", Role { kind: ward_kind }),
+    ("Opened on", Role { kind: :other }),
+    ("Visits", Role { kind: :count }),
+    // The guess that a value was copied across wards has its own refusal, and its own tests.
+    ("People", Role { kind: :snapshot, is_equal_by_chance: true }),
+  ])
 
   var expected = List<Refusal>()
   for later, b in lines {

@@ -1,0 +1,118 @@
+// Says when two rows of one date are plainly different things, so that a snapshot may be added over
+// both. Any other such pair is a double: it may be one thing, listed twice or at two times.
+//
+// Here `date` is the position of the column that dates the rows, or none in a table with no dates.
+import ./datasets { Field }
+
+pub spec fn is_double(fields: [Field], date: Size?, a: Int, b: Int) -> Bool {
+  a != b
+    and date_of(fields, date, a) == date_of(fields, date, b)
+    and not are_plainly_different(fields, date, a, b)
+}
+
+// Two spellings of one date are no difference. A Category that holds dates counts as a column of
+// dates, and not as a Category.
+pub spec fn are_plainly_different(fields: [Field], date: Size?, a: Int, b: Int) -> Bool {
+  spec in_category = any field in fields {
+    field.role.kind == :category and not field.holds_dates() and differ(field, a, b)
+  }
+
+  spec in_other = any field in fields { field.role.kind == :other and differ(field, a, b) }
+  spec in_dates = any at, field in fields {
+    date != at and field.holds_dates() and differ(field, a, b)
+  }
+
+  in_category or in_other and not in_dates
+}
+
+spec fn differ(field: Field, a: Int, b: Int) -> Bool { field.cells.get(a) != field.cells.get(b) }
+
+// Returns two of `rows` that are a double, in the order that they're listed.
+pub fn find_double(fields: [Field], date: Size?, rows: [Int]) -> (Int, Int)? {
+  claim if result is some((a, b)) {
+    rows.has(a) and rows.has(b) and is_double(fields, date, a, b)
+  } else {
+    every a in rows {
+      every b in rows { not is_double(fields, date, a, b) }
+    }
+  }
+
+  categories = positions_of(fields, it => it.role.kind == :category and not it.holds_dates())
+  others = positions_of(fields, it => it.role.kind == :other)
+  dates = positions_of(fields, it => it.holds_dates()).filter(at => date != at)
+  prove every a in rows {
+    every b in rows {
+      are_plainly_different(fields, date, a, b)
+        == (differ_in(fields, categories, a, b)
+          or differ_in(fields, others, a, b) and not differ_in(fields, dates, a, b))
+    }
+  }
+
+  // Rows with the same date and categories have to agree in every other column of dates, and no two
+  // of them may agree in all the Other columns.
+  var first_in_group = Map<(Moment?, List<Text?>), Int>()
+  var first_in_others = Map<(Int, List<Text?>), Int>()
+  for at, row in rows {
+    invariant every key, it in first_in_group {
+      rows[..at].has(it) and key == (date_of(fields, date, it), cells_of(fields, categories, it))
+    }
+
+    invariant every key, it in first_in_others {
+      rows[..at].has(it)
+        and key.1 == cells_of(fields, others, it)
+        and first_in_group.get((date_of(fields, date, it), cells_of(fields, categories, it)))
+          == key.0
+    }
+
+    invariant every done in rows[..at] {
+      first_in_group.get((date_of(fields, date, done), cells_of(fields, categories, done)))
+          is some(it)
+        and cells_of(fields, dates, it) == cells_of(fields, dates, done)
+        and first_in_others.get((it, cells_of(fields, others, done))) == done
+    }
+
+    group = (date_of(fields, date, row), cells_of(fields, categories, row))
+    first = copy first_in_group.get_or_insert(group, row)
+    if cells_of(fields, dates, first) != cells_of(fields, dates, row) {
+      proof compare_cells(fields, categories, first, row)
+      proof compare_cells(fields, dates, first, row)
+      return (first, row)
+    }
+
+    twin = copy first_in_others.get_or_insert((first, cells_of(fields, others, row)), row)
+    if twin != row {
+      proof compare_cells(fields, categories, twin, row)
+      proof compare_cells(fields, others, twin, row)
+      return (twin, row)
+    }
+  }
+
+  prove every a in rows {
+    every b in rows { not is_double(fields, date, a, b) }
+  } by {
+    compare_cells(fields, categories, a, b)
+    compare_cells(fields, others, a, b)
+    compare_cells(fields, dates, a, b)
+  }
+
+  none
+}
+
+spec fn differ_in(fields: [Field], positions: [Int], a: Int, b: Int) -> Bool {
+  any at in positions { fields.get(at) is some(field) and differ(field, a, b) }
+}
+
+proof fn compare_cells(fields: [Field], positions: [Int], a: Int, b: Int) {
+  claim differ_in(fields, positions, a, b)
+    == (cells_of(fields, positions, a) != cells_of(fields, positions, b))
+}
+
+fn date_of(fields: [Field], date: Size?, row: Int) -> Moment? { fields.get(try date)?.date(row) }
+
+fn positions_of(fields: [Field], is_wanted: fn(Field) -> Bool) -> List<Int> {
+  List.filled_by(fields.size, at => at).filter(at => is_wanted(fields[at]))
+}
+
+fn cells_of(fields: [Field], positions: [Int], row: Int) -> List<Text?> {
+  positions.map(at => fields.get(at)?.cells.get(row))
+}
