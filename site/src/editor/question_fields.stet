@@ -64,10 +64,13 @@ pub view QuestionFields(question: Question, on.change: Question) {
 }
 
 view Summaries(question: Question, on.change: Question) {
+  // This can take a pass over the table, which typing a caption shouldn't repeat.
+  live reasons = Summary.all.map(it => choices.choice_refusal(work.dataset, question, it))
+
   <fieldset class="choices summaries">
     <legend>"Summary"</legend>
     for summary in Summary.all {
-      refusal = choices.summary_refusal(work.dataset, question, summary)
+      refusal = @reasons[Int(summary)]
 
       // Nobody looks for a combined rate where there's no rate.
       if refusal == :not_a_rate and summary != question.summary { continue }

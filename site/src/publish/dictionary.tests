@@ -24,6 +24,11 @@ test "a rate's entry says how to combine it" {
   expect entries[6].usage.ends_with("Requests ÷ Population (per 1,000), one date at a time.")
 }
 
+test "a repeated row doesn't take away a rate's formula" {
+  entries = entries_of("Ward,Fires,Residents,Fire rate\nNorth,5,50,10%\nNorth,5,50,10%")
+  expect entries[3].usage.ends_with("Combine it as Fires ÷ Residents (a percentage).")
+}
+
 test "blank and unreadable cells are counted apart" {
   entries = entries_of("Ward,Trees,Notes\nA,1,\nB,2,\nC,,\nD,n/a,\nE,3,")
   expect entries.map(entry => entry.gaps) == ["", "1 blank, 1 unreadable", "5 blank"]

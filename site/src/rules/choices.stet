@@ -1,6 +1,7 @@
 // Chooses suitable summaries for a question, and keeps them suitable as the editor changes it.
 import ../table/datasets { Dataset, Field }
 import ../table/dates { Grain }
+import ./figures
 import ./plans { refusal }
 import ./questions { Question, Ranking, Shape, Summary, Trend }
 import ./refusals { Refusal }
@@ -15,6 +16,21 @@ pub fn summary_refusal(dataset: Dataset, question: Question, summary: Summary) -
 
   // It's a filter that mends this one, and not another summary.
   if reason is :snapshot_repeated(_, _) { none } else { reason }
+}
+
+// The same, or else why the rows that this question would use can't be summarized in this way. That
+// depends on its filter and its shape too.
+pub fn choice_refusal(dataset: Dataset, question: Question, summary: Summary) -> Refusal? {
+  summary_refusal(dataset, question, summary)
+    else double_refusal(dataset, with_summary(dataset, question, summary))
+}
+
+// The figures are worked out only if there may be a double among their rows.
+fn double_refusal(dataset: Dataset, question: Question) -> Refusal? {
+  plan = plans.plan(dataset, question) catch _ { return none }
+  if plans.snapshot_at_risk(dataset, plan) is none { return none }
+  _ = figures.answer(dataset, question) catch reason { return reason }
+  none
 }
 
 // Why a question's figures can't be drawn in this shape's chart.
@@ -39,7 +55,7 @@ pub fn with_measure(dataset: Dataset, question: Question, measure: Text?) -> Que
   usual = usual_summary(dataset, changed)
   has_vanished = question.measure is some(name) and not dataset.has(name)
   is_kept = (has_vanished or usual == usual_summary(dataset, question))
-    and summary_refusal(dataset, changed, question.summary) is none | some(:vanished(_))
+    and choice_refusal(dataset, changed, question.summary) is none | some(:vanished(_))
   with_summary(dataset, changed, if is_kept { question.summary } else { usual })
 }
 
@@ -127,6 +143,7 @@ pub fn questions_for(dataset: Dataset, shape: Shape) -> List<Question> {
     }
 
     question = dated(dataset, question)
-    if refusal(dataset, question) is none { question } else { none }
+    reason = refusal(dataset, question) else double_refusal(dataset, question)
+    if reason is none { question } else { none }
   })
 }

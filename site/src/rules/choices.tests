@@ -1,4 +1,5 @@
-import ../samples { dataset_of, wards }
+import ../samples { dataset_of, doubled_ward, once_doubled_ward, wards }
+import ./questions { Filter }
 
 test "each column is given the summary that suits it, and a date only if that needs one" {
   offered = questions_for(dataset_of(wards), :headline)
@@ -42,6 +43,32 @@ test "a coarser date brings a longer step" {
   dataset = dataset_of("Month,Year,Trees\n2026-01,2026,4")
   trend = Question { shape: :trend(Trend { step: :month }), measure: "Trees", summary: :total }
   expect with_date(dataset, trend, "Year").step() == :year
+}
+
+test "a snapshot isn't offered in a shape that would add a repeated row" {
+  dataset = dataset_of(once_doubled_ward)
+  expect questions_for(dataset, :headline).map(it => it.measure) == ["Population", none]
+  expect questions_for(dataset, :trend(Trend { step: :month })).map(it => it.measure) == [none]
+  expect questions_for(dataset_of(doubled_ward), :headline).map(it => it.measure) == [none]
+}
+
+test "a summary is refused for a repeated row only if the question would use that row" {
+  dataset = dataset_of(once_doubled_ward)
+  latest = Question { measure: "Population", summary: :latest, date: "Month" }
+  doubled = Refusal.snapshot_doubled("Population", 2, 3)
+  expect choice_refusal(dataset, latest, :latest) is none
+  expect choice_refusal(dataset, latest, :average) == doubled
+  expect choice_refusal(dataset, latest, :total) == :snapshot_added("Population")
+
+  south = Question { ..latest, filter: Filter { column: "Ward", value: "South" } }
+  expect choice_refusal(dataset, south, :average) is none
+  by_month = Question { ..latest, shape: :trend(Trend { step: :month }) }
+  expect choice_refusal(dataset, by_month, :latest) == doubled
+}
+
+test "a new measure doesn't keep a summary that would add a repeated row" {
+  average = Question { measure: "Gone", summary: :average, date: "Month" }
+  expect with_measure(dataset_of(once_doubled_ward), average, "Population").summary == :latest
 }
 
 type Pick = Int where 0 <= it <= 5
