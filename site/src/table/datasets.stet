@@ -17,6 +17,8 @@ pub data Field {
   dates: List<Moment?> = [],
   grain: Grain = :day,
   looks_like_dates: Bool = false,
+  // Marked as a number, though it's something like "Month number". This only helps to find doubles.
+  has_dates_for_amounts: Bool = false,
   // Another column that tells this one's dates apart, as "Month" does for "Year".
   divided_by: Text? = none,
   // The categories that a snapshot's value seems to be copied across.
@@ -27,7 +29,9 @@ pub fn Field.amount(self, row: Int) -> Amount? { try @amounts.get(row) }
 pub fn Field.date(self, row: Int) -> Moment? { try @dates.get(row) }
 
 // Whether it holds dates, whatever the editor has called it.
-pub fn Field.holds_dates(self) -> Bool { @role.kind == :date or @looks_like_dates }
+pub fn Field.holds_dates(self) -> Bool {
+  @role.kind == :date or @looks_like_dates or @has_dates_for_amounts
+}
 
 // Whether a cell has something in it that isn't the number or the date that it should be.
 pub fn Field.is_unreadable(self, row: Int) -> Bool {
@@ -95,7 +99,10 @@ fn read_field(column: Column, role: Role) -> Field {
   var field = Field { name: column.name, role, cells: column.cells }
   field.looks_like_dates = guesses.looks_like_dates(column, role.kind)
   match role.kind {
-    :count | :snapshot | :rate => field.amounts = column.cells.map(it => amounts.read_amount(it))
+    :count | :snapshot | :rate => {
+      field.amounts = column.cells.map(it => amounts.read_amount(it))
+      field.has_dates_for_amounts = guesses.has_dates_for_amounts(column)
+    }
     :date => (field.grain, field.dates) = read_dates(column.cells, role.is_day_first)
     :category | :other => {}
   }

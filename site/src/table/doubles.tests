@@ -74,3 +74,33 @@ test "a date is the same however it's spelled" {
     1,
   )
 }
+
+test "an id doesn't tell rows apart if a column of dates differs, however that's marked" (
+  kind: Kind,
+) {
+  (name, first, second) = each(
+    ("Month", "Jan", "Feb"),
+    ("Month", "1", "2"),
+    ("Month Number", "1", "2"),
+    ("week_of_year", "14", "15"),
+    ("Counted", "2026-01-31", "2026-02-28"),
+  )
+
+  text =
+    "Row ID,Year,{name},Branch,Cardholders\n1,2026,{first},Central,5\n2,2026,{second},Central,6"
+  question = Question { measure: "Cardholders", summary: :latest, date: "Year" }
+  expected: Refusal = if kind is :category | :date {
+    :divided_date("Cardholders", "Year", name)
+  } else {
+    :snapshot_doubled("Cardholders", 0, 1)
+  }
+
+  expect figures.answer(dataset_of(text, [(name, kind)]), question) fails refusal
+    and refusal == expected
+}
+
+test "a count isn't taken for dates just for a word in its name, or for being near 2000" {
+  text = "Month,Shelter ID,Day passes,Visits,Capacity\n2026-03,11,1,1990,40\n2026-03,12,2,2010,25"
+  question = Question { measure: "Capacity", summary: :latest, date: "Month" }
+  expect figures.answer(dataset_of(text), question).used_count() == 2
+}

@@ -9,6 +9,7 @@ import ./tables { Column, Table }
 const sample_size = 200
 
 const date_words = "date year yr month quarter week day period time fy"
+const numbering_words = "number no num # of"
 const rate_words = "rate ratio percent percentage pct per share average avg mean median density"
 const snapshot_words = """
   population pop residents inhabitants households open backlog balance stock inventory enrollment
@@ -62,6 +63,19 @@ pub fn looks_like_dates(column: Column, kind: Kind) -> Bool {
   words = words_of(column.name)
   mentions(words, date_words)
     or not mentions(words, id_words) and mostly(cells, it => is_date(it) or dates.hints_at_time(it))
+}
+
+// Whether a column that's marked as a count, a snapshot or a rate holds dates all the same. If its
+// cells are numbers, its name has to say nothing else: "Month number" will do, but not "Day
+// passes".
+pub fn has_dates_for_amounts(column: Column) -> Bool {
+  if not mostly(sample_of(column), cell => read_amount(cell) is not none) {
+    return looks_like_dates(column, :other)
+  }
+
+  words = words_of(column.name)
+  mentions(words, date_words)
+    and words.all(word => mentions([word], "{date_words} {numbering_words}"))
 }
 
 // Numbers are a time only if their name says so, as with "Month" or "Fiscal year".
