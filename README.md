@@ -48,6 +48,8 @@ they're filtered out, from an earlier date or outside a ranking's places.
 
 **The builder can't recognize every time.** A Category such as Term (Spring, Fall) looks like any other,
 so a snapshot is added across its values. Put the whole date in one column, or filter to one term.
+Likewise, if each row has an id, nothing stops the adding across a time that isn't recognized in a
+column of another kind. A Count called Month Number is recognized, but one called Wave isn't.
 
 ## The rules, and what's proved
 
@@ -61,6 +63,11 @@ The proofs are about a table whose cells have already been read, and about calls
   over dates, and is never drawn as a running total. Noticing that a column holds dates, finding that
   one date column divides another, giving all of a ranking's figures the same date, and the
   average's arithmetic are only tested.
+- **Within a date, a snapshot is added only over plainly different things.** Proved: if a block shows
+  a snapshot, by itself or in a rate, any two rows that it uses from one date (or from a table with no
+  dates) are plainly different. So no figure has two such rows that are the same, or that
+  differ only in numbers and in columns that are known to hold dates. Noticing which columns those
+  are, and leaving such a block out of a new page, are only tested.
 - **Every block states how many rows it used and omitted.** Proved: the two counts add up to the
   table's rows. In a headline, a ranking or a trend, each row is in exactly one figure or is omitted
   with a reason. That the right rows are omitted, and the sentence itself, are only tested.
@@ -72,10 +79,13 @@ The proofs are about a table whose cells have already been read, and about calls
   block flagged is only tested.
 - **It doesn't keep those rules by refusing everything.** Proved: for a headline with no filter, it
   accepts a count's total, the combined rate of two counts, and the latest date of a snapshot that
-  has a clear date and isn't repeated.
+  has a clear date and isn't repeated across a category. The one exception is a refusal for two rows,
+  and it's proved that only a block with a snapshot gets that, and that the two rows it names have one
+  date and aren't plainly different. That the block would have used them is only tested.
 
 Everything else is only tested: reading cells, guessing kinds, order, rounding, the charts, the HTML,
-saving, and the editor. Rankings are compared with a plain model, on generated tables full of gaps.
+saving, and the editor. Rankings, and the refusals for two rows, are compared with plain models, on
+generated tables full of gaps.
 
 ## Choices where the brief was silent
 
@@ -93,6 +103,9 @@ saving, and the editor. Rankings are compared with a plain model, on generated t
   the date, as with Year and Month, put the whole date in one column, since marking it Other won't
   get the months added. If it's a fact about each thing, such as Opened on, mark it Other, and keep the
   column that names the things as a Category.
+- Two cells differ if their text does, so a blank differs from a name, and “north” from “North”.
+- In a table with no dates, a snapshot's average by row adds the rows first, so it's refused for the
+  same pairs as its total.
 - Numbers are read as in English (1,234.5), to six decimal places. A cell such as “12,5” is unreadable,
   but “1.234” is taken as a little over one. Time zones in cells are ignored.
 - A table can have 3 MB and 100 columns. One of 50,000 rows took about four seconds to paste and open.
@@ -101,7 +114,7 @@ saving, and the editor. Rankings are compared with a plain model, on generated t
 
 | In site/src | |
 |-|-|
-| table/ | Reads text into columns, numbers and dates, and guesses each column's kind |
+| table/ | Reads text into columns, numbers and dates, guesses each column's kind, and finds rows that may be the same thing (doubles.stet) |
 | rules/ | Decides what may be asked (plans.stet), and works out the answers (figures.stet) |
 | publish/ | Turns answers into words, charts and HTML, and reviews them against last month's |
 | editor/ | The state and the views. No other folder has either |
