@@ -1,0 +1,291 @@
+// Checks headlines, rankings and trends against a plain model, from the text that's pasted to the
+// points that are drawn. The model is written from README.md, and shares no code with the builder.
+import random
+import ./reports { Report }
+import ./series { Series }
+import ../rules/figures { Fraction }
+import ../rules/questions { Filter, Question, Ranking, Shape, Summary, Trend }
+import ../rules/readings { Omission }
+import ../samples { dataset_with_roles }
+import ../table/dates { Grain }
+import ../table/roles { Role }
+
+// In order of time. Some share a day, a month, a quarter or a year, and March has no rows.
+table Day  | cell: Str          | day: Str      | month: Str | quarter: Str | year: Str {
+  december | "2025-12-31"       | "31 Dec 2025" | "Dec 2025" | "Q4 2025"    | "2025"
+  morning  | "2026-01-05 09:00" | "5 Jan 2026"  | "Jan 2026" | "Q1 2026"    | "2026"
+  evening  | "2026-01-05 17:00" | "5 Jan 2026"  | "Jan 2026" | "Q1 2026"    | "2026"
+  january  | "1/20/2026"        | "20 Jan 2026" | "Jan 2026" | "Q1 2026"    | "2026"
+  february | "2026-02-10"       | "10 Feb 2026" | "Feb 2026" | "Q1 2026"    | "2026"
+  april    | "2026-04-01"       | "1 Apr 2026"  | "Apr 2026" | "Q2 2026"    | "2026"
+}
+
+type Cell<T> = filled(T) | blank | junk
+
+fn Cell.value<T: Copy>(self) -> T? {
+  if self is :filled(it) { it } else { none }
+}
+
+fn Cell.text(self, write: fn(T) -> Text) -> Text {
+  match self {
+    :filled(it) => write(it)
+    :blank => ""
+    :junk => "n/a"
+  }
+}
+
+fn Cell.fault(self, column: Str) -> Omission? {
+  match self {
+    :filled(_) => none
+    :blank => :blank(column)
+    :junk => :unreadable(column)
+  }
+}
+
+// `number` counts from 1, and is the line's id too, so that no two lines are a double. Only `fixed`
+// can be negative.
+data Line {
+  number: Int,
+  day: Cell<Day>,
+  ward: Text,
+  shift: Text,
+  asked: Cell<Int>,
+  fixed: Cell<Int>,
+  people: Cell<Int>,
+}
+
+// Generated lists are too short to fill a ring, so a table is drawn from a seed. Its first line has
+// a date and a ward, so that the builder can tell what those columns hold.
+fn draw_lines(seed: u32) -> List<Line> {
+  var rng = random.new(seed), lines = List<Line>()
+  (ward_count, day_count, least) = (1 + rng.below(12), 1 + rng.below(6), -rng.below(2))
+  for number in 1..=1 + rng.below(30) {
+    day = Day.all[5 - rng.below(day_count)]
+    ward = Text("W{Char(u8('a' + rng.below(ward_count)))}")
+    lines.push(Line {
+      number,
+      day: if number == 1 { :filled(day) } else { spoil(day, rng.below(12)) },
+      ward: if number == 1 { ward } else { ["", "Total"].get(rng.below(15)) else ward },
+      shift: ["", "Day", "Day", "Day", "Night"][rng.below(5)],
+      asked: spoil(rng.below(4), rng.below(12)),
+      fixed: spoil(least + rng.below(4), rng.below(12)),
+      people: spoil(rng.below(4), rng.below(12)),
+    })
+  }
+
+  lines
+}
+
+fn spoil<T>(take value: T, luck: Int) -> Cell<T> {
+  match luck {
+    0 => :blank
+    1 => :junk
+    else => :filled(value)
+  }
+}
+
+// The rates' own cells are wrong, since they mustn't be used.
+fn Line.text(self) -> Text {
+  numbers = [@asked, @fixed, @people].map(cell => cell.text(it => "{it}")).join(",")
+  "{@day.text(it => Text(it.cell))},{@ward},{@shift},{numbers},7%,7,{@number}"
+}
+
+// What can be measured, and the summaries that README.md's table gives it.
+table Measure | column: Text? | allowed: List<Summary> {
+  rows        | none          | [:total, :latest]
+  asked       | "Asked"       | [:total, :latest, :average]
+  fixed       | "Fixed"       | [:total, :latest, :average]
+  people      | "People"      | [:latest, :average]
+  fixed_rate  | "Fixed rate"  | [:combined, :latest]
+  per_person  | "Per 1000"    | [:latest]
+}
+
+data Ask { measure: Measure, summary: Summary, shape: Shape, is_by_day_only: Bool }
+
+fn Ask.is_allowed(self, lines: [Line]) -> Bool {
+  is_sum = @measure is not :fixed_rate | :per_person and @summary != :average
+  has_negatives = @measure == :fixed and lines.any(line => line.fixed.value() == -1)
+  suits_chart = match @shape {
+    :ranking(ranking) if ranking.chart == :shares => is_sum and not has_negatives
+    :trend(trend) if trend.chart == :running_total => @summary == :total
+    else => true
+  }
+
+  @measure.allowed.has(@summary) and suits_chart
+}
+
+// The label of the point that a line belongs to.
+fn Ask.label(self, line: Line) -> Text? {
+  match @shape {
+    :headline => ""
+    :ranking(_) => line.ward
+    :trend(trend) => {
+      day = try line.day.value()
+      [day.day, day.month, day.quarter, day.year][Int(trend.step)]
+    }
+  }
+}
+
+// Why a line can't be used, going by that line alone.
+fn Ask.objection(self, line: Line) -> Omission? {
+  if line.ward == "Total" { return :total_line }
+  if @is_by_day_only and line.shift != "Day" { return :filtered_out }
+  is_dated = @shape is :trend(_) or @summary == :latest or @measure == :people
+  if is_dated and line.day.fault("Day") is some(fault) { return fault }
+  if @shape is :ranking(_) and line.ward == "" { return :blank("Ward") }
+  match @measure {
+    :rows => none
+    :asked => line.asked.fault("Asked")
+    :fixed => line.fixed.fault("Fixed")
+    :people => line.people.fault("People")
+    :fixed_rate => line.fixed.fault("Fixed") else line.asked.fault("Asked")
+    :per_person => line.asked.fault("Asked") else line.people.fault("People")
+  }
+}
+
+fn Ask.omission(self, lines: [Line], line: Line) -> Omission? {
+  own = @objection(line)
+  if @summary != :latest or own is some(:total_line | :filtered_out) { return own }
+  day = line.day.value() else return own
+  has_later = lines.any(other => {
+    is_rival = @shape is not :trend(_) or @label(other) == @label(line)
+    is_rival and @objection(other) is none and other.day.value() is some(it) and Int(it) > Int(day)
+  })
+
+  if has_later { :earlier_date } else { own }
+}
+
+// A point's exact value is `top` over `bottom`, and it has none unless `bottom` is positive.
+data Mark { label: Text, top: Int, bottom: Int }
+
+fn Ask.mark(self, label: Str, own: [Line]) -> Mark {
+  asked = own.sum(line => line.asked.value() else 0)
+  fixed = own.sum(line => line.fixed.value() else 0)
+  people = own.sum(line => line.people.value() else 0)
+  days = Day.all.count(day => own.any(line => line.day.value() == day))
+  (top, bottom) = match @measure {
+    :rows => (own.size, 1)
+    :asked => (asked, if @summary == :average { own.size } else { 1 })
+    :fixed => (fixed, if @summary == :average { own.size } else { 1 })
+    :people => (people, if @summary == :average { days } else { 1 })
+    :fixed_rate => (100 * fixed, asked)
+    :per_person => (1000 * asked, people)
+  }
+
+  Mark { label, top, bottom }
+}
+
+// The marks in the order that they're shown, before any are added together.
+fn Ask.marks(self, used: [Line]) -> List<Mark> {
+  by_time = used.sorted_by(line => Int(line.day.value() else Day.december))
+  labels = Set.of(by_time.filter_map(line => @label(line))).keys()
+  var marks = labels.map(label => @mark(label, used.filter(line => @label(line) == label)))
+  :ranking(ranking) = @shape else return marks
+  sign = if ranking.chart == :bars and ranking.is_lowest_first { -1 } else { 1 }
+  marks.sort_with((a, b) => {
+    lead = sign * (a.top * b.bottom - b.top * a.bottom)
+    if (a.bottom > 0) != (b.bottom > 0) { return a.bottom > 0 }
+    if a.bottom > 0 and lead != 0 { lead > 0 } else { a.label < b.label }
+  })
+
+  if ranking.chart == :bars { marks.truncate(ranking.places) }
+  marks
+}
+
+fn Ask.points(self, marks: [Mark]) -> List<Mark> {
+  match @shape {
+    :trend(trend) if trend.chart == :running_total =>
+      List.filled_by(marks.size, at => Mark { ..marks[at], top: marks[..=at].sum(it => it.top) })
+    :ranking(ranking) if ranking.chart == :shares and marks.size > 7 => {
+      rest = marks[6..]
+      marks[..6] + [Mark { label: "{rest.size} others", top: rest.sum(it => it.top), bottom: 1 }]
+    }
+    else => marks
+  }
+}
+
+fn is_equal(value: Fraction?, top: Int, bottom: Int) -> Bool {
+  if value is some(it) { bottom > 0 and it.top * bottom == it.bottom * top } else { bottom <= 0 }
+}
+
+fn expect_points(given: Series, wanted: [Mark], has_shares: Bool) {
+  expect given.points.map(point => point.label) == wanted.map(mark => mark.label)
+  for at, mark in wanted {
+    point = given.points[at]
+    expect is_equal(point.value, mark.top, mark.bottom)
+    if has_shares {
+      expect is_equal(given.share(point), 100 * mark.top, wanted.sum(it => it.top))
+    }
+  }
+}
+
+fn expect_rows(report: Report, reasons: [Omission?]) {
+  var stated: List<Omission?> = reasons.map(_ => none)
+  for rows in report.omitted {
+    for number in rows.numbers { stated[number - 1] = rows.omission }
+  }
+
+  used = reasons.count(reason => reason is none)
+  expect stated == reasons
+  expect report.tally().starts_with("Used {used} of {reasons.size} row")
+  expect report.tally().cut_text("Omitted ").1?.words().list()[0].trim_chars(ascii_set(".:"))
+    == "{reasons.size - used}"
+}
+
+fn expect_outcome(outcome: reports.Outcome, lines: [Line], ask: Ask) {
+  expect (outcome is :broken(:refused(_))) == not ask.is_allowed(lines)
+  if not ask.is_allowed(lines) { return }
+
+  marks = ask.marks(lines.filter(line => ask.omission(lines, line) is none))
+  expect (outcome is :shown(_)) == marks.any(mark => mark.bottom > 0)
+  :shown(report) = outcome else return
+  :chart(_, series) = report.body else panic("a question is drawn as a chart")
+  expect_points(series, ask.points(marks), ask.shape is :ranking(it) and it.chart == :shares)
+  expect_rows(report, lines.map(line => {
+    is_shown = marks.any(mark => mark.label == ask.label(line))
+    ask.omission(lines, line) else if is_shown { none } else { :outranked }
+  }))
+}
+
+// Asks for every summary of every measure, in this shape.
+fn expect_agreement(seed: u32, shape: Shape, is_by_day_only: Bool) {
+  lines = draw_lines(seed)
+  header = "Day,Ward,Shift,Asked,Fixed,People,Fixed rate,Per 1000,Site ID"
+  dataset = dataset_with_roles("{header}\n{lines.map(line => line.text()).join("\n")}", [
+    ("Day", Role { kind: :date }),
+    ("Ward", Role { kind: :category }),
+    ("Shift", Role { kind: :category }),
+    ("Asked", Role { kind: :count }),
+    ("Fixed", Role { kind: :count }),
+    ("People", Role { kind: :snapshot, is_equal_by_chance: true }),
+    ("Fixed rate", Role { kind: :rate, numerator: "Fixed", denominator: "Asked" }),
+    ("Per 1000", Role { kind: :rate, numerator: "Asked", denominator: "People", per: :thousand }),
+  ])
+
+  filter: Filter? = if is_by_day_only { Filter { column: "Shift", value: "Day" } } else { none }
+  for measure in Measure.all {
+    for summary in Summary.all {
+      question = Question { shape, measure: measure.column, summary, date: "Day", filter }
+      outcome = reports.outcome_of(dataset, :question(question))
+      expect_outcome(outcome, lines, Ask { measure, summary, shape, is_by_day_only })
+    }
+  }
+}
+
+test "headlines agree with the model" (seed: u32, is_by_day_only: Bool) {
+  expect_agreement(seed, :headline, is_by_day_only)
+}
+
+test "trends agree with the model" (seed: u32, trend: Trend, is_by_day_only: Bool) {
+  expect_agreement(seed, :trend(trend), is_by_day_only)
+}
+
+test "bars agree with the model" (seed: u32, is_lowest_first: Bool, is_by_day_only: Bool) {
+  ranking = Ranking { category: "Ward", places: 1 + seed % 5, is_lowest_first }
+  expect_agreement(seed, :ranking(ranking), is_by_day_only)
+}
+
+test "shares agree with the model" (seed: u32, is_lowest_first: Bool, is_by_day_only: Bool) {
+  ranking = Ranking { category: "Ward", chart: :shares, places: 2, is_lowest_first }
+  expect_agreement(seed, :ranking(ranking), is_by_day_only)
+}
