@@ -73,9 +73,10 @@ pub fn read_dataset(table: Table, roles: Map<Text, Role>) -> Dataset {
   var fields =
     table.columns.map(it => read_field(it, roles.get(it.name) else Role { kind: :other }))
   total_lines = find_total_lines(fields)
+  repeated = repeats.find_repeats(fields, total_lines)
   for at in 0..fields.size {
     fields[at].divided_by = find_divider(fields, fields[at])
-    fields[at].repeated_for = repeats.find_repeats(fields, fields[at], total_lines)
+    fields[at].repeated_for = repeated[at]
   }
 
   rows = List.filled_by(table.row_count, row => row)
