@@ -99,17 +99,29 @@ pub fn date_order_matters(cells: [Text]) -> Bool {
   cells.any(cell => read_date(cell, false) != read_date(cell, true))
 }
 
+// A column that may be part of a rate, with its amounts in the rows that are tried.
+data Part { name: Text, amounts: List<Amount?> }
+
+// A rate as its cell has it, and how far from that its exact value may be.
+data WrittenRate { amount: Amount, leeway: Amount }
+
 // Looks for two columns that give this one when they're divided.
 fn find_formula(table: Table, column: Column, is_rate: Bool) -> Role? {
   // Whole numbers divide into each other too often for that alone to make one a rate.
   if not is_rate and not sample_of(column).any(cell => cell.has('.')) { return none }
-  parts =
-    table.columns.filter(it => it.name != column.name and guess_kind(it) is :count | :snapshot)
+
+  // A wide table has thousands of pairs to try, so their cells are read beforehand.
   rows = first_filled_rows(column, 20)
+  rates = rows.map(row => read_rate(column.cells[row]))
+  parts = table.columns.filter_map(it => {
+    if it.name == column.name or guess_kind(it) is not :count | :snapshot { return none }
+    Part { name: it.name, amounts: rows.map(row => read_amount(it.cells[row])) }
+  })
+
   for top in parts {
     for bottom in parts {
       if top.name == bottom.name { continue }
-      per = Per.all.first_where(it => fits(column, top, bottom, it, rows)) else continue
+      per = Per.all.first_where(it => fits(rates, top, bottom, it)) else continue
       return Role { kind: :rate, numerator: top.name, denominator: bottom.name, per }
     }
   }
@@ -128,10 +140,10 @@ fn first_filled_rows(column: Column, limit: Int) -> List<Int> {
 }
 
 // One row may disagree, since a published table can have a slip in it.
-fn fits(rate: Column, top: Column, bottom: Column, per: Per, rows: [Int]) -> Bool {
+fn fits(rates: [WrittenRate?], top: Part, bottom: Part, per: Per) -> Bool {
   var hits = 0, misses = 0
-  for row in rows {
-    is_hit = agrees(rate.cells[row], top.cells[row], bottom.cells[row], per) else continue
+  for at, rate in rates {
+    is_hit = is_quotient(rate, top.amounts[at], bottom.amounts[at], per) else continue
     if is_hit { hits += 1 } else { misses += 1 }
     if misses > 1 { return false }
   }
@@ -142,11 +154,18 @@ fn fits(rate: Column, top: Column, bottom: Column, per: Per, rows: [Int]) -> Boo
 // Whether a rate's cell is its numerator over its denominator, to as many places as it's written
 // with. It's none if the three can't be compared.
 pub fn agrees(rate: Str, numerator: Str, denominator: Str, per: Per) -> Bool? {
-  (written, top, bottom) =
-    (try read_amount(rate), try read_amount(numerator), try read_amount(denominator))
+  is_quotient(read_rate(rate), read_amount(numerator), read_amount(denominator), per)
+}
+
+fn is_quotient(rate: WrittenRate?, numerator: Amount?, denominator: Amount?, per: Per) -> Bool? {
+  (written, top, bottom) = (try rate, try numerator, try denominator)
   if bottom <= 0 { return none }
   exact = top * per.factor * amounts.one / bottom
-  (exact - written).abs() <= half_of_last_place(rate) + 1
+  (exact - written.amount).abs() <= written.leeway
+}
+
+fn read_rate(cell: Str) -> WrittenRate? {
+  WrittenRate { amount: try read_amount(cell), leeway: half_of_last_place(cell) + 1 }
 }
 
 fn half_of_last_place(cell: Str) -> Amount {
