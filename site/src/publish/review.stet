@@ -7,8 +7,8 @@ import ../table/tables { Table }
 import ./reports { Outcome, Problem, Report }
 import ./wording
 
-// A headline that moves by more than this percentage is worth a second look.
-const large_change = 25
+// A headline that moves by more than one part in this many is worth a second look.
+const large_change_parts = 4
 
 pub type Status = ready | to_check(notices: List<Text>) | broken(Problem)
 
@@ -87,7 +87,7 @@ fn notices_for(block: Block, before: Baseline, report: Report) -> List<Text> {
 fn headline_notices(before: [PastFigure], now: [PastFigure]) -> List<Text> {
   ([past], [present]) = (before, now) else return []
   (some(from), some(to)) = (past.size, present.size) else return []
-  if (to - from).abs() <= from.abs() * large_change / 100 { return [] }
+  if (to - from).abs() <= from.abs() / large_change_parts { return [] }
   ["It has gone from {past.text} to {present.text}."]
 }
 

@@ -1,5 +1,6 @@
 import ../rules/questions { Question, Ranking, Shape, Summary, Trend }
 import ../samples { wards }
+import ../table/roles { Role }
 
 const march = "{wards}\n2026-03,North,10,9,90%,1250,8.0\n2026-03,South,50,25,50%,4600,10.9"
 
@@ -81,4 +82,30 @@ test "a block stays broken for as long as its column is missing" {
   renamed = march.replace("Population", "Residents")
   expect status_after(page, [renamed, renamed]) == :broken(:refused(:vanished("Population")))
   expect status_after(page, [renamed, march]) == :ready
+}
+
+test "the largest rate that a table can hold is compared with the next month's" {
+  set_time_limit(120s)
+  line = "\n999999999999999,0"
+  header = "Cases,People,Rate\n0,0.000001"
+  text = header + line.repeat((tables.max_bytes - header.size) / line.size)
+  (before, after) = (tables.read_table(text), tables.read_table("{header}\n1,0"))
+
+  var draft = Draft.start(before)
+  draft.roles["Rate"] = Role {
+    kind: :rate,
+    numerator: "Cases",
+    denominator: "People",
+    per: :hundred_thousand,
+  }
+
+  draft.add(:question(Question { measure: "Rate", summary: :combined }))
+  draft = move_to(draft, before, after)
+
+  block = draft.blocks[0]
+  outcome = reports.outcome_of(datasets.read_dataset(after, draft.roles), block.content)
+  expect status_of(block, outcome) == :to_check([
+    "It uses 2 rows, down from 166,666.",
+    "It has gone from 16,666,499,999,999,983,333,500,000,000,000 to 100,000,000,000.",
+  ])
 }
