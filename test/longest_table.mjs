@@ -1,0 +1,57 @@
+#!/usr/bin/env node
+// Takes a table of exactly 3 MB through the built page: building, reloading, updating and exporting.
+import assert from "node:assert/strict";
+import { withTab } from "./support/browser.mjs";
+import * as editor from "./support/editor.mjs";
+
+const { below, commas, sum, texts } = editor;
+const [month, ward, requests, fixed, , population] = editor.listOf(6, (at) => (row) => row[at]);
+
+const names = ["Month", "Ward", "Requests", "Fixed", "Fixed rate", "Population"];
+const { rows, text } = editor.fullTable(names, (at) => {
+  const months = Math.floor(at / 500);
+  const date = `${2000 + Math.floor(months / 12)}-${String((months % 12) + 1).padStart(2, "0")}`;
+  const asked = 10 + below(90);
+  const done = below(asked);
+  return [date, `W${at % 500}`, asked, done, `${Math.round((100 * done) / asked)}%`, 1000 + below(9000)];
+});
+
+const latest = rows.filter((row) => month(row) === month(rows.at(-1)));
+const headlines = [
+  commas(sum(rows, requests)),
+  `${((100 * sum(rows, fixed)) / sum(rows, requests)).toFixed(1)}%`,
+  commas(sum(latest, population)),
+];
+
+const all = commas(rows.length);
+const earlier = commas(rows.length - latest.length);
+const tally = `Used ${latest.length} of ${all} rows. Omitted ${earlier} from an earlier date.`;
+const bars = [...Map.groupBy(rows, ward)]
+  .map(([name, own]) => ({ name, total: sum(own, requests) }))
+  .sort((a, b) => b.total - a.total || (a.name < b.name ? -1 : 1))
+  .slice(0, 10)
+  .map(({ name, total }) => `${name} ${commas(total)}`);
+
+await withTab(180, async (tab) => {
+  assert.match(await editor.openFile(tab, `${text}\n`), /over 3 MB/);
+  await tab.reload();
+  assert.equal(await editor.openFile(tab, text), `${all} rows and 6 columns.`);
+  await editor.buildPage(tab, "Ward is Category");
+  assert.deepEqual(await texts(tab, ".pb-number"), headlines);
+  assert.deepEqual(await texts(tab, ".pb-bars li"), bars);
+  assert.equal((await texts(tab, ".pb-tally"))[2], tally);
+
+  // The browser has room to keep it.
+  await tab.reload();
+  assert.deepEqual(await texts(tab, ".pb-number"), headlines);
+
+  // One repeated row among them all is found.
+  const lines = text.trimEnd().split("\n");
+  await editor.openFile(tab, lines.with(-2, lines.at(-1)).with(1, "").join("\n"));
+  await editor.click(tab, "Update this page");
+  assert.deepEqual(await texts(tab, ".broken h2"), ["Population"]);
+  await editor.click(tab, "Undo");
+
+  const file = await editor.exportPage(tab);
+  for (const words of [...headlines, tally]) assert.ok(file.includes(`>${words}<`), words);
+});
