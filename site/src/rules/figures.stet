@@ -43,6 +43,12 @@ pub fn answer(dataset: Dataset, question: Question) -> Answer fails Refusal {
   }
 
   claim if succeeds {
+    plans.summarizes_as_asked(dataset, question, result.plan.method)
+  }
+
+  claim if succeeds { plans.goes_by_what_was_asked(dataset, question, result.plan) }
+  claim if succeeds { plans.suits_its_chart(dataset, question, result.plan.method) }
+  claim if succeeds {
     result.figures.all(figure => is_made_from(dataset, result.plan, figure))
   }
 
@@ -220,6 +226,11 @@ pub fn value_of(readings: [Reading], operation: Operation) -> Fraction? {
     result is some(sum) and sum.top == tops and sum.bottom == amounts.one
   }
 
+  claim if operation == :mean_of_rows { is_mean(result, tops, readings.size) }
+
+  // The sum of all the rows is the sum of each date's sum, so this is the average of those.
+  claim if operation == :mean_of_dates { is_mean(result, tops, different_dates(readings)) }
+
   top = readings.sum(reading => reading.top)
   match operation {
     :add => fraction(top, amounts.one)
@@ -229,11 +240,36 @@ pub fn value_of(readings: [Reading], operation: Operation) -> Fraction? {
   }
 }
 
+spec fn is_mean(value: Fraction?, total: Int, count: Int) -> Bool {
+  mean = value else return count == 0
+  mean.top == total and mean.bottom == count * amounts.one
+}
+
+// Each date counts once, however many rows have it.
+spec fn different_dates(readings: [Reading]) -> Int {
+  last = readings.last() else return 0
+  spec earlier = readings[..readings.size - 1]
+  spec is_new = last.date is not none and earlier.all(it => it.date != last.date)
+  different_dates(earlier) + if is_new { 1 } else { 0 }
+}
+
 fn fraction(top: i128, bottom: i128) -> Fraction? {
   if bottom > 0 { Fraction { top, bottom } } else { none }
 }
 
-pub fn count_dates(readings: [Reading]) -> Int { Set.of(readings.filter_map(it => it.date)).size }
+pub fn count_dates(readings: [Reading]) -> Int {
+  claim result == different_dates(readings)
+
+  var dates = Set<Moment>()
+  for at, reading in readings {
+    invariant dates.size == different_dates(readings[..at])
+    invariant every date: Moment { dates.has(date) == readings[..at].any(it => it.date == date) }
+
+    if reading.date is some(date) { dates.add(date) }
+  }
+
+  dates.size
+}
 
 // Puts the figures in the order that they're shown, and returns the rows of any that aren't.
 fn arrange(edit figures: List<Figure>, shape: Shape) -> List<Reading> {

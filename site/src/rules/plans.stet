@@ -21,6 +21,9 @@ pub fn plan(dataset: Dataset, question: Question) -> Plan fails Refusal {
   }
 
   claim if succeeds { measures_what_was_asked(dataset, question, result.method) }
+  claim if succeeds { summarizes_as_asked(dataset, question, result.method) }
+  claim if succeeds { goes_by_what_was_asked(dataset, question, result) }
+  claim if succeeds { suits_its_chart(dataset, question, result.method) }
   claim if succeeds and dataset.has_dates() and adds_snapshot(dataset, result.method) {
     goes_by_whole_dates(dataset, result)
       and (question.summary == :latest or result.method.operation == :mean_of_dates)
@@ -67,6 +70,51 @@ spec fn is_addable(dataset: Dataset, position: Size?, name: Text?) -> Bool {
   at = position else return false
   field = dataset.fields.get(at) else return false
   field.name == name and field.role.kind is :count | :snapshot
+}
+
+// Only a rate is divided by another column, and it's never totaled or averaged. A snapshot's
+// average is over its dates, if the table has any.
+pub spec fn summarizes_as_asked(dataset: Dataset, question: Question, method: Method) -> Bool {
+  spec is_over_dates = dataset.has_dates() and adds_snapshot(dataset, method)
+  spec is_right_summary = match method.operation {
+    :add => question.summary is :total | :latest
+    :mean_of_rows => question.summary == :average and not is_over_dates
+    :mean_of_dates => question.summary == :average and is_over_dates
+    :divide(_) => question.summary is :combined | :latest
+  }
+
+  is_right_summary and (method.bottom is not none) == (method.operation is :divide(_))
+}
+
+// The rows are grouped, filtered and dated by the columns that the question names. A total or a
+// combined rate that isn't a trend needs no date, so it loses no row for lack of one.
+pub spec fn goes_by_what_was_asked(dataset: Dataset, question: Question, chosen: Plan) -> Bool {
+  spec is_dated = question.shape is :trend(_)
+    or question.summary == :latest
+    or chosen.method.operation == :mean_of_dates
+  is_column(dataset, chosen.category, question.category(), :category)
+    and is_column(dataset, chosen.filter, question.filter?.column, :category)
+    and (chosen.date is not none) == is_dated
+    and (if is_dated { is_column(dataset, chosen.date, question.date, :date) })
+}
+
+spec fn is_column(dataset: Dataset, position: Size?, name: Text?, kind: Kind) -> Bool {
+  at = position else return name is none
+  field = dataset.fields.get(at) else return false
+  field.name == name and field.role.kind == kind
+}
+
+// A running total is of a count's totals, and shares are of sums with nothing negative in them.
+pub spec fn suits_its_chart(dataset: Dataset, question: Question, method: Method) -> Bool {
+  spec builds_up =
+    method.operation == :add and question.summary == :total and not adds_snapshot(dataset, method)
+  spec has_parts = method.operation == :add and every at, field in dataset.fields {
+    if method.top == at {
+      every amount in field.amounts { (amount else 0) >= 0 }
+    }
+  }
+
+  (if question.has_running_total() { builds_up }) and (if question.has_shares() { has_parts })
 }
 
 pub spec fn adds_snapshot(dataset: Dataset, method: Method) -> Bool {
