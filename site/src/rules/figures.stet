@@ -6,6 +6,7 @@ import ./plans { Operation, Plan }
 import ./questions { Question, Ranking, Shape }
 import ./readings { Group, Reading }
 import ./refusals { Refusal }
+import ./row_rules
 
 // An exact value, which is only rounded when it's shown.
 pub data Fraction { top: i128, bottom: i128 } where bottom > 0
@@ -37,6 +38,10 @@ pub fn answer(dataset: Dataset, question: Question) -> Answer fails Refusal {
 
   claim if succeeds { result.omitted.all(reading => reading.omission is not none) }
 
+  // A row is used only if it should be, in the figure of its own category and period. What's said
+  // of an omitted row is true, so no good row is omitted.
+  claim if succeeds { places_rows_rightly(dataset, question, result) }
+
   // Each figure is made from the right columns, in the rows that it lists.
   claim if succeeds {
     plans.measures_what_was_asked(dataset, question, result.plan.method)
@@ -57,6 +62,18 @@ pub fn answer(dataset: Dataset, question: Question) -> Answer fails Refusal {
     plans.goes_by_whole_dates(dataset, result.plan)
       and (result.plan.method.operation == :mean_of_dates
         or result.figures.all(figure => is_of_one_date(dataset, result.plan, figure)))
+  }
+
+  // “Latest date” gives all of a ranking's figures one date, and shares, which add the figures
+  // together, never add a snapshot across dates.
+  claim if succeeds and question.summary == :latest and question.shape is not :trend(_) {
+    share_one_date(dataset, result.plan, result.figures)
+  }
+
+  claim if succeeds and question.has_shares() and dataset.has_dates() {
+    if plans.adds_snapshot(dataset, result.plan.method) {
+      share_one_date(dataset, result.plan, result.figures)
+    }
   }
 
   // Within a date, or in a table that has none, it's added only over plainly different things.
@@ -113,7 +130,7 @@ fn split_by_use(all: [Reading]) -> (List<Reading>, List<Reading>) {
   }
 
   claim every reading in result.0 { reading.is_used() and all.has(reading) }
-  claim every reading in result.1 { not reading.is_used() }
+  claim every reading in result.1 { not reading.is_used() and all.has(reading) }
 
   (all.filter(it => it.is_used()), all.filter(it => not it.is_used()))
 }
@@ -128,6 +145,22 @@ spec fn times_used(figures: [Figure], row: Int) -> Int {
 
 spec fn times_in(readings: [Reading], row: Int) -> Int { readings.count(it => it.row == row) }
 
+spec fn places_rows_rightly(dataset: Dataset, question: Question, given: Answer) -> Bool {
+  spec uses_wanted_rows = every figure in given.figures {
+    figure.readings.size > 0 and every it in figure.readings {
+      it.group == figure.group
+        and row_rules.is_in_own_group(dataset, question, given.plan, it)
+        and row_rules.is_wanted(dataset, question, given.plan, it.row)
+    }
+  }
+
+  uses_wanted_rows and every it in given.omitted {
+    it.omission is some(why)
+      and row_rules.is_in_own_group(dataset, question, given.plan, it)
+      and row_rules.is_true_reason(dataset, question, given.plan, it.row, why)
+  }
+}
+
 spec fn is_made_from(dataset: Dataset, plan: Plan, figure: Figure) -> Bool {
   figure.value == value_of(figure.readings, plan.method.operation)
     and figure.readings.all(reading => readings.is_true_to_table(dataset, plan, reading))
@@ -139,6 +172,19 @@ spec fn is_of_one_date(dataset: Dataset, plan: Plan, figure: Figure) -> Bool {
   every a in figure.readings {
     every b in figure.readings {
       dates.date(a.row) is not none and dates.date(a.row) == dates.date(b.row)
+    }
+  }
+}
+
+spec fn share_one_date(dataset: Dataset, plan: Plan, figures: [Figure]) -> Bool {
+  every one in figures {
+    every other in figures {
+      every a in one.readings {
+        every b in other.readings {
+          row_rules.date_of(dataset, plan, a.row) is not none
+            and row_rules.date_of(dataset, plan, a.row) == row_rules.date_of(dataset, plan, b.row)
+        }
+      }
     }
   }
 }
@@ -190,6 +236,7 @@ fn add_up(used: [Reading], operation: Operation) -> List<Figure> {
   claim every row: Int { times_used(result, row) == times_in(used, row) }
   claim every figure in result {
     figure.value == value_of(figure.readings, operation)
+      and figure.readings.size > 0
       and every reading in figure.readings { reading.group == figure.group and used.has(reading) }
   }
 
@@ -280,6 +327,7 @@ fn arrange(edit figures: List<Figure>, shape: Shape) -> List<Reading> {
 
   claim every figure in figures { (old figures).has(figure) }
   claim result.all(reading => reading.omission == :outranked)
+  claim every it in result { is_cut_from(old figures, it) }
 
   :ranking(ranking) = shape else {
     figures.sort_by(figure => figure.group.period)
@@ -307,9 +355,16 @@ fn cut_off(edit figures: List<Figure>, ranking: Ranking) -> List<Reading> {
 
   claim (old figures).starts_with(figures)
   claim result.all(reading => reading.omission == :outranked)
+  claim every it in result { is_cut_from(old figures, it) }
 
   if ranking.chart == :shares or figures.size <= ranking.places { return [] }
   figures.split_off(ranking.places).flat_map(figure => figure.readings.map(as_outranked))
+}
+
+spec fn is_cut_from(figures: [Figure], cut: Reading) -> Bool {
+  any figure in figures {
+    any it in figure.readings { it.row == cut.row and it.group == cut.group }
+  }
 }
 
 fn as_outranked(reading: Reading) -> Reading { Reading { ..reading, omission: :outranked } }

@@ -3,6 +3,7 @@ import ../table/amounts { Amount }
 import ../table/datasets { Dataset, Field }
 import ./plans { Plan }
 import ./questions { Question }
+import ./row_rules
 
 // A row is omitted for the first of these that applies.
 pub type Omission =
@@ -42,15 +43,17 @@ pub data Reading {
 
 pub fn Reading.is_used(self) -> Bool { @omission is none }
 
-// A used row has what the table has, in every column that the plan adds up or dates it by.
+// A used row has what the table has, in every column that the plan adds up or dates it by. With no
+// column to add up, it counts as one.
 pub spec fn is_true_to_table(dataset: Dataset, plan: Plan, reading: Reading) -> Bool {
-  every at, field in dataset.fields {
-    (if plan.method.top == at { field.amount(reading.row) == reading.top })
-      and (if plan.method.bottom == at { field.amount(reading.row) == reading.bottom })
-      and (if plan.date == at {
-        reading.date is not none and field.date(reading.row) == reading.date
-      })
-  }
+  (if plan.method.top is none { reading.top == amounts.one })
+    and every at, field in dataset.fields {
+      (if plan.method.top == at { field.amount(reading.row) == reading.top })
+        and (if plan.method.bottom == at { field.amount(reading.row) == reading.bottom })
+        and (if plan.date == at {
+          reading.date is not none and field.date(reading.row) == reading.date
+        })
+    }
 }
 
 pub spec fn has_one_date_to_a_group(readings: [Reading]) -> Bool {
@@ -69,6 +72,16 @@ pub fn read_rows(dataset: Dataset, question: Question, plan: Plan) -> List<Readi
   }
 
   claim if question.summary == :latest { has_one_date_to_a_group(result) }
+  claim every it in result { row_rules.is_in_own_group(dataset, question, plan, it) }
+  claim every it in result {
+    it.is_used() == row_rules.is_wanted(dataset, question, plan, it.row)
+  }
+
+  claim every it in result {
+    if it.omission is some(why) {
+      why != :outranked and row_rules.is_true_reason(dataset, question, plan, it.row, why)
+    }
+  }
 
   readings = List.filled_by(dataset.row_count, row => read_row(dataset, question, plan, row))
   if question.summary != :latest { return readings }
@@ -79,6 +92,13 @@ pub fn read_rows(dataset: Dataset, question: Question, plan: Plan) -> List<Readi
 fn read_row(dataset: Dataset, question: Question, plan: Plan, row: Size) -> Reading {
   claim result.row == row
   claim if result.is_used() { is_true_to_table(dataset, plan, result) }
+  claim result.date == row_rules.date_of(dataset, plan, row)
+  claim row_rules.is_in_own_group(dataset, question, plan, result)
+  claim result.is_used() == row_rules.is_usable(dataset, question, plan, row)
+  claim if result.omission is some(why) {
+    why is not :outranked | :earlier_date
+      and row_rules.is_true_reason(dataset, question, plan, row, why)
+  }
 
   date = if plan.date is some(at) { dataset.fields[at].date(row) } else { none }
   period = if question.step() is some(step) and date is some(it) { step.period_of(it) } else { 0 }
@@ -128,8 +148,12 @@ fn find_fault(
 // The last date in each period that has a usable row. A ranking is all one period, so its
 // categories are compared at the same date.
 fn latest_dates(readings: [Reading]) -> Map<Int, Moment> {
+  claim are_latest(result, readings)
+
   var latest = Map<Int, Moment>()
-  for reading in readings {
+  for at, reading in readings {
+    invariant are_latest(latest, readings[..at])
+
     if reading.is_used() and reading.date is some(date) {
       edit so_far = latest.get_or_insert(reading.group.period, date)
       so_far = max(so_far, date)
@@ -137,6 +161,20 @@ fn latest_dates(readings: [Reading]) -> Map<Int, Moment> {
   }
 
   latest
+}
+
+spec fn are_latest(latest: Map<Int, Moment>, readings: [Reading]) -> Bool {
+  spec none_is_later = every it in readings {
+    if it.is_used() and it.date is some(date) {
+      latest.get(it.group.period) is some(last) and date <= last
+    }
+  }
+
+  none_is_later and every period, last in latest {
+    any it in readings {
+      it.is_used() and it.group.period == period and it.date == last
+    }
+  }
 }
 
 // A gap at an earlier date does no harm, so it isn't reported as one.
