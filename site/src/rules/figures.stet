@@ -92,15 +92,50 @@ pub fn answer(dataset: Dataset, question: Question) -> Answer fails Refusal {
     if fails refusal { names_a_double(dataset, chosen, refusal) }
   }
 
+  // It shows the first figures of the full answer, as many as it has places for. If it's refused
+  // for two rows, both are in those figures.
+  claim if plans.plan(dataset, question) returns chosen {
+    if answer_in_full(dataset, question, chosen) returns full {
+      spec shown = full.figures[..places_for(question.shape, full.figures.size)]
+      (if succeeds { result.figures == shown })
+        and (if fails refusal { names_rows_of(shown, refusal) })
+    }
+  }
+
+  claim if succeeds { are_in_order(result.figures, question.shape) }
+
+  // A row is “outside the places shown” only if they're all taken, by other categories.
+  claim if succeeds {
+    every it in result.omitted {
+      if it.omission == :outranked { has_no_place(it.group, result.figures, question.shape) }
+    }
+  }
+
   plan = plans.plan(dataset, question)
-  (used, unused) = split_by_use(readings.read_rows(dataset, question, plan))
-  var figures = add_up(used, plan.method.operation)
-  outranked = arrange(edit figures, question.shape)
+  var given = answer_in_full(dataset, question, plan)
+  given.omitted.append(cut_off(edit given.figures, question.shape))
 
   // This comes last, since it's only now known which rows a ranking omits.
-  check_doubles(dataset, plan, figures)
-  proof without_doubles(dataset, plan, figures)
-  Answer { plan, figures, omitted: unused + outranked }
+  check_doubles(dataset, plan, given.figures)
+  proof without_doubles(dataset, plan, given.figures)
+  given
+}
+
+// The answer as it would be if a ranking had a place for every category.
+fn answer_in_full(dataset: Dataset, question: Question, plan: Plan) -> Answer {
+  claim result.plan == plan
+  claim result.figures.sum(it => it.readings.size) + result.omitted.size == dataset.row_count
+  claim every row in 0..dataset.row_count { times_counted(result, row) == 1 }
+  claim result.figures.all(figure => figure.readings.all(it => it.row < dataset.row_count))
+  claim places_rows_rightly(dataset, question, result)
+  claim result.omitted.all(reading => reading.omission != :outranked)
+  claim result.figures.all(figure => is_made_from(dataset, plan, figure))
+  claim are_in_order(result.figures, question.shape)
+
+  (used, unused) = split_by_use(readings.read_rows(dataset, question, plan))
+  var figures = add_up(used, plan.method.operation)
+  put_in_order(edit figures, question.shape)
+  Answer { plan, figures, omitted: unused }
 }
 
 // The figures are searched together, since shares add them all up once more.
@@ -114,6 +149,7 @@ fn check_doubles(dataset: Dataset, plan: Plan, figures: [Figure]) fails Refusal 
   }
 
   claim if fails refusal { names_a_double(dataset, plan, refusal) }
+  claim if fails refusal { names_rows_of(figures, refusal) }
 
   snapshot = plans.snapshot_at_risk(dataset, plan) else return
   rows: List<Int> = figures.flat_map(figure => figure.readings.map(reading => reading.row))
@@ -209,6 +245,17 @@ spec fn names_a_double(dataset: Dataset, plan: Plan, refusal: Refusal) -> Bool {
     and doubles.is_double(dataset.fields, plan.date, a, b)
 }
 
+spec fn names_rows_of(figures: [Figure], refusal: Refusal) -> Bool {
+  :snapshot_doubled(_, a, b) = refusal else return false
+  uses_row(figures, a) and uses_row(figures, b)
+}
+
+spec fn uses_row(figures: [Figure], row: Int) -> Bool {
+  any figure in figures {
+    any it in figure.readings { it.row == row }
+  }
+}
+
 spec fn counts_nothing_twice(dataset: Dataset, figure: Figure) -> Bool {
   every a in figure.readings {
     every b in figure.readings {
@@ -234,6 +281,7 @@ proof fn without_doubles(dataset: Dataset, plan: Plan, figures: [Figure]) {
 fn add_up(used: [Reading], operation: Operation) -> List<Figure> {
   claim result.sum(figure => figure.readings.size) == used.size
   claim every row: Int { times_used(result, row) == times_in(used, row) }
+  claim result.all_distinct(figure => figure.group)
   claim every figure in result {
     figure.value == value_of(figure.readings, operation)
       and figure.readings.size > 0
@@ -318,24 +366,46 @@ pub fn count_dates(readings: [Reading]) -> Int {
   dates.size
 }
 
-// Puts the figures in the order that they're shown, and returns the rows of any that aren't.
-fn arrange(edit figures: List<Figure>, shape: Shape) -> List<Reading> {
-  claim figures.sum(it => it.readings.size) + result.size == old figures.sum(it => it.readings.size)
-  claim every row: Int {
-    times_used(figures, row) + times_in(result, row) == times_used(old figures, row)
-  }
+fn put_in_order(edit figures: List<Figure>, shape: Shape) {
+  proved require figures.all_distinct(figure => figure.group)
+  claim is_permutation(figures, old figures)
+  claim are_in_order(figures, shape)
 
-  claim every figure in figures { (old figures).has(figure) }
-  claim result.all(reading => reading.omission == :outranked)
-  claim every it in result { is_cut_from(old figures, it) }
-
-  :ranking(ranking) = shape else {
+  if shape is :ranking(ranking) {
+    figures.sort_by(figure => rank_key(figure, ranking))
+  } else {
     figures.sort_by(figure => figure.group.period)
-    return []
   }
+}
 
-  figures.sort_by(figure => rank_key(figure, ranking))
-  cut_off(edit figures, ranking)
+// No category or period has two figures.
+spec fn are_in_order(figures: [Figure], shape: Shape) -> Bool {
+  every later in 0..figures.size {
+    every earlier in 0..later {
+      figures[earlier].group != figures[later].group
+        and may_precede(figures[earlier], figures[later], shape)
+    }
+  }
+}
+
+// A ranking compares its figures to the millionth.
+spec fn may_precede(earlier: Figure, later: Figure, shape: Shape) -> Bool {
+  :ranking(ranking) = shape else return earlier.group.period <= later.group.period
+  second = later.value else return true
+  first = earlier.value else return false
+  spec lead = first.top * amounts.one / first.bottom - second.top * amounts.one / second.bottom
+  if ranking.chart == :bars and ranking.is_lowest_first { lead <= 0 } else { lead >= 0 }
+}
+
+spec fn places_for(shape: Shape, count: Int) -> Int {
+  if shape is :ranking(it) and it.chart == :bars { min(count, it.places) } else { count }
+}
+
+spec fn has_no_place(group: Group, figures: [Figure], shape: Shape) -> Bool {
+  :ranking(ranking) = shape else return false
+  ranking.chart == :bars
+    and figures.size == ranking.places
+    and figures.all(figure => figure.group != group)
 }
 
 // A figure with no value comes last, and a tie goes by name.
@@ -347,16 +417,18 @@ fn rank_key(figure: Figure, ranking: Ranking) -> (Bool, i128, Str) {
 
 // Removes the figures that a ranking has no room for, and returns their rows. Shares keep every
 // figure, since each is part of the whole.
-fn cut_off(edit figures: List<Figure>, ranking: Ranking) -> List<Reading> {
+fn cut_off(edit figures: List<Figure>, shape: Shape) -> List<Reading> {
   claim figures.sum(it => it.readings.size) + result.size == old figures.sum(it => it.readings.size)
   claim every row: Int {
     times_used(figures, row) + times_in(result, row) == times_used(old figures, row)
   }
 
   claim (old figures).starts_with(figures)
+  claim figures.size == places_for(shape, old figures.size)
   claim result.all(reading => reading.omission == :outranked)
-  claim every it in result { is_cut_from(old figures, it) }
+  claim every it in result { is_cut_from((old figures)[figures.size..], it) }
 
+  :ranking(ranking) = shape else return []
   if ranking.chart == :shares or figures.size <= ranking.places { return [] }
   figures.split_off(ranking.places).flat_map(figure => figure.readings.map(as_outranked))
 }
