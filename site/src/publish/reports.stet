@@ -1,6 +1,6 @@
 // Everything that a block shows, or else the reason that it's broken.
 import ../rules/drafts { Content }
-import ../rules/figures
+import ../rules/figures { Answer }
 import ../rules/questions { Question }
 import ../rules/refusals { Refusal }
 import ../table/datasets { Dataset }
@@ -49,10 +49,34 @@ pub fn outcome_of(dataset: Dataset, content: Content) -> Outcome {
       and report.used + report.omitted.sum(rows => rows.numbers.size) == dataset.row_count
   }
 
+  // A question is shown just when it has an answer with a value in it, and then it's that answer
+  // that's drawn and accounted for. So all that's claimed of an answer holds for the block.
+  claim if content is :question(question) {
+    if figures.answer(dataset, question) returns answer {
+      (result is :shown(_)) == answer.figures.any(figure => figure.value is not none)
+        and (if result is :shown(report) { reports_answer(question, answer, report) })
+    } else {
+      result is :broken(:refused(_))
+    }
+  }
+
+  // No slice of a ring is negative.
+  claim if result is :shown(report) and report.body is :chart(:shares, drawn) {
+    drawn.points.all(point => point.value is some(it) and it.top >= 0)
+  }
+
   match content {
     :question(question) => report_on_question(dataset, question)
     :dictionary(columns) => report_on_columns(dataset, columns)
   }
+}
+
+spec fn reports_answer(question: Question, answer: Answer, report: Report) -> Bool {
+  :chart(drawing, drawn) = report.body else return false
+  series.are_points_of(question, answer.figures, drawn.points)
+    and (drawing == :shares) == question.has_shares()
+    and report.used == answer.figures.sum(figure => figure.readings.size)
+    and wording.lists_each_row(report.omitted, answer.omitted)
 }
 
 fn report_on_question(dataset: Dataset, question: Question) -> Outcome {

@@ -1,6 +1,6 @@
 // The points that a block draws, with a footnote for anything that could mislead a reader.
 import time
-import ../rules/figures { Answer, Figure, Fraction }
+import ../rules/figures { Answer, Figure, Fraction, is_sum, rows_total }
 import ../rules/questions { Question }
 import ../rules/readings { Group }
 import ../table/amounts
@@ -23,6 +23,17 @@ pub fn Series.text(self, point: Point) -> Text {
 }
 
 pub fn series_of(dataset: Dataset, question: Question, answer: Answer) -> Series {
+  proved require if question.has_running_total() or question.has_shares() {
+    answer.figures.all(figure => is_sum(figure.value, rows_total(figure)))
+  }
+
+  claim are_points_of(question, answer.figures, result.points)
+
+  // The ring's “in all” is the sum of its slices, which have each row once.
+  claim if question.has_shares() {
+    points_total(result.points) == answer.figures.sum(rows_total)
+  }
+
   gaps = groups_with_gaps(question, answer)
   var points = answer.figures.map(figure => point_for(question, figure, gaps.has(figure.group)))
   var footnotes = List<Text>()
@@ -35,19 +46,61 @@ pub fn series_of(dataset: Dataset, question: Question, answer: Answer) -> Series
   }
 
   for (at, footnote) in unfinished_periods(dataset, question, answer) {
+    invariant match_one_to_one(question, answer.figures, points)
+
     points[at].is_partial = true
     footnotes.push(footnote)
   }
 
   if describe_cut(question, answer) is some(footnote) { footnotes.push(footnote) }
+  proof have_equal_totals(question, answer.figures, points)
   if question.has_running_total() { accumulate(edit points) }
   if question.has_shares() { join_smallest(edit points) }
   role = if question.measure is some(name) { dataset.field(name)?.role } else { none }
-  is_sum = answer.plan.method.operation == :add
+  has_sums = answer.plan.method.operation == :add
   Series {
-    style: numbers.style_for(role, points.filter_map(it => it.value), is_sum),
+    style: numbers.style_for(role, points.filter_map(it => it.value), has_sums),
     points,
     footnotes,
+  }
+}
+
+// Each figure is one point, in the same order, except that a ring joins its smallest slices.
+pub spec fn are_points_of(question: Question, figures: [Figure], points: [Point]) -> Bool {
+  spec is_joined = question.has_shares() and figures.size > 7
+  spec own_count = if is_joined { 6 } else { figures.size }
+  points.size == (if is_joined { 7 } else { figures.size })
+    and (if is_joined { is_sum(points[6].value, figures[6..].sum(rows_total)) })
+    and every at in 0..own_count {
+      is_named_for(question, figures[at], points[at])
+        and if question.has_running_total() {
+          is_sum(points[at].value, figures[..=at].sum(rows_total))
+        } else {
+          points[at].value == figures[at].value
+        }
+    }
+}
+
+spec fn is_named_for(question: Question, figure: Figure, point: Point) -> Bool {
+  point.period == figure.group.period
+    and (if question.shape is :ranking(_) { point.label == figure.group.category })
+}
+
+spec fn points_total(points: [Point]) -> Int { points.sum(point => point.value?.top else 0) }
+
+spec fn match_one_to_one(question: Question, figures: [Figure], points: [Point]) -> Bool {
+  points.size == figures.size and every at, figure in figures {
+    is_named_for(question, figure, points[at]) and points[at].value == figure.value
+  }
+}
+
+proof fn have_equal_totals(question: Question, figures: [Figure], points: [Point]) {
+  require match_one_to_one(question, figures, points)
+  claim if figures.all(figure => is_sum(figure.value, rows_total(figure))) {
+    every at in 0..=figures.size {
+      points_total(points[..at]) == figures[..at].sum(rows_total)
+        and points_total(points[at..]) == figures[at..].sum(rows_total)
+    }
   }
 }
 
@@ -111,14 +164,41 @@ fn describe_cut(question: Question, answer: Answer) -> Text? {
 
 // This is only for sums, which are all in millionths.
 pub fn sum_of(points: [Point]) -> Fraction {
+  claim result.top == points_total(points) and result.bottom == amounts.one
+
   Fraction { top: points.sum(point => point.value?.top else 0), bottom: amounts.one }
 }
 
 fn accumulate(edit points: List<Point>) {
-  for at in 1..points.size { points[at].value = sum_of(points[at - 1..=at]) }
+  proved require points.all(point => point.value?.bottom == amounts.one)
+  claim points.size == old points.size
+  claim every at in 0..points.size { is_running_total(old points, points, at) }
+
+  for at in 1..points.size {
+    invariant points.size == old points.size
+    invariant every done in 0..min(at, points.size) { is_running_total(old points, points, done) }
+    invariant every left in at..points.size { points[left] == (old points)[left] }
+
+    points[at].value = sum_of(points[at - 1..=at])
+  }
+}
+
+spec fn is_running_total(before: [Point], after: [Point], at: Int) -> Bool {
+  0 <= at < min(before.size, after.size)
+    and after[at].period == before[at].period
+    and is_sum(after[at].value, points_total(before[..=at]))
 }
 
 fn join_smallest(edit points: List<Point>) {
+  claim points_total(points) == points_total(old points)
+  claim if old points.size <= 7 {
+    points == old points
+  } else {
+    points.size == 7
+      and points[..6] == (old points)[..6]
+      and is_sum(points[6].value, points_total((old points)[6..]))
+  }
+
   if points.size <= max_slices { return }
   rest = points.split_off(max_slices - 1)
   is_partial = rest.any(point => point.is_partial)
@@ -127,6 +207,11 @@ fn join_smallest(edit points: List<Point>) {
 
 // A point's part of the whole, as a percentage.
 pub fn Series.share(self, point: Point) -> Fraction? {
+  claim (result is none) == (point.value is none or points_total(@points) <= 0)
+  claim if result is some(share) and point.value is some(part) {
+    share.top == 100 * part.top and share.bottom == points_total(@points)
+  }
+
   whole = sum_of(@points).top
   if whole > 0 { Fraction { top: (try point.value).top * 100, bottom: whole } } else { none }
 }

@@ -95,6 +95,7 @@ pub data OmittedRows { omission: Omission, numbers: List<Int> }
 
 pub fn group_omitted(omitted: [Reading]) -> List<OmittedRows> {
   claim result.sum(rows => rows.numbers.size) == omitted.size
+  claim lists_each_row(result, omitted)
 
   groups = omitted.group_by(reading => reading.omission)
   proof sum_by_groups(omitted, reading => reading.omission, groups, _ => 1)
@@ -102,6 +103,15 @@ pub fn group_omitted(omitted: [Reading]) -> List<OmittedRows> {
     omission: omission else panic("an omitted row has a reason"),
     numbers: rows.map(it => it.row + 1).sorted(),
   })
+}
+
+// Each omitted row's number is under its own reason.
+pub spec fn lists_each_row(listed: [OmittedRows], omitted: [Reading]) -> Bool {
+  every it in omitted {
+    any rows in listed {
+      rows.omission == it.omission and rows.numbers.has(it.row + 1)
+    }
+  }
 }
 
 pub fn OmittedRows.text(self) -> Text {

@@ -57,6 +57,15 @@ pub fn answer(dataset: Dataset, question: Question) -> Answer fails Refusal {
     result.figures.all(figure => is_made_from(dataset, result.plan, figure))
   }
 
+  // A running total and shares add the figures once more, so those are plain sums.
+  claim if succeeds and (question.has_running_total() or question.has_shares()) {
+    result.figures.all(figure => is_sum(figure.value, rows_total(figure)))
+  }
+
+  claim if succeeds and question.has_shares() {
+    result.figures.all(figure => rows_total(figure) >= 0)
+  }
+
   // Unless it's being averaged, a snapshot is added only within one date.
   claim if succeeds and dataset.has_dates() and plans.adds_snapshot(dataset, result.plan.method) {
     plans.goes_by_whole_dates(dataset, result.plan)
@@ -198,7 +207,7 @@ spec fn places_rows_rightly(dataset: Dataset, question: Question, given: Answer)
 }
 
 spec fn is_made_from(dataset: Dataset, plan: Plan, figure: Figure) -> Bool {
-  figure.value == value_of(figure.readings, plan.method.operation)
+  is_value_of(figure.value, figure.readings, plan.method.operation)
     and figure.readings.all(reading => readings.is_true_to_table(dataset, plan, reading))
 }
 
@@ -283,7 +292,7 @@ fn add_up(used: [Reading], operation: Operation) -> List<Figure> {
   claim every row: Int { times_used(result, row) == times_in(used, row) }
   claim result.all_distinct(figure => figure.group)
   claim every figure in result {
-    figure.value == value_of(figure.readings, operation)
+    is_value_of(figure.value, figure.readings, operation)
       and figure.readings.size > 0
       and every reading in figure.readings { reading.group == figure.group and used.has(reading) }
   }
@@ -307,24 +316,7 @@ proof fn appears_once(readings: [Reading], row: Int) {
 }
 
 pub fn value_of(readings: [Reading], operation: Operation) -> Fraction? {
-  spec tops = readings.sum(reading => reading.top)
-  spec bottoms = readings.sum(reading => reading.bottom)
-  claim if operation is :divide(per) {
-    if result is some(rate) {
-      rate.top == tops * per.factor and rate.bottom == bottoms
-    } else {
-      bottoms <= 0
-    }
-  }
-
-  claim if operation == :add {
-    result is some(sum) and sum.top == tops and sum.bottom == amounts.one
-  }
-
-  claim if operation == :mean_of_rows { is_mean(result, tops, readings.size) }
-
-  // The sum of all the rows is the sum of each date's sum, so this is the average of those.
-  claim if operation == :mean_of_dates { is_mean(result, tops, different_dates(readings)) }
+  claim is_value_of(result, readings, operation)
 
   top = readings.sum(reading => reading.top)
   match operation {
@@ -334,6 +326,28 @@ pub fn value_of(readings: [Reading], operation: Operation) -> Fraction? {
     :divide(per) => fraction(top * per.factor, readings.sum(reading => reading.bottom))
   }
 }
+
+spec fn is_value_of(value: Fraction?, readings: [Reading], operation: Operation) -> Bool {
+  spec tops = readings.sum(reading => reading.top)
+  spec bottoms = readings.sum(reading => reading.bottom)
+  match operation {
+    :add => is_sum(value, tops)
+    :mean_of_rows => is_mean(value, tops, readings.size)
+    // The sum of all the rows is the sum of each date's sum, so this is the average of those.
+    :mean_of_dates => is_mean(value, tops, different_dates(readings))
+    :divide(per) => if value is some(rate) {
+      rate.top == tops * per.factor and rate.bottom == bottoms
+    } else {
+      bottoms <= 0
+    }
+  }
+}
+
+pub spec fn is_sum(value: Fraction?, total: Int) -> Bool {
+  value is some(sum) and sum.top == total and sum.bottom == amounts.one
+}
+
+pub spec fn rows_total(figure: Figure) -> Int { figure.readings.sum(reading => reading.top) }
 
 spec fn is_mean(value: Fraction?, total: Int, count: Int) -> Bool {
   mean = value else return count == 0
