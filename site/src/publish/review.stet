@@ -15,6 +15,11 @@ pub type Status = ready | to_check(notices: List<Text>) | broken(Problem)
 pub fn status_of(block: Block, outcome: Outcome) -> Status {
   claim (result is :broken(_)) == (outcome is :broken(_))
 
+  // Rows don't drop out of a block unnoticed.
+  claim if outcome is :shown(report) and block.baseline is some(before) {
+    if report.used < before.used { result is :to_check(_) }
+  }
+
   match outcome {
     :broken(problem) => :broken(problem)
     :shown(report) => {
@@ -27,6 +32,8 @@ pub fn status_of(block: Block, outcome: Outcome) -> Status {
 // The draft for a new table. A block that still needs attention keeps its baseline, so that to
 // paste a table twice doesn't pass for having looked at it.
 pub fn move_to(take draft: Draft, before: Table, after: Table) -> Draft {
+  claim updates.reassigns_nothing(old draft, result)
+
   dataset = datasets.read_dataset(before, draft.roles)
   for edit block in draft.blocks {
     outcome = reports.outcome_of(dataset, block.content)

@@ -8,8 +8,20 @@ import ./questions { Question }
 // A column keeps its role, but has to be confirmed again if it no longer looks as it did. No block
 // is moved to another column, however alike the two are.
 pub fn carry_over(edit draft: Draft, before: Table, after: Table) {
+  claim reassigns_nothing(old draft, draft)
+  claim every at, block in old draft.blocks { draft.blocks[at].baseline == block.baseline }
+  claim every column in after.columns {
+    if not (old draft.roles).has(column.name) { draft.unconfirmed.has(column.name) }
+  }
+
   draft.unconfirmed.retain(name => after.names().has(name))
-  for column in after.columns {
+  for at, column in after.columns {
+    invariant every name, _ in draft.roles {
+      (old draft.roles).has(name) or draft.unconfirmed.has(name)
+    }
+
+    invariant after.columns[..at].all(done => draft.roles.has(done.name))
+
     guess = guesses.guess_role(after, column)
     is_new = not draft.roles.has(column.name)
     if is_new { draft.roles[column.name] = guess }
@@ -22,6 +34,19 @@ pub fn carry_over(edit draft: Draft, before: Table, after: Table) {
   for edit block in draft.blocks {
     if edit block.content is :dictionary(listed) and before.names().all(name => listed.has(name)) {
       for name in after.names() { listed.push_unique(name) }
+    }
+  }
+}
+
+// Every block asks what it did before, of columns that have the same roles. A dictionary may only
+// list more.
+pub spec fn reassigns_nothing(before: Draft, after: Draft) -> Bool {
+  spec keeps_roles = every name, role in before.roles { after.roles.get(name) == role }
+  keeps_roles and after.blocks.size == before.blocks.size and every at, block in before.blocks {
+    match block.content {
+      :question(_) => after.blocks[at].content == block.content
+      :dictionary(listed) =>
+        after.blocks[at].content is :dictionary(now) and listed.all(name => now.has(name))
     }
   }
 }
@@ -54,6 +79,18 @@ pub fn reassign(edit draft: Draft, from: Str, to: Str) {
     every block in draft.blocks { not block.content.names(from) }
   }
 
+  claim every at, block in old draft.blocks {
+    if block.content.names(from) {
+      draft.blocks[at].content.names(to)
+    } else {
+      draft.blocks[at].content == block.content
+    }
+  }
+
+  claim if from != to {
+    every _, role in draft.roles { role.numerator != from and role.denominator != from }
+  }
+
   if draft.unconfirmed.has(to) and draft.roles.get(from) is some(role) {
     looked_the_same = draft.roles.get(to)?.kind == role.kind
     draft.roles[to] = role
@@ -65,12 +102,19 @@ pub fn reassign(edit draft: Draft, from: Str, to: Str) {
     draft.descriptions[to] = text
   }
 
-  for _, edit role in draft.roles {
+  rename_parts(edit draft.roles, from, to)
+  for edit block in draft.blocks { block.content = renamed(block.content, from, to) }
+}
+
+fn rename_parts(edit known: Map<Text, Role>, from: Str, to: Str) {
+  claim if from != to {
+    every _, role in known { role.numerator != from and role.denominator != from }
+  }
+
+  for _, edit role in known {
     if role.numerator == from { role.numerator = to }
     if role.denominator == from { role.denominator = to }
   }
-
-  for edit block in draft.blocks { block.content = renamed(block.content, from, to) }
 }
 
 fn renamed(content: Content, from: Str, to: Str) -> Content {
