@@ -17,6 +17,11 @@ import ./editor/preview { Preview }
 import ./editor/rows { Rows }
 import ./editor/work
 import ./example/example
+import ./publish/document
+
+// No handler can download a page that export_page hasn't passed. The only other file is a draft.
+claim before exporting.download_page(_, page) { document.export_page returned some(page) }
+claim never uses Files.download except [exporting.download_page, draft_files.save_draft]
 
 type Command = undo | redo
 

@@ -31,7 +31,7 @@ pub view DraftButtons() {
   </button>
 }
 
-fn save_draft() {
+pub fn save_draft() {
   name = "{document.file_stem(work.draft)}.preface.json"
   Files.download(Files.from_bytes(name, "application/json", json.encode(work.whole).bytes))
 }

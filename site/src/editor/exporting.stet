@@ -6,6 +6,11 @@ import ../publish/document
 import ./attention { AttentionList }
 import ./work
 
+// app.stet has the claims about when this may be called.
+pub fn download_page(name: Str, page: Str) {
+  Files.download(Files.from_bytes(name, "text/html", page.bytes))
+}
+
 pub view ExportButton() {
   var is_explaining = false
 
@@ -17,7 +22,7 @@ pub view ExportButton() {
 
     @is_explaining = false
     name = "{document.file_stem(work.draft)}.html"
-    Files.download(Files.from_bytes(name, "text/html", page.bytes))
+    download_page(name, page)
     toasts.show("Exported {name}", kind: :success)
   }
 
