@@ -147,6 +147,33 @@ pub proof fn plain_questions_are_accepted(dataset: Dataset, name: Text, date: Te
   }
 }
 
+// What's accepted as a headline can also be filtered by a category, ranked by one, or drawn over
+// time.
+pub proof fn other_shapes_are_accepted(dataset: Dataset, headline: Question, question: Question) {
+  require headline.shape == :headline and refusal(dataset, headline) is none
+  require question == Question { ..headline, shape: question.shape, filter: question.filter }
+  require headline.filter is none
+
+  spec can_filter = if question.filter is some(it) {
+    dataset.field(it.column)?.role.kind == :category
+  }
+
+  claim if can_filter and can_draw(dataset, question) { refusal(dataset, question) is none }
+}
+
+spec fn can_draw(dataset: Dataset, question: Question) -> Bool {
+  match question.shape {
+    :headline => true
+    :ranking(it) => it.chart == :bars and dataset.field(it.category)?.role.kind == :category
+    :trend(it) => it.chart != :running_total
+      and question.date is some(name)
+      and dataset.field(name) is some(date)
+      and date.role.kind == :date
+      and date.divided_by is none
+      and Int(it.step) >= Int(date.grain)
+  }
+}
+
 spec fn is_rate_of_counts(dataset: Dataset, rate: Field) -> Bool {
   top = rate.role.numerator else return false
   bottom = rate.role.denominator else return false

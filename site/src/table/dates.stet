@@ -26,6 +26,17 @@ pub fn Grain.period_of(self, moment: Moment) -> Int {
   }
 }
 
+// Two moments are in one period just when the calendar says so.
+pub proof fn periods_follow_the_calendar(a: Moment, b: Moment) {
+  spec (one, other) = (time.date(a), time.date(b))
+  claim (Grain.year.period_of(a) == Grain.year.period_of(b)) == (one.year == other.year)
+  claim (Grain.month.period_of(a) == Grain.month.period_of(b))
+    == (one.year == other.year and one.month == other.month)
+  claim (Grain.quarter.period_of(a) == Grain.quarter.period_of(b))
+    == (one.year == other.year and [3, 6, 9].all(end => (one.month <= end) == (other.month <= end)))
+  claim (Grain.day.period_of(a) == Grain.day.period_of(b)) == (one == other)
+}
+
 pub fn Grain.period_name(self, period: Int) -> Text {
   match self {
     :day => {
