@@ -96,3 +96,11 @@ test "a vanished column is named, wherever the question uses it" {
 
   expect refusal(dataset_of(wards), question) == :vanished("Gone")
 }
+
+test "dates that are marked as a number stop a snapshot's total too, if there are several" {
+  (name, first, second) = each(("Month Number", "1", "2"), ("Counted", "2026-01-31", "2026-02-28"))
+  text = "{name},Ward,Population\n{first},North,1000\n{second},South,4000"
+  total = Question { measure: "Population", summary: :total }
+  expect refusal(dataset_of(text, [(name, :count)]), total) == :snapshot_added("Population")
+  expect refusal(dataset_of(text.replace(second, first), [(name, :count)]), total) is none
+}

@@ -17,7 +17,7 @@ pub data Field {
   dates: List<Moment?> = [],
   grain: Grain = :day,
   looks_like_dates: Bool = false,
-  // Marked as a number, though it's something like "Month number". This only helps to find doubles.
+  // Marked as a number, though it has several dates, as "Month number" does.
   has_dates_for_amounts: Bool = false,
   // Another column that tells this one's dates apart, as "Month" does for "Year".
   divided_by: Text? = none,
@@ -64,9 +64,7 @@ pub fn Dataset.names_of(self, kind: roles.Kind) -> List<Text> {
 }
 
 // Whether any column holds dates, whatever the editor has called it.
-pub fn Dataset.has_dates(self) -> Bool {
-  @fields.any(field => field.role.kind == :date or field.looks_like_dates)
-}
+pub fn Dataset.has_dates(self) -> Bool { @fields.any(field => field.holds_dates()) }
 
 // A column that has no role is read as Other.
 pub fn read_dataset(table: Table, roles: Map<Text, Role>) -> Dataset {
@@ -102,7 +100,8 @@ fn read_field(column: Column, role: Role) -> Field {
   match role.kind {
     :count | :snapshot | :rate => {
       field.amounts = column.cells.map(it => amounts.read_amount(it))
-      field.has_dates_for_amounts = guesses.has_dates_for_amounts(column)
+      field.has_dates_for_amounts =
+        guesses.has_dates_for_amounts(column) and column.cells.any(cell => cell != column.cells[0])
     }
     :date => (field.grain, field.dates) = read_dates(column.cells, role.is_day_first)
     :category | :other => {}
