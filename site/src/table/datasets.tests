@@ -39,3 +39,16 @@ test "a spreadsheet's total line is found" {
   expect dataset.total_lines.keys() == [2]
   expect dataset.values_of(dataset.fields[0]) == ["North", "Total Hill"]
 }
+
+test "each word for a total is found, in the first column, a category or a date" {
+  word = each("Total", "totals", "Subtotal", "GRAND TOTAL")
+  lines = ["{word},,,,9", ",{word},,,9", ",,{word},,9", "1,2026-01,North,{word},9"]
+  text = "ID,Month,Ward,Note,Trees\n{lines.join("\n")}"
+  marked = [("ID", roles.Kind.other), ("Month", :date), ("Ward", :category), ("Note", :other)]
+  expect dataset_of(text, marked).total_lines.keys() == [0, 1, 2]
+}
+
+test "a year's total line doesn't divide that year" {
+  dataset = dataset_of("Year,Month,Population\n2026,2026-01,5\n2026,Total,5", [("Month", :date)])
+  expect dataset.fields[0].divided_by is none
+}

@@ -46,3 +46,29 @@ test "a period's name reads back as that period" (grain: Grain, days: u16) {
 }
 
 test "no cell makes it panic" (cell: Text) { _ = name_of(cell) }
+
+fn start_of(cell: Str) -> Moment { read_date(cell, false)?.start else panic("that's a date") }
+
+test "a period starts with its first day" {
+  expect start_of("Q2 2026") == start_of("2026-04-01")
+  expect start_of("2026") == start_of("2026-01-01")
+}
+
+test "readings that are seconds apart aren't one moment" {
+  expect start_of("2026-03-09 14:30:05") == start_of("2026-03-09 14:30") + 5s
+}
+
+test "a short year is from 1970 to 2069" {
+  expect name_of("Jan-69") == "Jan 2069" and name_of("Jan-70") == "Jan 1970"
+}
+
+test "a period ends a longer one just when the next is in another" (grain: Grain, longer: Grain) {
+  if Int(longer) < Int(grain) { return }
+  first = start_of("2027").ms()
+  days = List.filled_by(1100, at => Moment.from_ms(first + at * 86_400_000))
+  starts = days.group_by(day => grain.period_of(day)).map((_, own) => own[0])
+  for at in 1..starts.size {
+    is_last = longer.period_of(starts[at - 1]) != longer.period_of(starts[at])
+    expect grain.ends(longer, starts[at - 1]) == is_last
+  }
+}

@@ -67,3 +67,22 @@ test "a rate agrees with its parts to the places that it's written with" {
   expect agrees("33.0%", "1", "3", :hundred) == false
   expect agrees("33%", "1", "0", :hundred) is none
 }
+
+test "each scale of a rate is found" {
+  (rate, per) = each(
+    ("0.25", Per.one),
+    ("25", Per.hundred),
+    ("250", Per.thousand),
+    ("2500", Per.ten_thousand),
+    ("25000", Per.hundred_thousand),
+  )
+
+  expect roles_of("Fires,Homes,Fire rate\n1,4,{rate}")[2]
+    == Role { kind: :rate, numerator: "Fires", denominator: "Homes", per }
+}
+
+test "a rate's parts are found despite one slip, but not two" {
+  text = "Fires,Homes,Fire rate\n1,4,26%{"\n1,5,20%".repeat(8)}"
+  expect roles_of(text)[2].numerator == "Fires"
+  expect roles_of("{text}\n1,4,26%")[2].numerator is none
+}

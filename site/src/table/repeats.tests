@@ -16,6 +16,14 @@ test "two equal values may be chance" {
   expect repeats_in("Ward,Population\nNorth,1000\nSouth,1000") == []
 }
 
+test "a subtotal doesn't hide a repeat" {
+  expect repeats_in("{crimes}\n2026-01,North,Subtotal,3,2000") == ["Offense"]
+}
+
+test "a level that stays the same from month to month isn't repeated" {
+  expect repeats_in("Month,Population\nJan,1000\nFeb,1000\nMar,1000") == []
+}
+
 type Bit = Int where 0 <= it <= 1
 type Level = Int where 0 <= it <= 2
 data Line { month: Bit, ward: Bit, offense: Bit, population: Level?, staff: Level? }

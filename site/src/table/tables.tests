@@ -37,3 +37,9 @@ test "a table that's too large is refused" {
 test "no text makes it panic" (text: Text) {
   _ = read_table(text) catch _ { return }
 }
+
+test "a table of exactly 3 MB, or of 100 columns, is read" {
+  expect read_table("a\n1".pad_end(3_000_000)).row_count == 1
+  expect read_table("a\n1".pad_end(3_000_001)) fails :too_large
+  expect read_table("{List.filled_by(100, at => "c{at}").join(",")}\n1,2").columns.size == 100
+}
