@@ -24,6 +24,8 @@ pub fn plan(dataset: Dataset, question: Question) -> Plan fails Refusal {
   claim if succeeds { summarizes_as_asked(dataset, question, result.method) }
   claim if succeeds { goes_by_what_was_asked(dataset, question, result) }
   claim if succeeds { suits_its_chart(dataset, question, result.method) }
+  claim if succeeds { keeps_copies_apart(dataset, question, result.method.top) }
+  claim if succeeds { keeps_copies_apart(dataset, question, result.method.bottom) }
   claim if succeeds and dataset.has_dates() and adds_snapshot(dataset, result.method) {
     goes_by_whole_dates(dataset, result)
       and (question.summary == :latest or result.method.operation == :mean_of_dates)
@@ -115,6 +117,23 @@ pub spec fn suits_its_chart(dataset: Dataset, question: Question, method: Method
   }
 
   (if question.has_running_total() { builds_up }) and (if question.has_shares() { has_parts })
+}
+
+// A snapshot that's been copied across a category is used, by itself or in a rate, only for one
+// value of that category at a time, unless the editor has said that it isn't a copy.
+spec fn keeps_copies_apart(dataset: Dataset, question: Question, position: Size?) -> Bool {
+  at = position else return true
+  field = dataset.fields.get(at) else return false
+  if field.role.kind == :snapshot and not field.role.is_equal_by_chance {
+    field.repeated_for.all(category => is_one_at_a_time(question, category))
+  } else {
+    true
+  }
+}
+
+spec fn is_one_at_a_time(question: Question, category: Text) -> Bool {
+  question.filter?.column == category
+    or question.shape is :ranking(it) and it.category == category and it.chart == :bars
 }
 
 pub spec fn adds_snapshot(dataset: Dataset, method: Method) -> Bool {
@@ -284,6 +303,8 @@ fn check_date(dataset: Dataset, date: Field, question: Question, method: Method)
 
 // A repeated snapshot is safe where each figure has just one of the category's values.
 fn check_repeats(dataset: Dataset, position: Size?, question: Question) fails Refusal {
+  claim succeeds == keeps_copies_apart(dataset, question, position)
+
   field = dataset.fields[position else return]
   if field.role.kind != :snapshot or field.role.is_equal_by_chance { return }
   for category in field.repeated_for {

@@ -56,6 +56,12 @@ test "a repeated snapshot is added only where its copies are kept apart" {
   expect refusal(dataset_with_roles(crimes, [("Population", by_chance)]), latest) is none
 }
 
+test "a rate isn't divided by a repeated snapshot" {
+  rate = Role { kind: :rate, numerator: "Cases", denominator: "Population" }
+  dataset = dataset_with_roles(crimes.replace("Population", "Population,Rate"), [("Rate", rate)])
+  expect refusal(dataset, ask("Rate", :latest)) == :snapshot_repeated("Population", "Offense")
+}
+
 test "a rate needs parts that can be added" {
   question = ask("Fixed rate", :combined)
   expect refusal(dataset_of(wards, [("Fixed rate", :rate)]), question) is some(:rate_lacks_parts(_))

@@ -51,6 +51,12 @@ test "a renamed column is given the old one's role, description and uses" {
   expect vanished_columns(draft, tables.read_table(next)) == []
 }
 
+test "a rate follows its numerator to a new name" {
+  var draft = carried_to(wards.replace("Requests,", "Reports,"))
+  reassign(edit draft, "Requests", "Reports")
+  expect draft.roles["Requests per 1000"].numerator == "Reports"
+}
+
 test "a replacement is confirmed only if it looked like the same kind" {
   (name, waiting) = each(("Residents", 0), ("Heads", 1))
   var draft = carried_to(wards.replace("Population", name))
