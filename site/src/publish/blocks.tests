@@ -1,6 +1,6 @@
 import html
 import ../rules/drafts { Content }
-import ../rules/questions { Question, Ranking }
+import ../rules/questions { Question, Ranking, Trend }
 import ../table/roles { Role }
 import ../samples { dataset_of, dataset_with_roles, wards }
 
@@ -14,6 +14,21 @@ fn attributes(block: Html, class: Str, name: Str) -> List<Text> {
     :start(tag) if (try tag.get("class")).starts_with(class) => Text(try tag.get(name))
     else => none
   })
+}
+
+// All that a reader sees, apart from the chart's picture.
+fn words_of(block: Html) -> Text {
+  var words = List<Text>(), depth = 0
+  for token in html.tokens(block.text()) {
+    match token {
+      :start(tag) if tag.name == "svg" => depth += 1
+      :end(name) if name == "svg" => depth -= 1
+      :text(text) if depth == 0 and not text.is_blank() => words.push(text.trim())
+      else => {}
+    }
+  }
+
+  words.join("|")
 }
 
 fn fees_by(ranking: Ranking) -> Content {
@@ -31,6 +46,36 @@ test "each slice starts where the last one ended" {
   expect attributes(block, "pb-slice", "stroke-dasharray")
     == ["62.50 100", "25.00 100", "12.50 100"]
   expect attributes(block, "pb-slice", "stroke-dashoffset") == ["0.00", "-62.50", "-87.50"]
+}
+
+test "a ring says its whole, and each slice's amount and share" {
+  text = "Ward,Fees\nA,100\nB,40\nC,20\nD,15\nE,10\nF,8\nG,4\nH,3"
+  expect words_of(drawn(text, fees_by(Ranking { category: "Ward", chart: :shares })))
+    == [
+      "Fees by ward|200|in all",
+      "A|100|50.0%|B|40|20.0%|C|20|10.0%|D|15|7.5%|E|10|5.0%|F|8|4.0%|2 others|7|3.5%",
+      "The sum of Fees.|Used 8 of 8 rows. Omitted 0.",
+    ].join("|")
+}
+
+test "a trend says its dates, its unit, each figure, its footnote, its method and its rows" {
+  shape = questions.Shape.trend(Trend { step: :month })
+  question = Question { shape, measure: "Requests per 1000", summary: :latest, date: "Month" }
+  expect words_of(drawn(wards.replace("4100", ""), :question(question)))
+    == [
+      "Requests per 1000 by month|Dec 2025 to Feb 2026 · per 1,000",
+      "Show the figures|Dec 2025|20.0|Jan 2026|18.2†|Feb 2026|35.1",
+      "† Leaves out rows that have a blank or unreadable cell.",
+      "The sum of Requests ÷ the sum of Population, at the last date in each month.",
+      "Used 5 of 6 rows. Omitted 1 with Population blank.",
+    ].join("|")
+}
+
+test "a trend is drawn in the chart that was chosen" (chart: questions.TrendChart) {
+  shape = questions.Shape.trend(Trend { step: :month, chart })
+  question = Question { shape, measure: "Requests", summary: :total, date: "Month" }
+  columns = attributes(drawn(wards, :question(question)), "pb-column", "height")
+  expect columns.size == if chart == :columns { 3 } else { 0 }
 }
 
 test "a ranking of zeros is drawn" (chart: questions.RankingChart) {

@@ -12,6 +12,8 @@ fn verdict(text: Str, content: Content) -> Text {
 test "a dictionary states its rows too" {
   expect verdict("{wards}\nTotal", :dictionary(["Ward"]))
     == "Used 6 of 7 rows. Omitted 1 total line."
+  expect outcome_of(dataset_of("{wards}\nTotal"), :dictionary(["Ward"])) is :shown(report)
+    and report.omitted.map(rows => rows.list()) == ["row 7"]
 }
 
 test "a dictionary is broken by a vanished column, or by having none" {

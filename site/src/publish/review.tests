@@ -77,6 +77,28 @@ test "a caption is to be checked if the figures under it have changed" {
   expect status_after(page, [march]) is :to_check([_])
 }
 
+test "a title is to be checked if the figures under it have changed" {
+  var page = page_of(:headline, "Requests", :total)
+  page.blocks[0].title = "Four hundred requests"
+  expect status_after(page, [march])
+    == :to_check(["The figures have changed since you wrote its title. Is that still true?"])
+}
+
+test "a negative headline is judged by its size" {
+  page = page_of(:headline, "Requests", :total)
+  before = tables.read_table(wards.replace("170,", "-630,"))
+  after = tables.read_table(wards.replace("170,", "-730,"))
+  block = move_to(page, before, after).blocks[0]
+  outcome = reports.outcome_of(datasets.read_dataset(after, page.roles), block.content)
+  expect status_of(block, outcome) == :ready
+}
+
+test "a month that drops off a trend is noticed, though as many rows are used" {
+  monthly = page_of(:trend(Trend { step: :month }), "Requests", :total)
+  expect status_after(monthly, [wards.replace("2025-12", "2026-03")])
+    == :to_check(["No longer shown: Dec 2025."])
+}
+
 test "a block stays broken for as long as its column is missing" {
   page = page_of(:headline, "Population", :latest)
   renamed = march.replace("Population", "Residents")

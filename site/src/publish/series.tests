@@ -51,3 +51,19 @@ test "the smallest shares are joined, whatever was chosen for the bars" {
   expect series.lines() == ["A 50", "B 20", "C 10", "D 5", "E 5", "F 4", "3 others 6"]
   expect series.share(series.points[6])?.millionths() == i128(6_000_000)
 }
+
+test "a gap marks its own bar, or the slice that it's joined into, but not a headline" {
+  text = "Ward,Trees\nA,9\nB,8\nC,7\nD,6\nE,5\nF,4\nG,3\nH,2\nH,"
+  lowest = Ranking { category: "Ward", places: 2, is_lowest_first: true }
+  bars = series_for(text, "Trees", :total, :ranking(lowest))
+  expect bars.lines() == ["H 2†", "G 3"] and bars.footnotes[1] == "Shows the lowest 2 of 8."
+  ring = series_for(text, "Trees", :total, :ranking(Ranking { ..lowest, chart: :shares }))
+  expect ring.lines()[5..] == ["F 4", "2 others 5†"]
+  expect series_for(text, "Trees", :total, :headline).lines() == [" 44"]
+}
+
+test "a row with no date marks no day, even the one that's numbered zero" {
+  text = "Month,Trees\n1970-01-01,1\n1970-01-02,2\n,3"
+  expect series_for(text, "Trees", :total, :trend(Trend { step: :day })).lines()
+    == ["1 Jan 1970 1", "2 Jan 1970 2"]
+}

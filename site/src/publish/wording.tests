@@ -55,6 +55,11 @@ test "a filter and an average are both in the title" {
   ]
 }
 
+test "a count's average says that it's by row" {
+  expect words_for(wards, Question { measure: "Requests", summary: :average })[2]
+    == "The sum of Requests, divided by the number of rows."
+}
+
 test "no dates are given if a row that was used has none" {
   text = wards.replace("2026-02,South", ",South")
   expect words_for(text, Question { measure: "Requests", summary: :total })[1] == ""
