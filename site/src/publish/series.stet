@@ -46,8 +46,6 @@ pub fn series_of(dataset: Dataset, question: Question, answer: Answer) -> Series
   }
 
   for (at, footnote) in unfinished_periods(dataset, question, answer) {
-    invariant match_one_to_one(question, answer.figures, points)
-
     points[at].is_partial = true
     footnotes.push(footnote)
   }
@@ -175,9 +173,7 @@ fn accumulate(edit points: List<Point>) {
   claim every at in 0..points.size { is_running_total(old points, points, at) }
 
   for at in 1..points.size {
-    invariant points.size == old points.size
     invariant every done in 0..min(at, points.size) { is_running_total(old points, points, done) }
-    invariant every left in at..points.size { points[left] == (old points)[left] }
 
     points[at].value = sum_of(points[at - 1..=at])
   }

@@ -298,7 +298,12 @@ fn add_up(used: [Reading], operation: Operation) -> List<Figure> {
   }
 
   groups = used.group_by(reading => reading.group)
-  proof sum_by_groups(used, reading => reading.group, groups, _ => 1)
+
+  // Without this step, the first claim takes a long search.
+  prove groups.entry_list().sum(entry => entry.value.size) == used.size by {
+    sum_by_groups(used, reading => reading.group, groups, _ => 1)
+  }
+
   prove every row: Int {
     groups.entry_list().sum(entry => times_in(entry.value, row)) == times_in(used, row)
   } by {

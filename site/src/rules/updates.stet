@@ -15,12 +15,10 @@ pub fn carry_over(edit draft: Draft, before: Table, after: Table) {
   }
 
   draft.unconfirmed.retain(name => after.names().has(name))
-  for at, column in after.columns {
+  for column in after.columns {
     invariant every name, _ in draft.roles {
       (old draft.roles).has(name) or draft.unconfirmed.has(name)
     }
-
-    invariant after.columns[..at].all(done => draft.roles.has(done.name))
 
     guess = guesses.guess_role(after, column)
     is_new = not draft.roles.has(column.name)
