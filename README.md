@@ -8,6 +8,7 @@ It's written in Stet, whose pages are experimental. It has been tried only in Ch
 
     stet run --watch    # serves it at http://127.0.0.1:8080
     stet test           # the page tests need Chromium
+    stet test --scripts # also runs the largest tables, apart from the one in slow/
     stet prove
     stet release        # writes the site to site/dist
 
@@ -53,39 +54,63 @@ column of another kind. A Count called Month Number is recognized, but one calle
 
 ## The rules, and what's proved
 
-The proofs are about a table whose cells have already been read, and about calls that don't panic.
+The proofs start from a table whose cells have already been read, and end at the exact values of the
+points that a block draws. They're about calls that don't panic.
 
 - **A rate is combined from its numerator and denominator.** Proved: each figure for a rate is the
   sum of the one column over the sum of the other, times its scale, from the same rows. Only counts
   and snapshots are ever added up.
+- **Every other figure is the summary that was asked for.** Proved: a total, or a figure at the latest
+  date, is its rows' sum. An average is that sum over the number of rows or, for a snapshot in a table
+  with dates, over the number of different dates among its rows.
 - **A snapshot is never added across dates.** Proved: in a table that's known to have dates, a figure
-  that uses a snapshot, by itself or in a rate, comes from rows of a single date or is the average
-  over dates, and is never drawn as a running total. Noticing that a column holds dates, finding that
-  one date column divides another, giving all of a ranking's figures the same date, and the
-  average's arithmetic are only tested.
+  that uses a snapshot, by itself or in a rate, comes from rows of a single date or is that average,
+  and is never drawn as a running total. At the latest date, all of a ranking's figures have one
+  date. So does a ring of a snapshot, with its “in all” and its “N others”. Noticing that a column
+  holds dates, and finding that one date column divides another, are only tested.
 - **Within a date, a snapshot is added only over plainly different things.** Proved: if a block shows
   a snapshot, by itself or in a rate, any two rows that it uses from one date (or from a table with no
   dates) are plainly different. So no figure has two such rows that are the same, or that
-  differ only in numbers and in columns that are known to hold dates. Noticing which columns those
-  are, and leaving such a block out of a new page, are only tested.
+  differ only in numbers and in columns that are known to hold dates. A snapshot that's been found to
+  be copied across a category is used for one of its values at a time, unless the editor overrules
+  that. Noticing those columns and those copies, and leaving such a block out of a new page, are only
+  tested.
 - **Every block states how many rows it used and omitted.** Proved: the two counts add up to the
-  table's rows. In a headline, a ranking or a trend, each row is in exactly one figure or is omitted
-  with a reason. That the right rows are omitted, and the sentence itself, are only tested.
+  table's rows. In a headline, a ranking or a trend, each row is either in the one figure of its own
+  category or period, or is listed as omitted, with a reason that's true of it. It's used just when
+  it isn't a total line, passes the filter, has every cell that the block needs, isn't from before the
+  latest date if that was chosen, and has a place in the ranking. Recognizing total lines, which of
+  several true reasons is given, which rows a dictionary omits, and the sentence itself are only
+  tested.
+- **A chart's points are its figures.** Proved: a ranking is in order, to the millionth, and bars show
+  the first figures, as many as they have places for. Each point of a running total is the sum of the
+  rows up to its period. A ring has no negative slice, “N others” is the sum of the figures after the
+  sixth, the slices add up to the rows that were used, and a share is its slice over that whole.
+  Breaking ties, the periods' order in time and their names, the N in “N others” and the † marks are
+  only tested.
 - **A vanished column breaks its blocks until they're reassigned.** Proved: a block that names a
-  missing column is broken, a rate with a missing part gets no figures, and after a column is
-  reassigned no block names it. That pasting a table reassigns nothing by itself is only tested.
+  missing column is broken, and so is a rate with a missing part. Carrying a page over to a new table
+  changes no block's question and no column's role, and takes no column off a dictionary. After a
+  column is reassigned, its blocks name the replacement, no block or rate names the old one, and the
+  other blocks ask what they did before. That the editor's buttons do just this is only tested.
 - **A page is exported only when it needs no attention.** Proved: there's a file exactly when the page
-  has blocks, none is broken or flagged, and no column is waiting to be confirmed. Which changes get a
-  block flagged is only tested.
+  has blocks, none is broken or flagged, and no column is waiting to be confirmed. The editor
+  downloads nothing else but a draft, by a proof that rests on Stet's experimental model of a page. A
+  column that's never been seen has to be confirmed, and a block that uses fewer rows than were noted
+  for it is flagged. Noting them when a table is pasted, and the other flags, are only tested.
 - **It doesn't keep those rules by refusing everything.** Proved: for a headline with no filter, it
   accepts a count's total, the combined rate of two counts, and the latest date of a snapshot that
-  has a clear date and isn't repeated across a category. The one exception is a refusal for two rows,
-  and it's proved that only a block with a snapshot gets that, and that the two rows it names have one
-  date and aren't plainly different. That the block would have used them is only tested.
+  has a clear date and isn't repeated across a category. What it accepts there, it accepts with a
+  filter, as bars, and as a line or columns by a clear date that's fine enough. Such a block is shown if
+  any of its figures has a value. The one exception is a refusal for two rows. Only a block with a
+  snapshot gets that, and the two rows have one date, aren't plainly different, and would both have
+  been used. That shares, running totals and averages are offered is only tested.
 
-Everything else is only tested: reading cells, guessing kinds, order, rounding, the charts, the HTML,
-saving, and the editor. Rankings, and the refusals for two rows, are compared with plain models, on
-generated tables full of gaps.
+Everything else is only tested: reading cells, guessing kinds, rounding, the charts' pictures, the
+HTML, saving, and the editor. Headlines, rankings and trends are compared with a plain model, from the
+pasted text to the points and the omitted rows, on generated tables full of gaps. The refusals for two
+rows and the search for copied snapshots have models too. The scripts in test/ take the longest and
+the widest tables through the built page.
 
 ## Choices where the brief was silent
 
@@ -108,14 +133,17 @@ generated tables full of gaps.
   same pairs as its total.
 - Numbers are read as in English (1,234.5), to six decimal places. A cell such as “12,5” is unreadable,
   but “1.234” is taken as a little over one. Time zones in cells are ignored.
-- A table can have 3 MB and 100 columns. One of 50,000 rows took about four seconds to paste and open.
+- A table can have 3 MB and 100 columns. At that size, one of 110,000 rows took about six seconds to
+  paste and open, and one of 50 categories and 49 snapshots about twelve. Rows aren't limited, and a
+  short line is filled out with blanks, so 1.5 million lines of one digit under 100 names took a minute
+  and a half and 9 GB of memory.
 
 ## The code
 
 | In site/src | |
 |-|-|
 | table/ | Reads text into columns, numbers and dates, guesses each column's kind, and finds rows that may be the same thing (doubles.stet) |
-| rules/ | Decides what may be asked (plans.stet), and works out the answers (figures.stet) |
+| rules/ | Decides what may be asked (plans.stet), and works out the answers (figures.stet). row_rules.stet says which rows they have to use |
 | publish/ | Turns answers into words, charts and HTML, and reviews them against last month's |
 | editor/ | The state and the views. No other folder has either |
 | example/ | The first visit's page and its two tables |
