@@ -116,3 +116,12 @@ test "a repeated row doesn't matter outside the places that a ranking shows" {
   expect shown(dataset, Question { ..latest_population, shape: :ranking(wider) })
     == refusal_of("Population", "3 and 4")
 }
+
+test "two months aren't added up when a spreadsheet writes them as 31-Jan-26" {
+  text = "As of,Branch,Cardholders\n31-Jan-26,Central,5000\n28-Feb-26,Central,5010"
+  dataset = dataset_of(text)
+  expect shown(dataset, Question { measure: "Cardholders", summary: :total })
+    .starts_with("“Cardholders” is a snapshot.")
+  expect shown(dataset, Question { ..latest_cardholders, date: "As of" })
+    == "5,010. Used 1 of 2 rows. Omitted 1 from an earlier date."
+}
