@@ -47,8 +47,8 @@ A difference in a count, a snapshot or a rate doesn't tell rows apart. A block t
 pair is refused, with the numbers of two such rows. Rows that the block omits don't matter, whether
 they're filtered out, from an earlier date or outside a ranking's places.
 
-**The builder can't recognize every time.** A Category such as Term (Spring, Fall) looks like any other,
-so a snapshot is added across its values. Put the whole date in one column, or filter to one term.
+**The builder can't recognize every time.** A Category such as Round (First, Second) looks like any
+other, so a snapshot is added across it. Put the whole date in one column, or filter to one round.
 Likewise, if each row has an id, nothing stops the adding across a time that isn't recognized in a
 column of another kind. A Count called Month Number is recognized, but one called Wave isn't.
 

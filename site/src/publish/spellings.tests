@@ -57,8 +57,8 @@ test "a snapshot's headline is one date's figure or their average, or else it's 
         question = Question { measure: "Cardholders", summary, date: "As of" }
         :shown(report) = reports.outcome_of(dataset, :question(question)) else continue
         :chart(_, series) = report.body else panic("a question has a chart")
-        figure = series.text(series.points[0])
-        if figure is not "100" | "101.0" | "102" { panic("{first} and {second} gave {figure}") }
+        figure = series.points[0].size() else panic("a sum has a value")
+        if not [100.0, 101.0, 102.0].has(figure) { panic("{first} and {second} gave {figure}") }
       }
     }
   }

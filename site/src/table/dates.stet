@@ -90,15 +90,6 @@ pub fn read_date(cell: Str, is_day_first: Bool) -> Stamp? {
   Stamp { start: stamp.start + try read_time(time_text), grain: :day }
 }
 
-// Whether a cell seems to name a time, as "March", "Q2", "FY2026" and "2025–26" do, though it may
-// not be readable as a date.
-pub fn hints_at_time(cell: Str) -> Bool {
-  if cell.size > 16 { return false }
-  numbers = cell.bytes.split_where(byte => not byte.is_digit()).filter(digits => digits.size > 2)
-  numbers.first()?.parse_digits(10) is some(1900..=2100)
-    or read_part(cell) is some(:month(_) | :quarter(_))
-}
-
 type Part = year(Int) | quarter(Int) | month(Int) | number(Int)
 
 fn read_part(word: Str) -> Part? {
@@ -119,8 +110,13 @@ fn read_calendar_date(text: Str, is_day_first: Bool) -> Stamp? {
   var parts = List<Part>()
   for word in spaced.words() { parts.push(try read_part(word)) }
 
-  // Spreadsheets shorten the year in "Jan-26" and "3/9/26".
-  has_short_year = parts is [:month(_), _] and text.has('-') or parts.size == 3 and text.has('/')
+  // Spreadsheets shorten the year in "Jan-26", "9-Mar-26" and "3/9/26".
+  has_short_year = match parts {
+    [:month(_), _] => text.has('-')
+    [_, :month(_), _] | [:month(_), _, _] => true
+    else => parts.size == 3 and text.has('/')
+  }
+
   if has_short_year and parts[0] is not :year(_) and parts.last() is some(:number(short)) {
     parts[parts.size - 1] = :year(if short < 70 { 2000 + short } else { 1900 + short })
   }
@@ -147,7 +143,7 @@ fn stamp_of(year: Int, month: Int, day: Int, grain: Grain) -> Stamp? {
 }
 
 // Splits a cell just before its time of day, if it has one.
-fn cut_time(cell: Str) -> (Str, Str) {
+pub fn cut_time(cell: Str) -> (Str, Str) {
   colon = cell.find(':') else return (cell, "")
   gap = cell.bytes[..colon].find_last_where(byte => byte is ' ' | 'T') else return (cell, "")
   (cell[..gap], cell[gap + 1..])

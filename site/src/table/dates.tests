@@ -21,6 +21,7 @@ test "the order of day and month matters only if the year comes last" {
 
 test "a spreadsheet's short years are read" {
   expect name_of("Jan-26") == "Jan 2026" and name_of("3/9/99") == "9 Mar 1999"
+  for cell in ["9-Mar-26", "09 Mar 26", "Mar 9, 26"] { expect name_of(cell) == "9 Mar 2026" }
 }
 
 test "a time of day is kept" {

@@ -2,6 +2,7 @@
 import unicode
 import ./amounts { Amount, read_amount }
 import ./dates { read_date }
+import ./hints { hints_at_time }
 import ./roles { Kind, Per, Role }
 import ./tables { Column, Table }
 
@@ -62,7 +63,7 @@ pub fn looks_like_dates(column: Column, kind: Kind) -> Bool {
   if kind is :count | :snapshot | :rate { return is_numbered_time(column.name, cells) }
   words = words_of(column.name)
   mentions(words, date_words)
-    or not mentions(words, id_words) and mostly(cells, it => is_date(it) or dates.hints_at_time(it))
+    or not mentions(words, id_words) and mostly(cells, it => is_date(it) or hints_at_time(it))
 }
 
 // Whether a column that's marked as a count, a snapshot or a rate holds dates all the same. If its
@@ -83,7 +84,7 @@ fn is_numbered_time(name: Str, cells: [Text]) -> Bool {
   words = words_of(name)
   mentions(words, date_words)
     and not mentions(words, rate_words)
-    and (words.size == 1 or mostly(cells, cell => dates.hints_at_time(cell)))
+    and (words.size == 1 or mostly(cells, cell => hints_at_time(cell)))
 }
 
 fn is_date(cell: Str) -> Bool {

@@ -40,6 +40,19 @@ test "names and codes aren't taken for dates" {
   expect not looks_like_dates(tables.read_table(text).columns[0], :category)
 }
 
+test "nor are age bands, streets, numbered sections or wards" {
+  text = each(
+    "Age\n5-9\n10-14",
+    "Street\n12 May Street\n40 March Road",
+    "Section\n1.1.2\n1.2.1",
+    "Ward\nW1\nW2",
+    "Bus\nQ44\nQ58",
+    "Line\n555-201-1999\n555-201-2001",
+    "Class\nYear 7\nYear 8",
+  )
+  expect not looks_like_dates(tables.read_table(text).columns[0], :category)
+}
+
 test "the day comes first if any date needs it to" {
   expect roles_of("When\n1/2/2026\n13/2/2026")[0].is_day_first
   expect not roles_of("When\n1/2/2026\n2/13/2026")[0].is_day_first
