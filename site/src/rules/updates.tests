@@ -69,3 +69,23 @@ test "a column that's been confirmed keeps its own role" {
   reassign(edit draft, "Population", "Fixed")
   expect draft.roles["Fixed"].kind == :count
 }
+
+test "a rate isn't confirmed with the formula of the different one that it replaces" {
+  next = "Ward,Requests,Late,Fixed,Late rate\nNorth,10,1,9,10%\nSouth,90,27,63,30%"
+  var draft = carried_to(next)
+  reassign(edit draft, "Fixed rate", "Late rate")
+  expect draft.unconfirmed.has("Late rate")
+}
+
+test "a column that keeps its name is to be confirmed again if it's written another way" {
+  (before, after) = each(
+    ("Rate,Cases,People\n2.5,10,4000", "Rate,Cases,People\n250.0,10,4000"),
+    ("Cost\n$5", "Cost\n€5"),
+    ("Day\n2026-02-01", "Day\n01/02/2026\n01/03/2026"),
+  )
+
+  table = tables.read_table(before)
+  var draft = Draft { ..Draft.start(table), unconfirmed: [] }
+  carry_over(edit draft, table, tables.read_table(after))
+  expect draft.unconfirmed == [table.names()[0]]
+}
