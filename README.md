@@ -116,6 +116,9 @@ the widest tables through the built page.
 
 - A new table replaces the old one, and columns are matched by their exact names. If a later table
   brings a vanished column back, its blocks work again, since the first paste may have been a slip.
+- A column has to be confirmed again if it looks like another kind, changes its currency or its way of
+  writing dates, or is a rate whose formula gives the table's own figure less often than it did. A
+  replacement takes the old column's role, and has to be confirmed if its cells cast doubt on that.
 - A block is flagged if it omits more faulty rows or uses fewer rows, if a headline moves by over a
   quarter, if a ranking's leader or names change, if a trend's past is revised or dropped, or if
   figures change under the editor's own title or caption. “Looks right”, or changing what the block

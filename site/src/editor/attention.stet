@@ -87,7 +87,8 @@ view VanishedColumn(name: Str) {
 
   fn reassign() {
     to = copy (@replacement else return)
-    work.change(draft => updates.reassign(edit draft, name, to))
+    table = work.table
+    work.change(draft => updates.reassign(edit draft, table, name, to))
   }
 
   <li class="vanished">

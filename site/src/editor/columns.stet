@@ -150,7 +150,7 @@ view RateFields(field: Field, on.change: Role) {
       </select>
     </label>
   </div>
-  if work.dataset.check_rate(field) is some((agreeing, compared)) {
+  if guesses.check_rate(work.table, field.name, role) is some((agreeing, compared)) {
     <p class="agreement {if agreeing == compared { "success" } else { "warning" }}">
       "That gives the table's own figure in {agreeing.with_commas()} of the {compared.with_noun("row", "rows")} that can be checked."
     </p>

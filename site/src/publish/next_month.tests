@@ -69,7 +69,9 @@ test "a page with nothing to confirm has the new table's own rate, currency and 
   draft = review.move_to(draft, first, next)
   for step in 0..6 {
     at = if is_backward { 5 - step } else { step }
-    if is_renamed[at] { updates.reassign(edit draft, first_names[at], names[at]) }
+    if is_renamed[at] {
+      updates.reassign(edit draft, next, first_names[at], names[at])
+    }
   }
 
   // Asking about everything would keep the rule too.

@@ -1,7 +1,7 @@
 // Carries a draft over to a new table, and from a column that has vanished to its replacement.
 import ../table/guesses
 import ../table/roles { Role }
-import ../table/tables { Table }
+import ../table/tables { Column, Table }
 import ./drafts { Content, Draft }
 import ./questions { Question }
 
@@ -20,12 +20,12 @@ pub fn carry_over(edit draft: Draft, before: Table, after: Table) {
       (old draft.roles).has(name) or draft.unconfirmed.has(name)
     }
 
-    guess = guesses.guess_role(after, column)
-    is_new = not draft.roles.has(column.name)
-    if is_new { draft.roles[column.name] = guess }
-    is_as_before = before.columns.first_where(it => it.name == column.name) is some(earlier)
-      and looks_alike(guesses.guess_role(before, earlier), guess)
-    if is_new or not is_as_before { draft.unconfirmed.push_unique(column.name) }
+    is_as_before =
+      draft.roles.get(column.name) is some(role) and looks_as_before(before, after, column, role)
+    if not is_as_before { draft.unconfirmed.push_unique(column.name) }
+    if not draft.roles.has(column.name) {
+      draft.roles[column.name] = guesses.guess_role(after, column)
+    }
   }
 
   // A dictionary of the whole table goes on being one.
@@ -49,8 +49,34 @@ pub spec fn reassigns_nothing(before: Draft, after: Draft) -> Bool {
   }
 }
 
-fn looks_alike(before: Role, after: Role) -> Bool {
-  before.kind == after.kind and before.is_day_first == after.is_day_first
+fn looks_as_before(before: Table, after: Table, column: Column, role: Role) -> Bool {
+  earlier = before.column(column.name) else return false
+  (past, present) = (guesses.guess_role(before, earlier), guesses.guess_role(after, column))
+  past.kind == present.kind
+    and past.is_day_first == present.is_day_first
+    and past.unit == present.unit
+    and needs_date_order(earlier, role) == needs_date_order(column, role)
+    and share_at_odds(after, column.name, role) <= share_at_odds(before, column.name, role)
+}
+
+// Whether nothing in a column speaks against a role that was confirmed for another.
+fn suits(table: Table, name: Str, role: Role) -> Bool {
+  column = table.column(name) else return false
+  guess = guesses.guess_role(table, column)
+  guess.kind == role.kind
+    and (guess.unit.is_empty() or guess.unit == role.unit)
+    and not needs_date_order(column, role)
+    and share_at_odds(table, name, role) == 0.0
+}
+
+fn needs_date_order(column: Column, role: Role) -> Bool {
+  role.kind == :date and guesses.date_order_matters(column.cells)
+}
+
+// The share of a rate's rows in which its formula doesn't give the table's own figure.
+fn share_at_odds(table: Table, name: Str, role: Role) -> F64 {
+  (agreeing, compared) = guesses.check_rate(table, name, role) else return 0.0
+  if compared == 0 { 0.0 } else { F64(compared - agreeing) / F64(compared) }
 }
 
 // The columns that the table lacks and that a block needs, itself or as part of a rate.
@@ -69,9 +95,9 @@ pub fn needs(draft: Draft, content: Content, column: Str) -> Bool {
 }
 
 // Puts the column `to` wherever `from` was used. If the editor hasn't confirmed `to`, it's taken to
-// be `from` under a new name, and gets its role. That confirms it, unless it looked like another
-// kind.
-pub fn reassign(edit draft: Draft, from: Str, to: Str) {
+// be `from` under a new name, and gets its role. That confirms it, if the role suits its cells. A
+// rate that its new part doesn't give has to be confirmed again.
+pub fn reassign(edit draft: Draft, table: Table, from: Str, to: Str) {
   claim draft.blocks.size == old draft.blocks.size
   claim if from != to {
     every block in draft.blocks { not block.content.names(from) }
@@ -90,9 +116,9 @@ pub fn reassign(edit draft: Draft, from: Str, to: Str) {
   }
 
   if draft.unconfirmed.has(to) and draft.roles.get(from) is some(role) {
-    looked_the_same = draft.roles.get(to)?.kind == role.kind
+    is_same_column = draft.roles.get(to)?.kind == role.kind and suits(table, to, role)
     draft.roles[to] = role
-    if looked_the_same { draft.confirm(to) }
+    if is_same_column { draft.confirm(to) }
   }
 
   if (draft.descriptions.get(to) else "").is_blank()
@@ -101,6 +127,13 @@ pub fn reassign(edit draft: Draft, from: Str, to: Str) {
   }
 
   rename_parts(edit draft.roles, from, to)
+  for name, role in draft.roles {
+    has_new_part = role.numerator == to or role.denominator == to
+    if has_new_part and share_at_odds(table, name, role) > 0.0 {
+      draft.unconfirmed.push_unique(name)
+    }
+  }
+
   for edit block in draft.blocks { block.content = renamed(block.content, from, to) }
 }
 

@@ -45,35 +45,38 @@ test "a renamed column is given the old one's role, description and uses" {
   next = wards.replace("Population", "Heads")
   var draft = carried_to(next)
   expect draft.roles["Heads"].kind == :count
-  reassign(edit draft, "Population", "Heads")
+  reassign(edit draft, tables.read_table(next), "Population", "Heads")
   expect draft.roles["Heads"].kind == :snapshot and draft.descriptions["Heads"] == "Residents."
   expect draft.roles["Requests per 1000"].denominator == "Heads"
   expect vanished_columns(draft, tables.read_table(next)) == []
 }
 
 test "a rate follows its numerator to a new name" {
-  var draft = carried_to(wards.replace("Requests,", "Reports,"))
-  reassign(edit draft, "Requests", "Reports")
+  next = wards.replace("Requests,", "Reports,")
+  var draft = carried_to(next)
+  reassign(edit draft, tables.read_table(next), "Requests", "Reports")
   expect draft.roles["Requests per 1000"].numerator == "Reports"
 }
 
 test "a replacement is confirmed only if it looked like the same kind" {
   (name, waiting) = each(("Residents", 0), ("Heads", 1))
-  var draft = carried_to(wards.replace("Population", name))
-  reassign(edit draft, "Population", name)
+  next = wards.replace("Population", name)
+  var draft = carried_to(next)
+  reassign(edit draft, tables.read_table(next), "Population", name)
   expect draft.unconfirmed.size == waiting
 }
 
 test "a column that's been confirmed keeps its own role" {
-  var draft = carried_to(wards.replace("Population", "Heads"))
-  reassign(edit draft, "Population", "Fixed")
+  next = wards.replace("Population", "Heads")
+  var draft = carried_to(next)
+  reassign(edit draft, tables.read_table(next), "Population", "Fixed")
   expect draft.roles["Fixed"].kind == :count
 }
 
 test "a rate isn't confirmed with the formula of the different one that it replaces" {
   next = "Ward,Requests,Late,Fixed,Late rate\nNorth,10,1,9,10%\nSouth,90,27,63,30%"
   var draft = carried_to(next)
-  reassign(edit draft, "Fixed rate", "Late rate")
+  reassign(edit draft, tables.read_table(next), "Fixed rate", "Late rate")
   expect draft.unconfirmed.has("Late rate")
 }
 
@@ -88,4 +91,22 @@ test "a column that keeps its name is to be confirmed again if it's written anot
   var draft = Draft { ..Draft.start(table), unconfirmed: [] }
   carry_over(edit draft, table, tables.read_table(after))
   expect draft.unconfirmed == [table.names()[0]]
+}
+
+test "a rate is to be confirmed again if its part is reassigned to a column that doesn't give it" {
+  (part, waiting) = each(("Mended", false), ("Late", true))
+  next = "Requests,Mended,Late,Fixed rate\n10,9,1,90%\n90,63,27,70%"
+  var draft = carried_to(next)
+  reassign(edit draft, tables.read_table(next), "Fixed", part)
+  expect draft.unconfirmed.has("Fixed rate") == waiting
+}
+
+test "a slip in a rate is asked about once, and not every month" {
+  slipped = wards.replace("90%", "91%")
+  var draft = carried_to(slipped)
+  expect draft.unconfirmed == ["Fixed rate"]
+  draft.confirm("Fixed rate")
+  march = tables.read_table("{slipped}\n2026-03,North,5,5,100%,1250,4.0")
+  carry_over(edit draft, tables.read_table(slipped), march)
+  expect draft.unconfirmed == []
 }

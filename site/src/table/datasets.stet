@@ -169,18 +169,6 @@ fn is_total_word(cell: Str) -> Bool {
   cell.size <= 11 and cell.lower_ascii() is "total" | "totals" | "subtotal" | "grand total"
 }
 
-// Compares a rate's own cells with its parts. Returns how many rows agree, and how many could be
-// compared, unless a part is missing.
-pub fn Dataset.check_rate(self, rate: Field) -> (Int, Int)? {
-  top = try @field(try rate.role.numerator)
-  bottom = try @field(try rate.role.denominator)
-  verdicts = List.filled_by(
-    @row_count,
-    row => guesses.agrees(rate.cells[row], top.cells[row], bottom.cells[row], rate.role.per),
-  )
-  (verdicts.count(it => it == true), verdicts.count(it => it is not none))
-}
-
 // A category's different values, in the order that they first appear.
 pub fn Dataset.values_of(self, field: Field) -> List<Text> {
   var values = Set<Text>()

@@ -152,9 +152,23 @@ fn fits(rates: [WrittenRate?], top: Part, bottom: Part, per: Per) -> Bool {
   hits > misses * 3
 }
 
+// Compares a rate's own cells with its parts. Returns how many rows agree, and how many could be
+// compared, unless it isn't a rate or one of its columns is missing.
+pub fn check_rate(table: Table, name: Str, role: Role) -> (Int, Int)? {
+  if role.kind != :rate { return none }
+  rate = try table.column(name)
+  top = try table.column(try role.numerator)
+  bottom = try table.column(try role.denominator)
+  verdicts = List.filled_by(
+    table.row_count,
+    row => agrees(rate.cells[row], top.cells[row], bottom.cells[row], role.per),
+  )
+  (verdicts.count(it => it == true), verdicts.count(it => it is not none))
+}
+
 // Whether a rate's cell is its numerator over its denominator, to as many places as it's written
 // with. It's none if the three can't be compared.
-pub fn agrees(rate: Str, numerator: Str, denominator: Str, per: Per) -> Bool? {
+fn agrees(rate: Str, numerator: Str, denominator: Str, per: Per) -> Bool? {
   is_quotient(read_rate(rate), read_amount(numerator), read_amount(denominator), per)
 }
 

@@ -50,8 +50,8 @@ fn is_among(word: [u8], vocabulary: Str) -> Bool {
 fn names_period(word: [u8]) -> Bool {
   is_among(word, period_words)
     or word.size >= 3
-    and (time.month_names.any(name => name.lower_ascii().bytes.starts_with(word))
-      or weekday_names.words().list().any(name => name.bytes.starts_with(word)))
+      and (time.month_names.any(name => name.lower_ascii().bytes.starts_with(word))
+        or weekday_names.words().list().any(name => name.bytes.starts_with(word)))
 }
 
 // "Q2 26", "3/31" and "31.01.26" are dates, but "Q44", "5-9" and "1.1.2" are likelier to be a bus,

@@ -12,6 +12,7 @@ pub data Table { row_count: Size, columns: List<Column> }
   where columns.all(column => column.cells.size == row_count)
 
 pub fn Table.names(self) -> List<Text> { @columns.map(column => column.name) }
+pub fn Table.column(self, name: Str) -> read Column? { @columns.first_where(it => it.name == name) }
 
 pub type Unreadable =
   | empty
