@@ -52,3 +52,8 @@ test "a year's total line doesn't divide that year" {
   dataset = dataset_of("Year,Month,Population\n2026,2026-01,5\n2026,Total,5", [("Month", :date)])
   expect dataset.fields[0].divided_by is none
 }
+
+test "a spreadsheet's subtotals are found, and a total with a colon" {
+  text = "Ward,Cases\nNorth,1\nNorth,2\nNorth Total,3\nSouth,4\nSouth Total,4\nTotal:,7"
+  expect dataset_of(text).total_lines.keys() == [2, 4, 5]
+}
