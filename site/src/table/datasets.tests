@@ -57,3 +57,36 @@ test "a spreadsheet's subtotals are found, and a total with a colon" {
   text = "Ward,Cases\nNorth,1\nNorth,2\nNorth Total,3\nSouth,4\nSouth Total,4\nTotal:,7"
   expect dataset_of(text).total_lines.keys() == [2, 4, 5]
 }
+
+type Group = Int where 0 <= it <= 3
+
+test "a table with subtotals put in has the rows that it had without them" (
+  groups: List<(Group, Bool)>,
+  is_by_month: Bool,
+) {
+  word = each("Total", "total:", "TOTALS", "Subtotal", "Sub-total")
+  names = if is_by_month {
+    ["2026-01", "2026-02", "2026-03", "2026-04"]
+  } else {
+    ["North", "Old Town", "Total Hill", "Red Total"]
+  }
+
+  var text = "ID,Year,Name,Staff\n0,2026,{names[0]},5", wanted = List<Int>(), row = 1
+  for (group, has_subtotal) in groups {
+    text.add("\n{row},2026,{names[group]},5")
+    row += 1
+    if has_subtotal {
+      text.add("\n,2026,{names[group]} {word},5")
+      wanted.push(row)
+      row += 1
+    }
+  }
+
+  kind = if is_by_month { roles.Kind.date } else { :category }
+  dataset = dataset_of("{text}\nGrand {word},,,5", [("ID", :other), ("Name", kind)])
+  expect dataset.total_lines.keys().sorted() == wanted + [row]
+
+  // Nor does a subtotal pass for a second month of the year.
+  has_two_months = is_by_month and groups.any(((group, _)) => group != 0)
+  expect (dataset.fields[1].divided_by is not none) == has_two_months
+}
