@@ -124,7 +124,9 @@ the widest tables through the built page.
   figures change under the editor's own title or caption. “Looks right”, or changing what the block
   shows, clears the flag.
 - “Latest date” is the last one with a usable row. A ranking compares every category at that date.
-- A row that says “Total” in its first column, a category or a date is omitted, and counted as such.
+- A row that says “Total” in its first column, a category or a date is omitted, and counted as such. So
+  is “North Total”, if that column also has “North”. A sum under another name, such as “Citywide”, or
+  in an Other column after the first, is added like any row, so take it out before pasting.
 - A snapshot that seems to be copied across a category, such as a ward's population on the row of each
   offense, isn't added across it. That's a guess from the values, and the editor can overrule it.
 - A snapshot is refused if rows of one date differ in a second column of dates. If that's the rest of

@@ -73,7 +73,7 @@ pub fn read_dataset(table: Table, roles: Map<Text, Role>) -> Dataset {
   total_lines = find_total_lines(fields)
   repeated = repeats.find_repeats(fields, total_lines)
   for at in 0..fields.size {
-    fields[at].divided_by = find_divider(fields, fields[at])
+    fields[at].divided_by = find_divider(fields, fields[at], total_lines)
     fields[at].repeated_for = repeated[at]
   }
 
@@ -126,23 +126,25 @@ fn are_months(moments: [Moment?]) -> Bool {
 
 // A second column of dates that's marked Other, such as "Opened on", is no divider. Rows that
 // differ in it are instead checked pair by pair, in doubles.stet.
-fn find_divider(fields: [Field], date: Field) -> Text? {
+fn find_divider(fields: [Field], date: Field, total_lines: Set<Int>) -> Text? {
   if date.role.kind != :date { return none }
   for other in fields {
     holds_dates =
       other.role.kind == :date or other.role.kind == :category and other.looks_like_dates
-    if holds_dates and other.name != date.name and divides(other, date) { return other.name }
+    if holds_dates and other.name != date.name and divides(other, date, total_lines) {
+      return other.name
+    }
   }
 
   none
 }
 
 // Whether two rows have the same `date` but differ in `other`.
-fn divides(other: Field, date: Field) -> Bool {
+fn divides(other: Field, date: Field, total_lines: Set<Int>) -> Bool {
   var first_rows = Map<Moment, Int>()
   for row, cell in other.cells {
     moment = date.date(row) else continue
-    if is_total_word(cell) { continue }
+    if total_lines.has(row) { continue }
     if other.cells[first_rows.get_or_insert(moment, row)] != cell { return true }
   }
 
@@ -157,16 +159,26 @@ fn find_total_lines(fields: [Field]) -> Set<Int> {
 
     // Where every row says "Total", there are no other rows for them to add up.
     if field.cells.all(cell => is_total_word(cell)) { continue }
+    values = Set.of(field.cells)
     for row, cell in field.cells {
-      if is_total_word(cell) { rows.add(row) }
+      if is_total_word(cell) or is_subtotal(cell, values) { rows.add(row) }
     }
   }
 
   rows
 }
 
+// "North Total" is a subtotal only if the column has a "North", since it could be a name.
+fn is_subtotal(cell: Str, values: Set<Text>) -> Bool {
+  (group, some(word)) = cell.cut_last(' ') else return false
+  is_total_word(word) and values.has(group)
+}
+
 fn is_total_word(cell: Str) -> Bool {
-  cell.size <= 11 and cell.lower_ascii() is "total" | "totals" | "subtotal" | "grand total"
+  if cell.size > 16 { return false }
+  lower = cell.lower_ascii()
+  word = lower.strip_prefix("grand ") else lower[..]
+  (word.strip_suffix(":") else word) is "total" | "totals" | "subtotal" | "sub-total"
 }
 
 // A category's different values, in the order that they first appear.
