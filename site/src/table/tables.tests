@@ -43,3 +43,13 @@ test "a table of exactly 3 MB, or of 100 columns, is read" {
   expect read_table("a\n1".pad_end(3_000_001)) fails :too_large
   expect read_table("{List.filled_by(100, at => "c{at}").join(",")}\n1,2").columns.size == 100
 }
+
+test "cells that are copied from a spreadsheet aren't split at their commas" {
+  text = "Ward, name\tCost, total\nHill, North\t1,200\nBay, South\t3,400"
+  expect cells_of(text) == [["Hill, North", "Bay, South"], ["1,200", "3,400"]]
+}
+
+test "ditto marks that are copied from a spreadsheet don't swallow a row" {
+  text = "Ward\tCrew\tTrees\nA\tBlue\t1\nB\t\"\t2\nC\t\"\t4"
+  expect cells_of(text) == [["A", "B", "C"], ["Blue", "\"", "\""], ["1", "2", "4"]]
+}
