@@ -53,3 +53,36 @@ test "ditto marks that are copied from a spreadsheet don't swallow a row" {
   text = "Ward\tCrew\tTrees\nA\tBlue\t1\nB\t\"\t2\nC\t\"\t4"
   expect cells_of(text) == [["A", "B", "C"], ["Blue", "\"", "\""], ["1", "2", "4"]]
 }
+
+const awkward_cells: List<Text> = [
+  "North", "", "1,200", "Hill, North", "a, b, c", "a;b;c", "a|b|c",
+  "\"", "12\"", "\"Big oak", "\"Big\" oak",
+]
+
+type Pick = Int where 0 <= it <= 10
+type Width = Int where 2 <= it <= 4
+
+// A spreadsheet may quote every cell, or leave the quotes in its cells as they are.
+test "a spreadsheet's cells are read back as they were" (
+  width: Width,
+  heading: Pick,
+  first: [Pick; 4],
+  rest: List<[Pick; 4]>,
+  is_quoted: Bool,
+) {
+  names = List.filled_by(width, at => "{awkward_cells[heading]}{at}")
+  picks: List<[Pick; 4]> = [first] + rest
+  rows = picks
+    .map(row => row[..width].map(pick => awkward_cells[pick]))
+    .filter(row => row.any(cell => not cell.is_empty()))
+  if rows.is_empty() { return }
+
+  lines = ([names] + rows).map(
+    row => row
+      .map(cell => if is_quoted { "\"{cell.replace("\"", "\"\"")}\"" } else { cell })
+      .join("\t")
+  )
+  text = lines.join("\r\n")
+  expect read_table(text).names() == names
+  expect cells_of(text) == List.filled_by(width, at => rows.map(row => row[at]))
+}
