@@ -61,19 +61,45 @@ fn Row.has_cells_past(self, width: Size) -> Bool {
   @cells[min(width, @cells.size)..].any(cell => not cell.is_empty())
 }
 
-// A line with nothing in any cell isn't a row.
+// A spreadsheet's copy is a grid of tabs, whatever commas its cells have. It may leave the quotes
+// in its cells as they are, and then two ditto marks would look like the ends of one long cell.
 fn read_rows(text: Str) -> List<Row> {
-  separator = csv.guess_separator(text)
-  leniency = csv.Leniency { quotes: :allow_bare, trim_around_quotes: separator != '\t' }
-  repaired = csv.repair(text, separator, leniency)
-  var reader = csv.reader(repaired, separator), rows = List<Row>()
-  while reader.next() {
-    row = Row { line: reader.line, cells: reader.row.map(cell => Text(unicode.trim(cell))) }
-    if row.has_cells_past(0) { rows.push(row) }
+  if text.has('\t') {
+    for quotes in [csv.QuoteMode.allow_bare, :off] {
+      split = split_rows(text, '\t', quotes) catch _ { continue }
+      if not split.has_joined_cells and is_grid(split.rows) { return split.rows }
+    }
   }
 
-  rows
+  split_rows(text, csv.guess_separator(text), :allow_bare).rows
 }
+
+// A CSV file whose lines are padded with tabs isn't one.
+fn is_grid(rows: [Row]) -> Bool {
+  names = (rows.first() else return false).cells
+  names[1..].any(name => not name.is_empty())
+    and not names.any(name => name.ends_with(",") or name.ends_with(";"))
+    and rows.all(row => row.cells.size == names.size)
+}
+
+data Split { rows: List<Row> = [], has_joined_cells: Bool = false }
+
+// A line with nothing in any cell isn't a row.
+fn split_rows(text: Str, separator: csv.Separator, quotes: csv.QuoteMode) -> Split {
+  leniency = csv.Leniency { quotes, trim_around_quotes: separator != '\t' }
+  repaired = csv.repair(text, separator, leniency)
+  var reader = csv.reader(repaired, separator), split = Split {}
+  while reader.next() {
+    if reader.row.any(cell => looks_joined(cell)) { split.has_joined_cells = true }
+    row = Row { line: reader.line, cells: reader.row.map(cell => Text(unicode.trim(cell))) }
+    if row.has_cells_past(0) { split.rows.push(row) }
+  }
+
+  split
+}
+
+// Whether it's likely to be what lay between two stray quotes.
+fn looks_joined(cell: Str) -> Bool { cell.has('\t') or cell.has('\n') and cell.is_blank() }
 
 fn columns_of(headings: [Text], rows: [Row]) -> List<Column> {
   var columns = List<Column>()

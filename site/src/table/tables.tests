@@ -52,6 +52,7 @@ test "cells that are copied from a spreadsheet aren't split at their commas" {
 test "ditto marks that are copied from a spreadsheet don't swallow a row" {
   text = "Ward\tCrew\tTrees\nA\tBlue\t1\nB\t\"\t2\nC\t\"\t4"
   expect cells_of(text) == [["A", "B", "C"], ["Blue", "\"", "\""], ["1", "2", "4"]]
+  expect read_table("Ward\tCrew\nA\tBlue\n\t\"\n\"\t").row_count == 3
 }
 
 const awkward_cells: List<Text> = [
@@ -85,4 +86,15 @@ test "a spreadsheet's cells are read back as they were" (
   text = lines.join("\r\n")
   expect read_table(text).names() == names
   expect cells_of(text) == List.filled_by(width, at => rows.map(row => row[at]))
+}
+
+test "a quoted cell between tabs may still hold a line break or a tab" {
+  note = each("Old\noak", "Old\toak")
+  expect cells_of("Ward\tNote\nNorth\t\"{note}\"\nSouth\tElm")
+    == [["North", "South"], [note, "Elm"]]
+}
+
+test "a CSV file may be padded with tabs" {
+  text = each("ID,Ward,\tTrees\n7,North,\t12", "ID,Ward,Trees\t\n7,North,12\t")
+  expect cells_of(text) == [["7"], ["North"], ["12"]]
 }
