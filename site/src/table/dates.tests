@@ -73,3 +73,8 @@ test "a period ends a longer one just when the next is in another" (grain: Grain
     expect grain.ends(longer, starts[at - 1]) == is_last
   }
 }
+
+test "the afternoon is still the afternoon when a time zone follows it" {
+  expect name_of("3/9/2026 5:00 PM EST") == "9 Mar 2026, 17:00"
+  expect name_of("03/09/2026 12:00:00 AM +0000") == "9 Mar 2026"
+}
