@@ -78,3 +78,25 @@ test "the afternoon is still the afternoon when a time zone follows it" {
   expect name_of("3/9/2026 5:00 PM EST") == "9 Mar 2026, 17:00"
   expect name_of("03/09/2026 12:00:00 AM +0000") == "9 Mar 2026"
 }
+
+type Hour = Int where 0 <= it <= 23
+type Minute = Int where 0 <= it <= 59
+
+test "every way of writing a time of day gives that time" (hour: Hour, minute: Minute) {
+  wanted = start_of("2026-03-09") + 1h * hour + 1m * minute
+  markers = if hour < 12 {
+    [" AM", "am", " a.m.", "\u{202f}AM"]
+  } else {
+    [" PM", "pm", " p.m.", "\u{202f}PM"]
+  }
+
+  for seconds in ["", ":00", ":00.000"] {
+    rest = "{minute.zero_pad(2)}{seconds}"
+    for zone in ["", " EST", " AMT", " +0000", "-05:00", " (UTC)", " America/Chicago"] {
+      expect start_of("3/9/2026 {hour}:{rest}{zone}") == wanted
+      for marker in markers {
+        expect start_of("3/9/2026 {(hour + 11) % 12 + 1}:{rest}{marker}{zone}") == wanted
+      }
+    }
+  }
+}
