@@ -149,17 +149,25 @@ pub fn cut_time(cell: Str) -> (Str, Str) {
   (cell[..gap], cell[gap + 1..])
 }
 
-// Reads "14:30", "14:30:00.000Z" or "2:30 PM" as it's written, without regard to time zones.
+// Reads "14:30", "14:30:00.000Z" or "2:30 PM EST" as it's written, without regard to time zones.
 fn read_time(text: Str) -> Duration? {
   end = text.bytes.find_where(byte => byte is not '0'..='9' | ':') else text.size
   var numbers = List<Int>()
   for digits in text[..end].split(':') { numbers.push(try digits.parse_digits(10)) }
   [written_hour, minute, ..] = numbers else return none
-  hour = match text[end..].trim().lower_ascii() {
+  hour = match first_word(text[end..]) {
     "am" => written_hour % 12
     "pm" => written_hour % 12 + 12
     else => written_hour
   }
 
   Duration.from_ms((try time.TimeOfDay.of(hour, minute, numbers.get(2) else 0)).ms_since_midnight())
+}
+
+// The first run of letters, in lower case. "p.m." is one word.
+fn first_word(text: Str) -> Text {
+  lower = text.lower_ascii().replace(".", "")
+  start = lower.bytes.find_where(byte => byte is 'a'..='z') else return ""
+  rest = lower[start..]
+  rest[..rest.bytes.find_where(byte => byte is not 'a'..='z') else rest.size]
 }
