@@ -131,3 +131,19 @@ test "the largest rate that a table can hold is compared with the next month's" 
     "It has gone from 16,666,499,999,999,983,333,500,000,000,000 to 100,000,000,000.",
   ])
 }
+
+// The status of a monthly trend of trees, once the table `after` has replaced `before`.
+fn trend_status(before: Str, after: Str) -> Status {
+  (first, next) = (tables.read_table(before), tables.read_table(after))
+  var draft = Draft.start(first)
+  shape = Shape.trend(Trend { step: :month })
+  draft.add(:question(Question { shape, measure: "Trees", summary: :total, date: "Day" }))
+  block = move_to(draft, first, next).blocks[0]
+  status_of(block, reports.outcome_of(datasets.read_dataset(next, draft.roles), block.content))
+}
+
+test "a revision to the last month is noticed in a table of days" {
+  november = "Day,Trees\n2026-10-31,1\n2026-11-01,5\n2026-11-30,5"
+  expect trend_status(november, "{november.replace("01,5", "01,500")}\n2026-12-31,4")
+    == :to_check(["Nov 2026 has been revised from 10 to 505."])
+}
