@@ -1,3 +1,4 @@
+import time
 import ../rules/questions { Question, Ranking, Shape, Summary, Trend }
 import ../samples { wards }
 import ../table/roles { Role }
@@ -147,3 +148,28 @@ test "a revision to the last month is noticed in a table of days" {
   expect trend_status(november, "{november.replace("01,5", "01,500")}\n2026-12-31,4")
     == :to_check(["Nov 2026 has been revised from 10 to 505."])
 }
+
+type DayOfWinter = Int where 0 <= it < 90
+
+test "a trend is flagged just when a month's figure changes and it has no later day" (
+  first: DayOfWinter,
+  rest: List<DayOfWinter>,
+  revised: u8?,
+  added: List<DayOfWinter>,
+) {
+  days = ([first] + rest).sorted()
+  later = added.map(gap => days[days.size - 1] + 1 + gap)
+  changed = revised.map(at => at % days.size)
+  before = days.map(day => "\n{winter_day(day)},1").join("")
+  after = List.filled_by(
+    days.size,
+    at => "\n{winter_day(days[at])},{if changed == at { 9 } else { 1 }}",
+  ) + later.map(day => "\n{winter_day(day)},1")
+
+  is_revised =
+    changed is some(at) and later.all(day => winter_day(day).month != winter_day(days[at]).month)
+  status = trend_status("Day,Trees{before}", "Day,Trees{after.join("")}")
+  expect (status is :to_check(_)) == is_revised
+}
+
+fn winter_day(number: Int) -> time.Date { time.Date.from_day_number(20_454 + number) }
