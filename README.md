@@ -122,7 +122,8 @@ the widest tables through the built page.
 - A block is flagged if it omits more faulty rows or uses fewer rows, if a headline moves by over a
   quarter, if a ranking's leader or names change, if a trend's past is revised or dropped, or if
   figures change under the editor's own title or caption. “Looks right”, or changing what the block
-  shows, clears the flag.
+  shows, clears the flag. A trend's last point may change unflagged if its period has gained a later
+  date, so a revision to its earlier rows then goes unnoticed.
 - “Latest date” is the last one with a usable row. A ranking compares every category at that date.
 - A row that says “Total” in its first column, a category or a date is omitted, and counted as such. So
   is “North Total”, if that column also has “North”. A sum under another name, such as “Citywide”, or

@@ -20,11 +20,13 @@ pub data Report {
   used: Int,
   omitted: List<OmittedRows>,
   row_count: Int,
-  // Whether it's a trend whose periods can each hold several of the table's dates.
-  has_long_steps: Bool = false,
 }
 
 pub fn Report.tally(self) -> Text { wording.tally(@used, @row_count, @omitted) }
+
+pub fn Report.points(self) -> List<series.Point> {
+  if @body is :chart(_, drawn) { drawn.points } else { [] }
+}
 
 pub type Problem = refused(Refusal) | no_rows(tally: Text) | no_value | no_columns
 
@@ -89,9 +91,6 @@ fn report_on_question(dataset: Dataset, question: Question) -> Outcome {
     used: answer.used_count(),
     omitted: wording.group_omitted(answer.omitted),
     row_count: dataset.row_count,
-    has_long_steps: question.step() is some(step)
-      and answer.plan.date is some(date)
-      and step != dataset.fields[date].grain,
   }
 
   if answer.figures.is_empty() { return :broken(:no_rows(report.tally())) }

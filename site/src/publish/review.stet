@@ -61,6 +61,7 @@ fn baseline_of(block: Block, report: Report) -> Baseline {
     used: report.used,
     faults: report.omitted.sum(it => if it.omission.is_fault() { it.numbers.size } else { 0 }),
     figures,
+    last_date: report.points().last()?.last_date,
   }
 }
 
@@ -79,7 +80,7 @@ fn notices_for(block: Block, before: Baseline, report: Report) -> List<Text> {
   notices.append(match block.content.kind() {
     :headline => headline_notices(before.figures, now.figures)
     :ranking => ranking_notices(before.figures, now.figures)
-    :trend => trend_notices(before.figures, now.figures, report.has_long_steps)
+    :trend => trend_notices(before.figures, now.figures, has_filled_up(before, report))
     :dictionary => []
   })
 
@@ -109,10 +110,17 @@ fn ranking_notices(before: [PastFigure], now: [PastFigure]) -> List<Text> {
   notices
 }
 
-// A new point is expected, and so is a change to the last one if its period may not have ended.
-fn trend_notices(before: [PastFigure], now: [PastFigure], has_long_steps: Bool) -> List<Text> {
+// Whether what was a trend's last period now has rows from a later date.
+fn has_filled_up(before: Baseline, report: Report) -> Bool {
+  (some(past), some(reached)) = (before.figures.last(), before.last_date) else return false
+  report.points()
+    .any(it => it.label == past.label and it.last_date is some(date) and date > reached)
+}
+
+// A new point is expected, and so is a change to the last one if its period is filling up.
+fn trend_notices(before: [PastFigure], now: [PastFigure], is_filling_up: Bool) -> List<Text> {
   current = Map.of(now, figure => (figure.label, figure))
-  settled = if has_long_steps { before[..max(0, before.size - 1)] } else { before }
+  settled = if is_filling_up { before[..max(0, before.size - 1)] } else { before }
   revised = settled.filter(past => current.get(past.label) is some(it) and it.size != past.size)
   var notices = List<Text>()
   if revised.first() is some(past) {

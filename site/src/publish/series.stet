@@ -12,7 +12,13 @@ import ./wording
 pub const max_slices = 7
 
 // A point `is_partial` if it would have had more rows, given a complete table.
-pub data Point { label: Text, period: Int = 0, value: Fraction?, is_partial: Bool }
+pub data Point {
+  label: Text,
+  period: Int = 0,
+  value: Fraction?,
+  is_partial: Bool,
+  last_date: Moment? = none,
+}
 
 pub fn Point.size(self) -> F64? { @value.map(value => F64(value.top) / F64(value.bottom)) }
 
@@ -110,7 +116,8 @@ fn point_for(question: Question, figure: Figure, is_partial: Bool) -> Point {
     figure.group.category
   }
 
-  Point { label, period, value: figure.value, is_partial }
+  last_date = figure.readings.filter_map(reading => reading.date).max()
+  Point { label, period, value: figure.value, is_partial, last_date }
 }
 
 // A headline needs no mark, since its tally says what it lacks. A row with no date belongs to no

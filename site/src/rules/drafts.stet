@@ -37,8 +37,16 @@ pub fn Content.names(self, column: Str) -> Bool {
 // One figure as it was shown. `size` is in millionths.
 pub data PastFigure { label: Text, text: Text, size: i128? }
 
-// How a block stood before a new table was pasted. `words` are the editor's title and caption.
-pub data Baseline { words: Text, used: Int, faults: Int, figures: List<PastFigure> }
+// How a block stood before a new table was pasted.
+pub data Baseline {
+  // The editor's title and caption.
+  words: Text,
+  used: Int,
+  faults: Int,
+  figures: List<PastFigure>,
+  // The date that its last figure went up to.
+  last_date: Moment? = none,
+}
 
 // With an empty `title`, the builder writes one. A block has a `baseline` from when a new table is
 // pasted until the editor has looked at what that changed.
