@@ -173,3 +173,42 @@ test "a trend is flagged just when a month's figure changes and it has no later 
 }
 
 fn winter_day(number: Int) -> time.Date { time.Date.from_day_number(20_454 + number) }
+
+table Trees | cell: Str {
+  usual     | "100"
+  more      | "110"
+  far_more  | "1000"
+  missing   | ""
+}
+
+// A page with one headline, and the table that it shows.
+data Desk { draft: Draft, trees: Trees }
+
+fn table_of(trees: Trees) -> Table {
+  tables.read_table("Ward,Trees\nNorth,{trees.cell}") catch _ { panic("the sample can be read") }
+}
+
+fn Desk.new() -> Desk {
+  var draft = Draft.start(table_of(:usual))
+  draft.add(:question(Question { measure: "Trees", summary: :total }))
+  Desk { draft, trees: :usual }
+}
+
+fn Desk.paste(edit self, trees: Trees) {
+  @draft = move_to(@draft, table_of(@trees), table_of(trees))
+  @trees = trees
+}
+
+fn Desk.status(self) -> Status {
+  dataset = datasets.read_dataset(table_of(@trees), @draft.roles)
+  status_of(@draft.blocks[0], reports.outcome_of(dataset, @draft.blocks[0].content))
+}
+
+test "a caption that was written for a flagged figure is to be checked when that's corrected" {
+  var desk = Desk()
+  desk.paste(:far_more)
+  desk.draft.blocks[0].caption = "A thousand trees."
+  desk.paste(:more)
+  expect desk.status()
+    == :to_check(["The figures have changed since you wrote its caption. Is that still true?"])
+}
