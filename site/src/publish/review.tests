@@ -212,3 +212,29 @@ test "a caption that was written for a flagged figure is to be checked when that
   expect desk.status()
     == :to_check(["The figures have changed since you wrote its caption. Is that still true?"])
 }
+
+type Move = paste(Trees) | write_caption | approve
+
+test "a caption is ready only under the figure that it was written or approved for" (
+  moves: List<Move>,
+) {
+  var desk = Desk(), captioned: Trees? = none
+  for at, move in moves {
+    match move {
+      :paste(trees) => desk.paste(trees)
+      :write_caption if desk.status() is not :broken(_) => {
+        desk.draft.blocks[0].caption = "Caption {at}"
+        captioned = desk.trees
+      }
+      :approve if desk.status() is :to_check(_) => {
+        desk.draft.blocks[0].baseline = none
+        captioned = captioned.map(_ => desk.trees)
+      }
+      else => {}
+    }
+
+    if desk.status() is :broken(_) { continue }
+    is_asked = desk.status() is :to_check(notices) and notices.any(it => it.contains("caption"))
+    expect is_asked == (captioned is some(trees) and trees != desk.trees)
+  }
+}
