@@ -37,8 +37,13 @@ pub fn move_to(take draft: Draft, before: Table, after: Table) -> Draft {
   dataset = datasets.read_dataset(before, draft.roles)
   for edit block in draft.blocks {
     outcome = reports.outcome_of(dataset, block.content)
-    if outcome is :shown(report) and status_of(block, outcome) == :ready {
-      block.baseline = baseline_of(block, report)
+    :shown(report) = outcome else continue
+    now = baseline_of(block, report)
+    if status_of(block, outcome) == :ready {
+      block.baseline = now
+    } else if edit block.baseline is some(kept) and kept.words != now.words {
+      kept.words = now.words
+      kept.figures_for_words = now.figures
     }
   }
 
@@ -84,7 +89,8 @@ fn notices_for(block: Block, before: Baseline, report: Report) -> List<Text> {
     :dictionary => []
   })
 
-  if now.figures != before.figures and now.words == before.words and not now.words.is_blank() {
+  described = before.figures_for_words else before.figures
+  if now.figures != described and now.words == before.words and not now.words.is_blank() {
     part = if block.caption.is_blank() { "title" } else { "caption" }
     notices.push("The figures have changed since you wrote its {part}. Is that still true?")
   }

@@ -41,6 +41,8 @@ pub data PastFigure { label: Text, text: Text, size: i128? }
 pub data Baseline {
   // The editor's title and caption.
   words: Text,
+  // The figures that they were written for, if those came later than `figures`.
+  figures_for_words: List<PastFigure>? = none,
   used: Int,
   faults: Int,
   figures: List<PastFigure>,
