@@ -67,3 +67,11 @@ test "a row with no date marks no day, even the one that's numbered zero" {
   expect series_for(text, "Trees", :total, :trend(Trend { step: :day })).lines()
     == ["1 Jan 1970 1", "2 Jan 1970 2"]
 }
+
+test "a running total stays marked after a month that lost its rows" {
+  text = "Month,Trees\n2026-01,1\n2026-02,\n2026-03,3"
+  shape = Shape.trend(Trend { step: :month, chart: :running_total })
+  series = series_for(text, "Trees", :total, shape)
+  expect series.lines() == ["Jan 2026 1", "Mar 2026 4†"]
+  expect series.footnotes == ["† Leaves out rows that have a blank or unreadable cell."]
+}
