@@ -75,3 +75,21 @@ test "a running total stays marked after a month that lost its rows" {
   expect series.lines() == ["Jan 2026 1", "Mar 2026 4†"]
   expect series.footnotes == ["† Leaves out rows that have a blank or unreadable cell."]
 }
+
+type Quarter = Int where 1 <= it <= 4
+
+test "a point is marked just when it would be larger if no cell were blank" (
+  first: Quarter,
+  rest: List<(Quarter, Bool)>,
+  chart: questions.TrendChart,
+) {
+  lines = [(first, false)] + rest
+  whole = lines.map(((quarter, _)) => "\n2026-Q{quarter},1")
+  gappy = lines.map(((quarter, is_blank)) => "\n2026-Q{quarter},{if is_blank { "" } else { "1" }}")
+  shape = Shape.trend(Trend { step: :quarter, chart })
+  complete = series_for("Month,Trees{whole.join("")}", "Trees", :total, shape)
+  for point in series_for("Month,Trees{gappy.join("")}", "Trees", :total, shape).points {
+    is_short = complete.points.first_where(it => it.label == point.label)?.value != point.value
+    expect point.is_partial == is_short
+  }
+}
