@@ -121,11 +121,16 @@ fn point_for(question: Question, figure: Figure, is_partial: Bool) -> Point {
 }
 
 // A headline needs no mark, since its tally says what it lacks. A row with no date belongs to no
-// period of a trend.
+// period of a trend. A running total lacks a row at every point from that row's period on.
 fn groups_with_gaps(question: Question, answer: Answer) -> Set<Group> {
   if question.shape == :headline { return Set() }
   faulty = answer.omitted.filter(it => it.omission is some(omission) and omission.is_fault())
-  Set.of(faulty.filter(it => question.step() is none or it.date is not none).map(it => it.group))
+  gaps = faulty.filter(it => question.step() is none or it.date is not none).map(it => it.group)
+  if question.has_running_total() and gaps.map(it => it.period).min() is some(first) {
+    return Set.of(answer.figures.map(it => it.group).filter(it => it.period >= first))
+  }
+
+  Set.of(gaps)
 }
 
 // A year's total that stops in November would look like a fall. Returns each such point's position
