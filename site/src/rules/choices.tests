@@ -1,4 +1,4 @@
-import ../samples { dataset_of, doubled_ward, once_doubled_ward, wards }
+import ../samples { crimes, dataset_of, doubled_ward, once_doubled_ward, wards }
 import ./questions { Filter }
 
 test "each column is given the summary that suits it, and a date only if that needs one" {
@@ -95,4 +95,17 @@ test "no run of offered choices leads to a refused question" (
 
     expect refusal(dataset, question) is none
   }
+}
+
+test "shares aren't offered across the category that a snapshot is repeated for" {
+  bars = Ranking { category: "Offense" }
+  question = Question {
+    shape: :ranking(bars),
+    measure: "Population",
+    summary: :latest,
+    date: "Month",
+  }
+
+  expect chart_refusal(dataset_of(crimes), question, :ranking(Ranking { ..bars, chart: :shares }))
+    == :snapshot_repeated("Population", "Offense")
 }
