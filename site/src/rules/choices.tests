@@ -109,3 +109,42 @@ test "shares aren't offered across the category that a snapshot is repeated for"
   expect chart_refusal(dataset_of(crimes), question, :ranking(Ranking { ..bars, chart: :shares }))
     == :snapshot_repeated("Population", "Offense")
 }
+
+fn is_answered(dataset: Dataset, question: Question) -> Bool {
+  _ = figures.answer(dataset, question) catch _ { return false }
+  true
+}
+
+fn shapes_for(dataset: Dataset) -> List<List<Shape>> {
+  rankings = dataset.names_of(:category)
+    .map(category => questions.RankingChart.all.map(chart => Shape.ranking(Ranking {
+      category,
+      chart,
+      places: 1,
+    })))
+
+  rankings + [questions.TrendChart.all.map(chart => Shape.trend(Trend { step: :month, chart }))]
+}
+
+test "no chart or summary that's offered breaks a block, and every chart that works is offered" {
+  dataset =
+    dataset_of(each(wards, crimes, doubled_ward, once_doubled_ward, wards.replace("170", "-170")))
+  for charts in shapes_for(dataset) {
+    for shape in charts {
+      for measure in measures(dataset) {
+        for summary in Summary.all {
+          question = dated(dataset, Question { shape, measure, summary, date: "Month" })
+          if not is_answered(dataset, question) { continue }
+          for other in charts {
+            expect (chart_refusal(dataset, question, other) is none)
+              == is_answered(dataset, Question { ..question, shape: other })
+          }
+
+          for other in Summary.all.filter(it => choice_refusal(dataset, question, it) is none) {
+            expect is_answered(dataset, with_summary(dataset, question, other))
+          }
+        }
+      }
+    }
+  }
+}
