@@ -99,6 +99,11 @@ fn hint_for(question: Question, summary: Summary) -> Str {
 }
 
 view RankingFields(question: Question, ranking: Ranking, on.change: Ranking) {
+  // Like the summaries' reasons, these can take a pass over the table.
+  live reasons = RankingChart.all.map(
+    chart => choices.chart_refusal(work.dataset, question, :ranking(Ranking { ..ranking, chart }))
+  )
+
   <label>
     "Ranked by"
     <ColumnSelect
@@ -113,10 +118,7 @@ view RankingFields(question: Question, ranking: Ranking, on.change: Ranking) {
       <Choice
         group="chart"
         label={chart.label}
-        refusal={choices.chart_refusal(work.dataset, question, :ranking(Ranking {
-          ..ranking,
-          chart,
-        }))}
+        refusal={@reasons[Int(chart)]}
         is_chosen={chart == ranking.chart}
         on.pick={on.change(Ranking { ..ranking, chart })}
       />

@@ -33,10 +33,27 @@ fn double_refusal(dataset: Dataset, question: Question) -> Refusal? {
   none
 }
 
-// Why a question's figures can't be drawn in this shape's chart.
+fn any_refusal(dataset: Dataset, question: Question) -> Refusal? {
+  refusal(dataset, question) else double_refusal(dataset, question)
+}
+
+// Why a question's figures can't be drawn in this shape's chart. A reason that the plain chart has
+// too is no fault of this one's.
 pub fn chart_refusal(dataset: Dataset, question: Question, shape: Shape) -> Refusal? {
-  reason = try refusal(dataset, Question { ..question, shape })
-  if reason is :no_whole | :negative_shares(_) | :nothing_accumulates { reason } else { none }
+  plain = with_plain_chart(shape)
+  if shape == plain { return none }
+  reason = try any_refusal(dataset, Question { ..question, shape })
+  if reason is :no_whole | :negative_shares(_) | :nothing_accumulates { return reason }
+  if any_refusal(dataset, Question { ..question, shape: plain }) is none { reason } else { none }
+}
+
+// The same shape, with a chart that doesn't add its figures once more.
+fn with_plain_chart(shape: Shape) -> Shape {
+  match shape {
+    :ranking(ranking) => :ranking(Ranking { ..ranking, chart: :bars })
+    :trend(trend) if trend.chart == :running_total => :trend(Trend { ..trend, chart: :line })
+    else => shape
+  }
 }
 
 // The columns that hold numbers.
@@ -61,16 +78,9 @@ pub fn with_measure(dataset: Dataset, question: Question, measure: Text?) -> Que
 
 // A chart that doesn't suit the new summary gives way to the plain one.
 pub fn with_summary(dataset: Dataset, question: Question, summary: Summary) -> Question {
-  var changed = Question { ..question, summary }
-  if chart_refusal(dataset, changed, changed.shape) is not none {
-    match edit changed.shape {
-      :ranking(ranking) => ranking.chart = :bars
-      :trend(trend) => trend.chart = :line
-      :headline => {}
-    }
-  }
-
-  dated(dataset, changed)
+  plain = dated(dataset, Question { ..question, summary, shape: with_plain_chart(question.shape) })
+  if chart_refusal(dataset, plain, question.shape) is not none { return plain }
+  Question { ..plain, shape: question.shape }
 }
 
 pub fn with_date(dataset: Dataset, question: Question, date: Str) -> Question {
@@ -143,7 +153,6 @@ pub fn questions_for(dataset: Dataset, shape: Shape) -> List<Question> {
     }
 
     question = dated(dataset, question)
-    reason = refusal(dataset, question) else double_refusal(dataset, question)
-    if reason is none { question } else { none }
+    if any_refusal(dataset, question) is none { question } else { none }
   })
 }
