@@ -31,6 +31,8 @@ test "dates in a form that can't be read are still noticed" {
     "Term\n2023–24\n2024–25",
     "As of\nFY2025\nFY2026",
     "Report week\nW1\nW2",
+    "Edition\nYear 2025: A\nYear 2026: A",
+    "As of\n31.01.26 14:30\n28.02.26 9:05",
   )
   expect looks_like_dates(tables.read_table(text).columns[0], :category)
 }
@@ -46,6 +48,7 @@ test "nor are age bands, streets, numbered sections or wards" {
     "Street\n12 May Street\n40 March Road",
     "Section\n1.1.2\n1.2.1",
     "Ward\nW1\nW2",
+    "Park\nMay Hill: east\nMay Hill: west",
     "Bus\nQ44\nQ58",
     "Line\n555-201-1999\n555-201-2001",
     "Class\nYear 7\nYear 8",

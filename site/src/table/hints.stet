@@ -14,7 +14,7 @@ const joining_words = "fiscal calendar year ending of to at am pm st nd rd th m 
 // It's true of "March", "Q2 26", "FY2026", "2025–26", "31.01.26" and "Monday, March 9, 2026".
 pub fn hints_at_time(cell: Str) -> Bool {
   if cell.size > longest_hint { return false }
-  text = dates.cut_time(cell).0.lower_ascii()
+  text = without_clock(cell).lower_ascii()
   numbers = runs_of(text, byte => byte.is_digit())
 
   // In a short cell a year is enough, whatever words are beside it.
@@ -28,6 +28,11 @@ pub fn hints_at_time(cell: Str) -> Bool {
   words.any(word => names_period(word))
     or numbers.any(digits => has_year(digits))
     or is_numbered_date(text, words, numbers)
+}
+
+fn without_clock(cell: Str) -> Str {
+  (day, clock) = dates.cut_time(cell)
+  if clock.cut(':').0.parse_digits(10) is some(0..=24) { day } else { cell }
 }
 
 fn runs_of(text: Str, is_wanted: fn(u8) -> Bool) -> List<[u8]> {
