@@ -12,6 +12,26 @@ It's written in Stet, whose pages are experimental. It has been tried only in Ch
     stet prove
     stet release        # writes the site to site/dist
 
+## Open questions for the owner
+
+The first five can put a wrong figure on a page, with little or no warning.
+
+1. **Should the editor say which rows are totals?** A line called “Citywide” is added to the wards that
+   it sums, and a road closure of the kind “Total” is omitted. She can overrule neither.
+2. **Should she say what a snapshot is a level of?** A ward's population is added once for each row if
+   every row has an id, or if the offense has both a name and a code that are Categories. The search
+   for copies misses both, and only she could tell them from the capacities of several shelters.
+3. **Should she choose how numbers are written?** In a file with semicolons, 1.200 is read as 1.2. A
+   column that has both $ and € is added as one currency.
+4. **Should she say that a column is a time?** A snapshot is added across one that isn't recognized, as
+   described below. Fiscal years from 2000-01 to 2011-12 are taken for months.
+5. **Should one day's readings count as one date?** If two car parks are read a minute apart, “Latest
+   date” uses only the second, and says that it omitted the first.
+6. **Should a filter be enough to pick one time?** A snapshot by Year and Term is refused even for Fall
+   alone, as one by Year and Month is. For now, paste only that term's rows.
+7. **Should cells be limited?** A limit would stop the slow table at the end of the choices below, but
+   would refuse some that are allowed today.
+
 ## Using it
 
 A first visit opens on an example, with a link that brings in its next month.
@@ -92,12 +112,14 @@ points that a block draws. They're about calls that don't panic.
   missing column is broken, and so is a rate with a missing part. Carrying a page over to a new table
   changes no block's question and no column's role, and takes no column off a dictionary. After a
   column is reassigned, its blocks name the replacement, no block or rate names the old one, and the
-  other blocks ask what they did before. That the editor's buttons do just this is only tested.
+  other blocks ask what they did before. That a reassigned block changes in no other way, which role
+  the replacement gets, and that the editor's buttons do just this, are only tested.
 - **A page is exported only when it needs no attention.** Proved: there's a file exactly when the page
   has blocks, none is broken or flagged, and no column is waiting to be confirmed. The editor
-  downloads nothing else but a draft, by a proof that rests on Stet's experimental model of a page. A
-  column that's never been seen has to be confirmed, and a block that uses fewer rows than were noted
-  for it is flagged. Noting them when a table is pasted, and the other flags, are only tested.
+  downloads nothing else but a draft, by a proof that rests on Stet's experimental model of a page. An
+  update leaves each new column waiting to be confirmed, and a block that uses fewer rows than were
+  noted for it is flagged. Noting them when a table is pasted, the other flags, asking again about a
+  changed column, and when reassigning a column confirms it, are only tested.
 - **It doesn't keep those rules by refusing everything.** Proved: for a headline with no filter, it
   accepts a count's total, the combined rate of two counts, and the latest date of a snapshot that
   has a clear date and isn't repeated across a category. What it accepts there, it accepts with a
@@ -109,8 +131,9 @@ points that a block draws. They're about calls that don't panic.
 Everything else is only tested: reading cells, guessing kinds, rounding, the charts' pictures, the
 HTML, saving, and the editor. Headlines, rankings and trends are compared with a plain model, from the
 pasted text to the points and the omitted rows, on generated tables full of gaps. The refusals for two
-rows and the search for copied snapshots have models too. The scripts in test/ take the longest and
-the widest tables through the built page.
+rows and the search for copied snapshots have models too. Generated cases also try the spellings of
+dates and times, awkward cells, subtotals, and what next month's table may change. The scripts in test/
+take the longest and the widest tables through the built page.
 
 ## Choices where the brief was silent
 
@@ -131,9 +154,9 @@ the widest tables through the built page.
 - A snapshot that seems to be copied across a category, such as a ward's population on the row of each
   offense, isn't added across it. That's a guess from the values, and the editor can overrule it.
 - A snapshot is refused if rows of one date differ in a second column of dates. If that's the rest of
-  the date, as with Year and Month, put the whole date in one column, since marking it Other won't
-  get the months added. If it's a fact about each thing, such as Opened on, mark it Other, and keep the
-  column that names the things as a Category.
+  the date, as with Year and Month, put the whole date in one column. If it's a fact about each
+  thing, such as Opened on, mark it Other, and keep the column that names the things as a Category.
+  Don't mark Month as Other: one branch's January could then be added to another's February.
 - Two cells differ if their text does, so a blank differs from a name, and “north” from “North”.
 - In a table with no dates, a snapshot's average by row adds the rows first, so it's refused for the
   same pairs as its total.
