@@ -10,7 +10,7 @@ const latest_cardholders = Question { measure: "Cardholders", summary: :latest, 
 const latest_population = Question { measure: "Population", summary: :latest, date: "Month" }
 
 // A block's figures and its tally, or why it's broken.
-fn shown(dataset: Dataset, question: Question) -> Text {
+pub fn shown(dataset: Dataset, question: Question) -> Text {
   match reports.outcome_of(dataset, :question(question)) {
     :shown(report) => {
       :chart(_, series) = report.body else panic("a question has a chart")
