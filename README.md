@@ -162,6 +162,9 @@ take the longest and the widest tables through the built page.
   same pairs as its total.
 - Numbers are read as in English (1,234.5), to six decimal places. A cell such as “12,5” is unreadable,
   but “1.234” is taken as a little over one. Time zones in cells are ignored.
+- A column's currency is its commonest sign ($, €, £ or ¥), or on a tie the first of those to appear.
+  A cell with another sign is unreadable, and one with no sign is taken to be in that currency. The
+  editor can give such a column a word as its unit, but not another sign.
 - A table can have 3 MB and 100 columns. At that size, one of 110,000 rows took about six seconds to
   paste and open, and one of 50 categories and 49 snapshots about twelve. Rows aren't limited, and a
   short line is filled out with blanks, so 1.5 million lines of one digit under 100 names took a minute

@@ -16,6 +16,19 @@ pub fn is_currency_sign(text: Str) -> Bool { currency_signs.any(sign => sign == 
 // The currency sign that a cell such as "$1,200" or "-$5" is written with.
 pub fn currency_sign(cell: Str) -> Text? { currency_signs.first_where(sign => cell.contains(sign)) }
 
+// The commonest sign in these cells, or on a tie the first of those to appear.
+pub fn currency_of(cells: [Text]) -> Text? {
+  var counts = Map<Text, Int>()
+  for cell in cells {
+    if not cell.is_empty() and currency_sign(cell) is some(sign) {
+      counts.get_or_insert(sign, 0) += 1
+    }
+  }
+
+  most = try counts.values().max()
+  counts.keys().first_where(sign => counts[sign] == most)
+}
+
 // Reads a number such as "1,204", "-3.5", "$12" or "87.5%". Digits past the sixth decimal place
 // are rounded.
 pub fn read_amount(cell: Str) -> Amount? {

@@ -99,7 +99,10 @@ fn read_field(column: Column, role: Role) -> Field {
   field.looks_like_dates = guesses.looks_like_dates(column, role.kind)
   match role.kind {
     :count | :snapshot | :rate => {
-      field.amounts = column.cells.map(it => amounts.read_amount(it))
+      field.amounts = List.filled_by(column.cells.size, row => column.amount(row))
+
+      // A sign that was saved for an earlier table mustn't be put on this one's money.
+      if amounts.is_currency_sign(role.unit) { field.role.unit = column.currency else role.unit }
       field.has_dates_for_amounts =
         guesses.has_dates_for_amounts(column) and column.cells.any(cell => cell != column.cells[0])
     }

@@ -24,7 +24,7 @@ pub fn guess_role(table: Table, column: Column) -> Role {
   kind = guess_kind(column)
   var role = Role { kind, is_day_first: kind == :date and is_day_first(column) }
   if kind is :count | :rate { role = find_formula(table, column, kind == :rate) else role }
-  role.unit = sample_of(column).filter_map(cell => amounts.currency_sign(cell)).first() else ""
+  role.unit = column.currency else ""
   role
 }
 
@@ -113,10 +113,10 @@ fn find_formula(table: Table, column: Column, is_rate: Bool) -> Role? {
 
   // A wide table has thousands of pairs to try, so their cells are read beforehand.
   rows = first_filled_rows(column, 20)
-  rates = rows.map(row => read_rate(column.cells[row]))
+  rates = rows.map(row => read_rate(column, row))
   parts = table.columns.filter_map(it => {
     if it.name == column.name or guess_kind(it) is not :count | :snapshot { return none }
-    Part { name: it.name, amounts: rows.map(row => read_amount(it.cells[row])) }
+    Part { name: it.name, amounts: rows.map(row => it.amount(row)) }
   })
 
   for top in parts {
@@ -132,9 +132,9 @@ fn find_formula(table: Table, column: Column, is_rate: Bool) -> Role? {
 
 fn first_filled_rows(column: Column, limit: Int) -> List<Int> {
   var rows = List<Int>()
-  for row, cell in column.cells {
+  for row in 0..column.cells.size {
     if rows.size == limit { break }
-    if (read_amount(cell) else 0) != 0 { rows.push(row) }
+    if (column.amount(row) else 0) != 0 { rows.push(row) }
   }
 
   rows
@@ -144,7 +144,7 @@ fn first_filled_rows(column: Column, limit: Int) -> List<Int> {
 fn fits(rates: [WrittenRate?], top: Part, bottom: Part, per: Per) -> Bool {
   var hits = 0, misses = 0
   for at, rate in rates {
-    is_hit = is_quotient(rate, top.amounts[at], bottom.amounts[at], per) else continue
+    is_hit = agrees(rate, top.amounts[at], bottom.amounts[at], per) else continue
     if is_hit { hits += 1 } else { misses += 1 }
     if misses > 1 { return false }
   }
@@ -161,26 +161,22 @@ pub fn check_rate(table: Table, name: Str, role: Role) -> (Int, Int)? {
   bottom = try table.column(try role.denominator)
   verdicts = List.filled_by(
     table.row_count,
-    row => agrees(rate.cells[row], top.cells[row], bottom.cells[row], role.per),
+    row => agrees(read_rate(rate, row), top.amount(row), bottom.amount(row), role.per),
   )
   (verdicts.count(it => it == true), verdicts.count(it => it is not none))
 }
 
 // Whether a rate's cell is its numerator over its denominator, to as many places as it's written
 // with. It's none if the three can't be compared.
-fn agrees(rate: Str, numerator: Str, denominator: Str, per: Per) -> Bool? {
-  is_quotient(read_rate(rate), read_amount(numerator), read_amount(denominator), per)
-}
-
-fn is_quotient(rate: WrittenRate?, numerator: Amount?, denominator: Amount?, per: Per) -> Bool? {
+fn agrees(rate: WrittenRate?, numerator: Amount?, denominator: Amount?, per: Per) -> Bool? {
   (written, top, bottom) = (try rate, try numerator, try denominator)
   if bottom <= 0 { return none }
   exact = top * per.factor * amounts.one / bottom
   (exact - written.amount).abs() <= written.leeway
 }
 
-fn read_rate(cell: Str) -> WrittenRate? {
-  WrittenRate { amount: try read_amount(cell), leeway: half_of_last_place(cell) + 1 }
+fn read_rate(column: Column, row: Int) -> WrittenRate? {
+  WrittenRate { amount: try column.amount(row), leeway: half_of_last_place(column.cells[row]) + 1 }
 }
 
 fn half_of_last_place(cell: Str) -> Amount {

@@ -79,9 +79,10 @@ test "a rate that no two columns give is left without parts" {
 }
 
 test "a rate agrees with its parts to the places that it's written with" {
-  expect agrees("33%", "1", "3", :hundred) == true
-  expect agrees("33.0%", "1", "3", :hundred) == false
-  expect agrees("33%", "1", "0", :hundred) is none
+  (line, agreeing, compared) = each(("33%,1,3", 1, 1), ("33.0%,1,3", 0, 1), ("33%,1,0", 0, 0))
+  role = Role { kind: :rate, numerator: "Fires", denominator: "Homes", per: :hundred }
+  expect check_rate(tables.read_table("Rate,Fires,Homes\n{line}"), "Rate", role)
+    == (agreeing, compared)
 }
 
 test "each scale of a rate is found" {

@@ -1,12 +1,23 @@
 // Turns pasted text into a table of named columns. It doesn't know yet what any of them means.
 import csv
 import unicode
+import ./amounts { Amount }
 
 // The browser keeps about 5 MB for a site, and the table has to fit there with the page.
 pub const max_bytes = 3_000_000
 pub const max_columns = 100
 
-pub data Column { name: Text, cells: List<Text> }
+pub data Column { name: Text, cells: List<Text>, currency: Text? }
+
+// A cell in another currency than its column's is unreadable.
+pub fn Column.amount(self, row: Int) -> Amount? {
+  cell = @cells[row]
+  if @currency is some(own) and amounts.currency_sign(cell) is some(sign) and sign != own {
+    return none
+  }
+
+  amounts.read_amount(cell)
+}
 
 pub data Table { row_count: Size, columns: List<Column> }
   where columns.all(column => column.cells.size == row_count)
@@ -110,7 +121,7 @@ fn columns_of(headings: [Text], rows: [Row]) -> List<Column> {
     // A heading that was wrapped in its spreadsheet is still the same column.
     name = if heading.is_empty() { "Column {at + 1}" } else { heading.words().list().join(" ") }
     if columns.any(column => column.name == name) { fail Unreadable.repeated_name(name) }
-    columns.push(Column { name, cells })
+    columns.push(Column { name, currency: amounts.currency_of(cells), cells })
   }
 
   columns
