@@ -98,3 +98,17 @@ test "a CSV file may be padded with tabs" {
   text = each("ID,Ward,\tTrees\n7,North,\t12", "ID,Ward,Trees\t\n7,North,12\t")
   expect cells_of(text) == [["7"], ["North"], ["12"]]
 }
+
+fn short_lines(names: [Text], count: Int) -> Text { "{names.join(",")}{"\n1".repeat(count)}" }
+
+fn is_accepted(text: Str) -> Bool {
+  _ = read_table(text) catch _ { return false }
+  true
+}
+
+test "100 columns can have 30,000 short lines, and no more" {
+  set_time_limit(120s)
+  names = List.filled_by(100, at => Text("c{at}"))
+  expect read_table(short_lines(names, 30_000)).row_count == 30_000
+  expect not is_accepted(short_lines(names, 30_001))
+}
