@@ -48,6 +48,8 @@ pub fn Unreadable.message(self) -> Text {
 
 // Reads CSV, or the tab-separated text that a spreadsheet copies. The first line names the columns.
 pub fn read_table(text: Str) -> Table fails Unreadable {
+  claim if succeeds { result.row_count * result.columns.size <= 3_000_000 }
+
   if text.size > max_bytes { fail Unreadable.too_large }
   rows = read_rows(text) catch error {
     fail Unreadable.malformed(error.line, "{error.kind.message()}")
