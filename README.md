@@ -8,7 +8,7 @@ It's written in Stet, whose pages are experimental. It has been tried only in Ch
 
     stet run --watch    # serves it at http://127.0.0.1:8080
     stet test           # the page tests need Chromium
-    stet test --scripts # also runs the largest tables, apart from the one in slow/
+    stet test --scripts # also runs the largest tables
     stet prove
     stet release        # writes the site to site/dist
 
@@ -165,10 +165,12 @@ take the longest and the widest tables through the built page.
 - A column's currency is its commonest sign ($, €, £ or ¥), or on a tie the first of those to appear.
   A cell with another sign is unreadable, and one with no sign is taken to be in that currency. The
   editor can give such a column a word as its unit, but not another sign.
-- A table can have 3 MB and 100 columns. At that size, one of 110,000 rows took about six seconds to
-  paste and open, and one of 50 categories and 49 snapshots about twelve. Rows aren't limited, and a
-  short line is filled out with blanks, so 1.5 million lines of one digit under 100 names took a minute
-  and a half and 9 GB of memory.
+- A table can have 3 MB, 100 columns and 3,000,000 cells, which is its rows times its columns, since a
+  short line is filled out with blanks. At that size, one of 110,000 rows took about six seconds to
+  paste and open, and one of 50 categories and 49 snapshots about twelve. The most rows, 1.5 million,
+  took three seconds and 1 GB of memory. A table of over 150,000 lines isn't shown in the paste box.
+- A page that was saved with more cells than that gives the limit, and can be updated with a smaller
+  table. A draft file with more is refused.
 
 ## The code
 

@@ -50,6 +50,11 @@ view Page() {
         "The page that this browser had kept couldn't be read."
       </p>
     }
+    if work.attempt is :refused(problem) {
+      <p class="banner danger" role="alert">
+        "{problem.message()} Paste another to update this page."
+      </p>
+    }
     if work.has_save_failed {
       <p class="banner danger" role="alert">
         "This browser couldn't keep your changes. Save the draft before you leave."

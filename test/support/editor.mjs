@@ -5,6 +5,7 @@ import { join } from "node:path";
 // The limits that README.md gives.
 export const maxBytes = 3_000_000;
 export const maxColumns = 100;
+export const maxCells = 3_000_000;
 
 export const listOf = (size, make) => Array.from({ length: size }, (_, at) => make(at));
 export const sum = (rows, of) => rows.reduce((total, row) => total + of(row), 0);

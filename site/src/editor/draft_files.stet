@@ -10,6 +10,8 @@ import ./paste
 import ./place
 import ./work { Work }
 
+const not_a_draft = "That file isn't a draft that Preface saved."
+
 pub view DraftButtons() {
   <uploads.FileButton
     class="ghost icon"
@@ -39,18 +41,21 @@ pub fn save_draft() {
 action open_draft(file: File) {
   skip if running
 
-  opened = read_draft(await Files.read_text(file) else "") else {
-    toasts.show("That file isn't a draft that Preface saved.", kind: :error)
+  opened = json.try_decode<Work>(await Files.read_text(file) else "") else {
+    toasts.show(not_a_draft, kind: :error)
+    return
+  }
+
+  // An earlier release could save a table with too many cells.
+  _ = tables.read_table(opened.source) catch problem {
+    toasts.show(
+      if problem == :too_many_cells { problem.message() } else { not_a_draft },
+      kind: :error,
+    )
     return
   }
 
   if not await paste.confirm_replacing() { return }
   work.open(opened)
   place.show_top_of_page()
-}
-
-fn read_draft(text: Str) -> Work? {
-  opened = try json.try_decode<Work>(text)
-  _ = tables.read_table(opened.source) catch _ { return none }
-  opened
 }

@@ -32,3 +32,18 @@ test "a file that isn't a sound draft changes nothing" {
   )
   expect tab.is_visible("That file isn't a draft that Preface saved.") and tab.is_disabled("Undo")
 }
+
+test "a table with too many cells that an earlier release saved is refused with the limit" {
+  set_time_limit(120s)
+  tab = open_tab("/")
+  names = List.filled_by(100, at => "c{at}").join(",")
+  source = "{names}{`\n1`.repeat(30_001)}"
+  draft = `{"source":"` + source + `","draft":{"title":"Trees"}}`
+  open_file(tab, draft)
+  expect tab.has_text(css(".toast"), "more than 3,000,000 cells") and tab.is_disabled("Undo")
+
+  tab.store(:local, "work", draft)
+  tab.reload()
+  expect tab.has_text(css(".banner.danger"), "more than 3,000,000 cells")
+  expect tab.texts(css(".published h1")) == ["Trees"]
+}

@@ -8,7 +8,8 @@ import ../table/tables { Table, Unreadable }
 import ./place
 import ./work
 
-type Attempt = read(Table) | refused(Unreadable)
+// A browser takes gigabytes to lay out a million lines in a field.
+const max_lines_shown = 150_000
 
 pub var is_open = false
 
@@ -16,10 +17,11 @@ pub var is_open = false
 var text = ""
 var file_problem: Text? = none
 
-live attempt = try_reading(@text)
+live attempt = tables.try_reading(@text)
 
-fn try_reading(source: Str) -> Attempt {
-  :read(tables.read_table(source) catch problem { return :refused(problem) })
+fn is_too_long_to_show(source: Str) -> Bool {
+  source.bytes.count(byte => byte == '\n') > max_lines_shown
+    or source.bytes.count(byte => byte == '\r') > max_lines_shown
 }
 
 pub fn open(pasted: Text? = none) {
@@ -81,15 +83,7 @@ pub view PasteDialog() {
       "Copy the cells from a spreadsheet, or use a CSV file. The first line names the columns. Nothing leaves this browser."
     </p>
     <uploads.DropZone on.files={if value.first() is some(file) { read_file(file) }}>
-      <textarea
-        aria-label="Table text"
-        autofocus
-        spellcheck="false"
-        wrap="off"
-        placeholder="Month,District,Requests\n2026-01,Old Town,320\n2026-01,Harborside,251"
-        value={edit @text}
-        on.input={@file_problem = none}
-      ></textarea>
+      <TableText/>
     </uploads.DropZone>
     <div class="verdict" role="status">
       match @attempt {
@@ -100,6 +94,37 @@ pub view PasteDialog() {
     </div>
     <Buttons/>
   </dialog.Dialog>
+}
+
+view TableText() {
+  live is_hidden = is_too_long_to_show(@text)
+
+  fn set_text(source: Str) {
+    @text = source
+    @file_problem = none
+  }
+
+  <textarea
+    aria-label="Table text"
+    autofocus
+    spellcheck="false"
+    wrap="off"
+    placeholder={
+      if @is_hidden {
+        "This table has too many lines to show here.\nWhatever you paste or type will replace it."
+      } else {
+        "Month,District,Requests\n2026-01,Old Town,320\n2026-01,Harborside,251"
+      }
+    }
+    value={if @is_hidden { "" } else { @text }}
+    on.input={set_text(value)}
+    on.paste={
+      if is_too_long_to_show(event.text) {
+        event.prevent_default()
+        set_text(event.text)
+      }
+    }
+  ></textarea>
 }
 
 view Comparison(table: Table) {

@@ -80,3 +80,14 @@ test "dates can be read with the day first" {
   tab.click("The day comes first, so 3/9/2026 is in September")
   expect tab.is_visible("1 Feb 2026 to 1 Mar 2026")
 }
+
+test "a table with too many cells is refused, and its lines are kept out of the field" {
+  set_time_limit(120s)
+  tab = open_tab("/")
+  paste_table(tab, "{List.filled_by(100, at => "c{at}").join(",")}{"\n1".repeat(200_000)}")
+  expect tab.has_text(css(".verdict"), "more than 3,000,000 cells")
+  expect tab.value("Table text") == "" and tab.is_disabled("Update this page")
+  expect tab.is_disabled("Start a new page") and tab.is_disabled("Undo")
+  tab.paste("Table text", wards)
+  expect tab.texts(css(".verdict b")) == ["6 rows and 7 columns."]
+}

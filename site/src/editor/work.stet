@@ -37,7 +37,9 @@ pub live draft = @store.value.draft
 live roles = @draft.roles
 live contents = @draft.blocks.map(block => (block.id, block.content))
 
-pub live table = tables.read_table(@source) catch _ { Table { row_count: 0, columns: [] } }
+// An earlier release may have kept a table that this one refuses.
+pub live attempt = tables.try_reading(@source)
+pub live table = if @attempt is :read(it) { it } else { Table { row_count: 0, columns: [] } }
 pub live dataset = datasets.read_dataset(@table, @roles)
 
 // Each block's outcome, by its id.

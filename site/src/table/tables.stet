@@ -7,6 +7,9 @@ import ./amounts { Amount }
 pub const max_bytes = 3_000_000
 pub const max_columns = 100
 
+// A short line is filled out with blanks, so a table's bytes don't limit its cells.
+const max_cells = 3_000_000
+
 pub data Column { name: Text, cells: List<Text>, currency: Text? }
 
 // A cell in another currency than its column's is unreadable.
@@ -30,6 +33,7 @@ pub type Unreadable =
   | no_rows
   | too_large
   | too_many_columns
+  | too_many_cells
   | repeated_name(Text)
   | extra_cells(line: Int)
   | malformed(line: Int, reason: Text)
@@ -40,6 +44,7 @@ pub fn Unreadable.message(self) -> Text {
     :no_rows => "This is only one line. A table needs a line of column names, and rows under it."
     :too_large => "This table is over 3 MB, which is more than the browser can keep."
     :too_many_columns => "This table has more than {max_columns} columns."
+    :too_many_cells => "This table has more than {max_cells.with_commas()} cells, counting its rows times its columns."
     :repeated_name(name) => "Two columns are called “{name}”. Give each a name of its own."
     :extra_cells(line) => "Line {line} has more cells than there are column names."
     :malformed(line, reason) => "Line {line} can't be read: {reason}."
@@ -65,7 +70,16 @@ pub fn read_table(text: Str) -> Table fails Unreadable {
     fail Unreadable.extra_cells(row.line)
   }
 
-  Table { row_count: rows.size - 1, columns: columns_of(header.cells, rows[1..]) }
+  // This comes before the short lines are filled out, which is what takes the memory.
+  positions = positions_in_use(rows, width)
+  if (rows.size - 1) * positions.size > max_cells { fail Unreadable.too_many_cells }
+  Table { row_count: rows.size - 1, columns: columns_of(header.cells, rows[1..], positions) }
+}
+
+pub type Attempt = read(Table) | refused(Unreadable)
+
+pub fn try_reading(text: Str) -> Attempt {
+  :read(read_table(text) catch problem { return :refused(problem) })
 }
 
 data Row { line: Int, cells: List<Text> }
@@ -114,11 +128,23 @@ fn split_rows(text: Str, separator: csv.Separator, quotes: csv.QuoteMode) -> Spl
 // Whether it's likely to be what lay between two stray quotes.
 fn looks_joined(cell: Str) -> Bool { cell.has('\t') or cell.has('\n') and cell.is_blank() }
 
-fn columns_of(headings: [Text], rows: [Row]) -> List<Column> {
+// A position with neither a name nor any cells isn't a column.
+fn positions_in_use(rows: [Row], width: Size) -> List<Int> {
+  var is_used = List.filled(width, false)
+  for row in rows {
+    for at, cell in row.cells.first_items(width) {
+      if not cell.is_empty() { is_used[at] = true }
+    }
+  }
+
+  List.filled_by(width, at => at).filter(at => is_used[at])
+}
+
+fn columns_of(headings: [Text], rows: [Row], positions: [Int]) -> List<Column> {
   var columns = List<Column>()
-  for at, heading in headings {
+  for at in positions {
+    heading = headings[at]
     cells = rows.map(row => Text(row.cells.get(at) else ""))
-    if heading.is_empty() and cells.all(cell => cell.is_empty()) { continue }
 
     // A heading that was wrapped in its spreadsheet is still the same column.
     name = if heading.is_empty() { "Column {at + 1}" } else { heading.words().list().join(" ") }

@@ -101,14 +101,14 @@ test "a CSV file may be padded with tabs" {
 
 fn short_lines(names: [Text], count: Int) -> Text { "{names.join(",")}{"\n1".repeat(count)}" }
 
-fn is_accepted(text: Str) -> Bool {
-  _ = read_table(text) catch _ { return false }
-  true
-}
-
 test "100 columns can have 30,000 short lines, and no more" {
   set_time_limit(120s)
   names = List.filled_by(100, at => Text("c{at}"))
   expect read_table(short_lines(names, 30_000)).row_count == 30_000
-  expect not is_accepted(short_lines(names, 30_001))
+  expect read_table(short_lines(names, 30_001)) fails :too_many_cells
+}
+
+test "empty columns with no name don't count toward the limit on cells" {
+  names = List.filled_by(100, at => Text(if at == 0 { "Trees" } else { "" }))
+  expect read_table(short_lines(names, 30_001)).names() == ["Trees"]
 }
