@@ -45,6 +45,20 @@ pub const doubled_ward = """
 // The same table a month later, when the repeated row is no longer at the latest date.
 pub const once_doubled_ward = "{doubled_ward}\n2026-03,North,1200\n2026-03,South,4200"
 
+// Each month's Citywide line adds up its wards.
+pub const citywide = """
+  Month,Ward,Requests,Population
+  2026-01,North,30,1000
+  2026-01,South,70,4000
+  2026-01,Citywide,100,5000
+  2026-02,North,40,1100
+  2026-02,South,80,4100
+  2026-02,Citywide,120,5200
+  """
+
+// Here Total is a kind of closure, and not a sum.
+pub const closures = "Street,Closure,Days\nElm,Total,10\nOak,Partial,4\nAsh,Total,6"
+
 // Reads a table with the roles that the builder guesses, apart from the kinds in `marked`.
 pub fn dataset_of(text: Str, marked: [(Str, Kind)] = []) -> Dataset {
   dataset_with_roles(text, marked.map(((name, kind)) => (name, Role { kind })))

@@ -1,0 +1,62 @@
+// What the editor says under Columns about totals, levels and times, and what the page then shows.
+import test_tabs { BrowserTab, css, open_tab }
+import ../samples { citywide, closures }
+
+with test_tabs
+
+fn paste(tab: BrowserTab, text: Str, button: Str) {
+  tab.click("Paste a table")
+  tab.paste("Table text", text)
+  tab.click(button)
+}
+
+// A first page about a table, with the editor back under Columns.
+fn open_columns(text: Str) -> BrowserTab {
+  tab = open_tab("/")
+  paste(tab, text, "Start a new page")
+  tab.click("Confirm all and build the page")
+  tab.click("Columns")
+  tab
+}
+
+fn pick(tab: BrowserTab, field: Str, option: Str) {
+  tab.type(field, option)
+  tab.click(css("[role=option]", text: option))
+  tab.press("escape")
+}
+
+fn chips(tab: BrowserTab) -> List<Text> { tab.texts(css(".chip")) }
+
+// A block's figures and its tally, or why it's broken.
+fn shown(tab: BrowserTab, block: Str) -> Text {
+  tab.click("Page")
+  tab.click(block)
+  tab.texts(css(".is-selected :is(.pb-number, .pb-bars li, .pb-tally, .broken h2 + p)")).join(" | ")
+}
+
+fn open_citywide() -> BrowserTab {
+  tab = open_columns(citywide)
+  pick(tab, "Totals in Ward", "Citywide")
+  tab
+}
+
+test "a Citywide line that's marked as a total isn't added to its wards" {
+  tab = open_citywide()
+  expect chips(tab) == ["Citywide"]
+  expect shown(tab, "Headline: Requests") == "220 | Used 4 of 6 rows. Omitted 2 total lines."
+  expect shown(tab, "Ranking: Requests by ward").starts_with("South 150 | North 70 | Used 4 of 6")
+  expect shown(tab, "Headline: Population").starts_with("5,200 | Used 2 of 6 rows.")
+}
+
+test "closures of the kind Total are counted once they're unmarked, until that's undone" {
+  tab = open_columns(closures)
+  expect chips(tab) == ["Total"]
+  tab.click(css(".chip-remove"))
+  expect shown(tab, "Headline: Days") == "20 | Used 3 of 3 rows. Omitted 0."
+  tab.click("Undo")
+  expect shown(tab, "Headline: Days") == "4 | Used 1 of 3 rows. Omitted 2 total lines."
+  tab.click("Redo")
+  tab.click("Ranking: Days by street")
+  tab.type("Ranked by", "Closure")
+  expect shown(tab, "Ranking: Days by closure").starts_with("Total 16 | Partial 4 | Used 3 of 3")
+}
