@@ -100,7 +100,14 @@ table Measure | column: Text? | allowed: List<Summary> {
   per_person  | "Per 1000"    | [:latest]
 }
 
-data Ask { measure: Measure, summary: Summary, shape: Shape, is_by_day_only: Bool }
+// `totals` are the wards that count as total lines, once the editor has had her say.
+data Ask {
+  measure: Measure,
+  summary: Summary,
+  shape: Shape,
+  is_by_day_only: Bool,
+  totals: List<Text>,
+}
 
 fn Ask.is_allowed(self, lines: [Line]) -> Bool {
   is_sum = @measure is not :fixed_rate | :per_person and @summary != :average
@@ -128,7 +135,7 @@ fn Ask.label(self, line: Line) -> Text? {
 
 // Why a line can't be used, going by that line alone.
 fn Ask.objection(self, line: Line) -> Omission? {
-  if line.ward == "Total" { return :total_line }
+  if @totals.has(line.ward) { return :total_line }
   if @is_by_day_only and line.shift != "Day" { return :filtered_out }
   is_dated = @shape is :trend(_) or @summary == :latest or @measure == :people
   if is_dated and line.day.fault("Day") is some(fault) { return fault }
@@ -247,13 +254,22 @@ fn expect_outcome(outcome: reports.Outcome, lines: [Line], ask: Ask) {
   }))
 }
 
+// The wards that she marks, those that she unmarks, and the totals that this leaves.
+const verdicts_on_totals: List<(List<Text>, List<Text>, List<Text>)> = [
+  ([], [], ["Total"]),
+  (["Wb"], [], ["Total", "Wb"]),
+  ([], ["Total"], []),
+  (["Wa", "Wc"], ["Total"], ["Wa", "Wc"]),
+]
+
 // Asks for every summary of every measure, in this shape.
 fn expect_agreement(seed: u32, shape: Shape, is_by_day_only: Bool) {
   lines = draw_lines(seed)
+  (marked, unmarked, totals) = verdicts_on_totals[seed % 4]
   header = "Day,Ward,Shift,Asked,Fixed,People,Fixed rate,Per 1000,Site ID"
   dataset = dataset_with_roles("{header}\n{lines.map(line => line.text()).join("\n")}", [
     ("Day", Role { kind: :date }),
-    ("Ward", Role { kind: :category }),
+    ("Ward", Role { kind: :category, totals: marked, not_totals: unmarked }),
     ("Shift", Role { kind: :category }),
     ("Asked", Role { kind: :count }),
     ("Fixed", Role { kind: :count }),
@@ -267,7 +283,7 @@ fn expect_agreement(seed: u32, shape: Shape, is_by_day_only: Bool) {
     for summary in Summary.all {
       question = Question { shape, measure: measure.column, summary, date: "Day", filter }
       outcome = reports.outcome_of(dataset, :question(question))
-      expect_outcome(outcome, lines, Ask { measure, summary, shape, is_by_day_only })
+      expect_outcome(outcome, lines, Ask { measure, summary, shape, is_by_day_only, totals })
     }
   }
 }

@@ -51,6 +51,13 @@ pub fn outcome_of(dataset: Dataset, content: Content) -> Outcome {
       and report.used + report.omitted.sum(rows => rows.numbers.size) == dataset.row_count
   }
 
+  // Every block, even a dictionary, counts a row that's marked as a total as omitted.
+  claim if result is :shown(report) {
+    every row in 0..dataset.row_count {
+      if dataset.is_marked(row) { report.omitted.any(rows => rows.numbers.has(row + 1)) }
+    }
+  }
+
   // A question is shown just when it has an answer with a value in it, and then it's that answer
   // that's drawn and accounted for. So all that's claimed of an answer holds for the block.
   claim if content is :question(question) {

@@ -38,6 +38,15 @@ pub fn answer(dataset: Dataset, question: Question) -> Answer fails Refusal {
 
   claim if succeeds { result.omitted.all(reading => reading.omission is not none) }
 
+  // A row that's marked as a total is in no figure.
+  claim if succeeds {
+    every row in 0..dataset.row_count {
+      if dataset.is_marked(row) {
+        not uses_row(result.figures, row) and result.omitted.any(it => it.row == row)
+      }
+    }
+  }
+
   // A row is used only if it should be, in the figure of its own category and period. What's said
   // of an omitted row is true, so no good row is omitted.
   claim if succeeds { places_rows_rightly(dataset, question, result) }

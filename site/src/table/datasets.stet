@@ -55,6 +55,16 @@ pub type Dataset {
       every b in 0..@row_count { not doubles.is_double(@fields, date, a, b) }
     }
   }
+  claim every field in @fields {
+    every row, cell in field.cells {
+      if field.role.totals.has(cell) { @total_lines.has(row) }
+    }
+  }
+
+// Whether the editor has marked any of a row's values as a total.
+pub spec fn Dataset.is_marked(self, row: Int) -> Bool {
+  any field in @fields { field.cells.get(row) is some(cell) and field.role.totals.has(cell) }
+}
 
 pub fn Dataset.field(self, name: Str) -> read Field? { @fields.first_where(it => it.name == name) }
 pub fn Dataset.has(self, name: Str) -> Bool { @fields.any(field => field.name == name) }
@@ -68,6 +78,9 @@ pub fn Dataset.has_dates(self) -> Bool { @fields.any(field => field.holds_dates(
 
 // A column that has no role is read as Other.
 pub fn read_dataset(table: Table, roles: Map<Text, Role>) -> Dataset {
+  claim result.row_count == table.row_count and result.fields.size == table.columns.size
+  claim every at, column in table.columns { is_read_from(result.fields[at], column, roles) }
+
   var fields =
     table.columns.map(it => read_field(it, roles.get(it.name) else Role { kind: :other }))
   total_lines = find_total_lines(fields)
@@ -81,6 +94,13 @@ pub fn read_dataset(table: Table, roles: Map<Text, Role>) -> Dataset {
   free_of_doubles =
     dates_for_snapshots(fields).filter(date => doubles.find_double(fields, date, rows) is none)
   Dataset { row_count: table.row_count, fields, total_lines, free_of_doubles }
+}
+
+// It has the column's cells, and all that the editor has said of them but their unit.
+spec fn is_read_from(field: Field, column: Column, roles: Map<Text, Role>) -> Bool {
+  field.name == column.name
+    and field.cells == column.cells
+    and (if roles.get(column.name) is some(role) { Role { ..field.role, unit: role.unit } == role })
 }
 
 // The positions of the columns that a snapshot can be dated by, or just none if there are no dates.

@@ -32,6 +32,10 @@ pub data Role {
   numerator: Text? = none,
   denominator: Text? = none,
   per: Per = :hundred,
+  // The values that she has marked as totals, and the ones that the builder is wrong to take for
+  // totals. These hold whatever the column's kind.
+  totals: List<Text> = [],
+  not_totals: List<Text> = [],
 }
 
 pub Kind is Json
