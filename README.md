@@ -148,9 +148,10 @@ take the longest and the widest tables through the built page.
   shows, clears the flag. A trend's last point may change unflagged if its period has gained a later
   date, so a revision to its earlier rows then goes unnoticed.
 - “Latest date” is the last one with a usable row. A ranking compares every category at that date.
-- A row that says “Total” in its first column, a category or a date is omitted, and counted as such. So
-  is “North Total”, if that column also has “North”. A sum under another name, such as “Citywide”, or
-  in an Other column after the first, is added like any row, so take it out before pasting.
+- A row that says “Total” in its first column, a category or a date is taken for a total line. So is
+  “North Total”, if that column also has “North”. The editor can unmark those values, and can mark any
+  other value of a Category, such as “Citywide”, though not a blank. A mark holds even if its column is
+  then given another kind.
 - A snapshot that seems to be copied across a category, such as a ward's population on the row of each
   offense, isn't added across it. That's a guess from the values, and the editor can overrule it.
 - A snapshot is refused if rows of one date differ in a second column of dates. If that's the rest of

@@ -145,6 +145,9 @@
 .formula label { flex: 1 1 150px; font-size: 13px }
 .formula span { padding-bottom: 4px; font-size: 20px }
 .agreement { font-size: 13px }
+.setting { display: grid; gap: 4px; min-width: 0; font-size: 13px }
+.setting small { color: var(--muted-foreground) }
+.setting .multi-select { max-height: 10lh; overflow-y: auto }
 .column-words { display: flex; gap: 8px }
 .column-words input { flex: 1; min-width: 0 }
 .column-words input + input { flex: 0 0 110px }

@@ -6,6 +6,7 @@ import ../table/guesses
 import ../table/roles { Kind, Per, Role }
 import ./controls { ColumnSelect }
 import ./place
+import ./settings { Totals }
 import ./work
 
 pub view Columns() {
@@ -34,7 +35,7 @@ pub view Columns() {
         </div>
       }
     </dl>
-    for at, field in work.dataset.fields key field.name { <ColumnCard at={at} field={field}/> }
+    for field in work.dataset.fields key field.name { <ColumnCard field={field}/> }
   </main>
 }
 
@@ -48,7 +49,7 @@ fn confirm_all() {
   place.show(:page)
 }
 
-view ColumnCard(at: Int, field: Field) {
+view ColumnCard(field: Field) {
   live entry = dictionary.entry_for(work.dataset, field)
   live is_confirmed = not work.draft.unconfirmed.has(field.name)
 
@@ -56,7 +57,8 @@ view ColumnCard(at: Int, field: Field) {
 
   // To pick a kind is to confirm it.
   fn set_kind(kind: Kind) {
-    role = guesses.as_kind(work.table, work.table.columns[at], field.role, kind)
+    column = work.table.column(field.name) else panic("a field has a column")
+    role = guesses.as_kind(work.table, column, field.role, kind)
     work.change(draft => {
       draft.roles[field.name] = role
       draft.confirm(field.name)
@@ -99,6 +101,7 @@ view ColumnCard(at: Int, field: Field) {
         <DateOrder field={field} on.change={set_role(value)}/>
       }
       if not field.repeated_for.is_empty() { <Repeats field={field} on.change={set_role(value)}/> }
+      <Totals field={field} on.change={set_role(value)}/>
       <Wording field={field} on.change={set_role(value)}/>
     </div>
   </section>

@@ -1,5 +1,7 @@
 // The fields that the inspector and the column cards share.
 import icons { Icon }
+import unicode
+import widgets/combobox { Option }
 import ../rules/refusals { Refusal }
 import ./work
 
@@ -25,6 +27,43 @@ pub view ColumnSelect(
     }
     for name in names { <option value={name}>{name}</option> }
   </select>
+}
+
+const matches_listed = 50
+
+// Picks several of `values`, which may be thousands, so it lists only the best matches.
+pub view ValuePicker(
+  label: Str,
+  placeholder: Str,
+  chosen: [Text],
+  values: [Text],
+  on.change: List<Text>,
+) {
+  var query = ""
+  live listed = best_matches(values, chosen, @query)
+
+  <combobox.MultiSelect
+    aria-label={label}
+    placeholder={placeholder}
+    no_options="Nothing else matches."
+    chosen={chosen.map(as_option)}
+    options={@listed.map(as_option)}
+    on.search={@query = value}
+    on.change={on.change(value.map(option => option.value))}
+  />
+}
+
+fn as_option(value: Text) -> Option { Option { value, label: value } }
+
+// The shortest come first, so a value that's typed in full is always listed.
+fn best_matches(values: [Text], chosen: [Text], query: Str) -> List<Text> {
+  (taken, wanted) = (Set.of(chosen), unicode.lower(query.trim()))
+  var found = values.filter(value => not taken.has(value))
+  if not wanted.is_empty() {
+    found = found.filter(it => unicode.lower(it).contains(wanted)).sorted_by(it => it.size)
+  }
+
+  found.first_items(matches_listed)
 }
 
 // One of several options. A refused one can't be picked, and gives its reason in place of its hint.

@@ -25,7 +25,7 @@ fn pick(tab: BrowserTab, field: Str, option: Str) {
   tab.press("escape")
 }
 
-fn chips(tab: BrowserTab) -> List<Text> { tab.texts(css(".chip")) }
+fn chips(tab: BrowserTab) -> List<Text> { tab.texts(css(".chip")).map(it => it.replace(" ×", "")) }
 
 // A block's figures and its tally, or why it's broken.
 fn shown(tab: BrowserTab, block: Str) -> Text {
@@ -59,4 +59,24 @@ test "closures of the kind Total are counted once they're unmarked, until that's
   tab.click("Ranking: Days by street")
   tab.type("Ranked by", "Closure")
   expect shown(tab, "Ranking: Days by closure").starts_with("Total 16 | Partial 4 | Used 3 of 3")
+}
+
+test "a value is found among thousands, even if it's part of hundreds of others" {
+  set_time_limit(120s)
+  lines = List.filled_by(3000, at => "Stop {3000 - at},1")
+  tab = open_tab("/")
+  paste(tab, "Stop,Trees\n{lines.join("\n")}", "Start a new page")
+  tab.click("Stop is Category")
+  tab.type("Totals in Stop", "stop 1")
+  expect tab.count(css("[role=option]")) == 50 and tab.texts(css("[role=option]"))[0] == "Stop 1"
+}
+
+test "a total that the builder found among dates can be unmarked, and marked again" {
+  tab = open_columns("Month,Trees\n2026-01,1\n2026-02,2\nTotal,3")
+  tab.click(css(".chip-remove"))
+  expect tab.is_visible("You've unmarked Total.")
+  expect shown(tab, "Headline: Trees") == "6 | Used 3 of 3 rows. Omitted 0."
+  tab.click("Columns")
+  pick(tab, "Totals in Month", "Total")
+  expect shown(tab, "Headline: Trees") == "3 | Used 2 of 3 rows. Omitted 1 total line."
 }

@@ -14,7 +14,7 @@ pub fn entry_for(dataset: Dataset, field: Field) -> Entry {
   Entry {
     name: field.name,
     kind: field.role.kind,
-    usage: usage_of(dataset, field),
+    usage: usage_of(dataset, field) + (describe_totals(field) else ""),
     values: describe_values(dataset, field, rows) else "No values",
     gaps: describe_gaps(field, rows),
   }
@@ -32,6 +32,14 @@ fn usage_of(dataset: Dataset, field: Field) -> Text {
     :rate => "Never add or average it.{describe_formula(dataset, field) else ""}"
     :other => "Not for adding or averaging."
   }
+}
+
+// A reader who downloads the table can't tell these rows from the rest.
+fn describe_totals(field: Field) -> Text? {
+  if field.role.totals.is_empty() { return none }
+  values = Set.of(field.cells)
+  named = try wording.name_some(field.role.totals.filter(value => values.has(value)))
+  " Leave out the total lines: {named}."
 }
 
 fn describe_formula(dataset: Dataset, rate: Field) -> Text? {

@@ -1,4 +1,5 @@
-import ../samples { dataset_of, wards }
+import ../samples { citywide, dataset_of, dataset_with_roles, wards }
+import ../table/roles { Role }
 
 fn entries_of(text: Str) -> List<Entry> {
   dataset = dataset_of(text)
@@ -33,4 +34,12 @@ test "blank and unreadable cells are counted apart" {
   entries = entries_of("Ward,Trees,Notes\nA,1,\nB,2,\nC,,\nD,n/a,\nE,3,")
   expect entries.map(entry => entry.gaps) == ["", "1 blank, 1 unreadable", "5 blank"]
   expect entries.map(entry => entry.values) == ["A, B, C and 2 more", "1 to 3", "No values"]
+}
+
+test "a marked total is named, if the table has it, and is left out of the values" {
+  ward = Role { kind: :category, totals: ["Citywide", "All wards"] }
+  dataset = dataset_with_roles(citywide, [("Ward", ward)])
+  entries = dataset.fields.map(field => entry_for(dataset, field))
+  expect entries[1].usage == "Group or filter by it. Leave out the total lines: Citywide."
+  expect entries[1].values == "North, South" and entries[2].values == "30 to 80"
 }

@@ -23,10 +23,29 @@ pub data Field {
   divided_by: Text? = none,
   // The categories that a snapshot's value seems to be copied across.
   repeated_for: List<Text> = [],
+  // The values that the builder takes for totals, whatever the editor has said.
+  guessed_totals: List<Text> = [],
 }
 
 pub fn Field.amount(self, row: Int) -> Amount? { try @amounts.get(row) }
 pub fn Field.date(self, row: Int) -> Moment? { try @dates.get(row) }
+
+// The values that make a row a total line.
+pub fn Field.totals(self) -> List<Text> {
+  decided = Set.of(@role.totals + @role.not_totals)
+  @guessed_totals.filter(value => not decided.has(value)) + @role.totals
+}
+
+// Its role once the editor has made `values` its totals. A guess that she leaves alone isn't a
+// mark.
+pub fn Field.with_totals(self, values: [Text]) -> Role {
+  (before, now) = (Set.of(@totals()), Set.of(values))
+  Role {
+    ..@role,
+    totals: @role.totals.filter(it => now.has(it)) + values.filter(it => not before.has(it)),
+    not_totals: Set.of(@role.not_totals + @guessed_totals).keys().filter(it => not now.has(it)),
+  }
+}
 
 // Whether it holds dates, whatever the editor has called it.
 pub fn Field.holds_dates(self) -> Bool {
@@ -55,15 +74,19 @@ pub type Dataset {
       every b in 0..@row_count { not doubles.is_double(@fields, date, a, b) }
     }
   }
-  claim every field in @fields {
-    every row, cell in field.cells {
-      if field.role.totals.has(cell) { @total_lines.has(row) }
-    }
+  claim every field in @fields { has_marked_rows(@total_lines, field) }
+
+spec fn has_marked_rows(total_lines: Set<Int>, field: Field) -> Bool {
+  every row, cell in field.cells {
+    if field.role.totals.has(cell) { total_lines.has(row) }
   }
+}
 
 // Whether the editor has marked any of a row's values as a total.
 pub spec fn Dataset.is_marked(self, row: Int) -> Bool {
-  any field in @fields { field.cells.get(row) is some(cell) and field.role.totals.has(cell) }
+  any field in @fields {
+    field.cells.get(row) is some(cell) and field.role.totals.has(cell)
+  }
 }
 
 pub fn Dataset.field(self, name: Str) -> read Field? { @fields.first_where(it => it.name == name) }
@@ -83,6 +106,10 @@ pub fn read_dataset(table: Table, roles: Map<Text, Role>) -> Dataset {
 
   var fields =
     table.columns.map(it => read_field(it, roles.get(it.name) else Role { kind: :other }))
+  for at in 0..fields.size {
+    fields[at].guessed_totals = guess_totals(fields[at], at == 0)
+  }
+
   total_lines = find_total_lines(fields)
   repeated = repeats.find_repeats(fields, total_lines)
   for at in 0..fields.size {
@@ -175,20 +202,30 @@ fn divides(other: Field, date: Field, total_lines: Set<Int>) -> Bool {
 }
 
 fn find_total_lines(fields: [Field]) -> Set<Int> {
+  claim every field in fields { has_marked_rows(result, field) }
+
   var rows = Set<Int>()
   for at, field in fields {
-    // A spreadsheet puts the word in its first column, whatever that is.
-    if at > 0 and field.role.kind is not :category | :date { continue }
+    invariant every done in fields[..at] { has_marked_rows(rows, done) }
 
-    // Where every row says "Total", there are no other rows for them to add up.
-    if field.cells.all(cell => is_total_word(cell)) { continue }
-    values = Set.of(field.cells)
+    totals = Set.of(field.totals())
+    if totals.is_empty() { continue }
     for row, cell in field.cells {
-      if is_total_word(cell) or is_subtotal(cell, values) { rows.add(row) }
+      if totals.has(cell) { rows.add(row) }
     }
   }
 
   rows
+}
+
+fn guess_totals(field: Field, is_first: Bool) -> List<Text> {
+  // A spreadsheet puts the word in its first column, whatever that is.
+  if not is_first and field.role.kind is not :category | :date { return [] }
+
+  // Where every row says "Total", there are no other rows for them to add up.
+  if field.cells.all(cell => is_total_word(cell)) { return [] }
+  values = Set.of(field.cells)
+  values.keys().filter(value => is_total_word(value) or is_subtotal(value, values))
 }
 
 // "North Total" is a subtotal only if the column has a "North", since it could be a name.

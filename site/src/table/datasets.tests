@@ -1,4 +1,4 @@
-import ../samples { dataset_of, wards }
+import ../samples { dataset_of, dataset_with_roles, wards }
 
 test "cells are read by their column's role" {
   dataset = dataset_of(wards)
@@ -89,4 +89,24 @@ test "a table with subtotals put in has the rows that it had without them" (
   // Nor does a subtotal pass for a second month of the year.
   has_two_months = is_by_month and groups.any(((group, _)) => group != 0)
   expect (dataset.fields[1].divided_by is not none) == has_two_months
+}
+
+test "after any run of marks and unmarks, the total lines are those of the values that are shown" (
+  toggles: List<Group>,
+  kind: roles.Kind,
+) {
+  values: List<Text> = ["North", "North Total", "Total", "Citywide"]
+  text = "Ward\n{values.join("\n")}"
+  var role = Role { kind }, wanted = [false, true, true, false]
+  for at in toggles {
+    wanted[at] = not wanted[at]
+    field = dataset_with_roles(text, [("Ward", role)]).fields[0]
+    role =
+      field.with_totals(values.filter(value => wanted[values.find(value) else panic("it's there")]))
+  }
+
+  dataset = dataset_with_roles(text, [("Ward", role)])
+  rows = [0, 1, 2, 3].filter(row => wanted[row])
+  expect dataset.total_lines.keys().sorted() == rows
+  expect dataset.fields[0].totals().sorted() == rows.map(row => values[row]).sorted()
 }

@@ -31,7 +31,13 @@ pub fn guess_role(table: Table, column: Column) -> Role {
 // A role with the kind that the editor has picked, and a guess at what else that kind needs.
 pub fn as_kind(table: Table, column: Column, role: Role, kind: Kind) -> Role {
   if kind == :rate and role.numerator is none and find_formula(table, column, true) is some(rate) {
-    return Role { ..rate, unit: role.unit }
+    return Role {
+      ..role,
+      kind,
+      numerator: rate.numerator,
+      denominator: rate.denominator,
+      per: rate.per,
+    }
   }
 
   Role { ..role, kind, is_day_first: role.is_day_first or kind == :date and is_day_first(column) }

@@ -1,0 +1,32 @@
+// The fields under Columns where the editor says what no guess could be sure of.
+import ../publish/wording
+import ../table/datasets { Field }
+import ../table/roles { Role }
+import ./controls { ValuePicker }
+
+// In a column that isn't a Category, she can only correct what the builder has guessed.
+pub view Totals(field: Field, on.change: Role) {
+  live values = if field.role.kind == :category {
+    Set.of(field.cells).keys().filter(value => not value.is_empty())
+  } else {
+    field.guessed_totals
+  }
+
+  live totals = field.totals()
+
+  if not @values.is_empty() or not @totals.is_empty() {
+    <div class="setting">
+      <p>"Values that are totals of other rows"</p>
+      <ValuePicker
+        label="Totals in {field.name}"
+        placeholder="Find a value"
+        chosen={@totals}
+        values={@values}
+        on.change={on.change(field.with_totals(value))}
+      />
+      if wording.name_some(field.role.not_totals) is some(names) {
+        <small>"You've unmarked {names}."</small>
+      }
+    </div>
+  }
+}
