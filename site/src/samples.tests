@@ -59,6 +59,18 @@ pub const citywide = """
 // Here Total is a kind of closure, and not a sum.
 pub const closures = "Street,Closure,Days\nElm,Total,10\nOak,Partial,4\nAsh,Total,6"
 
+// An offense has both a name and a code, which hides that each ward's population is repeated.
+pub const statutes = """
+  Year,Ward,Offense,Statute,Crimes,Population,Crimes per 1000
+  2026,North,Theft,PC 484,10,1000,10.0
+  2026,North,Assault,PC 240,5,1000,5.0
+  2026,South,Theft,PC 484,20,4000,5.0
+  2026,South,Assault,PC 240,16,4000,4.0
+  """
+
+// Here it's each row's id that hides it.
+pub const cases = "Case ID,Ward,Population\n11,North,1000\n12,North,1000\n13,South,4000"
+
 // Reads a table with the roles that the builder guesses, apart from the kinds in `marked`.
 pub fn dataset_of(text: Str, marked: [(Str, Kind)] = []) -> Dataset {
   dataset_with_roles(text, marked.map(((name, kind)) => (name, Role { kind })))

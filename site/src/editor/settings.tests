@@ -1,6 +1,6 @@
 // What the editor says under Columns about totals, levels and times, and what the page then shows.
 import test_tabs { BrowserTab, css, open_tab }
-import ../samples { citywide, closures }
+import ../samples { cases, citywide, closures, statutes }
 
 with test_tabs
 
@@ -79,4 +79,50 @@ test "a total that the builder found among dates can be unmarked, and marked aga
   tab.click("Columns")
   pick(tab, "Totals in Month", "Total")
   expect shown(tab, "Headline: Trees") == "3 | Used 2 of 3 rows. Omitted 1 total line."
+}
+
+fn filter(tab: BrowserTab, column: Str, value: Str) {
+  tab.type("Only rows where", column)
+  tab.type("Filter value", value)
+}
+
+const ward_twice = "“Population” is a level of “Ward”, and rows 1 and 2 have the same, so it would be counted twice. "
+  + "Add a filter that keeps only one of them."
+
+test "a ward's population isn't added once for each offense" {
+  set_time_limit(120s)
+  tab = open_columns(statutes)
+  pick(tab, "What Population is a level of", "Ward")
+  expect shown(tab, "Headline: Crimes") == "51 | Used 4 of 4 rows. Omitted 0."
+  for (name, figure) in [("Population", "5,000"), ("Crimes per 1000", "6.00 per 1,000")] {
+    expect shown(tab, "Headline: {name}") == ward_twice
+    filter(tab, "Offense", "Theft")
+    expect shown(tab, "Headline: {name} (Theft)").starts_with("{figure} | Used 2 of 4 rows.")
+  }
+
+  tab.click("Ranking: Crimes by ward")
+  tab.type("Ranked by", "Offense")
+  tab.type("Show", "Crimes per 1000")
+  expect shown(tab, "Ranking: Crimes per 1000 by offense")
+    .starts_with("Theft 6.00 | Assault 4.20 |")
+  tab.type("Show", "Population")
+  expect tab.is_disabled("Shares of the whole") and not tab.is_disabled("Bars")
+}
+
+test "a ward's population isn't added once for each case, unless it's a level of the case too" {
+  set_time_limit(120s)
+  tab = open_columns(cases)
+  whole = "6,000 | Used 3 of 3 rows. Omitted 0."
+  expect shown(tab, "Headline: Population") == whole
+  for column in ["Case ID", "Ward"] {
+    tab.click("Columns")
+    pick(tab, "What Population is a level of", column)
+    expect shown(tab, "Headline: Population") == whole
+  }
+
+  tab.click("Columns")
+  tab.click(css(".chip:first-child .chip-remove"))
+  expect chips(tab) == ["Ward"] and shown(tab, "Headline: Population") == ward_twice
+  filter(tab, "Ward", "South")
+  expect shown(tab, "Headline: Population (South)").starts_with("4,000 | Used 1 of 3 rows.")
 }
