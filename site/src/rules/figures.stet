@@ -7,6 +7,7 @@ import ./questions { Question, Ranking, Shape }
 import ./readings { Group, Reading }
 import ./refusals { Refusal }
 import ./row_rules
+import ./sums
 
 // An exact value, which is only rounded when it's shown.
 pub data Fraction { top: i128, bottom: i128 } where bottom > 0
@@ -103,6 +104,11 @@ pub fn answer(dataset: Dataset, question: Question) -> Answer fails Refusal {
   // and numbers.
   claim if succeeds and plans.adds_snapshot(dataset, result.plan.method) {
     result.figures.all(figure => counts_nothing_twice(dataset, figure))
+  }
+
+  // No figure adds a snapshot twice for the thing that it's a level of, and nor does a ring.
+  claim if succeeds {
+    sums.never_adds(question, result.figures, (a, b) => sums.is_counted_twice(dataset, result.plan, a, b))
   }
 
   // What the columns allow is refused only for a snapshot, and only by naming a real double.

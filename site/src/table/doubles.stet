@@ -25,6 +25,16 @@ pub spec fn are_plainly_different(fields: [Field], date: Size?, a: Int, b: Int) 
   in_category or in_other and not in_dates
 }
 
+// Whether two rows of one date agree in all the columns that a snapshot is a level of.
+pub spec fn is_same_thing(fields: [Field], date: Size?, level_of: [Text], a: Int, b: Int) -> Bool {
+  a != b
+    and not level_of.is_empty()
+    and date_of(fields, date, a) == date_of(fields, date, b)
+    and every field in fields {
+      if level_of.has(field.name) { not differ(field, a, b) }
+    }
+}
+
 spec fn differ(field: Field, a: Int, b: Int) -> Bool { field.cells.get(a) != field.cells.get(b) }
 
 // Returns two of `rows` that are a double, in the order that they're listed.

@@ -28,6 +28,8 @@ pub data Role {
   is_day_first: Bool = false,
   // For a snapshot that looks as if it's repeated, but where each row really has its own value.
   is_equal_by_chance: Bool = false,
+  // For a snapshot: the columns that together name the thing that it's a level of, if she has said.
+  level_of: List<Text> = [],
   // For a rate.
   numerator: Text? = none,
   denominator: Text? = none,
