@@ -6,7 +6,7 @@ import ../table/guesses
 import ../table/roles { Kind, Per, Role }
 import ./controls { ColumnSelect }
 import ./place
-import ./settings { Totals }
+import ./settings { Level, Totals }
 import ./work
 
 pub view Columns() {
@@ -101,6 +101,7 @@ view ColumnCard(field: Field) {
         <DateOrder field={field} on.change={set_role(value)}/>
       }
       if not field.repeated_for.is_empty() { <Repeats field={field} on.change={set_role(value)}/> }
+      if field.role.kind == :snapshot { <Level field={field} on.change={set_role(value)}/> }
       <Totals field={field} on.change={set_role(value)}/>
       <Wording field={field} on.change={set_role(value)}/>
     </div>

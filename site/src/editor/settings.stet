@@ -3,6 +3,7 @@ import ../publish/wording
 import ../table/datasets { Field }
 import ../table/roles { Role }
 import ./controls { ValuePicker }
+import ./work
 
 // In a column that isn't a Category, she can only correct what the builder has guessed.
 pub view Totals(field: Field, on.change: Role) {
@@ -27,6 +28,24 @@ pub view Totals(field: Field, on.change: Role) {
       if wording.name_some(field.role.not_totals) is some(names) {
         <small>"You've unmarked {names}."</small>
       }
+    </div>
+  }
+}
+
+pub view Level(field: Field, on.change: Role) {
+  live names = work.dataset.names_of(:category) + work.dataset.names_of(:other)
+
+  if not @names.is_empty() or not field.role.level_of.is_empty() {
+    <div class="setting">
+      <p>"What it's a level of"</p>
+      <ValuePicker
+        label="What {field.name} is a level of"
+        placeholder="Pick one or more columns"
+        chosen={field.role.level_of}
+        values={@names}
+        on.change={on.change(Role { ..field.role, level_of: value })}
+      />
+      <small>"Two rows of one date that agree in all of these are never added together."</small>
     </div>
   }
 }

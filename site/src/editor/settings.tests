@@ -86,7 +86,7 @@ fn filter(tab: BrowserTab, column: Str, value: Str) {
   tab.type("Filter value", value)
 }
 
-const ward_twice = "“Population” is a level of “Ward”, and rows 1 and 2 have the same, so it would be counted twice. "
+const ward_twice = "“Population” is a level of “Ward”, and would be counted twice, since rows 1 and 2 have the same “Ward”. "
   + "Add a filter that keeps only one of them."
 
 test "a ward's population isn't added once for each offense" {

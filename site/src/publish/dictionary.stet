@@ -14,7 +14,7 @@ pub fn entry_for(dataset: Dataset, field: Field) -> Entry {
   Entry {
     name: field.name,
     kind: field.role.kind,
-    usage: usage_of(dataset, field) + (describe_totals(field) else ""),
+    usage: ([usage_of(dataset, field)] + cautions_for(dataset, field)).join(" "),
     values: describe_values(dataset, field, rows) else "No values",
     gaps: describe_gaps(field, rows),
   }
@@ -34,12 +34,23 @@ fn usage_of(dataset: Dataset, field: Field) -> Text {
   }
 }
 
-// A reader who downloads the table can't tell these rows from the rest.
+// What the editor has said that a reader couldn't tell from the table.
+fn cautions_for(dataset: Dataset, field: Field) -> List<Text> {
+  snapshots = dataset.snapshots_behind(field.name)
+  levels = snapshots.filter_map(name => describe_level(try dataset.field(name)))
+  levels + [describe_totals(field)].filter_map(it => it)
+}
+
+fn describe_level(snapshot: Field) -> Text? {
+  if snapshot.role.level_of.is_empty() { return none }
+  "Count {snapshot.name} only once for each {snapshot.role.level_of.join(" and ")}."
+}
+
 fn describe_totals(field: Field) -> Text? {
   if field.role.totals.is_empty() { return none }
   values = Set.of(field.cells)
   named = try wording.name_some(field.role.totals.filter(value => values.has(value)))
-  " Leave out the total lines: {named}."
+  "Leave out the total lines: {named}."
 }
 
 fn describe_formula(dataset: Dataset, rate: Field) -> Text? {

@@ -1,4 +1,4 @@
-import ../samples { citywide, dataset_of, dataset_with_roles, wards }
+import ../samples { citywide, dataset_of, dataset_with_roles, statutes, wards }
 import ../table/roles { Role }
 
 fn entries_of(text: Str) -> List<Entry> {
@@ -42,4 +42,12 @@ test "a marked total is named, if the table has it, and is left out of the value
   entries = dataset.fields.map(field => entry_for(dataset, field))
   expect entries[1].usage == "Group or filter by it. Leave out the total lines: Citywide."
   expect entries[1].values == "North, South" and entries[2].values == "30 to 80"
+}
+
+test "a snapshot and its rate both say what it's a level of" {
+  population = Role { kind: :snapshot, level_of: ["Ward"] }
+  dataset = dataset_with_roles(statutes, [("Population", population)])
+  usages = dataset.fields.map(field => entry_for(dataset, field).usage)
+  expect usages.map(usage => usage.ends_with(" Count Population only once for each Ward."))
+    == [false, false, false, false, false, true, true]
 }

@@ -5,6 +5,7 @@ import ./figures
 import ./plans { refusal }
 import ./questions { Question, Ranking, Shape, Summary, Trend }
 import ./refusals { Refusal }
+import ./sums
 
 // A new trend takes the shortest step that gives no more points than this.
 const comfortable_points = 60
@@ -25,10 +26,13 @@ pub fn choice_refusal(dataset: Dataset, question: Question, summary: Summary) ->
     else double_refusal(dataset, with_summary(dataset, question, summary))
 }
 
-// The figures are worked out only if there may be a double among their rows.
+// The figures are worked out only if two of their rows may be refused.
 fn double_refusal(dataset: Dataset, question: Question) -> Refusal? {
   plan = plans.plan(dataset, question) catch _ { return none }
-  if plans.snapshot_at_risk(dataset, plan) is none { return none }
+  if plans.snapshot_at_risk(dataset, plan) is none and not sums.may_refuse(dataset, plan) {
+    return none
+  }
+
   _ = figures.answer(dataset, question) catch reason { return reason }
   none
 }

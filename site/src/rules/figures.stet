@@ -108,12 +108,19 @@ pub fn answer(dataset: Dataset, question: Question) -> Answer fails Refusal {
 
   // No figure adds a snapshot twice for the thing that it's a level of, and nor does a ring.
   claim if succeeds {
-    sums.never_adds(question, result.figures, (a, b) => sums.is_counted_twice(dataset, result.plan, a, b))
+    sums.never_adds(
+      question,
+      result.figures,
+      (a, b) => sums.is_counted_twice(dataset, result.plan, a, b),
+    )
   }
 
-  // What the columns allow is refused only for a snapshot, and only by naming a real double.
+  // What the columns allow is refused only for a snapshot, and only by naming two rows that
+  // really mustn't be added.
   claim if plans.plan(dataset, question) returns chosen {
-    if fails refusal { names_a_double(dataset, chosen, refusal) }
+    if fails refusal {
+      names_a_double(dataset, chosen, refusal) or sums.is_true_refusal(dataset, chosen, refusal)
+    }
   }
 
   // It shows the first figures of the full answer, as many as it has places for. If it's refused
@@ -122,7 +129,13 @@ pub fn answer(dataset: Dataset, question: Question) -> Answer fails Refusal {
     if answer_in_full(dataset, question, chosen) returns full {
       spec shown = full.figures[..places_for(question.shape, full.figures.size)]
       (if succeeds { result.figures == shown })
-        and (if fails refusal { names_rows_of(shown, refusal) })
+        and (if fails refusal {
+          if refusal is :snapshot_doubled(_, _, _) {
+            names_rows_of(shown, refusal)
+          } else {
+            sums.names_rows_added(question, shown, refusal)
+          }
+        })
     }
   }
 
@@ -139,7 +152,8 @@ pub fn answer(dataset: Dataset, question: Question) -> Answer fails Refusal {
   var given = answer_in_full(dataset, question, plan)
   given.omitted.append(cut_off(edit given.figures, question.shape))
 
-  // This comes last, since it's only now known which rows a ranking omits.
+  // These come last, since it's only now known which rows a ranking omits.
+  sums.check(dataset, question, plan, given.figures)
   check_doubles(dataset, plan, given.figures)
   proof without_doubles(dataset, plan, given.figures)
   given

@@ -16,6 +16,7 @@ pub type Refusal =
   | snapshot_in_rate(rate: Text, snapshot: Text)
   | snapshot_repeated(snapshot: Text, category: Text)
   | snapshot_doubled(snapshot: Text, row: Int, other_row: Int)
+  | counted_twice(snapshot: Text, level_of: List<Text>, row: Int, other_row: Int)
   | no_date
   | divided_date(snapshot: Text, date: Text, other: Text)
   | step_too_short(date: Text, grain: Grain)
@@ -40,6 +41,10 @@ pub fn Refusal.explanation(self) -> Text {
     :snapshot_in_rate(_, snapshot) => "This would add “{snapshot}”, a snapshot, across dates."
     :snapshot_repeated(snapshot, category) => "“{snapshot}” is repeated for each “{category}”, so adding it would count it several times. Keep only the rows of one “{category}”."
     :snapshot_doubled(snapshot, row, other_row) => "“{snapshot}” would be added over rows {row + 1} and {other_row + 1}, which may be the same thing counted twice. Mark the column that tells them apart as a Category, put the whole date in one column, or remove the repeated row."
+    :counted_twice(snapshot, level_of, row, other_row) => {
+      columns = level_of.map(name => "“{name}”").join(" and ")
+      "“{snapshot}” is a level of {columns}, and would be counted twice, since rows {numbers_of(row, other_row)} have the same {columns}. Add a filter that keeps only one of them."
+    }
     :no_date => "This needs a column that's marked as a date."
     :divided_date(snapshot, date, other) =>
       "Rows with one “{date}” differ in “{other}”, so “{snapshot}” would be added across dates."
@@ -48,4 +53,8 @@ pub fn Refusal.explanation(self) -> Text {
     :negative_shares(column) => "“{column}” has negative values, which can't be shares of a whole."
     :nothing_accumulates => "Only the totals of a count build up from one date to the next."
   }
+}
+
+fn numbers_of(row: Int, other_row: Int) -> Text {
+  "{min(row, other_row) + 1} and {max(row, other_row) + 1}"
 }

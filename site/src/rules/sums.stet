@@ -4,6 +4,79 @@ import ../table/doubles
 import ./figures { Figure }
 import ./plans { Plan }
 import ./questions { Question }
+import ./refusals { Refusal }
+
+pub fn check(dataset: Dataset, question: Question, plan: Plan, figures: [Figure]) fails Refusal {
+  claim if succeeds {
+    never_adds(question, figures, (a, b) => is_counted_twice(dataset, plan, a, b))
+  }
+
+  claim if fails refusal { is_true_refusal(dataset, plan, refusal) }
+  claim if fails refusal { names_rows_added(question, figures, refusal) }
+
+  if not may_refuse(dataset, plan) { return }
+  if question.has_shares() {
+    check_sum(dataset, plan, figures.flat_map(figure => figure.readings.map(it => Int(it.row))))
+  } else {
+    for figure in figures {
+      check_sum(dataset, plan, figure.readings.map(it => Int(it.row)))
+    }
+  }
+}
+
+// Whether the editor has said anything that this plan's rows have to be searched for.
+pub fn may_refuse(dataset: Dataset, plan: Plan) -> Bool {
+  has_level(dataset, plan.method.top) or has_level(dataset, plan.method.bottom)
+}
+
+fn has_level(dataset: Dataset, position: Size?) -> Bool {
+  role = dataset.fields[position else return false].role
+  role.kind == :snapshot and not role.level_of.is_empty()
+}
+
+fn check_sum(dataset: Dataset, plan: Plan, rows: [Int]) fails Refusal {
+  claim if succeeds {
+    every a in rows {
+      every b in rows { not is_counted_twice(dataset, plan, a, b) }
+    }
+  }
+
+  claim if fails refusal {
+    is_true_refusal(dataset, plan, refusal)
+      and rows_named(refusal) is some((a, b))
+      and rows.has(a)
+      and rows.has(b)
+  }
+
+  check_level(dataset, plan, plan.method.top, rows)
+  check_level(dataset, plan, plan.method.bottom, rows)
+}
+
+fn check_level(dataset: Dataset, plan: Plan, position: Size?, rows: [Int]) fails Refusal {
+  field = dataset.fields[position else return]
+  if field.role.kind != :snapshot { return }
+  level_of = field.role.level_of
+  if doubles.find_same_thing(dataset.fields, plan.date, level_of, rows) is some((row, other_row)) {
+    fail Refusal.counted_twice(field.name, level_of, row, other_row)
+  }
+}
+
+// Whether the two rows that it names are what it says they are.
+pub spec fn is_true_refusal(dataset: Dataset, plan: Plan, refusal: Refusal) -> Bool {
+  :counted_twice(_, _, a, b) = refusal else return false
+  is_counted_twice(dataset, plan, a, b)
+}
+
+// Whether they would have been added together.
+pub spec fn names_rows_added(question: Question, figures: [Figure], refusal: Refusal) -> Bool {
+  pair = rows_named(refusal) else return false
+  not never_adds(question, figures, (a, b) => (a, b) == pair)
+}
+
+spec fn rows_named(refusal: Refusal) -> (Int, Int)? {
+  :counted_twice(_, _, a, b) = refusal else return none
+  (a, b)
+}
 
 // Whether `is_wrong` is false of every two rows in one figure, or in the whole of shares.
 pub spec fn never_adds(

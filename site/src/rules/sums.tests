@@ -89,19 +89,20 @@ test "a level refuses just the blocks that would add one thing twice" (
       continue
     }
 
-    var expected = List<(Text, List<Text>, Int, Int)>()
+    var expected = List<Refusal>()
     for (name, columns) in levels {
       if columns.is_empty() or name == "Staff" and question.measure == "People" { continue }
       for (a, b) in pairs_in(question, before) {
         if is_dated and lines[a].year != lines[b].year { continue }
         if columns.all(at => lines[a].labels[at] == lines[b].labels[at]) {
-          expected.push((name, columns.map(at => label_names[at]), a, b))
+          names = columns.map(at => label_names[at])
+          expected.extend([:counted_twice(name, names, a, b), :counted_twice(name, names, b, a)])
         }
       }
     }
 
     after = figures.answer(dataset, question) catch refusal {
-      expect not expected.is_empty()
+      expect expected.has(refusal)
       continue
     }
 

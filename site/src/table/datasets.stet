@@ -96,6 +96,13 @@ pub fn Dataset.names_of(self, kind: roles.Kind) -> List<Text> {
   @fields.filter_map(field => if field.role.kind == kind { field.name } else { none })
 }
 
+// The snapshots that a column's figures are made from: itself, or a rate's parts.
+pub fn Dataset.snapshots_behind(self, name: Str) -> List<Text> {
+  role = (@field(name) else return []).role
+  parts: List<Text?> = if role.kind == :rate { [role.numerator, role.denominator] } else { [name] }
+  @names_of(:snapshot).filter(snapshot => parts.has(snapshot))
+}
+
 // Whether any column holds dates, whatever the editor has called it.
 pub fn Dataset.has_dates(self) -> Bool { @fields.any(field => field.holds_dates()) }
 

@@ -108,6 +108,45 @@ pub fn find_double(fields: [Field], date: Size?, rows: [Int]) -> (Int, Int)? {
   none
 }
 
+// Returns two of `rows` that are the same thing.
+pub fn find_same_thing(fields: [Field], date: Size?, level_of: [Text], rows: [Int]) -> (Int, Int)? {
+  claim if result is some((a, b)) {
+    rows.has(a) and rows.has(b) and is_same_thing(fields, date, level_of, a, b)
+  } else {
+    every a in rows {
+      every b in rows { not is_same_thing(fields, date, level_of, a, b) }
+    }
+  }
+
+  if level_of.is_empty() { return none }
+  columns = positions_of(fields, it => level_of.has(it.name))
+  var first_rows = Map<(Moment?, List<Text?>), Int>()
+  for at, row in rows {
+    invariant every key, it in first_rows {
+      rows[..at].has(it) and key == (date_of(fields, date, it), cells_of(fields, columns, it))
+    }
+
+    invariant every done in rows[..at] {
+      first_rows.get((date_of(fields, date, done), cells_of(fields, columns, done))) == done
+    }
+
+    thing = (date_of(fields, date, row), cells_of(fields, columns, row))
+    first = copy first_rows.get_or_insert(thing, row)
+    if first != row {
+      proof compare_cells(fields, columns, first, row)
+      return (first, row)
+    }
+  }
+
+  prove every a in rows {
+    every b in rows { not is_same_thing(fields, date, level_of, a, b) }
+  } by {
+    compare_cells(fields, columns, a, b)
+  }
+
+  none
+}
+
 spec fn differ_in(fields: [Field], positions: [Int], a: Int, b: Int) -> Bool {
   any at in positions { fields.get(at) is some(field) and differ(field, a, b) }
 }
