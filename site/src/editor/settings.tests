@@ -1,6 +1,6 @@
 // What the editor says under Columns about totals, levels and times, and what the page then shows.
 import test_tabs { BrowserTab, css, open_tab }
-import ../samples { cases, citywide, closures, statutes }
+import ../samples { cases, citywide, closures, rounds, routes, statutes }
 
 with test_tabs
 
@@ -125,4 +125,40 @@ test "a ward's population isn't added once for each case, unless it's a level of
   expect chips(tab) == ["Ward"] and shown(tab, "Headline: Population") == ward_twice
   filter(tab, "Ward", "South")
   expect shown(tab, "Headline: Population (South)").starts_with("4,000 | Used 1 of 3 rows.")
+}
+
+test "cardholders aren't added across a round that's called a time, until that's taken back" {
+  tab = open_columns(rounds)
+  expect not tab.is_checked("Round is a time") and not tab.is_visible("Year is a time")
+  tab.click("Round is a time")
+  expect shown(tab, "Headline: Cardholders")
+    == "Rows with one “Year” differ in “Round”, so “Cardholders” would be added across dates."
+  tab.click("Columns")
+  tab.click("Round is a time")
+  expect shown(tab, "Headline: Cardholders") == "10,010 | Used 2 of 2 rows. Omitted 0."
+}
+
+test "households are added across a collection day that isn't a time" {
+  tab = open_columns(routes)
+  expect tab.is_checked("Collection day is a time")
+  tab.click("Collection day is a time")
+  tab.click("Page")
+  tab.click("Add a headline")
+  expect shown(tab, "Headline: Households") == "600 | Used 3 of 3 rows. Omitted 0."
+  tab.click("Add a ranking")
+  tab.type("Ranked by", "Collection day")
+  expect shown(tab, "Ranking: Households by collection day")
+    .starts_with("Monday 400 | Tuesday 200 |")
+}
+
+test "one branch's months aren't added, even if they're said not to be a time" {
+  tab = open_columns(
+    rounds.replace("Round", "Month").replace("First", "Jan").replace("Second", "Feb")
+  )
+  tab.click("Month is a time")
+  tab.click("Page")
+  tab.click("Headline: Rows")
+  tab.type("Show", "Cardholders")
+  expect shown(tab, "Headline: Cardholders")
+    .starts_with("“Cardholders” would be added over rows 1 and 2,")
 }
