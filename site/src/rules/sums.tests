@@ -13,8 +13,8 @@ type Lines = List<Line> where 1 <= it.size <= 6
 const label_names: List<Text> = ["Ward", "Offense", "Site"]
 
 // Each row has an id, so that none is a double.
-fn read_lines(lines: [Line], is_dated: Bool, said: [(Str, Role)]) -> Dataset {
-  var text = "ID,Ward,Offense,Site,Staff,People,Rate{if is_dated { ",Year" } else { "" }}"
+fn read_lines(lines: [Line], is_dated: Bool, said: [(Str, Role)], site: Str = "Site") -> Dataset {
+  var text = "ID,Ward,Offense,{site},Staff,People,Rate{if is_dated { ",Year" } else { "" }}"
   for at, line in lines {
     people = if line.people is some(number) { "{number + 1}" } else { "" }
     year = if is_dated { ",202{line.year}" } else { "" }
@@ -107,5 +107,55 @@ test "a level refuses just the blocks that would add one thing twice" (
     }
 
     expect expected == [] and after == before
+  }
+}
+
+test "a column that's called a time is treated as a recognized one, and is never added across" (
+  lines: Lines,
+  is_dated: Bool,
+  is_category: Bool,
+) {
+  role = Role { kind: if is_category { :category } else { :other } }
+  dataset = read_lines(lines, is_dated, [("Site", Role { ..role, is_time: true })])
+  recognized = read_lines(lines, is_dated, [("Day", role)], site: "Day")
+  for question in all_questions(is_dated) {
+    before = figures.answer(recognized, question) catch _ {
+      expect not is_answered(dataset, question)
+      continue
+    }
+
+    across = pairs_in(question, before).filter(
+      ((a, b)) => lines[a].year == lines[b].year and lines[a].labels[2] != lines[b].labels[2]
+    )
+    expect is_answered(dataset, question) == across.is_empty()
+    if across.is_empty() { expect figures.answer(dataset, question) == before }
+  }
+}
+
+test "rows that differ in a fact are added just when another Category tells them apart" (
+  lines: Lines,
+  is_dated: Bool,
+  kind: roles.Kind,
+) {
+  if kind == :date { return }
+  dataset = read_lines(lines, is_dated, [("Day", Role { kind, is_time: false })], site: "Day")
+  plain = read_lines(lines, is_dated, [])
+  expect dataset.has_dates() == is_dated
+  for question in all_questions(is_dated) {
+    before = figures.answer(plain, question) catch _ {
+      expect not is_answered(dataset, question)
+      continue
+    }
+
+    used = before.figures.flat_map(figure => figure.readings.map(it => lines[it.row]))
+    has_unclear_pair = used.any(
+      a => used.any(
+        b => (a.year == b.year or not is_dated)
+          and a.labels[..2] == b.labels[..2]
+          and a.labels[2] != b.labels[2]
+      )
+    )
+    expect is_answered(dataset, question) == not has_unclear_pair
+    if not has_unclear_pair { expect figures.answer(dataset, question) == before }
   }
 }

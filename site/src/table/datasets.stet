@@ -104,7 +104,11 @@ pub fn Dataset.snapshots_behind(self, name: Str) -> List<Text> {
 }
 
 // Whether any column holds dates, whatever the editor has called it.
-pub fn Dataset.has_dates(self) -> Bool { @fields.any(field => field.holds_dates()) }
+pub fn Dataset.has_dates(self) -> Bool {
+  claim if @fields.any(field => field.role.is_called_time()) { result }
+
+  @fields.any(field => field.holds_dates())
+}
 
 // A column that has no role is read as Other.
 pub fn read_dataset(table: Table, roles: Map<Text, Role>) -> Dataset {

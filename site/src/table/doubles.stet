@@ -35,6 +35,12 @@ pub spec fn is_same_thing(fields: [Field], date: Size?, level_of: [Text], a: Int
     }
 }
 
+// Whether two rows of one date differ in a column that the editor has called a time.
+pub spec fn are_at_two_times(fields: [Field], date: Size?, a: Int, b: Int) -> Bool {
+  date_of(fields, date, a) == date_of(fields, date, b)
+    and any field in fields { field.role.is_called_time() and differ(field, a, b) }
+}
+
 spec fn differ(field: Field, a: Int, b: Int) -> Bool { field.cells.get(a) != field.cells.get(b) }
 
 // Returns two of `rows` that are a double, in the order that they're listed.

@@ -24,6 +24,9 @@ pub data Role {
   kind: Kind,
   // A currency sign, or a word.
   unit: Text = "",
+  // For any kind but a date: whether she says that it's a time, or instead a fact about each thing.
+  // With none, the builder's guess stands.
+  is_time: Bool? = none,
   // For a date.
   is_day_first: Bool = false,
   // For a snapshot that looks as if it's repeated, but where each row really has its own value.
@@ -39,6 +42,8 @@ pub data Role {
   totals: List<Text> = [],
   not_totals: List<Text> = [],
 }
+
+pub fn Role.is_called_time(self) -> Bool { @is_time == true and @kind != :date }
 
 pub Kind is Json
 pub Per is Json
