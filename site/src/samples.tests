@@ -72,7 +72,8 @@ pub const statutes = """
 pub const cases = "Case ID,Ward,Population\n11,North,1000\n12,North,1000\n13,South,4000"
 
 // The builder doesn't take Round for a time, though it is one.
-pub const rounds = "Year,Round,Branch,Cardholders\n2026,First,Central,5000\n2026,Second,Central,5010"
+pub const rounds =
+  "Year,Round,Branch,Cardholders\n2026,First,Central,5000\n2026,Second,Central,5010"
 
 // It takes Collection day for one, though that's a fact about each route.
 pub const routes = "Route,Collection day,Households\nR1,Monday,100\nR2,Tuesday,200\nR3,Monday,300"

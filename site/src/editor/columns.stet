@@ -6,7 +6,7 @@ import ../table/guesses
 import ../table/roles { Kind, Per, Role }
 import ./controls { ColumnSelect }
 import ./place
-import ./settings { Level, Totals }
+import ./settings { Level, Time, Totals }
 import ./work
 
 pub view Columns() {
@@ -101,6 +101,7 @@ view ColumnCard(field: Field) {
         <DateOrder field={field} on.change={set_role(value)}/>
       }
       if not field.repeated_for.is_empty() { <Repeats field={field} on.change={set_role(value)}/> }
+      if field.role.kind != :date { <Time field={field} on.change={set_role(value)}/> }
       if field.role.kind == :snapshot { <Level field={field} on.change={set_role(value)}/> }
       <Totals field={field} on.change={set_role(value)}/>
       <Wording field={field} on.change={set_role(value)}/>
@@ -110,7 +111,7 @@ view ColumnCard(field: Field) {
 
 fn caution_for(field: Field) -> Str? {
   match field.role.kind {
-    :category if field.looks_like_dates =>
+    :category if field.looks_like_dates and field.role.is_time is none =>
       "This looks like dates, so no snapshot will be added across its values."
     :count | :snapshot if field.cells.any(cell => cell.has('%')) =>
       "These are written as percentages, which can't be added. Is this a rate?"

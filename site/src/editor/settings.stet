@@ -49,3 +49,32 @@ pub view Level(field: Field, on.change: Role) {
     </div>
   }
 }
+
+// To go back to the builder's guess is to clear the setting.
+pub view Time(field: Field, on.change: Role) {
+  fn say(is_time: Bool) {
+    on.change(Role {
+      ..field.role,
+      is_time: if is_time == field.is_guessed_time() { none } else { is_time },
+    })
+  }
+
+  <div class="setting">
+    <label class="tick">
+      <input
+        type="checkbox"
+        aria-label="{field.name} is a time"
+        checked={field.holds_dates()}
+        on.change={say(checked)}
+      />
+      "It's a time, such as a month or a round"
+    </label>
+    match field.role.is_time {
+      some(true) => <small>"You've called it a time, so no snapshot is added across it."</small>
+      some(false) => <small>
+        "You've said that it's a fact about each thing. A snapshot is added over rows that differ in it only if another Category tells them apart."
+      </small>
+      none => {}
+    }
+  </div>
+}

@@ -38,7 +38,14 @@ fn usage_of(dataset: Dataset, field: Field) -> Text {
 fn cautions_for(dataset: Dataset, field: Field) -> List<Text> {
   snapshots = dataset.snapshots_behind(field.name)
   levels = snapshots.filter_map(name => describe_level(try dataset.field(name)))
-  levels + [describe_totals(field)].filter_map(it => it)
+  times = if snapshots.is_empty() { none } else { describe_times(dataset, snapshots) }
+  levels + [times, describe_totals(field)].filter_map(it => it)
+}
+
+fn describe_times(dataset: Dataset, snapshots: [Text]) -> Text? {
+  times = dataset.fields.filter_map(it => if it.role.is_called_time() { it.name } else { none })
+  if times.is_empty() { return none }
+  "Never add {snapshots.join(" or ")} across {times.join(" or ")}."
 }
 
 fn describe_level(snapshot: Field) -> Text? {

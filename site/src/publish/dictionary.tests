@@ -1,4 +1,4 @@
-import ../samples { citywide, dataset_of, dataset_with_roles, statutes, wards }
+import ../samples { citywide, dataset_of, dataset_with_roles, rounds, statutes, wards }
 import ../table/roles { Role }
 
 fn entries_of(text: Str) -> List<Entry> {
@@ -50,4 +50,19 @@ test "a snapshot and its rate both say what it's a level of" {
   usages = dataset.fields.map(field => entry_for(dataset, field).usage)
   expect usages.map(usage => usage.ends_with(" Count Population only once for each Ward."))
     == [false, false, false, false, false, true, true]
+}
+
+test "a snapshot names the times that it mustn't be added across" {
+  dataset = dataset_with_roles(rounds, [("Round", Role { kind: :category, is_time: true })])
+  expect entry_for(dataset, dataset.fields[3]).usage
+    .ends_with(" Never add Cardholders across Round.")
+}
+
+test "a rate is combined one date at a time only while its table has a time" {
+  (is_time, ending) = each((true, "one date at a time."), (false, "(a percentage)."))
+  text =
+    "Route,Collection day,Missed,Households,Missed rate\nR1,Monday,5,50,10%\nR2,Friday,4,20,20%"
+  day = Role { kind: :category, is_time: if is_time { none } else { false } }
+  dataset = dataset_with_roles(text, [("Collection day", day)])
+  expect entry_for(dataset, dataset.fields[4]).usage.ends_with(ending)
 }

@@ -1,6 +1,7 @@
 // What a block shows when a snapshot has several rows at one date.
 import ../rules/questions { Filter, Question, Ranking, Shape, Summary, Trend }
-import ../samples { cardholders, dataset_of, doubled_ward, once_doubled_ward }
+import ../samples { cardholders, dataset_of, dataset_with_roles, doubled_ward, once_doubled_ward }
+import ../table/roles { Kind, Role }
 import ../table/datasets { Dataset }
 import ./reports
 
@@ -124,4 +125,14 @@ test "two months aren't added up when a spreadsheet writes them as 31-Jan-26" {
     .starts_with("“Cardholders” is a snapshot.")
   expect shown(dataset, Question { ..latest_cardholders, date: "As of" })
     == "5,010. Used 1 of 2 rows. Omitted 1 from an earlier date."
+}
+
+test "one branch's first round isn't added to another's second, however the round is marked" {
+  text = "Year,Round,Branch,Cardholders\n2026,1,Central,5000\n2026,2,East,900"
+  round = Role { kind: each(Kind.other, Kind.count, Kind.snapshot, Kind.rate), is_time: true }
+  dataset = dataset_with_roles(text, [("Round", round)])
+  expect shown(dataset, latest_cardholders)
+    == "“Cardholders” would be added across “Round”, which is a time, since rows 1 and 2 differ in it."
+  expect shown(dataset, Question { ..latest_cardholders, shape: by_branch })
+    .starts_with("5,000 900.")
 }

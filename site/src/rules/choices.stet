@@ -130,7 +130,7 @@ pub fn new_ranking(dataset: Dataset) -> Shape? {
 }
 
 fn is_worth_ranking(dataset: Dataset, field: Field) -> Bool {
-  field.role.kind == :category and not field.looks_like_dates and dataset.values_of(field).size > 1
+  field.role.kind == :category and not field.holds_dates() and dataset.values_of(field).size > 1
 }
 
 // A trend's shape for a new block, unless the table has no dates.

@@ -117,7 +117,11 @@ pub fn answer(dataset: Dataset, question: Question) -> Answer fails Refusal {
 
   // Nor does either add one across a column that the editor has called a time.
   claim if succeeds and plans.adds_snapshot(dataset, result.plan.method) {
-    sums.never_adds(question, result.figures, (a, b) => doubles.are_at_two_times(dataset.fields, result.plan.date, a, b))
+    sums.never_adds(
+      question,
+      result.figures,
+      (a, b) => doubles.are_at_two_times(dataset.fields, result.plan.date, a, b),
+    )
   }
 
   // What the columns allow is refused only for a snapshot, and only by naming two rows that

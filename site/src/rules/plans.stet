@@ -282,7 +282,7 @@ pub fn snapshot_at_risk(dataset: Dataset, chosen: Plan) -> Text? {
   if dataset.free_of_doubles.has(chosen.date) { none } else { snapshot_in(dataset, chosen.method) }
 }
 
-fn snapshot_in(dataset: Dataset, method: Method) -> Text? {
+pub fn snapshot_in(dataset: Dataset, method: Method) -> Text? {
   snapshot_at(dataset, method.top) else snapshot_at(dataset, method.bottom)
 }
 

@@ -17,6 +17,7 @@ pub type Refusal =
   | snapshot_repeated(snapshot: Text, category: Text)
   | snapshot_doubled(snapshot: Text, row: Int, other_row: Int)
   | counted_twice(snapshot: Text, level_of: List<Text>, row: Int, other_row: Int)
+  | across_time(snapshot: Text, time: Text, row: Int, other_row: Int)
   | no_date
   | divided_date(snapshot: Text, date: Text, other: Text)
   | step_too_short(date: Text, grain: Grain)
@@ -45,6 +46,7 @@ pub fn Refusal.explanation(self) -> Text {
       columns = level_of.map(name => "“{name}”").join(" and ")
       "“{snapshot}” is a level of {columns}, and would be counted twice, since rows {numbers_of(row, other_row)} have the same {columns}. Add a filter that keeps only one of them."
     }
+    :across_time(snapshot, time, row, other_row) => "“{snapshot}” would be added across “{time}”, which is a time, since rows {numbers_of(row, other_row)} differ in it."
     :no_date => "This needs a column that's marked as a date."
     :divided_date(snapshot, date, other) =>
       "Rows with one “{date}” differ in “{other}”, so “{snapshot}” would be added across dates."

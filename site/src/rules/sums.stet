@@ -11,6 +11,14 @@ pub fn check(dataset: Dataset, question: Question, plan: Plan, figures: [Figure]
     never_adds(question, figures, (a, b) => is_counted_twice(dataset, plan, a, b))
   }
 
+  claim if succeeds and plans.adds_snapshot(dataset, plan.method) {
+    never_adds(
+      question,
+      figures,
+      (a, b) => doubles.are_at_two_times(dataset.fields, plan.date, a, b),
+    )
+  }
+
   claim if fails refusal { is_true_refusal(dataset, plan, refusal) }
   claim if fails refusal { names_rows_added(question, figures, refusal) }
 
@@ -26,7 +34,10 @@ pub fn check(dataset: Dataset, question: Question, plan: Plan, figures: [Figure]
 
 // Whether the editor has said anything that this plan's rows have to be searched for.
 pub fn may_refuse(dataset: Dataset, plan: Plan) -> Bool {
-  has_level(dataset, plan.method.top) or has_level(dataset, plan.method.bottom)
+  has_time = dataset.fields.any(field => field.role.is_called_time())
+  has_level(dataset, plan.method.top)
+    or has_level(dataset, plan.method.bottom)
+    or has_time and plans.snapshot_in(dataset, plan.method) is not none
 }
 
 fn has_level(dataset: Dataset, position: Size?) -> Bool {
@@ -41,6 +52,14 @@ fn check_sum(dataset: Dataset, plan: Plan, rows: [Int]) fails Refusal {
     }
   }
 
+  claim if succeeds and plans.adds_snapshot(dataset, plan.method) {
+    every a in rows {
+      every b in rows {
+        not doubles.are_at_two_times(dataset.fields, plan.date, a, b)
+      }
+    }
+  }
+
   claim if fails refusal {
     is_true_refusal(dataset, plan, refusal)
       and rows_named(refusal) is some((a, b))
@@ -50,6 +69,12 @@ fn check_sum(dataset: Dataset, plan: Plan, rows: [Int]) fails Refusal {
 
   check_level(dataset, plan, plan.method.top, rows)
   check_level(dataset, plan, plan.method.bottom, rows)
+
+  // Only a Category divides a date, so the plan lets a time of another kind through.
+  snapshot = plans.snapshot_in(dataset, plan.method) else return
+  if doubles.find_two_times(dataset.fields, plan.date, rows) is some((at, row, other_row)) {
+    fail Refusal.across_time(snapshot, dataset.fields[at].name, row, other_row)
+  }
 }
 
 fn check_level(dataset: Dataset, plan: Plan, position: Size?, rows: [Int]) fails Refusal {
@@ -63,8 +88,12 @@ fn check_level(dataset: Dataset, plan: Plan, position: Size?, rows: [Int]) fails
 
 // Whether the two rows that it names are what it says they are.
 pub spec fn is_true_refusal(dataset: Dataset, plan: Plan, refusal: Refusal) -> Bool {
-  :counted_twice(_, _, a, b) = refusal else return false
-  is_counted_twice(dataset, plan, a, b)
+  match refusal {
+    :counted_twice(_, _, a, b) => is_counted_twice(dataset, plan, a, b)
+    :across_time(_, _, a, b) => plans.adds_snapshot(dataset, plan.method)
+      and doubles.are_at_two_times(dataset.fields, plan.date, a, b)
+    else => false
+  }
 }
 
 // Whether they would have been added together.
@@ -74,8 +103,10 @@ pub spec fn names_rows_added(question: Question, figures: [Figure], refusal: Ref
 }
 
 spec fn rows_named(refusal: Refusal) -> (Int, Int)? {
-  :counted_twice(_, _, a, b) = refusal else return none
-  (a, b)
+  match refusal {
+    :counted_twice(_, _, a, b) | :across_time(_, _, a, b) => (a, b)
+    else => none
+  }
 }
 
 // Whether `is_wrong` is false of every two rows in one figure, or in the whole of shares.

@@ -47,10 +47,16 @@ pub fn Field.with_totals(self, values: [Text]) -> Role {
   }
 }
 
-// Whether it holds dates, whatever the editor has called it.
+// Whether the builder takes it for a time, whatever the editor has said.
+pub fn Field.is_guessed_time(self) -> Bool { @looks_like_dates or @has_dates_for_amounts }
+
+// Whether it's a time, whatever its kind.
 pub fn Field.holds_dates(self) -> Bool {
-  @role.kind == :date or @looks_like_dates or @has_dates_for_amounts
+  @role.kind == :date or (@role.is_time else @is_guessed_time())
 }
+
+// A column that she says isn't a time still can't show that two rows are different things.
+pub fn Field.may_hold_dates(self) -> Bool { @holds_dates() or @role.is_time == false }
 
 // Whether a cell has something in it that isn't the number or the date that it should be.
 pub fn Field.is_unreadable(self, row: Int) -> Bool {
@@ -103,7 +109,7 @@ pub fn Dataset.snapshots_behind(self, name: Str) -> List<Text> {
   @names_of(:snapshot).filter(snapshot => parts.has(snapshot))
 }
 
-// Whether any column holds dates, whatever the editor has called it.
+// Whether any column is a time, whatever its kind.
 pub fn Dataset.has_dates(self) -> Bool {
   claim if @fields.any(field => field.role.is_called_time()) { result }
 
@@ -190,8 +196,7 @@ fn are_months(moments: [Moment?]) -> Bool {
 fn find_divider(fields: [Field], date: Field, total_lines: Set<Int>) -> Text? {
   if date.role.kind != :date { return none }
   for other in fields {
-    holds_dates =
-      other.role.kind == :date or other.role.kind == :category and other.looks_like_dates
+    holds_dates = other.role.kind is :date | :category and other.holds_dates()
     if holds_dates and other.name != date.name and divides(other, date, total_lines) {
       return other.name
     }

@@ -10,16 +10,16 @@ pub spec fn is_double(fields: [Field], date: Size?, a: Int, b: Int) -> Bool {
     and not are_plainly_different(fields, date, a, b)
 }
 
-// Two spellings of one date are no difference. A Category that holds dates counts as a column of
+// Two spellings of one date are no difference. A Category that may hold dates counts as a column of
 // dates, and not as a Category.
 pub spec fn are_plainly_different(fields: [Field], date: Size?, a: Int, b: Int) -> Bool {
   spec in_category = any field in fields {
-    field.role.kind == :category and not field.holds_dates() and differ(field, a, b)
+    field.role.kind == :category and not field.may_hold_dates() and differ(field, a, b)
   }
 
   spec in_other = any field in fields { field.role.kind == :other and differ(field, a, b) }
   spec in_dates = any at, field in fields {
-    date != at and field.holds_dates() and differ(field, a, b)
+    date != at and field.may_hold_dates() and differ(field, a, b)
   }
 
   in_category or in_other and not in_dates
@@ -53,9 +53,9 @@ pub fn find_double(fields: [Field], date: Size?, rows: [Int]) -> (Int, Int)? {
     }
   }
 
-  categories = positions_of(fields, it => it.role.kind == :category and not it.holds_dates())
+  categories = positions_of(fields, it => it.role.kind == :category and not it.may_hold_dates())
   others = positions_of(fields, it => it.role.kind == :other)
-  dates = positions_of(fields, it => it.holds_dates()).filter(at => date != at)
+  dates = positions_of(fields, it => it.may_hold_dates()).filter(at => date != at)
   prove every a in rows {
     every b in rows {
       are_plainly_different(fields, date, a, b)
@@ -148,6 +148,38 @@ pub fn find_same_thing(fields: [Field], date: Size?, level_of: [Text], rows: [In
     every b in rows { not is_same_thing(fields, date, level_of, a, b) }
   } by {
     compare_cells(fields, columns, a, b)
+  }
+
+  none
+}
+
+// Returns two of `rows` that are at two times, after the position of a column that says so.
+pub fn find_two_times(fields: [Field], date: Size?, rows: [Int]) -> (Int, Int, Int)? {
+  claim if result is some((_, a, b)) {
+    rows.has(a) and rows.has(b) and are_at_two_times(fields, date, a, b)
+  } else {
+    every a in rows {
+      every b in rows { not are_at_two_times(fields, date, a, b) }
+    }
+  }
+
+  times = positions_of(fields, it => it.role.is_called_time())
+  var first_rows = Map<Moment?, Int>()
+  for at, row in rows {
+    invariant every key, it in first_rows {
+      rows[..at].has(it) and key == date_of(fields, date, it)
+    }
+
+    invariant every done in rows[..at] {
+      first_rows.get(date_of(fields, date, done)) is some(it)
+        and not differ_in(fields, times, it, done)
+    }
+
+    first = copy first_rows.get_or_insert(date_of(fields, date, row), row)
+    if times.first_where(it => fields[it].cells.get(first) != fields[it].cells.get(row))
+        is some(time) {
+      return (time, first, row)
+    }
   }
 
   none

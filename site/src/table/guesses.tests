@@ -106,7 +106,14 @@ test "a rate's parts are found despite one slip, but not two" {
 
 test "picking a kind changes nothing that the editor has said of a column" (kind: Kind) {
   table = tables.read_table("Seats,Taken,Use\n50,25,50\n20,5,25")
-  role = Role { kind: :category, totals: ["50"], not_totals: ["Total"], level_of: ["Seats"] }
+  role = Role {
+    kind: :category,
+    totals: ["50"],
+    not_totals: ["Total"],
+    level_of: ["Seats"],
+    is_time: true,
+  }
+
   changed = as_kind(table, table.columns[2], role, kind)
   expect Role { ..changed, kind: :category, numerator: none, denominator: none } == role
 }
