@@ -162,3 +162,93 @@ test "one branch's months aren't added, even if they're said not to be a time" {
   expect shown(tab, "Headline: Cardholders")
     .starts_with("“Cardholders” would be added over rows 1 and 2,")
 }
+
+const march = "{citywide}\n2026-03,North,50,1200\n2026-03,South,90,4200\n2026-03,Citywide,140,5400"
+
+test "a mark outlasts a reload and a new table, and goes with a draft" {
+  set_time_limit(120s)
+  tab = open_citywide()
+  tab.reload()
+  paste(tab, march, "Update this page")
+  expect shown(tab, "Headline: Requests") == "360 | Used 6 of 9 rows. Omitted 3 total lines."
+
+  tab.click("Save the draft")
+  colleague = open_tab("/", browser: "colleague")
+  colleague.add_file("draft.json", "application/json", tab.downloads()[0].text().bytes)
+  colleague.type(css(".top-bar input[type=file]"), "draft.json")
+  expect shown(colleague, "Headline: Requests").starts_with("360 | Used 6 of 9 rows.")
+}
+
+test "when a column of totals is renamed, every block is broken until it's reassigned" {
+  set_time_limit(120s)
+  tab = open_citywide()
+  paste(tab, march.replace("Ward", "District"), "Update this page")
+  expect tab.count(css(".pb-block")) == 0 and tab.count(css(".broken")) == 6
+  tab.click("Export")
+  expect tab.is_visible("The page isn't ready to export") and tab.downloads().is_empty()
+  tab.click("Close")
+  expect tab.is_disabled("Add a headline") and tab.texts(css(".adders small")).size == 1
+
+  tab.click("Reassign Ward")
+  expect shown(tab, "Headline: Requests").starts_with("360 | Used 6 of 9 rows.")
+  expect shown(tab, "Headline: Population").starts_with("5,400 | Used 2 of 9 rows.")
+  expect tab.count(css(".broken")) == 0 and tab.count(css(".vanished")) == 0
+}
+
+test "a level or a time whose column has gone breaks a snapshot's blocks, until it's cleared" {
+  set_time_limit(120s)
+  tab = open_columns(
+    "Year,Ward,Round,Crimes,Population\n2026,North,First,1,1000\n2026,South,First,2,4000"
+  )
+  is_level = each(true, false)
+  if is_level {
+    pick(tab, "What Population is a level of", "Round")
+  } else {
+    tab.click("Round is a time")
+  }
+
+  paste(
+    tab,
+    "Year,Ward,Crimes,Population\n2026,North,1,1000\n2026,South,2,4000",
+    "Update this page",
+  )
+  expect shown(tab, "Headline: Crimes").starts_with("3 |")
+  expect shown(tab, "Headline: Population").starts_with("“Round” is no longer in the table, and ")
+  tab.click(
+    if is_level { "Clear: “Population” is a level of “Round”" } else { "Clear: “Round” is a time" }
+  )
+  expect shown(tab, "Headline: Population").starts_with("5,000 |")
+}
+
+test "an unmarked value whose column has gone breaks nothing, but isn't dropped silently" {
+  set_time_limit(120s)
+  tab = open_columns(closures)
+  tab.click(css(".chip-remove"))
+  tab.click("Page")
+  tab.click("Dictionary: Dictionary")
+  tab.click("Remove block")
+  paste(tab, closures.replace("Closure", "Extent").replace("Total", "Full"), "Update this page")
+  tab.click("Columns")
+  tab.click("Confirm all")
+  expect tab.count(css(".broken")) == 0 and tab.count(css(".count-badge")) == 0
+  expect tab.has_text(css(".vanished"), "“Closure” has values that aren't totals: Total")
+  tab.type("Replacement for Closure", "Extent")
+  tab.click("Reassign Closure")
+  expect tab.count(css(".attention")) == 0
+  paste(tab, closures.replace("Closure", "Extent"), "Update this page")
+  expect shown(tab, "Headline: Days") == "20 | Used 3 of 3 rows. Omitted 0."
+}
+
+test "a page from before there were settings opens with none set" {
+  roles = `{"Ward":{"kind":"category","unit":"","is_day_first":false,"is_equal_by_chance":false,"per":"hundred"},"Trees":{"kind":"count"}}`
+  tab = open_tab("/")
+  tab.store(
+    :local,
+    "work",
+    `{"source":"Ward,Trees\nNorth,1\nTotal,1","draft":{"roles":` + roles + "}}",
+  )
+  tab.reload()
+  tab.click("Columns")
+  expect chips(tab) == ["Total"] and not tab.is_checked("Ward is a time")
+  expect tab.count(css(".setting small")) == 0 and tab.count(css(".banner")) == 0
+}
