@@ -115,6 +115,15 @@ pub fn reassign(edit draft: Draft, table: Table, from: Str, to: Str) {
     every _, role in draft.roles { role.numerator != from and role.denominator != from }
   }
 
+  // The settings move too.
+  claim if from != to {
+    every _, role in draft.roles { not role.level_of.has(from) }
+  }
+
+  claim if from != to and (old draft.roles).get(from) is some(role) {
+    draft.roles.get(to) is some(now) and inherits((old draft.roles).get(to), role, now)
+  }
+
   if draft.unconfirmed.has(to) and draft.roles.get(from) is some(role) {
     is_same_column = draft.roles.get(to)?.kind == role.kind and suits(table, to, role)
     draft.roles[to] = role
@@ -135,6 +144,17 @@ pub fn reassign(edit draft: Draft, table: Table, from: Str, to: Str) {
   }
 
   for edit block in draft.blocks { block.content = renamed(block.content, from, to) }
+}
+
+// A replacement has the old column's settings, except where the editor has said otherwise of the
+// replacement itself.
+spec fn inherits(own: Role?, from: Role, now: Role) -> Bool {
+  spec (totals, not_totals) = (own?.totals else [], own?.not_totals else [])
+  totals.all(value => now.totals.has(value))
+    and from.totals.all(value => now.totals.has(value) or not_totals.has(value))
+    and from.not_totals.all(value => now.not_totals.has(value) or totals.has(value))
+    and now.is_time == (own?.is_time else from.is_time)
+    and (if not from.level_of.is_empty() { not now.level_of.is_empty() })
 }
 
 fn rename_parts(edit known: Map<Text, Role>, from: Str, to: Str) {
