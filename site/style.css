@@ -68,6 +68,7 @@
 .attention-list small { margin-left: 8px; color: var(--muted-foreground) }
 .attention-list .vanished { flex-wrap: wrap; align-items: center; margin-bottom: 4px; padding: 10px 12px; border-radius: 6px; background: color-mix(in srgb, var(--destructive) 9%, var(--card)) }
 .vanished p { margin: 0 }
+.vanished .lost-setting { flex-basis: 100%; font-size: 13px }
 .vanished select { flex: 1 1 120px; width: auto; min-width: 0 }
 .status-icon { display: flex }
 

@@ -87,9 +87,15 @@ view Builder() {
   <main class="builder">
     <Outline/>
     <div id="desk" class="desk">
-      if attention.count > 0 {
+      if attention.count > 0 or not attention.vanished.is_empty() {
         <section class="attention" aria-label="Needs attention">
-          <h2>"Before this page can be exported"</h2>
+          <h2>
+            if attention.count > 0 {
+              "Before this page can be exported"
+            } else {
+              "Settings that have lost their column"
+            }
+          </h2>
           <AttentionList/>
         </section>
       }

@@ -3,12 +3,13 @@ import icons { Icon }
 import ../publish/review { Status }
 import ../publish/wording
 import ../rules/updates
+import ../table/settings { Setting }
 import ./controls { ColumnSelect }
 import ./outline
 import ./place
 import ./work
 
-live vanished = updates.vanished_columns(work.draft, work.table)
+pub live vanished = updates.vanished_columns(work.draft, work.table)
 live flagged = work.draft.blocks.filter(block => work.status(block.id) != :ready)
 
 // The unconfirmed columns count as one thing.
@@ -85,6 +86,8 @@ view VanishedColumn(name: Str) {
 
   live users = work.draft.blocks.count(block => updates.needs(work.draft, block.content, name))
 
+  live dependents = settings.settings_on(work.draft.roles, name)
+
   fn reassign() {
     to = copy (@replacement else return)
     table = work.table
@@ -92,7 +95,9 @@ view VanishedColumn(name: Str) {
   }
 
   <li class="vanished">
-    <p><b>"“{name}” has vanished."</b>" Reassign its {@users.with_noun("block", "blocks")} to"</p>
+    <p>
+      <b>"“{name}” has vanished."</b>" Reassign its {describe_uses(@users, @dependents.size)} to"
+    </p>
     <ColumnSelect
       aria-label="Replacement for {name}"
       chosen={@replacement}
@@ -107,5 +112,40 @@ view VanishedColumn(name: Str) {
     >
       "Reassign"
     </button>
+    for at, setting in @dependents key at {
+      words = describe_setting(name, setting) else continue
+      <p class="lost-setting">
+        "{words}. "
+        <button
+          class="link"
+          aria-label="Clear: {words}"
+          on.click={work.change(draft => settings.clear(edit draft.roles, name, setting))}
+        >
+          "Clear this setting"
+        </button>
+      </p>
+    }
   </li>
+}
+
+fn describe_uses(block_count: Int, setting_count: Int) -> Text {
+  uses = [(block_count, "block", "blocks"), (setting_count, "setting", "settings")]
+  uses
+    .filter(it => it.0 > 0)
+    .map(((number, one, many)) => number.with_noun(one, many))
+    .join(" and ")
+}
+
+fn describe_setting(column: Str, setting: Setting) -> Text? {
+  role = try work.draft.roles.get(if setting is :level(snapshot) { snapshot } else { column })
+  match setting {
+    :totals => {
+      parts = [("totals", role.totals), ("values that aren't totals", role.not_totals)].filter_map(
+        ((noun, values)) => "{noun}: {try wording.name_some(values)}"
+      )
+      "“{column}” has {parts.join(", and ")}"
+    }
+    :time => if role.is_time == true { "“{column}” is a time" } else { "“{column}” isn't a time" }
+    :level(snapshot) => "“{snapshot}” is a level of “{role.level_of.join("” and “")}”"
+  }
 }

@@ -3,6 +3,7 @@ import icons { Icon }
 import extra/sortable { Sortable }
 import ../publish/wording
 import ../rules/drafts { Block, BlockKind, Draft }
+import ../rules/losses
 import ./attention { StatusIcon }
 import ./place
 import ./work
@@ -30,6 +31,7 @@ pub view Outline() {
     <h2>"Add a block"</h2>
     <div class="adders">
       for kind in BlockKind.all { <Adder kind={kind}/> }
+      if losses.of_totals(work.dataset) is some(loss) { <small>{loss.explanation()}</small> }
     </div>
   </aside>
 }
@@ -68,7 +70,7 @@ view Adder(kind: BlockKind) {
     <KindIcon kind={kind}/>
     {kind.label}
   </button>
-  if not @is_supported {
+  if not @is_supported and losses.of_totals(work.dataset) is none {
     <small>
       if kind == :trend {
         "A trend needs a column of dates."

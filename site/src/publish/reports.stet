@@ -1,6 +1,7 @@
 // Everything that a block shows, or else the reason that it's broken.
 import ../rules/drafts { Content }
 import ../rules/figures { Answer }
+import ../rules/losses
 import ../rules/questions { Question }
 import ../rules/refusals { Refusal }
 import ../table/datasets { Dataset }
@@ -46,6 +47,7 @@ pub fn outcome_of(dataset: Dataset, content: Content) -> Outcome {
     if content.names(name) and not dataset.has(name) { result is :broken(_) }
   }
 
+  claim if losses.has_lost_totals(dataset) { result is :broken(_) }
   claim if result is :shown(report) {
     report.row_count == dataset.row_count
       and report.used + report.omitted.sum(rows => rows.numbers.size) == dataset.row_count
@@ -117,6 +119,12 @@ fn report_on_columns(dataset: Dataset, columns: [Text]) -> Outcome {
   if columns.first_where(name => not dataset.has(name)) is some(name) {
     return :broken(:refused(:vanished(name)))
   }
+
+  // Its advice on a snapshot comes from the settings too.
+  snapshots = columns.flat_map(name => dataset.snapshots_behind(name))
+  loss = losses.of_totals(dataset)
+    else snapshots.filter_map(name => losses.of_snapshot(dataset, try dataset.field(name))).first()
+  if loss is some(refusal) { return :broken(:refused(refusal)) }
 
   if columns.is_empty() { return :broken(:no_columns) }
   listed = dataset.fields.filter(field => columns.has(field.name))

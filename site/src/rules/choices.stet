@@ -15,8 +15,8 @@ pub fn summary_refusal(dataset: Dataset, question: Question, summary: Summary) -
   plain = Question { measure: question.measure, summary, date: question.date }
   reason = try refusal(dataset, dated(dataset, plain))
 
-  // It's a filter that mends this one, and not another summary.
-  if reason is :snapshot_repeated(_, _) { none } else { reason }
+  // It's a filter or a reassignment that mends these, and not another summary.
+  if reason is :snapshot_repeated(_, _) | :setting_lost(_, _) { none } else { reason }
 }
 
 // The same, or else why the rows that this question would use can't be summarized in this way. That
@@ -102,7 +102,7 @@ pub fn with_date(dataset: Dataset, question: Question, date: Str) -> Question {
 fn dated(dataset: Dataset, question: Question) -> Question {
   undated = Question { ..question, date: none }
   match refusal(dataset, undated) {
-    none | some(:snapshot_repeated(_, _)) => undated
+    none | some(:snapshot_repeated(_, _) | :setting_lost(_, _)) => undated
     some(:no_date) => Question { ..question, date: question.date else best_date(dataset)?.name }
     else => question
   }

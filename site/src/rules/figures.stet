@@ -28,6 +28,9 @@ pub fn answer(dataset: Dataset, question: Question) -> Answer fails Refusal {
     if question.names(name) and not dataset.has(name) { fails }
   }
 
+  // Nor does one that's governed by a setting whose column has vanished.
+  claim if succeeds { plans.has_its_settings(dataset, result.plan.method) }
+
   // The counts that a block states add up, and every row is in exactly one place.
   claim if succeeds {
     result.figures.sum(it => it.readings.size) + result.omitted.size == dataset.row_count

@@ -2,6 +2,7 @@
 // what `plan` accepts, and computes only what it returns.
 import ../table/datasets { Dataset, Field }
 import ../table/roles { Kind, Per }
+import ./losses
 import ./questions { Question, Summary }
 import ./refusals { Refusal }
 
@@ -20,6 +21,7 @@ pub fn plan(dataset: Dataset, question: Question) -> Plan fails Refusal {
     if question.names(name) and not dataset.has(name) { fails }
   }
 
+  claim if succeeds { has_its_settings(dataset, result.method) }
   claim if succeeds { measures_what_was_asked(dataset, question, result.method) }
   claim if succeeds { summarizes_as_asked(dataset, question, result.method) }
   claim if succeeds { goes_by_what_was_asked(dataset, question, result) }
@@ -50,7 +52,17 @@ pub fn plan(dataset: Dataset, question: Question) -> Plan fails Refusal {
 
   check_repeats(dataset, method.top, question)
   check_repeats(dataset, method.bottom, question)
+
+  // This comes last, so that the choice of a summary or a date doesn't depend on it.
+  check_settings(dataset, method)
   Plan { method, date: if is_dated { date } else { none }, category, filter }
+}
+
+// No setting that governs it has lost its column.
+pub spec fn has_its_settings(dataset: Dataset, method: Method) -> Bool {
+  not losses.has_lost_totals(dataset) and every at, field in dataset.fields {
+    if method.top == at or method.bottom == at { not losses.has_lost_setting(dataset, field) }
+  }
 }
 
 // A rate is divided out from the two columns that its role names. Anything else that's measured is
@@ -150,6 +162,8 @@ pub spec fn goes_by_whole_dates(dataset: Dataset, chosen: Plan) -> Bool {
 
 // Refusing everything would keep the rules above, so this says what's always offered.
 pub proof fn plain_questions_are_accepted(dataset: Dataset, name: Text, date: Text) {
+  require not losses.has_lost_totals(dataset)
+
   spec kind = dataset.field(name)?.role.kind
   spec is_dated =
     dataset.field(date) is some(it) and it.role.kind == :date and it.divided_by is none
@@ -157,7 +171,11 @@ pub proof fn plain_questions_are_accepted(dataset: Dataset, name: Text, date: Te
     refusal(dataset, Question { measure: name, summary: :total }) is none
   }
 
-  claim if kind == :snapshot and is_dated and dataset.field(name)?.repeated_for == [] {
+  claim if kind == :snapshot
+      and is_dated
+      and dataset.field(name) is some(it)
+      and it.repeated_for == []
+      and not losses.has_lost_setting(dataset, it) {
     refusal(dataset, Question { measure: name, summary: :latest, date }) is none
   }
 
@@ -312,6 +330,18 @@ fn check_repeats(dataset: Dataset, position: Size?, question: Question) fails Re
       or question.category() == category and not question.has_shares()
     if not is_kept_apart { fail Refusal.snapshot_repeated(field.name, category) }
   }
+}
+
+fn check_settings(dataset: Dataset, method: Method) fails Refusal {
+  claim succeeds == has_its_settings(dataset, method)
+
+  loss =
+    losses.of_totals(dataset) else loss_at(dataset, method.top) else loss_at(dataset, method.bottom)
+  if loss is some(reason) { fail reason }
+}
+
+fn loss_at(dataset: Dataset, position: Size?) -> Refusal? {
+  losses.of_snapshot(dataset, dataset.fields[try position])
 }
 
 // Two of the charts add the figures once more: shares across groups, and a running total across

@@ -1,9 +1,11 @@
 // The reasons that a table can't answer a question, and how each is explained to the editor.
 import ../table/dates { Grain }
 import ../table/roles { Kind }
+import ../table/settings { Setting }
 
 pub type Refusal =
   | vanished(column: Text)
+  | setting_lost(column: Text, setting: Setting)
   | wrong_kind(column: Text, needed: Kind)
   | not_a_number(column: Text, kind: Kind)
   | not_a_rate
@@ -28,6 +30,15 @@ pub type Refusal =
 pub fn Refusal.explanation(self) -> Text {
   match self {
     :vanished(column) => "“{column}” is no longer in the table."
+    :setting_lost(column, setting) => {
+      harm = match setting {
+        :totals => "its values showed which rows are totals"
+        :time => "it's a time that no snapshot may be added across"
+        :level(snapshot) => "“{snapshot}” is a level of it"
+      }
+
+      "“{column}” is no longer in the table, and {harm}. Reassign it, or clear that setting."
+    }
     :wrong_kind(column, needed) => "“{column}” isn't marked as a {needed.name}."
     :not_a_number(column, :date) => "“{column}” holds dates, which can't be added or averaged."
     :not_a_number(column, _) => "“{column}” holds labels, which can't be added or averaged."

@@ -1,6 +1,7 @@
 // Carries a draft over to a new table, and from a column that has vanished to its replacement.
 import ../table/guesses
 import ../table/roles { Role }
+import ../table/settings
 import ../table/tables { Column, Table }
 import ./drafts { Content, Draft }
 import ./questions { Question }
@@ -79,12 +80,16 @@ fn share_at_odds(table: Table, name: Str, role: Role) -> F64 {
   if compared == 0 { 0.0 } else { F64(compared - agreeing) / F64(compared) }
 }
 
-// The columns that the table lacks and that a block needs, itself or as part of a rate.
+// The columns that the table lacks and that a setting depends on, or that a block needs, itself or
+// as part of a rate.
 pub fn vanished_columns(draft: Draft, table: Table) -> List<Text> {
   present = table.names()
-  draft.roles.keys().filter(
-    name => not present.has(name) and draft.blocks.any(block => needs(draft, block.content, name))
-  )
+  draft.roles.keys()
+    .filter(name => not present.has(name))
+    .filter(
+      name => draft.blocks.any(block => needs(draft, block.content, name))
+        or not settings.settings_on(draft.roles, name).is_empty()
+    )
 }
 
 pub fn needs(draft: Draft, content: Content, column: Str) -> Bool {
@@ -94,9 +99,10 @@ pub fn needs(draft: Draft, content: Content, column: Str) -> Bool {
   role.kind == :rate and (role.numerator == column or role.denominator == column)
 }
 
-// Puts the column `to` wherever `from` was used. If the editor hasn't confirmed `to`, it's taken to
-// be `from` under a new name, and gets its role. That confirms it, if the role suits its cells. A
-// rate that its new part doesn't give has to be confirmed again.
+// Puts the column `to` wherever `from` was used, and moves the settings to it. If the editor hasn't
+// confirmed `to`, it's taken to be `from` under a new name, and gets the rest of its role. That
+// confirms it, if the role suits its cells. A rate that its new part doesn't give has to be
+// confirmed again.
 pub fn reassign(edit draft: Draft, table: Table, from: Str, to: Str) {
   claim draft.blocks.size == old draft.blocks.size
   claim if from != to {
@@ -120,14 +126,22 @@ pub fn reassign(edit draft: Draft, table: Table, from: Str, to: Str) {
     every _, role in draft.roles { not role.level_of.has(from) }
   }
 
+  claim every name, role in old draft.roles {
+    if name != from and role.level_of.has(from) {
+      draft.roles.get(name) is some(now) and now.level_of.has(to)
+    }
+  }
+
   claim if from != to and (old draft.roles).get(from) is some(role) {
     draft.roles.get(to) is some(now) and inherits((old draft.roles).get(to), role, now)
   }
 
-  if draft.unconfirmed.has(to) and draft.roles.get(from) is some(role) {
-    is_same_column = draft.roles.get(to)?.kind == role.kind and suits(table, to, role)
-    draft.roles[to] = role
-    if is_same_column { draft.confirm(to) }
+  if copy draft.roles.get(from) is some(role) {
+    own = copy (draft.roles.get(to) else Role { kind: :other })
+    is_waiting = draft.unconfirmed.has(to)
+    if is_waiting and own.kind == role.kind and suits(table, to, role) { draft.confirm(to) }
+    draft.roles[from] = settings.without_settings(role)
+    draft.roles[to] = settings.with_settings(if is_waiting { role } else { own }, own, role)
   }
 
   if (draft.descriptions.get(to) else "").is_blank()
@@ -135,7 +149,7 @@ pub fn reassign(edit draft: Draft, table: Table, from: Str, to: Str) {
     draft.descriptions[to] = text
   }
 
-  rename_parts(edit draft.roles, from, to)
+  rename_in_roles(edit draft.roles, from, to)
   for name, role in draft.roles {
     has_new_part = role.numerator == to or role.denominator == to
     if has_new_part and share_at_odds(table, name, role) > 0.0 {
@@ -157,15 +171,19 @@ spec fn inherits(own: Role?, from: Role, now: Role) -> Bool {
     and (if not from.level_of.is_empty() { not now.level_of.is_empty() })
 }
 
-fn rename_parts(edit known: Map<Text, Role>, from: Str, to: Str) {
-  claim if from != to {
-    every _, role in known { role.numerator != from and role.denominator != from }
+fn rename_in_roles(edit known: Map<Text, Role>, from: Str, to: Str) {
+  claim every name: Text {
+    known.get(name) == (old known).get(name).map(role => renamed_role(role, from, to))
   }
 
-  for _, edit role in known {
-    if role.numerator == from { role.numerator = to }
-    if role.denominator == from { role.denominator = to }
-  }
+  for _, edit role in known { role = renamed_role(role, from, to) }
+}
+
+fn renamed_role(take role: Role, from: Str, to: Str) -> Role {
+  if role.numerator == from { role.numerator = to }
+  if role.denominator == from { role.denominator = to }
+  role.level_of = renamed_among(role.level_of, from, to)
+  role
 }
 
 fn renamed(content: Content, from: Str, to: Str) -> Content {
@@ -174,11 +192,16 @@ fn renamed(content: Content, from: Str, to: Str) -> Content {
 
   match content {
     :question(question) => :question(renamed_in(question, from, to))
-    :dictionary(listed) if listed.has(to) and from != to =>
-      :dictionary(listed.filter(name => name != from))
-    :dictionary(listed) =>
-      :dictionary(listed.map(name => if name == from { Text(to) } else { name }))
+    :dictionary(listed) => :dictionary(renamed_among(listed, from, to))
   }
+}
+
+fn renamed_among(names: [Text], from: Str, to: Str) -> List<Text> {
+  claim if from != to { not result.has(from) }
+  claim if names.has(from) { result.has(to) } else { result == names }
+
+  if names.has(to) and from != to { return names.filter(name => name != from) }
+  names.map(name => if name == from { Text(to) } else { name })
 }
 
 fn renamed_in(take question: Question, from: Str, to: Str) -> Question {

@@ -110,3 +110,17 @@ test "a slip in a rate is asked about once, and not every month" {
   carry_over(edit draft, tables.read_table(slipped), march)
   expect draft.unconfirmed == []
 }
+
+test "what's been said of a replacement stands, and the rest of the old column's settings join it" {
+  next = wards.replace("Ward", "Area").replace("Population", "Residents")
+  var draft = carried_to(next)
+  draft.roles["Ward"] = Role { kind: :category, totals: ["All", "Total"], is_time: true }
+  draft.roles["Area"] = Role { kind: :category, totals: ["City"], not_totals: ["Total"] }
+  draft.roles["Population"].level_of = ["Ward", "Area"]
+  reassign(edit draft, tables.read_table(next), "Ward", "Area")
+  reassign(edit draft, tables.read_table(next), "Population", "Residents")
+  expect draft.roles["Area"]
+    == Role { kind: :category, totals: ["City", "All"], not_totals: ["Total"], is_time: true }
+  expect draft.roles["Residents"].level_of == ["Area"]
+  expect vanished_columns(draft, tables.read_table(next)) == []
+}

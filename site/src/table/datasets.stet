@@ -71,6 +71,8 @@ pub type Dataset {
   pub readonly row_count: Size,
   pub readonly fields: List<Field>,
   pub readonly total_lines: Set<Int>,
+  // The roles of the columns that earlier tables had, and this one hasn't.
+  pub readonly absent: Map<Text, Role>,
   // The ways of dating the rows under which the whole table is known to have no doubles. It saves
   // searching each block's rows again after every edit.
   pub readonly free_of_doubles: List<Size?>,
@@ -120,6 +122,9 @@ pub fn Dataset.has_dates(self) -> Bool {
 pub fn read_dataset(table: Table, roles: Map<Text, Role>) -> Dataset {
   claim result.row_count == table.row_count and result.fields.size == table.columns.size
   claim every at, column in table.columns { is_read_from(result.fields[at], column, roles) }
+  claim every name: Text {
+    result.absent.get(name) == if result.has(name) { none } else { roles.get(name) }
+  }
 
   var fields =
     table.columns.map(it => read_field(it, roles.get(it.name) else Role { kind: :other }))
@@ -137,7 +142,8 @@ pub fn read_dataset(table: Table, roles: Map<Text, Role>) -> Dataset {
   rows = List.filled_by(table.row_count, row => row)
   free_of_doubles =
     dates_for_snapshots(fields).filter(date => doubles.find_double(fields, date, rows) is none)
-  Dataset { row_count: table.row_count, fields, total_lines, free_of_doubles }
+  absent = roles.filter((name, _) => not fields.any(field => field.name == name))
+  Dataset { row_count: table.row_count, fields, total_lines, absent, free_of_doubles }
 }
 
 // It has the column's cells, and all that the editor has said of them but their unit.
