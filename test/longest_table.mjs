@@ -54,4 +54,14 @@ await withTab(180, async (tab) => {
 
   const file = await editor.exportPage(tab);
   for (const words of [...headlines, tally]) assert.ok(file.includes(`>${words}<`), words);
+
+  // The settings reach every row, and a level that's true of the table refuses nothing.
+  await editor.click(tab, "Columns");
+  await editor.pick(tab, "Totals in Ward", "W1");
+  await editor.pick(tab, "What Population is a level of", "Ward");
+  await editor.click(tab, "Page");
+  const [requested, , residents] = await texts(tab, ".pb-number");
+  const isWard = (row) => ward(row) !== "W1";
+  assert.equal(requested, commas(sum(rows.filter(isWard), requests)));
+  assert.equal(residents, commas(sum(latest.filter(isWard), population)));
 });

@@ -30,10 +30,27 @@ export function fullTable(names, makeRow) {
 export function click(tab, label) {
   return tab.until((label) => {
     const isIt = (it) => !it.disabled && (it.ariaLabel ?? it.textContent.trim()) === label;
-    const button = [...document.querySelectorAll("button")].find(isIt);
+    const button = [...document.querySelectorAll("button, [type=checkbox]")].find(isIt);
     button?.click();
     return button !== undefined;
   }, label);
+}
+
+// Types a value into a picker under Columns, and picks it.
+export async function pick(tab, label, value) {
+  await tab.until((label, value) => {
+    const input = document.querySelector(`input[aria-label="${label}"]`);
+    if (!input) return false;
+    input.focus();
+    input.value = value;
+    return input.dispatchEvent(new InputEvent("input", { bubbles: true }));
+  }, label, value);
+  await tab.until((value) => {
+    const options = [...document.querySelectorAll("[role=option]")];
+    const option = options.find((it) => it.textContent.trim() === value);
+    option?.click();
+    return option !== undefined;
+  }, value);
 }
 
 // Waits until something matches.
