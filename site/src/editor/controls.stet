@@ -29,9 +29,10 @@ pub view ColumnSelect(
   </select>
 }
 
-const matches_listed = 50
+const values_shown = 50
 
-// Picks several of `values`, which may be thousands, so it lists only the best matches.
+// Picks several of `values`. Those and the chosen ones may be thousands, so it lists only the best
+// matches, and has chips for only the last that were chosen. The others are found by typing.
 pub view ValuePicker(
   label: Str,
   placeholder: Str,
@@ -40,20 +41,29 @@ pub view ValuePicker(
   on.change: List<Text>,
 ) {
   var query = ""
-  live listed = best_matches(values, chosen, @query)
+  live chips = chosen.last_items(values_shown).list()
+  live hidden = Set.of(chosen[..chosen.size - @chips.size])
+  live listed = best_matches(Set.of(values + chosen).keys(), @chips, @query)
+
+  fn change(options: [Option]) {
+    picked = Set.of(options.map(option => option.value))
+    kept = @hidden.keys().filter(it => not picked.has(it))
+    on.change(kept + picked.keys().filter(it => not @hidden.has(it)))
+  }
 
   <combobox.MultiSelect
     aria-label={label}
     placeholder={placeholder}
     no_options="Nothing else matches."
-    chosen={chosen.map(as_option)}
-    options={@listed.map(as_option)}
+    chosen={@chips.map(it => Option { value: it, label: it })}
+    options={@listed.map(it => Option { value: it, label: if @hidden.has(it) { "Remove {it}" } else { it } })}
     on.search={@query = value}
-    on.change={on.change(value.map(option => option.value))}
+    on.change={change(value)}
   />
+  if not @hidden.is_empty() {
+    <small>"And {@hidden.size.with_commas()} more. Type to find one."</small>
+  }
 }
-
-fn as_option(value: Text) -> Option { Option { value, label: value } }
 
 // The shortest come first, so a value that's typed in full is always listed.
 fn best_matches(values: [Text], chosen: [Text], query: Str) -> List<Text> {
@@ -63,7 +73,7 @@ fn best_matches(values: [Text], chosen: [Text], query: Str) -> List<Text> {
     found = found.filter(it => unicode.lower(it).contains(wanted)).sorted_by(it => it.size)
   }
 
-  found.first_items(matches_listed)
+  found.first_items(values_shown)
 }
 
 // One of several options. A refused one can't be picked, and gives its reason in place of its hint.

@@ -252,3 +252,16 @@ test "a page from before there were settings opens with none set" {
   expect chips(tab) == ["Total"] and not tab.is_checked("Ward is a time")
   expect tab.count(css(".setting small")) == 0 and tab.count(css(".banner")) == 0
 }
+
+test "a total that has no chip, among many, is found by typing and can be unmarked" {
+  lines = List.filled_by(60, at => "S{at},1\nS{at} Total,1")
+  tab = open_tab("/")
+  paste(tab, "Stop,Trees\n{lines.join("\n")}", "Start a new page")
+  tab.click("Stop is Category")
+  expect chips(tab).size == 50 and tab.is_visible("And 10 more. Type to find one.")
+  tab.type("Totals in Stop", "S0 Total")
+  tab.click(css("[role=option]", text: "Remove S0 Total"))
+  tab.press("escape")
+  tab.click("Confirm all and build the page")
+  expect shown(tab, "Headline: Trees") == "61 | Used 61 of 120 rows. Omitted 59 total lines."
+}
