@@ -12,25 +12,16 @@ It's written in Stet, whose pages are experimental. It has been tried only in Ch
     stet prove
     stet release        # writes the site to site/dist
 
-## Open questions for the owner
+## Limits that the owner has accepted
 
-The first five can put a wrong figure on a page, with little or no warning.
+The first three can put a wrong figure on a page, with little or no warning.
 
-1. **Should the editor say which rows are totals?** A line called “Citywide” is added to the wards that
-   it sums, and a road closure of the kind “Total” is omitted. She can overrule neither.
-2. **Should she say what a snapshot is a level of?** A ward's population is added once for each row if
-   every row has an id, or if the offense has both a name and a code that are Categories. The search
-   for copies misses both, and only she could tell them from the capacities of several shelters.
-3. **Should she choose how numbers are written?** In a file with semicolons, 1.200 is read as 1.2. A
-   column that has both $ and € is added as one currency.
-4. **Should she say that a column is a time?** A snapshot is added across one that isn't recognized, as
-   described below. Fiscal years from 2000-01 to 2011-12 are taken for months.
-5. **Should one day's readings count as one date?** If two car parks are read a minute apart, “Latest
-   date” uses only the second, and says that it omitted the first.
-6. **Should a filter be enough to pick one time?** A snapshot by Year and Term is refused even for Fall
-   alone, as one by Year and Month is. For now, paste only that term's rows.
-7. **Should cells be limited?** A limit would stop the slow table at the end of the choices below, but
-   would refuse some that are allowed today.
+- **Numbers are read as in English.** Even in a file with semicolons, 1.200 is read as 1.2.
+- **2010-11 is a month.** So fiscal years from 2000-01 to 2011-12 are taken for months.
+- **Readings a minute apart are different dates.** If two car parks are read a minute apart, “Latest
+  date” uses only the second, and says that it omitted the first.
+- **A filter doesn't pick one time.** A snapshot by Year and Term is refused even for Fall alone, as one
+  by Year and Month is. Paste only that term's rows.
 
 ## Using it
 
@@ -59,7 +50,7 @@ Shares are offered only for sums with nothing negative in them, and a running to
 A snapshot is added over two rows of one date, or of a table with no dates, only if they're plainly
 different things:
 
-- they differ in a Category, or
+- they differ in a Category that doesn't hold dates, or
 - they differ in an Other column, such as an id, and in no column that holds dates, however that one
   is marked.
 
@@ -67,10 +58,32 @@ A difference in a count, a snapshot or a rate doesn't tell rows apart. A block t
 pair is refused, with the numbers of two such rows. Rows that the block omits don't matter, whether
 they're filtered out, from an earlier date or outside a ranking's places.
 
-**The builder can't recognize every time.** A Category such as Round (First, Second) looks like any
-other, so a snapshot is added across it. Put the whole date in one column, or filter to one round.
-Likewise, if each row has an id, nothing stops the adding across a time that isn't recognized in a
-column of another kind. A Count called Month Number is recognized, but one called Wave isn't.
+### Three settings under Columns
+
+The builder's guesses miss a line called “Citywide”, a ward's population on rows that each have an id,
+and a time such as Round (First, Second). **It adds all of those until the editor corrects it.**
+
+- **Totals.** She can mark any value of a Category as a total, and unmark any value that the builder
+  took for one. A row with a marked value is a total line, which every block omits.
+- **What a snapshot is a level of.** She picks one or more Category or Other columns. Two rows of one
+  date that agree in all of them are the same thing, and a block is refused if it would add such a pair
+  in one figure, in either part of a rate, or in the whole of its shares. This only adds refusals.
+- **Whether a column is a time,** for any that isn't a Date. One that she calls a time is treated as a
+  recognized one, and no snapshot is added across it, whatever its kind. One that she says isn't is a
+  fact about each thing, which neither dates the table nor divides a date. A snapshot is still added
+  over two rows that differ in it only if they differ in a Category that's neither a time nor such a
+  fact. Going back to the builder's guess clears this setting.
+
+They can be undone, are kept in the browser and in drafts, and carry over to next month's table. If a
+column that one depends on vanishes, the Page screen lists it until she reassigns it or clears the
+setting. Until then, these blocks are broken:
+
+| The vanished column | Breaks |
+|-|-|
+| has a value that's marked as a total | every block |
+| is one that a snapshot is a level of | those that use that snapshot |
+| was called a time | those that use any snapshot |
+| only has an unmarked value, or was said not to be a time | none |
 
 ## The rules, and what's proved
 
@@ -95,12 +108,20 @@ points that a block draws. They're about calls that don't panic.
   be copied across a category is used for one of its values at a time, unless the editor overrules
   that. Noticing those columns and those copies, and leaving such a block out of a new page, are only
   tested.
+- **No figure adds a snapshot twice for the thing that it's a level of, or across a column that the
+  editor has called a time.** Proved: no figure, and no ring's whole, has two rows of one date that
+  agree in all the columns of its snapshot's level, or that differ in such a time. That holds for each
+  part of a rate. A table with such a time counts as having dates. What saying that a column isn't a
+  time allows is only tested.
+- **A row that's marked as a total is in no figure.** Proved: every block that's shown, even a
+  dictionary, lists that row as omitted, and no figure is made from it. Unmarking, and the ranges that
+  a dictionary gives, are only tested.
 - **Every block states how many rows it used and omitted.** Proved: the two counts add up to the
   table's rows. In a headline, a ranking or a trend, each row is either in the one figure of its own
   category or period, or is listed as omitted, with a reason that's true of it. It's used just when
   it isn't a total line, passes the filter, has every cell that the block needs, isn't from before the
-  latest date if that was chosen, and has a place in the ranking. Recognizing total lines, which of
-  several true reasons is given, which rows a dictionary omits, and the sentence itself are only
+  latest date if that was chosen, and has a place in the ranking. Guessing total lines, which of
+  several true reasons is given, which other rows a dictionary omits, and the sentence itself are only
   tested.
 - **A chart's points are its figures.** Proved: a ranking is in order, to the millionth, and bars show
   the first figures, as many as they have places for. Each point of a running total is the sum of the
@@ -114,26 +135,36 @@ points that a block draws. They're about calls that don't panic.
   column is reassigned, its blocks name the replacement, no block or rate names the old one, and the
   other blocks ask what they did before. That a reassigned block changes in no other way, which role
   the replacement gets, and that the editor's buttons do just this, are only tested.
+- **A new table never silently drops a setting.** Proved: carrying a page over changes none of them. A
+  headline, a ranking or a trend is broken if a setting that governs it has lost its column, and so is a
+  dictionary if that column had marked totals. After a reassignment, the replacement has the old
+  column's marks, unmarks and word on time, unless she has said otherwise of it, and the levels that
+  named the old column name the new. Which level a snapshot's replacement gets, the other broken
+  dictionaries, and listing and clearing these settings are only tested.
 - **A page is exported only when it needs no attention.** Proved: there's a file exactly when the page
   has blocks, none is broken or flagged, and no column is waiting to be confirmed. The editor
   downloads nothing else but a draft, by a proof that rests on Stet's experimental model of a page. An
   update leaves each new column waiting to be confirmed, and a block that uses fewer rows than were
   noted for it is flagged. Noting them when a table is pasted, the other flags, asking again about a
   changed column, and when reassigning a column confirms it, are only tested.
-- **It doesn't keep those rules by refusing everything.** Proved: for a headline with no filter, it
-  accepts a count's total, the combined rate of two counts, and the latest date of a snapshot that
-  has a clear date and isn't repeated across a category. What it accepts there, it accepts with a
-  filter, as bars, and as a line or columns by a clear date that's fine enough. Such a block is shown if
-  any of its figures has a value. The one exception is a refusal for two rows. Only a block with a
-  snapshot gets that, and the two rows have one date, aren't plainly different, and would both have
-  been used. That shares, running totals and averages are offered is only tested.
+- **It doesn't keep those rules by refusing everything.** Proved: for a headline with no filter, and
+  no governing setting that has lost its column, it accepts a count's total, the combined rate of two
+  counts, and the latest date of a snapshot that has a clear date and isn't repeated across a category.
+  What it accepts there, it accepts with a filter, as bars, and as a line or columns by a clear date
+  that's fine enough. Such a block is shown if any of its figures has a value. The one exception is a
+  refusal for two rows of one date, which only a block with a snapshot gets. Either they aren't plainly
+  different and would both have been used, or they'd have been added together against a level or across
+  a time. That shares, running totals and averages are offered is only tested.
 
-Everything else is only tested: reading cells, guessing kinds, rounding, the charts' pictures, the
-HTML, saving, and the editor. Headlines, rankings and trends are compared with a plain model, from the
-pasted text to the points and the omitted rows, on generated tables full of gaps. The refusals for two
-rows and the search for copied snapshots have models too. Generated cases also try the spellings of
-dates and times, awkward cells, subtotals, and what next month's table may change. The scripts in test/
-take the longest and the widest tables through the built page.
+It's also proved that no table is read with over 3,000,000 cells.
+
+Everything else is only tested: reading cells and currencies, guessing kinds, rounding, the charts'
+pictures, the HTML, saving, and the editor. Headlines, rankings and trends are compared with a plain
+model, from the pasted text to the points and the omitted rows, on generated tables full of gaps. The
+refusals for two rows and the search for copied snapshots have models too. Generated cases also try the
+spellings of dates and times, awkward cells, mixed currencies, subtotals, and what next month's table
+may change. The scripts in test/ take the longest and the widest tables, and those with the most cells,
+through the built page.
 
 ## Choices where the brief was silent
 
@@ -142,6 +173,10 @@ take the longest and the widest tables through the built page.
 - A column has to be confirmed again if it looks like another kind, changes its currency or its way of
   writing dates, or is a rate whose formula gives the table's own figure less often than it did. A
   replacement takes the old column's role, and has to be confirmed if its cells cast doubt on that.
+- A replacement gets the old column's settings even if it's been confirmed. Where the editor has said
+  otherwise of the replacement itself, that stands.
+- A dictionary uses a snapshot if it lists it, or a rate that's made from it, since its advice on those
+  follows the settings.
 - A block is flagged if it omits more faulty rows or uses fewer rows, if a headline moves by over a
   quarter, if a ranking's leader or names change, if a trend's past is revised or dropped, or if
   figures change under the editor's own title or caption. “Looks right”, or changing what the block
@@ -156,8 +191,9 @@ take the longest and the widest tables through the built page.
   offense, isn't added across it. That's a guess from the values, and the editor can overrule it.
 - A snapshot is refused if rows of one date differ in a second column of dates. If that's the rest of
   the date, as with Year and Month, put the whole date in one column. If it's a fact about each
-  thing, such as Opened on, mark it Other, and keep the column that names the things as a Category.
-  Don't mark Month as Other: one branch's January could then be added to another's February.
+  thing, such as Opened on, mark it Other, say that it isn't a time, and keep the column that names the
+  things as a Category. Don't do either to Month: one branch's January could then be added to another's
+  February.
 - Two cells differ if their text does, so a blank differs from a name, and “north” from “North”.
 - In a table with no dates, a snapshot's average by row adds the rows first, so it's refused for the
   same pairs as its total.
@@ -177,18 +213,18 @@ take the longest and the widest tables through the built page.
 
 | In site/src | |
 |-|-|
-| table/ | Reads text into columns, numbers and dates, guesses each column's kind, and finds rows that may be the same thing (doubles.stet) |
-| rules/ | Decides what may be asked (plans.stet), and works out the answers (figures.stet). row_rules.stet says which rows they have to use |
+| table/ | Reads text into columns, numbers and dates, guesses each column's kind, finds rows that may be the same thing (doubles.stet), and moves and clears settings |
+| rules/ | Decides what may be asked (plans.stet), and works out the answers (figures.stet). row_rules.stet says which rows they have to use. sums.stet and losses.stet refuse what the settings rule out |
 | publish/ | Turns answers into words, charts and HTML, and reviews them against last month's |
 | editor/ | The state and the views. No other folder has either |
 | example/ | The first visit's page and its two tables |
 
 The preview and the exported file are drawn by the same functions, and share site/published.css.
 
-The editor uses Stet's look, data_table, sortable, undo, uploads, icons, dialog, tabs, toasts, tooltips
-and shortcuts. Some parts that might have fitted were left:
+The editor uses Stet's look, data_table, sortable, undo, uploads, icons, dialog, tabs, toasts, tooltips,
+shortcuts and combobox. Some parts that might have fitted were left:
 
 - The dictionary is a plain table and not a data_table, since the exported file has no scripts.
 - The three panes aren't extra/panes, since they have to become one column on a phone.
-- Columns are picked with the browser's own select and checkboxes, and not with combobox or menus,
-  since the lists are short and plain.
+- A block's columns are picked with the browser's own select and checkboxes, and not with combobox or
+  menus, since the lists are short and plain.
