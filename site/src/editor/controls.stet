@@ -56,7 +56,10 @@ pub view ValuePicker(
     placeholder={placeholder}
     no_options="Nothing else matches."
     chosen={@chips.map(it => Option { value: it, label: it })}
-    options={@listed.map(it => Option { value: it, label: if @hidden.has(it) { "Remove {it}" } else { it } })}
+    options={@listed.map(it => Option {
+      value: it,
+      label: if @hidden.has(it) { "Remove {it}" } else { it },
+    })}
     on.search={@query = value}
     on.change={change(value)}
   />
