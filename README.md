@@ -14,12 +14,14 @@ It's written in Stet, whose pages are experimental. It has been tried only in Ch
 
 ## Limits that the owner has accepted
 
-The first three can put a wrong figure on a page, with little or no warning.
+All but the last can put a wrong figure on a page, with little or no warning.
 
 - **Numbers are read as in English.** Even in a file with semicolons, 1.200 is read as 1.2.
 - **2010-11 is a month.** So fiscal years from 2000-01 to 2011-12 are taken for months.
 - **Readings a minute apart are different dates.** If two car parks are read a minute apart, “Latest
   date” uses only the second, and says that it omitted the first.
+- **A comparison checks only which months have rows.** A part of a month, or a ward that's missing from
+  it, goes unnoticed.
 - **A filter doesn't pick one time.** A snapshot by Year and Term is refused even for Fall alone, as one
   by Year and Month is. Paste only that term's rows.
 
@@ -57,6 +59,40 @@ different things:
 A difference in a count, a snapshot or a rate doesn't tell rows apart. A block that would add any other
 pair is refused, with the numbers of two such rows. Rows that the block omits don't matter, whether
 they're filtered out, from an earlier date or outside a ranking's places.
+
+### Periods
+
+A headline, a ranking or a trend covers all dates, or is limited by a Date column to the last 1 to 120
+calendar months, the year to date or the last full year. The page has one setting for the month that its
+year starts in, at first January. A trend's years and quarters stay calendar ones.
+
+- Periods are reckoned from the table's date, and never the clock's. That's the end of the column's
+  latest day, month, quarter or year, ignoring total lines, whatever the block's filter or blank cells.
+  The first two periods end there, and the last full year ends there or before.
+- The block names its period, with a footnote if the table starts after the period's first month. Other
+  rows are omitted as “outside the period”. Summaries work within it, and a running total starts with it.
+- A period allows no summary that the table above refuses.
+- A period is refused if it would cut through one of the column's quarters or years. So is any period on
+  a column of months, quarters or years that another time column divides, as Month divides Year.
+
+### Comparing with a year earlier
+
+A headline or bars, with a period of at most 12 months, can be compared with the same dates a year
+earlier. If the period ends on a month's last day, so does the earlier one.
+
+- The earlier figure has the same summary, filter, † marks and refusals. Bars are ranked and placed by
+  their current figures alone.
+- The difference is up, down or unchanged, by the exact values. It has a percentage if the earlier figure
+  is above zero. A rate has only the difference, in points if it's a percentage.
+- A figure is compared only if both sides have a value and use rows from the same months of the year.
+  For a total of rows, where an empty month may be a true zero, the whole table's months in the two
+  periods must match instead. Otherwise it stands alone and says why, which doesn't stop an export.
+- A comparison's rows count as used. The block says how many they are, and **Table** tells them apart.
+
+Periods, comparisons and the year's start can be undone, are kept in the browser and in drafts, and carry
+over. A period moves with the new table. If its column vanishes, the block is broken until that's
+reassigned, and keeps its period. A trend isn't flagged for points that the move alone dropped or
+changed, and a changed comparison counts as changed figures under the editor's title or caption.
 
 ### Three settings under Columns
 
