@@ -2,12 +2,13 @@
 import json { Json }
 import time { Date }
 
-// The lengths of time that a date can stand for, from the shortest.
-pub table Grain | noun: Str {
-  day           | "day"
-  month         | "month"
-  quarter       | "quarter"
-  year          | "year"
+// The lengths of time that a date can stand for, from the shortest, and how many months each
+// reaches into.
+pub table Grain | noun: Str | months: Int {
+  day           | "day"     | 1
+  month         | "month"   | 1
+  quarter       | "quarter" | 3
+  year          | "year"    | 12
 }
 
 pub Grain is Json
@@ -20,11 +21,13 @@ pub fn Grain.period_of(self, moment: Moment) -> Int {
   date = time.date(moment)
   match self {
     :day => date.day_number()
-    :month => date.year * 12 + date.month - 1
+    :month => month_number(date)
     :quarter => date.year * 4 + (date.month - 1) / 3
     :year => date.year
   }
 }
+
+pub fn month_number(date: Date) -> Int { date.year * 12 + date.month - 1 }
 
 // Two moments are in one period just when the calendar says so.
 pub proof fn periods_follow_the_calendar(a: Moment, b: Moment) {
