@@ -1,4 +1,5 @@
 // Small tables that several files' tests share.
+import time
 import ./table/datasets { Dataset }
 import ./table/guesses
 import ./table/roles { Kind, Role }
@@ -78,14 +79,36 @@ pub const rounds =
 // It takes Collection day for one, though that's a fact about each route.
 pub const routes = "Route,Collection day,Households\nR1,Monday,100\nR2,Tuesday,200\nR3,Monday,300"
 
-// Reads a table with the roles that the builder guesses, apart from the kinds in `marked`.
-pub fn dataset_of(text: Str, marked: [(Str, Kind)] = []) -> Dataset {
-  dataset_with_roles(text, marked.map(((name, kind)) => (name, Role { kind })))
+// North and then South, for each month from 2025-01 to 2026-03.
+pub fn fifteen_months() -> Text {
+  var text = "Month,Ward,Requests,Fixed,On-time rate,Population"
+  for month in 1..=12 {
+    date = "2025-{month.zero_pad(2)}"
+    text.add("\n{date},North,10,5,50.0%,1000\n{date},South,30,27,90.0%,4000")
+  }
+
+  for month in 1..=3 {
+    text.add("\n2026-0{month},North,20,18,90.0%,1100\n2026-0{month},South,25,20,80.0%,4100")
+  }
+
+  text
 }
 
-pub fn dataset_with_roles(text: Str, given: [(Str, Role)]) -> Dataset {
+pub const quarters =
+  "Quarter,Spending\nQ1 2025,100\nQ2 2025,110\nQ3 2025,120\nQ4 2025,130\nQ1 2026,150"
+
+// Reads a table with the roles that the builder guesses, apart from the kinds in `marked`.
+pub fn dataset_of(text: Str, marked: [(Str, Kind)] = [], year_start: time.Month = 1) -> Dataset {
+  dataset_with_roles(
+    text,
+    marked.map(((name, kind)) => (name, Role { kind })),
+    year_start: year_start,
+  )
+}
+
+pub fn dataset_with_roles(text: Str, given: [(Str, Role)], year_start: time.Month = 1) -> Dataset {
   table = tables.read_table(text) catch problem { panic("a sample can't be read") }
   var known = Map.of(table.columns, column => (column.name, guesses.guess_role(table, column)))
   for (name, role) in given { known[name] = role }
-  datasets.read_dataset(table, known)
+  datasets.read_dataset(table, known, year_start: year_start)
 }

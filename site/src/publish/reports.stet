@@ -94,7 +94,7 @@ fn report_on_question(dataset: Dataset, question: Question) -> Outcome {
   answer = figures.answer(dataset, question) catch refusal { return :broken(:refused(refusal)) }
   report = Report {
     title: wording.title(question),
-    dates: wording.span(dataset, answer),
+    dates: wording.scope(dataset, question, answer),
     method: wording.method(dataset, question, answer),
     body: :chart(drawing_for(question), series.series_of(dataset, question, answer)),
     used: answer.used_count(),

@@ -5,6 +5,7 @@ import ../rules/questions { Question }
 import ../rules/readings { Group }
 import ../table/amounts
 import ../table/datasets { Dataset }
+import ../table/dates { Grain }
 import ./numbers { Style }
 import ./wording
 
@@ -56,6 +57,7 @@ pub fn series_of(dataset: Dataset, question: Question, answer: Answer) -> Series
     footnotes.push(footnote)
   }
 
+  if describe_late_start(dataset, answer) is some(footnote) { footnotes.push(footnote) }
   if describe_cut(question, answer) is some(footnote) { footnotes.push(footnote) }
   proof have_equal_totals(question, answer.figures, points)
   if question.has_running_total() { accumulate(edit points) }
@@ -138,8 +140,7 @@ fn groups_with_gaps(question: Question, answer: Answer) -> Set<Group> {
 fn unfinished_periods(dataset: Dataset, question: Question, answer: Answer) -> List<(Int, Text)> {
   (some(step), some(date)) = (question.step(), answer.plan.date) else return []
   field = dataset.fields[date]
-  has_several_dates = answer.figures.any(figure => figures.count_dates(figure.readings) > 1)
-  if question.summary != :total or not has_several_dates { return [] }
+  if question.summary != :total or not has_several_dates(answer) { return [] }
 
   var found = List<(Int, Text)>()
   for at, figure in answer.figures {
@@ -153,6 +154,22 @@ fn unfinished_periods(dataset: Dataset, question: Question, answer: Answer) -> L
   }
 
   found
+}
+
+// Whether any step of a trend has several dates, or would have but for the block's period.
+fn has_several_dates(answer: Answer) -> Bool {
+  if answer.figures.any(figure => figures.count_dates(figure.readings) > 1) { return true }
+  outside = answer.omitted.filter(it => it.omission == :outside_period)
+  if outside.is_empty() { return false }
+  steps = (outside + answer.figures.flat_map(it => it.readings)).group_by(it => it.group)
+  steps.any((_, readings) => figures.count_dates(readings) > 1)
+}
+
+fn describe_late_start(dataset: Dataset, answer: Answer) -> Text? {
+  (bounds, field) = (try answer.plan.bounds, dataset.fields[try answer.plan.date])
+  first = try dataset.dates_in(field).min()
+  if Grain.month.period_of(first) <= bounds.first_month { return none }
+  "The table starts in {field.grain.month_name(Grain.month.period_of(first))}, after this period begins."
 }
 
 fn describe_cut(question: Question, answer: Answer) -> Text? {

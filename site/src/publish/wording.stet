@@ -62,6 +62,16 @@ fn division(dataset: Dataset, question: Question, answer: Answer) -> Text {
   "The sum of {numerator} ÷ the sum of {denominator}"
 }
 
+// A block's period with its dates, and those of the rows that it used if they're any different.
+pub fn scope(dataset: Dataset, question: Question, answer: Answer) -> Text? {
+  used = span(dataset, answer)
+  (some(period), some(bounds), some(at)) =
+    (question.period, answer.plan.bounds, answer.plan.date) else return used
+  covered = bounds.name(dataset.fields[at].grain)
+  rows = if used is some(it) and it != covered { " · rows for {it}" } else { "" }
+  "{period.label()}: {covered}{rows}"
+}
+
 // The dates of the rows that were used, such as "Jan 2026 to Nov 2026". It's none if any of those
 // rows has no date.
 pub fn span(dataset: Dataset, answer: Answer) -> Text? {

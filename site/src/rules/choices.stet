@@ -12,7 +12,7 @@ const comfortable_points = 60
 
 // Why a question's measure can't be summarized in this way, whatever is done with the figures.
 pub fn summary_refusal(dataset: Dataset, question: Question, summary: Summary) -> Refusal? {
-  plain = Question { measure: question.measure, summary, date: question.date }
+  plain = Question { measure: question.measure, summary, date: question.date, period: none }
   reason = try refusal(dataset, dated(dataset, plain))
 
   // It's a filter or a reassignment that mends these, and not another summary.

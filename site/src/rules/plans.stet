@@ -3,6 +3,7 @@
 import ../table/datasets { Dataset, Field }
 import ../table/roles { Kind, Per }
 import ./losses
+import ./periods { Bounds, Period }
 import ./questions { Question, Summary }
 import ./refusals { Refusal }
 
@@ -13,8 +14,8 @@ pub type Operation = add | mean_of_rows | mean_of_dates | divide(Per)
 // one, and only a rate has a `bottom`.
 pub data Method { top: Size?, bottom: Size? = none, operation: Operation }
 
-// A question, with the positions of the columns that it needs.
-pub data Plan { method: Method, date: Size?, category: Size?, filter: Size? }
+// A question, with the positions of the columns that it needs, and the dates of its period.
+pub data Plan { method: Method, date: Size?, category: Size?, filter: Size?, bounds: Bounds? }
 
 pub fn plan(dataset: Dataset, question: Question) -> Plan fails Refusal {
   claim every name: Text {
@@ -45,9 +46,12 @@ pub fn plan(dataset: Dataset, question: Question) -> Plan fails Refusal {
   check_kind(dataset, filter, :category)
   check_chart(dataset, question, method)
   is_dated = needs_date(question, method)
+  var bounds: Bounds? = none
   if is_dated {
     check_kind(dataset, date, :date)
-    check_date(dataset, dataset.fields[date else fail Refusal.no_date], question, method)
+    field = dataset.fields[date else fail Refusal.no_date]
+    check_date(dataset, field, question, method)
+    if question.period is some(period) { bounds = bounds_of(dataset, field, period) }
   }
 
   check_repeats(dataset, method.top, question)
@@ -55,7 +59,7 @@ pub fn plan(dataset: Dataset, question: Question) -> Plan fails Refusal {
 
   // This comes last, so that the choice of a summary or a date doesn't depend on it.
   check_settings(dataset, method)
-  Plan { method, date: if is_dated { date } else { none }, category, filter }
+  Plan { method, date: if is_dated { date } else { none }, category, filter, bounds }
 }
 
 // No setting that governs it has lost its column.
@@ -101,11 +105,13 @@ pub spec fn summarizes_as_asked(dataset: Dataset, question: Question, method: Me
 }
 
 // The rows are grouped, filtered and dated by the columns that the question names. A total or a
-// combined rate that isn't a trend needs no date, so it loses no row for lack of one.
+// combined rate needs no date unless it's a trend or has a period, so it loses no row for lack of
+// one.
 pub spec fn goes_by_what_was_asked(dataset: Dataset, question: Question, chosen: Plan) -> Bool {
   spec is_dated = question.shape is :trend(_)
     or question.summary == :latest
     or chosen.method.operation == :mean_of_dates
+    or question.period is not none
   is_column(dataset, chosen.category, question.category(), :category)
     and is_column(dataset, chosen.filter, question.filter?.column, :category)
     and (chosen.date is not none) == is_dated
@@ -225,7 +231,10 @@ pub fn refusal(dataset: Dataset, question: Question) -> Refusal? {
 }
 
 fn needs_date(question: Question, method: Method) -> Bool {
-  question.shape is :trend(_) or question.summary == :latest or method.operation == :mean_of_dates
+  question.shape is :trend(_)
+    or question.summary == :latest
+    or method.operation == :mean_of_dates
+    or question.period is not none
 }
 
 fn locate(dataset: Dataset, name: Text?) -> Size? fails Refusal {
@@ -317,6 +326,14 @@ fn check_date(dataset: Dataset, date: Field, question: Question, method: Method)
   if snapshot_in(dataset, method) is some(snapshot) and date.divided_by is some(other) {
     fail Refusal.divided_date(snapshot, date.name, other)
   }
+}
+
+fn bounds_of(dataset: Dataset, date: Field, period: Period) -> Bounds fails Refusal {
+  if date.finer_time is some(other) { fail Refusal.period_of_divided(date.name, other) }
+  latest = dataset.dates_in(date).max() else fail Refusal.no_readable_date(date.name)
+  bounds = period.bounds(latest, date.grain, dataset.year_start)
+  if bounds.cuts(date.grain) { fail Refusal.period_cuts(date.name, date.grain) }
+  bounds
 }
 
 // A repeated snapshot is safe where each figure has just one of the category's values.

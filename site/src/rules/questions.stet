@@ -2,6 +2,7 @@
 // table too.
 import json { Json }
 import ../table/dates { Grain }
+import ./periods { Period }
 
 pub table Summary | label: Str {
   total           | "Total"
@@ -38,13 +39,15 @@ pub type Shape = headline | ranking(Ranking) | trend(Trend)
 // Keeps only the rows that have this value in this column.
 pub data Filter { column: Text, value: Text }
 
-// With no `measure`, it counts rows. `date` is none unless the question goes by dates.
+// With no `measure`, it counts rows. `date` is none unless the question goes by dates, as
+// it does if it has a `period`.
 pub data Question {
   shape: Shape = :headline,
   measure: Text?,
   summary: Summary,
   date: Text? = none,
   filter: Filter? = none,
+  period: Period? = none,
 }
 
 pub fn Question.category(self) -> Text? {

@@ -8,6 +8,7 @@ import ./row_rules
 // A row is omitted for the first of these that applies.
 pub type Omission =
   | total_line
+  | outside_period
   | filtered_out
   | earlier_date
   | blank(column: Text)
@@ -20,6 +21,7 @@ pub fn Omission.is_fault(self) -> Bool { self is :blank(_) | :unreadable(_) }
 pub fn Omission.label(self) -> Text {
   match self {
     :total_line => "a total line"
+    :outside_period => "outside the period"
     :filtered_out => "outside the filter"
     :earlier_date => "from an earlier date"
     :blank(column) => "{column} blank"
@@ -108,7 +110,7 @@ fn read_row(dataset: Dataset, question: Question, plan: Plan, row: Size) -> Read
     date,
     top: amount_at(dataset, plan.method.top, row) else 0,
     bottom: amount_at(dataset, plan.method.bottom, row) else 0,
-    omission: find_omission(dataset, question, plan, row),
+    omission: find_omission(dataset, question, plan, row, date),
   }
 }
 
@@ -122,8 +124,18 @@ fn amount_at(dataset: Dataset, position: Size?, row: Size) -> Amount? {
 }
 
 // A rate's row needs both of its parts, or it would be in one sum and not in the other.
-fn find_omission(dataset: Dataset, question: Question, plan: Plan, row: Size) -> Omission? {
+fn find_omission(
+  dataset: Dataset,
+  question: Question,
+  plan: Plan,
+  row: Size,
+  date: Moment?,
+) -> Omission? {
   if dataset.total_lines.has(row) { return :total_line }
+  if plan.bounds is some(bounds) and date is some(it) and not bounds.has(it) {
+    return :outside_period
+  }
+
   if question.filter is some(filter) and cell_at(dataset, plan.filter, row) != filter.value {
     return :filtered_out
   }

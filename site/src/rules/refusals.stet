@@ -23,6 +23,9 @@ pub type Refusal =
   | no_date
   | divided_date(snapshot: Text, date: Text, other: Text)
   | step_too_short(date: Text, grain: Grain)
+  | no_readable_date(date: Text)
+  | period_cuts(date: Text, grain: Grain)
+  | period_of_divided(date: Text, other: Text)
   | no_whole
   | negative_shares(column: Text)
   | nothing_accumulates
@@ -62,6 +65,10 @@ pub fn Refusal.explanation(self) -> Text {
     :divided_date(snapshot, date, other) =>
       "Rows with one “{date}” differ in “{other}”, so “{snapshot}” would be added across dates."
     :step_too_short(date, grain) => "“{date}” is only given to the {grain.noun}."
+    :no_readable_date(date) => "“{date}” has no date to reckon a period from."
+    :period_cuts(date, grain) =>
+      "“{date}” is only given to the {grain.noun}, and this period would cut through one."
+    :period_of_divided(date, other) => "Rows with one “{date}” differ in “{other}”, so “{date}” doesn't show which dates they cover. Put the whole date in one column, or say under Columns that “{other}” isn't a time."
     :no_whole => "Rates and averages aren't parts of a whole, so they have no shares."
     :negative_shares(column) => "“{column}” has negative values, which can't be shares of a whole."
     :nothing_accumulates => "Only the totals of a count build up from one date to the next."

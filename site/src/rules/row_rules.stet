@@ -12,6 +12,7 @@ pub spec fn is_wanted(dataset: Dataset, question: Question, plan: Plan, row: Int
 
 pub spec fn is_usable(dataset: Dataset, question: Question, plan: Plan, row: Int) -> Bool {
   not dataset.total_lines.has(row)
+    and not is_outside_period(dataset, plan, row)
     and passes_filter(dataset, question, plan, row)
     and every at, field in dataset.fields {
       not is_blank(plan, at, field, row) and not is_unreadable(plan, at, field, row)
@@ -40,6 +41,7 @@ pub spec fn is_true_reason(
 ) -> Bool {
   match why {
     :total_line => dataset.total_lines.has(row)
+    :outside_period => is_outside_period(dataset, plan, row)
     :filtered_out => not passes_filter(dataset, question, plan, row)
     :earlier_date => is_outdated(dataset, question, plan, row)
     :blank(name) => any at, it in dataset.fields { it.name == name and is_blank(plan, at, it, row) }
@@ -69,6 +71,11 @@ spec fn period_of(dataset: Dataset, question: Question, plan: Plan, row: Int) ->
   :trend(trend) = question.shape else return 0
   date = date_of(dataset, plan, row) else return 0
   trend.step.period_of(date)
+}
+
+// A row with no date is omitted for that instead.
+spec fn is_outside_period(dataset: Dataset, plan: Plan, row: Int) -> Bool {
+  plan.bounds is some(bounds) and date_of(dataset, plan, row) is some(date) and not bounds.has(date)
 }
 
 spec fn passes_filter(dataset: Dataset, question: Question, plan: Plan, row: Int) -> Bool {

@@ -21,6 +21,8 @@ pub data Field {
   has_dates_for_amounts: Bool = false,
   // Another column that tells this one's dates apart, as "Month" does for "Year".
   divided_by: Text? = none,
+  // The same for a column of months, quarters or years, but from among times of every kind.
+  finer_time: Text? = none,
   // The categories that a snapshot's value seems to be copied across.
   repeated_for: List<Text> = [],
   // The values that the builder takes for totals, whatever the editor has said.
@@ -71,6 +73,8 @@ pub type Dataset {
   pub readonly row_count: Size,
   pub readonly fields: List<Field>,
   pub readonly total_lines: Set<Int>,
+  // The month that the page's year starts in.
+  pub readonly year_start: time.Month,
   // The roles of the columns that earlier tables had, and this one hasn't.
   pub readonly absent: Map<Text, Role>,
   // The ways of dating the rows under which the whole table is known to have no doubles. It saves
@@ -119,7 +123,7 @@ pub fn Dataset.has_dates(self) -> Bool {
 }
 
 // A column that has no role is read as Other.
-pub fn read_dataset(table: Table, roles: Map<Text, Role>) -> Dataset {
+pub fn read_dataset(table: Table, roles: Map<Text, Role>, year_start: time.Month = 1) -> Dataset {
   claim result.row_count == table.row_count and result.fields.size == table.columns.size
   claim every at, column in table.columns { is_read_from(result.fields[at], column, roles) }
   claim every name: Text {
@@ -136,6 +140,7 @@ pub fn read_dataset(table: Table, roles: Map<Text, Role>) -> Dataset {
   repeated = repeats.find_repeats(fields, total_lines)
   for at in 0..fields.size {
     fields[at].divided_by = find_divider(fields, fields[at], total_lines)
+    fields[at].finer_time = find_finer_time(fields, fields[at], total_lines)
     fields[at].repeated_for = repeated[at]
   }
 
@@ -143,7 +148,7 @@ pub fn read_dataset(table: Table, roles: Map<Text, Role>) -> Dataset {
   free_of_doubles =
     dates_for_snapshots(fields).filter(date => doubles.find_double(fields, date, rows) is none)
   absent = roles.filter((name, _) => not fields.any(field => field.name == name))
-  Dataset { row_count: table.row_count, fields, total_lines, absent, free_of_doubles }
+  Dataset { row_count: table.row_count, fields, total_lines, year_start, absent, free_of_doubles }
 }
 
 // It has the column's cells, and all that the editor has said of them but their unit.
@@ -211,6 +216,17 @@ fn find_divider(fields: [Field], date: Field, total_lines: Set<Int>) -> Text? {
   none
 }
 
+// A period isn't checked pair by pair, so for that a time counts however it's marked.
+fn find_finer_time(fields: [Field], date: Field, total_lines: Set<Int>) -> Text? {
+  if date.role.kind != :date or date.grain == :day { return none }
+  date.divided_by
+    else fields.first_where(
+      it => it.role.kind is not :date | :category
+        and it.holds_dates()
+        and divides(it, date, total_lines)
+    )?.name
+}
+
 // Whether two rows have the same `date` but differ in `other`.
 fn divides(other: Field, date: Field, total_lines: Set<Int>) -> Bool {
   var first_rows = Map<Moment, Int>()
@@ -271,4 +287,14 @@ pub fn Dataset.values_of(self, field: Field) -> List<Text> {
   }
 
   values.keys()
+}
+
+// The dates in a column, ignoring total lines.
+pub fn Dataset.dates_in(self, field: Field) -> List<Moment> {
+  var found = List<Moment>()
+  for row, date in field.dates {
+    if date is some(it) and not @total_lines.has(row) { found.push(it) }
+  }
+
+  found
 }

@@ -52,6 +52,11 @@ pub fn Grain.period_name(self, period: Int) -> Text {
   }
 }
 
+// The name of a month, or of its quarter or year if dates are only given to that.
+pub fn Grain.month_name(self, month: Int) -> Text {
+  (if self == :day { Grain.month } else { self }).period_name(month / @months)
+}
+
 pub fn Grain.date_name(self, moment: Moment) -> Text {
   name = @period_name(@period_of(moment))
   clock = time.time_of_day(moment)
