@@ -1,23 +1,67 @@
 // Checks headlines, rankings and trends against a plain model, from the text that's pasted to the
 // points that are drawn. The model is written from README.md, and shares no code with the builder.
 import random
+import time
 import ./reports { Report }
 import ./series { Series }
 import ../rules/figures { Fraction }
+import ../rules/periods { Period }
 import ../rules/questions { Filter, Question, Ranking, Shape, Summary, Trend }
 import ../rules/readings { Omission }
 import ../samples { dataset_with_roles }
 import ../table/dates { Grain }
 import ../table/roles { Role }
 
-// In order of time. Some share a day, a month, a quarter or a year, and March has no rows.
-table Day  | cell: Str          | day: Str      | month: Str | quarter: Str | year: Str {
-  december | "2025-12-31"       | "31 Dec 2025" | "Dec 2025" | "Q4 2025"    | "2025"
-  morning  | "2026-01-05 09:00" | "5 Jan 2026"  | "Jan 2026" | "Q1 2026"    | "2026"
-  evening  | "2026-01-05 17:00" | "5 Jan 2026"  | "Jan 2026" | "Q1 2026"    | "2026"
-  january  | "1/20/2026"        | "20 Jan 2026" | "Jan 2026" | "Q1 2026"    | "2026"
-  february | "2026-02-10"       | "10 Feb 2026" | "Feb 2026" | "Q1 2026"    | "2026"
-  april    | "2026-04-01"       | "1 Apr 2026"  | "Apr 2026" | "Q2 2026"    | "2026"
+// In order of time. Some share a day, a month, a quarter or a year, and March has no rows. `stamp`
+// is the date as YYYYMMDD.
+table Day       | cell: Str          | stamp: Int | day: Str      | month: Str | quarter: Str | year: Str {
+  old_february  | "2023-02-28"       | 20230228   | "28 Feb 2023" | "Feb 2023" | "Q1 2023"    | "2023"
+  old_december  | "2023-12-30"       | 20231230   | "30 Dec 2023" | "Dec 2023" | "Q4 2023"    | "2023"
+  leap_january  | "2024-01-31"       | 20240131   | "31 Jan 2024" | "Jan 2024" | "Q1 2024"    | "2024"
+  leap_eve      | "2024-02-28"       | 20240228   | "28 Feb 2024" | "Feb 2024" | "Q1 2024"    | "2024"
+  leap_day      | "2024-02-29 12:00" | 20240229   | "29 Feb 2024" | "Feb 2024" | "Q1 2024"    | "2024"
+  leap_december | "2024-12-31"       | 20241231   | "31 Dec 2024" | "Dec 2024" | "Q4 2024"    | "2024"
+  last_january  | "2025-01-05 17:00" | 20250105   | "5 Jan 2025"  | "Jan 2025" | "Q1 2025"    | "2025"
+  last_february | "2025-02-10"       | 20250210   | "10 Feb 2025" | "Feb 2025" | "Q1 2025"    | "2025"
+  month_end     | "2025-02-28"       | 20250228   | "28 Feb 2025" | "Feb 2025" | "Q1 2025"    | "2025"
+  last_april    | "2025-04-01 23:59" | 20250401   | "1 Apr 2025"  | "Apr 2025" | "Q2 2025"    | "2025"
+  day_after     | "2025-04-02"       | 20250402   | "2 Apr 2025"  | "Apr 2025" | "Q2 2025"    | "2025"
+  december      | "2025-12-31"       | 20251231   | "31 Dec 2025" | "Dec 2025" | "Q4 2025"    | "2025"
+  morning       | "2026-01-05 09:00" | 20260105   | "5 Jan 2026"  | "Jan 2026" | "Q1 2026"    | "2026"
+  evening       | "2026-01-05 17:00" | 20260105   | "5 Jan 2026"  | "Jan 2026" | "Q1 2026"    | "2026"
+  january       | "1/20/2026"        | 20260120   | "20 Jan 2026" | "Jan 2026" | "Q1 2026"    | "2026"
+  february      | "2026-02-10"       | 20260210   | "10 Feb 2026" | "Feb 2026" | "Q1 2026"    | "2026"
+  april         | "2026-04-01"       | 20260401   | "1 Apr 2026"  | "Apr 2026" | "Q2 2026"    | "2026"
+}
+
+fn month_of(stamp: Int) -> Int { stamp / 100 % 100 }
+
+fn is_month_end(stamp: Int) -> Bool {
+  february = if stamp / 10_000 % 4 == 0 { 29 } else { 28 }
+  stamp % 100 == [31, february, 31, 30, 31, 30, 31, 31, 30, 31, 30, 31][month_of(stamp) - 1]
+}
+
+fn month_before(stamp: Int) -> Int {
+  if month_of(stamp) == 1 { stamp - 10_000 + 1100 } else { stamp - 100 }
+}
+
+// The first and last stamps of a period, found by stepping back from the table's date. Day 99 ends
+// any month.
+fn stamps_of(period: Period, latest: Int, year_start: Int) -> (Int, Int) {
+  var last = if is_month_end(latest) { latest / 100 * 100 + 99 } else { latest }
+  while period == :last_full_year
+      and not (last % 100 == 99 and month_of(last) % 12 + 1 == year_start) {
+    last = month_before(last) / 100 * 100 + 99
+  }
+
+  var first = last / 100 * 100 + 1
+  if period is :last_months(count) {
+    for _ in 1..count { first = month_before(first) }
+  } else {
+    while month_of(first) != year_start { first = month_before(first) }
+  }
+
+  (first, last)
 }
 
 type Cell<T> = filled(T) | blank | junk
@@ -56,11 +100,12 @@ data Line {
 
 // Generated lists are too short to fill a ring, so a table is drawn from a seed. Its first line has
 // a date and a ward, so that the builder can tell what those columns hold.
-fn draw_lines(seed: u32) -> List<Line> {
+fn draw_lines(seed: u32, has_period: Bool) -> List<Line> {
   var rng = random.new(seed), lines = List<Line>()
   (ward_count, day_count, least) = (1 + rng.below(12), 1 + rng.below(6), -rng.below(2))
+  days = if has_period { draw_years(edit rng) } else { Day.all.last_items(day_count).list() }
   for number in 1..=1 + rng.below(30) {
-    day = Day.all[5 - rng.below(day_count)]
+    day = days[days.size - 1 - rng.below(days.size)]
     ward = Text("W{Char(u8('a' + rng.below(ward_count)))}")
     lines.push(Line {
       number,
@@ -74,6 +119,13 @@ fn draw_lines(seed: u32) -> List<Line> {
   }
 
   lines
+}
+
+// The days of a few months of the year, up to some day, so that two years often have the same ones.
+fn draw_years(edit rng: random.Rng) -> List<Day> {
+  last = Day.all[rng.below(Day.all.size)]
+  months = [last, Day.all[rng.below(Day.all.size)]].map(day => month_of(day.stamp))
+  Day.all.filter(day => Int(day) <= Int(last) and months.has(month_of(day.stamp)))
 }
 
 fn spoil<T>(take value: T, luck: Int) -> Cell<T> {
@@ -100,13 +152,15 @@ table Measure | column: Text? | allowed: List<Summary> {
   per_person  | "Per 1000"    | [:latest]
 }
 
-// `totals` are the wards that count as total lines, once the editor has had her say.
+// `totals` are the wards that count as total lines, once the editor has had her say, and
+// `stamps` the ends of the period.
 data Ask {
   measure: Measure,
   summary: Summary,
   shape: Shape,
   is_by_day_only: Bool,
   totals: List<Text>,
+  stamps: (Int, Int)?,
 }
 
 fn Ask.is_allowed(self, lines: [Line]) -> Bool {
@@ -136,8 +190,13 @@ fn Ask.label(self, line: Line) -> Text? {
 // Why a line can't be used, going by that line alone.
 fn Ask.objection(self, line: Line) -> Omission? {
   if @totals.has(line.ward) { return :total_line }
+  if @stamps is some((first, last)) and line.day.value() is some(day) {
+    if not first <= day.stamp <= last { return :outside_period }
+  }
+
   if @is_by_day_only and line.shift != "Day" { return :filtered_out }
-  is_dated = @shape is :trend(_) or @summary == :latest or @measure == :people
+  is_dated =
+    @shape is :trend(_) or @summary == :latest or @measure == :people or @stamps is not none
   if is_dated and line.day.fault("Day") is some(fault) { return fault }
   if @shape is :ranking(_) and line.ward == "" { return :blank("Ward") }
   match @measure {
@@ -152,7 +211,10 @@ fn Ask.objection(self, line: Line) -> Omission? {
 
 fn Ask.omission(self, lines: [Line], line: Line) -> Omission? {
   own = @objection(line)
-  if @summary != :latest or own is some(:total_line | :filtered_out) { return own }
+  if @summary != :latest or own is some(:total_line | :outside_period | :filtered_out) {
+    return own
+  }
+
   day = line.day.value() else return own
   has_later = lines.any(other => {
     is_rival = @shape is not :trend(_) or @label(other) == @label(line)
@@ -263,27 +325,51 @@ const verdicts_on_totals: List<(List<Text>, List<Text>, List<Text>)> = [
 ]
 
 // Asks for every summary of every measure, in this shape.
-fn expect_agreement(seed: u32, shape: Shape, is_by_day_only: Bool) {
-  lines = draw_lines(seed)
+fn expect_agreement(
+  seed: u32,
+  shape: Shape,
+  is_by_day_only: Bool,
+  period: Period? = none,
+  year_start: time.Month = 1,
+) {
+  lines = draw_lines(seed, period is not none)
   (marked, unmarked, totals) = verdicts_on_totals[seed % 4]
   header = "Day,Ward,Shift,Asked,Fixed,People,Fixed rate,Per 1000,Site ID"
-  dataset = dataset_with_roles("{header}\n{lines.map(line => line.text()).join("\n")}", [
-    ("Day", Role { kind: :date }),
-    ("Ward", Role { kind: :category, totals: marked, not_totals: unmarked }),
-    ("Shift", Role { kind: :category }),
-    ("Asked", Role { kind: :count }),
-    ("Fixed", Role { kind: :count }),
-    ("People", Role { kind: :snapshot, is_equal_by_chance: true }),
-    ("Fixed rate", Role { kind: :rate, numerator: "Fixed", denominator: "Asked" }),
-    ("Per 1000", Role { kind: :rate, numerator: "Asked", denominator: "People", per: :thousand }),
-  ])
+  dataset = dataset_with_roles(
+    "{header}\n{lines.map(line => line.text()).join("\n")}",
+    [
+      ("Day", Role { kind: :date }),
+      ("Ward", Role { kind: :category, totals: marked, not_totals: unmarked }),
+      ("Shift", Role { kind: :category }),
+      ("Asked", Role { kind: :count }),
+      ("Fixed", Role { kind: :count }),
+      ("People", Role { kind: :snapshot, is_equal_by_chance: true }),
+      ("Fixed rate", Role { kind: :rate, numerator: "Fixed", denominator: "Asked" }),
+      ("Per 1000", Role { kind: :rate, numerator: "Asked", denominator: "People", per: :thousand }),
+    ],
+    year_start: year_start,
+  )
+
+  latest = lines.filter(it => not totals.has(it.ward)).filter_map(it => it.day.value()?.stamp).max()
+  stamps = period.map(it => stamps_of(it, latest else 20260101, year_start))
 
   filter: Filter? = if is_by_day_only { Filter { column: "Shift", value: "Day" } } else { none }
   for measure in Measure.all {
     for summary in Summary.all {
-      question = Question { shape, measure: measure.column, summary, date: "Day", filter }
+      question = Question { shape, measure: measure.column, summary, date: "Day", filter, period }
       outcome = reports.outcome_of(dataset, :question(question))
-      expect_outcome(outcome, lines, Ask { measure, summary, shape, is_by_day_only, totals })
+      if period is not none and latest is none {
+        expect outcome is :broken(:refused(_))
+      } else {
+        expect_outcome(outcome, lines, Ask {
+          measure,
+          summary,
+          shape,
+          is_by_day_only,
+          totals,
+          stamps,
+        })
+      }
     }
   }
 }
@@ -304,4 +390,19 @@ test "bars agree with the model" (seed: u32, is_lowest_first: Bool, is_by_day_on
 test "shares agree with the model" (seed: u32, is_lowest_first: Bool, is_by_day_only: Bool) {
   ranking = Ranking { category: "Ward", chart: :shares, places: 2, is_lowest_first }
   expect_agreement(seed, :ranking(ranking), is_by_day_only)
+}
+
+fn by_ward(take shape: Shape) -> Shape {
+  if edit shape is :ranking(ranking) { ranking.category = "Ward" }
+  shape
+}
+
+test "blocks with a period agree with the model" (
+  seed: u32,
+  shape: Shape,
+  is_by_day_only: Bool,
+  period: Period,
+  year_start: time.Month,
+) {
+  expect_agreement(seed, by_ward(shape), is_by_day_only, period: period, year_start: year_start)
 }
