@@ -3,6 +3,7 @@ import icons { Icon }
 import ../publish/reports { Report }
 import ../rules/drafts { Block, Content }
 import ./outline { KindIcon }
+import ./period_fields { YearStartField }
 import ./place
 import ./question_fields { QuestionFields }
 import ./work
@@ -43,6 +44,7 @@ view MastheadInspector() {
       on.input={work.change(it => it.introduction = value, field: "introduction")}
     ></textarea>
   </label>
+  <YearStartField/>
   <p class="muted">"Pick a block to see which summaries its column supports, and why."</p>
 }
 

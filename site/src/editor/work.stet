@@ -35,12 +35,13 @@ pub live can_redo = @history.can_redo()
 live source = @store.value.source
 pub live draft = @store.value.draft
 live roles = @draft.roles
+live year_start = @draft.year_start
 live contents = @draft.blocks.map(block => (block.id, block.content))
 
 // An earlier release may have kept a table that this one refuses.
 pub live attempt = tables.try_reading(@source)
 pub live table = if @attempt is :read(it) { it } else { Table { row_count: 0, columns: [] } }
-pub live dataset = datasets.read_dataset(@table, @roles)
+pub live dataset = datasets.read_dataset(@table, @roles, year_start: @year_start)
 
 // Each block's outcome, by its id.
 pub live outcomes =

@@ -34,7 +34,7 @@ pub fn status_of(block: Block, outcome: Outcome) -> Status {
 pub fn move_to(take draft: Draft, before: Table, after: Table) -> Draft {
   claim updates.reassigns_nothing(old draft, result)
 
-  dataset = datasets.read_dataset(before, draft.roles)
+  dataset = datasets.read_dataset(before, draft.roles, year_start: draft.year_start)
   for edit block in draft.blocks {
     outcome = reports.outcome_of(dataset, block.content)
     :shown(report) = outcome else continue

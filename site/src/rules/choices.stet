@@ -2,6 +2,7 @@
 import ../table/datasets { Dataset, Field }
 import ../table/dates { Grain }
 import ./figures
+import ./periods { Period }
 import ./plans { refusal }
 import ./questions { Question, Ranking, Shape, Summary, Trend }
 import ./refusals { Refusal }
@@ -95,6 +96,25 @@ pub fn with_date(dataset: Dataset, question: Question, date: Str) -> Question {
   }
 
   changed
+}
+
+// A question that has no date yet takes a column that can have this period, if there's one.
+pub fn with_period(dataset: Dataset, question: Question, period: Period?) -> Question {
+  changed = dated(dataset, Question { ..question, period })
+  if question.date is not none or period_refusal(dataset, changed) is none { return changed }
+  others = dataset.names_of(:date).map(date => Question { ..changed, date })
+  others.first_where(it => period_refusal(dataset, it) is none) else changed
+}
+
+// Why a question's date column can't have its period, whatever else it asks.
+pub fn period_refusal(dataset: Dataset, question: Question) -> Refusal? {
+  plain = Question { measure: none, summary: :total, date: question.date, period: question.period }
+  reason = try refusal(dataset, plain)
+  if reason is :no_readable_date(_) | :period_cuts(_, _) | :period_of_divided(_, _) {
+    reason
+  } else {
+    none
+  }
 }
 
 // A question names a date column only while it needs one, so that it doesn't break over a column

@@ -148,3 +148,21 @@ test "no chart or summary that's offered breaks a block, and every chart that wo
     }
   }
 }
+
+test "a period brings a date column that can have it, and takes it away again" {
+  dataset = dataset_of("""
+    Year,Opened,Closed,Trees
+    2026,2026-01-05,2026-01-09,1
+    2026,2026-01-05,2026-02-10,2
+    2026,2026-01-06,2026-02-10,3
+    """)
+  total = Question { measure: "Trees", summary: :total }
+  limited = with_period(dataset, total, :year_to_date)
+  expect limited == Question { ..total, date: "Opened", period: :year_to_date }
+  expect with_summary(dataset, limited, :average) == Question { ..limited, summary: :average }
+  expect with_period(dataset, limited, none) == total
+
+  by_year =
+    with_period(dataset, Question { ..total, summary: :latest, date: "Year" }, :year_to_date)
+  expect period_refusal(dataset, by_year) == :period_of_divided("Year", "Opened")
+}

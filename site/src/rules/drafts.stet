@@ -1,6 +1,7 @@
 // The page that an editor is building. The figures that it shows aren't kept here, but are always
 // worked out afresh from the table.
 import json { Json }
+import time
 import ../table/datasets { Dataset }
 import ../table/guesses
 import ../table/roles { Kind, Role }
@@ -65,6 +66,8 @@ pub data Draft {
   title: Text = "",
   publisher: Text = "",
   introduction: Text = "",
+  // The month that the page's year starts in.
+  year_start: time.Month = 1,
   roles: Map<Text, Role> = Map(),
   unconfirmed: List<Text> = [],
   descriptions: Map<Text, Text> = Map(),

@@ -66,6 +66,8 @@ pub fn Question.has_running_total(self) -> Bool {
   @shape is :trend(trend) and trend.chart == :running_total
 }
 
+pub fn Question.follows_year(self) -> Bool { @period is some(:year_to_date | :last_full_year) }
+
 pub fn Question.names(self, column: Str) -> Bool {
   @measure == column or @date == column or @category() == column or @filter?.column == column
 }
