@@ -1,5 +1,5 @@
 // Everything that a block shows, or else the reason that it's broken.
-import ../rules/drafts { Content }
+import ../rules/drafts { Content, Tails }
 import ../rules/figures { Answer }
 import ../rules/losses
 import ../rules/questions { Question }
@@ -7,6 +7,7 @@ import ../rules/refusals { Refusal }
 import ../table/datasets { Dataset }
 import ./dictionary { Entry }
 import ./series { Series }
+import ./tails
 import ./wording { OmittedRows }
 
 pub type Drawing = number | bars | shares | line | columns
@@ -21,6 +22,8 @@ pub data Report {
   used: Int,
   omitted: List<OmittedRows>,
   row_count: Int,
+  // What next month's review needs of a trend that has a period.
+  tails: Tails? = none,
 }
 
 pub fn Report.tally(self) -> Text { wording.tally(@used, @row_count, @omitted) }
@@ -100,6 +103,7 @@ fn report_on_question(dataset: Dataset, question: Question) -> Outcome {
     used: answer.used_count(),
     omitted: wording.group_omitted(answer.omitted),
     row_count: dataset.row_count,
+    tails: tails.of_trend(question, answer),
   }
 
   if answer.figures.is_empty() { return :broken(:no_rows(report.tally())) }

@@ -5,6 +5,7 @@ import ../rules/updates
 import ../table/datasets
 import ../table/tables { Table }
 import ./reports { Outcome, Problem, Report }
+import ./tails
 import ./wording
 
 // A headline that moves by more than one part in this many is worth a second look.
@@ -67,6 +68,7 @@ fn baseline_of(block: Block, report: Report) -> Baseline {
     faults: report.omitted.sum(it => if it.omission.is_fault() { it.numbers.size } else { 0 }),
     figures,
     last_date: report.points().last()?.last_date,
+    tails: report.tails,
   }
 }
 
@@ -85,7 +87,10 @@ fn notices_for(block: Block, before: Baseline, report: Report) -> List<Text> {
   notices.append(match block.content.kind() {
     :headline => headline_notices(before.figures, now.figures)
     :ranking => ranking_notices(before.figures, now.figures)
-    :trend => trend_notices(before.figures, now.figures, has_filled_up(before, report))
+    :trend => {
+      (past, present) = points_to_match(block, before, now, report)
+      trend_notices(past, present, has_filled_up(before, report))
+    }
     :dictionary => []
   })
 
@@ -114,6 +119,29 @@ fn ranking_notices(before: [PastFigure], now: [PastFigure]) -> List<Text> {
   if list_missing(now, before) is some(labels) { notices.push("Newly shown: {labels}.") }
   if list_missing(before, now) is some(labels) { notices.push("No longer shown: {labels}.") }
   notices
+}
+
+// If a trend's period has moved, these are its points from the first month that both periods have.
+// What differs then isn't the move's doing.
+fn points_to_match(
+  block: Block,
+  before: Baseline,
+  now: Baseline,
+  report: Report,
+) -> (List<PastFigure>, List<PastFigure>) {
+  if before.tails is some(past)
+      and now.tails is some(present)
+      and past.first_month != present.first_month
+      and block.content is :question(question)
+      and report.body is :chart(_, series) {
+    month = max(past.first_month, present.first_month)
+    return (
+      tails.points_from(past, month, question, series.style),
+      tails.points_from(present, month, question, series.style),
+    )
+  }
+
+  (before.figures, now.figures)
 }
 
 // Whether what was a trend's last period now has rows from a later date.

@@ -1,6 +1,8 @@
 import time
-import ../rules/questions { Question, Ranking, Shape, Summary, Trend }
-import ../samples { wards }
+import ../rules/periods { Period }
+import ../rules/questions { Question, Ranking, Shape, Summary, Trend, TrendChart }
+import ../samples { fifteen_months, wards }
+import ../table/dates { Grain }
 import ../table/roles { Role }
 
 const march = "{wards}\n2026-03,North,10,9,90%,1250,8.0\n2026-03,South,50,25,50%,4600,10.9"
@@ -237,4 +239,111 @@ test "a caption is ready only under the figure that it was written or approved f
     is_asked = desk.status() is :to_check(notices) and notices.any(it => it.contains("caption"))
     expect is_asked == (captioned is some(trees) and trees != desk.trees)
   }
+}
+
+// The status of one block about the first of these tables, once the others have been pasted in
+// turn.
+fn status_through(question: Question, texts: [Text], caption: Str = "") -> Status {
+  var table = tables.read_table(texts[0]), draft = Draft.start(table)
+  draft.add(:question(question))
+  draft.blocks[0].caption = caption
+  for text in texts[1..] {
+    next = tables.read_table(text)
+    draft = move_to(draft, table, next)
+    table = next
+  }
+
+  block = draft.blocks[0]
+  status_of(block, reports.outcome_of(datasets.read_dataset(table, draft.roles), block.content))
+}
+
+fn requests_over(period: Period, step: Grain, chart: TrendChart) -> Question {
+  Question {
+    shape: :trend(Trend { step, chart }),
+    measure: "Requests",
+    summary: :total,
+    date: "Month",
+    period,
+  }
+}
+
+fn sixteen_months() -> Text {
+  "{fifteen_months()}\n2026-04,North,20,18,90.0%,1100\n2026-04,South,30,24,80.0%,4100"
+}
+
+test "a trend isn't flagged for what its period's move alone did" (step: Grain, chart: TrendChart) {
+  if step == :day { return }
+  question = requests_over(:last_months(each(1, 3, 4, 12)), step, chart)
+  expect status_through(question, [fifteen_months(), sixteen_months()]) == :ready
+}
+
+test "a revision is flagged though the period has moved, even after a second paste" {
+  revised = sixteen_months().replace("2026-02,North,20", "2026-02,North,22")
+  texts = [fifteen_months(), revised] + List.filled(each(0, 1), revised)
+  expect status_through(requests_over(:last_months(3), :month, :columns), texts)
+    == :to_check(["Feb 2026 has been revised from 45 to 47."])
+  expect status_through(requests_over(:last_months(3), :month, :running_total), texts)
+    == :to_check(["Feb 2026 has been revised from 45 to 47, along with 1 other point."])
+  expect status_through(requests_over(:last_months(3), :quarter, :columns), texts)
+    == :to_check(["Q1 2026 has been revised from 90 to 92."])
+}
+
+test "a point that the table has lost is flagged if it's still in the period" {
+  lost = sixteen_months().replace("2026-02,", "2025-12,")
+  expect status_through(requests_over(:last_months(3), :month, :line), [fifteen_months(), lost])
+    == :to_check(["It uses 4 rows, down from 6.", "No longer shown: Feb 2026."])
+}
+
+test "a period that moves back with an older table has only lost its last point" {
+  question = requests_over(:last_months(3), each(Grain.month, Grain.quarter), :running_total)
+  expect status_through(question, [sixteen_months(), fifteen_months()]) is :to_check([notice])
+    and notice.starts_with("No longer shown: ")
+}
+
+test "the other flags stay when a period moves" {
+  (december, _) = fifteen_months().cut_text("\n2026-01")
+  expect status_through(requests_over(:year_to_date, :month, :line), [
+    Text(december),
+    fifteen_months(),
+  ]) == :to_check(["It uses 6 rows, down from 24."])
+  moved = [fifteen_months(), sixteen_months()]
+  expect status_through(requests_over(:last_months(3), :month, :line), moved, caption: "Flat.")
+    == :to_check(["The figures have changed since you wrote its caption. Is that still true?"])
+}
+
+type Few = Int where 1 <= it <= 14
+
+// Months are counted from January 2025, and each has a row.
+fn monthly_table(count: Int, revised: Int?) -> Text {
+  lines = List.filled_by(count, at => {
+    requests = 10 + at * at + if revised == at { 1 } else { 0 }
+    "\n{2025 + at / 12}-{(at % 12 + 1).zero_pad(2)},{requests}"
+  })
+
+  "Month,Requests{lines.join("")}"
+}
+
+test "a trend whose period has moved is flagged just when a month that it still shows is revised" (
+  months: Few,
+  extra: Few,
+  added: Few,
+  revised: u8?,
+  step: Grain,
+  chart: TrendChart,
+  is_average: Bool,
+) {
+  if step == :day or is_average and chart == :running_total { return }
+  count = months + extra
+  changed = revised.map(at => at % count)
+  question = Question {
+    ..requests_over(:last_months(months), step, chart),
+    summary: if is_average { :average } else { :total },
+  }
+
+  // A last point that's filling up may change, as it may with no period.
+  is_revised =
+    changed is some(at) and at >= count + added - months and at / step.months != count / step.months
+  status =
+    status_through(question, [monthly_table(count, none), monthly_table(count + added, changed)])
+  expect (status is :to_check(_)) == is_revised
 }

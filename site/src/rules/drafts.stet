@@ -38,6 +38,13 @@ pub fn Content.names(self, column: Str) -> Bool {
 // One figure as it was shown. `size` is in millionths.
 pub data PastFigure { label: Text, text: Text, size: i128? }
 
+// What a trend's point comes to without its rows from before `month`, and with no running total.
+pub data Tail { label: Text, month: Int, size: i128? }
+
+// Enough of a trend that has a period to work out its points if that started later. Each point has
+// a tail for each month that it has rows from, in order of time.
+pub data Tails { first_month: Int, all: List<Tail> }
+
 // How a block stood before a new table was pasted.
 pub data Baseline {
   // The editor's title and caption.
@@ -49,6 +56,7 @@ pub data Baseline {
   figures: List<PastFigure>,
   // The date that its last figure went up to.
   last_date: Moment? = none,
+  tails: Tails? = none,
 }
 
 // With an empty `title`, the builder writes one. A block has a `baseline` from when a new table is
@@ -76,6 +84,8 @@ pub data Draft {
 
 pub Content is Json
 pub PastFigure is Json
+pub Tail is Json
+pub Tails is Json
 pub Baseline is Json
 pub Block is Json
 pub Draft is Json
