@@ -13,7 +13,7 @@ const comfortable_points = 60
 
 // Why a question's measure can't be summarized in this way, whatever is done with the figures.
 pub fn summary_refusal(dataset: Dataset, question: Question, summary: Summary) -> Refusal? {
-  plain = Question { measure: question.measure, summary, date: question.date, period: none }
+  plain = Question { measure: question.measure, summary, date: question.date, period: none, is_compared: false }
   reason = try refusal(dataset, dated(dataset, plain))
 
   // It's a filter or a reassignment that mends these, and not another summary.
@@ -108,7 +108,7 @@ pub fn with_period(dataset: Dataset, question: Question, period: Period?) -> Que
 
 // Why a question's date column can't have its period, whatever else it asks.
 pub fn period_refusal(dataset: Dataset, question: Question) -> Refusal? {
-  plain = Question { measure: none, summary: :total, date: question.date, period: question.period }
+  plain = Question { measure: none, summary: :total, date: question.date, period: question.period, is_compared: false }
   reason = try refusal(dataset, plain)
   if reason is :no_readable_date(_) | :period_cuts(_, _) | :period_of_divided(_, _) {
     reason

@@ -172,7 +172,7 @@ pub fn answer(dataset: Dataset, question: Question) -> Answer fails Refusal {
 }
 
 // The answer as it would be if a ranking had a place for every category.
-fn answer_in_full(dataset: Dataset, question: Question, plan: Plan) -> Answer {
+pub fn answer_in_full(dataset: Dataset, question: Question, plan: Plan) -> Answer {
   claim result.plan == plan
   claim result.figures.sum(it => it.readings.size) + result.omitted.size == dataset.row_count
   claim every row in 0..dataset.row_count { times_counted(result, row) == 1 }
@@ -189,7 +189,7 @@ fn answer_in_full(dataset: Dataset, question: Question, plan: Plan) -> Answer {
 }
 
 // The figures are searched together, since shares add them all up once more.
-fn check_doubles(dataset: Dataset, plan: Plan, figures: [Figure]) fails Refusal {
+pub fn check_doubles(dataset: Dataset, plan: Plan, figures: [Figure]) fails Refusal {
   proved require every figure in figures {
     every it in figure.readings { it.row < dataset.row_count }
   }

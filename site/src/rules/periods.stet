@@ -19,6 +19,9 @@ pub fn Period.label(self) -> Text {
   }
 }
 
+// A longer period would overlap the same dates a year earlier.
+pub fn Period.fits_in_a_year(self) -> Bool { not (self is :last_months(count) and count > 12) }
+
 // As a last day, this takes in all of a month, however long that month is in another year.
 const whole_month = 31
 
@@ -55,6 +58,10 @@ pub fn Period.bounds(self, latest: Moment, grain: Grain, year_start: time.Month)
 
 fn start_of_year(month: Int, year_start: time.Month) -> Int {
   month - (month - (year_start - 1)).floor_mod(12)
+}
+
+pub fn Bounds.year_earlier(self) -> Bounds {
+  Bounds { ..self, first_month: @first_month - 12, last_month: @last_month - 12 }
 }
 
 // Whether it would take in only a part of a quarter or a year.

@@ -51,3 +51,15 @@ test "a period has all of its first day and its last, and no other" {
   expect tried.map(it => bounds.has(time.parse("2025-{it}Z") else panic("a moment")))
     == [false, true, true, true, false]
 }
+
+test "a year earlier ends on the same day, or on the month's last if the period does" {
+  (latest, earlier) = each(
+    ("2025-03-09", "1 Jan 2024 to 9 Mar 2024"),
+    ("2025-02-28", "1 Jan 2024 to 29 Feb 2024"),
+    ("2024-02-28", "1 Jan 2023 to 28 Feb 2023"),
+    ("2024-02-29", "1 Jan 2023 to 28 Feb 2023"),
+    ("2025-02-27", "1 Jan 2024 to 27 Feb 2024"),
+  )
+  stamp = dates.read_date(latest, false) else panic("the date can be read")
+  expect Period.year_to_date.bounds(stamp.start, :day, 1).year_earlier().name(:day) == earlier
+}

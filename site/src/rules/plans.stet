@@ -54,6 +54,7 @@ pub fn plan(dataset: Dataset, question: Question) -> Plan fails Refusal {
     if question.period is some(period) { bounds = bounds_of(dataset, field, period) }
   }
 
+  check_comparison(question)
   check_repeats(dataset, method.top, question)
   check_repeats(dataset, method.bottom, question)
 
@@ -209,6 +210,7 @@ spec fn can_draw(dataset: Dataset, question: Question) -> Bool {
     :headline => true
     :ranking(it) => it.chart == :bars and dataset.field(it.category)?.role.kind == :category
     :trend(it) => it.chart != :running_total
+      and not question.is_compared
       and question.date is some(name)
       and dataset.field(name) is some(date)
       and date.role.kind == :date
@@ -334,6 +336,12 @@ fn bounds_of(dataset: Dataset, date: Field, period: Period) -> Bounds fails Refu
   bounds = period.bounds(latest, date.grain, dataset.year_start)
   if bounds.cuts(date.grain) { fail Refusal.period_cuts(date.name, date.grain) }
   bounds
+}
+
+fn check_comparison(question: Question) fails Refusal {
+  if not question.is_compared { return }
+  if question.shape is :trend(_) or question.has_shares() { fail Refusal.shape_compared }
+  if question.period?.fits_in_a_year() != true { fail Refusal.long_period_compared }
 }
 
 // A repeated snapshot is safe where each figure has just one of the category's values.

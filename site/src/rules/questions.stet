@@ -48,6 +48,8 @@ pub data Question {
   date: Text? = none,
   filter: Filter? = none,
   period: Period? = none,
+  // With the same dates a year earlier.
+  is_compared: Bool = false,
 }
 
 pub fn Question.category(self) -> Text? {
@@ -65,6 +67,8 @@ pub fn Question.has_shares(self) -> Bool {
 pub fn Question.has_running_total(self) -> Bool {
   @shape is :trend(trend) and trend.chart == :running_total
 }
+
+pub fn Question.is_total_of_rows(self) -> Bool { @measure is none and @summary == :total }
 
 pub fn Question.follows_year(self) -> Bool { @period is some(:year_to_date | :last_full_year) }
 

@@ -14,6 +14,7 @@ pub type Omission =
   | blank(column: Text)
   | unreadable(column: Text)
   | outranked
+  | not_compared
 
 // Whether the table is at fault, and not just the editor's choice of what to show.
 pub fn Omission.is_fault(self) -> Bool { self is :blank(_) | :unreadable(_) }
@@ -27,6 +28,7 @@ pub fn Omission.label(self) -> Text {
     :blank(column) => "{column} blank"
     :unreadable(column) => "{column} unreadable"
     :outranked => "outside the places shown"
+    :not_compared => "from a year earlier but not compared"
   }
 }
 

@@ -26,6 +26,8 @@ pub type Refusal =
   | no_readable_date(date: Text)
   | period_cuts(date: Text, grain: Grain)
   | period_of_divided(date: Text, other: Text)
+  | shape_compared
+  | long_period_compared
   | no_whole
   | negative_shares(column: Text)
   | nothing_accumulates
@@ -69,6 +71,8 @@ pub fn Refusal.explanation(self) -> Text {
     :period_cuts(date, grain) =>
       "“{date}” is only given to the {grain.noun}, and this period would cut through one."
     :period_of_divided(date, other) => "Rows with one “{date}” differ in “{other}”, so “{date}” doesn't show which dates they cover. Put the whole date in one column, or say under Columns that “{other}” isn't a time."
+    :shape_compared => "Only a headline or bars can be compared with a year earlier."
+    :long_period_compared => "Only a period of at most 12 months can be compared with a year earlier, or the two would overlap."
     :no_whole => "Rates and averages aren't parts of a whole, so they have no shares."
     :negative_shares(column) => "“{column}” has negative values, which can't be shares of a whole."
     :nothing_accumulates => "Only the totals of a count build up from one date to the next."

@@ -49,6 +49,8 @@ pub spec fn is_true_reason(
       it.name == name and is_unreadable(plan, at, it, row)
     }
     :outranked => is_wanted(dataset, question, plan, row)
+    // Only comparisons.stet gives this one.
+    :not_compared => false
   }
 }
 
