@@ -1,4 +1,5 @@
 // Writes exact values as people read them. This is the only place where a figure is rounded.
+import big { Integer }
 import ../rules/figures { Fraction }
 import ../table/amounts
 import ../table/roles { Role }
@@ -38,8 +39,13 @@ fn with_unit(plain: Style, role: Role) -> Style {
 
 pub fn Style.write(self, value: Fraction?) -> Text {
   exact = value else return "—"
+  scaled = exact.top * 10.pow(@places)
+  @write_rounded(scaled.div_round(exact.bottom, :half_up) else panic("bottom is positive"))
+}
+
+// `rounded` is in units of the last decimal place.
+fn Style.write_rounded(self, rounded: i128) -> Text {
   scale = 10.pow(@places)
-  rounded = (exact.top * scale).div_round(exact.bottom, :half_up) else panic("bottom is positive")
   sign = if rounded < 0 { "−" } else { "" }
   decimals = if @places == 0 { "" } else { ".{Int(rounded.abs() % scale).zero_pad(@places)}" }
   "{sign}{@prefix}{with_commas(rounded.abs() / scale)}{decimals}{@suffix}"
@@ -58,4 +64,31 @@ pub fn write_amount(amount: amounts.Amount) -> Text {
   var places = 0
   while amount * 10.pow(places) % amounts.one != 0 { places += 1 }
   Style { places }.write(Fraction { top: amount, bottom: amounts.one })
+}
+
+// Such as "Up 15 (12.5%)". A rate has no percentage, which would be taken for its own difference.
+pub fn Style.write_change(self, earlier: Fraction, now: Fraction, is_rate: Bool) -> Text {
+  // The two are put over one denominator, which an i128 may not have room for.
+  base = product(earlier.top, now.bottom)
+  change = product(now.top, earlier.bottom).sub(base)
+  if change.is_zero() { return "Unchanged" }
+
+  style = if @suffix == "%" { Style { ..self, suffix: " points" } } else { self }
+  rounded = round(change.abs().mul_int(10.pow(@places)), product(now.bottom, earlier.bottom))
+  size = if rounded == 0 {
+    "less than {style.write_rounded(1)}"
+  } else {
+    style.write_rounded(rounded)
+  }
+
+  difference = "{if change.negative { "Down" } else { "Up" }} {size}"
+  if is_rate or earlier.top <= 0 { return difference }
+  tenths = round(change.abs().mul_int(1000), base)
+  "{difference} ({Style { places: 1, suffix: "%" }.write_rounded(tenths)})"
+}
+
+fn product(a: i128, b: i128) -> Integer { Integer.from_i128(a).mul(Integer.from_i128(b)) }
+
+fn round(top: Integer, bottom: Integer) -> i128 {
+  top.div_rounded(bottom, :half_up)?.to_i128() else panic("a table's figures aren't that far apart")
 }
