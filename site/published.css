@@ -45,6 +45,7 @@
 .published .pb-caption { max-width: 40em; margin-top: 12px; font: 17px/1.45 var(--serif) }
 .published .pb-block footer { margin-top: 10px; color: var(--soft-ink); font-size: 12.5px; line-height: 1.45 }
 .published .pb-tally { color: var(--ink) }
+.pb-change { font-size: 14px; line-height: 1.35 }
 .pb-amount { font-weight: 650; font-variant-numeric: tabular-nums; text-align: right; white-space: nowrap }
 
 /* Headlines */
@@ -53,12 +54,14 @@
 .published .pb-headline-place .pb-block h2 { font: 650 16px/1.3 system-ui, sans-serif }
 .published .pb-number { margin-top: 6px; color: var(--soft-ink) }
 .published .pb-number b { color: var(--accent); font: 700 clamp(26px, 19cqw, 50px)/1.1 var(--serif); letter-spacing: -.02em }
+.published .pb-headline-place .pb-change { margin-top: 4px }
 .published .pb-headline-place .pb-caption { font-size: 15px }
 
 /* Rankings */
 
 .published .pb-bars { display: grid; grid-template-columns: fit-content(36%) 1fr auto; gap: 8px 14px; margin-top: 16px; font-size: 15px }
 .published .pb-bars li { display: grid; grid-column: 1 / -1; grid-template-columns: subgrid; align-items: center }
+.pb-bars .pb-change { grid-column: 2 / -1; margin: -5px 0 4px; color: var(--soft-ink); font-size: 13px }
 .pb-bars svg { display: block; width: 100%; height: 22px }
 .pb-bar, .pb-column { fill: var(--accent) }
 .partial :is(.pb-bar, .pb-column) { fill-opacity: .45 }

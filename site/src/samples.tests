@@ -94,6 +94,17 @@ pub fn fifteen_months() -> Text {
   text
 }
 
+pub const visits = """
+  Date,Visits
+  2024-02-10,5
+  2024-02-29,7
+  2024-03-09 17:30,4
+  2024-03-10,50
+  2025-02-28,18
+  2025-03-09,2
+  ,9
+  """
+
 pub const quarters =
   "Quarter,Spending\nQ1 2025,100\nQ2 2025,110\nQ3 2025,120\nQ4 2025,130\nQ1 2026,150"
 

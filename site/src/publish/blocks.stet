@@ -2,10 +2,11 @@
 // they can't disagree.
 import markup
 import ../rules/drafts { Block, Draft }
+import ./changes { Changes }
 import ./dictionary { Entry }
 import ./ranking_chart
 import ./reports { Drawing, Report }
-import ./series { Series }
+import ./series { Series, gap_footnote }
 import ./trend_chart
 
 pub fn title_of(block: Block, report: Report) -> Text {
@@ -27,7 +28,13 @@ pub fn draw_block(block: Block, report: Report, descriptions: Map<Text, Text>) -
     :chart(drawing, series) => {
       if drawing != :number and not series.style.unit.is_empty() { scope.push(series.style.unit) }
       footnotes = series.footnotes
-      draw_chart(drawing, series, title)
+      if report.changes is some(changes)
+          and changes.all.any(it => it.is_partial)
+          and not footnotes.has(gap_footnote) {
+        footnotes.insert(0, gap_footnote)
+      }
+
+      draw_chart(drawing, series, report.changes, title)
     }
   }
 
@@ -52,14 +59,23 @@ fn paragraphs(class: Literal, text: Str) -> List<Html> {
   found
 }
 
-fn draw_chart(drawing: Drawing, series: Series, title: Str) -> Html {
+fn draw_chart(drawing: Drawing, series: Series, changes: Changes?, title: Str) -> Html {
   match drawing {
-    :number => "<p class='pb-number'><b>{series.text(series.points[0])}</b> {series.style.unit}</p>"
-    :bars => ranking_chart.draw_bars(series)
+    :number => draw_number(series, changes)
+    :bars => {
+      dates = if changes?.dates is some(it) { "Compared with {it}" } else { "" }
+      "{paragraphs("pb-scope", dates)}{ranking_chart.draw_bars(series, changes?.all else [])}"
+    }
     :shares => ranking_chart.draw_shares(series)
     :line | :columns =>
       "{trend_chart.draw(series, drawing == :columns, title)}{draw_values(series)}"
   }
+}
+
+fn draw_number(headline: Series, changes: Changes?) -> Html {
+  dates = if changes?.dates is some(it) { " for {it}" } else { "" }
+  change = paragraphs("pb-change", "{changes?.all[0].text else ""}{dates}")
+  "<p class='pb-number'><b>{headline.text(headline.points[0])}</b> {headline.style.unit}</p>{change}"
 }
 
 // A screen reader can't read a trend's picture, and nor can anyone who wants the exact figures.

@@ -17,7 +17,7 @@ fn attributes(block: Html, class: Str, name: Str) -> List<Text> {
 }
 
 // All that a reader sees, apart from the chart's picture.
-fn words_of(block: Html) -> Text {
+pub fn words_of(block: Html) -> Text {
   var words = List<Text>(), depth = 0
   for token in html.tokens(block.text()) {
     match token {

@@ -1,28 +1,32 @@
 // Draws a ranking, as bars or as a ring of shares.
 import markup
 import ../table/amounts
+import ./changes { Change }
 import ./numbers { Style }
 import ./series { Point, Series }
 
-// Every bar starts at zero, which is moved right if any value is negative.
-pub fn draw_bars(ranking: Series) -> Html {
+// Every bar starts at zero, which is moved right if any value is negative. There are no
+// `changes` unless the bars are compared.
+pub fn draw_bars(ranking: Series, changes: [Change]) -> Html {
   sizes = ranking.points.filter_map(point => point.size())
   (low, high) = (min(sizes.min() else 0.0, 0.0), max(sizes.max() else 0.0, 0.0))
   scale = if high > low { 100.0 / (high - low) } else { 0.0 }
-  rows = ranking.points.map(point => {
+  rows = List.filled_by(ranking.points.size, at => {
+    point = ranking.points[at]
     size = point.size() else 0.0
-    draw_bar(ranking, point, (min(size, 0.0) - low) * scale, size.abs() * scale)
+    draw_bar(ranking, point, changes.get(at), (min(size, 0.0) - low) * scale, size.abs() * scale)
   })
 
   "<ol class='pb-bars'>{rows}</ol>"
 }
 
-fn draw_bar(ranking: Series, point: Point, left: F64, width: F64) -> Html {
+fn draw_bar(ranking: Series, point: Point, change: Change?, left: F64, width: F64) -> Html {
   completeness: Literal = if point.is_partial { "partial" } else { "whole" }
+  note: Html = if change is some(it) { "\n<span class='pb-change'>{it.text}</span>" } else { "" }
   """
     <li class="{completeness}"><span class="pb-label">{point.label}</span>
     <svg aria-hidden="true"><rect class="pb-bar" x="{left.to_fixed(2)}%" width="{width.to_fixed(2)}%" height="100%" rx="2"/></svg>
-    <span class="pb-amount">{ranking.text(point)}</span></li>
+    <span class="pb-amount">{ranking.text(point)}</span>{note}</li>
     """
 }
 

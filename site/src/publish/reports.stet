@@ -1,10 +1,12 @@
 // Everything that a block shows, or else the reason that it's broken.
+import ../rules/comparisons
 import ../rules/drafts { Content, Tails }
 import ../rules/figures { Answer }
 import ../rules/losses
 import ../rules/questions { Question }
 import ../rules/refusals { Refusal }
 import ../table/datasets { Dataset }
+import ./changes { Changes }
 import ./dictionary { Entry }
 import ./series { Series }
 import ./tails
@@ -22,11 +24,15 @@ pub data Report {
   used: Int,
   omitted: List<OmittedRows>,
   row_count: Int,
+  // The comparison with a year earlier, whose rows are among the `used`.
+  changes: Changes? = none,
   // What next month's review needs of a trend that has a period.
   tails: Tails? = none,
 }
 
-pub fn Report.tally(self) -> Text { wording.tally(@used, @row_count, @omitted) }
+pub fn Report.tally(self) -> Text {
+  wording.tally(@used, @row_count, @omitted, compared: @changes?.numbers.size)
+}
 
 pub fn Report.points(self) -> List<series.Point> {
   if @body is :chart(_, drawn) { drawn.points } else { [] }
@@ -95,13 +101,23 @@ spec fn reports_answer(question: Question, answer: Answer, report: Report) -> Bo
 
 fn report_on_question(dataset: Dataset, question: Question) -> Outcome {
   answer = figures.answer(dataset, question) catch refusal { return :broken(:refused(refusal)) }
+  comparison = comparisons.compare(dataset, question, answer) catch refusal {
+    return :broken(:refused(refusal))
+  }
+
+  drawn = series.series_of(dataset, question, answer)
   report = Report {
     title: wording.title(question),
     dates: wording.scope(dataset, question, answer),
     method: wording.method(dataset, question, answer),
-    body: :chart(drawing_for(question), series.series_of(dataset, question, answer)),
-    used: answer.used_count(),
-    omitted: wording.group_omitted(answer.omitted),
+    changes: comparison.map(it => changes.changes_of(dataset, question, answer, it, drawn.style)),
+    body: :chart(drawing_for(question), drawn),
+    used: answer.used_count() + (comparison?.rows.size else 0),
+    omitted: if comparison is some(it) {
+      wording.group_omitted(it.omitted)
+    } else {
+      wording.group_omitted(answer.omitted)
+    },
     row_count: dataset.row_count,
     tails: tails.of_trend(question, answer),
   }

@@ -1,6 +1,7 @@
 // The points that a block draws, with a footnote for anything that could mislead a reader.
 import time
 import ../rules/figures { Answer, Figure, Fraction, is_sum, rows_total }
+import ../rules/plans { Plan }
 import ../rules/questions { Question }
 import ../rules/readings { Group }
 import ../table/amounts
@@ -11,6 +12,8 @@ import ./wording
 
 // A ring with more slices than this is hard to read, so the smallest are joined.
 pub const max_slices = 7
+
+pub const gap_footnote = "† Leaves out rows that have a blank or unreadable cell."
 
 // A point `is_partial` if it would have had more rows, given a complete table.
 pub data Point {
@@ -44,9 +47,7 @@ pub fn series_of(dataset: Dataset, question: Question, answer: Answer) -> Series
   gaps = groups_with_gaps(question, answer)
   var points = answer.figures.map(figure => point_for(question, figure, gaps.has(figure.group)))
   var footnotes = List<Text>()
-  if points.any(point => point.is_partial) {
-    footnotes.push("† Leaves out rows that have a blank or unreadable cell.")
-  }
+  if points.any(point => point.is_partial) { footnotes.push(gap_footnote) }
 
   if points.any(point => point.value is none) {
     footnotes.push("— No rate, since its denominator doesn't add up to more than zero.")
@@ -62,13 +63,13 @@ pub fn series_of(dataset: Dataset, question: Question, answer: Answer) -> Series
   proof have_equal_totals(question, answer.figures, points)
   if question.has_running_total() { accumulate(edit points) }
   if question.has_shares() { join_smallest(edit points) }
+  style = style_of(dataset, question, answer.plan, points.filter_map(it => it.value))
+  Series { style, points, footnotes }
+}
+
+pub fn style_of(dataset: Dataset, question: Question, plan: Plan, values: [Fraction]) -> Style {
   role = if question.measure is some(name) { dataset.field(name)?.role } else { none }
-  has_sums = answer.plan.method.operation == :add
-  Series {
-    style: numbers.style_for(role, points.filter_map(it => it.value), has_sums),
-    points,
-    footnotes,
-  }
+  numbers.style_for(role, values, plan.method.operation == :add)
 }
 
 // Each figure is one point, in the same order, except that a ring joins its smallest slices.
@@ -124,7 +125,7 @@ fn point_for(question: Question, figure: Figure, is_partial: Bool) -> Point {
 
 // A headline needs no mark, since its tally says what it lacks. A row with no date belongs to no
 // period of a trend. A running total lacks a row at every point from that row's period on.
-fn groups_with_gaps(question: Question, answer: Answer) -> Set<Group> {
+pub fn groups_with_gaps(question: Question, answer: Answer) -> Set<Group> {
   if question.shape == :headline { return Set() }
   faulty = answer.omitted.filter(it => it.omission is some(omission) and omission.is_fault())
   gaps = faulty.filter(it => question.step() is none or it.date is not none).map(it => it.group)

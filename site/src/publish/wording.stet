@@ -149,8 +149,8 @@ pub fn OmittedRows.list(self) -> Text {
   "{if @numbers.size == 1 { "row" } else { "rows" }} {named.join(", ")}{more}"
 }
 
-// What every block says about its rows.
-pub fn tally(used: Int, row_count: Int, omitted: [OmittedRows]) -> Text {
+// What every block says about its rows. `compared` is how many of the used ones are a comparison's.
+pub fn tally(used: Int, row_count: Int, omitted: [OmittedRows], compared: Int? = none) -> Text {
   reasons = omitted.map(rows => rows.text()).join(", ")
   count = omitted.sum(rows => rows.numbers.size).with_commas()
   rest = match omitted.size {
@@ -159,5 +159,11 @@ pub fn tally(used: Int, row_count: Int, omitted: [OmittedRows]) -> Text {
     else => "{count}: {reasons}"
   }
 
-  "Used {used.with_commas()} of {row_count.with_noun("row", "rows")}. Omitted {rest}."
+  part = match compared {
+    none => ""
+    some(0) => ", none of them for the comparison"
+    some(it) => ", {it.with_commas()} of them for the comparison"
+  }
+
+  "Used {used.with_commas()} of {row_count.with_noun("row", "rows")}{part}. Omitted {rest}."
 }
