@@ -161,6 +161,7 @@ data Ask {
   is_by_day_only: Bool,
   totals: List<Text>,
   stamps: (Int, Int)?,
+  is_compared: Bool,
 }
 
 fn Ask.is_allowed(self, lines: [Line]) -> Bool {
@@ -172,7 +173,10 @@ fn Ask.is_allowed(self, lines: [Line]) -> Bool {
     else => true
   }
 
-  @measure.allowed.has(@summary) and suits_chart
+  can_compare = (@shape == :headline or @shape is :ranking(it) and it.chart == :bars)
+    and @stamps is some((first, last))
+    and last - first < 10_000
+  @measure.allowed.has(@summary) and suits_chart and (can_compare or not @is_compared)
 }
 
 // The label of the point that a line belongs to.
@@ -273,6 +277,32 @@ fn Ask.points(self, marks: [Mark]) -> List<Mark> {
   }
 }
 
+fn Ask.year_earlier(self) -> Ask {
+  Ask { ..self, stamps: @stamps.map(((first, last)) => (first - 10_000, last - 10_000)) }
+}
+
+// The months of the year that decide whether the point with this label can be compared.
+fn Ask.months(self, lines: [Line], label: Str) -> List<Int> {
+  counted = lines.filter(line => if @measure == :rows and @summary == :total {
+    @objection(line) is not some(:total_line | :outside_period)
+  } else {
+    @omission(lines, line) is none and @label(line) == label
+  })
+
+  Set.of(counted.filter_map(line => line.day.value()).map(day => month_of(day.stamp)))
+    .keys()
+    .sorted()
+}
+
+// The mark that this one is compared with, unless it stands alone.
+fn Ask.earlier_mark(self, lines: [Line], mark: Mark) -> Mark? {
+  before = @year_earlier()
+  own = lines.filter(line => before.omission(lines, line) is none and @label(line) == mark.label)
+  earlier = before.mark(mark.label, own)
+  has_same_months = @months(lines, mark.label) == before.months(lines, mark.label)
+  if has_same_months and mark.bottom > 0 and earlier.bottom > 0 { earlier } else { none }
+}
+
 fn is_equal(value: Fraction?, top: Int, bottom: Int) -> Bool {
   if value is some(it) { bottom > 0 and it.top * bottom == it.bottom * top } else { bottom <= 0 }
 }
@@ -310,10 +340,54 @@ fn expect_outcome(outcome: reports.Outcome, lines: [Line], ask: Ask) {
   :shown(report) = outcome else return
   :chart(_, series) = report.body else panic("a question is drawn as a chart")
   expect_points(series, ask.points(marks), ask.shape is :ranking(it) and it.chart == :shares)
-  expect_rows(report, lines.map(line => {
+  reasons: List<Omission?> = lines.map(line => {
     is_shown = marks.any(mark => mark.label == ask.label(line))
     ask.omission(lines, line) else if is_shown { none } else { :outranked }
-  }))
+  })
+
+  expect (report.changes is not none) == ask.is_compared
+  if ask.is_compared {
+    expect_comparison(report, lines, ask, marks, reasons)
+  } else {
+    expect_rows(report, reasons)
+  }
+}
+
+// `own_reasons` are what would be said of each line with no comparison.
+fn expect_comparison(
+  report: Report,
+  lines: [Line],
+  ask: Ask,
+  marks: [Mark],
+  own_reasons: [Omission?],
+) {
+  changes = report.changes else panic("it's compared")
+  earlier = marks.map(mark => ask.earlier_mark(lines, mark))
+  expect changes.all.size == marks.size
+  for at, change in changes.all {
+    past = earlier[at] else {
+      expect change.earlier is none and change.text.starts_with("Not compared")
+      continue
+    }
+
+    expect is_equal(change.earlier, past.top, past.bottom)
+    lead = marks[at].top * past.bottom - past.top * marks[at].bottom
+    expect change.text.starts_with(["Down ", "Unchanged ", "Up "][lead.clamp(-1, 1) + 1])
+    expect change.text.contains("%)")
+      == (lead != 0 and past.top > 0 and ask.measure is not :fixed_rate | :per_person)
+  }
+
+  reasons: List<Omission?> = lines.map(line => {
+    own = own_reasons[line.number - 1]
+    if own != :outside_period { return own }
+    is_compared = earlier.any(it => it?.label == ask.label(line))
+    ask.year_earlier().omission(lines, line) else if is_compared { none } else { :not_compared }
+  })
+
+  expect_rows(report, reasons)
+  expect changes.numbers.sorted() == lines
+    .map(it => it.number)
+    .filter(it => reasons[it - 1] is none and own_reasons[it - 1] is not none)
 }
 
 // The wards that she marks, those that she unmarks, and the totals that this leaves.
@@ -331,6 +405,7 @@ fn expect_agreement(
   is_by_day_only: Bool,
   period: Period? = none,
   year_start: time.Month = 1,
+  is_compared: Bool = false,
 ) {
   lines = draw_lines(seed, period is not none)
   (marked, unmarked, totals) = verdicts_on_totals[seed % 4]
@@ -356,7 +431,16 @@ fn expect_agreement(
   filter: Filter? = if is_by_day_only { Filter { column: "Shift", value: "Day" } } else { none }
   for measure in Measure.all {
     for summary in Summary.all {
-      question = Question { shape, measure: measure.column, summary, date: "Day", filter, period }
+      question = Question {
+        shape,
+        measure: measure.column,
+        summary,
+        date: "Day",
+        filter,
+        period,
+        is_compared,
+      }
+
       outcome = reports.outcome_of(dataset, :question(question))
       if period is not none and latest is none {
         expect outcome is :broken(:refused(_))
@@ -368,6 +452,7 @@ fn expect_agreement(
           is_by_day_only,
           totals,
           stamps,
+          is_compared,
         })
       }
     }
@@ -405,4 +490,28 @@ test "blocks with a period agree with the model" (
   year_start: time.Month,
 ) {
   expect_agreement(seed, by_ward(shape), is_by_day_only, period: period, year_start: year_start)
+}
+
+test "comparisons agree with the model" (
+  seed: u32,
+  is_ranking: Bool,
+  is_by_day_only: Bool,
+  months: time.Month,
+  year_start: time.Month,
+) {
+  bars = Ranking { category: "Ward", places: 1 + seed % 5, is_lowest_first: seed % 7 < 3 }
+  shape: Shape = if is_ranking { :ranking(bars) } else { :headline }
+  period = [Period.last_months(months), :year_to_date, :last_full_year][seed % 3]
+  expect_agreement(
+    seed,
+    shape,
+    is_by_day_only,
+    period: period,
+    year_start: year_start,
+    is_compared: true,
+  )
+}
+
+test "the model refuses the same comparisons" (seed: u32, shape: Shape, period: Period?) {
+  expect_agreement(seed, by_ward(shape), false, period: period, is_compared: true)
 }
