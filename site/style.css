@@ -102,6 +102,7 @@
 .inspector legend { margin-bottom: 6px; padding: 0 }
 .pair { display: grid; grid-auto-columns: minmax(0, 1fr); grid-auto-flow: column; gap: 10px; align-items: end }
 .pair .tick { padding-bottom: 8px }
+.comparison small { display: block; margin-top: 4px; color: var(--muted-foreground); line-height: 1.35 }
 .ticks { display: grid; gap: 6px }
 
 .choices { display: grid; gap: 5px }

@@ -137,6 +137,9 @@ view RowAccount(report: Report) {
     <h3>"{report.used.with_commas()} of {report.row_count.with_noun("row", "rows")} used"</h3>
     <progress value={report.used} max={report.row_count} aria-hidden="true"></progress>
     <ul>
+      if report.changes is some(changes) and not changes.numbers.is_empty() {
+        <li>"{changes.numbers.size.with_commas()} of them for the comparison"</li>
+      }
       for i, rows in report.omitted key i {
         <li class.warning={rows.omission.is_fault()}>
           "{rows.text()} "<small>{rows.list()}</small>

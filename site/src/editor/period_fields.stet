@@ -1,4 +1,5 @@
-// The fields that limit a block to a period, and the page's one setting for when its year starts.
+// The fields that limit a block to a period and compare it with a year earlier, and the page's one
+// setting for when its year starts.
 import time
 import ../rules/choices
 import ../rules/periods { MonthCount, Period }
@@ -51,6 +52,25 @@ pub view PeriodFields(question: Question, on.change: Question) {
     </label>
   }
   if question.follows_year() { <YearStartField/> }
+}
+
+// A comparison that's refused can still be turned off, since that mends its block.
+pub view ComparisonField(question: Question, on.change: Question) {
+  live refusal = choices.comparison_refusal(work.dataset, question)
+
+  <div class="comparison">
+    <label class="tick">
+      <input
+        type="checkbox"
+        checked={question.is_compared}
+        disabled={@refusal is not none and not question.is_compared}
+        aria-description={@refusal?.explanation()}
+        on.change={on.change(Question { ..question, is_compared: checked })}
+      />
+      "Compare with a year earlier"
+    </label>
+    if @refusal is some(reason) { <small>{reason.explanation()}</small> }
+  </div>
 }
 
 pub view YearStartField() {

@@ -1,8 +1,9 @@
 import test_tabs { BrowserTab, css, open_tab }
-import ../samples { fifteen_months, quarters }
+import ../samples { fifteen_months, quarters, visits }
 
 with test_tabs
 
+const compare = "Compare with a year earlier"
 const april = "2026-04,North,20,18,90.0%,1100\n2026-04,South,30,24,80.0%,4100"
 
 fn paste(tab: BrowserTab, text: Str, button: Str) {
@@ -124,4 +125,151 @@ test "a draft from before there were periods covers all dates" {
   expect tab.is_checked("All dates") and shown(tab, ".pb-number") == "3"
   tab.click("Year to date")
   expect shown(tab, ".pb-scope") == "Year to date: Jan 2026"
+}
+
+fn open_compared(text: Str, block: Str) -> BrowserTab {
+  tab = open_block(text, block)
+  tab.click("Year to date")
+  tab.click(compare)
+  tab
+}
+
+fn why_not_compared(tab: BrowserTab) -> Text {
+  expect tab.is_disabled(compare) and not tab.is_checked(compare)
+  tab.texts(css(".comparison small")).join("")
+}
+
+test "a comparison is shown, undone and kept" {
+  tab = open_compared(fifteen_months(), "Headline: Requests")
+  tab.click("Undo")
+  expect shown(tab, ".pb-number, .pb-change") == "135"
+  tab.click("Redo")
+  tab.reload()
+  tab.click("Headline: Requests")
+  expect shown(tab, ".pb-number, .pb-change")
+    == "135 | Up 15 (12.5%) from 120 for Jan 2025 to Mar 2025"
+  expect tab.texts(css(".account h3, .account li"))[..2]
+    == ["12 of 30 rows used", "6 of them for the comparison"]
+}
+
+test "all dates, 13 months, shares and trends can't be compared" {
+  tab = open_compared(fifteen_months(), "Ranking: Requests by ward")
+  expect tab.is_disabled("Shares of the whole")
+  tab.click("Last N months")
+  expect tab.is_checked(compare)
+  set_months(tab, "13")
+  expect why_not_compared(tab).contains("at most 12 months")
+    and shown(tab, ".pb-amount") == "375 | 160"
+  tab.click("All dates")
+  expect why_not_compared(tab).contains("at most 12 months")
+  tab.click("Year to date")
+  tab.click("Shares of the whole")
+  expect why_not_compared(tab).starts_with("Only a headline or bars")
+  tab.click("Trend: Requests by month")
+  tab.click("Year to date")
+  expect why_not_compared(tab).starts_with("Only a headline or bars")
+}
+
+test "a repeated row refuses a comparison, and turning that off mends the block" {
+  tab = open_compared(fifteen_months(), "Headline: Population")
+  paste(tab, "{fifteen_months()}\n2025-03,North,10,5,50.0%,1000", "Update this page")
+  tab.click("Headline: Population")
+  expect shown(tab, ".broken h2 + p").contains("rows 5 and 31")
+  tab.click(compare)
+  expect shown(tab, ".pb-number") == "5,200" and why_not_compared(tab).contains("rows 5 and 31")
+}
+
+test "the table tells a comparison's rows from the block's own" {
+  tab = open_compared(visits, "Headline: Visits")
+  tab.click("See the rows")
+  expect tab.texts(css("tbody .badge"))
+    == List<Text>.filled(3, "Used for the comparison")
+      + ["Omitted: outside the period", "Used", "Used", "Omitted: Date blank"]
+}
+
+test "the exported page has the comparisons that the preview has, even one that wasn't made" {
+  tab = open_compared(fifteen_months(), "Ranking: Requests by ward")
+  tab.click("Headline: Requests")
+  tab.click("Last N months")
+  tab.click(compare)
+  tab.click("Export")
+  expect tab.texts(css(".pb-change")) == [
+    "Not compared: that would use rows from Apr 2025, but none from Apr 2024.",
+    "Down 15 (16.7%) from 90",
+    "Up 30 (100.0%) from 30",
+  ]
+  page = tab.downloads()[0].text()
+  for words in tab.texts(css(".pb-scope, .pb-change, .pb-tally")) {
+    expect page.contains(">{words}<")
+  }
+
+  tab.resize(360, 740)
+  expect not tab.overflows_horizontally(css("html"))
+}
+
+// A compared headline, and columns and a running total for the last 3 months, after a reload.
+fn open_monthly_page() -> BrowserTab {
+  tab = open_tab("/")
+  paste(tab, fifteen_months(), "Start a new page")
+  tab.click("Confirm all and build the page")
+  for block in [
+    "Headline: On-time rate",
+    "Headline: Population",
+    "Ranking: Requests by ward",
+    "Dictionary: Dictionary",
+  ] {
+    tab.click(block)
+    tab.click("Remove block")
+  }
+
+  tab.click("Headline: Requests")
+  tab.click("Year to date")
+  tab.click(compare)
+  tab.click("Trend: Requests by month")
+  tab.click("Last N months")
+  set_months(tab, "3")
+  tab.click("Add a trend")
+  tab.type("Show", "Requests")
+  tab.click("Running total")
+  tab.click("Last N months")
+  set_months(tab, "3")
+  tab.reload()
+  tab
+}
+
+// Each block's dates, figures and notices.
+fn page_words(tab: BrowserTab) -> Text {
+  for at in 2..=3 { tab.click(css(".pickable:nth-child({at}) summary")) }
+  tab.texts(css(".pb-scope, .pb-number, .pb-change, .pb-values b, .notice li")).join(" | ")
+}
+
+const page_in_april = "It has gone from 135 to 185. | Year to date: Jan 2026 to Apr 2026 | 185 | "
+  + "Up 25 (15.6%) from 160 for Jan 2025 to Apr 2025 | "
+  + "Last 3 months: Feb 2026 to Apr 2026 | 45 | 45 | 50 | "
+  + "Last 3 months: Feb 2026 to Apr 2026 | 45 | 90 | 140"
+
+test "next month the periods move, and only a large change or a revision is flagged" {
+  set_time_limit(120s)
+  tab = open_monthly_page()
+  expect page_words(tab)
+    .ends_with("45 | 45 | 45 | Last 3 months: Jan 2026 to Mar 2026 | 45 | 90 | 135")
+  next = "{fifteen_months()}\n{april}"
+  paste(tab, next, "Update this page")
+  expect page_words(tab) == page_in_april
+  tab.click("Undo")
+  paste(tab, next.replace("2026-02,North,20", "2026-02,North,22"), "Update this page")
+  expect tab.texts(css(".notice li")).count(it => it.starts_with("Feb 2026 has been revised")) == 2
+}
+
+test "a draft file keeps its periods and comparisons, through a column that's renamed" {
+  set_time_limit(120s)
+  first = open_monthly_page()
+  paste(first, "{fifteen_months()}\n{april}".replace("Month", "Period"), "Update this page")
+  first.click("Save the draft")
+  tab = open_tab("/", browser: "colleague")
+  tab.add_file("draft.json", "application/json", first.downloads()[0].text().bytes)
+  tab.type(css(".top-bar input[type=file]"), "draft.json")
+  expect tab.count(css(".broken")) == 3
+  tab.click("Reassign Month")
+  expect page_words(tab) == page_in_april
 }

@@ -8,7 +8,7 @@ import ../rules/questions {
 import ../rules/refusals
 import ../table/dates { Grain }
 import ./controls { Choice, ColumnSelect }
-import ./period_fields { PeriodFields }
+import ./period_fields { ComparisonField, PeriodFields }
 import ./work
 
 const place_counts: List<Places> = [3, 5, 10, 20, 50]
@@ -35,6 +35,7 @@ pub view QuestionFields(question: Question, on.change: Question) {
   }
   if question.period is not none or not work.dataset.names_of(:date).is_empty() {
     <PeriodFields question={question} on.change={on.change(value)}/>
+    <ComparisonField question={question} on.change={on.change(value)}/>
   }
   if question.date is not none or plans.refusal(work.dataset, question) == :no_date {
     <label>

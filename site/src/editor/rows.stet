@@ -6,6 +6,8 @@ import ./outline
 import ./place
 import ./work
 
+const for_comparison = "Used for the comparison"
+
 // The table's columns aren't known until it's pasted, so their cells are looked up by the row's
 // number, and `words` joins them for the search.
 data Line { number: Int, use: Text, words: Text }
@@ -52,7 +54,7 @@ view Cell(line: Line, field: Str) {
       {cell}
     }
   } else if field == "use" {
-    <span class="badge" class.success={line.use == "Used"}>{line.use}</span>
+    <span class="badge" class.success={line.use == "Used"} class.primary={line.use == for_comparison}>{line.use}</span>
   } else {
     <span class="muted">{line.number}</span>
   }
@@ -80,6 +82,7 @@ fn read_lines(report: Report?) -> List<Line> {
     words: work.table.columns.map(column => column.cells[row]).join(" "),
   })
 
+  for number in report?.changes?.numbers else [] { lines[number - 1].use = for_comparison }
   for rows in report?.omitted else [] {
     for number in rows.numbers { lines[number - 1].use = "Omitted: {rows.omission.label()}" }
   }

@@ -55,10 +55,11 @@ pub fn move_to(take draft: Draft, before: Table, after: Table) -> Draft {
 fn baseline_of(block: Block, report: Report) -> Baseline {
   figures: List<PastFigure> = match report.body {
     :dictionary(_) => []
-    :chart(_, series) => series.points.map(point => PastFigure {
-      label: point.label,
-      text: series.style.write(point.value),
-      size: point.value?.millionths(),
+    :chart(_, series) => List.filled_by(series.points.size, at => PastFigure {
+      label: series.points[at].label,
+      text: series.style.write(series.points[at].value),
+      size: series.points[at].value?.millionths(),
+      earlier: report.changes?.all[at].earlier?.millionths(),
     })
   }
 

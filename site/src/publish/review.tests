@@ -347,3 +347,21 @@ test "a trend whose period has moved is flagged just when a month that it still 
     status_through(question, [monthly_table(count, none), monthly_table(count + added, changed)])
   expect (status is :to_check(_)) == is_revised
 }
+
+test "a changed comparison counts as changed figures, but only under her own words" {
+  shape = each(Shape.headline, :ranking(Ranking { category: "Ward" }))
+  question = Question {
+    shape,
+    measure: "Requests",
+    summary: :total,
+    date: "Month",
+    period: :year_to_date,
+    is_compared: true,
+  }
+
+  revised = [fifteen_months(), fifteen_months().replace("2025-02,North,10", "2025-02,North,90")]
+  expect status_through(question, revised) == :ready
+  expect status_through(question, revised, caption: "Up on last year.")
+    == :to_check(["The figures have changed since you wrote its caption. Is that still true?"])
+  expect status_through(question, [fifteen_months(), fifteen_months()], caption: "Up.") == :ready
+}

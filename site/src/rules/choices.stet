@@ -1,6 +1,7 @@
 // Chooses suitable summaries for a question, and keeps them suitable as the editor changes it.
 import ../table/datasets { Dataset, Field }
 import ../table/dates { Grain }
+import ./comparisons
 import ./figures
 import ./periods { Period }
 import ./plans { refusal }
@@ -13,7 +14,14 @@ const comfortable_points = 60
 
 // Why a question's measure can't be summarized in this way, whatever is done with the figures.
 pub fn summary_refusal(dataset: Dataset, question: Question, summary: Summary) -> Refusal? {
-  plain = Question { measure: question.measure, summary, date: question.date, period: none, is_compared: false }
+  plain = Question {
+    measure: question.measure,
+    summary,
+    date: question.date,
+    period: none,
+    is_compared: false,
+  }
+
   reason = try refusal(dataset, dated(dataset, plain))
 
   // It's a filter or a reassignment that mends these, and not another summary.
@@ -34,7 +42,10 @@ fn double_refusal(dataset: Dataset, question: Question) -> Refusal? {
     return none
   }
 
-  _ = figures.answer(dataset, question) catch reason { return reason }
+  _ = comparisons.compare(dataset, question, figures.answer(dataset, question)) catch reason {
+    return reason
+  }
+
   none
 }
 
@@ -98,9 +109,11 @@ pub fn with_date(dataset: Dataset, question: Question, date: Str) -> Question {
   changed
 }
 
-// A question that has no date yet takes a column that can have this period, if there's one.
+// A question that has no date yet takes a column that can have this period, if there's one. A
+// comparison gives way to a period that's too long for it.
 pub fn with_period(dataset: Dataset, question: Question, period: Period?) -> Question {
-  changed = dated(dataset, Question { ..question, period })
+  is_compared = question.is_compared and period?.fits_in_a_year() == true
+  changed = dated(dataset, Question { ..question, period, is_compared })
   if question.date is not none or period_refusal(dataset, changed) is none { return changed }
   others = dataset.names_of(:date).map(date => Question { ..changed, date })
   others.first_where(it => period_refusal(dataset, it) is none) else changed
@@ -108,9 +121,29 @@ pub fn with_period(dataset: Dataset, question: Question, period: Period?) -> Que
 
 // Why a question's date column can't have its period, whatever else it asks.
 pub fn period_refusal(dataset: Dataset, question: Question) -> Refusal? {
-  plain = Question { measure: none, summary: :total, date: question.date, period: question.period, is_compared: false }
+  plain = Question {
+    measure: none,
+    summary: :total,
+    date: question.date,
+    period: question.period,
+    is_compared: false,
+  }
+
   reason = try refusal(dataset, plain)
   if reason is :no_readable_date(_) | :period_cuts(_, _) | :period_of_divided(_, _) {
+    reason
+  } else {
+    none
+  }
+}
+
+// Why a question can't be compared with a year earlier. A reason that it has anyway is no fault of
+// the comparison's.
+pub fn comparison_refusal(dataset: Dataset, question: Question) -> Refusal? {
+  compared = Question { ..question, is_compared: true }
+  plans.check_comparison(compared) catch reason { return reason }
+  reason = try any_refusal(dataset, compared)
+  if any_refusal(dataset, Question { ..question, is_compared: false }) is none {
     reason
   } else {
     none

@@ -35,8 +35,9 @@ pub fn Content.names(self, column: Str) -> Bool {
   }
 }
 
-// One figure as it was shown. `size` is in millionths.
-pub data PastFigure { label: Text, text: Text, size: i128? }
+// One figure as it was shown. `size` is in millionths, and so is the figure from a year `earlier`
+// that it was compared with.
+pub data PastFigure { label: Text, text: Text, size: i128?, earlier: i128? = none }
 
 // What a trend's point comes to without its rows from before `month`, and with no running total.
 pub data Tail { label: Text, month: Int, size: i128? }

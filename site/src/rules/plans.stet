@@ -338,7 +338,7 @@ fn bounds_of(dataset: Dataset, date: Field, period: Period) -> Bounds fails Refu
   bounds
 }
 
-fn check_comparison(question: Question) fails Refusal {
+pub fn check_comparison(question: Question) fails Refusal {
   if not question.is_compared { return }
   if question.shape is :trend(_) or question.has_shares() { fail Refusal.shape_compared }
   if question.period?.fits_in_a_year() != true { fail Refusal.long_period_compared }
