@@ -61,7 +61,7 @@
 
 .published .pb-bars { display: grid; grid-template-columns: fit-content(36%) 1fr auto; gap: 8px 14px; margin-top: 16px; font-size: 15px }
 .published .pb-bars li { display: grid; grid-column: 1 / -1; grid-template-columns: subgrid; align-items: center }
-.pb-bars .pb-change { grid-column: 2 / -1; margin: -5px 0 4px; color: var(--soft-ink); font-size: 13px }
+.pb-bars .pb-change { grid-column: 2 / -1; margin: 2px 0 4px; color: var(--soft-ink); font-size: 13px }
 .pb-bars svg { display: block; width: 100%; height: 22px }
 .pb-bar, .pb-column { fill: var(--accent) }
 .partial :is(.pb-bar, .pb-column) { fill-opacity: .45 }
