@@ -64,4 +64,20 @@ await withTab(180, async (tab) => {
   const isWard = (row) => ward(row) !== "W1";
   assert.equal(requested, commas(sum(rows.filter(isWard), requests)));
   assert.equal(residents, commas(sum(latest.filter(isWard), population)));
+
+  // Every kind of block takes a period, and the year before it is compared.
+  const year = Number(month(rows.at(-1)).slice(0, 4)) - 1;
+  const [now, before] = [year, year - 1].map((it) => rows.filter((row) => isWard(row) && month(row).startsWith(it)));
+  for (const block of ["Trend: Requests by year", "Headline: Requests", "Headline: Population", "Ranking: Requests by ward"]) {
+    await editor.click(tab, block);
+    await editor.click(tab, "Last full year");
+    if (!block.startsWith("Trend")) await editor.click(tab, "Compare with a year earlier");
+  }
+
+  const changes = await texts(tab, ".pb-change");
+  const used = `Used ${commas(now.length + before.length)} of ${all} rows, ${commas(before.length)} of them`;
+  assert.equal((await texts(tab, ".pb-number"))[0], commas(sum(now, requests)));
+  assert.ok(changes[0].endsWith(` from ${commas(sum(before, requests))} for Jan ${year - 1} to Dec ${year - 1}`));
+  assert.equal(changes.filter((it) => /^(Up|Down|Unchanged) /.test(it)).length, 12);
+  assert.ok((await texts(tab, ".pb-tally"))[0].startsWith(used));
 });

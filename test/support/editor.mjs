@@ -29,8 +29,9 @@ export function fullTable(names, makeRow) {
 
 export function click(tab, label) {
   return tab.until((label) => {
-    const isIt = (it) => !it.disabled && (it.ariaLabel ?? it.textContent.trim()) === label;
-    const button = [...document.querySelectorAll("button, [type=checkbox]")].find(isIt);
+    const nameOf = (it) => it.ariaLabel ?? (it.labels[0] ?? it).textContent.trim();
+    const isIt = (it) => !it.disabled && nameOf(it) === label;
+    const button = [...document.querySelectorAll("button, [type=checkbox], [type=radio]")].find(isIt);
     button?.click();
     return button !== undefined;
   }, label);
