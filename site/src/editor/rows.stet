@@ -54,7 +54,13 @@ view Cell(line: Line, field: Str) {
       {cell}
     }
   } else if field == "use" {
-    <span class="badge" class.success={line.use == "Used"} class.primary={line.use == for_comparison}>{line.use}</span>
+    <span
+      class="badge"
+      class.success={line.use == "Used"}
+      class.primary={line.use == for_comparison}
+    >
+      {line.use}
+    </span>
   } else {
     <span class="muted">{line.number}</span>
   }

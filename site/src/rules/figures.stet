@@ -55,6 +55,14 @@ pub fn answer(dataset: Dataset, question: Question) -> Answer fails Refusal {
   // of an omitted row is true, so no good row is omitted.
   claim if succeeds { places_rows_rightly(dataset, question, result) }
 
+  // Its period is the one that was asked for, and no figure has a row from outside it.
+  claim if succeeds { plans.has_its_period(dataset, question, result.plan) }
+  claim if succeeds {
+    result.figures.all(figure => is_in_period(dataset, result.plan, figure))
+  }
+
+  claim if succeeds and question.is_compared { plans.can_be_compared(question, result.plan) }
+
   // Each figure is made from the right columns, in the rows that it lists.
   claim if succeeds {
     plans.measures_what_was_asked(dataset, question, result.plan.method)
@@ -250,6 +258,13 @@ spec fn places_rows_rightly(dataset: Dataset, question: Question, given: Answer)
 spec fn is_made_from(dataset: Dataset, plan: Plan, figure: Figure) -> Bool {
   is_value_of(figure.value, figure.readings, plan.method.operation)
     and figure.readings.all(reading => readings.is_true_to_table(dataset, plan, reading))
+}
+
+pub spec fn is_in_period(dataset: Dataset, plan: Plan, figure: Figure) -> Bool {
+  bounds = plan.bounds else return true
+  every it in figure.readings {
+    row_rules.date_of(dataset, plan, it.row) is some(date) and bounds.has(date)
+  }
 }
 
 spec fn is_of_one_date(dataset: Dataset, plan: Plan, figure: Figure) -> Bool {

@@ -29,14 +29,25 @@ const whole_month = 31
 pub data Bounds { first_month: Int, last_month: Int, last_day: Int = whole_month }
 
 pub fn Bounds.has(self, moment: Moment) -> Bool {
+  spec day = time.date(moment)
+  claim result
+    == (on_calendar(@first_month, 1) <= (Int(day.year), Int(day.month), Int(day.day))
+      and (Int(day.year), Int(day.month), Int(day.day)) <= on_calendar(@last_month, @last_day))
+
   date = time.date(moment)
   month = dates.month_number(date)
   @first_month <= month and (month < @last_month or month == @last_month and date.day <= @last_day)
 }
 
+spec fn on_calendar(month: Int, day: Int) -> (Int, Int, Int) {
+  (month.floor_div(12), month.floor_mod(12) + 1, day)
+}
+
 // `latest` is the start of the table's latest day, month, quarter or year, and `year_start` the
 // month that the page's year starts in.
 pub fn Period.bounds(self, latest: Moment, grain: Grain, year_start: time.Month) -> Bounds {
+  claim is_reckoned(self, result, latest, grain, year_start)
+
   date = time.date(latest)
   last_month = dates.month_number(date) + grain.months - 1
   is_whole = grain != :day or date.day == time.days_in_month(date.year, date.month)
@@ -56,12 +67,53 @@ pub fn Period.bounds(self, latest: Moment, grain: Grain, year_start: time.Month)
   }
 }
 
+// The first two periods end at the table's date, and the last full year ends there or less than a
+// year before.
+pub spec fn is_reckoned(
+  period: Period,
+  bounds: Bounds,
+  latest: Moment,
+  grain: Grain,
+  year_start: Int,
+) -> Bool {
+  spec date = time.date(latest)
+  spec further = if grain == :year { 11 } else if grain == :quarter { 2 } else { 0 }
+  spec end = date.year * 12 + date.month - 1 + further
+  spec is_midmonth = grain == :day and date.day < time.days_in_month(date.year, date.month)
+  spec ends_there = bounds.last_month == end
+    and bounds.last_day == if is_midmonth { Int(date.day) } else { 31 }
+  spec starts_year = bounds.first_month.floor_mod(12) + 1 == year_start
+  spec last_whole = if is_midmonth { end - 1 } else { end }
+  match period {
+    :last_months(count) => ends_there and bounds.month_count() == count
+    :year_to_date => ends_there and starts_year and 1 <= bounds.month_count() <= 12
+    :last_full_year => starts_year
+      and bounds.month_count() == 12
+      and bounds.last_day == 31
+      and last_whole - 12 < bounds.last_month <= last_whole
+  }
+}
+
+pub spec fn Bounds.month_count(self) -> Int { @last_month - @first_month + 1 }
+
 fn start_of_year(month: Int, year_start: time.Month) -> Int {
   month - (month - (year_start - 1)).floor_mod(12)
 }
 
 pub fn Bounds.year_earlier(self) -> Bounds {
   Bounds { ..self, first_month: @first_month - 12, last_month: @last_month - 12 }
+}
+
+// A year earlier has the same days of the calendar, and all of a month that the period has all of.
+pub proof fn a_year_earlier_has_the_same_dates(bounds: Bounds, now: Moment, before: Moment) {
+  spec (one, other) = (time.date(now), time.date(before))
+  claim if one.year == other.year + 1 and one.month == other.month {
+    if one.day == other.day or bounds.last_day == 31 {
+      bounds.has(now) == bounds.year_earlier().has(before)
+    }
+  }
+
+  claim if bounds.month_count() <= 12 { not (bounds.has(now) and bounds.year_earlier().has(now)) }
 }
 
 // Whether it would take in only a part of a quarter or a year.

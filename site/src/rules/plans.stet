@@ -26,6 +26,8 @@ pub fn plan(dataset: Dataset, question: Question) -> Plan fails Refusal {
   claim if succeeds { measures_what_was_asked(dataset, question, result.method) }
   claim if succeeds { summarizes_as_asked(dataset, question, result.method) }
   claim if succeeds { goes_by_what_was_asked(dataset, question, result) }
+  claim if succeeds { has_its_period(dataset, question, result) }
+  claim if succeeds and question.is_compared { can_be_compared(question, result) }
   claim if succeeds { suits_its_chart(dataset, question, result.method) }
   claim if succeeds { keeps_copies_apart(dataset, question, result.method.top) }
   claim if succeeds { keeps_copies_apart(dataset, question, result.method.bottom) }
@@ -125,6 +127,34 @@ spec fn is_column(dataset: Dataset, position: Size?, name: Text?, kind: Kind) ->
   field.name == name and field.role.kind == kind
 }
 
+pub spec fn has_its_period(dataset: Dataset, question: Question, chosen: Plan) -> Bool {
+  period = question.period else return chosen.bounds is none
+  (some(at), some(bounds)) = (chosen.date, chosen.bounds) else return false
+  dataset.fields.get(at) is some(date) and are_bounds_of(dataset, date, period, bounds)
+}
+
+// A period is reckoned from the whole column, so no filter or gap elsewhere moves it. It starts and
+// ends with a quarter or a year, if that's all that the column gives.
+spec fn are_bounds_of(dataset: Dataset, date: Field, period: Period, bounds: Bounds) -> Bool {
+  spec step = if date.grain == :year { 12 } else if date.grain == :quarter { 3 } else { 1 }
+  date.finer_time is none
+    and bounds.first_month % step == 0
+    and bounds.month_count() % step == 0
+    and any latest: Moment {
+      dataset.has_date(date, latest)
+        and periods.is_reckoned(period, bounds, latest, date.grain, dataset.year_start)
+        and every other: Moment {
+          if dataset.has_date(date, other) { other <= latest }
+        }
+    }
+}
+
+pub spec fn can_be_compared(question: Question, chosen: Plan) -> Bool {
+  (question.shape == :headline or question.shape is :ranking(it) and it.chart == :bars)
+    and chosen.bounds is some(bounds)
+    and bounds.month_count() <= 12
+}
+
 // A running total is of a count's totals, and shares are of sums with nothing negative in them.
 pub spec fn suits_its_chart(dataset: Dataset, question: Question, method: Method) -> Bool {
   spec builds_up =
@@ -189,6 +219,29 @@ pub proof fn plain_questions_are_accepted(dataset: Dataset, name: Text, date: Te
   claim if dataset.field(name) is some(rate) and is_rate_of_counts(dataset, rate) {
     refusal(dataset, Question { measure: name, summary: :combined }) is none
   }
+}
+
+// Whatever is accepted for all dates can be limited by a column of days or of undivided months, and
+// then compared, if it's a headline or bars over at most 12 months. A period allows nothing more.
+pub proof fn periods_are_accepted(dataset: Dataset, all_dates: Question, question: Question) {
+  require all_dates == Question { ..question, period: none, is_compared: false }
+
+  spec has_clear_date = question.date is some(name)
+    and dataset.field(name) is some(date)
+    and date.role.kind == :date
+    and date.grain is :day | :month
+    and date.finer_time is none
+    and any it: Moment { dataset.has_date(date, it) }
+  spec is_short =
+    question.period is some(period) and not (period is :last_months(count) and count > 12)
+  spec can_compare = is_short and question.shape is not :trend(_) and not question.has_shares()
+  claim if refusal(dataset, all_dates) is none
+      and has_clear_date
+      and (can_compare or not question.is_compared) {
+    refusal(dataset, question) is none
+  }
+
+  claim if refusal(dataset, all_dates) is not none { refusal(dataset, question) is not none }
 }
 
 // What's accepted as a headline can also be filtered by a category, ranked by one, or drawn over
@@ -331,6 +384,8 @@ fn check_date(dataset: Dataset, date: Field, question: Question, method: Method)
 }
 
 fn bounds_of(dataset: Dataset, date: Field, period: Period) -> Bounds fails Refusal {
+  claim if succeeds { are_bounds_of(dataset, date, period, result) }
+
   if date.finer_time is some(other) { fail Refusal.period_of_divided(date.name, other) }
   latest = dataset.dates_in(date).max() else fail Refusal.no_readable_date(date.name)
   bounds = period.bounds(latest, date.grain, dataset.year_start)

@@ -291,10 +291,20 @@ pub fn Dataset.values_of(self, field: Field) -> List<Text> {
 
 // The dates in a column, ignoring total lines.
 pub fn Dataset.dates_in(self, field: Field) -> List<Moment> {
+  claim every date: Moment { result.has(date) == @has_date(field, date) }
+
   var found = List<Moment>()
   for row, date in field.dates {
+    invariant every it: Moment {
+      found.has(it) == any done in 0..row { field.dates[done] == it and not @total_lines.has(done) }
+    }
+
     if date is some(it) and not @total_lines.has(row) { found.push(it) }
   }
 
   found
+}
+
+pub spec fn Dataset.has_date(self, field: Field, date: Moment) -> Bool {
+  any row, it in field.dates { it == date and not @total_lines.has(row) }
 }
