@@ -28,6 +28,8 @@ pub fn changes_of(
   comparison: Comparison,
   style: Style,
 ) -> Changes {
+  claim are_changes_of(comparison, result)
+
   plan = comparison.earlier.plan
   (some(at), some(bounds)) = (plan.date, plan.bounds) else panic("a comparison has a period")
   field = dataset.fields[at]
@@ -36,7 +38,7 @@ pub fn changes_of(
   earlier_style = series.style_of(dataset, question, plan, compared.filter_map(it => it.value))
   change_style = Style { ..style, places: max(style.places, earlier_style.places) }
 
-  all = List.filled_by(now.figures.size, place => match comparison.counterparts[place] {
+  all = List.filled_by(comparison.counterparts.size, place => match comparison.counterparts[place] {
     :alone(obstacle) => Change {
       earlier: none,
       text: "Not compared: {explain(obstacle, field.grain)}",
@@ -64,6 +66,16 @@ pub fn changes_of(
   }
 
   Changes { dates, all, numbers: comparison.rows.map(row => row + 1) }
+}
+
+// Each point has its own counterpart's value, and the rows that are listed are the comparison's.
+pub spec fn are_changes_of(comparison: Comparison, changes: Changes) -> Bool {
+  changes.numbers.size == comparison.rows.size
+    and comparison.rows.all(row => changes.numbers.has(row + 1))
+    and changes.all.size == comparison.counterparts.size
+    and every at, it in comparison.counterparts {
+      changes.all[at].earlier == if it is :compared(past) { past.value } else { none }
+    }
 }
 
 fn explain(obstacle: Obstacle, grain: Grain) -> Text {

@@ -1,5 +1,5 @@
 // Everything that a block shows, or else the reason that it's broken.
-import ../rules/comparisons
+import ../rules/comparisons { Comparison }
 import ../rules/drafts { Content, Tails }
 import ../rules/figures { Answer }
 import ../rules/losses
@@ -69,12 +69,14 @@ pub fn outcome_of(dataset: Dataset, content: Content) -> Outcome {
     }
   }
 
-  // A question is shown just when it has an answer with a value in it, and then it's that answer
-  // that's drawn and accounted for. So all that's claimed of an answer holds for the block.
+  // A question is shown just when it has an answer with a value in it, and no comparison that's
+  // refused. It's those that are drawn and accounted for, so all that's claimed of them holds for
+  // the block.
   claim if content is :question(question) {
-    if figures.answer(dataset, question) returns answer {
+    if figures.answer(dataset, question) returns answer
+        and comparisons.compare(dataset, question, answer) returns comparison {
       (result is :shown(_)) == answer.figures.any(figure => figure.value is not none)
-        and (if result is :shown(report) { reports_answer(question, answer, report) })
+        and (if result is :shown(report) { reports_answer(question, answer, comparison, report) })
     } else {
       result is :broken(:refused(_))
     }
@@ -91,12 +93,24 @@ pub fn outcome_of(dataset: Dataset, content: Content) -> Outcome {
   }
 }
 
-spec fn reports_answer(question: Question, answer: Answer, report: Report) -> Bool {
+spec fn reports_answer(
+  question: Question,
+  answer: Answer,
+  comparison: Comparison?,
+  report: Report,
+) -> Bool {
   :chart(drawing, drawn) = report.body else return false
   series.are_points_of(question, answer.figures, drawn.points)
     and (drawing == :shares) == question.has_shares()
-    and report.used == answer.figures.sum(figure => figure.readings.size)
-    and wording.lists_each_row(report.omitted, answer.omitted)
+    and report.used
+      == answer.figures.sum(figure => figure.readings.size) + (comparison?.rows.size else 0)
+    and if comparison is some(it) {
+      wording.lists_each_row(report.omitted, it.omitted)
+        and report.changes is some(shown)
+        and changes.are_changes_of(it, shown)
+    } else {
+      wording.lists_each_row(report.omitted, answer.omitted) and report.changes is none
+    }
 }
 
 fn report_on_question(dataset: Dataset, question: Question) -> Outcome {

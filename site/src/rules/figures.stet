@@ -40,7 +40,9 @@ pub fn answer(dataset: Dataset, question: Question) -> Answer fails Refusal {
     every row in 0..dataset.row_count { times_counted(result, row) == 1 }
   }
 
-  claim if succeeds { result.omitted.all(reading => reading.omission is not none) }
+  claim if succeeds {
+    result.omitted.all(it => it.omission is not none and it.row < dataset.row_count)
+  }
 
   // A row that's marked as a total is in no figure.
   claim if succeeds {
@@ -186,7 +188,7 @@ pub fn answer_in_full(dataset: Dataset, question: Question, plan: Plan) -> Answe
   claim every row in 0..dataset.row_count { times_counted(result, row) == 1 }
   claim result.figures.all(figure => figure.readings.all(it => it.row < dataset.row_count))
   claim places_rows_rightly(dataset, question, result)
-  claim result.omitted.all(reading => reading.omission != :outranked)
+  claim result.omitted.all(it => it.omission != :outranked and it.row < dataset.row_count)
   claim result.figures.all(figure => is_made_from(dataset, plan, figure))
   claim are_in_order(result.figures, question.shape)
 
@@ -229,7 +231,13 @@ fn split_by_use(all: [Reading]) -> (List<Reading>, List<Reading>) {
   (all.filter(it => it.is_used()), all.filter(it => not it.is_used()))
 }
 
-spec fn times_counted(given: Answer, row: Int) -> Int {
+pub proof fn is_used_or_omitted(given: Answer, row: Int) {
+  claim if times_counted(given, row) == 1 {
+    uses_row(given.figures, row) or given.omitted.any(it => it.row == row)
+  }
+}
+
+pub spec fn times_counted(given: Answer, row: Int) -> Int {
   times_used(given.figures, row) + times_in(given.omitted, row)
 }
 
@@ -237,9 +245,9 @@ spec fn times_used(figures: [Figure], row: Int) -> Int {
   figures.sum(figure => times_in(figure.readings, row))
 }
 
-spec fn times_in(readings: [Reading], row: Int) -> Int { readings.count(it => it.row == row) }
+pub spec fn times_in(readings: [Reading], row: Int) -> Int { readings.count(it => it.row == row) }
 
-spec fn places_rows_rightly(dataset: Dataset, question: Question, given: Answer) -> Bool {
+pub spec fn places_rows_rightly(dataset: Dataset, question: Question, given: Answer) -> Bool {
   spec uses_wanted_rows = every figure in given.figures {
     figure.readings.size > 0 and every it in figure.readings {
       it.group == figure.group
@@ -255,7 +263,7 @@ spec fn places_rows_rightly(dataset: Dataset, question: Question, given: Answer)
   }
 }
 
-spec fn is_made_from(dataset: Dataset, plan: Plan, figure: Figure) -> Bool {
+pub spec fn is_made_from(dataset: Dataset, plan: Plan, figure: Figure) -> Bool {
   is_value_of(figure.value, figure.readings, plan.method.operation)
     and figure.readings.all(reading => readings.is_true_to_table(dataset, plan, reading))
 }
@@ -290,7 +298,7 @@ spec fn share_one_date(dataset: Dataset, plan: Plan, figures: [Figure]) -> Bool 
   }
 }
 
-spec fn has_no_doubles(dataset: Dataset, plan: Plan, figures: [Figure]) -> Bool {
+pub spec fn has_no_doubles(dataset: Dataset, plan: Plan, figures: [Figure]) -> Bool {
   every one in figures {
     every other in figures {
       every a in one.readings {
@@ -302,7 +310,7 @@ spec fn has_no_doubles(dataset: Dataset, plan: Plan, figures: [Figure]) -> Bool 
   }
 }
 
-spec fn names_a_double(dataset: Dataset, plan: Plan, refusal: Refusal) -> Bool {
+pub spec fn names_a_double(dataset: Dataset, plan: Plan, refusal: Refusal) -> Bool {
   :snapshot_doubled(_, a, b) = refusal else return false
   plans.adds_snapshot(dataset, plan.method)
     and 0 <= a < dataset.row_count
@@ -315,7 +323,7 @@ spec fn names_rows_of(figures: [Figure], refusal: Refusal) -> Bool {
   uses_row(figures, a) and uses_row(figures, b)
 }
 
-spec fn uses_row(figures: [Figure], row: Int) -> Bool {
+pub spec fn uses_row(figures: [Figure], row: Int) -> Bool {
   any figure in figures {
     any it in figure.readings { it.row == row }
   }
