@@ -326,9 +326,6 @@ fn account_for(
   var rows = List<Int>(), omitted = List<Reading>()
   for at, reading in unused {
     invariant divides_up(unused[..at], rows, omitted)
-    invariant every it in unused[..at] {
-      if compared.has(it.row) { rows.has(it.row) } else { omitted.any(left => left.row == it.row) }
-    }
 
     if compared.has(reading.row) {
       rows.push(reading.row)

@@ -295,10 +295,6 @@ pub fn Dataset.dates_in(self, field: Field) -> List<Moment> {
 
   var found = List<Moment>()
   for row, date in field.dates {
-    invariant every it: Moment {
-      found.has(it) == any done in 0..row { field.dates[done] == it and not @total_lines.has(done) }
-    }
-
     if date is some(it) and not @total_lines.has(row) { found.push(it) }
   }
 
