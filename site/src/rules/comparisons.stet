@@ -3,13 +3,12 @@
 import ../table/amounts
 import ../table/datasets { Dataset }
 import ../table/dates { Grain }
-import ../table/doubles
-import ./figures { Answer, Figure, Fraction, times_in, uses_row }
+import ./comparison_rules
+import ./figures { Answer, Figure, Fraction, uses_row }
 import ./plans { Plan }
 import ./questions { Question }
 import ./readings { Reading }
 import ./refusals { Refusal }
-import ./row_rules
 import ./sums
 
 // Why a figure stands alone. An unmatched month has rows, and the month that's a year from it, on
@@ -41,7 +40,7 @@ fn figures_among(counterparts: [Counterpart]) -> List<Figure> {
 
 // `now` is the question's own answer. The result is none unless it asks for a comparison.
 pub fn compare(dataset: Dataset, question: Question, now: Answer) -> Comparison? fails Refusal {
-  proved require is_answer_to(dataset, question, now)
+  proved require comparison_rules.is_answer_to(dataset, question, now)
   claim if not question.is_compared { succeeds and result is none }
 
   // The earlier figures are worked out by the same rules, so all that's claimed of those holds.
@@ -52,7 +51,7 @@ pub fn compare(dataset: Dataset, question: Question, now: Answer) -> Comparison?
 
   // A figure is compared just when it can be, and then with the same months a year earlier.
   claim if succeeds and result is some(it) {
-    are_counterparts(dataset, question, now, it.earlier.figures, it.counterparts)
+    comparison_rules.are_counterparts(dataset, question, now, it.earlier.figures, it.counterparts)
   }
 
   // No row is in both a figure and a comparison, or in a comparison from outside its period.
@@ -65,7 +64,7 @@ pub fn compare(dataset: Dataset, question: Question, now: Answer) -> Comparison?
 
   // An earlier figure adds no snapshot twice, and nothing else refuses a comparison.
   claim if succeeds and result is some(it) {
-    adds_nothing_twice(dataset, question, now.plan, it.figures())
+    comparison_rules.adds_nothing_twice(dataset, question, now.plan, it.figures())
   }
 
   claim if fails refusal {
@@ -75,13 +74,16 @@ pub fn compare(dataset: Dataset, question: Question, now: Answer) -> Comparison?
 
   // Each row that the block's own figures omit is the comparison's, or is omitted for a true
   // reason.
-  claim if succeeds and result is some(it) { divides_up(now.omitted, it.rows, it.omitted) }
+  claim if succeeds and result is some(it) {
+    comparison_rules.divides_up(now.omitted, it.rows, it.omitted)
+  }
+
   claim if succeeds and result is some(it) {
     every row: Int { it.rows.has(row) == uses_row(it.figures(), row) }
   }
 
   claim if succeeds and result is some(it) {
-    it.omitted.all(omitted => has_true_reason(dataset, question, now, omitted))
+    it.omitted.all(omitted => comparison_rules.has_true_reason(dataset, question, now, omitted))
   }
 
   claim if succeeds and result is some(it) {
@@ -101,130 +103,12 @@ pub fn compare(dataset: Dataset, question: Question, now: Answer) -> Comparison?
   figures.check_doubles(dataset, plan, compared)
 
   (rows, omitted) = account_for(now.omitted, rows_of(compared), earlier.omitted)
-  proof are_apart(dataset, question, now, earlier, compared)
-  proof have_true_reasons(dataset, question, now, earlier, omitted)
+  proof comparison_rules.are_apart(dataset, question, now, earlier, compared)
+  proof comparison_rules.have_true_reasons(dataset, question, now, earlier, omitted)
   Comparison { earlier, counterparts, rows, omitted }
 }
 
-// What `figures.answer` claims, as far as it's needed here.
-spec fn is_answer_to(dataset: Dataset, question: Question, now: Answer) -> Bool {
-  (if question.is_compared { plans.can_be_compared(question, now.plan) })
-    and plans.has_its_period(dataset, question, now.plan)
-    and figures.places_rows_rightly(dataset, question, now)
-    and now.figures.all(figure => figures.is_in_period(dataset, now.plan, figure))
-    and now.omitted.all(it => it.row < dataset.row_count)
-    and every row in 0..dataset.row_count {
-      figures.times_counted(now, row) == 1
-        and (if dataset.is_marked(row) { now.omitted.any(it => it.row == row) })
-    }
-}
-
-fn year_earlier(plan: Plan) -> Plan { Plan { ..plan, bounds: plan.bounds?.year_earlier() } }
-
-spec fn adds_nothing_twice(
-  dataset: Dataset,
-  question: Question,
-  plan: Plan,
-  compared: [Figure],
-) -> Bool {
-  sums.never_adds(question, compared, (a, b) => sums.is_counted_twice(dataset, plan, a, b))
-    and if plans.adds_snapshot(dataset, plan.method) {
-      figures.has_no_doubles(dataset, plan, compared)
-        and sums.never_adds(
-          question,
-          compared,
-          (a, b) => doubles.are_at_two_times(dataset.fields, plan.date, a, b),
-        )
-    }
-}
-
-spec fn has_true_reason(
-  dataset: Dataset,
-  question: Question,
-  now: Answer,
-  reading: Reading,
-) -> Bool {
-  why = reading.omission else return false
-  spec plan = year_earlier(now.plan)
-  now.omitted.has(reading)
-    or row_rules.is_true_reason(dataset, question, now.plan, reading.row, :outside_period)
-      and if why == :not_compared {
-        row_rules.is_wanted(dataset, question, plan, reading.row)
-      } else {
-        why != :outranked and row_rules.is_true_reason(dataset, question, plan, reading.row, why)
-      }
-}
-
-spec fn are_counterparts(
-  dataset: Dataset,
-  question: Question,
-  now: Answer,
-  earlier: [Figure],
-  found: [Counterpart],
-) -> Bool {
-  found.size == now.figures.size and every at, figure in now.figures {
-    if question.measure is none and question.summary == :total {
-      is_count_for(figure, earlier, has_same_months(dataset, now.plan), found[at])
-    } else {
-      is_counterpart_for(figure, earlier, found[at])
-    }
-  }
-}
-
-spec fn is_counterpart_for(figure: Figure, earlier: [Figure], counterpart: Counterpart) -> Bool {
-  if counterpart is :compared(past) {
-    earlier.has(past) and are_comparable(figure, past)
-  } else {
-    earlier.all(past => not are_comparable(figure, past))
-  }
-}
-
-spec fn are_comparable(figure: Figure, past: Figure) -> Bool {
-  past.group == figure.group
-    and figure.value is not none
-    and past.value is not none
-    and every month: Int { has_month(figure, month) == has_month(past, month - 12) }
-}
-
-spec fn has_month(figure: Figure, month: Int) -> Bool {
-  any it in figure.readings {
-    it.date is some(date) and Grain.month.period_of(date) == month
-  }
-}
-
-spec fn is_count_for(
-  figure: Figure,
-  earlier: [Figure],
-  can_compare: Bool,
-  counterpart: Counterpart,
-) -> Bool {
-  :compared(past) = counterpart else return not can_compare
-  spec is_zero = past.readings.is_empty()
-    and figures.is_sum(past.value, 0)
-    and earlier.all(it => it.group != figure.group)
-  can_compare and past.group == figure.group and (earlier.has(past) or is_zero)
-}
-
-spec fn has_same_months(dataset: Dataset, plan: Plan) -> Bool {
-  every month: Int {
-    table_has_month(dataset, plan, month)
-      == table_has_month(dataset, year_earlier(plan), month - 12)
-  }
-}
-
-spec fn table_has_month(dataset: Dataset, plan: Plan, month: Int) -> Bool {
-  (some(at), some(bounds)) = (plan.date, plan.bounds) else return false
-  field = dataset.fields.get(at) else return false
-  any date: Moment {
-    dataset.has_date(field, date) and bounds.has(date) and Grain.month.period_of(date) == month
-  }
-}
-
-spec fn divides_up(unused: [Reading], rows: [Int], omitted: [Reading]) -> Bool {
-  rows.size + omitted.size == unused.size and every row: Int {
-    rows.count(it => it == row) + times_in(omitted, row) == times_in(unused, row)
-  }
-}
+pub fn year_earlier(plan: Plan) -> Plan { Plan { ..plan, bounds: plan.bounds?.year_earlier() } }
 
 fn find_counterparts(
   dataset: Dataset,
@@ -233,7 +117,7 @@ fn find_counterparts(
   earlier: [Figure],
 ) -> List<Counterpart> {
   proved require earlier.all_distinct(it => it.group)
-  claim are_counterparts(dataset, question, now, earlier, result)
+  claim comparison_rules.are_counterparts(dataset, question, now, earlier, result)
   claim figures_among(result).all(past => earlier.has(past) or past.readings.is_empty())
 
   if not question.is_total_of_rows() {
@@ -249,7 +133,7 @@ fn find_counterparts(
 
 fn counterpart_for(figure: Figure, earlier: [Figure]) -> Counterpart {
   proved require earlier.all_distinct(it => it.group)
-  claim is_counterpart_for(figure, earlier, result)
+  claim comparison_rules.is_counterpart_for(figure, earlier, result)
 
   if figure.value is none { return :alone(:no_value) }
   past = earlier.first_where(it => it.group == figure.group) else return :alone(:no_earlier_rows)
@@ -262,7 +146,7 @@ fn counterpart_for(figure: Figure, earlier: [Figure]) -> Counterpart {
 
 // If the table has the same months on both sides, a count that had no rows was a true zero.
 fn count_for(figure: Figure, earlier: [Figure], gap: (Int, Int)?) -> Counterpart {
-  claim is_count_for(figure, earlier, gap is none, result)
+  claim comparison_rules.is_count_for(figure, earlier, gap is none, result)
 
   if gap is some((month, other)) { return :alone(:unmatched_in_table(month, other)) }
   :compared(earlier.first_where(it => it.group == figure.group) else Figure {
@@ -273,13 +157,17 @@ fn count_for(figure: Figure, earlier: [Figure], gap: (Int, Int)?) -> Counterpart
 }
 
 fn months_of(figure: Figure) -> Set<Int> {
-  claim every month: Int { result.has(month) == has_month(figure, month) }
+  claim every month: Int {
+    result.has(month) == comparison_rules.has_month(figure, month)
+  }
 
   months_among(figure.readings.filter_map(it => it.date))
 }
 
 fn months_in_table(dataset: Dataset, plan: Plan) -> Set<Int> {
-  claim every month: Int { result.has(month) == table_has_month(dataset, plan, month) }
+  claim every month: Int {
+    result.has(month) == comparison_rules.table_has_month(dataset, plan, month)
+  }
 
   (some(at), some(bounds)) = (plan.date, plan.bounds) else panic("a period has a date column")
   months_among(dataset.dates_in(dataset.fields[at]).filter(date => bounds.has(date)))
@@ -310,7 +198,7 @@ fn account_for(
   compared: Set<Int>,
   unused_earlier: [Reading],
 ) -> (List<Int>, List<Reading>) {
-  claim divides_up(unused, result.0, result.1)
+  claim comparison_rules.divides_up(unused, result.0, result.1)
   claim result.0.all(row => compared.has(row))
   claim every it in unused {
     if compared.has(it.row) {
@@ -320,12 +208,12 @@ fn account_for(
     }
   }
 
-  claim result.1.all(it => is_restated(it, unused, unused_earlier))
+  claim result.1.all(it => comparison_rules.is_restated(it, unused, unused_earlier))
 
   reasons = Map.of(unused_earlier, it => (it.row, it.omission))
   var rows = List<Int>(), omitted = List<Reading>()
   for at, reading in unused {
-    invariant divides_up(unused[..at], rows, omitted)
+    invariant comparison_rules.divides_up(unused[..at], rows, omitted)
 
     if compared.has(reading.row) {
       rows.push(reading.row)
@@ -340,62 +228,4 @@ fn account_for(
   }
 
   (rows, omitted)
-}
-
-// A row from outside the block's period gets the reason that the earlier period has for it, if any.
-spec fn is_restated(reading: Reading, unused: [Reading], unused_earlier: [Reading]) -> Bool {
-  unused.has(reading)
-    or unused.any(it => it.row == reading.row and it.omission == :outside_period)
-      and (unused_earlier.any(it => it.row == reading.row and it.omission == reading.omission)
-        or reading.omission == :not_compared and unused_earlier.all(it => it.row != reading.row))
-}
-
-// A row from the year before is in none of the block's own figures, so they omit it.
-proof fn are_apart(
-  dataset: Dataset,
-  question: Question,
-  now: Answer,
-  earlier: Answer,
-  compared: [Figure],
-) {
-  require question.is_compared and is_answer_to(dataset, question, now)
-  require earlier == figures.answer_in_full(dataset, question, year_earlier(now.plan))
-  require compared.all(past => earlier.figures.has(past) or past.readings.is_empty())
-  claim compared.all(past => figures.is_in_period(dataset, year_earlier(now.plan), past))
-  claim every row: Int {
-    if uses_row(compared, row) { not uses_row(now.figures, row) }
-  }
-
-  claim every row: Int {
-    if uses_row(compared, row) { now.omitted.any(it => it.row == row) }
-  }
-
-  claim every row: Int {
-    if uses_row(compared, row) { not dataset.is_marked(row) }
-  }
-
-  prove every row in 0..dataset.row_count {
-    uses_row(now.figures, row) or now.omitted.any(it => it.row == row)
-  } by {
-    figures.is_used_or_omitted(now, row)
-  }
-}
-
-proof fn have_true_reasons(
-  dataset: Dataset,
-  question: Question,
-  now: Answer,
-  earlier: Answer,
-  omitted: [Reading],
-) {
-  require is_answer_to(dataset, question, now)
-  require earlier == figures.answer_in_full(dataset, question, year_earlier(now.plan))
-  require omitted.all(it => is_restated(it, now.omitted, earlier.omitted))
-  claim omitted.all(it => has_true_reason(dataset, question, now, it))
-
-  prove every row in 0..dataset.row_count {
-    uses_row(earlier.figures, row) or earlier.omitted.any(it => it.row == row)
-  } by {
-    figures.is_used_or_omitted(earlier, row)
-  }
 }

@@ -263,7 +263,7 @@ pub spec fn places_rows_rightly(dataset: Dataset, question: Question, given: Ans
   }
 }
 
-pub spec fn is_made_from(dataset: Dataset, plan: Plan, figure: Figure) -> Bool {
+spec fn is_made_from(dataset: Dataset, plan: Plan, figure: Figure) -> Bool {
   is_value_of(figure.value, figure.readings, plan.method.operation)
     and figure.readings.all(reading => readings.is_true_to_table(dataset, plan, reading))
 }
