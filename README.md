@@ -32,8 +32,8 @@ A first visit opens on an example, with a link that brings in its next month.
 1. **Paste a table** from a spreadsheet, or open a CSV file, and start a new page.
 2. Under **Columns**, confirm what each one is. A rate's numerator and denominator are found by
    trying divisions, and checked against the table's own figures.
-3. Under **Page**, add and arrange headlines, rankings, trends and dictionaries. **Table** shows what
-   the selected block did with each row.
+3. Under **Page**, add and arrange headlines, rankings, trends and dictionaries, and give them periods
+   and comparisons. **Table** shows what the selected block did with each row.
 4. **Export** downloads one HTML file, with no scripts.
 5. Next month, paste the new table and choose **Update this page**. Reassign the broken blocks, look
    at the flagged ones, and export again.
@@ -58,13 +58,14 @@ different things:
 
 A difference in a count, a snapshot or a rate doesn't tell rows apart. A block that would add any other
 pair is refused, with the numbers of two such rows. Rows that the block omits don't matter, whether
-they're filtered out, from an earlier date or outside a ranking's places.
+they're filtered out, outside its period, from an earlier date or outside a ranking's places.
 
 ### Periods
 
 A headline, a ranking or a trend covers all dates, or is limited by a Date column to the last 1 to 120
 calendar months, the year to date or the last full year. The page has one setting for the month that its
-year starts in, at first January. A trend's years and quarters stay calendar ones.
+year starts in, at first January, which is under **Title and introduction**. A trend's years and quarters
+stay calendar ones.
 
 - Periods are reckoned from the table's date, and never the clock's. That's the end of the column's
   latest day, month, quarter or year, ignoring total lines, whatever the block's filter or blank cells.
@@ -155,10 +156,25 @@ points that a block draws. They're about calls that don't panic.
 - **Every block states how many rows it used and omitted.** Proved: the two counts add up to the
   table's rows. In a headline, a ranking or a trend, each row is either in the one figure of its own
   category or period, or is listed as omitted, with a reason that's true of it. It's used just when
-  it isn't a total line, passes the filter, has every cell that the block needs, isn't from before the
-  latest date if that was chosen, and has a place in the ranking. Guessing total lines, which of
-  several true reasons is given, which other rows a dictionary omits, and the sentence itself are only
-  tested.
+  it isn't a total line, is in the block's period, passes the filter, has every cell that the block
+  needs, isn't from before the latest date if that was chosen, and has a place in the ranking. The only
+  other rows that count as used are those of a comparison that's made, once each. Guessing total lines,
+  which of several true reasons is given, which other rows a dictionary omits, and the sentence itself
+  are only tested.
+- **No figure uses a row from outside its period.** Proved: every row of a figure has a date in its
+  period. That period is the one that was asked for, reckoned from the end of the column's latest date
+  outside total lines, and it cuts no quarter or year that the column is given in. A period allows
+  nothing that the columns refuse for all dates. Whatever they allow is accepted with any period, by a
+  column of days or months that has a date and isn't found to be divided. Finding that a time divides
+  a column, passing on the page's first month, the period's name and its footnote are only tested.
+- **A comparison is of the same months a year apart, by the same rules, and shares no row with its
+  figure.** Proved: only a headline or bars, over at most 12 months, are compared. The earlier figure is
+  the same category's, worked out by the same code with the period put back a year, or else a zero for a
+  total of rows that has none. Its rows are in that period, and in none of the block's own figures. A
+  figure is compared just when both sides have a value and their months match, or for a total of rows
+  just when the table's months do. An earlier figure keeps the rules above on adding a snapshot within a
+  date, and its rows are refused only by naming two that break those. The difference, the percentage, the
+  † marks, the earlier dates as they're written, and why a figure stands alone are only tested.
 - **A chart's points are its figures.** Proved: a ranking is in order, to the millionth, and bars show
   the first figures, as many as they have places for. Each point of a running total is the sum of the
   rows up to its period. A ring has no negative slice, “N others” is the sum of the figures after the
@@ -195,12 +211,13 @@ points that a block draws. They're about calls that don't panic.
 It's also proved that no table is read with over 3,000,000 cells.
 
 Everything else is only tested: reading cells and currencies, guessing kinds, rounding, the charts'
-pictures, the HTML, saving, and the editor. Headlines, rankings and trends are compared with a plain
-model, from the pasted text to the points and the omitted rows, on generated tables full of gaps. The
-refusals for two rows and the search for copied snapshots have models too. Generated cases also try the
-spellings of dates and times, awkward cells, mixed currencies, subtotals, and what next month's table
-may change. The scripts in test/ take the longest and the widest tables, and those with the most cells,
-through the built page.
+pictures, the HTML, saving, and the editor. Headlines, rankings and trends, with their periods and
+comparisons, are checked against a plain model, from the pasted text to the points and the omitted rows,
+on generated tables full of gaps. The refusals for two rows and the search for copied snapshots have
+models too. Generated cases also try the spellings of dates and times, awkward cells, mixed currencies,
+subtotals, what next month's table may change, and revisions to a trend whose period has moved. The
+scripts in test/ take the longest and the widest tables, and those with the most cells, through the built
+page.
 
 ## Choices where the brief was silent
 
@@ -218,6 +235,18 @@ through the built page.
   figures change under the editor's own title or caption. “Looks right”, or changing what the block
   shows, clears the flag. A trend's last point may change unflagged if its period has gained a later
   date, so a revision to its earlier rows then goes unnoticed.
+- A block has one date column, under **Dated by**, for its period, its trend and its latest date.
+- A period that starts or ends inside a quarter or a year is refused even if the table has no row for
+  that one. For a period, a time divides a column whatever its kind, unless she says that it isn't a time.
+- A trend's quarter or year that its period cuts short has a †, if it's a total.
+- When a trend's period moves, only the months that both periods have are checked for revisions. It's
+  still flagged if it uses fewer rows, as the year to date does when a new year starts.
+- Changing the month that the year starts in clears no flag, and raises none on a block that was ready.
+- Picking all dates, or over 12 months, turns a comparison off. Shares are refused until it's off.
+- A category that has rows only a year earlier gets no bar. Earlier rows that could have been used, but
+  whose figure stands alone or isn't shown, are omitted as “from a year earlier but not compared”. Two of
+  those that may be the same thing refuse nothing.
+- A difference that would round to zero is given as “less than” its last place, such as 0.1 points.
 - “Latest date” is the last one with a usable row. A ranking compares every category at that date.
 - A row that says “Total” in its first column, a category or a date is taken for a total line. So is
   “North Total”, if that column also has “North”. The editor can unmark those values, and can mark any
@@ -250,7 +279,7 @@ through the built page.
 | In site/src | |
 |-|-|
 | table/ | Reads text into columns, numbers and dates, guesses each column's kind, finds rows that may be the same thing (doubles.stet), and moves and clears settings |
-| rules/ | Decides what may be asked (plans.stet), and works out the answers (figures.stet). row_rules.stet says which rows they have to use. sums.stet and losses.stet refuse what the settings rule out |
+| rules/ | Decides what may be asked (plans.stet), and works out the answers (figures.stet). row_rules.stet says which rows they have to use. periods.stet gives a period's dates, and comparisons.stet finds the figures from a year earlier. sums.stet and losses.stet refuse what the settings rule out |
 | publish/ | Turns answers into words, charts and HTML, and reviews them against last month's |
 | editor/ | The state and the views. No other folder has either |
 | example/ | The first visit's page and its two tables |
