@@ -130,6 +130,7 @@
 
 @container published (width < 500px) {
   .pb-dates text:nth-child(even) { display: none }
+  .pb-bars .pb-change { grid-column: 1 / -1 }
   .published .pb-dictionary thead { display: none }
   .published .pb-dictionary tr { display: block; padding: 10px 0; border-bottom: 1px solid var(--rule) }
   .published .pb-dictionary tr :is(th:first-child, td, td:last-child) { display: block; width: auto; padding: 1px 0; border: 0 }
