@@ -32,8 +32,8 @@ A first visit opens on an example, with a link that brings in its next month.
 1. **Paste a table** from a spreadsheet, or open a CSV file, and start a new page.
 2. Under **Columns**, confirm what each one is. A rate's numerator and denominator are found by
    trying divisions, and checked against the table's own figures.
-3. Under **Page**, add and arrange headlines, rankings, trends and dictionaries, and give them periods
-   and comparisons. **Table** shows what the selected block did with each row.
+3. Under **Page**, add and arrange headlines, rankings, trends and dictionaries, and give them filters,
+   periods and comparisons. **Table** shows what the selected block did with each row.
 4. **Export** downloads one HTML file, with no scripts.
 5. Next month, paste the new table and choose **Update this page**. Reassign the broken blocks, look
    at the flagged ones, and export again.
@@ -59,6 +59,22 @@ different things:
 A difference in a count, a snapshot or a rate doesn't tell rows apart. A block that would add any other
 pair is refused, with the numbers of two such rows. Rows that the block omits don't matter, whether
 they're filtered out, outside its period, from an earlier date or outside a ranking's places.
+
+### Filters
+
+A headline, a ranking or a trend can have one filter, on one Category. The editor picks “is” or “is not”,
+and one or more of the column's values. The last value can be removed only by choosing no filter.
+
+- “Is” keeps the rows that have any of those values. “Is not” keeps all the others, including those where
+  that cell is blank. The rest are omitted as “outside the filter”, and total lines as they always are.
+- Summaries, charts, periods and comparisons work on all the kept rows together.
+- The block's method names every chosen value, and says whether it's kept or left out. So does the
+  builder's own title, which shortens a list of over three.
+
+A filter can be undone, is kept in the browser and in drafts, and carries over to next month's table and
+to a reassigned column. An old draft's filter opens as “is” with its one value. A value that's new is left
+out by “is”, and kept by “is not”. A chosen value that the old table had and the new one hasn't stays
+chosen. It may have been respelled, so its block is flagged, naming it, unless that's broken anyway.
 
 ### Periods
 
