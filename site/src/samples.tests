@@ -94,6 +94,19 @@ pub fn fifteen_months() -> Text {
   text
 }
 
+// One row has no ward, and one is a total line.
+pub const three_wards = """
+  Month,Ward,Requests,Fixed,On-time rate,Population
+  2025-03,North,10,5,50.0%,1000
+  2025-03,South,30,27,90.0%,4000
+  2025-03,East,60,30,50.0%,2000
+  2026-03,North,20,18,90.0%,1100
+  2026-03,South,25,20,80.0%,4100
+  2026-03,East,55,11,20.0%,2300
+  2026-03,,5,5,100.0%,
+  2026-03,Total,105,54,51.4%,7500
+  """
+
 pub const visits = """
   Date,Visits
   2024-02-10,5

@@ -197,15 +197,16 @@ view FilterFields(filter: Filter?, on.change: Filter?) {
         />
       </label>
       if filter is some(chosen) {
+        first = chosen.values.key_at(0)
         <label>
           "is"
           <select
             aria-label="Filter value"
-            value={chosen.value}
-            on.change={on.change(Filter { ..chosen, value })}
+            value={first}
+            on.change={on.change(Filter(chosen.column, [value]))}
           >
-            if not @values.has(chosen.value) {
-              <option value={chosen.value} disabled>"{chosen.value} (no rows)"</option>
+            if not @values.has(first) {
+              <option value={first} disabled>"{first} (no rows)"</option>
             }
             for option in @values { <option value={option}>{option}</option> }
           </select>
@@ -222,6 +223,6 @@ fn values_of(column: Str) -> List<Text> {
 // The value is kept if the new column has it too, as it will after a column has been renamed.
 fn filter_on(column: Text?, before: Filter?) -> Filter? {
   values = values_of(try column)
-  value = values.first_where(it => it == before?.value) else values.first() else ""
-  Filter { column: try column, value }
+  value = values.first_where(it => before?.values.has(it) == true) else values.first() else ""
+  Filter(try column, [value])
 }

@@ -14,7 +14,8 @@ import ../table/tables { Table }
 pub data Work { source: Text, draft: Draft }
   where Set.of(draft.blocks.map(block => block.id)).size == draft.blocks.size
 
-pub Work is Json
+// A draft file records its types' versions, as the browser's copy does.
+pub Work is Json { is_saved = true }
 
 var history = History<Work>.new(200)
 

@@ -132,10 +132,8 @@ test "a total of rows goes by the whole table's months" {
   expect read(repairs, bars(rows, "Type"))[1..].join("|")
     == "Light|2|Up 1 (100.0%) from 1|Pothole|2|Unchanged from 2|Graffiti|1|Up 1 from 0|"
       + "Used 8 of 8 rows, 3 of them for the comparison. Omitted 0."
-  expect read(repairs, Question {
-    ..rows,
-    filter: Filter { column: "Type", value: "Graffiti" },
-  })[..2] == ["1", "Up 1 from 0 for 1 Jan 2025 to 12 Feb 2025"]
+  expect read(repairs, Question { ..rows, filter: Filter("Type", ["Graffiti"]) })[..2]
+    == ["1", "Up 1 from 0 for 1 Jan 2025 to 12 Feb 2025"]
 
   alone = read(repairs.replace("2025-02-03,Pothole\n", ""), bars(rows, "Type"))
   why = "Not compared: the table has rows from Feb 2026, but none from Feb 2025."

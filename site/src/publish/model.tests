@@ -428,7 +428,7 @@ fn expect_agreement(
   latest = lines.filter(it => not totals.has(it.ward)).filter_map(it => it.day.value()?.stamp).max()
   stamps = period.map(it => stamps_of(it, latest else 20260101, year_start))
 
-  filter: Filter? = if is_by_day_only { Filter { column: "Shift", value: "Day" } } else { none }
+  filter: Filter? = if is_by_day_only { Filter("Shift", ["Day"]) } else { none }
   for measure in Measure.all {
     for summary in Summary.all {
       question = Question {

@@ -67,7 +67,7 @@ test "the table's date ignores total lines, but not the rows that a block leaves
   expect shown(dataset_of("{fifteen_months()}\n2026-04,Total,615,498,81.0%,5200"), last_month)
     == "45. Used 2 of 31 rows. Omitted 29: 28 outside the period, 1 total line."
 
-  south = Question { ..last_month, filter: Filter { column: "Ward", value: "South" } }
+  south = Question { ..last_month, filter: Filter("Ward", ["South"]) }
   march = "\n2026-03,South,25,20,80.0%,4100"
   for changed in ["", "\n2026-03,South,,20,80.0%,4100"] {
     expect shown(dataset_of(fifteen_months().replace(march, changed)), south)

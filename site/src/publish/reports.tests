@@ -22,13 +22,13 @@ test "a dictionary is broken by a vanished column, or by having none" {
 }
 
 test "a total of no rows is broken, and not zero" {
-  filter = Filter { column: "Ward", value: "East" }
+  filter = Filter("Ward", ["East"])
   expect verdict(wards, :question(Question { measure: "Requests", summary: :total, filter }))
     .ends_with("can use. Used 0 of 6 rows. Omitted 6 outside the filter.")
 }
 
 test "a rate over nothing is broken" {
-  filter = Filter { column: "Ward", value: "East" }
+  filter = Filter("Ward", ["East"])
   content = Content.question(Question { measure: "Fixed rate", summary: :combined, filter })
   expect verdict("{wards}\n2026-02,East,0,0,,5,", content).starts_with("There's no rate to show")
 }

@@ -92,7 +92,7 @@ test "in a table with no dates, an id tells rows apart" {
 test "a repeated row isn't added twice, and doesn't matter outside the filter" {
   dataset = dataset_of(doubled_ward)
   expect shown(dataset, latest_population) == refusal_of("Population", "3 and 4")
-  south = Question { ..latest_population, filter: Filter { column: "Ward", value: "South" } }
+  south = Question { ..latest_population, filter: Filter("Ward", ["South"]) }
   expect shown(dataset, south).starts_with("4,100. Used 1 of 5 rows.")
 }
 

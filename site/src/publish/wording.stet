@@ -1,11 +1,12 @@
 // The sentences that say what a block shows, how it was worked out and which rows it rests on.
 import ../rules/figures { Answer }
-import ../rules/questions { Question }
+import ../rules/questions { Filter, Question }
 import ../rules/readings { Omission, Reading }
 import ../table/datasets { Dataset }
 import ./numbers
 
 const values_named = 4
+const values_in_title = 3
 const runs_named = 8
 
 pub fn title(question: Question) -> Text {
@@ -18,9 +19,25 @@ pub fn title(question: Question) -> Text {
     :trend(trend) => " by {trend.step.noun}"
   }
 
-  only = if question.filter is some(filter) { " ({filter.value})" } else { "" }
+  only = if question.filter is some(filter) { " ({filter_in_title(filter)})" } else { "" }
   comma = if question.summary == :average and split.starts_with(" ") { "," } else { "" }
   "{subject}{comma}{split}{only}"
+}
+
+fn filter_in_title(filter: Filter) -> Text {
+  var named = filter.values.keys()
+  if named.size > values_in_title {
+    rest = named.split_off(values_in_title - 1)
+    named.push("{rest.size.with_commas()} others")
+  }
+
+  "{if filter.mode == :leave_out { "not " } else { "" }}{any_of(named)}"
+}
+
+// Such as "North, South or East".
+fn any_of(names: [Text]) -> Text {
+  last = names.size - 1
+  if last == 0 { names[0] } else { "{names[..last].join(", ")} or {names[last]}" }
 }
 
 // A name such as "District" loses its capital, but one such as "ZIP code" doesn't.
@@ -44,8 +61,14 @@ pub fn method(dataset: Dataset, question: Question, answer: Answer) -> Text {
     else => ", at the latest date"
   }
 
-  only = if question.filter is some(it) { ", where {it.column} is “{it.value}”" } else { "" }
+  only = if question.filter is some(it) { ", {filter_in_method(it)}" } else { "" }
   "{how}{at}{only}."
+}
+
+// It names every value, however many there are.
+fn filter_in_method(filter: Filter) -> Text {
+  chosen = "where {filter.column} is {any_of(filter.values.map(value => "“{value}”"))}"
+  if filter.mode == :leave_out { "leaving out rows {chosen}" } else { chosen }
 }
 
 // A headline has one numerator and one denominator, so a reader can be given both.

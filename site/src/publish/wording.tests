@@ -44,7 +44,7 @@ test "a filter and an average are both in the title" {
     measure: "Population",
     summary: :average,
     date: "Month",
-    filter: Filter { column: "Ward", value: "North" },
+    filter: Filter("Ward", ["North"]),
   }
 
   expect words_for(wards, question) == [

@@ -209,7 +209,7 @@ pub fn questions_for(dataset: Dataset, shape: Shape) -> List<Question> {
       trend.chart = :columns
     }
 
-    question = dated(dataset, question)
-    if any_refusal(dataset, question) is none { question } else { none }
+    offered = dated(dataset, question)
+    if any_refusal(dataset, offered) is none { offered } else { none }
   })
 }

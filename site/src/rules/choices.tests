@@ -60,7 +60,7 @@ test "a summary is refused for a repeated row only if the question would use tha
   expect choice_refusal(dataset, latest, :average) == doubled
   expect choice_refusal(dataset, latest, :total) == :snapshot_added("Population")
 
-  south = Question { ..latest, filter: Filter { column: "Ward", value: "South" } }
+  south = Question { ..latest, filter: Filter("Ward", ["South"]) }
   expect choice_refusal(dataset, south, :average) is none
   by_month = Question { ..latest, shape: :trend(Trend { step: :month }) }
   expect choice_refusal(dataset, by_month, :latest) == doubled

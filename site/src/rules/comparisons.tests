@@ -52,7 +52,7 @@ test "a bar stands alone if either side lacks a month that the other has" {
 
 test "a latest date isn't compared with another month's" {
   text = fifteen_months().replace("2026-03,North,20", "2026-03,North,")
-  north = Question { ..ask("Requests", :latest), filter: Filter { column: "Ward", value: "North" } }
+  north = Question { ..ask("Requests", :latest), filter: Filter("Ward", ["North"]) }
   expect obstacles(text, north) == [:unmatched_in_figures(february, february - 12)]
 }
 

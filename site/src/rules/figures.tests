@@ -73,7 +73,7 @@ test "a rate over nothing has no value, and is ranked last" {
 test "total lines, filters and a ranking's cut each give their reason" {
   text = "Ward,Kind,Trees\nA,oak,1\nB,oak,5\nB,elm,9\n,oak,2\nTotal,,17"
   shape = Shape.ranking(Ranking { category: "Ward", places: 1 })
-  filter = Filter { column: "Kind", value: "oak" }
+  filter = Filter("Kind", ["oak"])
   ranked = answer(dataset_of(text), Question { shape, measure: "Trees", summary: :total, filter })
   expect ranked.values() == ["5.00"]
   expect ranked.omissions()

@@ -4,8 +4,9 @@ import ../table/datasets { Dataset, Field }
 import ../table/roles { Kind, Per }
 import ./losses
 import ./periods { Bounds, Period }
-import ./questions { Question, Summary }
+import ./questions { Filter, Question, Summary }
 import ./refusals { Refusal }
+import ./row_rules
 
 // How the rows of one group become one figure.
 pub type Operation = add | mean_of_rows | mean_of_dates | divide(Per)
@@ -174,15 +175,29 @@ spec fn keeps_copies_apart(dataset: Dataset, question: Question, position: Size?
   at = position else return true
   field = dataset.fields.get(at) else return false
   if field.role.kind == :snapshot and not field.role.is_equal_by_chance {
-    field.repeated_for.all(category => is_one_at_a_time(question, category))
+    field.repeated_for.all(category => is_one_at_a_time(dataset, question, category))
   } else {
     true
   }
 }
 
-spec fn is_one_at_a_time(question: Question, category: Text) -> Bool {
-  question.filter?.column == category
+spec fn is_one_at_a_time(dataset: Dataset, question: Question, category: Text) -> Bool {
+  question.filter is some(filter)
+      and filter.column == category
+      and leaves_one_value(dataset, filter)
     or question.shape is :ranking(it) and it.category == category and it.chart == :bars
+}
+
+// All the rows that it keeps agree in its column, total lines aside. A blank counts as a value.
+spec fn leaves_one_value(dataset: Dataset, filter: Filter) -> Bool {
+  field = dataset.field(filter.column) else return true
+  every a, one in field.cells {
+    every b, other in field.cells {
+      if row_rules.is_kept(filter, one) and row_rules.is_kept(filter, other) {
+        one == other or dataset.total_lines.has(a) or dataset.total_lines.has(b)
+      }
+    }
+  }
 }
 
 pub spec fn adds_snapshot(dataset: Dataset, method: Method) -> Bool {
@@ -406,10 +421,25 @@ fn check_repeats(dataset: Dataset, position: Size?, question: Question) fails Re
   field = dataset.fields[position else return]
   if field.role.kind != :snapshot or field.role.is_equal_by_chance { return }
   for category in field.repeated_for {
-    is_kept_apart = question.filter?.column == category
-      or question.category() == category and not question.has_shares()
+    is_kept_apart = question.category() == category and not question.has_shares()
+      or question.filter is some(it) and it.column == category and keeps_one_value(dataset, it)
     if not is_kept_apart { fail Refusal.snapshot_repeated(field.name, category) }
   }
+}
+
+fn keeps_one_value(dataset: Dataset, filter: Filter) -> Bool {
+  claim result == leaves_one_value(dataset, filter)
+
+  if filter.mode == :keep and filter.values.size == 1 { return true }
+  field = dataset.field(filter.column) else return true
+  var kept: Text? = none
+  for row, cell in field.cells {
+    if cell == kept or dataset.total_lines.has(row) or not filter.keeps(cell) { continue }
+    if kept is not none { return false }
+    kept = cell
+  }
+
+  true
 }
 
 fn check_settings(dataset: Dataset, method: Method) fails Refusal {

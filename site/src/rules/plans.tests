@@ -47,10 +47,7 @@ test "a repeated snapshot is added only where its copies are kept apart" {
   repeated = Refusal.snapshot_repeated("Population", "Offense")
   expect refusal(dataset, latest) == repeated and refusal(dataset, shares) == repeated
   expect refusal(dataset, Question { ..latest, shape: :ranking(by_offense) }) is none
-  expect refusal(dataset, Question {
-    ..latest,
-    filter: Filter { column: "Offense", value: "Theft" },
-  }) is none
+  expect refusal(dataset, Question { ..latest, filter: Filter("Offense", ["Theft"]) }) is none
 
   by_chance = Role { kind: :snapshot, is_equal_by_chance: true }
   expect refusal(dataset_with_roles(crimes, [("Population", by_chance)]), latest) is none
@@ -97,7 +94,7 @@ test "a vanished column is named, wherever the question uses it" {
     ask("Gone", :total),
     Question { ..total, date: "Gone" },
     Question { ..total, shape: :ranking(Ranking { category: "Gone" }) },
-    Question { ..total, filter: Filter { column: "Gone", value: "North" } },
+    Question { ..total, filter: Filter("Gone", ["North"]) },
   )
 
   expect refusal(dataset_of(wards), question) == :vanished("Gone")

@@ -36,8 +36,23 @@ pub data Trend { step: Grain, chart: TrendChart = :line }
 
 pub type Shape = headline | ranking(Ranking) | trend(Trend)
 
-// Keeps only the rows that have this value in this column.
-pub data Filter { column: Text, value: Text }
+// What a filter does with the rows that have one of its values.
+pub table FilterMode | label: Str {
+  keep               | "is"
+  leave_out          | "is not"
+}
+
+// The values are in the order that they were chosen.
+pub data Filter { column: Text, mode: FilterMode, values: Set<Text> } where values.size > 0
+
+pub fn Filter.new(column: Str, values: [Text], mode: FilterMode = :keep) -> Filter {
+  Filter { column, mode, values: Set.of(values) }
+}
+
+pub fn Filter.keeps(self, cell: Str) -> Bool { @values.has(cell) == (@mode == :keep) }
+
+// A filter as it was saved when it could only keep one value.
+data FilterV1 { column: Text, value: Text }
 
 // With no `measure`, it counts rows. `date` is none unless the question goes by dates, as
 // it does if it has a `period`.
@@ -82,5 +97,12 @@ pub TrendChart is Json
 pub Ranking is Json
 pub Trend is Json
 pub Shape is Json
-pub Filter is Json
+pub FilterMode is Json
+pub FilterV1 is Json
+
+pub Filter is Json {
+  version = 2
+  fn upgrade(take old: FilterV1) -> Filter { Filter(old.column, [old.value]) }
+}
+
 pub Question is Json

@@ -138,8 +138,9 @@ fn find_omission(
     return :outside_period
   }
 
-  if question.filter is some(filter) and cell_at(dataset, plan.filter, row) != filter.value {
-    return :filtered_out
+  if question.filter is some(filter) {
+    cell = cell_at(dataset, plan.filter, row) else panic("a filter's plan has its column")
+    if not filter.keeps(cell) { return :filtered_out }
   }
 
   find_fault(dataset, plan.date, row, field => field.date(row) is not none)

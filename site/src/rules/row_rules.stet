@@ -2,7 +2,7 @@
 // runs: it's what readings.stet and figures.stet are proved against.
 import ../table/datasets { Dataset, Field }
 import ./plans { Plan }
-import ./questions { Question }
+import ./questions { Filter, Question }
 import ./readings { Omission, Reading }
 
 // A block uses just these rows, unless a ranking has no place for their category.
@@ -82,7 +82,15 @@ spec fn is_outside_period(dataset: Dataset, plan: Plan, row: Int) -> Bool {
 
 spec fn passes_filter(dataset: Dataset, question: Question, plan: Plan, row: Int) -> Bool {
   filter = question.filter else return true
-  plan.filter is not none and has_cell(dataset, plan.filter, row, filter.value)
+  at = plan.filter else return false
+  dataset.fields.get(at)?.cells.get(row) is some(cell) and is_kept(filter, cell)
+}
+
+pub spec fn is_kept(filter: Filter, cell: Text) -> Bool {
+  match filter.mode {
+    :keep => filter.values.has(cell)
+    :leave_out => not filter.values.has(cell)
+  }
 }
 
 // With no column, the cell is empty.

@@ -45,13 +45,7 @@ fn all_questions(is_dated: Bool) -> List<Question> {
   shapes.flat_map(shape => Summary.all.flat_map(summary => [
     Question { shape, measure: "People", summary, date },
     Question { shape, measure: "Rate", summary, date },
-    Question {
-      shape,
-      measure: "Rate",
-      summary,
-      date,
-      filter: Filter { column: "Offense", value: "L0" },
-    },
+    Question { shape, measure: "Rate", summary, date, filter: Filter("Offense", ["L0"]) },
   ]))
 }
 

@@ -191,7 +191,7 @@ fn renamed(content: Content, from: Str, to: Str) -> Content {
   claim if content.names(from) { result.names(to) } else { result == content }
 
   match content {
-    :question(question) => :question(renamed_in(question, from, to))
+    :question(question) => :question(renamed_in(copy question, from, to))
     :dictionary(listed) => :dictionary(renamed_among(listed, from, to))
   }
 }

@@ -60,7 +60,7 @@ test "a block is refused just when two of its rows are a double" (lines: Lines) 
 
   ranked = Question { ..average, shape: :ranking(Ranking { category: "Ward" }) }
   expect_verdict(lines, :category, ranked, it => it.people is not none)
-  filtered = Question { ..average, filter: Filter { column: "Ward", value: "W1" } }
+  filtered = Question { ..average, filter: Filter("Ward", ["W1"]) }
   expect_verdict(lines, :category, filtered, it => it.people is not none and it.ward == 1)
 }
 
