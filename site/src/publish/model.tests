@@ -152,13 +152,39 @@ table Measure | column: Text? | allowed: List<Summary> {
   per_person  | "Per 1000"    | [:latest]
 }
 
+// A filter by ward or by shift. `values` may have some that no line has.
+data Sieve { is_by_ward: Bool, is_not: Bool, values: List<Text> }
+
+fn draw_sieve(seed: u32) -> Sieve {
+  var rng = random.new(Int(seed) + 1)
+  (is_by_ward, is_not) = (rng.below(2) == 0, rng.below(2) == 0)
+  offered: List<Text> = if is_by_ward {
+    ["Wa", "Wb", "Wc", "Wd", "We", "Total"]
+  } else {
+    ["Day", "Day", "Night", "Dusk"]
+  }
+
+  values = List.filled_by(1 + rng.below(4), _ => offered[rng.below(offered.size)])
+  Sieve { is_by_ward, is_not, values }
+}
+
+fn Sieve.stops(self, line: Line) -> Bool {
+  cell = if @is_by_ward { line.ward } else { line.shift }
+  if @is_not { @values.any(it => it == cell) } else { @values.all(it => it != cell) }
+}
+
+fn Sieve.filter(self) -> Filter {
+  column = if @is_by_ward { "Ward" } else { "Shift" }
+  Filter(column, @values, mode: if @is_not { :leave_out } else { :keep })
+}
+
 // `totals` are the wards that count as total lines, once the editor has had her say, and
 // `stamps` the ends of the period.
 data Ask {
   measure: Measure,
   summary: Summary,
   shape: Shape,
-  is_by_day_only: Bool,
+  sieve: Sieve?,
   totals: List<Text>,
   stamps: (Int, Int)?,
   is_compared: Bool,
@@ -198,7 +224,7 @@ fn Ask.objection(self, line: Line) -> Omission? {
     if not first <= day.stamp <= last { return :outside_period }
   }
 
-  if @is_by_day_only and line.shift != "Day" { return :filtered_out }
+  if @sieve is some(sieve) and sieve.stops(line) { return :filtered_out }
   is_dated =
     @shape is :trend(_) or @summary == :latest or @measure == :people or @stamps is not none
   if is_dated and line.day.fault("Day") is some(fault) { return fault }
@@ -402,7 +428,7 @@ const verdicts_on_totals: List<(List<Text>, List<Text>, List<Text>)> = [
 fn expect_agreement(
   seed: u32,
   shape: Shape,
-  is_by_day_only: Bool,
+  is_filtered: Bool,
   period: Period? = none,
   year_start: time.Month = 1,
   is_compared: Bool = false,
@@ -428,7 +454,7 @@ fn expect_agreement(
   latest = lines.filter(it => not totals.has(it.ward)).filter_map(it => it.day.value()?.stamp).max()
   stamps = period.map(it => stamps_of(it, latest else 20260101, year_start))
 
-  filter: Filter? = if is_by_day_only { Filter("Shift", ["Day"]) } else { none }
+  sieve: Sieve? = if is_filtered { draw_sieve(seed) } else { none }
   for measure in Measure.all {
     for summary in Summary.all {
       question = Question {
@@ -436,7 +462,7 @@ fn expect_agreement(
         measure: measure.column,
         summary,
         date: "Day",
-        filter,
+        filter: sieve?.filter(),
         period,
         is_compared,
       }
@@ -449,7 +475,7 @@ fn expect_agreement(
           measure,
           summary,
           shape,
-          is_by_day_only,
+          sieve,
           totals,
           stamps,
           is_compared,
@@ -459,22 +485,22 @@ fn expect_agreement(
   }
 }
 
-test "headlines agree with the model" (seed: u32, is_by_day_only: Bool) {
-  expect_agreement(seed, :headline, is_by_day_only)
+test "headlines agree with the model" (seed: u32, is_filtered: Bool) {
+  expect_agreement(seed, :headline, is_filtered)
 }
 
-test "trends agree with the model" (seed: u32, trend: Trend, is_by_day_only: Bool) {
-  expect_agreement(seed, :trend(trend), is_by_day_only)
+test "trends agree with the model" (seed: u32, trend: Trend, is_filtered: Bool) {
+  expect_agreement(seed, :trend(trend), is_filtered)
 }
 
-test "bars agree with the model" (seed: u32, is_lowest_first: Bool, is_by_day_only: Bool) {
+test "bars agree with the model" (seed: u32, is_lowest_first: Bool, is_filtered: Bool) {
   ranking = Ranking { category: "Ward", places: 1 + seed % 5, is_lowest_first }
-  expect_agreement(seed, :ranking(ranking), is_by_day_only)
+  expect_agreement(seed, :ranking(ranking), is_filtered)
 }
 
-test "shares agree with the model" (seed: u32, is_lowest_first: Bool, is_by_day_only: Bool) {
+test "shares agree with the model" (seed: u32, is_lowest_first: Bool, is_filtered: Bool) {
   ranking = Ranking { category: "Ward", chart: :shares, places: 2, is_lowest_first }
-  expect_agreement(seed, :ranking(ranking), is_by_day_only)
+  expect_agreement(seed, :ranking(ranking), is_filtered)
 }
 
 fn by_ward(take shape: Shape) -> Shape {
@@ -485,17 +511,17 @@ fn by_ward(take shape: Shape) -> Shape {
 test "blocks with a period agree with the model" (
   seed: u32,
   shape: Shape,
-  is_by_day_only: Bool,
+  is_filtered: Bool,
   period: Period,
   year_start: time.Month,
 ) {
-  expect_agreement(seed, by_ward(shape), is_by_day_only, period: period, year_start: year_start)
+  expect_agreement(seed, by_ward(shape), is_filtered, period: period, year_start: year_start)
 }
 
 test "comparisons agree with the model" (
   seed: u32,
   is_ranking: Bool,
-  is_by_day_only: Bool,
+  is_filtered: Bool,
   months: time.Month,
   year_start: time.Month,
 ) {
@@ -505,7 +531,7 @@ test "comparisons agree with the model" (
   expect_agreement(
     seed,
     shape,
-    is_by_day_only,
+    is_filtered,
     period: period,
     year_start: year_start,
     is_compared: true,
