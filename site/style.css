@@ -103,6 +103,13 @@
 .pair { display: grid; grid-auto-columns: minmax(0, 1fr); grid-auto-flow: column; gap: 10px; align-items: end }
 .pair .tick { padding-bottom: 8px }
 .comparison small { display: block; margin-top: 4px; color: var(--muted-foreground); line-height: 1.35 }
+.filter { display: grid; gap: 6px }
+.filter .pair { grid-template-columns: minmax(0, 1fr); grid-auto-columns: 96px }
+.filter .setting { font-size: inherit }
+.filter .multi-select input { min-width: 12ch }
+.filter .has-one .chip { padding-inline: 8px }
+.filter .has-one .chip-remove { display: none }
+@media (pointer: coarse) { .filter .chip-remove { min-width: 36px; min-height: 36px } }
 .ticks { display: grid; gap: 6px }
 
 .choices { display: grid; gap: 5px }

@@ -29,7 +29,7 @@ pub view ColumnSelect(
   </select>
 }
 
-const values_shown = 50
+pub const values_shown = 50
 
 // Picks several of `values`. Those and the chosen ones may be thousands, so it lists only the best
 // matches, and has chips for only the last that were chosen. The others are found by typing.
@@ -38,6 +38,7 @@ pub view ValuePicker(
   placeholder: Str,
   chosen: [Text],
   values: [Text],
+  without_rows: Set<Text> = Set(),
   on.change: List<Text>,
 ) {
   var query = ""
@@ -55,7 +56,10 @@ pub view ValuePicker(
     aria-label={label}
     placeholder={placeholder}
     no_options="Nothing else matches."
-    chosen={@chips.map(it => Option { value: it, label: it })}
+    chosen={@chips.map(it => Option {
+      value: it,
+      label: if without_rows.has(it) { "{it} (no rows)" } else { it },
+    })}
     options={@listed.map(it => Option {
       value: it,
       label: if @hidden.has(it) { "Remove {it}" } else { it },

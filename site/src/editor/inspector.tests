@@ -1,5 +1,6 @@
 // The figures that these tests expect were worked out from november.csv by another program.
 import test_tabs { BrowserTab, css, open_tab }
+import ./filter_fields { filter_by }
 
 with test_tabs
 
@@ -84,8 +85,7 @@ test "by quarter, a count is added but a snapshot isn't" {
 
 test "a filter narrows a block, until it's taken off" {
   tab = open_block("Headline: Requests")
-  tab.type("Only rows where", "District")
-  tab.type("Filter value", "Northgate")
+  filter_by(tab, "District", ["Northgate"])
   expect shown(tab, "h2") == ["Requests (Northgate)"] and shown(tab, ".pb-number") == ["5,075"]
   expect shown(tab, ".pb-tally") == ["Used 11 of 66 rows. Omitted 55 outside the filter."]
   tab.type("Only rows where", "No filter")

@@ -2,12 +2,11 @@
 // question.
 import ../rules/choices
 import ../rules/plans
-import ../rules/questions {
-  Filter, Places, Question, Ranking, RankingChart, Summary, Trend, TrendChart,
-}
+import ../rules/questions { Places, Question, Ranking, RankingChart, Summary, Trend, TrendChart }
 import ../rules/refusals
 import ../table/dates { Grain }
 import ./controls { Choice, ColumnSelect }
+import ./filter_fields { FilterFields }
 import ./period_fields { ComparisonField, PeriodFields }
 import ./work
 
@@ -179,50 +178,4 @@ view TrendFields(question: Question, trend: Trend, on.change: Trend) {
       />
     }
   </fieldset>
-}
-
-view FilterFields(filter: Filter?, on.change: Filter?) {
-  live categories = work.dataset.names_of(:category)
-  live values = values_of(filter?.column else "")
-
-  if filter is not none or not @categories.is_empty() {
-    <div class="pair">
-      <label>
-        "Only rows where"
-        <ColumnSelect
-          chosen={filter?.column}
-          names={@categories}
-          blank="No filter"
-          on.pick={on.change(filter_on(value, filter))}
-        />
-      </label>
-      if filter is some(chosen) {
-        first = chosen.values.key_at(0)
-        <label>
-          "is"
-          <select
-            aria-label="Filter value"
-            value={first}
-            on.change={on.change(Filter(chosen.column, [value]))}
-          >
-            if not @values.has(first) {
-              <option value={first} disabled>"{first} (no rows)"</option>
-            }
-            for option in @values { <option value={option}>{option}</option> }
-          </select>
-        </label>
-      }
-    </div>
-  }
-}
-
-fn values_of(column: Str) -> List<Text> {
-  work.dataset.values_of(work.dataset.field(column) else return []).sorted()
-}
-
-// The value is kept if the new column has it too, as it will after a column has been renamed.
-fn filter_on(column: Text?, before: Filter?) -> Filter? {
-  values = values_of(try column)
-  value = values.first_where(it => before?.values.has(it) == true) else values.first() else ""
-  Filter(try column, [value])
 }

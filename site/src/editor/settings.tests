@@ -1,6 +1,7 @@
 // What the editor says under Columns about totals, levels and times, and what the page then shows.
 import test_tabs { BrowserTab, css, open_tab }
 import ../samples { cases, citywide, closures, rounds, routes, statutes }
+import ./filter_fields { filter_by }
 
 with test_tabs
 
@@ -81,11 +82,6 @@ test "a total that the builder found among dates can be unmarked, and marked aga
   expect shown(tab, "Headline: Trees") == "3 | Used 2 of 3 rows. Omitted 1 total line."
 }
 
-fn filter(tab: BrowserTab, column: Str, value: Str) {
-  tab.type("Only rows where", column)
-  tab.type("Filter value", value)
-}
-
 const ward_twice = "“Population” is a level of “Ward”, and would be counted twice, since rows 1 and 2 have the same “Ward”. "
   + "Add a filter that keeps only one of them."
 
@@ -96,7 +92,7 @@ test "a ward's population isn't added once for each offense" {
   expect shown(tab, "Headline: Crimes") == "51 | Used 4 of 4 rows. Omitted 0."
   for (name, figure) in [("Population", "5,000"), ("Crimes per 1000", "6.00 per 1,000")] {
     expect shown(tab, "Headline: {name}") == ward_twice
-    filter(tab, "Offense", "Theft")
+    filter_by(tab, "Offense", ["Theft"])
     expect shown(tab, "Headline: {name} (Theft)").starts_with("{figure} | Used 2 of 4 rows.")
   }
 
@@ -123,7 +119,7 @@ test "a ward's population isn't added once for each case, unless it's a level of
   tab.click("Columns")
   tab.click(css(".chip:first-child .chip-remove"))
   expect chips(tab) == ["Ward"] and shown(tab, "Headline: Population") == ward_twice
-  filter(tab, "Ward", "South")
+  filter_by(tab, "Ward", ["South"])
   expect shown(tab, "Headline: Population (South)").starts_with("4,000 | Used 1 of 3 rows.")
 }
 

@@ -1,6 +1,7 @@
 // What the editor sees when a snapshot has rows that aren't plainly different things.
 import test_tabs { BrowserTab, css, open_tab }
 import ../samples { cardholders, doubled_ward, once_doubled_ward }
+import ./filter_fields { filter_by }
 
 with test_tabs
 
@@ -51,8 +52,7 @@ test "a repeated row breaks a headline and stops the export, until it's filtered
   expect tab.is_visible("The page isn't ready to export") and tab.downloads().is_empty()
   tab.click("Close")
 
-  tab.type("Only rows where", "Ward")
-  tab.type("Filter value", "South")
+  filter_by(tab, "Ward", ["South"])
   expect tab.texts(css(".is-selected .pb-number")) == ["4,100"] and refused(tab) == ["Total"]
   expect tab.has_text(css(".is-selected .pb-tally"), "Used 1 of 5 rows.")
 }

@@ -1,0 +1,161 @@
+import json
+import test_tabs { BrowserTab, css, open_tab }
+import ../samples { crimes, three_wards }
+
+with test_tabs
+
+fn shown(tab: BrowserTab, selector: Str) -> Text {
+  tab.texts(css(".is-selected :is({selector})")).join(" | ")
+}
+
+fn chips(tab: BrowserTab) -> List<Text> { tab.texts(css(".chip")).map(it => it.replace(" ×", "")) }
+
+fn add_value(tab: BrowserTab, value: Str) {
+  tab.type("Filter values", value)
+  tab.click(css("[role=option]", text: value))
+  tab.press("escape")
+}
+
+// A filter starts with its column's first value, which is taken off unless it's among `values`.
+pub fn filter_by(tab: BrowserTab, column: Str, values: [Text]) {
+  tab.type("Only rows where", column)
+  first = chips(tab)[0]
+  for value in values {
+    if value != first { add_value(tab, value) }
+  }
+
+  if not values.has(first) { tab.click("Remove: {first}") }
+}
+
+fn paste(tab: BrowserTab, text: Str, button: Str) {
+  tab.click("Paste a table")
+  tab.paste("Table text", text)
+  tab.click(button)
+}
+
+// A first page about a table, with one of its blocks selected.
+fn open_block(text: Str, block: Str) -> BrowserTab {
+  tab = open_tab("/")
+  paste(tab, text, "Start a new page")
+  tab.click("Confirm all and build the page")
+  tab.click(block)
+  tab
+}
+
+fn open_file(tab: BrowserTab, text: Str) {
+  tab.add_file("draft.json", "application/json", text.bytes)
+  tab.type(css(".top-bar input[type=file]"), "draft.json")
+}
+
+// A headline of Requests where Ward is North, as it was saved when a filter had one value.
+fn old_draft() -> Text {
+  roles = `{"Month":{"kind":"date"},"Ward":{"kind":"category"},"Requests":{"kind":"count"}}`
+  question = `{"measure":"Requests","summary":"total","filter":{"column":"Ward","value":"North"}}`
+  blocks = `[{"id":1,"content":{"question":` + question + "}}]"
+  `{"source":`
+    + json.quote(three_wards)
+    + `,"draft":{"roles":`
+    + roles
+    + `,"blocks":`
+    + blocks
+    + "}}"
+}
+
+test "an old draft's filter opens as “is” with its value, from a file or from the browser" {
+  tab = open_tab("/")
+  if each(true, false) {
+    open_file(tab, old_draft())
+  } else {
+    tab.store(:local, "work", old_draft())
+    tab.reload()
+  }
+
+  tab.click("Headline: Requests (North)")
+  expect shown(tab, "h2, .pb-number, .pb-method")
+    == "Requests (North) | 30 | The sum of Requests, where Ward is “North”."
+  expect chips(tab) == ["North"] and tab.value("Is or is not") == "keep"
+
+  add_value(tab, "South")
+  expect shown(tab, ".pb-number") == "85"
+  tab.click("Undo")
+  expect shown(tab, ".pb-number") == "30"
+  tab.type("Is or is not", "is not")
+  expect shown(tab, ".pb-number") == "175"
+  tab.reload()
+  tab.click("Headline: Requests (not North)")
+  expect shown(tab, ".pb-number") == "175" and tab.value("Is or is not") == "leave_out"
+}
+
+test "values that are left out are named in the exported page, and kept in a draft" {
+  set_time_limit(120s)
+  tab = open_block(three_wards, "Headline: Requests")
+  filter_by(tab, "Ward", ["East", "South"])
+  tab.type("Is or is not", "is not")
+  tab.click("Export")
+  page = tab.downloads()[0].text()
+  expect page.contains(">Requests (not East or South)<") and page.contains("<b>35</b>")
+  expect page.contains("leaving out rows where Ward is “East” or “South”.")
+
+  tab.click("Save the draft")
+  colleague = open_tab("/", browser: "colleague")
+  open_file(colleague, tab.downloads()[1].text().replace(`["East","South"]`, "[]"))
+  expect colleague.is_visible("That file isn't a draft that Preface saved.")
+  open_file(colleague, tab.downloads()[1].text())
+  colleague.click("Headline: Requests (not East or South)")
+  expect shown(colleague, ".pb-number") == "35" and chips(colleague) == ["East", "South"]
+}
+
+test "the last value is removed only by choosing no filter" {
+  tab = open_block(three_wards, "Headline: Requests")
+  filter_by(tab, "Ward", ["East", "North"])
+  expect tab.is_visible("Remove: East")
+  tab.press_in("Filter values", "backspace")
+  expect chips(tab) == ["East"] and not tab.is_visible("Remove: East")
+  tab.press_in("Filter values", "backspace")
+  expect chips(tab) == ["East"] and shown(tab, ".pb-number") == "115"
+  expect tab.is_visible("A filter's last value can't be removed.")
+  tab.press("escape")
+  tab.type("Only rows where", "No filter")
+  expect chips(tab) == [] and shown(tab, ".pb-number") == "205"
+}
+
+test "another column keeps “is not”, and the values that it has too" {
+  text = "From,To,Line,Trips\nBay,Bay,Red,1\nHill,Park,Red,2\nPark,Bay,Blue,4\nBay,Park,Blue,8"
+  tab = open_block(text, "Headline: Trips")
+  filter_by(tab, "From", ["Bay", "Hill"])
+  tab.type("Is or is not", "is not")
+  tab.type("Only rows where", "To")
+  expect shown(tab, "h2, .pb-number") == "Trips (not Bay) | 10"
+  tab.type("Only rows where", "Line")
+  expect shown(tab, "h2, .pb-number") == "Trips (not Blue) | 3"
+}
+
+test "a second offense breaks a population that's repeated for each" {
+  tab = open_block(crimes, "Headline: Cases")
+  tab.type("Show", "Population")
+  filter_by(tab, "Offense", ["Fraud", "Theft"])
+  expect shown(tab, ".broken h2 + p").contains("is repeated for each “Offense”")
+  tab.click("Remove: Fraud")
+  expect shown(tab, ".pb-number") == "5,000"
+}
+
+test "values are found among hundreds, on a phone" {
+  set_time_limit(120s)
+  lines = List.filled_by(600, at => "Stop {at} on the road from the old harbor to the heights,{at}")
+  tab = open_tab("/")
+  paste(tab, "Stop,Trees\n{lines.join("\n")}", "Start a new page")
+  tab.click("Stop is Category")
+  tab.click("Confirm all and build the page")
+  tab.resize(360, 740)
+  tab.click("Headline: Trees")
+  tab.type("Only rows where", "Stop")
+  expect tab.is_visible("Type to find any of its 600 values.")
+  for number in ["599", "77", "p 8 "] {
+    tab.type("Filter values", number)
+    tab.press("enter")
+  }
+
+  expect shown(tab, ".pb-number") == "684"
+  expect not tab.overflows_horizontally(css("html"))
+  expect not tab.overflows_horizontally(css(".inspector"))
+}
