@@ -49,7 +49,8 @@ fn open_file(tab: BrowserTab, text: Str) {
 
 // A headline of Requests where Ward is North, as it was saved when a filter had one value.
 fn old_draft() -> Text {
-  roles = `{"Month":{"kind":"date"},"Ward":{"kind":"category"},"Requests":{"kind":"count"}}`
+  roles = `{"Month":{"kind":"date"},"Ward":{"kind":"category"},"Requests":{"kind":"count"},`
+    + `"Fixed":{"kind":"count"},"On-time rate":{"kind":"other"},"Population":{"kind":"snapshot"}}`
   question = `{"measure":"Requests","summary":"total","filter":{"column":"Ward","value":"North"}}`
   blocks = `[{"id":1,"content":{"question":` + question + "}}]"
   `{"source":`
@@ -158,4 +159,77 @@ test "values are found among hundreds, on a phone" {
   expect shown(tab, ".pb-number") == "684"
   expect not tab.overflows_horizontally(css("html"))
   expect not tab.overflows_horizontally(css(".inspector"))
+}
+
+// Two headlines of Requests: where Ward is North or South, and where it's not East.
+fn open_two_headlines() -> BrowserTab {
+  tab = open_tab("/")
+  open_file(tab, old_draft())
+  tab.click("Headline: Requests (North)")
+  add_value(tab, "South")
+  tab.click("Add a headline")
+  tab.type("Show", "Requests")
+  filter_by(tab, "Ward", ["East"])
+  tab.type("Is or is not", "is not")
+  tab
+}
+
+fn page_words(tab: BrowserTab) -> List<Text> { tab.texts(css(".notice li, .pb-number")) }
+
+const respelled = three_wards.replace("East", "Eastside")
+
+const flagged_page: List<Text> = [
+  "85",
+  "The filter's “East” is no longer in the table. It may have been respelled.",
+  "It has gone from 90 to 205.",
+  "205",
+]
+
+test "next month, a new value is left out by “is” and kept by “is not”" {
+  set_time_limit(120s)
+  tab = open_two_headlines()
+  expect page_words(tab) == ["85", "90"]
+  april = "2026-04,North,10,5,50.0%,1100\n2026-04,West,7,7,100.0%,900"
+  paste(tab, "{three_wards}\n{april}", "Update this page")
+  expect page_words(tab) == ["95", "107"]
+}
+
+test "a respelled value stays chosen, and flags its block until she has dealt with it" {
+  set_time_limit(120s)
+  tab = open_two_headlines()
+  paste(tab, respelled, "Update this page")
+  tab.reload()
+  expect page_words(tab) == flagged_page
+  tab.click("Export")
+  expect tab.is_visible("The page isn't ready to export") and tab.downloads().is_empty()
+  tab.click("Close")
+
+  tab.click("Headline: Requests (not East)")
+  expect chips(tab) == ["East (no rows)"]
+  add_value(tab, "Eastside")
+  expect page_words(tab) == ["85", "90"]
+  tab.click("Undo")
+  tab.click("Requests (not East) looks right")
+  paste(tab, respelled, "Update this page")
+  expect page_words(tab) == ["85", "205"]
+}
+
+test "filters go to a reassigned column, and are flagged if that has respelled a value" {
+  set_time_limit(120s)
+  tab = open_two_headlines()
+  east = each("East", "Eastside")
+  paste(tab, three_wards.replace("Ward", "District").replace("East", east), "Update this page")
+  expect tab.count(css(".broken")) == 2 and page_words(tab) == []
+  tab.click("Reassign Ward")
+  expect page_words(tab) == if east == "East" { ["85", "90"] } else { flagged_page }
+}
+
+test "picking a renamed column by hand drops no value either" {
+  set_time_limit(120s)
+  tab = open_two_headlines()
+  paste(tab, three_wards.replace("Ward", "District").replace("South", "Bay"), "Update this page")
+  tab.click("Headline: Requests (North or South)")
+  tab.type("Only rows where", "District")
+  expect chips(tab) == ["North", "South (no rows)"]
+  expect page_words(tab)[0].starts_with("The filter's “South” is no longer in the table.")
 }

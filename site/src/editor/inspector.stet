@@ -56,7 +56,7 @@ view BlockInspector(block: Block) {
     is_mending = @outcome is some(:broken(_))
     work.change_block(block.id, it => {
       it.content = content
-      if not is_mending { it.baseline = none }
+      if not is_mending { it.clear_flags() }
     })
   }
 

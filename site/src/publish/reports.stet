@@ -28,6 +28,8 @@ pub data Report {
   changes: Changes? = none,
   // What next month's review needs of a trend that has a period.
   tails: Tails? = none,
+  // The filter's values that aren't in the table.
+  missing_values: Set<Text> = Set(),
 }
 
 pub fn Report.tally(self) -> Text {
@@ -134,11 +136,17 @@ fn report_on_question(dataset: Dataset, question: Question) -> Outcome {
     },
     row_count: dataset.row_count,
     tails: tails.of_trend(question, answer),
+    missing_values: missing_values(dataset, question),
   }
 
   if answer.figures.is_empty() { return :broken(:no_rows(report.tally())) }
   if answer.figures.all(figure => figure.value is none) { return :broken(:no_value) }
   :shown(report)
+}
+
+fn missing_values(dataset: Dataset, question: Question) -> Set<Text> {
+  filter = question.filter else return Set()
+  filter.missing_from(dataset.field(filter.column)?.cells else [])
 }
 
 fn drawing_for(question: Question) -> Drawing {

@@ -24,7 +24,8 @@ pub fn status_of(block: Block, outcome: Outcome) -> Status {
   match outcome {
     :broken(problem) => :broken(problem)
     :shown(report) => {
-      notices = notices_for(block, block.baseline else return :ready, report)
+      var notices = filter_notices(block, report)
+      if block.baseline is some(before) { notices.append(notices_for(block, before, report)) }
       if notices.is_empty() { :ready } else { :to_check(notices) }
     }
   }
@@ -37,10 +38,11 @@ pub fn move_to(take draft: Draft, before: Table, after: Table) -> Draft {
 
   dataset = datasets.read_dataset(before, draft.roles, year_start: draft.year_start)
   for edit block in draft.blocks {
+    block.past_values = past_values(block, before)
     outcome = reports.outcome_of(dataset, block.content)
     :shown(report) = outcome else continue
     now = baseline_of(block, report)
-    if status_of(block, outcome) == :ready {
+    if block.baseline is none or status_of(block, outcome) == :ready {
       block.baseline = now
     } else if edit block.baseline is some(kept) and kept.words != now.words {
       kept.words = now.words
@@ -50,6 +52,22 @@ pub fn move_to(take draft: Draft, before: Table, after: Table) -> Draft {
 
   updates.carry_over(edit draft, before, after)
   draft
+}
+
+// Those that it had already are kept, so that a second paste doesn't hide a value that the first
+// lost.
+fn past_values(block: Block, table: Table) -> Set<Text> {
+  filter = block.content.filter() else return Set()
+  missing = filter.missing_from(table.column(filter.column)?.cells else [])
+  filter.values.filter(value => block.past_values.has(value) or not missing.has(value))
+}
+
+fn filter_notices(block: Block, report: Report) -> List<Text> {
+  lost = block.past_values.intersection(report.missing_values)
+  if lost.is_empty() { return [] }
+  names = wording.list_with("and", lost.map(value => "“{value}”"))
+  (verb, subject) = if lost.size == 1 { ("is", "It") } else { ("are", "They") }
+  ["The filter's {names} {verb} no longer in the table. {subject} may have been respelled."]
 }
 
 fn baseline_of(block: Block, report: Report) -> Baseline {

@@ -1,7 +1,9 @@
 import time
 import ../rules/periods { Period }
-import ../rules/questions { Question, Ranking, Shape, Summary, Trend, TrendChart }
-import ../samples { fifteen_months, wards }
+import ../rules/questions {
+  Filter, FilterMode, Question, Ranking, Shape, Summary, Trend, TrendChart,
+}
+import ../samples { fifteen_months, three_wards, wards }
 import ../table/dates { Grain }
 import ../table/roles { Role }
 
@@ -364,4 +366,88 @@ test "a changed comparison counts as changed figures, but only under her own wor
   expect status_through(question, revised, caption: "Up on last year.")
     == :to_check(["The figures have changed since you wrote its caption. Is that still true?"])
   expect status_through(question, [fifteen_months(), fifteen_months()], caption: "Up.") == :ready
+}
+
+fn requests_where(filter: Filter) -> Question {
+  Question { measure: "Requests", summary: :total, filter }
+}
+
+fn lost(value: Str) -> Text {
+  "The filter's “{value}” is no longer in the table. It may have been respelled."
+}
+
+test "a chosen value that the table loses is flagged, though no figure changes" {
+  question = requests_where(Filter("Ward", ["East"], mode: :leave_out))
+  gone = three_wards.lines().filter(line => not line.contains("East")).join("\n")
+  expect status_through(question, [three_wards, gone]) == :to_check([lost("East")])
+  expect status_through(question, [three_wards, gone, gone]) == :to_check([lost("East")])
+  expect status_through(question, [three_wards, gone, three_wards]) == :ready
+  expect status_through(question, [gone, gone]) == :ready
+}
+
+test "every lost value is named, unless the block is broken anyway" {
+  capitals = [three_wards, three_wards.replace("East", "EAST").replace("North", "NORTH")]
+  expect status_through(requests_where(Filter("Ward", ["North", "South", "East"])), capitals)
+      is :to_check([notice, ..])
+    and notice.starts_with("The filter's “North” and “East” are no longer in the table.")
+  expect status_through(requests_where(Filter("Ward", ["North", "East"])), capitals)
+    is :broken(:no_rows(_))
+}
+
+test "a block that a respelling mends is flagged, and is compared with the table after that" {
+  question = Question {
+    ..requests_where(Filter("Ward", ["North", "South", "East"], mode: :leave_out)),
+    shape: :ranking(Ranking { category: "Ward" }),
+  }
+
+  respelled = three_wards.replace("East", "Eastside")
+  expect status_through(question, [three_wards]) is :broken(_)
+  expect status_through(question, [three_wards, respelled]) == :to_check([lost("East")])
+  expect status_through(question, [three_wards, respelled, respelled.replace("55,11", ",11")])
+    == :to_check([
+      lost("East"),
+      "More rows can't be used than before: 1 with Requests blank, 1 with Ward blank.",
+    ])
+}
+
+type Ward = north | south | east
+type Step = paste(List<Ward>) | approve
+
+// A blank ward keeps each table from being empty.
+fn table_with(present: [Ward]) -> Table {
+  text = "Ward,Requests\n,1{present.map(ward => "\n{ward.name},1").join("")}"
+  tables.read_table(text) catch _ { panic("the sample can be read") }
+}
+
+test "a flag names just the chosen values that have gone since the block was last approved" (
+  steps: List<Step>,
+  mode: FilterMode,
+) {
+  chosen = [Ward.north, :east]
+  var present: List<Ward> = [:north, :south], seen = List<Ward>()
+  var draft = Draft { roles: Map.of(["Ward"], name => (Text(name), Role { kind: :category })) }
+  draft.roles["Requests"] = Role { kind: :count }
+  draft.add(:question(requests_where(Filter("Ward", ["north", "east"], mode: mode))))
+  for step in steps {
+    match step {
+      :paste(next) => {
+        draft = move_to(draft, table_with(present), table_with(next))
+        seen.extend(present)
+        present = next
+      }
+      :approve => {
+        draft.blocks[0].clear_flags()
+        seen.clear()
+      }
+    }
+
+    dataset = datasets.read_dataset(table_with(present), draft.roles)
+    status = status_of(draft.blocks[0], reports.outcome_of(dataset, draft.blocks[0].content))
+    expect (status is :broken(_)) == (mode == :keep and not chosen.any(it => present.has(it)))
+    if status is :broken(_) { continue }
+    for ward in Ward.all {
+      is_named = status is :to_check(notices) and notices.any(it => it.contains("“{ward.name}”"))
+      expect is_named == (chosen.has(ward) and seen.has(ward) and not present.has(ward))
+    }
+  }
 }

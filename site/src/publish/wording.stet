@@ -31,13 +31,13 @@ fn filter_in_title(filter: Filter) -> Text {
     named.push("{rest.size.with_commas()} others")
   }
 
-  "{if filter.mode == :leave_out { "not " } else { "" }}{any_of(named)}"
+  "{if filter.mode == :leave_out { "not " } else { "" }}{list_with("or", named)}"
 }
 
 // Such as "North, South or East".
-fn any_of(names: [Text]) -> Text {
+pub fn list_with(conjunction: Str, names: [Text]) -> Text {
   last = names.size - 1
-  if last == 0 { names[0] } else { "{names[..last].join(", ")} or {names[last]}" }
+  if last == 0 { names[0] } else { "{names[..last].join(", ")} {conjunction} {names[last]}" }
 }
 
 // A name such as "District" loses its capital, but one such as "ZIP code" doesn't.
@@ -67,7 +67,7 @@ pub fn method(dataset: Dataset, question: Question, answer: Answer) -> Text {
 
 // It names every value, however many there are.
 fn filter_in_method(filter: Filter) -> Text {
-  chosen = "where {filter.column} is {any_of(filter.values.map(value => "“{value}”"))}"
+  chosen = "where {filter.column} is {list_with("or", filter.values.map(value => "“{value}”"))}"
   if filter.mode == :leave_out { "leaving out rows {chosen}" } else { chosen }
 }
 

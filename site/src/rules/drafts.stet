@@ -7,7 +7,7 @@ import ../table/guesses
 import ../table/roles { Kind, Role }
 import ../table/tables { Table }
 import ./choices
-import ./questions { Question, Shape }
+import ./questions { Filter, Question, Shape }
 
 pub table BlockKind | label: Str {
   headline          | "Headline"
@@ -26,6 +26,11 @@ pub fn Content.kind(self) -> BlockKind {
     :ranking(_) => :ranking
     :trend(_) => :trend
   }
+}
+
+pub fn Content.filter(self) -> read Filter? {
+  :question(question) = self else return none
+  question.filter
 }
 
 pub fn Content.names(self, column: Str) -> Bool {
@@ -68,6 +73,15 @@ pub data Block {
   title: Text = "",
   caption: Text = "",
   baseline: Baseline? = none,
+  // The values of its filter that earlier tables had. They're no part of the baseline, since a
+  // block that was broken has none of that.
+  past_values: Set<Text> = Set(),
+}
+
+// Leaves nothing to compare it with, until the next table.
+pub fn Block.clear_flags(edit self) {
+  @baseline = none
+  @past_values.clear()
 }
 
 // Roles and descriptions outlast their columns, so that they can go to a column's replacement.

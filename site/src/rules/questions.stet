@@ -51,6 +51,17 @@ pub fn Filter.new(column: Str, values: [Text], mode: FilterMode = :keep) -> Filt
 
 pub fn Filter.keeps(self, cell: Str) -> Bool { @values.has(cell) == (@mode == :keep) }
 
+// The chosen values that none of these cells has.
+pub fn Filter.missing_from(self, cells: [Text]) -> Set<Text> {
+  var missing = copy @values
+  for cell in cells {
+    if missing.is_empty() { break }
+    missing.swap_remove(cell)
+  }
+
+  missing
+}
+
 // A filter as it was saved when it could only keep one value.
 data FilterV1 { column: Text, value: Text }
 
