@@ -80,4 +80,19 @@ await withTab(180, async (tab) => {
   assert.ok(changes[0].endsWith(` from ${commas(sum(before, requests))} for Jan ${year - 1} to Dec ${year - 1}`));
   assert.equal(changes.filter((it) => /^(Up|Down|Unchanged) /.test(it)).length, 12);
   assert.ok((await texts(tab, ".pb-tally"))[0].startsWith(used));
+
+  // A filter starts with its column's first value, and reaches a comparison too.
+  await editor.click(tab, "Headline: Requests");
+  await editor.select(tab, "Only rows where", "Ward");
+  for (const name of ["W7", "W250", "W499"]) await editor.pick(tab, "Filter values", name);
+  const isChosen = (row) => ["W0", "W7", "W250", "W499"].includes(ward(row));
+  for (const [mode, isKept] of [["keep", isChosen], ["leave_out", (row) => !isChosen(row)]]) {
+    await editor.select(tab, "Is or is not", mode);
+    assert.equal((await texts(tab, ".pb-number"))[0], commas(sum(now.filter(isKept), requests)));
+    assert.ok((await texts(tab, ".pb-change"))[0].includes(` from ${commas(sum(before.filter(isKept), requests))} `));
+  }
+
+  await editor.openFile(tab, text.replaceAll(",W499,", ",X499,"));
+  await editor.click(tab, "Update this page");
+  assert.match((await texts(tab, ".notice li"))[0], /“W499” is no longer in the table/);
 });

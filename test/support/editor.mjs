@@ -37,7 +37,19 @@ export function click(tab, label) {
   }, label);
 }
 
-// Types a value into a picker under Columns, and picks it.
+// Picks an option of the select that has this label.
+export function select(tab, label, value) {
+  return tab.until((label, value) => {
+    const isIt = (it) => (it.ariaLabel ?? it.labels[0]?.textContent.trim())?.startsWith(label);
+    const field = [...document.querySelectorAll("select")].find(isIt);
+    if (!field) return false;
+    field.value = value;
+    field.dispatchEvent(new Event("input", { bubbles: true }));
+    return field.dispatchEvent(new Event("change", { bubbles: true }));
+  }, label, value);
+}
+
+// Types a value into a picker of several, and picks it.
 export async function pick(tab, label, value) {
   await tab.until((label, value) => {
     const input = document.querySelector(`input[aria-label="${label}"]`);
