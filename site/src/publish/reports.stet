@@ -84,6 +84,12 @@ pub fn outcome_of(dataset: Dataset, content: Content) -> Outcome {
     }
   }
 
+  claim if result is :shown(report) and content.filter() is some(filter) {
+    every value in filter.values {
+      report.missing_values.has(value) == (dataset.field(filter.column)?.cells.has(value) != true)
+    }
+  }
+
   // No slice of a ring is negative.
   claim if result is :shown(report) and report.body is :chart(:shares, drawn) {
     drawn.points.all(point => point.value is some(it) and it.top >= 0)

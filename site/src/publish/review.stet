@@ -21,6 +21,13 @@ pub fn status_of(block: Block, outcome: Outcome) -> Status {
     if report.used < before.used { result is :to_check(_) }
   }
 
+  // Nor does a value of its filter drop out of the table.
+  claim if outcome is :shown(report) {
+    every value in block.past_values {
+      if report.missing_values.has(value) { result is :to_check(_) }
+    }
+  }
+
   match outcome {
     :broken(problem) => :broken(problem)
     :shown(report) => {
@@ -35,6 +42,7 @@ pub fn status_of(block: Block, outcome: Outcome) -> Status {
 // paste a table twice doesn't pass for having looked at it.
 pub fn move_to(take draft: Draft, before: Table, after: Table) -> Draft {
   claim updates.reassigns_nothing(old draft, result)
+  claim every at, block in old draft.blocks { notes_values(block, before, result.blocks[at]) }
 
   dataset = datasets.read_dataset(before, draft.roles, year_start: draft.year_start)
   for edit block in draft.blocks {
@@ -52,6 +60,16 @@ pub fn move_to(take draft: Draft, before: Table, after: Table) -> Draft {
 
   updates.carry_over(edit draft, before, after)
   draft
+}
+
+// Each value of its filter that this table has, or that an earlier one had, is among its past
+// values.
+spec fn notes_values(block: Block, table: Table, moved: Block) -> Bool {
+  filter = block.content.filter() else return true
+  every value in filter.values {
+    moved.past_values.has(value)
+      == (block.past_values.has(value) or table.column(filter.column)?.cells.has(value) == true)
+  }
 }
 
 // Those that it had already are kept, so that a second paste doesn't hide a value that the first

@@ -14,6 +14,7 @@ import ./sums
 // What `figures.answer` claims, as far as it's needed here.
 pub spec fn is_answer_to(dataset: Dataset, question: Question, now: Answer) -> Bool {
   (if question.is_compared { plans.can_be_compared(question, now.plan) })
+    and plans.goes_by_what_was_asked(dataset, question, now.plan)
     and plans.has_its_period(dataset, question, now.plan)
     and figures.places_rows_rightly(dataset, question, now)
     and now.figures.all(figure => figures.is_in_period(dataset, now.plan, figure))

@@ -62,6 +62,11 @@ pub fn compare(dataset: Dataset, question: Question, now: Answer) -> Comparison?
       }
   }
 
+  // Nor is a row that the filter leaves out.
+  claim if succeeds and result is some(it) {
+    it.figures().all(past => figures.is_in_filter(dataset, question, past))
+  }
+
   // An earlier figure adds no snapshot twice, and nothing else refuses a comparison.
   claim if succeeds and result is some(it) {
     comparison_rules.adds_nothing_twice(dataset, question, now.plan, it.figures())

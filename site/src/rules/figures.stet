@@ -57,6 +57,11 @@ pub fn answer(dataset: Dataset, question: Question) -> Answer fails Refusal {
   // of an omitted row is true, so no good row is omitted.
   claim if succeeds { places_rows_rightly(dataset, question, result) }
 
+  // No row that its filter leaves out is in a figure.
+  claim if succeeds {
+    result.figures.all(figure => is_in_filter(dataset, question, figure))
+  }
+
   // Its period is the one that was asked for, and no figure has a row from outside it.
   claim if succeeds { plans.has_its_period(dataset, question, result.plan) }
   claim if succeeds {
@@ -117,6 +122,18 @@ pub fn answer(dataset: Dataset, question: Question) -> Answer fails Refusal {
   // and numbers.
   claim if succeeds and plans.adds_snapshot(dataset, result.plan.method) {
     result.figures.all(figure => counts_nothing_twice(dataset, figure))
+  }
+
+  // However many values a filter keeps, no figure or ring adds a snapshot over two of a category
+  // that it's been copied across.
+  claim if succeeds and question.filter is some(filter) {
+    if plans.is_copied_across(dataset, result.plan.method, filter.column) {
+      sums.never_adds(
+        question,
+        result.figures,
+        (a, b) => dataset.field(filter.column) is some(it) and it.cells.get(a) != it.cells.get(b),
+      )
+    }
   }
 
   // No figure adds a snapshot twice for the thing that it's a level of, and nor does a ring.
@@ -266,6 +283,17 @@ pub spec fn places_rows_rightly(dataset: Dataset, question: Question, given: Ans
 spec fn is_made_from(dataset: Dataset, plan: Plan, figure: Figure) -> Bool {
   is_value_of(figure.value, figure.readings, plan.method.operation)
     and figure.readings.all(reading => readings.is_true_to_table(dataset, plan, reading))
+}
+
+pub spec fn is_in_filter(dataset: Dataset, question: Question, figure: Figure) -> Bool {
+  filter = question.filter else return true
+  every it in figure.readings {
+    any field in dataset.fields {
+      field.name == filter.column
+        and field.cells.get(it.row) is some(cell)
+        and row_rules.is_kept(filter, cell)
+    }
+  }
 }
 
 pub spec fn is_in_period(dataset: Dataset, plan: Plan, figure: Figure) -> Bool {

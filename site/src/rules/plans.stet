@@ -200,6 +200,15 @@ spec fn leaves_one_value(dataset: Dataset, filter: Filter) -> Bool {
   }
 }
 
+pub spec fn is_copied_across(dataset: Dataset, method: Method, category: Text) -> Bool {
+  any at, field in dataset.fields {
+    (method.top == at or method.bottom == at)
+      and field.role.kind == :snapshot
+      and not field.role.is_equal_by_chance
+      and field.repeated_for.has(category)
+  }
+}
+
 pub spec fn adds_snapshot(dataset: Dataset, method: Method) -> Bool {
   any at in 0..dataset.fields.size {
     dataset.fields[at].role.kind == :snapshot and (method.top == at or method.bottom == at)
@@ -239,7 +248,7 @@ pub proof fn plain_questions_are_accepted(dataset: Dataset, name: Text, date: Te
 // Whatever is accepted for all dates can be limited by a column of days or of undivided months, and
 // then compared, if it's a headline or bars over at most 12 months. A period allows nothing more.
 pub proof fn periods_are_accepted(dataset: Dataset, all_dates: Question, question: Question) {
-  require all_dates == Question { ..question, period: none, is_compared: false }
+  require identical(all_dates, Question { ..question, period: none, is_compared: false })
 
   spec has_clear_date = question.date is some(name)
     and dataset.field(name) is some(date)
@@ -434,6 +443,18 @@ fn keeps_one_value(dataset: Dataset, filter: Filter) -> Bool {
   field = dataset.field(filter.column) else return true
   var kept: Text? = none
   for row, cell in field.cells {
+    invariant if kept is some(value) {
+      filter.keeps(value) and any done in 0..row {
+        field.cells[done] == value and not dataset.total_lines.has(done)
+      }
+    }
+
+    invariant every done in 0..row {
+      if filter.keeps(field.cells[done]) and not dataset.total_lines.has(done) {
+        kept == field.cells[done]
+      }
+    }
+
     if cell == kept or dataset.total_lines.has(row) or not filter.keeps(cell) { continue }
     if kept is not none { return false }
     kept = cell

@@ -53,6 +53,10 @@ pub fn Filter.keeps(self, cell: Str) -> Bool { @values.has(cell) == (@mode == :k
 
 // The chosen values that none of these cells has.
 pub fn Filter.missing_from(self, cells: [Text]) -> Set<Text> {
+  claim every value: Text {
+    result.has(value) == (@values.has(value) and not cells.has(value))
+  }
+
   var missing = copy @values
   for cell in cells {
     if missing.is_empty() { break }

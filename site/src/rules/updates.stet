@@ -11,6 +11,7 @@ import ./questions { Question }
 pub fn carry_over(edit draft: Draft, before: Table, after: Table) {
   claim reassigns_nothing(old draft, draft)
   claim every at, block in old draft.blocks { draft.blocks[at].baseline == block.baseline }
+  claim every at, block in old draft.blocks { draft.blocks[at].past_values == block.past_values }
   claim every column in after.columns {
     if not (old draft.roles).has(column.name) { draft.unconfirmed.has(column.name) }
   }
@@ -117,6 +118,11 @@ pub fn reassign(edit draft: Draft, table: Table, from: Str, to: Str) {
     }
   }
 
+  claim every at, block in old draft.blocks {
+    filters_alike(block.content, draft.blocks[at].content)
+      and draft.blocks[at].past_values == block.past_values
+  }
+
   claim if from != to {
     every _, role in draft.roles { role.numerator != from and role.denominator != from }
   }
@@ -160,6 +166,12 @@ pub fn reassign(edit draft: Draft, table: Table, from: Str, to: Str) {
   for edit block in draft.blocks { block.content = renamed(block.content, from, to) }
 }
 
+// Whether they keep or leave out the same values, in whatever column.
+spec fn filters_alike(before: Content, after: Content) -> Bool {
+  before.filter()?.mode == after.filter()?.mode
+    and before.filter()?.values == after.filter()?.values
+}
+
 // A replacement has the old column's settings, except where the editor has said otherwise of the
 // replacement itself.
 spec fn inherits(own: Role?, from: Role, now: Role) -> Bool {
@@ -189,6 +201,7 @@ fn renamed_role(take role: Role, from: Str, to: Str) -> Role {
 fn renamed(content: Content, from: Str, to: Str) -> Content {
   claim if from != to { not result.names(from) }
   claim if content.names(from) { result.names(to) } else { result == content }
+  claim filters_alike(content, result)
 
   match content {
     :question(question) => :question(renamed_in(copy question, from, to))
