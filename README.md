@@ -159,8 +159,8 @@ points that a block draws. They're about calls that don't panic.
   dates) are plainly different. So no figure has two such rows that are the same, or that
   differ only in numbers and in columns that are known to hold dates. A snapshot that's been found to
   be copied across a category is used for one of its values at a time, unless the editor overrules
-  that. Noticing those columns and those copies, and leaving such a block out of a new page, are only
-  tested.
+  that, so a filter on that category never brings two of its values into one figure or ring. Noticing
+  those columns and those copies, and leaving such a block out of a new page, are only tested.
 - **No figure adds a snapshot twice for the thing that it's a level of, or across a column that the
   editor has called a time.** Proved: no figure, and no ring's whole, has two rows of one date that
   agree in all the columns of its snapshot's level, or that differ in such a time. That holds for each
@@ -177,6 +177,14 @@ points that a block draws. They're about calls that don't panic.
   other rows that count as used are those of a comparison that's made, once each. Guessing total lines,
   which of several true reasons is given, which other rows a dictionary omits, and the sentence itself
   are only tested.
+- **No row that a filter leaves out is in a figure or its comparison.** Proved: in the filter's column,
+  every row of either has one of the chosen values for “is”, and none of them for “is not”. A row is
+  omitted as “outside the filter” only if it fails that. The title, the method, opening an old draft and
+  the editor's fields are only tested.
+- **A chosen value doesn't leave the table unnoticed.** Proved: an update leaves each filter as it is, and
+  notes which of its values the old table had. A block that's shown is flagged if one of those is in no
+  cell of its filter's column. A reassignment keeps a filter's values, whether they're kept or left out,
+  and that note. The flag's words, clearing it, and that no other value raises it are only tested.
 - **No figure uses a row from outside its period.** Proved: every row of a figure has a date in its
   period. That period is the one that was asked for, reckoned from the end of the column's latest date
   outside total lines, and it cuts no quarter or year that the column is given in. A period allows
@@ -227,13 +235,13 @@ points that a block draws. They're about calls that don't panic.
 It's also proved that no table is read with over 3,000,000 cells.
 
 Everything else is only tested: reading cells and currencies, guessing kinds, rounding, the charts'
-pictures, the HTML, saving, and the editor. Headlines, rankings and trends, with their periods and
-comparisons, are checked against a plain model, from the pasted text to the points and the omitted rows,
-on generated tables full of gaps. The refusals for two rows and the search for copied snapshots have
+pictures, the HTML, saving, and the editor. Headlines, rankings and trends, with their filters, periods
+and comparisons, are checked against a plain model, from the pasted text to the points and the omitted
+rows, on generated tables full of gaps. The refusals for two rows and the search for copied snapshots have
 models too. Generated cases also try the spellings of dates and times, awkward cells, mixed currencies,
-subtotals, what next month's table may change, and revisions to a trend whose period has moved. The
-scripts in test/ take the longest and the widest tables, and those with the most cells, through the built
-page.
+subtotals, what next month's table may change, a filter's values that come and go, and revisions to a
+trend whose period has moved. The scripts in test/ take the longest and the widest tables, and those with
+the most cells, through the built page.
 
 ## Choices where the brief was silent
 
@@ -251,6 +259,12 @@ page.
   figures change under the editor's own title or caption. “Looks right”, or changing what the block
   shows, clears the flag. A trend's last point may change unflagged if its period has gained a later
   date, so a revision to its earlier rows then goes unnoticed.
+- A filter starts as “is”, with its column's first value. On another column it keeps “is” or “is not”, and
+  the values that this one has too, or else takes its first. If the old column has vanished and the new
+  one has any of them, it keeps them all. Values are named in the order that they were picked.
+- A filter's lost value stays flagged through further tables, until it comes back or the flag is cleared.
+  A block that was broken, before or by that table, is flagged once it's mended. A value is in the table
+  if any row has it, even a total line or a row outside the block's period.
 - A block has one date column, under **Dated by**, for its period, its trend and its latest date.
 - A period that starts or ends inside a quarter or a year is refused even if the table has no row for
   that one. For a period, a time divides a column whatever its kind, unless she says that it isn't a time.
@@ -269,7 +283,9 @@ page.
   other value of a Category, such as “Citywide”, though not a blank. A mark holds even if its column is
   then given another kind.
 - A snapshot that seems to be copied across a category, such as a ward's population on the row of each
-  offense, isn't added across it. That's a guess from the values, and the editor can overrule it.
+  offense, isn't added across it. That's a guess from the values, and the editor can overrule it. A
+  filter on that category allows it only if all the rows that it keeps, at any date, have one value there.
+  A blank counts as a value, and total lines don't count.
 - A snapshot is refused if rows of one date differ in a second column of dates. If that's the rest of
   the date, as with Year and Month, put the whole date in one column. If it's a fact about each
   thing, such as Opened on, mark it Other, say that it isn't a time, and keep the column that names the
