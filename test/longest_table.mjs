@@ -94,5 +94,5 @@ await withTab(180, async (tab) => {
 
   await editor.openFile(tab, text.replaceAll(",W499,", ",X499,"));
   await editor.click(tab, "Update this page");
-  assert.match((await texts(tab, ".notice li"))[0], /“W499” is no longer in the table/);
+  assert.match((await texts(tab, ".pickable:first-child .notice li")).at(-1), /“W499” is no longer in the table/);
 });

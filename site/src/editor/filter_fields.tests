@@ -180,8 +180,8 @@ const respelled = three_wards.replace("East", "Eastside")
 
 const flagged_page: List<Text> = [
   "85",
-  "The filter's “East” is no longer in the table. It may have been respelled.",
   "It has gone from 90 to 205.",
+  "The filter's “East” is no longer in the table. It may have been respelled.",
   "205",
 ]
 
@@ -231,5 +231,6 @@ test "picking a renamed column by hand drops no value either" {
   tab.click("Headline: Requests (North or South)")
   tab.type("Only rows where", "District")
   expect chips(tab) == ["North", "South (no rows)"]
-  expect page_words(tab)[0].starts_with("The filter's “South” is no longer in the table.")
+  expect page_words(tab)
+    .any(it => it.starts_with("The filter's “South” is no longer in the table."))
 }

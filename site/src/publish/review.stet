@@ -31,8 +31,8 @@ pub fn status_of(block: Block, outcome: Outcome) -> Status {
   match outcome {
     :broken(problem) => :broken(problem)
     :shown(report) => {
-      var notices = filter_notices(block, report)
-      if block.baseline is some(before) { notices.append(notices_for(block, before, report)) }
+      changes = block.baseline.map(before => notices_for(block, before, report)) else []
+      notices = changes + filter_notices(block, report)
       if notices.is_empty() { :ready } else { :to_check(notices) }
     }
   }

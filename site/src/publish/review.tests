@@ -388,7 +388,7 @@ test "a chosen value that the table loses is flagged, though no figure changes" 
 test "every lost value is named, unless the block is broken anyway" {
   capitals = [three_wards, three_wards.replace("East", "EAST").replace("North", "NORTH")]
   expect status_through(requests_where(Filter("Ward", ["North", "South", "East"])), capitals)
-      is :to_check([notice, ..])
+      is :to_check([.., notice])
     and notice.starts_with("The filter's “North” and “East” are no longer in the table.")
   expect status_through(requests_where(Filter("Ward", ["North", "East"])), capitals)
     is :broken(:no_rows(_))
@@ -405,8 +405,8 @@ test "a block that a respelling mends is flagged, and is compared with the table
   expect status_through(question, [three_wards, respelled]) == :to_check([lost("East")])
   expect status_through(question, [three_wards, respelled, respelled.replace("55,11", ",11")])
     == :to_check([
-      lost("East"),
       "More rows can't be used than before: 1 with Requests blank, 1 with Ward blank.",
+      lost("East"),
     ])
 }
 
