@@ -140,103 +140,120 @@ setting. Until then, these blocks are broken:
 
 ## The rules, and what's proved
 
-The proofs start from a table whose cells have already been read, and end at the exact values of the
-points that a block draws. They're about calls that don't panic.
+The proofs start from a table whose cells have already been read, and end at the exact values that a
+block draws. They're about calls that don't panic. Every rule below relies on these four jobs, which are
+**only tested**:
 
-- **A rate is combined from its numerator and denominator.** Proved: each figure for a rate is the
-  sum of the one column over the sum of the other, times its scale, from the same rows. Only counts
-  and snapshots are ever added up.
-- **Every other figure is the summary that was asked for.** Proved: a total, or a figure at the latest
-  date, is its rows' sum. An average is that sum over the number of rows or, for a snapshot in a table
-  with dates, over the number of different dates among its rows.
-- **A snapshot is never added across dates.** Proved: in a table that's known to have dates, a figure
-  that uses a snapshot, by itself or in a rate, comes from rows of a single date or is that average,
-  and is never drawn as a running total. At the latest date, all of a ranking's figures have one
-  date. So does a ring of a snapshot, with its “in all” and its “N others”. Noticing that a column
-  holds dates, and finding that one date column divides another, are only tested.
-- **Within a date, a snapshot is added only over plainly different things.** Proved: if a block shows
-  a snapshot, by itself or in a rate, any two rows that it uses from one date (or from a table with no
-  dates) are plainly different. So no figure has two such rows that are the same, or that
-  differ only in numbers and in columns that are known to hold dates. A snapshot that's been found to
-  be copied across a category is used for one of its values at a time, unless the editor overrules
-  that, so a filter on that category never brings two of its values into one figure or ring. Noticing
-  those columns and those copies, and leaving such a block out of a new page, are only tested.
-- **No figure adds a snapshot twice for the thing that it's a level of, or across a column that the
-  editor has called a time.** Proved: no figure, and no ring's whole, has two rows of one date that
-  agree in all the columns of its snapshot's level, or that differ in such a time. That holds for each
-  part of a rate. A table with such a time counts as having dates. What saying that a column isn't a
-  time allows is only tested.
-- **A row that's marked as a total is in no figure.** Proved: every block that's shown, even a
-  dictionary, lists that row as omitted, and no figure is made from it. Unmarking, and the ranges that
-  a dictionary gives, are only tested.
-- **Every block states how many rows it used and omitted.** Proved: the two counts add up to the
-  table's rows. In a headline, a ranking or a trend, each row is either in the one figure of its own
-  category or period, or is listed as omitted, with a reason that's true of it. It's used just when
-  it isn't a total line, is in the block's period, passes the filter, has every cell that the block
-  needs, isn't from before the latest date if that was chosen, and has a place in the ranking. The only
-  other rows that count as used are those of a comparison that's made, once each. Guessing total lines,
-  which of several true reasons is given, which other rows a dictionary omits, and the sentence itself
-  are only tested.
-- **No row that a filter leaves out is in a figure or its comparison.** Proved: in the filter's column,
-  every row of either has one of the chosen values for “is”, and none of them for “is not”. A row is
-  omitted as “outside the filter” only if it fails that. The title, the method, opening an old draft and
-  the editor's fields are only tested.
-- **A chosen value doesn't leave the table unnoticed.** Proved: an update leaves each filter as it is, and
-  notes which of its values the old table had. A block that's shown is flagged if one of those is in no
-  cell of its filter's column. A reassignment keeps a filter's values, whether they're kept or left out,
-  and that note. The flag's words, clearing it, and that no other value raises it are only tested.
-- **No figure uses a row from outside its period.** Proved: every row of a figure has a date in its
-  period. That period is the one that was asked for, reckoned from the end of the column's latest date
-  outside total lines, and it cuts no quarter or year that the column is given in. A period allows
-  nothing that the columns refuse for all dates. Whatever they allow is accepted with any period, by a
-  column of days or months that has a date and isn't found to be divided. Finding that a time divides
-  a column, passing on the page's first month, the period's name and its footnote are only tested.
-- **A comparison is of the same months a year apart, by the same rules, and shares no row with its
-  figure.** Proved: only a headline or bars, over at most 12 months, are compared. The earlier figure is
-  the same category's, worked out by the same code with the period put back a year, or else a zero for a
-  total of rows that has none. Its rows are in that period, and in none of the block's own figures. A
-  figure is compared just when both sides have a value and their months match, or for a total of rows
-  just when the table's months do. An earlier figure keeps the rules above on adding a snapshot within a
-  date, and its rows are refused only by naming two that break those. The difference, the percentage, the
-  † marks, the earlier dates as they're written, and why a figure stands alone are only tested.
-- **A chart's points are its figures.** Proved: a ranking is in order, to the millionth, and bars show
-  the first figures, as many as they have places for. Each point of a running total is the sum of the
-  rows up to its period. A ring has no negative slice, “N others” is the sum of the figures after the
-  sixth, the slices add up to the rows that were used, and a share is its slice over that whole.
-  Breaking ties, the periods' order in time and their names, the N in “N others” and the † marks are
-  only tested.
-- **A vanished column breaks its blocks until they're reassigned.** Proved: a block that names a
-  missing column is broken, and so is a rate with a missing part. Carrying a page over to a new table
-  changes no block's question and no column's role, and takes no column off a dictionary. After a
-  column is reassigned, its blocks name the replacement, no block or rate names the old one, and the
-  other blocks ask what they did before. That a reassigned block changes in no other way, which role
-  the replacement gets, and that the editor's buttons do just this, are only tested.
-- **A new table never silently drops a setting.** Proved: carrying a page over changes none of them. A
-  headline, a ranking or a trend is broken if a setting that governs it has lost its column, and so is a
-  dictionary if that column had marked totals. After a reassignment, the replacement has the old
-  column's marks, unmarks and word on time, unless she has said otherwise of it, and the levels that
-  named the old column name the new. Which level a snapshot's replacement gets, the other broken
-  dictionaries, and listing and clearing these settings are only tested.
-- **A page is exported only when it needs no attention.** Proved: there's a file exactly when the page
-  has blocks, none is broken or flagged, and no column is waiting to be confirmed. The editor
-  downloads nothing else but a draft, by a proof that rests on Stet's experimental model of a page. An
-  update leaves each new column waiting to be confirmed, and a block that uses fewer rows than were
-  noted for it is flagged. Noting them when a table is pasted, the other flags, asking again about a
-  changed column, and when reassigning a column confirms it, are only tested.
-- **It doesn't keep those rules by refusing everything.** Proved: for a headline with no filter, and
-  no governing setting that has lost its column, it accepts a count's total, the combined rate of two
-  counts, and the latest date of a snapshot that has a clear date and isn't repeated across a category.
-  What it accepts there, it accepts with a filter, as bars, and as a line or columns by a clear date
-  that's fine enough. Such a block is shown if any of its figures has a value. The one exception is a
-  refusal for two rows of one date, which only a block with a snapshot gets. Either they aren't plainly
-  different and would both have been used, or they'd have been added together against a level or across
-  a time. That shares, running totals and averages are offered is only tested.
+- **Reading** the pasted text into rows, numbers, currencies and dates. A row that's lost or misread here
+  is wrong in every figure, and in every count of rows.
+- **Guessing** each column's kind, which rows are total lines, whether the table has dates and which
+  columns hold them, whether one time divides another, and whether a snapshot is copied across a category.
+  The rules hold for what the builder has noticed or been told, and not for what it has missed.
+- **Showing** the answers: rounding, titles and all other words, footnotes and † marks, the charts'
+  pictures, a dictionary's advice and ranges, and the HTML.
+- **Editing and saving:** what the editor's fields offer and do, a new page's first blocks, Undo, and
+  keeping or opening drafts.
+
+What's said under each rule is proved, unless it's called only tested.
+
+### Figures
+
+- **A rate is combined from its numerator and denominator.** It's the sum of the one over the sum of the
+  other, from the same rows, times its scale. Only counts and snapshots are ever added up.
+- **Every other figure is the summary that was asked for.** A total, or a figure at the latest date, is its
+  rows' sum. An average is that sum over the number of rows. For a snapshot in a table with dates, it's
+  over the number of different dates instead.
+- **A chart's points are its figures.** A ranking is in order, to the millionth, and bars show as many of
+  the first figures as they have places for. Each point of a running total is the sum of the rows up to
+  it. A ring has no negative slice, and its “N others” is the sum of the figures after the sixth. Its
+  slices add up to the sum of the rows that were used, and a share is its slice over that. Breaking ties,
+  and a trend's order in time, are only tested.
+
+### Snapshots
+
+These hold for a snapshot by itself, and for one that's part of a rate.
+
+- **A snapshot is never added across dates.** In a table with dates, each figure comes from one date, or is
+  an average over dates. It's never drawn as a running total. At the latest date, all of a ranking's
+  figures have the same date, and so does the whole of a ring.
+- **Within a date, it's added only over plainly different things,** as “Using it” defines them. So no figure
+  has two rows of one date that are the same, or that differ only in numbers and in columns of dates. A
+  table with no dates counts as one date.
+- **If it's copied across a category, it's used for one of that category's values at a time,** unless the
+  editor says that it isn't a copy. A filter never brings two of those values into one figure or ring.
+- **It's never added twice for the thing that it's a level of, or across a column that the editor has called
+  a time.** That holds in each figure, and in the whole of a ring. A table with such a time counts as
+  having dates. What she allows by saying that a column isn't a time is only tested.
+
+### Rows
+
+- **Every block's used and omitted rows add up to the table's.** In a headline, a ranking or a trend, each
+  row is either counted once as used, or listed as omitted for a reason that's true of it. Which of several
+  true reasons is given is only tested.
+- **A figure has every row that it should, and no other.** A row is in the figure for its own category or
+  dates just when it isn't a total line, is in the period, passes the filter and has every cell that the
+  block needs. With “Latest date” it also has to be from that date, and in a ranking its category has to
+  have a place. The only other rows that count as used are those of a comparison that's made.
+- **A row that's marked as a total is in no figure.** Every block, even a dictionary, lists it as omitted.
+  Unmarking, and which other rows a dictionary omits, are only tested.
+- **No row that a filter leaves out is in a figure or its comparison.** Each of their rows has one of the
+  chosen values for “is”, and none of them for “is not”.
+- **No figure uses a row from outside its period.** The period is the one that was asked for, reckoned from
+  the table's date, and it cuts no quarter or year that the column is given in. A period allows nothing
+  that the columns refuse for all dates. That it gets the page's setting for the year's start is only
+  tested.
+- **A comparison is of the same months a year apart, and shares no row with its figure.** Only a headline
+  or bars, over at most 12 months, are compared. The earlier figure is the same category's, by the same
+  rules, with the period put back a year. It's compared just when both sides have a value and their months
+  match. For a total of rows, the table's months have to match instead, and no earlier rows is a zero. The
+  difference and its percentage are only tested.
+
+### Next month's table
+
+- **An update changes no block's question, and no column's role or settings.** It takes no column off a
+  dictionary, and leaves each new column waiting to be confirmed. Asking again about a column that has
+  changed is only tested.
+- **A vanished column breaks its blocks until they're reassigned,** and so does a rate's vanished part.
+  After a reassignment, its blocks name the replacement, no block or rate names the old column, and the
+  other blocks ask what they did before. Filters keep their values, and “is” or “is not”. That the blocks
+  change in no other way, which role the replacement gets and when that confirms it are only tested.
+- **A setting isn't dropped when its column vanishes.** A headline, a ranking or a trend that depends on it
+  is broken, and so is a dictionary if the column had marked totals. The replacement gets the old column's
+  marks and its setting as a time, unless the editor has said otherwise of it. Levels that named the old
+  column name the new. Which level a snapshot's replacement gets, and the other broken dictionaries, are
+  only tested. A mark is for one exact spelling: a total that's respelled is added in, and may raise no flag.
+- **A block is flagged if its filter has a value that the old table had, and no row of the new one has.**
+  That outlasts further updates and a reassignment, and applies to any block that isn't broken. A value
+  that's respelled in only some rows doesn't raise this flag.
+- **A block is flagged if it uses fewer rows than were noted for it.** Noting that number when a table is
+  pasted is only tested. So are all the other flags, clearing any flag, and not raising one without cause.
+- **A page is exported just when it needs no attention:** it has blocks, none is broken or flagged, and no
+  column is waiting to be confirmed. The editor downloads nothing else but a draft, by a proof that rests
+  on Stet's experimental model of a page.
+
+### It doesn't keep those rules by refusing everything
+
+Unless a setting that it depends on has lost its column, a headline is accepted for:
+
+- a count's total,
+- the combined rate of two counts, and
+- a snapshot at the latest date, if no other time divides that date and the snapshot isn't copied across a
+  category.
+
+Whatever is accepted as a headline with no filter is accepted with one, as bars, and as a line or columns by
+an undivided date that's fine enough. Whatever is accepted for all dates is accepted with any period, by an
+undivided column of days or months that has a date in it.
+
+An accepted block is shown if any of its figures has a value. The one exception is a block with a snapshot,
+which is refused if it or its comparison has two rows that the rules on snapshots keep apart. That shares,
+running totals, averages and rates made from a snapshot are accepted is only tested.
 
 It's also proved that no table is read with over 3,000,000 cells.
 
-Everything else is only tested: reading cells and currencies, guessing kinds, rounding, the charts'
-pictures, the HTML, saving, and the editor. Headlines, rankings and trends, with their filters, periods
-and comparisons, are checked against a plain model, from the pasted text to the points and the omitted
+### What the tests do
+
+Anything that isn't called proved above is only tested. Headlines, rankings and trends, with their filters,
+periods and comparisons, are checked against a plain model, from the pasted text to the points and the omitted
 rows, on generated tables full of gaps. The refusals for two rows and the search for copied snapshots have
 models too. Generated cases also try the spellings of dates and times, awkward cells, mixed currencies,
 subtotals, what next month's table may change, a filter's values that come and go, and revisions to a
