@@ -91,3 +91,19 @@ test "a table with too many cells is refused, and its lines are kept out of the 
   tab.paste("Table text", wards)
   expect tab.texts(css(".verdict b")) == ["6 rows and 7 columns."]
 }
+
+test "a sum line with no label is omitted by every block, this month and the next" {
+  rows = "Month,Ward,Requests\n2026-01,North,10\n2026-01,South,20\n2026-01,East,30"
+  tab = open_tab("/")
+  paste_table(tab, "{rows}\n,,60")
+  tab.click("Start a new page")
+  tab.click("Confirm all and build the page")
+  expect tab.texts(css(".pb-number")) == ["60", "3"]
+  expect tab.texts(css(".pb-tally")) == List.filled(5, "Used 3 of 4 rows. Omitted 1 total line.")
+
+  paste_table(tab, "{rows}\n2026-01,West,5\n,,65")
+  tab.click("Update this page")
+  tab.click("Headline: Requests")
+  expect tab.texts(css(".is-selected :is(.notice, .pb-number, .pb-tally)"))
+    == ["65", "Used 4 of 5 rows. Omitted 1 total line."]
+}
