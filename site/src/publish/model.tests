@@ -86,10 +86,11 @@ fn Cell.fault(self, column: Str) -> Omission? {
   }
 }
 
-// `number` counts from 1, and is the line's id too, so that no two lines are a double. Only `fixed`
-// can be negative.
+// `number` counts from 1, and is the line's id too, so that no two lines with a date are a double.
+// Only `fixed` can be negative.
 data Line {
   number: Int,
+  has_id: Bool = true,
   day: Cell<Day>,
   ward: Text,
   shift: Text,
@@ -121,6 +122,50 @@ fn draw_lines(seed: u32, has_period: Bool) -> List<Line> {
   lines
 }
 
+// Ends half of the tables with a line or two that may add up the rest, and may have one label.
+fn draw_ending(seed: u32, take lines: List<Line>, totals: [Text]) -> List<Line> {
+  var rng = random.new(Int(seed) + 2)
+  for _ in 0..[0, 0, 0, 1, 1, 2][rng.below(6)] {
+    counted = lines.filter(line => not totals.has(line.ward))
+    amounts = List.filled_by(3, at => {
+      sum = counted.sum(line => line.amounts()[at].value() else 0)
+      spoil(sum + rng.below(2), rng.below(6))
+    })
+
+    label = rng.below(12)
+    lines.push(Line {
+      number: lines.size + 1,
+      has_id: label == 0,
+      day: if label == 1 { :junk } else { :blank },
+      ward: if label == 2 { "Wa" } else { "" },
+      shift: "",
+      asked: amounts[0],
+      fixed: amounts[1],
+      people: amounts[2],
+    })
+  }
+
+  lines
+}
+
+fn Line.amounts(self) -> List<Cell<Int>> { [@asked, @fixed, @people] }
+fn Line.has_label(self) -> Bool { @has_id or @day is not :blank or @ward != "" or @shift != "" }
+
+// The number of the last line, if it's a total line though nothing in it says so.
+fn unlabeled_sum(lines: [Line], totals: [Text]) -> Int? {
+  [.., above, last] = lines else return none
+  if last.has_label() or not above.has_label() { return none }
+  others = lines.filter(line => line.number != last.number and not totals.has(line.ward))
+  for at, cell in last.amounts() {
+    numbers = others.filter_map(line => line.amounts()[at].value())
+    if numbers.size >= 2 and numbers.sum() != 0 and cell.value() == numbers.sum() {
+      return last.number
+    }
+  }
+
+  none
+}
+
 // The days of a few months of the year, up to some day, so that two years often have the same ones.
 fn draw_years(edit rng: random.Rng) -> List<Day> {
   last = Day.all[rng.below(Day.all.size)]
@@ -138,8 +183,9 @@ fn spoil<T>(take value: T, luck: Int) -> Cell<T> {
 
 // The rates' own cells are wrong, since they mustn't be used.
 fn Line.text(self) -> Text {
-  numbers = [@asked, @fixed, @people].map(cell => cell.text(it => "{it}")).join(",")
-  "{@day.text(it => Text(it.cell))},{@ward},{@shift},{numbers},7%,7,{@number}"
+  numbers = @amounts().map(cell => cell.text(it => "{it}")).join(",")
+  id = if @has_id { "{@number}" } else { "" }
+  "{@day.text(it => Text(it.cell))},{@ward},{@shift},{numbers},7%,7,{id}"
 }
 
 // What can be measured, and the summaries that README.md's table gives it.
@@ -186,13 +232,14 @@ data Ask {
   shape: Shape,
   sieve: Sieve?,
   totals: List<Text>,
+  unlabeled_sum: Int?,
   stamps: (Int, Int)?,
   is_compared: Bool,
 }
 
 fn Ask.is_allowed(self, lines: [Line]) -> Bool {
   is_sum = @measure is not :fixed_rate | :per_person and @summary != :average
-  has_negatives = @measure == :fixed and lines.any(line => line.fixed.value() == -1)
+  has_negatives = @measure == :fixed and lines.any(line => (line.fixed.value() else 0) < 0)
   suits_chart = match @shape {
     :ranking(ranking) if ranking.chart == :shares => is_sum and not has_negatives
     :trend(trend) if trend.chart == :running_total => @summary == :total
@@ -219,7 +266,7 @@ fn Ask.label(self, line: Line) -> Text? {
 
 // Why a line can't be used, going by that line alone.
 fn Ask.objection(self, line: Line) -> Omission? {
-  if @totals.has(line.ward) { return :total_line }
+  if @totals.has(line.ward) or @unlabeled_sum == line.number { return :total_line }
   if @stamps is some((first, last)) and line.day.value() is some(day) {
     if not first <= day.stamp <= last { return :outside_period }
   }
@@ -433,8 +480,8 @@ fn expect_agreement(
   year_start: time.Month = 1,
   is_compared: Bool = false,
 ) {
-  lines = draw_lines(seed, period is not none)
   (marked, unmarked, totals) = verdicts_on_totals[seed % 4]
+  lines = draw_ending(seed, draw_lines(seed, period is not none), totals)
   header = "Day,Ward,Shift,Asked,Fixed,People,Fixed rate,Per 1000,Site ID"
   dataset = dataset_with_roles(
     "{header}\n{lines.map(line => line.text()).join("\n")}",
@@ -447,6 +494,7 @@ fn expect_agreement(
       ("People", Role { kind: :snapshot, is_equal_by_chance: true }),
       ("Fixed rate", Role { kind: :rate, numerator: "Fixed", denominator: "Asked" }),
       ("Per 1000", Role { kind: :rate, numerator: "Asked", denominator: "People", per: :thousand }),
+      ("Site ID", Role { kind: :other }),
     ],
     year_start: year_start,
   )
@@ -477,6 +525,7 @@ fn expect_agreement(
           shape,
           sieve,
           totals,
+          unlabeled_sum: unlabeled_sum(lines, totals),
           stamps,
           is_compared,
         })
