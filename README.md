@@ -60,6 +60,17 @@ A difference in a count, a snapshot or a rate doesn't tell rows apart. A block t
 pair is refused, with the numbers of two such rows. Rows that the block omits don't matter, whether
 they're filtered out, outside its period, from an earlier date or outside a ranking's places.
 
+### A sum line with no label
+
+The last row is a total line, which every block omits, if both of these hold:
+
+- Its Date, Category and Other cells are all blank, and those of the row above it aren't all blank.
+- In at least one Count or Snapshot column, its number isn't zero, and is exactly the sum of that column's
+  other numbers. There have to be two or more of those, leaving out total lines.
+
+**Any other unlabeled sum is still added in,** such as a rounded one, a subtotal, or one with a note under
+it. A real last row that fits the rule is omitted, and has no value to unmark, so it needs a name.
+
 ### Filters
 
 A headline, a ranking or a trend can have one filter, on one Category. The editor picks “is” or “is not”,
@@ -254,8 +265,8 @@ It's also proved that no table is read with over 3,000,000 cells.
 
 Anything that isn't called proved above is only tested. Headlines, rankings and trends, with their filters,
 periods and comparisons, are checked against a plain model, from the pasted text to the points and the omitted
-rows, on generated tables full of gaps. The refusals for two rows and the search for copied snapshots have
-models too. Generated cases also try the spellings of dates and times, awkward cells, mixed currencies,
+rows, on generated tables full of gaps, some of which end in an unlabeled sum. The refusals for two rows and
+the search for copied snapshots have models too. Generated cases also try the spellings of dates and times, awkward cells, mixed currencies,
 subtotals, what next month's table may change, a filter's values that come and go, and revisions to a
 trend whose period has moved. The scripts in test/ take the longest and the widest tables, and those with
 the most cells, through the built page.

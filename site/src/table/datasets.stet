@@ -136,7 +136,8 @@ pub fn read_dataset(table: Table, roles: Map<Text, Role>, year_start: time.Month
     fields[at].guessed_totals = guess_totals(fields[at], at == 0)
   }
 
-  total_lines = find_total_lines(fields)
+  var total_lines = find_total_lines(fields)
+  if find_unlabeled_sum(fields, table.row_count, total_lines) is some(row) { total_lines.add(row) }
   repeated = repeats.find_repeats(fields, total_lines)
   for at in 0..fields.size {
     fields[at].divided_by = find_divider(fields, fields[at], total_lines)
@@ -254,6 +255,27 @@ fn find_total_lines(fields: [Field]) -> Set<Int> {
   }
 
   rows
+}
+
+// A spreadsheet's last line may add up the others without saying so. Under a row that has no label
+// either, it's likelier to be one more row.
+fn find_unlabeled_sum(fields: [Field], row_count: Size, total_lines: Set<Int>) -> Int? {
+  last = row_count - 1
+  if last < 1 or has_label(fields, last) or not has_label(fields, last - 1) { return none }
+  for field in fields {
+    if field.role.kind is not :count | :snapshot { continue }
+    amount = field.amount(last) else continue
+    others = List
+      .filled_by(last, row => row)
+      .filter_map(row => if total_lines.has(row) { none } else { field.amount(row) })
+    if amount != 0 and others.size >= 2 and others.sum() == amount { return last }
+  }
+
+  none
+}
+
+fn has_label(fields: [Field], row: Int) -> Bool {
+  fields.any(it => it.role.kind is :date | :category | :other and not it.cells[row].is_empty())
 }
 
 fn guess_totals(field: Field, is_first: Bool) -> List<Text> {
