@@ -107,3 +107,16 @@ test "a sum line with no label is omitted by every block, this month and the nex
   expect tab.texts(css(".is-selected :is(.notice, .pb-number, .pb-tally)"))
     == ["65", "Used 4 of 5 rows. Omitted 1 total line."]
 }
+
+test "a copy with ditto marks and a wrapped heading has all of its rows" {
+  tab = open_tab("/")
+  paste_table(
+    tab,
+    "Ward\tContractor\t\"Repairs\ndone\"\nNorth\tAcme\t10\nSouth\t\"\t20\nEast\t\"\t40\nWest\tBolt\t80",
+  )
+  tab.click("Start a new page")
+  tab.click("Confirm all and build the page")
+  expect tab.texts(css(".pb-number"))[0] == "150"
+  expect tab.texts(css(".pb-tally"))[0] == "Used 4 of 4 rows. Omitted 0."
+  expect tab.texts(css(".pb-bars li")) == ["West 80", "East 40", "South 20", "North 10"]
+}

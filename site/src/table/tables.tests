@@ -112,3 +112,20 @@ test "empty columns with no name don't count toward the limit on cells" {
   names = List.filled_by(100, at => Text(if at == 0 { "Trees" } else { "" }))
   expect read_table(short_lines(names, 30_001)).names() == ["Trees"]
 }
+
+test "ditto marks lose no row beside a heading or a cell of two lines, or a short line" {
+  rest = "South\t\"\t20\nEast\t\"\t40\nWest\tBolt\t80"
+  (text, name, first) = each(
+    ("Ward\tContractor\t\"Repairs\ndone\"\nNorth\tAcme\t10\n{rest}", "Repairs done", "Acme"),
+    ("Ward\tContractor\tRepairs\nNorth\t\"Acme\nLtd\"\t10\n{rest}", "Repairs", "Acme\nLtd"),
+    (
+      "Ward\tContractor\tRepairs\tNotes\nNorth\tAcme\t10\ta\nSouth\t\"\t20\tb\nEast\t\"\t40\tc\nWest\tBolt\t80",
+      "Repairs",
+      "Acme",
+    ),
+  )
+
+  expect read_table(text).names()[..3] == ["Ward", "Contractor", name]
+  expect cells_of(text)[..3]
+    == [["North", "South", "East", "West"], [first, "\"", "\"", "Bolt"], ["10", "20", "40", "80"]]
+}
