@@ -129,3 +129,45 @@ test "ditto marks lose no row beside a heading or a cell of two lines, or a shor
   expect cells_of(text)[..3]
     == [["North", "South", "East", "West"], [first, "\"", "\"", "Bolt"], ["10", "20", "40", "80"]]
 }
+
+// What a cell holds, and how a spreadsheet's copy writes it.
+table Copied   | cell: Str            | written: Str {
+  ditto        | "\""                 | "\""
+  spaced_ditto | "\""                 | " \" "
+  plain        | "Acme"               | "Acme"
+  blank        | ""                   | ""
+  commas       | "Hill, North, 1,200" | "Hill, North, 1,200"
+  nickname     | "\"Big\" oak"        | "\"Big\" oak"
+  inches       | "12\""               | "12\""
+  quoted       | "1,200"              | "\"1,200\""
+  two_lines    | "Acme\nLtd"          | "\"Acme\nLtd\""
+  inner_quotes | "\"A\"\n\""          | "\"\"\"A\"\"\n\"\"\""
+  last_break   | "Acme"               | "\"Acme\n\""
+  first_break  | "Acme"               | "\"\nAcme\""
+}
+
+type Length = Int where 1 <= it <= 4
+
+test "a copy with a ditto mark is read back as it was, whatever its other cells and lines" (
+  width: Width,
+  wrapped: [Bool; 4],
+  picks: List<([Copied; 4], Length)>,
+  place: u8,
+  has_short_lines: Bool,
+) {
+  var rows = picks.map(
+    ((row, length)) => row[..if has_short_lines { min(length, width) } else { width }].list()
+  )
+  rows.insert(place % (rows.size + 1), List.filled(width, Copied.ditto))
+  rows.retain(row => row.any(it => it != :blank))
+
+  // README.md gives this limit: after a short line's ditto mark, 12" may be the end of its cell.
+  if has_short_lines and rows.any(row => row[0] == :inches) { return }
+
+  headings = List.filled_by(width, at => if wrapped[at] { "\"Name\n{at}\"" } else { "Name {at}" })
+  lines = [headings.join("\t")] + rows.map(row => row.map(it => it.written).join("\t"))
+  text = lines.join(each("\n", "\r\n", "\r"))
+  expect read_table(text).names() == List.filled_by(width, at => "Name {at}")
+  expect cells_of(text)
+    == List.filled_by(width, at => rows.map(row => Text(row.get(at)?.cell else "")))
+}
