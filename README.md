@@ -60,6 +60,21 @@ A difference in a count, a snapshot or a rate doesn't tell rows apart. A block t
 pair is refused, with the numbers of two such rows. Rows that the block omits don't matter, whether
 they're filtered out, outside its period, from an earlier date or outside a ranking's places.
 
+### Ditto marks
+
+In a table of tabs, a quote that's alone between tabs or line ends is a ditto mark, and loses no row. It's
+kept as it is, and doesn't stand for the cell above. A quoted cell of two lines is still one cell.
+
+Some text can be read in two ways, and **the wrong one can lose or add a row with no warning:**
+
+- Two quotes that are each alone are always ditto marks. So a quoted cell that both starts and ends with a
+  line break is split.
+- One that's alone is the end of a quoted cell if the other end isn't, the cell doesn't have both a tab and
+  a line break, and the line's length allows it. So a ditto mark that ends a short line is joined to a `12"`
+  that starts the next, if both lines together are no longer than the headings.
+- If every line has the same number of tabs, each line is a row. Otherwise two quotes that aren't alone, as
+  in `"Big oak` and a later `12"`, are the ends of one cell.
+
 ### A sum line with no label
 
 The last row is a total line, which every block omits, if both of these hold:

@@ -2,6 +2,7 @@
 import csv
 import unicode
 import ./amounts { Amount }
+import ./dittos
 
 // The browser keeps about 5 MB for a site, and the table has to fit there with the page.
 pub const max_bytes = 3_000_000
@@ -89,26 +90,40 @@ fn Row.has_cells_past(self, width: Size) -> Bool {
 }
 
 // A spreadsheet's copy is a grid of tabs, whatever commas its cells have. It may leave the quotes
-// in its cells as they are, and then two ditto marks would look like the ends of one long cell.
+// in its cells as they are, and then two of them would look like the ends of one long cell.
 fn read_rows(text: Str) -> List<Row> {
   if text.has('\t') {
-    for quotes in [csv.QuoteMode.allow_bare, :off] {
-      split = split_rows(text, '\t', quotes) catch _ { continue }
-      if not split.has_joined_cells and is_grid(split.rows) { return split.rows }
-    }
+    found = read_with_dittos(text) else read_grid(text, :allow_bare) else read_grid(text, :off)
+    if found is some(rows) { return rows }
   }
 
   split_rows(text, csv.guess_separator(text), :allow_bare).rows
 }
 
-// A CSV file whose lines are padded with tabs isn't one.
-fn is_grid(rows: [Row]) -> Bool {
+// It's none unless this is a table of tabs that has a ditto mark.
+fn read_with_dittos(text: Str) -> List<Row>? {
+  split = split_rows(try dittos.escape(text), '\t', :allow_bare)
+  if not has_tabbed_names(split.rows) and csv.guess_separator(text) != '\t' { return none }
+
+  // If its lines are a grid as they stand, no quotes join two of them, or two of their cells.
+  lines = read_grid(text, :off) else return split.rows
+  if split.has_joined_cells or lines.size != split.rows.size { lines } else { split.rows }
+}
+
+fn read_grid(text: Str, quotes: csv.QuoteMode) -> List<Row>? {
+  split = split_rows(text, '\t', quotes) catch _ { return none }
+  if split.has_joined_cells or not has_tabbed_names(split.rows) { return none }
+  if split.rows.all(row => row.cells.size == split.rows[0].cells.size) { split.rows } else { none }
+}
+
+// A CSV file whose lines are padded with tabs hasn't.
+fn has_tabbed_names(rows: [Row]) -> Bool {
   names = (rows.first() else return false).cells
   names[1..].any(name => not name.is_empty())
     and not names.any(name => name.ends_with(",") or name.ends_with(";"))
-    and rows.all(row => row.cells.size == names.size)
 }
 
+// A cell that has a tab in it may be what lay between two stray quotes.
 data Split { rows: List<Row> = [], has_joined_cells: Bool = false }
 
 // A line with nothing in any cell isn't a row.
@@ -117,16 +132,13 @@ fn split_rows(text: Str, separator: csv.Separator, quotes: csv.QuoteMode) -> Spl
   repaired = csv.repair(text, separator, leniency)
   var reader = csv.reader(repaired, separator), split = Split {}
   while reader.next() {
-    if reader.row.any(cell => looks_joined(cell)) { split.has_joined_cells = true }
+    if reader.row.any(cell => cell.has('\t')) { split.has_joined_cells = true }
     row = Row { line: reader.line, cells: reader.row.map(cell => Text(unicode.trim(cell))) }
     if row.has_cells_past(0) { split.rows.push(row) }
   }
 
   split
 }
-
-// Whether it's likely to be what lay between two stray quotes.
-fn looks_joined(cell: Str) -> Bool { cell.has('\t') or cell.has('\n') and cell.is_blank() }
 
 // A position with neither a name nor any cells isn't a column.
 fn positions_in_use(rows: [Row], width: Size) -> List<Int> {

@@ -171,3 +171,40 @@ test "a copy with a ditto mark is read back as it was, whatever its other cells 
   expect cells_of(text)
     == List.filled_by(width, at => rows.map(row => Text(row.get(at)?.cell else "")))
 }
+
+test "a quoted cell may start or end with a line break or a tab, beside ditto marks or not" {
+  (note, crew) = (each("\nOak", "Oak\n", "\tOak", "Oak\t"), each("Blue", "\""))
+  expect cells_of("Ward\tNote\tCrew\nA\t\"{note}\"\t{crew}\nB\tElm\t{crew}")
+    == [["A", "B"], ["Oak", "Elm"], [crew, crew]]
+}
+
+test "a ditto mark doesn't close a cell that starts with a quote" {
+  text = "Ward\tNote\t\"Street\ntrees\"\nA\t\"Big oak\t1\nB\t\"\t2"
+  expect cells_of(text) == [["A", "B"], ["\"Big oak", "\""], ["1", "2"]]
+  expect cells_of("Ward\t\"Crew\n\"\tBlue\nB\t\"") == [["\"", "B"], ["Blue", "\""]]
+}
+
+test "text with a lone quote that can be read in two ways is read as README.md says" {
+  expect cells_of("A\tB\tC\nx\t\"\ny\n\"\t5") == [["x", "y", "\""], ["\"", "", "5"], ["", "", ""]]
+  expect cells_of("A\tB\tC\nx\t\"\n12\"\t5") == [["x"], ["12"], ["5"]]
+}
+
+test "ditto marks don't hide an extra cell, and don't need a second heading" {
+  expect read_table("Ward\t\"Crew\nname\"\nA\t\"\t7\nB\t\"") fails :extra_cells(3)
+  expect read_table("Ward\t\t\nA\t\"\t1\nB\t\"\t2").row_count == 2
+}
+
+test "a byte-order mark doesn't hide the quote of a wrapped heading" {
+  expect read_table("\u{feff}\"Ward\nname\"\tCrew\nA\t\"\nB\t\"").names() == ["Ward name", "Crew"]
+}
+
+test "a CSV file's quote isn't a ditto mark, though the file has a tab" {
+  expect cells_of("Ward,Note\nA,\"Old\toak\n\"\nB,Elm") == [["A", "B"], ["Old\toak", "Elm"]]
+}
+
+type Piece = Int where 0 <= it <= 5
+
+test "no run of quotes, tabs and line breaks makes it panic" (pieces: List<Piece>) {
+  text = pieces.map(at => ["\"", "\t", "\n", "\r", " ", "é"][at]).join("")
+  _ = read_table("A\tB\n{text}") catch _ { return }
+}
