@@ -96,3 +96,57 @@ test "a block that's mended by hand is still compared with last month's" {
   tab.type("Show", "Requests")
   expect tab.count(css(".is-selected .notice")) == 0
 }
+
+fn months(count: Int) -> Text {
+  "Month,Requests{List.filled_by(count, at => "\n2026-{(at + 1).zero_pad(2)},100").join("")}"
+}
+
+// A headline that had these words over 1,100, and now shows 1,200.
+fn open_outdated(title: Str, caption: Str) -> BrowserTab {
+  tab = open_tab("/")
+  tab.click("Paste a table")
+  tab.paste("Table text", months(11))
+  tab.click("Start a new page")
+  tab.click("Confirm all and build the page")
+  tab.click("Headline: Requests")
+  tab.type("Block title", title)
+  tab.type("Caption", caption)
+  update(tab, months(12))
+  tab.click("Headline: {title}")
+  tab
+}
+
+fn named_parts(tab: BrowserTab) -> List<Str> {
+  notices = tab.texts(css(".notice li")).join(" ")
+  ["title", "caption"].filter(part => notices.contains(part))
+}
+
+test "a new title leaves the flag on a caption, through a reload and another paste" {
+  tab = open_outdated("Requests to November", "Residents have made 1,100 requests this year.")
+  expect tab.texts(css(".pb-number"))[0] == "1,200" and named_parts(tab) == ["title", "caption"]
+  tab.type("Block title", "Requests to December")
+  expect named_parts(tab) == ["caption"]
+  tab.reload()
+  expect named_parts(tab) == ["caption"]
+  update(tab, months(12))
+  expect named_parts(tab) == ["caption"]
+  tab.click("Export")
+  expect tab.downloads().is_empty()
+  tab.click("Close")
+
+  tab.click("Headline: Requests to December")
+  tab.type("Caption", "Residents have made 1,200 requests this year.")
+  expect tab.count(css(".notice")) == 0
+  tab.click("Export")
+  expect tab.downloads().size == 1
+}
+
+test "a new caption leaves the flag on a title, until it looks right" {
+  tab = open_outdated("1,100 requests", "To November.")
+  tab.type("Caption", "To December.")
+  expect named_parts(tab) == ["title"]
+  tab.click("1,100 requests looks right")
+  expect tab.count(css(".notice")) == 0
+  tab.click("Undo")
+  expect named_parts(tab) == ["title"]
+}
