@@ -1,3 +1,4 @@
+import json
 import time
 import ../rules/periods { Period }
 import ../rules/questions {
@@ -217,29 +218,42 @@ test "a caption that was written for a flagged figure is to be checked when that
     == :to_check(["The figures have changed since you wrote its caption. Is that still true?"])
 }
 
-type Move = paste(Trees) | write_caption | approve
+type Own = title | caption
+type Move = paste(Trees) | write(Own) | empty(Own) | approve | reopen
 
-test "a caption is ready only under the figure that it was written or approved for" (
+fn Desk.write(edit self, own: Own, text: Text) {
+  if own == :title { @draft.blocks[0].title = text } else { @draft.blocks[0].caption = text }
+}
+
+test "a title or a caption is ready only under the figure that it was written or approved for" (
   moves: List<Move>,
+  starts_with: List<Own>,
 ) {
-  var desk = Desk(), captioned: Trees? = none
-  for at, move in moves {
+  var desk = Desk(), written_for = Map<Own, Trees>()
+  for at, move in starts_with.map(own => Move.write(own)) + moves {
     match move {
       :paste(trees) => desk.paste(trees)
-      :write_caption if desk.status() is not :broken(_) => {
-        desk.draft.blocks[0].caption = "Caption {at}"
-        captioned = desk.trees
+      :write(own) if desk.status() is not :broken(_) => {
+        desk.write(own, "Words {at}")
+        written_for[own] = desk.trees
+      }
+      :empty(own) => {
+        desk.write(own, " ".repeat(at % 2))
+        written_for.swap_remove(own)
       }
       :approve if desk.status() is :to_check(_) => {
-        desk.draft.blocks[0].baseline = none
-        captioned = captioned.map(_ => desk.trees)
+        desk.draft.blocks[0].clear_flags()
+        for _, edit trees in written_for { trees = desk.trees }
       }
+      :reopen => desk.draft = json.decode<Draft>(json.encode(desk.draft))
       else => {}
     }
 
     if desk.status() is :broken(_) { continue }
-    is_asked = desk.status() is :to_check(notices) and notices.any(it => it.contains("caption"))
-    expect is_asked == (captioned is some(trees) and trees != desk.trees)
+    for own in Own.all {
+      is_asked = desk.status() is :to_check(notices) and notices.any(it => it.contains(own.name))
+      expect is_asked == (written_for.get(own) is some(trees) and trees != desk.trees)
+    }
   }
 }
 
