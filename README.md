@@ -137,6 +137,14 @@ over. A period moves with the new table. If its column vanishes, the block is br
 reassigned, and keeps its period. A trend isn't flagged for points that the move alone dropped or
 changed, and a changed comparison counts as changed figures under the editor's title or caption.
 
+### Her own title and caption
+
+When a block's figures change under the editor's own title or caption, its flag names each one that she
+hasn't changed since. It stays until she has changed or emptied each, pressed “Looks right”, or changed
+what the block shows. It outlasts a reload, a saved draft and another paste, unless that brings back the
+very figures that the words were written for. Words that she changes while the block is broken count as
+changed. A block that was flagged in an old draft is still flagged.
+
 ### Three settings under Columns
 
 The builder's guesses miss a line called “Citywide”, a ward's population on rows that each have an id,

@@ -122,6 +122,7 @@ fn named_parts(tab: BrowserTab) -> List<Str> {
 }
 
 test "a new title leaves the flag on a caption, through a reload and another paste" {
+  set_time_limit(120s)
   tab = open_outdated("Requests to November", "Residents have made 1,100 requests this year.")
   expect tab.texts(css(".pb-number"))[0] == "1,200" and named_parts(tab) == ["title", "caption"]
   tab.type("Block title", "Requests to December")

@@ -1,5 +1,5 @@
 import html
-import ../rules/drafts { Baseline }
+import ../rules/drafts { Baseline, Words }
 import ../samples { dataset_of, wards }
 
 fn starter_page() -> Draft {
@@ -31,7 +31,15 @@ test "a page that needs attention isn't exported" {
   expect export_page(dataset_of(wards.replace("Population", "Heads")), starter_page()) is none
 
   var shrunk = starter_page()
-  shrunk.blocks[0].baseline = Baseline { words: "", used: 7, faults: 0, figures: [] }
+  blank = Words { text: "" }
+  shrunk.blocks[0].baseline = Baseline {
+    title: blank,
+    caption: blank,
+    used: 7,
+    faults: 0,
+    figures: [],
+  }
+
   expect export_page(dataset, shrunk) is none
 }
 

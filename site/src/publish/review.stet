@@ -1,6 +1,6 @@
 // Finds the blocks that need the editor's attention, by comparing each with how it stood before the
 // table was replaced.
-import ../rules/drafts { Baseline, Block, Draft, PastFigure }
+import ../rules/drafts { Baseline, Block, Draft, PastFigure, Words }
 import ../rules/updates
 import ../table/datasets
 import ../table/tables { Table }
@@ -28,6 +28,14 @@ pub fn status_of(block: Block, outcome: Outcome) -> Status {
     }
   }
 
+  // Her title and her caption are each asked about, whatever she has done with the other.
+  claim if outcome is :shown(report) and block.baseline is some(before) {
+    if is_outdated(block.title, before.title, before, figures_of(report))
+        or is_outdated(block.caption, before.caption, before, figures_of(report)) {
+      result is :to_check(_)
+    }
+  }
+
   match outcome {
     :broken(problem) => :broken(problem)
     :shown(report) => {
@@ -52,14 +60,19 @@ pub fn move_to(take draft: Draft, before: Table, after: Table) -> Draft {
     now = baseline_of(block, report)
     if block.baseline is none or status_of(block, outcome) == :ready {
       block.baseline = now
-    } else if edit block.baseline is some(kept) and kept.words != now.words {
-      kept.words = now.words
-      kept.figures_for_words = now.figures
+    } else if edit block.baseline is some(kept) {
+      note_words(edit kept.title, now.title.text, now.figures)
+      note_words(edit kept.caption, now.caption.text, now.figures)
     }
   }
 
   updates.carry_over(edit draft, before, after)
   draft
+}
+
+// Words that she has changed since they were noted are about the figures that are being replaced.
+fn note_words(edit noted: Words, text: Str, figures: [PastFigure]) {
+  if noted.text != text { noted = Words { text, figures: figures.list() } }
 }
 
 // Each value of its filter that this table has, or that an earlier one had, is among its past
@@ -88,8 +101,8 @@ fn filter_notices(block: Block, report: Report) -> List<Text> {
   ["The filter's {names} {verb} no longer in the table. {subject} may have been respelled."]
 }
 
-fn baseline_of(block: Block, report: Report) -> Baseline {
-  figures: List<PastFigure> = match report.body {
+fn figures_of(report: Report) -> List<PastFigure> {
+  match report.body {
     :dictionary(_) => []
     :chart(_, series) => List.filled_by(series.points.size, at => PastFigure {
       label: series.points[at].label,
@@ -98,12 +111,15 @@ fn baseline_of(block: Block, report: Report) -> Baseline {
       earlier: report.changes?.all[at].earlier?.millionths(),
     })
   }
+}
 
+fn baseline_of(block: Block, report: Report) -> Baseline {
   Baseline {
-    words: "{block.title}\n{block.caption}",
+    title: Words { text: block.title },
+    caption: Words { text: block.caption },
     used: report.used,
     faults: report.omitted.sum(it => if it.omission.is_fault() { it.numbers.size } else { 0 }),
-    figures,
+    figures: figures_of(report),
     last_date: report.points().last()?.last_date,
     tails: report.tails,
   }
@@ -131,13 +147,26 @@ fn notices_for(block: Block, before: Baseline, report: Report) -> List<Text> {
     :dictionary => []
   })
 
-  described = before.figures_for_words else before.figures
-  if now.figures != described and now.words == before.words and not now.words.is_blank() {
-    part = if block.caption.is_blank() { "title" } else { "caption" }
-    notices.push("The figures have changed since you wrote its {part}. Is that still true?")
+  notices.append(words_notices(block, before, now.figures))
+  notices
+}
+
+fn words_notices(block: Block, before: Baseline, figures: [PastFigure]) -> List<Text> {
+  is_title_outdated = is_outdated(block.title, before.title, before, figures)
+  is_caption_outdated = is_outdated(block.caption, before.caption, before, figures)
+  (parts, question) = match (is_title_outdated, is_caption_outdated) {
+    (false, false) => return []
+    (true, false) => ("title", "Is that")
+    (false, true) => ("caption", "Is that")
+    (true, true) => ("title and caption", "Are those")
   }
 
-  notices
+  ["The figures have changed since you wrote its {parts}. {question} still true?"]
+}
+
+// Whether she has left a title or a caption as it was written for other figures.
+fn is_outdated(text: Str, noted: Words, before: Baseline, figures: [PastFigure]) -> Bool {
+  text == noted.text and not text.is_blank() and figures != (noted.figures else before.figures)
 }
 
 fn headline_notices(before: [PastFigure], now: [PastFigure]) -> List<Text> {

@@ -51,16 +51,29 @@ pub data Tail { label: Text, month: Int, size: i128? }
 // a tail for each month that it has rows from, in order of time.
 pub data Tails { first_month: Int, all: List<Tail> }
 
+// The editor's title or her caption, and the figures that it was written for, if those came later
+// than its baseline's.
+pub data Words { text: Text, figures: List<PastFigure>? = none }
+
 // How a block stood before a new table was pasted.
 pub data Baseline {
-  // The editor's title and caption.
-  words: Text,
-  // The figures that they were written for, if those came later than `figures`.
-  figures_for_words: List<PastFigure>? = none,
+  title: Words,
+  caption: Words,
   used: Int,
   faults: Int,
   figures: List<PastFigure>,
   // The date that its last figure went up to.
+  last_date: Moment? = none,
+  tails: Tails? = none,
+}
+
+// A baseline as it was saved when its `words` were a line of title, and then the caption.
+data BaselineV1 {
+  words: Text,
+  figures_for_words: List<PastFigure>? = none,
+  used: Int,
+  faults: Int,
+  figures: List<PastFigure>,
   last_date: Moment? = none,
   tails: Tails? = none,
 }
@@ -101,7 +114,25 @@ pub Content is Json
 pub PastFigure is Json
 pub Tail is Json
 pub Tails is Json
-pub Baseline is Json
+pub Words is Json
+pub BaselineV1 is Json
+
+pub Baseline is Json {
+  version = 2
+  fn upgrade(take old: BaselineV1) -> Baseline {
+    (title, caption) = old.words.cut('\n')
+    Baseline {
+      title: Words { text: title, figures: old.figures_for_words },
+      caption: Words { text: caption else "", figures: old.figures_for_words },
+      used: old.used,
+      faults: old.faults,
+      figures: old.figures,
+      last_date: old.last_date,
+      tails: old.tails,
+    }
+  }
+}
+
 pub Block is Json
 pub Draft is Json
 
