@@ -66,3 +66,39 @@ test "a rate is combined one date at a time only while its table has a time" {
   dataset = dataset_with_roles(text, [("Collection day", day)])
   expect entry_for(dataset, dataset.fields[4]).usage.ends_with(ending)
 }
+
+const may_be_added = "May be added within one date, or averaged. Never add it across dates."
+const same_thing = "Rows of one date may be the same thing, so don't add Population over them."
+
+fn advice_on(name: Str, text: Str, given: [(Str, Role)] = []) -> Text {
+  dataset = dataset_with_roles(text, given)
+  entry_for(dataset, dataset.field(name) else panic("the table has that column")).usage
+}
+
+test "a snapshot names a time that the builder has noticed" {
+  text = """
+    Year,Term,School,Enrollment
+    2026,Spring,Elm,300
+    2026,Fall,Elm,310
+    2026,Spring,Oak,500
+    2026,Fall,Oak,520
+    """
+  expect advice_on("Enrollment", text)
+    == "Never add it across dates. Never add Enrollment across Term."
+}
+
+test "a snapshot whose rows may be the same thing isn't said to be addable" {
+  (north, south) = ("2026-01,North,1,1000", "2026-01,South,3,4000")
+  text = "Month,Ward,Cases,Population\n{north}\n{south}"
+  expect advice_on("Population", text) == may_be_added
+  expect advice_on("Population", "{text}\n2026-01,North,2,1000\n2026-01,South,4,4000")
+    == "Never add it across dates. {same_thing}"
+}
+
+test "a snapshot names every category that it's repeated for" {
+  lines = ["North,1000", "South,4000"].flat_map(
+    ward => ["Theft,Day", "Theft,Night", "Fraud,Day", "Fraud,Night"].map(it => "\n{ward},{it}")
+  )
+  expect advice_on("Population", "Ward,Population,Offense,Shift{lines.join("")}")
+    == "Repeated for each Offense and Shift. Never add it across those, or across dates."
+}
