@@ -60,6 +60,21 @@ A difference in a count, a snapshot or a rate doesn't tell rows apart. A block t
 pair is refused, with the numbers of two such rows. Rows that the block omits don't matter, whether
 they're filtered out, outside its period, from an earlier date or outside a ranking's places.
 
+### A dictionary's advice on a snapshot
+
+It names each column that the snapshot mustn't be added across, whether the builder noticed that or was
+told:
+
+- every category that it's repeated for, every Category that's a time, and every column that the editor has
+  called a time,
+- the Date columns, if there are several and one is divided, as Year is by Month, and
+- a time that's noticed in a column of another kind, unless the snapshot can be added within a date.
+
+If two rows of one date aren't plainly different things, or agree in all that the snapshot is a level of,
+the advice warns that rows may be the same thing. Total lines and rows with no value don't count. It doesn't
+then say that the snapshot may be added, and nor does it if the table has times but no column gives a whole
+date. A rate that's made from a snapshot has the same cautions.
+
 ### Ditto marks
 
 In a table of tabs, a quote that's alone between tabs or line ends is a ditto mark, and loses no row. It's
@@ -289,7 +304,8 @@ It's also proved that no table is read with over 3,000,000 cells.
 Anything that isn't called proved above is only tested. Headlines, rankings and trends, with their filters,
 periods and comparisons, are checked against a plain model, from the pasted text to the points and the omitted
 rows, on generated tables full of gaps, some of which end in an unlabeled sum. The refusals for two rows and
-the search for copied snapshots have models too. Generated cases also try the spellings of dates and times, awkward cells, mixed currencies,
+the search for copied snapshots have models too, and a dictionary's advice is checked against the builder's
+own refusals. Generated cases also try the spellings of dates and times, awkward cells, mixed currencies,
 subtotals, what next month's table may change, a filter's values that come and go, and revisions to a
 trend whose period has moved. The scripts in test/ take the longest and the widest tables, and those with
 the most cells, through the built page.

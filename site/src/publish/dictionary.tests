@@ -27,7 +27,9 @@ test "a rate's entry says how to combine it" {
 
 test "a repeated row doesn't take away a rate's formula" {
   entries = entries_of("Ward,Fires,Residents,Fire rate\nNorth,5,50,10%\nNorth,5,50,10%")
-  expect entries[3].usage.ends_with("Combine it as Fires ÷ Residents (a percentage).")
+  expect entries[3].usage
+    == "Never add or average it. Combine it as Fires ÷ Residents (a percentage). "
+      + "Rows of one date may be the same thing, so don't add Residents over them."
 }
 
 test "blank and unreadable cells are counted apart" {
@@ -59,7 +61,10 @@ test "a snapshot names the times that it mustn't be added across" {
 }
 
 test "a rate is combined one date at a time only while its table has a time" {
-  (is_time, ending) = each((true, "one date at a time."), (false, "(a percentage)."))
+  (is_time, ending) = each(
+    (true, "one date at a time. Never add Households across Collection day."),
+    (false, "(a percentage)."),
+  )
   text =
     "Route,Collection day,Missed,Households,Missed rate\nR1,Monday,5,50,10%\nR2,Friday,4,20,20%"
   day = Role { kind: :category, is_time: if is_time { none } else { false } }
@@ -101,4 +106,22 @@ test "a snapshot names every category that it's repeated for" {
   )
   expect advice_on("Population", "Ward,Population,Offense,Shift{lines.join("")}")
     == "Repeated for each Offense and Shift. Never add it across those, or across dates."
+}
+
+test "a total line, or a row with no value or no date, is never the same thing as another" {
+  ending = each("2026-01,North,", "2026-01,Total,5\n2026-01,Total,5", ",East,1\n,East,1")
+  text = "Month,Ward,Population\n2026-01,North,1\n2026-01,South,4\n2026-02,North,2\n{ending}"
+  expect advice_on("Population", text, [("Month", Role { kind: :date })]) == may_be_added
+}
+
+test "rows of one time may be the same thing, though no column gives its whole date" {
+  text = "Year,Term,Ward,Population\n2026,Spring,North,1\n2026,Fall,North,2\n2026,Fall,North,3"
+  term = Role { kind: each(roles.Kind.category, :date) }
+  expect advice_on("Population", text, [("Term", term)])
+    .starts_with("Never add it across dates. {same_thing} Never add Population across ")
+}
+
+test "a fact about each thing isn't named, if the builder adds across it" {
+  text = "Month,Ward,Founded,Population\n2026-03,North,1998-05-04,1\n2026-03,South,2011-09-12,4"
+  expect advice_on("Population", text, [("Founded", Role { kind: :other })]) == may_be_added
 }

@@ -4,6 +4,7 @@ import ./amounts { Amount }
 import ./dates { Grain }
 import ./doubles
 import ./guesses
+import ./overlaps
 import ./repeats
 import ./roles { Role }
 import ./tables { Column, Table }
@@ -80,6 +81,8 @@ pub type Dataset {
   // The ways of dating the rows under which the whole table is known to have no doubles. It saves
   // searching each block's rows again after every edit.
   pub readonly free_of_doubles: List<Size?>,
+  // The snapshots that have two rows of one date which may be the same thing.
+  pub readonly overlapping: Set<Text>,
 }
   claim every date in @free_of_doubles {
     every a in 0..@row_count {
@@ -146,10 +149,12 @@ pub fn read_dataset(table: Table, roles: Map<Text, Role>, year_start: time.Month
   }
 
   rows = List.filled_by(table.row_count, row => row)
-  free_of_doubles =
-    dates_for_snapshots(fields).filter(date => doubles.find_double(fields, date, rows) is none)
+  datings = dates_for_snapshots(fields)
+  free_of_doubles = datings.filter(date => doubles.find_double(fields, date, rows) is none)
+  overlapping =
+    overlaps.find_overlapping(fields, table.row_count, total_lines, datings, free_of_doubles)
   absent = roles.filter((name, _) => not fields.any(field => field.name == name))
-  Dataset { row_count: table.row_count, fields, total_lines, year_start, absent, free_of_doubles }
+  Dataset { row_count: table.row_count, fields, total_lines, year_start, absent, free_of_doubles, overlapping }
 }
 
 // It has the column's cells, and all that the editor has said of them but their unit.
