@@ -93,14 +93,19 @@ export async function withTab(seconds, use) {
       }
     }
 
-    async function load() {
+    async function visit(url) {
       const loaded = new Promise((resolve) => (onLoad = resolve));
-      await send("Page.navigate", { url: `http://127.0.0.1:${server.address().port}/` }, sessionId);
+      await send("Page.navigate", { url }, sessionId);
       await loaded;
     }
 
-    await load();
-    return use({ until, reload: load, downloads: profile });
+    const reload = () => visit(`http://127.0.0.1:${server.address().port}/`);
+    const show = (html) => visit(`data:text/html;charset=utf-8,${encodeURIComponent(html)}`);
+    const screen = { height: 900, deviceScaleFactor: 1, mobile: false };
+    const resize = (width) => send("Emulation.setDeviceMetricsOverride", { ...screen, width }, sessionId);
+
+    await reload();
+    return use({ until, reload, show, resize, downloads: profile });
   }
 
   try {
