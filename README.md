@@ -308,7 +308,7 @@ the search for copied snapshots have models too, and a dictionary's advice is ch
 own refusals. Generated cases also try the spellings of dates and times, awkward cells, mixed currencies,
 subtotals, what next month's table may change, a filter's values that come and go, and revisions to a
 trend whose period has moved. The scripts in test/ take the longest and the widest tables, and those with
-the most cells, through the built page.
+the most cells, through the built page, and measure numbers of every length in it and in the exported file.
 
 ## Choices where the brief was silent
 
@@ -366,6 +366,10 @@ the most cells, through the built page.
 - A column's currency is its commonest sign ($, €, £ or ¥), or on a tie the first of those to appear.
   A cell with another sign is unreadable, and one with no sign is taken to be in that currency. The
   editor can give such a column a word as its unit, but not another sign.
+- A headline's number stays whole on one line, at any width from 320 pixels. It's made smaller only if it
+  would be about as wide as its block, and a unit that's a word may go on the next line. A ranking's numbers
+  are fitted in the same way. One in a sentence, or under “Show the figures”, is still split if it's wider
+  than a whole line.
 - A table can have 3 MB, 100 columns and 3,000,000 cells, which is its rows times its columns, since a
   short line is filled out with blanks. At that size, one of 110,000 rows took about six seconds to
   paste and open, and one of 50 categories and 49 snapshots about twelve. The most rows, 1.5 million,

@@ -48,18 +48,24 @@
 .pb-change { font-size: 14px; line-height: 1.35 }
 .pb-amount { font-weight: 650; font-variant-numeric: tabular-nums; text-align: right; white-space: nowrap }
 
+/* A number stays on one line, and shrinks if it must to fit its --room. --digit is a digit's width in
+   ems. A browser that can't measure that allows for a wide font. */
+.pb-fitted { --digit: .7; font-size: min(1em, 2 * var(--room) / var(--half-digits) / var(--digit)); white-space: nowrap; text-rendering: geometricPrecision }
+@supports (opacity: calc(1ch / 1em)) { .pb-fitted { --digit: calc(1ch / 1em) } }
+
 /* Headlines */
 
 .pb-headline-place .pb-block { container-type: inline-size; border-top: 3px solid var(--accent) }
 .published .pb-headline-place .pb-block h2 { font: 650 16px/1.3 system-ui, sans-serif }
-.published .pb-number { margin-top: 6px; color: var(--soft-ink) }
-.published .pb-number b { color: var(--accent); font: 700 clamp(26px, 19cqw, 50px)/1.1 var(--serif); letter-spacing: -.02em }
+.published .pb-number { --room: 100cqw; margin-top: 6px; color: var(--soft-ink) }
+.published .pb-number b { color: var(--accent); font: 700 clamp(26px, 19cqw, 50px)/1.1 var(--serif) }
+.pb-number .pb-fitted { letter-spacing: -.02em }
 .published .pb-headline-place .pb-change { margin-top: 4px }
 .published .pb-headline-place .pb-caption { font-size: 15px }
 
 /* Rankings */
 
-.published .pb-bars { display: grid; grid-template-columns: fit-content(36%) 1fr auto; gap: 8px 14px; margin-top: 16px; font-size: 15px }
+.published .pb-bars { --room: calc(100cqw - 44px); display: grid; grid-template-columns: fit-content(36%) 1fr auto; gap: 8px 14px; margin-top: 16px; font-size: 15px }
 .published .pb-bars li { display: grid; grid-column: 1 / -1; grid-template-columns: subgrid; align-items: center }
 .pb-bars .pb-change { grid-column: 2 / -1; margin: 2px 0 4px; color: var(--soft-ink); font-size: 13px }
 .pb-bars svg { display: block; width: 100%; height: 22px }
@@ -70,10 +76,10 @@
 .pb-ring { display: grid; width: 200px; place-items: center }
 .pb-ring > * { grid-area: 1 / 1 }
 .pb-ring svg { width: 100%; height: auto; rotate: -90deg }
-.published .pb-ring p { max-width: 124px; color: var(--soft-ink); font-size: 13px; text-align: center }
+.published .pb-ring p { --room: 124px; max-width: var(--room); color: var(--soft-ink); font-size: 13px; text-align: center }
 .published .pb-ring b { display: block; color: var(--ink); font: 700 20px/1.2 var(--serif) }
 .pb-slice { fill: none; stroke: var(--hue); stroke-width: 17 }
-.published .pb-shares ol { flex: 1 1 240px; font-size: 15px }
+.published .pb-shares ol { --room: calc(100cqw - 110px); flex: 1 1 240px; font-size: 15px }
 .published .pb-shares li { display: grid; grid-template-columns: auto 1fr auto 3.6em; gap: 10px; align-items: center; padding: 5px 0 }
 .published .pb-shares li + li { border-top: 1px solid var(--rule) }
 .pb-swatch { width: 12px; height: 12px; border-radius: 3px; background: var(--hue) }
@@ -109,7 +115,7 @@
 .published .pb-values summary { width: fit-content; color: var(--accent); font-size: 13px; cursor: pointer }
 .published .pb-values summary::after { content: none }
 .published .pb-values ol { margin-top: 8px; columns: 150px; column-gap: 28px; font-size: 13px }
-.published .pb-values li { display: flex; justify-content: space-between; padding: 2px 0; border-bottom: 1px solid var(--rule); break-inside: avoid }
+.published .pb-values li { display: flex; flex-wrap: wrap; justify-content: space-between; padding: 2px 0; border-bottom: 1px solid var(--rule); break-inside: avoid }
 
 /* Dictionaries */
 
@@ -117,6 +123,7 @@
 .published .pb-dictionary :is(th, td) { padding: 10px 18px 10px 0; border-bottom: 1px solid var(--rule); text-align: left; vertical-align: top }
 .published .pb-dictionary thead th { padding-block: 6px; color: var(--soft-ink); font-size: 12px; font-weight: 600 }
 .published .pb-dictionary :is(th:first-child, td:last-child) { width: 24% }
+.pb-dictionary tr:has(.count, .snapshot, .rate) .pb-range { overflow-wrap: break-word }
 .published :is(.pb-usage, .pb-gaps) { color: var(--soft-ink); font-size: 13px }
 .pb-kind { padding: 1px 8px; border-radius: 9px; background: #eceae3; color: #4c5558; font-size: 12px; font-weight: 600 }
 .pb-kind.date { background: #e4e9f7; color: #33477a }

@@ -62,6 +62,8 @@ await withTab(120, async (tab) => {
   await click(tab, "Ranking: Spend 1 by department");
   await editor.select(tab, "Show", "Spend 14");
   await click(tab, "Shares of the whole");
+  await click(tab, "Add a ranking");
+  await editor.select(tab, "Show", "Rate");
   for (let count = 3; count < 18; count++) await click(tab, "Add a headline");
 
   const numbers = await texts(tab, ".pb-number, .pb-ring b");

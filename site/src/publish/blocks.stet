@@ -4,6 +4,7 @@ import markup
 import ../rules/drafts { Block, Draft }
 import ./changes { Changes }
 import ./dictionary { Entry }
+import ./numbers
 import ./ranking_chart
 import ./reports { Drawing, Report }
 import ./series { Series, gap_footnote }
@@ -75,7 +76,8 @@ fn draw_chart(drawing: Drawing, series: Series, changes: Changes?, title: Str) -
 fn draw_number(headline: Series, changes: Changes?) -> Html {
   dates = if changes?.dates is some(it) { " for {it}" } else { "" }
   change = paragraphs("pb-change", "{changes?.all[0].text else ""}{dates}")
-  "<p class='pb-number'><b>{headline.text(headline.points[0])}</b> {headline.style.unit}</p>{change}"
+  number = numbers.draw_fitted(headline.text(headline.points[0]))
+  "<p class='pb-number'><b>{number}</b> {headline.style.unit}</p>{change}"
 }
 
 // A screen reader can't read a trend's picture, and nor can anyone who wants the exact figures.

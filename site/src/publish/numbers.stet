@@ -1,5 +1,6 @@
 // Writes exact values as people read them. This is the only place where a figure is rounded.
 import big { Integer }
+import markup
 import ../rules/figures { Fraction }
 import ../table/amounts
 import ../table/roles { Role }
@@ -91,4 +92,18 @@ fn product(a: i128, b: i128) -> Integer { Integer.from_i128(a).mul(Integer.from_
 
 fn round(top: Integer, bottom: Integer) -> i128 {
   top.div_rounded(bottom, :half_up)?.to_i128() else panic("a table's figures aren't that far apart")
+}
+
+// A number that published.css makes smaller, if that's the only way to keep it on one line.
+pub fn draw_fitted(number: Str) -> Html {
+  width = number.char_list().sum(half_digits_for)
+  "<span class='pb-fitted' style='--half-digits: {width}'>{number}</span>"
+}
+
+// About the most room that a character takes in any font, in halves of a digit's width.
+table half_digits_for(char: Char) -> Int {
+  ',' or '.' => 1
+  '0'..='9'  => 2
+  '%'        => 4
+  else       => 3
 }

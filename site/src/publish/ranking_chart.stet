@@ -26,7 +26,7 @@ fn draw_bar(ranking: Series, point: Point, change: Change?, left: F64, width: F6
   """
     <li class="{completeness}"><span class="pb-label">{point.label}</span>
     <svg aria-hidden="true"><rect class="pb-bar" x="{left.to_fixed(2)}%" width="{width.to_fixed(2)}%" height="100%" rx="2"/></svg>
-    <span class="pb-amount">{ranking.text(point)}</span>{note}</li>
+    <span class="pb-amount">{numbers.draw_fitted(ranking.text(point))}</span>{note}</li>
     """
 }
 
@@ -38,13 +38,13 @@ pub fn draw_shares(ranking: Series) -> Html {
     slices.push(draw_slice(at, start, length))
     legend.push("""
       <li><span class="pb-swatch pb-hue-{at}"></span><span class="pb-label">{point.label}</span>
-      <span class="pb-amount">{ranking.text(point)}</span>
+      <span class="pb-amount">{numbers.draw_fitted(ranking.text(point))}</span>
       <span class="pb-share">{Style { places: 1, suffix: "%" }.write(share)}</span></li>
       """)
     start += length
   }
 
-  whole = ranking.style.write(series.sum_of(ranking.points))
+  whole = numbers.draw_fitted(ranking.style.write(series.sum_of(ranking.points)))
   """
     <div class="pb-shares">
     <div class="pb-ring"><svg viewBox="-50 -50 100 100" aria-hidden="true">{slices}</svg><p><b>{whole}</b> in all</p></div>
