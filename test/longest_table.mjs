@@ -96,3 +96,15 @@ await withTab(180, async (tab) => {
   await editor.click(tab, "Update this page");
   assert.match((await texts(tab, ".pickable:first-child .notice li")).at(-1), /“W499” is no longer in the table/);
 });
+
+// A spreadsheet's copy of nearly that size, with a wrapped heading, ditto marks and a sum at its end.
+const repairs = editor.listOf(270_000, (at) => [`Ward${at % 10}`, at % 3 ? '"' : "Co", below(10)]);
+const total = sum(repairs, (row) => row[2]);
+const copy = [["Ward", "Contractor", '"Repairs\ndone"'], ...repairs, ["", "", total]];
+
+await withTab(90, async (tab) => {
+  await editor.openFile(tab, copy.map((row) => row.join("\t")).join("\n"));
+  await editor.buildPage(tab);
+  assert.equal((await texts(tab, ".pb-number"))[0], commas(total));
+  assert.equal((await texts(tab, ".pb-tally"))[0], "Used 270,000 of 270,001 rows. Omitted 1 total line.");
+});
