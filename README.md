@@ -274,6 +274,10 @@ These hold for a snapshot by itself, and for one that's part of a rate.
 - **A block is flagged if its filter has a value that the old table had, and no row of the new one has.**
   That outlasts further updates and a reassignment, and applies to any block that isn't broken. A value
   that's respelled in only some rows doesn't raise this flag.
+- **A block is flagged if its title or its caption is the one that was noted for other figures,** and isn't
+  blank. That holds for each, whatever the editor has done with the other. Noting them when a table is pasted
+  or an old draft is opened, listing the figures to compare, and which of the two the flag names are only
+  tested.
 - **A block is flagged if it uses fewer rows than were noted for it.** Noting that number when a table is
   pasted is only tested. So are all the other flags, clearing any flag, and not raising one without cause.
 - **A page is exported just when it needs no attention:** it has blocks, none is broken or flagged, and no
@@ -301,14 +305,15 @@ It's also proved that no table is read with over 3,000,000 cells.
 
 ### What the tests do
 
-Anything that isn't called proved above is only tested. Headlines, rankings and trends, with their filters,
-periods and comparisons, are checked against a plain model, from the pasted text to the points and the omitted
-rows, on generated tables full of gaps, some of which end in an unlabeled sum. The refusals for two rows and
-the search for copied snapshots have models too, and a dictionary's advice is checked against the builder's
-own refusals. Generated cases also try the spellings of dates and times, awkward cells, mixed currencies,
-subtotals, what next month's table may change, a filter's values that come and go, and revisions to a
-trend whose period has moved. The scripts in test/ take the longest and the widest tables, and those with
-the most cells, through the built page, and measure numbers of every length in it and in the exported file.
+Anything that isn't called proved above is only tested. Headlines, rankings and trends, with their
+filters, periods and comparisons, are checked against a plain model, from the pasted text to the points
+and the omitted rows, on generated tables full of gaps, some of which end in an unlabeled sum. The
+refusals for two rows and the search for copied snapshots have models too, and a dictionary's advice is
+checked against the builder's own refusals. Generated cases also try the spellings of dates and times,
+awkward cells, ditto marks, mixed currencies, subtotals, what next month's table may change, edits to a
+title and a caption between pastes, a filter's values that come and go, and revisions to a trend whose
+period has moved. The scripts in test/ take the longest and the widest tables, and those with the most
+cells, through the built page, and measure numbers of every length in it and in the exported file.
 
 ## Choices where the brief was silent
 
@@ -381,7 +386,7 @@ the most cells, through the built page, and measure numbers of every length in i
 
 | In site/src | |
 |-|-|
-| table/ | Reads text into columns, numbers and dates, guesses each column's kind, finds rows that may be the same thing (doubles.stet), and moves and clears settings |
+| table/ | Reads text into columns, numbers and dates, guesses each column's kind, finds rows that may be the same thing (doubles.stet) and the snapshots that have such rows (overlaps.stet), and moves and clears settings |
 | rules/ | Decides what may be asked (plans.stet), and works out the answers (figures.stet). row_rules.stet says which rows they have to use. periods.stet gives a period's dates, and comparisons.stet finds the figures from a year earlier. sums.stet and losses.stet refuse what the settings rule out |
 | publish/ | Turns answers into words, charts and HTML, and reviews them against last month's |
 | editor/ | The state and the views. No other folder has either |

@@ -30,9 +30,10 @@ pub fn status_of(block: Block, outcome: Outcome) -> Status {
 
   // Her title and her caption are each asked about, whatever she has done with the other.
   claim if outcome is :shown(report) and block.baseline is some(before) {
-    if is_outdated(block.title, before.title, before, figures_of(report))
-        or is_outdated(block.caption, before.caption, before, figures_of(report)) {
-      result is :to_check(_)
+    every (text, noted) in [(block.title, before.title), (block.caption, before.caption)] {
+      if text == noted.text and not text.is_blank() {
+        figures_of(report) == (noted.figures else before.figures) or result is :to_check(_)
+      }
     }
   }
 

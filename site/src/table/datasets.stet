@@ -154,7 +154,15 @@ pub fn read_dataset(table: Table, roles: Map<Text, Role>, year_start: time.Month
   overlapping =
     overlaps.find_overlapping(fields, table.row_count, total_lines, datings, free_of_doubles)
   absent = roles.filter((name, _) => not fields.any(field => field.name == name))
-  Dataset { row_count: table.row_count, fields, total_lines, year_start, absent, free_of_doubles, overlapping }
+  Dataset {
+    row_count: table.row_count,
+    fields,
+    total_lines,
+    year_start,
+    absent,
+    free_of_doubles,
+    overlapping,
+  }
 }
 
 // It has the column's cells, and all that the editor has said of them but their unit.

@@ -15,9 +15,9 @@ pub fn find_overlapping(
   has_level = fields.any(it => it.role.kind == :snapshot and not it.role.level_of.is_empty())
   var found = Set<Text>()
   for date in dates.filter(it => has_level or not free.has(it)) {
-    rows = List.filled_by(row_count, row => row).filter(
-      row => not total_lines.has(row) and fields.any(field => has_snapshot(field, row))
-    )
+    rows = List
+      .filled_by(row_count, row => row)
+      .filter(row => not total_lines.has(row) and fields.any(field => has_snapshot(field, row)))
     for group in rows_to_compare(fields, date, rows) {
       // This search is the slow part, so the snapshots share it.
       pair = if free.has(date) { none } else { doubles.find_double(fields, date, group) }
@@ -60,7 +60,10 @@ fn time_of(field: Field, row: Int) -> Time? {
 fn overlaps(fields: [Field], date: Size?, snapshot: Field, rows: [Int], pair: (Int, Int)?) -> Bool {
   level_of = snapshot.role.level_of
   if pair is none and level_of.is_empty() { return false }
-  if pair is some((a, b)) and has_snapshot(snapshot, a) and has_snapshot(snapshot, b) { return true }
+  if pair is some((a, b)) and has_snapshot(snapshot, a) and has_snapshot(snapshot, b) {
+    return true
+  }
+
   own = rows.filter(row => has_snapshot(snapshot, row))
   doubles.find_same_thing(fields, date, level_of, own) is not none
     or pair is not none and doubles.find_double(fields, date, own) is not none
