@@ -50,16 +50,16 @@
 
 /* A number stays on one line, and shrinks if it must to fit its --room. --digit is a digit's width in
    ems. A browser that can't measure that allows for a wide font. */
-.pb-fitted { --digit: .7; font-size: min(1em, 2 * var(--room) / var(--half-digits) / var(--digit)); white-space: nowrap; text-rendering: geometricPrecision }
-@supports (opacity: calc(1ch / 1em)) { .pb-fitted { --digit: calc(1ch / 1em) } }
+.pb-fitted b { --digit: .7; font-weight: inherit; font-size: min(1em, 2 * var(--room) / var(--half-digits) / var(--digit)); white-space: nowrap; text-rendering: geometricPrecision }
+@supports (opacity: calc(1ch / 1em)) { .pb-fitted b { --digit: calc(1ch / 1em) } }
 
 /* Headlines */
 
 .pb-headline-place .pb-block { container-type: inline-size; border-top: 3px solid var(--accent) }
 .published .pb-headline-place .pb-block h2 { font: 650 16px/1.3 system-ui, sans-serif }
 .published .pb-number { --room: 100cqw; margin-top: 6px; color: var(--soft-ink) }
-.published .pb-number b { color: var(--accent); font: 700 clamp(26px, 19cqw, 50px)/1.1 var(--serif) }
-.pb-number .pb-fitted { letter-spacing: -.02em }
+.pb-number .pb-fitted { color: var(--accent); font: 700 clamp(26px, 19cqw, 50px)/1.1 var(--serif) }
+.published .pb-number b { letter-spacing: -.02em }
 .published .pb-headline-place .pb-change { margin-top: 4px }
 .published .pb-headline-place .pb-caption { font-size: 15px }
 
@@ -77,7 +77,7 @@
 .pb-ring > * { grid-area: 1 / 1 }
 .pb-ring svg { width: 100%; height: auto; rotate: -90deg }
 .published .pb-ring p { --room: 124px; max-width: var(--room); color: var(--soft-ink); font-size: 13px; text-align: center }
-.published .pb-ring b { display: block; color: var(--ink); font: 700 20px/1.2 var(--serif) }
+.pb-ring .pb-fitted { display: block; color: var(--ink); font: 700 20px/1.2 var(--serif) }
 .pb-slice { fill: none; stroke: var(--hue); stroke-width: 17 }
 .published .pb-shares ol { --room: calc(100cqw - 110px); flex: 1 1 240px; font-size: 15px }
 .published .pb-shares li { display: grid; grid-template-columns: auto 1fr auto 3.6em; gap: 10px; align-items: center; padding: 5px 0 }

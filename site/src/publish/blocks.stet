@@ -77,7 +77,7 @@ fn draw_number(headline: Series, changes: Changes?) -> Html {
   dates = if changes?.dates is some(it) { " for {it}" } else { "" }
   change = paragraphs("pb-change", "{changes?.all[0].text else ""}{dates}")
   number = numbers.draw_fitted(headline.text(headline.points[0]))
-  "<p class='pb-number'><b>{number}</b> {headline.style.unit}</p>{change}"
+  "<p class='pb-number'>{number} {headline.style.unit}</p>{change}"
 }
 
 // A screen reader can't read a trend's picture, and nor can anyone who wants the exact figures.

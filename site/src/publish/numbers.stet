@@ -97,7 +97,7 @@ fn round(top: Integer, bottom: Integer) -> i128 {
 // A number that published.css makes smaller, if that's the only way to keep it on one line.
 pub fn draw_fitted(number: Str) -> Html {
   width = number.char_list().sum(half_digits_for)
-  "<span class='pb-fitted' style='--half-digits: {width}'>{number}</span>"
+  "<span class='pb-fitted' style='--half-digits: {width}'><b>{number}</b></span>"
 }
 
 // About the most room that a character takes in any font, in halves of a digit's width.

@@ -47,7 +47,7 @@ pub fn draw_shares(ranking: Series) -> Html {
   whole = numbers.draw_fitted(ranking.style.write(series.sum_of(ranking.points)))
   """
     <div class="pb-shares">
-    <div class="pb-ring"><svg viewBox="-50 -50 100 100" aria-hidden="true">{slices}</svg><p><b>{whole}</b> in all</p></div>
+    <div class="pb-ring"><svg viewBox="-50 -50 100 100" aria-hidden="true">{slices}</svg><p>{whole} in all</p></div>
     <ol>{legend}</ol>
     </div>
     """
