@@ -1,21 +1,8 @@
 import test_tabs { BrowserTab, css, open_tab }
 import ../example/example
+import ./helpers { block_parts, open_block, open_december, update_with }
 
 with test_tabs
-
-fn open_december() -> BrowserTab {
-  tab = open_tab("/")
-  tab.click("Try next month's table")
-  expect tab.is_visible("Gone: Open cases") and tab.is_visible("New: Backlog")
-  tab.click("Update this page")
-  tab
-}
-
-fn update(tab: BrowserTab, text: Str) {
-  tab.click("Paste a table")
-  tab.paste("Table text", text)
-  tab.click("Update this page")
-}
 
 fn broken(tab: BrowserTab) -> List<Text> { tab.texts(css(".broken h2")) }
 
@@ -72,7 +59,7 @@ test "a notice goes when the block is approved or its caption is rewritten" {
 
 test "a rate is broken when its denominator vanishes" {
   tab = open_tab("/")
-  update(tab, example.november.replace("District,Requests,", "District,Reports,"))
+  update_with(tab, example.november.replace("District,Requests,", "District,Reports,"))
   expect broken(tab).has("On-time rate by district")
   tab.click("Reassign Requests")
   expect broken(tab) == [] and tab.texts(css(".pb-number"))[1] == "76.7%"
@@ -80,19 +67,19 @@ test "a rate is broken when its denominator vanishes" {
 
 test "a vanished date breaks only the blocks that go by it" {
   tab = open_tab("/")
-  update(tab, example.november.replace("Month,", "Period,"))
+  update_with(tab, example.november.replace("Month,", "Period,"))
   expect tab.texts(css(".pb-block h2")) == ["Requests", "On-time rate", "On-time rate by district"]
   tab.click("Headline: Population")
   tab.type("Dated by", "Period")
-  expect tab.texts(css(".is-selected .pb-number")) == ["264,471"]
+  expect block_parts(tab, ".pb-number") == ["264,471"]
 }
 
 test "a block that's mended by hand is still compared with last month's" {
   tab = open_tab("/")
-  update(tab, example.december.replace("262,66.0%,247", "262,66.0%,250"))
+  update_with(tab, example.december.replace("262,66.0%,247", "262,66.0%,250"))
   tab.click("Trend: Open cases by month")
   tab.type("Show", "Backlog")
-  expect tab.texts(css(".is-selected .notice li")) == ["Jan 2026 has been revised from 677 to 680."]
+  expect block_parts(tab, ".notice li") == ["Jan 2026 has been revised from 677 to 680."]
   tab.type("Show", "Requests")
   expect tab.count(css(".is-selected .notice")) == 0
 }
@@ -103,15 +90,10 @@ fn months(count: Int) -> Text {
 
 // A headline that had these words over 1,100, and now shows 1,200.
 fn open_outdated(title: Str, caption: Str) -> BrowserTab {
-  tab = open_tab("/")
-  tab.click("Paste a table")
-  tab.paste("Table text", months(11))
-  tab.click("Start a new page")
-  tab.click("Confirm all and build the page")
-  tab.click("Headline: Requests")
+  tab = open_block(months(11), "Headline: Requests")
   tab.type("Block title", title)
   tab.type("Caption", caption)
-  update(tab, months(12))
+  update_with(tab, months(12))
   tab.click("Headline: {title}")
   tab
 }
@@ -129,7 +111,7 @@ test "a new title leaves the flag on a caption, through a reload and another pas
   expect named_parts(tab) == ["caption"]
   tab.reload()
   expect named_parts(tab) == ["caption"]
-  update(tab, months(12))
+  update_with(tab, months(12))
   expect named_parts(tab) == ["caption"]
   tab.click("Export")
   expect tab.downloads().is_empty()

@@ -1,32 +1,21 @@
-import test_tabs { BrowserTab, css, open_tab }
+import test_tabs { css, open_tab }
+import ./helpers { open_december, open_draft_file, save_draft_file }
 
 with test_tabs
 
-fn saved_draft(tab: BrowserTab) -> Text {
-  tab.click("Save the draft")
-  tab.downloads()[0].text()
-}
-
-fn open_file(tab: BrowserTab, text: Str) {
-  tab.add_file("draft.json", "application/json", text.bytes)
-  tab.type(css(".top-bar input[type=file]"), "draft.json")
-}
-
 test "a colleague opens a draft just as it was left, broken blocks and all" {
   set_time_limit(120s)
-  tab = open_tab("/")
-  tab.click("Try next month's table")
-  tab.click("Update this page")
+  tab = open_december()
   colleague = open_tab("/", browser: "colleague")
-  open_file(colleague, saved_draft(tab))
+  open_draft_file(colleague, save_draft_file(tab))
   expect colleague.texts(css(".pb-number"))[0] == "17,576"
   expect colleague.count(css(".broken")) == 3 and colleague.count(css(".notice")) == 2
 }
 
 test "a file that isn't a sound draft changes nothing" {
   tab = open_tab("/")
-  draft = saved_draft(tab)
-  open_file(
+  draft = save_draft_file(tab)
+  open_draft_file(
     tab,
     each("Ward,Trees", draft.replace(`"id":2`, `"id":1`), draft.replace("Month,", "District,")),
   )
@@ -39,7 +28,7 @@ test "a table with too many cells that an earlier release saved is refused with 
   names = List.filled_by(100, at => "c{at}").join(",")
   source = "{names}{`\n1`.repeat(30_001)}"
   draft = `{"source":"` + source + `","draft":{"title":"Trees"}}`
-  open_file(tab, draft)
+  open_draft_file(tab, draft)
   expect tab.has_text(css(".toast"), "more than 3,000,000 cells") and tab.is_disabled("Undo")
 
   tab.store(:local, "work", draft)
@@ -82,7 +71,7 @@ test "an old draft's title and caption are still flagged, and each stays so in a
   tab.type("Block title", "")
 
   colleague = open_tab("/", browser: "colleague")
-  open_file(colleague, saved_draft(tab))
+  open_draft_file(colleague, save_draft_file(tab))
   expect colleague.texts(css(".notice li"))
     == ["The figures have changed since you wrote its caption. Is that still true?"]
 }

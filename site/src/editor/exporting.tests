@@ -1,5 +1,6 @@
 import test_tabs { css, open_tab }
 import ../example/example
+import ./helpers { open_december, start_page, update_with }
 
 with test_tabs
 
@@ -15,9 +16,7 @@ test "a page that's ready is downloaded, with the figures that the preview shows
 }
 
 test "next month's page is exported only once everything has been dealt with" {
-  tab = open_tab("/")
-  tab.click("Try next month's table")
-  tab.click("Update this page")
+  tab = open_december()
   expect tab.texts(css(".count-badge")) == ["6"]
   tab.click("Export")
   tab.click(css("dialog .vanished button"))
@@ -33,19 +32,14 @@ test "next month's page is exported only once everything has been dealt with" {
 }
 
 test "a page with no blocks isn't exported" {
-  tab = open_tab("/")
-  tab.click("Paste a table")
-  tab.paste("Table text", "Trees\n4")
-  tab.click("Start a new page")
+  tab = start_page("Trees\n4")
   tab.click("Export")
   expect tab.is_visible("It has no blocks yet.") and tab.downloads().is_empty()
 }
 
 test "a page that's mended in the dialog can be exported from there" {
   tab = open_tab("/")
-  tab.click("Paste a table")
-  tab.paste("Table text", example.november.replace("Open cases", "Backlog"))
-  tab.click("Update this page")
+  update_with(tab, example.november.replace("Open cases", "Backlog"))
   tab.click("Export")
   expect not tab.is_visible("Export it")
   tab.click(css("dialog .vanished button"))

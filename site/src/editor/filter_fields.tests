@@ -1,51 +1,12 @@
 import json
 import test_tabs { BrowserTab, css, open_tab }
 import ../samples { crimes, three_wards }
+import ./helpers {
+  block_text, chips, filter_by, open_block, open_draft_file, pick, save_draft_file, start_page,
+  update_with, why_broken,
+}
 
 with test_tabs
-
-fn shown(tab: BrowserTab, selector: Str) -> Text {
-  tab.texts(css(".is-selected :is({selector})")).join(" | ")
-}
-
-fn chips(tab: BrowserTab) -> List<Text> { tab.texts(css(".chip")).map(it => it.replace(" ×", "")) }
-
-fn add_value(tab: BrowserTab, value: Str) {
-  tab.type("Filter values", value)
-  tab.click(css("[role=option]", text: value))
-  tab.press("escape")
-}
-
-// A filter starts with its column's first value, which is taken off unless it's among `values`.
-pub fn filter_by(tab: BrowserTab, column: Str, values: [Text]) {
-  tab.type("Only rows where", column)
-  first = chips(tab)[0]
-  for value in values {
-    if value != first { add_value(tab, value) }
-  }
-
-  if not values.has(first) { tab.click("Remove: {first}") }
-}
-
-fn paste(tab: BrowserTab, text: Str, button: Str) {
-  tab.click("Paste a table")
-  tab.paste("Table text", text)
-  tab.click(button)
-}
-
-// A first page about a table, with one of its blocks selected.
-fn open_block(text: Str, block: Str) -> BrowserTab {
-  tab = open_tab("/")
-  paste(tab, text, "Start a new page")
-  tab.click("Confirm all and build the page")
-  tab.click(block)
-  tab
-}
-
-fn open_file(tab: BrowserTab, text: Str) {
-  tab.add_file("draft.json", "application/json", text.bytes)
-  tab.type(css(".top-bar input[type=file]"), "draft.json")
-}
 
 // A headline of Requests where Ward is North, as it was saved when a filter had one value.
 fn old_draft() -> Text {
@@ -65,26 +26,26 @@ fn old_draft() -> Text {
 test "an old draft's filter opens as “is” with its value, from a file or from the browser" {
   tab = open_tab("/")
   if each(true, false) {
-    open_file(tab, old_draft())
+    open_draft_file(tab, old_draft())
   } else {
     tab.store(:local, "work", old_draft())
     tab.reload()
   }
 
   tab.click("Headline: Requests (North)")
-  expect shown(tab, "h2, .pb-number, .pb-method")
+  expect block_text(tab, "h2, .pb-number, .pb-method")
     == "Requests (North) | 30 | The sum of Requests, where Ward is “North”."
   expect chips(tab) == ["North"] and tab.value("Is or is not") == "keep"
 
-  add_value(tab, "South")
-  expect shown(tab, ".pb-number") == "85"
+  pick(tab, "Filter values", "South")
+  expect block_text(tab, ".pb-number") == "85"
   tab.click("Undo")
-  expect shown(tab, ".pb-number") == "30"
+  expect block_text(tab, ".pb-number") == "30"
   tab.type("Is or is not", "is not")
-  expect shown(tab, ".pb-number") == "175"
+  expect block_text(tab, ".pb-number") == "175"
   tab.reload()
   tab.click("Headline: Requests (not North)")
-  expect shown(tab, ".pb-number") == "175" and tab.value("Is or is not") == "leave_out"
+  expect block_text(tab, ".pb-number") == "175" and tab.value("Is or is not") == "leave_out"
 }
 
 test "values that are left out are named in the exported page, and kept in a draft" {
@@ -97,13 +58,13 @@ test "values that are left out are named in the exported page, and kept in a dra
   expect page.contains(">Requests (not East or South)<") and page.contains("<b>35</b>")
   expect page.contains("leaving out rows where Ward is “East” or “South”.")
 
-  tab.click("Save the draft")
+  draft = save_draft_file(tab)
   colleague = open_tab("/", browser: "colleague")
-  open_file(colleague, tab.downloads()[1].text().replace(`["East","South"]`, "[]"))
+  open_draft_file(colleague, draft.replace(`["East","South"]`, "[]"))
   expect colleague.is_visible("That file isn't a draft that Preface saved.")
-  open_file(colleague, tab.downloads()[1].text())
+  open_draft_file(colleague, draft)
   colleague.click("Headline: Requests (not East or South)")
-  expect shown(colleague, ".pb-number") == "35" and chips(colleague) == ["East", "South"]
+  expect block_text(colleague, ".pb-number") == "35" and chips(colleague) == ["East", "South"]
 }
 
 test "the last value is removed only by choosing no filter" {
@@ -113,11 +74,11 @@ test "the last value is removed only by choosing no filter" {
   tab.press_in("Filter values", "backspace")
   expect chips(tab) == ["East"] and not tab.is_visible("Remove: East")
   tab.press_in("Filter values", "backspace")
-  expect chips(tab) == ["East"] and shown(tab, ".pb-number") == "115"
+  expect chips(tab) == ["East"] and block_text(tab, ".pb-number") == "115"
   expect tab.is_visible("A filter's last value can't be removed.")
   tab.press("escape")
   tab.type("Only rows where", "No filter")
-  expect chips(tab) == [] and shown(tab, ".pb-number") == "205"
+  expect chips(tab) == [] and block_text(tab, ".pb-number") == "205"
 }
 
 test "another column keeps “is not”, and the values that it has too" {
@@ -126,25 +87,24 @@ test "another column keeps “is not”, and the values that it has too" {
   filter_by(tab, "From", ["Bay", "Hill"])
   tab.type("Is or is not", "is not")
   tab.type("Only rows where", "To")
-  expect shown(tab, "h2, .pb-number") == "Trips (not Bay) | 10"
+  expect block_text(tab, "h2, .pb-number") == "Trips (not Bay) | 10"
   tab.type("Only rows where", "Line")
-  expect shown(tab, "h2, .pb-number") == "Trips (not Blue) | 3"
+  expect block_text(tab, "h2, .pb-number") == "Trips (not Blue) | 3"
 }
 
 test "a second offense breaks a population that's repeated for each" {
   tab = open_block(crimes, "Headline: Cases")
   tab.type("Show", "Population")
   filter_by(tab, "Offense", ["Fraud", "Theft"])
-  expect shown(tab, ".broken h2 + p").contains("is repeated for each “Offense”")
+  expect why_broken(tab).contains("is repeated for each “Offense”")
   tab.click("Remove: Fraud")
-  expect shown(tab, ".pb-number") == "5,000"
+  expect block_text(tab, ".pb-number") == "5,000"
 }
 
 test "values are found among hundreds, on a phone" {
   set_time_limit(120s)
   lines = List.filled_by(600, at => "Stop {at} on the road from the old harbor to the heights,{at}")
-  tab = open_tab("/")
-  paste(tab, "Stop,Trees\n{lines.join("\n")}", "Start a new page")
+  tab = start_page("Stop,Trees\n{lines.join("\n")}")
   tab.click("Stop is Category")
   tab.click("Confirm all and build the page")
   tab.resize(360, 740)
@@ -156,7 +116,7 @@ test "values are found among hundreds, on a phone" {
     tab.press("enter")
   }
 
-  expect shown(tab, ".pb-number") == "684"
+  expect block_text(tab, ".pb-number") == "684"
   expect not tab.overflows_horizontally(css("html"))
   expect not tab.overflows_horizontally(css(".inspector"))
 }
@@ -164,9 +124,9 @@ test "values are found among hundreds, on a phone" {
 // Two headlines of Requests: where Ward is North or South, and where it's not East.
 fn open_two_headlines() -> BrowserTab {
   tab = open_tab("/")
-  open_file(tab, old_draft())
+  open_draft_file(tab, old_draft())
   tab.click("Headline: Requests (North)")
-  add_value(tab, "South")
+  pick(tab, "Filter values", "South")
   tab.click("Add a headline")
   tab.type("Show", "Requests")
   filter_by(tab, "Ward", ["East"])
@@ -190,14 +150,14 @@ test "next month, a new value is left out by “is” and kept by “is not”" 
   tab = open_two_headlines()
   expect page_words(tab) == ["85", "90"]
   april = "2026-04,North,10,5,50.0%,1100\n2026-04,West,7,7,100.0%,900"
-  paste(tab, "{three_wards}\n{april}", "Update this page")
+  update_with(tab, "{three_wards}\n{april}")
   expect page_words(tab) == ["95", "107"]
 }
 
 test "a respelled value stays chosen, and flags its block until she has dealt with it" {
   set_time_limit(120s)
   tab = open_two_headlines()
-  paste(tab, respelled, "Update this page")
+  update_with(tab, respelled)
   tab.reload()
   expect page_words(tab) == flagged_page
   tab.click("Export")
@@ -206,11 +166,11 @@ test "a respelled value stays chosen, and flags its block until she has dealt wi
 
   tab.click("Headline: Requests (not East)")
   expect chips(tab) == ["East (no rows)"]
-  add_value(tab, "Eastside")
+  pick(tab, "Filter values", "Eastside")
   expect page_words(tab) == ["85", "90"]
   tab.click("Undo")
   tab.click("Requests (not East) looks right")
-  paste(tab, respelled, "Update this page")
+  update_with(tab, respelled)
   expect page_words(tab) == ["85", "205"]
 }
 
@@ -218,7 +178,7 @@ test "filters go to a reassigned column, and are flagged if that has respelled a
   set_time_limit(120s)
   tab = open_two_headlines()
   east = each("East", "Eastside")
-  paste(tab, three_wards.replace("Ward", "District").replace("East", east), "Update this page")
+  update_with(tab, three_wards.replace("Ward", "District").replace("East", east))
   expect tab.count(css(".broken")) == 2 and page_words(tab) == []
   tab.click("Reassign Ward")
   expect page_words(tab) == if east == "East" { ["85", "90"] } else { flagged_page }
@@ -227,7 +187,7 @@ test "filters go to a reassigned column, and are flagged if that has respelled a
 test "picking a renamed column by hand drops no value either" {
   set_time_limit(120s)
   tab = open_two_headlines()
-  paste(tab, three_wards.replace("Ward", "District").replace("South", "Bay"), "Update this page")
+  update_with(tab, three_wards.replace("Ward", "District").replace("South", "Bay"))
   tab.click("Headline: Requests (North or South)")
   tab.type("Only rows where", "District")
   expect chips(tab) == ["North", "South (no rows)"]

@@ -1,12 +1,8 @@
-import test_tabs { BrowserTab, css, open_tab }
+import test_tabs { css, open_tab }
 import ../samples { wards }
+import ./helpers { block_parts, build_page, paste_table, start_page, update_with }
 
 with test_tabs
-
-fn paste_table(tab: BrowserTab, text: Str) {
-  tab.click("Paste a table")
-  tab.paste("Table text", text)
-}
 
 test "a pasted table is confirmed, and gets a first page" {
   tab = open_tab("/")
@@ -73,9 +69,7 @@ test "a table can be pasted straight onto the page" {
 }
 
 test "dates can be read with the day first" {
-  tab = open_tab("/")
-  paste_table(tab, "When,Trees\n1/2/2026,4\n1/3/2026,5")
-  tab.click("Start a new page")
+  tab = start_page("When,Trees\n1/2/2026,4\n1/3/2026,5")
   expect tab.is_visible("2 Jan 2026 to 3 Jan 2026")
   tab.click("The day comes first, so 3/9/2026 is in September")
   expect tab.is_visible("1 Feb 2026 to 1 Mar 2026")
@@ -94,28 +88,20 @@ test "a table with too many cells is refused, and its lines are kept out of the 
 
 test "a sum line with no label is omitted by every block, this month and the next" {
   rows = "Month,Ward,Requests\n2026-01,North,10\n2026-01,South,20\n2026-01,East,30"
-  tab = open_tab("/")
-  paste_table(tab, "{rows}\n,,60")
-  tab.click("Start a new page")
-  tab.click("Confirm all and build the page")
+  tab = build_page("{rows}\n,,60")
   expect tab.texts(css(".pb-number")) == ["60", "3"]
   expect tab.texts(css(".pb-tally")) == List.filled(5, "Used 3 of 4 rows. Omitted 1 total line.")
 
-  paste_table(tab, "{rows}\n2026-01,West,5\n,,65")
-  tab.click("Update this page")
+  update_with(tab, "{rows}\n2026-01,West,5\n,,65")
   tab.click("Headline: Requests")
-  expect tab.texts(css(".is-selected :is(.notice, .pb-number, .pb-tally)"))
+  expect block_parts(tab, ".notice, .pb-number, .pb-tally")
     == ["65", "Used 4 of 5 rows. Omitted 1 total line."]
 }
 
 test "a copy with ditto marks and a wrapped heading has all of its rows" {
-  tab = open_tab("/")
-  paste_table(
-    tab,
-    "Ward\tContractor\t\"Repairs\ndone\"\nNorth\tAcme\t10\nSouth\t\"\t20\nEast\t\"\t40\nWest\tBolt\t80",
+  tab = build_page(
+    "Ward\tContractor\t\"Repairs\ndone\"\nNorth\tAcme\t10\nSouth\t\"\t20\nEast\t\"\t40\nWest\tBolt\t80"
   )
-  tab.click("Start a new page")
-  tab.click("Confirm all and build the page")
   expect tab.texts(css(".pb-number"))[0] == "150"
   expect tab.texts(css(".pb-tally"))[0] == "Used 4 of 4 rows. Omitted 0."
   expect tab.texts(css(".pb-bars li")) == ["West 80", "East 40", "South 20", "North 10"]

@@ -1,29 +1,13 @@
 import test_tabs { BrowserTab, css, open_tab }
 import ../samples { fifteen_months, quarters, visits }
+import ./helpers {
+  block_text, build_page, open_block, open_draft_file, save_draft_file, update_with, why_broken,
+}
 
 with test_tabs
 
 const compare = "Compare with a year earlier"
 const april = "2026-04,North,20,18,90.0%,1100\n2026-04,South,30,24,80.0%,4100"
-
-fn paste(tab: BrowserTab, text: Str, button: Str) {
-  tab.click("Paste a table")
-  tab.paste("Table text", text)
-  tab.click(button)
-}
-
-// A first page about a table, with one of its blocks selected.
-fn open_block(text: Str, block: Str) -> BrowserTab {
-  tab = open_tab("/")
-  paste(tab, text, "Start a new page")
-  tab.click("Confirm all and build the page")
-  tab.click(block)
-  tab
-}
-
-fn shown(tab: BrowserTab, selector: Str) -> Text {
-  tab.texts(css(".is-selected :is({selector})")).join(" | ")
-}
 
 fn set_months(tab: BrowserTab, count: Str) {
   tab.type("Number of months", count)
@@ -32,23 +16,23 @@ fn set_months(tab: BrowserTab, count: Str) {
 
 test "a headline is limited to each period, and names it" {
   tab = open_block(fifteen_months(), "Headline: Requests")
-  expect tab.is_checked("All dates") and shown(tab, ".pb-number") == "615"
+  expect tab.is_checked("All dates") and block_text(tab, ".pb-number") == "615"
   tab.click("Last N months")
-  expect shown(tab, ".pb-scope, .pb-number, .pb-tally")
+  expect block_text(tab, ".pb-scope, .pb-number, .pb-tally")
     == "Last 12 months: Apr 2025 to Mar 2026 | 495 | Used 24 of 30 rows. Omitted 6 outside the period."
   set_months(tab, "2")
-  expect shown(tab, ".pb-scope, .pb-number") == "Last 2 months: Feb 2026 to Mar 2026 | 90"
+  expect block_text(tab, ".pb-scope, .pb-number") == "Last 2 months: Feb 2026 to Mar 2026 | 90"
   for count in ["0", "121", "many"] {
     set_months(tab, count)
-    expect shown(tab, ".pb-number") == "90"
+    expect block_text(tab, ".pb-number") == "90"
   }
 
   tab.click("Year to date")
-  expect shown(tab, ".pb-number") == "135" and tab.value("Dated by") == "Month"
+  expect block_text(tab, ".pb-number") == "135" and tab.value("Dated by") == "Month"
   tab.click("Last full year")
-  expect shown(tab, ".pb-number") == "480"
+  expect block_text(tab, ".pb-number") == "480"
   tab.click("All dates")
-  expect shown(tab, ".pb-number") == "615" and not tab.is_visible("Dated by")
+  expect block_text(tab, ".pb-number") == "615" and not tab.is_visible("Dated by")
 }
 
 test "the year's start is the whole page's, and is undone and kept like a period" {
@@ -58,25 +42,25 @@ test "the year's start is the whole page's, and is undone and kept like a period
   tab.type("The page's year starts in", "July")
   tab.reload()
   tab.click("Headline: Requests")
-  expect shown(tab, ".pb-number, .pb-footnote")
+  expect block_text(tab, ".pb-number, .pb-footnote")
     == "240 | The table starts in Jan 2025, after this period begins."
   tab.click("Year to date")
-  expect shown(tab, ".pb-number") == "375"
+  expect block_text(tab, ".pb-number") == "375"
   tab.type("The page's year starts in", "January")
-  expect shown(tab, ".pb-number") == "135"
+  expect block_text(tab, ".pb-number") == "135"
   tab.click("Undo")
-  expect shown(tab, ".pb-number") == "375"
+  expect block_text(tab, ".pb-number") == "375"
   tab.click("Undo")
-  expect shown(tab, ".pb-number") == "240"
+  expect block_text(tab, ".pb-number") == "240"
 }
 
 test "a period that would cut a quarter is refused with the reason" {
   tab = open_block(quarters, "Headline: Spending")
   tab.click("Last N months")
   set_months(tab, "4")
-  expect shown(tab, ".broken h2 + p").contains("would cut through one")
+  expect why_broken(tab).contains("would cut through one")
   set_months(tab, "6")
-  expect shown(tab, ".pb-number") == "280"
+  expect block_text(tab, ".pb-number") == "280"
   tab.click("Title and introduction")
   tab.type("The page's year starts in", "February")
   tab.click("Headline: Spending")
@@ -87,27 +71,27 @@ test "a period carries over with the year's start, and outlasts its column" {
   tab = open_block(fifteen_months(), "Headline: Requests")
   tab.click("Year to date")
   tab.type("The page's year starts in", "July")
-  paste(tab, "{fifteen_months()}\n{april}".replace("Month", "Period"), "Update this page")
+  update_with(tab, "{fifteen_months()}\n{april}".replace("Month", "Period"))
   tab.click("Headline: Requests")
-  expect shown(tab, ".broken h2 + p") == "“Month” is no longer in the table."
+  expect why_broken(tab) == "“Month” is no longer in the table."
   expect tab.is_checked("Year to date")
   tab.click("Reassign Month")
-  expect shown(tab, ".pb-number, .notice") == "425"
+  expect block_text(tab, ".pb-number, .notice") == "425"
 }
 
 test "changing the year's start neither raises a flag nor clears one" {
   tab = open_block(fifteen_months(), "Headline: Requests")
   tab.click("Year to date")
-  paste(tab, "{fifteen_months()}\n{april}", "Update this page")
+  update_with(tab, "{fifteen_months()}\n{april}")
   tab.click("Headline: Requests")
   tab.type("The page's year starts in", "July")
-  expect shown(tab, ".notice li") == "It has gone from 135 to 425."
+  expect block_text(tab, ".notice li") == "It has gone from 135 to 425."
   tab.click("Requests looks right")
 
-  paste(tab, "{fifteen_months()}\n{april}\n{april.replace("-04", "-05")}", "Update this page")
+  update_with(tab, "{fifteen_months()}\n{april}\n{april.replace("-04", "-05")}")
   tab.click("Headline: Requests")
   tab.type("The page's year starts in", "May")
-  expect shown(tab, ".pb-number, .notice") == "50"
+  expect block_text(tab, ".pb-number, .notice") == "50"
 }
 
 test "a draft from before there were periods covers all dates" {
@@ -122,9 +106,9 @@ test "a draft from before there were periods covers all dates" {
   )
   tab.reload()
   tab.click("Headline: Trees")
-  expect tab.is_checked("All dates") and shown(tab, ".pb-number") == "3"
+  expect tab.is_checked("All dates") and block_text(tab, ".pb-number") == "3"
   tab.click("Year to date")
-  expect shown(tab, ".pb-scope") == "Year to date: Jan 2026"
+  expect block_text(tab, ".pb-scope") == "Year to date: Jan 2026"
 }
 
 fn open_compared(text: Str, block: Str) -> BrowserTab {
@@ -142,11 +126,11 @@ fn why_not_compared(tab: BrowserTab) -> Text {
 test "a comparison is shown, undone and kept" {
   tab = open_compared(fifteen_months(), "Headline: Requests")
   tab.click("Undo")
-  expect shown(tab, ".pb-number, .pb-change") == "135"
+  expect block_text(tab, ".pb-number, .pb-change") == "135"
   tab.click("Redo")
   tab.reload()
   tab.click("Headline: Requests")
-  expect shown(tab, ".pb-number, .pb-change")
+  expect block_text(tab, ".pb-number, .pb-change")
     == "135 | Up 15 (12.5%) from 120 for Jan 2025 to Mar 2025"
   expect tab.texts(css(".account h3, .account li"))[..2]
     == ["12 of 30 rows used", "6 of them for the comparison"]
@@ -159,7 +143,7 @@ test "all dates, 13 months, shares and trends can't be compared" {
   expect tab.is_checked(compare)
   set_months(tab, "13")
   expect why_not_compared(tab).contains("at most 12 months")
-    and shown(tab, ".pb-amount") == "375 | 160"
+    and block_text(tab, ".pb-amount") == "375 | 160"
   tab.click("All dates")
   expect why_not_compared(tab).contains("at most 12 months")
   tab.click("Year to date")
@@ -172,11 +156,12 @@ test "all dates, 13 months, shares and trends can't be compared" {
 
 test "a repeated row refuses a comparison, and turning that off mends the block" {
   tab = open_compared(fifteen_months(), "Headline: Population")
-  paste(tab, "{fifteen_months()}\n2025-03,North,10,5,50.0%,1000", "Update this page")
+  update_with(tab, "{fifteen_months()}\n2025-03,North,10,5,50.0%,1000")
   tab.click("Headline: Population")
-  expect shown(tab, ".broken h2 + p").contains("rows 5 and 31")
+  expect why_broken(tab).contains("rows 5 and 31")
   tab.click(compare)
-  expect shown(tab, ".pb-number") == "5,200" and why_not_compared(tab).contains("rows 5 and 31")
+  expect block_text(tab, ".pb-number") == "5,200"
+    and why_not_compared(tab).contains("rows 5 and 31")
 }
 
 test "the table tells a comparison's rows from the block's own" {
@@ -209,9 +194,7 @@ test "the exported page has the comparisons that the preview has, even one that 
 
 // A compared headline, and columns and a running total for the last 3 months, after a reload.
 fn open_monthly_page() -> BrowserTab {
-  tab = open_tab("/")
-  paste(tab, fifteen_months(), "Start a new page")
-  tab.click("Confirm all and build the page")
+  tab = build_page(fifteen_months())
   for block in [
     "Headline: On-time rate",
     "Headline: Population",
@@ -254,21 +237,19 @@ test "next month the periods move, and only a large change or a revision is flag
   expect page_words(tab)
     .ends_with("45 | 45 | 45 | Last 3 months: Jan 2026 to Mar 2026 | 45 | 90 | 135")
   next = "{fifteen_months()}\n{april}"
-  paste(tab, next, "Update this page")
+  update_with(tab, next)
   expect page_words(tab) == page_in_april
   tab.click("Undo")
-  paste(tab, next.replace("2026-02,North,20", "2026-02,North,22"), "Update this page")
+  update_with(tab, next.replace("2026-02,North,20", "2026-02,North,22"))
   expect tab.texts(css(".notice li")).count(it => it.starts_with("Feb 2026 has been revised")) == 2
 }
 
 test "a draft file keeps its periods and comparisons, through a column that's renamed" {
   set_time_limit(120s)
   first = open_monthly_page()
-  paste(first, "{fifteen_months()}\n{april}".replace("Month", "Period"), "Update this page")
-  first.click("Save the draft")
+  update_with(first, "{fifteen_months()}\n{april}".replace("Month", "Period"))
   tab = open_tab("/", browser: "colleague")
-  tab.add_file("draft.json", "application/json", first.downloads()[0].text().bytes)
-  tab.type(css(".top-bar input[type=file]"), "draft.json")
+  open_draft_file(tab, save_draft_file(first))
   expect tab.count(css(".broken")) == 3
   tab.click("Reassign Month")
   expect page_words(tab) == page_in_april

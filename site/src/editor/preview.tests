@@ -1,4 +1,5 @@
-import test_tabs { css, open_tab }
+import test_tabs { css }
+import ./helpers { build_page }
 
 with test_tabs
 
@@ -9,14 +10,7 @@ test "a long headline is on one line, inside its block" {
     ("$23,456,789,012.34", "$100,000,000,000.00", "$123,456,789,012.34"),
   )
 
-  tab = open_tab("/")
-  tab.click("Paste a table")
-  tab.paste(
-    "Table text",
-    "Department,Spend,Staff\nParks,\"{parks}\",120\nSchools,\"{schools}\",4500",
-  )
-  tab.click("Start a new page")
-  tab.click("Confirm all and build the page")
+  tab = build_page("Department,Spend,Staff\nParks,\"{parks}\",120\nSchools,\"{schools}\",4500")
   expect tab.texts(css(".pb-number")) == [total, "4,620", "2"]
   for width in [320, 390, 1400] {
     tab.resize(width, 900)

@@ -1,4 +1,5 @@
 import test_tabs { css, open_tab, wait }
+import ./helpers { start_page }
 
 with test_tabs
 
@@ -14,10 +15,7 @@ test "a block's omitted rows can be looked up in the table" {
 }
 
 test "cells are shown as they were pasted, and can be searched" {
-  tab = open_tab("/")
-  tab.click("Paste a table")
-  tab.paste("Table text", "Trees\n\"1,200\"\n90\n300\nn/a")
-  tab.click("Start a new page")
+  tab = start_page("Trees\n\"1,200\"\n90\n300\nn/a")
   tab.click("Table")
   expect tab.texts(css("tbody td:last-child")) == ["1,200", "90", "300", "n/a"]
   expect tab.texts(css("mark")) == ["n/a"]

@@ -1,38 +1,25 @@
 // What the editor says under Columns about totals, levels and times, and what the page then shows.
 import test_tabs { BrowserTab, css, open_tab }
 import ../samples { cases, citywide, closures, rounds, routes, statutes }
-import ./filter_fields { filter_by }
+import ./helpers {
+  block_text, build_page, chips, filter_by, open_draft_file, pick, save_draft_file, start_page,
+  update_with,
+}
 
 with test_tabs
 
-fn paste(tab: BrowserTab, text: Str, button: Str) {
-  tab.click("Paste a table")
-  tab.paste("Table text", text)
-  tab.click(button)
-}
-
 // A first page about a table, with the editor back under Columns.
 fn open_columns(text: Str) -> BrowserTab {
-  tab = open_tab("/")
-  paste(tab, text, "Start a new page")
-  tab.click("Confirm all and build the page")
+  tab = build_page(text)
   tab.click("Columns")
   tab
 }
 
-fn pick(tab: BrowserTab, field: Str, option: Str) {
-  tab.type(field, option)
-  tab.click(css("[role=option]", text: option))
-  tab.press("escape")
-}
-
-fn chips(tab: BrowserTab) -> List<Text> { tab.texts(css(".chip")).map(it => it.replace(" ×", "")) }
-
-// A block's figures and its tally, or why it's broken.
-fn shown(tab: BrowserTab, block: Str) -> Text {
+// Goes to a block, and returns its figures and its tally, or why it's broken.
+fn visit_block(tab: BrowserTab, block: Str) -> Text {
   tab.click("Page")
   tab.click(block)
-  tab.texts(css(".is-selected :is(.pb-number, .pb-bars li, .pb-tally, .broken h2 + p)")).join(" | ")
+  block_text(tab, ".pb-number, .pb-bars li, .pb-tally, .broken h2 + p")
 }
 
 fn open_citywide() -> BrowserTab {
@@ -44,29 +31,30 @@ fn open_citywide() -> BrowserTab {
 test "a Citywide line that's marked as a total isn't added to its wards" {
   tab = open_citywide()
   expect chips(tab) == ["Citywide"]
-  expect shown(tab, "Headline: Requests") == "220 | Used 4 of 6 rows. Omitted 2 total lines."
-  expect shown(tab, "Ranking: Requests by ward").starts_with("South 150 | North 70 | Used 4 of 6")
-  expect shown(tab, "Headline: Population").starts_with("5,200 | Used 2 of 6 rows.")
+  expect visit_block(tab, "Headline: Requests") == "220 | Used 4 of 6 rows. Omitted 2 total lines."
+  expect visit_block(tab, "Ranking: Requests by ward")
+    .starts_with("South 150 | North 70 | Used 4 of 6")
+  expect visit_block(tab, "Headline: Population").starts_with("5,200 | Used 2 of 6 rows.")
 }
 
 test "closures of the kind Total are counted once they're unmarked, until that's undone" {
   tab = open_columns(closures)
   expect chips(tab) == ["Total"]
   tab.click(css(".chip-remove"))
-  expect shown(tab, "Headline: Days") == "20 | Used 3 of 3 rows. Omitted 0."
+  expect visit_block(tab, "Headline: Days") == "20 | Used 3 of 3 rows. Omitted 0."
   tab.click("Undo")
-  expect shown(tab, "Headline: Days") == "4 | Used 1 of 3 rows. Omitted 2 total lines."
+  expect visit_block(tab, "Headline: Days") == "4 | Used 1 of 3 rows. Omitted 2 total lines."
   tab.click("Redo")
   tab.click("Ranking: Days by street")
   tab.type("Ranked by", "Closure")
-  expect shown(tab, "Ranking: Days by closure").starts_with("Total 16 | Partial 4 | Used 3 of 3")
+  expect visit_block(tab, "Ranking: Days by closure")
+    .starts_with("Total 16 | Partial 4 | Used 3 of 3")
 }
 
 test "a value is found among thousands, even if it's part of hundreds of others" {
   set_time_limit(120s)
   lines = List.filled_by(3000, at => "Stop {3000 - at},1")
-  tab = open_tab("/")
-  paste(tab, "Stop,Trees\n{lines.join("\n")}", "Start a new page")
+  tab = start_page("Stop,Trees\n{lines.join("\n")}")
   tab.click("Stop is Category")
   tab.type("Totals in Stop", "stop 1")
   expect tab.count(css("[role=option]")) == 50 and tab.texts(css("[role=option]"))[0] == "Stop 1"
@@ -76,10 +64,10 @@ test "a total that the builder found among dates can be unmarked, and marked aga
   tab = open_columns("Month,Trees\n2026-01,1\n2026-02,2\nTotal,3")
   tab.click(css(".chip-remove"))
   expect tab.is_visible("You've unmarked Total.")
-  expect shown(tab, "Headline: Trees") == "6 | Used 3 of 3 rows. Omitted 0."
+  expect visit_block(tab, "Headline: Trees") == "6 | Used 3 of 3 rows. Omitted 0."
   tab.click("Columns")
   pick(tab, "Totals in Month", "Total")
-  expect shown(tab, "Headline: Trees") == "3 | Used 2 of 3 rows. Omitted 1 total line."
+  expect visit_block(tab, "Headline: Trees") == "3 | Used 2 of 3 rows. Omitted 1 total line."
 }
 
 const ward_twice = "“Population” is a level of “Ward”, and would be counted twice, since rows 1 and 2 have the same “Ward”. "
@@ -89,17 +77,17 @@ test "a ward's population isn't added once for each offense" {
   set_time_limit(120s)
   tab = open_columns(statutes)
   pick(tab, "What Population is a level of", "Ward")
-  expect shown(tab, "Headline: Crimes") == "51 | Used 4 of 4 rows. Omitted 0."
+  expect visit_block(tab, "Headline: Crimes") == "51 | Used 4 of 4 rows. Omitted 0."
   for (name, figure) in [("Population", "5,000"), ("Crimes per 1000", "6.00 per 1,000")] {
-    expect shown(tab, "Headline: {name}") == ward_twice
+    expect visit_block(tab, "Headline: {name}") == ward_twice
     filter_by(tab, "Offense", ["Theft"])
-    expect shown(tab, "Headline: {name} (Theft)").starts_with("{figure} | Used 2 of 4 rows.")
+    expect visit_block(tab, "Headline: {name} (Theft)").starts_with("{figure} | Used 2 of 4 rows.")
   }
 
   tab.click("Ranking: Crimes by ward")
   tab.type("Ranked by", "Offense")
   tab.type("Show", "Crimes per 1000")
-  expect shown(tab, "Ranking: Crimes per 1000 by offense")
+  expect visit_block(tab, "Ranking: Crimes per 1000 by offense")
     .starts_with("Theft 6.00 | Assault 4.20 |")
   tab.type("Show", "Population")
   expect tab.is_disabled("Shares of the whole") and not tab.is_disabled("Bars")
@@ -109,29 +97,29 @@ test "a ward's population isn't added once for each case, unless it's a level of
   set_time_limit(120s)
   tab = open_columns(cases)
   whole = "6,000 | Used 3 of 3 rows. Omitted 0."
-  expect shown(tab, "Headline: Population") == whole
+  expect visit_block(tab, "Headline: Population") == whole
   for column in ["Case ID", "Ward"] {
     tab.click("Columns")
     pick(tab, "What Population is a level of", column)
-    expect shown(tab, "Headline: Population") == whole
+    expect visit_block(tab, "Headline: Population") == whole
   }
 
   tab.click("Columns")
   tab.click(css(".chip:first-child .chip-remove"))
-  expect chips(tab) == ["Ward"] and shown(tab, "Headline: Population") == ward_twice
+  expect chips(tab) == ["Ward"] and visit_block(tab, "Headline: Population") == ward_twice
   filter_by(tab, "Ward", ["South"])
-  expect shown(tab, "Headline: Population (South)").starts_with("4,000 | Used 1 of 3 rows.")
+  expect visit_block(tab, "Headline: Population (South)").starts_with("4,000 | Used 1 of 3 rows.")
 }
 
 test "cardholders aren't added across a round that's called a time, until that's taken back" {
   tab = open_columns(rounds)
   expect not tab.is_checked("Round is a time") and not tab.is_visible("Year is a time")
   tab.click("Round is a time")
-  expect shown(tab, "Headline: Cardholders")
+  expect visit_block(tab, "Headline: Cardholders")
     == "Rows with one “Year” differ in “Round”, so “Cardholders” would be added across dates."
   tab.click("Columns")
   tab.click("Round is a time")
-  expect shown(tab, "Headline: Cardholders") == "10,010 | Used 2 of 2 rows. Omitted 0."
+  expect visit_block(tab, "Headline: Cardholders") == "10,010 | Used 2 of 2 rows. Omitted 0."
 }
 
 test "households are added across a collection day that isn't a time" {
@@ -140,10 +128,10 @@ test "households are added across a collection day that isn't a time" {
   tab.click("Collection day is a time")
   tab.click("Page")
   tab.click("Add a headline")
-  expect shown(tab, "Headline: Households") == "600 | Used 3 of 3 rows. Omitted 0."
+  expect visit_block(tab, "Headline: Households") == "600 | Used 3 of 3 rows. Omitted 0."
   tab.click("Add a ranking")
   tab.type("Ranked by", "Collection day")
-  expect shown(tab, "Ranking: Households by collection day")
+  expect visit_block(tab, "Ranking: Households by collection day")
     .starts_with("Monday 400 | Tuesday 200 |")
 }
 
@@ -155,7 +143,7 @@ test "one branch's months aren't added, even if they're said not to be a time" {
   tab.click("Page")
   tab.click("Headline: Rows")
   tab.type("Show", "Cardholders")
-  expect shown(tab, "Headline: Cardholders")
+  expect visit_block(tab, "Headline: Cardholders")
     .starts_with("“Cardholders” would be added over rows 1 and 2,")
 }
 
@@ -165,20 +153,18 @@ test "a mark outlasts a reload and a new table, and goes with a draft" {
   set_time_limit(120s)
   tab = open_citywide()
   tab.reload()
-  paste(tab, march, "Update this page")
-  expect shown(tab, "Headline: Requests") == "360 | Used 6 of 9 rows. Omitted 3 total lines."
+  update_with(tab, march)
+  expect visit_block(tab, "Headline: Requests") == "360 | Used 6 of 9 rows. Omitted 3 total lines."
 
-  tab.click("Save the draft")
   colleague = open_tab("/", browser: "colleague")
-  colleague.add_file("draft.json", "application/json", tab.downloads()[0].text().bytes)
-  colleague.type(css(".top-bar input[type=file]"), "draft.json")
-  expect shown(colleague, "Headline: Requests").starts_with("360 | Used 6 of 9 rows.")
+  open_draft_file(colleague, save_draft_file(tab))
+  expect visit_block(colleague, "Headline: Requests").starts_with("360 | Used 6 of 9 rows.")
 }
 
 test "when a column of totals is renamed, every block is broken until it's reassigned" {
   set_time_limit(120s)
   tab = open_citywide()
-  paste(tab, march.replace("Ward", "District"), "Update this page")
+  update_with(tab, march.replace("Ward", "District"))
   expect tab.count(css(".pb-block")) == 0 and tab.count(css(".broken")) == 6
   tab.click("Export")
   expect tab.is_visible("The page isn't ready to export") and tab.downloads().is_empty()
@@ -186,8 +172,8 @@ test "when a column of totals is renamed, every block is broken until it's reass
   expect tab.is_disabled("Add a headline") and tab.texts(css(".adders small")).size == 1
 
   tab.click("Reassign Ward")
-  expect shown(tab, "Headline: Requests").starts_with("360 | Used 6 of 9 rows.")
-  expect shown(tab, "Headline: Population").starts_with("5,400 | Used 2 of 9 rows.")
+  expect visit_block(tab, "Headline: Requests").starts_with("360 | Used 6 of 9 rows.")
+  expect visit_block(tab, "Headline: Population").starts_with("5,400 | Used 2 of 9 rows.")
   expect tab.count(css(".broken")) == 0 and tab.count(css(".vanished")) == 0
 }
 
@@ -203,17 +189,14 @@ test "a level or a time whose column has gone breaks a snapshot's blocks, until 
     tab.click("Round is a time")
   }
 
-  paste(
-    tab,
-    "Year,Ward,Crimes,Population\n2026,North,1,1000\n2026,South,2,4000",
-    "Update this page",
-  )
-  expect shown(tab, "Headline: Crimes").starts_with("3 |")
-  expect shown(tab, "Headline: Population").starts_with("“Round” is no longer in the table, and ")
+  update_with(tab, "Year,Ward,Crimes,Population\n2026,North,1,1000\n2026,South,2,4000")
+  expect visit_block(tab, "Headline: Crimes").starts_with("3 |")
+  expect visit_block(tab, "Headline: Population")
+    .starts_with("“Round” is no longer in the table, and ")
   tab.click(
     if is_level { "Clear: “Population” is a level of “Round”" } else { "Clear: “Round” is a time" }
   )
-  expect shown(tab, "Headline: Population").starts_with("5,000 |")
+  expect visit_block(tab, "Headline: Population").starts_with("5,000 |")
 }
 
 test "an unmarked value whose column has gone breaks nothing, but isn't dropped silently" {
@@ -223,7 +206,7 @@ test "an unmarked value whose column has gone breaks nothing, but isn't dropped 
   tab.click("Page")
   tab.click("Dictionary: Dictionary")
   tab.click("Remove block")
-  paste(tab, closures.replace("Closure", "Extent").replace("Total", "Full"), "Update this page")
+  update_with(tab, closures.replace("Closure", "Extent").replace("Total", "Full"))
   tab.click("Columns")
   tab.click("Confirm all")
   expect tab.count(css(".broken")) == 0 and tab.count(css(".count-badge")) == 0
@@ -231,8 +214,8 @@ test "an unmarked value whose column has gone breaks nothing, but isn't dropped 
   tab.type("Replacement for Closure", "Extent")
   tab.click("Reassign Closure")
   expect tab.count(css(".attention")) == 0
-  paste(tab, closures.replace("Closure", "Extent"), "Update this page")
-  expect shown(tab, "Headline: Days") == "20 | Used 3 of 3 rows. Omitted 0."
+  update_with(tab, closures.replace("Closure", "Extent"))
+  expect visit_block(tab, "Headline: Days") == "20 | Used 3 of 3 rows. Omitted 0."
 }
 
 test "a page from before there were settings opens with none set" {
@@ -251,13 +234,12 @@ test "a page from before there were settings opens with none set" {
 
 test "a total that has no chip, among many, is found by typing and can be unmarked" {
   lines = List.filled_by(60, at => "S{at},1\nS{at} Total,1")
-  tab = open_tab("/")
-  paste(tab, "Stop,Trees\n{lines.join("\n")}", "Start a new page")
+  tab = start_page("Stop,Trees\n{lines.join("\n")}")
   tab.click("Stop is Category")
   expect chips(tab).size == 50 and tab.is_visible("And 10 more. Type to find one.")
   tab.type("Totals in Stop", "S0 Total")
   tab.click(css("[role=option]", text: "Remove S0 Total"))
   tab.press("escape")
   tab.click("Confirm all and build the page")
-  expect shown(tab, "Headline: Trees") == "61 | Used 61 of 120 rows. Omitted 59 total lines."
+  expect visit_block(tab, "Headline: Trees") == "61 | Used 61 of 120 rows. Omitted 59 total lines."
 }

@@ -1,35 +1,23 @@
 // What the editor sees when a snapshot has rows that aren't plainly different things.
-import test_tabs { BrowserTab, css, open_tab }
+import test_tabs { BrowserTab, css }
 import ../samples { cardholders, doubled_ward, once_doubled_ward }
-import ./filter_fields { filter_by }
+import ./helpers {
+  block_parts, filter_by, open_block, refused_choices, start_page, update_with, why_broken,
+}
 
 with test_tabs
 
-fn paste(tab: BrowserTab, text: Str, button: Str) {
-  tab.click("Paste a table")
-  tab.paste("Table text", text)
-  tab.click(button)
-}
-
-fn refused(tab: BrowserTab) -> List<Text> { tab.texts(css(".choice.is-refused b")) }
-
-fn why_broken(tab: BrowserTab) -> Text { tab.texts(css(".is-selected .broken h2 + p")).join("") }
-
 // A page about January, which is then updated with `next`.
 fn open_population(next: Str) -> BrowserTab {
-  tab = open_tab("/")
-  paste(tab, doubled_ward.lines()[..3].join("\n"), "Start a new page")
-  tab.click("Confirm all and build the page")
-  tab.click("Headline: Population")
-  expect tab.texts(css(".is-selected .pb-number")) == ["5,000"]
-  paste(tab, next, "Update this page")
+  tab = open_block(doubled_ward.lines()[..3].join("\n"), "Headline: Population")
+  expect block_parts(tab, ".pb-number") == ["5,000"]
+  update_with(tab, next)
   tab.click("Headline: Population")
   tab
 }
 
 test "a new page leaves out a snapshot whose months are marked Other, and no block can show it" {
-  tab = open_tab("/")
-  paste(tab, cardholders, "Start a new page")
+  tab = start_page(cardholders)
   tab.click("Month is Other")
   tab.click("Confirm all and build the page")
   expect tab.texts(css(".pb-block h2"))
@@ -40,7 +28,7 @@ test "a new page leaves out a snapshot whose months are marked Other, and no blo
     tab.click(block)
     tab.type("Show", "Cardholders")
     expect why_broken(tab).starts_with("“Cardholders” would be added over rows 1 and 2,")
-    expect refused(tab)[..3] == ["Total", "Latest date", "Average"]
+    expect refused_choices(tab)[..3] == ["Total", "Latest date", "Average"]
     expect not tab.screen().contains("15,030")
   }
 }
@@ -53,14 +41,14 @@ test "a repeated row breaks a headline and stops the export, until it's filtered
   tab.click("Close")
 
   filter_by(tab, "Ward", ["South"])
-  expect tab.texts(css(".is-selected .pb-number")) == ["4,100"] and refused(tab) == ["Total"]
+  expect block_parts(tab, ".pb-number") == ["4,100"] and refused_choices(tab) == ["Total"]
   expect tab.has_text(css(".is-selected .pb-tally"), "Used 1 of 5 rows.")
 }
 
 test "a repeated row at an earlier date refuses the average and the trend, but not the latest" {
   tab = open_population(once_doubled_ward)
-  expect tab.texts(css(".is-selected .pb-number")) == ["5,400"]
-  expect refused(tab) == ["Total", "Average"] and tab.is_disabled("Average")
+  expect block_parts(tab, ".pb-number") == ["5,400"]
+  expect refused_choices(tab) == ["Total", "Average"] and tab.is_disabled("Average")
   expect tab.texts(css(".choice.is-refused small"))[1].contains("over rows 3 and 4,")
   tab.click("Trend: Population by month")
   expect why_broken(tab).contains("over rows 3 and 4,")
