@@ -1,35 +1,19 @@
-import json
 import test_tabs { BrowserTab, css, open_tab }
 import ../samples { crimes, three_wards }
 import ./helpers {
-  block_text, chips, filter_by, open_block, open_draft_file, pick, save_draft_file, start_page,
-  update_with, why_broken,
+  block_text, chips, filter_by, open_block, open_draft_file, pick, reload_with, save_draft_file,
+  start_page, update_with, why_broken,
 }
+import ./old_drafts
 
 with test_tabs
-
-// A headline of Requests where Ward is North, as it was saved when a filter had one value.
-fn old_draft() -> Text {
-  roles = `{"Month":{"kind":"date"},"Ward":{"kind":"category"},"Requests":{"kind":"count"},`
-    + `"Fixed":{"kind":"count"},"On-time rate":{"kind":"other"},"Population":{"kind":"snapshot"}}`
-  question = `{"measure":"Requests","summary":"total","filter":{"column":"Ward","value":"North"}}`
-  blocks = `[{"id":1,"content":{"question":` + question + "}}]"
-  `{"source":`
-    + json.quote(three_wards)
-    + `,"draft":{"roles":`
-    + roles
-    + `,"blocks":`
-    + blocks
-    + "}}"
-}
 
 test "an old draft's filter opens as “is” with its value, from a file or from the browser" {
   tab = open_tab("/")
   if each(true, false) {
-    open_draft_file(tab, old_draft())
+    open_draft_file(tab, old_drafts.one_filter_value)
   } else {
-    tab.store(:local, "work", old_draft())
-    tab.reload()
+    reload_with(tab, old_drafts.one_filter_value)
   }
 
   tab.click("Headline: Requests (North)")
@@ -124,7 +108,7 @@ test "values are found among hundreds, on a phone" {
 // Two headlines of Requests: where Ward is North or South, and where it's not East.
 fn open_two_headlines() -> BrowserTab {
   tab = open_tab("/")
-  open_draft_file(tab, old_draft())
+  open_draft_file(tab, old_drafts.one_filter_value)
   tab.click("Headline: Requests (North)")
   pick(tab, "Filter values", "South")
   tab.click("Add a headline")

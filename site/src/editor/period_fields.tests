@@ -1,8 +1,10 @@
 import test_tabs { BrowserTab, css, open_tab }
 import ../samples { fifteen_months, quarters, visits }
 import ./helpers {
-  block_text, build_page, open_block, open_draft_file, save_draft_file, update_with, why_broken,
+  block_text, build_page, open_block, open_draft_file, reload_with, save_draft_file, update_with,
+  why_broken,
 }
+import ./old_drafts
 
 with test_tabs
 
@@ -96,15 +98,7 @@ test "changing the year's start neither raises a flag nor clears one" {
 
 test "a draft from before there were periods covers all dates" {
   tab = open_tab("/")
-  source = `"Month,Trees\n2025-01,1\n2026-01,2"`
-  roles = `{"Month":{"kind":"date"},"Trees":{"kind":"count"}}`
-  block = `{"id":1,"content":{"question":{"measure":"Trees","summary":"total"}}}`
-  tab.store(
-    :local,
-    "work",
-    `{"source":` + source + `,"draft":{"roles":` + roles + `,"blocks":[` + block + "]}}",
-  )
-  tab.reload()
+  reload_with(tab, old_drafts.before_periods)
   tab.click("Headline: Trees")
   expect tab.is_checked("All dates") and block_text(tab, ".pb-number") == "3"
   tab.click("Year to date")

@@ -2,9 +2,10 @@
 import test_tabs { BrowserTab, css, open_tab }
 import ../samples { cases, citywide, closures, rounds, routes, statutes }
 import ./helpers {
-  block_text, build_page, chips, filter_by, open_draft_file, pick, save_draft_file, start_page,
-  update_with,
+  block_text, build_page, chips, filter_by, open_draft_file, pick, reload_with, save_draft_file,
+  start_page, update_with,
 }
+import ./old_drafts
 
 with test_tabs
 
@@ -219,14 +220,8 @@ test "an unmarked value whose column has gone breaks nothing, but isn't dropped 
 }
 
 test "a page from before there were settings opens with none set" {
-  roles = `{"Ward":{"kind":"category","unit":"","is_day_first":false,"is_equal_by_chance":false,"per":"hundred"},"Trees":{"kind":"count"}}`
   tab = open_tab("/")
-  tab.store(
-    :local,
-    "work",
-    `{"source":"Ward,Trees\nNorth,1\nTotal,1","draft":{"roles":` + roles + "}}",
-  )
-  tab.reload()
+  reload_with(tab, old_drafts.before_settings)
   tab.click("Columns")
   expect chips(tab) == ["Total"] and not tab.is_checked("Ward is a time")
   expect tab.count(css(".setting small")) == 0 and tab.count(css(".banner")) == 0
