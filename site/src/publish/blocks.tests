@@ -3,6 +3,7 @@ import ../rules/drafts { Content }
 import ../rules/questions { Question, Ranking, Trend }
 import ../table/roles { Role }
 import ../samples { dataset_of, dataset_with_roles, wards }
+import ./helpers { words_of }
 
 fn drawn(text: Str, content: Content, caption: Str = "") -> Html {
   :shown(report) = reports.outcome_of(dataset_of(text), content) else panic("the block is broken")
@@ -14,21 +15,6 @@ fn attributes(block: Html, class: Str, name: Str) -> List<Text> {
     :start(tag) if (try tag.get("class")).starts_with(class) => Text(try tag.get(name))
     else => none
   })
-}
-
-// All that a reader sees, apart from the chart's picture.
-pub fn words_of(block: Html) -> Text {
-  var words = List<Text>(), depth = 0
-  for token in html.tokens(block.text()) {
-    match token {
-      :start(tag) if tag.name == "svg" => depth += 1
-      :end(name) if name == "svg" => depth -= 1
-      :text(text) if depth == 0 and not text.is_blank() => words.push(text.trim())
-      else => {}
-    }
-  }
-
-  words.join("|")
 }
 
 fn fees_by(ranking: Ranking) -> Content {

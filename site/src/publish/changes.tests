@@ -3,8 +3,9 @@ import ../rules/drafts { Block }
 import ../rules/periods { Period }
 import ../rules/questions { Filter, Places, Ranking, Summary }
 import ../samples { dataset_of, fifteen_months, quarters, visits }
-import ./blocks { words_of }
 import ./reports
+import ./helpers { words_of }
+import ./blocks
 
 fn ask(
   measure: Text?,

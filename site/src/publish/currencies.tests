@@ -4,15 +4,15 @@ import ../samples { dataset_of, dataset_with_roles }
 import ../table/guesses
 import ../table/roles { Role }
 import ../table/tables
-import ./snapshots { shown }
+import ./helpers { outcome_text }
 
 const paid = Question { measure: "Paid", summary: :total }
 const vendors = "Vendor,Paid\nA,€200\nB,$100\nC,$50\nD,25"
 
 test "euros aren't added to dollars" {
-  expect shown(dataset_of(vendors), paid)
+  expect outcome_text(dataset_of(vendors), paid)
     == "$175. Used 3 of 4 rows. Omitted 1 with Paid unreadable."
-  expect shown(dataset_of(vendors.replace("C,$50\n", "")), paid)
+  expect outcome_text(dataset_of(vendors.replace("C,$50\n", "")), paid)
     == "€225. Used 2 of 3 rows. Omitted 1 with Paid unreadable."
 }
 
@@ -58,7 +58,7 @@ test "a figure has only its column's own currency in it, and goes out under that
 
   tally = "Used {kept.size} of {cells.size} row"
   total = kept.sum(cell => Int(cell.1)).with_commas()
-  expect shown(dataset, paid).starts_with("{currency.text}{total}. {tally}")
-  expect shown(dataset, Question { measure: "Each", summary: :combined }).contains(tally)
+  expect outcome_text(dataset, paid).starts_with("{currency.text}{total}. {tally}")
+  expect outcome_text(dataset, Question { measure: "Each", summary: :combined }).contains(tally)
   expect guesses.check_rate(tables.read_table(text), "Each", rate) == (kept.size, kept.size)
 }

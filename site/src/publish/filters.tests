@@ -4,7 +4,7 @@ import ../samples { crimes, dataset_of, dataset_with_roles, three_wards }
 import ../table/roles { Role }
 import ./ranking_chart
 import ./reports { Report }
-import ./snapshots { shown }
+import ./helpers { outcome_text }
 
 fn requests_in(wards: [Text]) -> Question {
   Question { measure: "Requests", summary: :total, filter: Filter("Ward", wards) }
@@ -23,18 +23,23 @@ fn report_on(question: Question) -> Report {
 test "the rows of several values are summarized together" {
   (dataset, both) = (dataset_of(three_wards), requests_in(["North", "South"]))
   tally = "Used 4 of 8 rows. Omitted 4: 3 outside the filter, 1 total line."
-  expect shown(dataset, both) == "85. {tally}"
-  expect shown(dataset, Question { ..both, measure: "On-time rate", summary: :combined })
+  expect outcome_text(dataset, both) == "85. {tally}"
+  expect outcome_text(dataset, Question { ..both, measure: "On-time rate", summary: :combined })
     == "82.4%. {tally}"
-  expect shown(dataset, Question { ..both, measure: "Population", summary: :latest, date: "Month" })
-    .starts_with("5,200. Used 2 of 8 rows.")
+  expect outcome_text(dataset, Question {
+    ..both,
+    measure: "Population",
+    summary: :latest,
+    date: "Month",
+  }).starts_with("5,200. Used 2 of 8 rows.")
 }
 
 test "“is not” keeps a row whose cell is blank, but not a total line" {
   dataset = dataset_of(three_wards)
-  expect shown(dataset, requests_outside(["East"]))
+  expect outcome_text(dataset, requests_outside(["East"]))
     == "90. Used 5 of 8 rows. Omitted 3: 2 outside the filter, 1 total line."
-  expect shown(dataset, requests_outside(["East", "South"])).starts_with("35. Used 3 of 8 rows.")
+  expect outcome_text(dataset, requests_outside(["East", "South"]))
+    .starts_with("35. Used 3 of 8 rows.")
 }
 
 test "shares are of the kept rows that have a ward" {
@@ -54,10 +59,10 @@ test "shares are of the kept rows that have a ward" {
 test "a trend and a comparison go by the same filter" {
   both = Question { ..requests_in(["North", "South"]), date: "Month" }
   yearly = Question { ..both, shape: :trend(Trend { step: :year }) }
-  expect shown(dataset_of(three_wards), yearly).starts_with("40 45. Used 4 of 8 rows.")
+  expect outcome_text(dataset_of(three_wards), yearly).starts_with("40 45. Used 4 of 8 rows.")
 
   compared = Question { ..both, period: :last_months(1), is_compared: true }
-  expect shown(dataset_of(three_wards), compared)
+  expect outcome_text(dataset_of(three_wards), compared)
     .starts_with("45. Used 4 of 8 rows, 2 of them for the comparison.")
   expect report_on(compared).changes?.all[0].text == "Up 5 (12.5%) from 40"
 }
@@ -104,22 +109,24 @@ test "a snapshot that's copied for each offense isn't added over two that a filt
     (Filter("Offense", ["Fraud"], mode: :leave_out), "\n2026-01,North,,1,1000"),
   )
 
-  expect shown(dataset_of("{crimes}{more}"), population_where(filter)).starts_with(repeated)
+  expect outcome_text(dataset_of("{crimes}{more}"), population_where(filter)).starts_with(repeated)
 }
 
 test "nor is a rate divided by it" {
   rate = Role { kind: :rate, numerator: "Cases", denominator: "Population" }
   dataset = dataset_with_roles(crimes.replace("Population", "Population,Rate"), [("Rate", rate)])
   question = Question { ..population_where(Filter("Offense", ["Theft", "Fraud"])), measure: "Rate" }
-  expect shown(dataset, question).starts_with(repeated)
+  expect outcome_text(dataset, question).starts_with(repeated)
 }
 
 test "it's shown if the filter leaves one offense, or if each has a bar of its own" {
   dataset = dataset_of("{crimes}\n2026-01,North,Total,3,1000")
   one = each(Filter("Offense", ["Fraud"], mode: :leave_out), Filter("Offense", ["Theft", "Arson"]))
-  expect shown(dataset, population_where(one)).starts_with("5,000. Used 2 of 5 rows.")
+  expect outcome_text(dataset, population_where(one)).starts_with("5,000. Used 2 of 5 rows.")
 
   both = population_where(Filter("Offense", ["Theft", "Fraud"]))
-  expect shown(dataset, Question { ..both, shape: :ranking(Ranking { category: "Offense" }) })
-    .starts_with("5,000 5,000. Used 4 of 5 rows.")
+  expect outcome_text(dataset, Question {
+    ..both,
+    shape: :ranking(Ranking { category: "Offense" }),
+  }).starts_with("5,000 5,000. Used 4 of 5 rows.")
 }

@@ -9,7 +9,6 @@ import ../rules/periods { Period }
 import ../rules/questions { Filter, Question, Ranking, Shape, Summary, Trend }
 import ../rules/readings { Omission }
 import ../samples { dataset_with_roles }
-import ../table/dates { Grain }
 import ../table/roles { Role }
 
 // In order of time. Some share a day, a month, a quarter or a year, and March has no rows. `stamp`

@@ -2,24 +2,12 @@
 import ../rules/questions { Filter, Question, Ranking, Shape, Summary, Trend }
 import ../samples { cardholders, dataset_of, dataset_with_roles, doubled_ward, once_doubled_ward }
 import ../table/roles { Kind, Role }
-import ../table/datasets { Dataset }
-import ./reports
+import ./helpers { outcome_text }
 
 const by_branch = Shape.ranking(Ranking { category: "Branch" })
 const by_year = Shape.trend(Trend { step: :year })
 const latest_cardholders = Question { measure: "Cardholders", summary: :latest, date: "Year" }
 const latest_population = Question { measure: "Population", summary: :latest, date: "Month" }
-
-// A block's figures and its tally, or why it's broken.
-pub fn shown(dataset: Dataset, question: Question) -> Text {
-  match reports.outcome_of(dataset, :question(question)) {
-    :shown(report) => {
-      :chart(_, series) = report.body else panic("a question has a chart")
-      "{series.points.map(point => series.text(point)).join(" ")}. {report.tally()}"
-    }
-    :broken(problem) => problem.explanation()
-  }
-}
 
 fn refusal_of(snapshot: Str, rows: Str) -> Text {
   "“{snapshot}” would be added over rows {rows}, which may be the same thing counted twice. "
@@ -41,14 +29,14 @@ test "months that are marked Other aren't added up, even if each row has an id" 
     summary: each(Summary.latest, Summary.average),
   }
 
-  expect shown(dataset, question) == refusal_of("Cardholders", "1 and 2")
+  expect outcome_text(dataset, question) == refusal_of("Cardholders", "1 and 2")
 }
 
 test "a count doesn't tell rows apart" {
   dataset =
     dataset_of("Year,Month Number,Branch,Cardholders\n2026,1,Central,5000\n2026,2,Central,5010")
   expect dataset.names_of(:count) == ["Month Number"]
-  expect shown(dataset, latest_cardholders) == refusal_of("Cardholders", "1 and 2")
+  expect outcome_text(dataset, latest_cardholders) == refusal_of("Cardholders", "1 and 2")
 }
 
 test "a rate is refused for either of its parts, and a count is still added" {
@@ -59,12 +47,12 @@ test "a rate is refused for either of its parts, and a count is still added" {
     """
   rate = Question { ..latest_cardholders, measure: "Visits per 1000" }
   dataset = dataset_of(text, [("Month", :other)])
-  expect shown(dataset, rate) == refusal_of("Cardholders", "1 and 2")
-  expect shown(dataset, Question { measure: "Visits", summary: :total })
+  expect outcome_text(dataset, rate) == refusal_of("Cardholders", "1 and 2")
+  expect outcome_text(dataset, Question { measure: "Visits", summary: :total })
     == "250. Used 2 of 2 rows. Omitted 0."
 
   swapped = dataset_of(text, [("Month", :other), ("Visits", :snapshot), ("Cardholders", :count)])
-  expect shown(swapped, rate) == refusal_of("Visits", "1 and 2")
+  expect outcome_text(swapped, rate) == refusal_of("Visits", "1 and 2")
 }
 
 test "rows that differ in a second column of dates need a Category to tell them apart" {
@@ -74,56 +62,57 @@ test "rows that differ in a second column of dates need a Category to tell them 
     2026-03,East,2011-09-12,900
     """
   question = Question { ..latest_cardholders, date: "Month" }
-  expect shown(dataset_of(text, [("Opened on", :other)]), question)
+  expect outcome_text(dataset_of(text, [("Opened on", :other)]), question)
     == "5,920. Used 2 of 2 rows. Omitted 0."
-  expect shown(dataset_of(text, [("Opened on", :other), ("Branch", :other)]), question)
+  expect outcome_text(dataset_of(text, [("Opened on", :other), ("Branch", :other)]), question)
     == refusal_of("Cardholders", "1 and 2")
 }
 
 test "in a table with no dates, an id tells rows apart" {
   text = "Ward,Shelter ID,Capacity\nNorth,11,40\nNorth,12,25"
   total = Question { measure: "Capacity", summary: :total }
-  expect shown(dataset_of(text), total) == "65. Used 2 of 2 rows. Omitted 0."
+  expect outcome_text(dataset_of(text), total) == "65. Used 2 of 2 rows. Omitted 0."
 
   question = Question { ..total, summary: each(Summary.total, Summary.average) }
-  expect shown(dataset_of(text.replace("12", "11")), question) == refusal_of("Capacity", "1 and 2")
+  expect outcome_text(dataset_of(text.replace("12", "11")), question)
+    == refusal_of("Capacity", "1 and 2")
 }
 
 test "a repeated row isn't added twice, and doesn't matter outside the filter" {
   dataset = dataset_of(doubled_ward)
-  expect shown(dataset, latest_population) == refusal_of("Population", "3 and 4")
+  expect outcome_text(dataset, latest_population) == refusal_of("Population", "3 and 4")
   south = Question { ..latest_population, filter: Filter("Ward", ["South"]) }
-  expect shown(dataset, south).starts_with("4,100. Used 1 of 5 rows.")
+  expect outcome_text(dataset, south).starts_with("4,100. Used 1 of 5 rows.")
 }
 
 test "a repeated row matters only to the blocks that use its date" {
   dataset = dataset_of(once_doubled_ward)
-  expect shown(dataset, latest_population).starts_with("5,400. Used 2 of 7 rows.")
+  expect outcome_text(dataset, latest_population).starts_with("5,400. Used 2 of 7 rows.")
   question = each(
     Question { ..latest_population, summary: :average },
     Question { ..latest_population, shape: :trend(Trend { step: :month }) },
   )
 
-  expect shown(dataset, question) == refusal_of("Population", "3 and 4")
+  expect outcome_text(dataset, question) == refusal_of("Population", "3 and 4")
 }
 
 test "a repeated row doesn't matter outside the places that a ranking shows" {
   dataset = dataset_of(doubled_ward)
   first = Ranking { category: "Ward", places: 1 }
-  expect shown(dataset, Question { ..latest_population, shape: :ranking(first) })
+  expect outcome_text(dataset, Question { ..latest_population, shape: :ranking(first) })
     .starts_with("4,100. Used 1 of 5 rows.")
 
   wider = each(Ranking { ..first, places: 2 }, Ranking { ..first, chart: :shares })
-  expect shown(dataset, Question { ..latest_population, shape: :ranking(wider) })
+  expect outcome_text(dataset, Question { ..latest_population, shape: :ranking(wider) })
     == refusal_of("Population", "3 and 4")
 }
 
 test "two months aren't added up when a spreadsheet writes them as 31-Jan-26" {
   text = "As of,Branch,Cardholders\n31-Jan-26,Central,5000\n28-Feb-26,Central,5010"
   dataset = dataset_of(text)
-  expect shown(dataset, Question { measure: "Cardholders", summary: :total })
+  expect outcome_text(dataset, Question { measure: "Cardholders", summary: :total })
     .starts_with("“Cardholders” is a snapshot.")
-  expect shown(dataset, Question { ..latest_cardholders, date: "As of" })
+  expect outcome_text(dataset, Question { ..latest_cardholders, date: "As of" })
     == "5,010. Used 1 of 2 rows. Omitted 1 from an earlier date."
 }
 
@@ -131,8 +120,8 @@ test "one branch's first round isn't added to another's second, however the roun
   text = "Year,Round,Branch,Cardholders\n2026,1,Central,5000\n2026,2,East,900"
   round = Role { kind: each(Kind.other, Kind.count, Kind.snapshot, Kind.rate), is_time: true }
   dataset = dataset_with_roles(text, [("Round", round)])
-  expect shown(dataset, latest_cardholders)
+  expect outcome_text(dataset, latest_cardholders)
     == "“Cardholders” would be added across “Round”, which is a time, since rows 1 and 2 differ in it."
-  expect shown(dataset, Question { ..latest_cardholders, shape: by_branch })
+  expect outcome_text(dataset, Question { ..latest_cardholders, shape: by_branch })
     .starts_with("5,000 900.")
 }

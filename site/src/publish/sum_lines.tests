@@ -2,12 +2,12 @@
 import ../rules/questions { Question }
 import ../samples { dataset_of }
 import ../table/roles
-import ./snapshots { shown }
+import ./helpers { outcome_text }
 
 const rows = "Month,Ward,Requests\n2026-01,North,10\n2026-01,South,20\n2026-01,East,30"
 
 fn requests_in(text: Str) -> Text {
-  shown(dataset_of(text), Question { measure: "Requests", summary: :total })
+  outcome_text(dataset_of(text), Question { measure: "Requests", summary: :total })
 }
 
 test "a last row with no label is omitted if it's the sum of the others" {
@@ -24,7 +24,7 @@ test "it's added in if it has another number, or a label, or isn't last" {
 
 test "it's added in if the row above has no label either" {
   expect requests_in("{rows}\n,,5\n,,65") == "130. Used 5 of 5 rows. Omitted 0."
-  expect shown(dataset_of("N\n1\n2\n3", [("N", :count)]), Question {
+  expect outcome_text(dataset_of("N\n1\n2\n3", [("N", :count)]), Question {
     measure: "N",
     summary: :total,
   }) == "6. Used 3 of 3 rows. Omitted 0."
@@ -40,5 +40,5 @@ test "one count or snapshot is enough, but a rate isn't" {
   text = "Ward,Requests,Other\nNorth,10,0.1\nSouth,20,0.2\n,99,0.3"
   (kind, total) = each((roles.Kind.count, "30."), (:snapshot, "30."), (:rate, "129."))
   question = Question { measure: "Requests", summary: :total }
-  expect shown(dataset_of(text, [("Other", kind)]), question).starts_with(total)
+  expect outcome_text(dataset_of(text, [("Other", kind)]), question).starts_with(total)
 }
