@@ -10,57 +10,70 @@ import ../table/roles { Role }
 
 const march = "{wards}\n2026-03,North,10,9,90%,1250,8.0\n2026-03,South,50,25,50%,4600,10.9"
 
-fn page_of(shape: Shape, measure: Str, summary: Summary) -> Draft {
-  var draft = Draft.start(tables.read_table(wards) catch _ { panic("the sample can be read") })
-  draft.add(:question(Question { shape, measure, summary, date: "Month" }))
-  draft
+// A page with one block, and the table that it shows.
+data Desk { draft: Draft, table: Table }
+
+fn Desk.new(text: Str, question: Question, caption: Str = "") -> Desk {
+  table = tables.read_table(text)
+  var draft = Draft.start(table)
+  draft.add(:question(question))
+  draft.blocks[0].caption = caption
+  Desk { draft, table }
 }
 
-// The status of a page's one block, once these tables have been pasted in turn.
-fn status_after(take draft: Draft, pasted: [Str]) -> Status {
-  var table = tables.read_table(wards)
-  for text in pasted {
-    next = tables.read_table(text)
-    draft = move_to(draft, table, next)
-    table = next
-  }
+fn Desk.paste(edit self, text: Str) {
+  next = tables.read_table(text)
+  @draft = move_to(@draft, @table, next)
+  @table = next
+}
 
-  block = draft.blocks[0]
-  status_of(block, reports.outcome_of(datasets.read_dataset(table, draft.roles), block.content))
+fn Desk.status(self) -> Status {
+  block = @draft.blocks[0]
+  status_of(block, reports.outcome_of(datasets.read_dataset(@table, @draft.roles), block.content))
+}
+
+// The status that it would have once these tables had been pasted in turn.
+fn Desk.status_after(take self, pasted: [Text]) -> Status {
+  for text in pasted { @paste(text) }
+  @status()
+}
+
+fn wards_desk(shape: Shape, measure: Str, summary: Summary) -> Desk {
+  Desk(wards, Question { shape, measure, summary, date: "Month" })
 }
 
 test "an ordinary new month needs no attention" {
   shape =
     each(Shape.headline, :ranking(Ranking { category: "Ward" }), :trend(Trend { step: :month }))
-  expect status_after(page_of(shape, "Requests", :total), [march]) == :ready
-  expect status_after(page_of(shape, "Population", :latest), [march]) == :ready
+  expect wards_desk(shape, "Requests", :total).status_after([march]) == :ready
+  expect wards_desk(shape, "Population", :latest).status_after([march]) == :ready
 }
 
 test "a new gap is noticed, even after a second paste, until a table mends it" {
-  page = page_of(:headline, "Population", :latest)
+  desk = wards_desk(:headline, "Population", :latest)
   faulty = march.replace("1250", "soon")
   notice = Status.to_check(["More rows can't be used than before: 1 with Population unreadable."])
-  expect status_after(page, [faulty]) == notice
-  expect status_after(page, [faulty, faulty]) == notice
-  expect status_after(page, [faulty, march]) == :ready
+  expect desk.status_after([faulty]) == notice
+  expect desk.status_after([faulty, faulty]) == notice
+  expect desk.status_after([faulty, march]) == :ready
 }
 
 test "a table of only the new month is noticed" {
   alone = "{wards.lines()[0]}\n2026-03,North,10,9,90%,1250,8.0"
-  expect status_after(page_of(:headline, "Requests", :total), [alone])
+  expect wards_desk(:headline, "Requests", :total).status_after([alone])
     == :to_check(["It uses 1 row, down from 6.", "It has gone from 400 to 10."])
 }
 
 test "a headline is noticed once it moves by more than a quarter" {
-  page = page_of(:headline, "Requests", :total)
-  expect status_after(page, [wards.replace("170,", "270,")]) == :ready
-  expect status_after(page, [wards.replace("170,", "271,")])
+  desk = wards_desk(:headline, "Requests", :total)
+  expect desk.status_after([wards.replace("170,", "270,")]) == :ready
+  expect desk.status_after([wards.replace("170,", "271,")])
     == :to_check(["It has gone from 400 to 501."])
 }
 
 test "a ranking's new leader and new names are noticed" {
-  page = page_of(:ranking(Ranking { category: "Ward" }), "Requests", :total)
-  expect status_after(page, [wards.replace("South", "Bay")]) == :to_check([
+  desk = wards_desk(:ranking(Ranking { category: "Ward" }), "Requests", :total)
+  expect desk.status_after([wards.replace("South", "Bay")]) == :to_check([
     "Bay is now first, in place of South.",
     "Newly shown: Bay.",
     "No longer shown: South.",
@@ -68,48 +81,45 @@ test "a ranking's new leader and new names are noticed" {
 }
 
 test "a revised figure is noticed, but a quarter that fills up isn't" {
-  monthly = page_of(:trend(Trend { step: :month }), "Requests", :total)
-  expect status_after(monthly, [march.replace("170,85", "175,85")])
+  monthly = wards_desk(:trend(Trend { step: :month }), "Requests", :total)
+  expect monthly.status_after([march.replace("170,85", "175,85")])
     == :to_check(["Feb 2026 has been revised from 200 to 205."])
   quarterly = Shape.trend(Trend { step: :quarter })
-  expect status_after(page_of(quarterly, "Requests", :total), [march]) == :ready
-  expect status_after(page_of(quarterly, "Population", :latest), [march]) == :ready
+  expect wards_desk(quarterly, "Requests", :total).status_after([march]) == :ready
+  expect wards_desk(quarterly, "Population", :latest).status_after([march]) == :ready
 }
 
 test "a caption is to be checked if the figures under it have changed" {
-  var page = page_of(:headline, "Requests", :total)
-  page.blocks[0].caption = "Four hundred in all."
-  expect status_after(page, [wards]) == :ready
-  expect status_after(page, [march]) is :to_check([_])
+  var desk = wards_desk(:headline, "Requests", :total)
+  desk.draft.blocks[0].caption = "Four hundred in all."
+  expect desk.status_after([wards]) == :ready
+  expect desk.status_after([march]) is :to_check([_])
 }
 
 test "a title is to be checked if the figures under it have changed" {
-  var page = page_of(:headline, "Requests", :total)
-  page.blocks[0].title = "Four hundred requests"
-  expect status_after(page, [march])
+  var desk = wards_desk(:headline, "Requests", :total)
+  desk.draft.blocks[0].title = "Four hundred requests"
+  expect desk.status_after([march])
     == :to_check(["The figures have changed since you wrote its title. Is that still true?"])
 }
 
 test "a negative headline is judged by its size" {
-  page = page_of(:headline, "Requests", :total)
-  before = tables.read_table(wards.replace("170,", "-630,"))
-  after = tables.read_table(wards.replace("170,", "-730,"))
-  block = move_to(page, before, after).blocks[0]
-  outcome = reports.outcome_of(datasets.read_dataset(after, page.roles), block.content)
-  expect status_of(block, outcome) == :ready
+  question = Question { measure: "Requests", summary: :total, date: "Month" }
+  desk = Desk(wards.replace("170,", "-630,"), question)
+  expect desk.status_after([wards.replace("170,", "-730,")]) == :ready
 }
 
 test "a month that drops off a trend is noticed, though as many rows are used" {
-  monthly = page_of(:trend(Trend { step: :month }), "Requests", :total)
-  expect status_after(monthly, [wards.replace("2025-12", "2026-03")])
+  monthly = wards_desk(:trend(Trend { step: :month }), "Requests", :total)
+  expect monthly.status_after([wards.replace("2025-12", "2026-03")])
     == :to_check(["No longer shown: Dec 2025."])
 }
 
 test "a block stays broken for as long as its column is missing" {
-  page = page_of(:headline, "Population", :latest)
+  desk = wards_desk(:headline, "Population", :latest)
   renamed = march.replace("Population", "Residents")
-  expect status_after(page, [renamed, renamed]) == :broken(:refused(:vanished("Population")))
-  expect status_after(page, [renamed, march]) == :ready
+  expect desk.status_after([renamed, renamed]) == :broken(:refused(:vanished("Population")))
+  expect desk.status_after([renamed, march]) == :ready
 }
 
 test "the largest rate that a table can hold is compared with the next month's" {
@@ -117,40 +127,31 @@ test "the largest rate that a table can hold is compared with the next month's" 
   line = "\n999999999999999,0"
   header = "Cases,People,Rate\n0,0.000001"
   text = header + line.repeat((tables.max_bytes - header.size) / line.size)
-  (before, after) = (tables.read_table(text), tables.read_table("{header}\n1,0"))
-
-  var draft = Draft.start(before)
-  draft.roles["Rate"] = Role {
+  var desk = Desk(text, Question { measure: "Rate", summary: :combined })
+  desk.draft.roles["Rate"] = Role {
     kind: :rate,
     numerator: "Cases",
     denominator: "People",
     per: :hundred_thousand,
   }
 
-  draft.add(:question(Question { measure: "Rate", summary: :combined }))
-  draft = move_to(draft, before, after)
-
-  block = draft.blocks[0]
-  outcome = reports.outcome_of(datasets.read_dataset(after, draft.roles), block.content)
-  expect status_of(block, outcome) == :to_check([
+  expect desk.status_after(["{header}\n1,0"]) == :to_check([
     "It uses 2 rows, down from 166,666.",
     "It has gone from 16,666,499,999,999,983,333,500,000,000,000 to 100,000,000,000.",
   ])
 }
 
-// The status of a monthly trend of trees, once the table `after` has replaced `before`.
-fn trend_status(before: Str, after: Str) -> Status {
-  (first, next) = (tables.read_table(before), tables.read_table(after))
-  var draft = Draft.start(first)
-  shape = Shape.trend(Trend { step: :month })
-  draft.add(:question(Question { shape, measure: "Trees", summary: :total, date: "Day" }))
-  block = move_to(draft, first, next).blocks[0]
-  status_of(block, reports.outcome_of(datasets.read_dataset(next, draft.roles), block.content))
+const trees_by_month = Question {
+  shape: :trend(Trend { step: :month }),
+  measure: "Trees",
+  summary: :total,
+  date: "Day",
 }
 
 test "a revision to the last month is noticed in a table of days" {
   november = "Day,Trees\n2026-10-31,1\n2026-11-01,5\n2026-11-30,5"
-  expect trend_status(november, "{november.replace("01,5", "01,500")}\n2026-12-31,4")
+  expect Desk(november, trees_by_month)
+      .status_after(["{november.replace("01,5", "01,500")}\n2026-12-31,4"])
     == :to_check(["Nov 2026 has been revised from 10 to 505."])
 }
 
@@ -173,7 +174,7 @@ test "a trend is flagged just when a month's figure changes and it has no later 
 
   is_revised =
     changed is some(at) and later.all(day => winter_day(day).month != winter_day(days[at]).month)
-  status = trend_status("Day,Trees{before}", "Day,Trees{after.join("")}")
+  status = Desk("Day,Trees{before}", trees_by_month).status_after(["Day,Trees{after.join("")}"])
   expect (status is :to_check(_)) == is_revised
 }
 
@@ -186,34 +187,15 @@ table Trees | cell: Str {
   missing   | ""
 }
 
-// A page with one headline, and the table that it shows.
-data Desk { draft: Draft, trees: Trees }
+fn Trees.text(self) -> Text { "Ward,Trees\nNorth,{@cell}" }
 
-fn table_of(trees: Trees) -> Table {
-  tables.read_table("Ward,Trees\nNorth,{trees.cell}") catch _ { panic("the sample can be read") }
-}
-
-fn Desk.new() -> Desk {
-  var draft = Draft.start(table_of(:usual))
-  draft.add(:question(Question { measure: "Trees", summary: :total }))
-  Desk { draft, trees: :usual }
-}
-
-fn Desk.paste(edit self, trees: Trees) {
-  @draft = move_to(@draft, table_of(@trees), table_of(trees))
-  @trees = trees
-}
-
-fn Desk.status(self) -> Status {
-  dataset = datasets.read_dataset(table_of(@trees), @draft.roles)
-  status_of(@draft.blocks[0], reports.outcome_of(dataset, @draft.blocks[0].content))
-}
+const all_trees = Question { measure: "Trees", summary: :total }
 
 test "a caption that was written for a flagged figure is to be checked when that's corrected" {
-  var desk = Desk()
-  desk.paste(:far_more)
+  var desk = Desk(Trees.usual.text(), all_trees)
+  desk.paste(Trees.far_more.text())
   desk.draft.blocks[0].caption = "A thousand trees."
-  desk.paste(:more)
+  desk.paste(Trees.more.text())
   expect desk.status()
     == :to_check(["The figures have changed since you wrote its caption. Is that still true?"])
 }
@@ -229,13 +211,18 @@ test "a title or a caption is ready only under the figure that it was written or
   moves: List<Move>,
   starts_with: List<Own>,
 ) {
-  var desk = Desk(), written_for = Map<Own, Trees>()
+  var desk = Desk(Trees.usual.text(), all_trees)
+  var current = Trees.usual
+  var written_for = Map<Own, Trees>()
   for at, move in starts_with.map(own => Move.write(own)) + moves {
     match move {
-      :paste(trees) => desk.paste(trees)
+      :paste(trees) => {
+        desk.paste(trees.text())
+        current = trees
+      }
       :write(own) if desk.status() is not :broken(_) => {
         desk.write(own, "Words {at}")
-        written_for[own] = desk.trees
+        written_for[own] = current
       }
       :empty(own) => {
         desk.write(own, " ".repeat(at % 2))
@@ -243,7 +230,7 @@ test "a title or a caption is ready only under the figure that it was written or
       }
       :approve if desk.status() is :to_check(_) => {
         desk.draft.blocks[0].clear_flags()
-        for _, edit trees in written_for { trees = desk.trees }
+        for _, edit trees in written_for { trees = current }
       }
       :reopen => desk.draft = json.decode<Draft>(json.encode(desk.draft))
       else => {}
@@ -252,25 +239,9 @@ test "a title or a caption is ready only under the figure that it was written or
     if desk.status() is :broken(_) { continue }
     for own in Own.all {
       is_asked = desk.status() is :to_check(notices) and notices.any(it => it.contains(own.name))
-      expect is_asked == (written_for.get(own) is some(trees) and trees != desk.trees)
+      expect is_asked == (written_for.get(own) is some(trees) and trees != current)
     }
   }
-}
-
-// The status of one block about the first of these tables, once the others have been pasted in
-// turn.
-fn status_through(question: Question, texts: [Text], caption: Str = "") -> Status {
-  var table = tables.read_table(texts[0]), draft = Draft.start(table)
-  draft.add(:question(question))
-  draft.blocks[0].caption = caption
-  for text in texts[1..] {
-    next = tables.read_table(text)
-    draft = move_to(draft, table, next)
-    table = next
-  }
-
-  block = draft.blocks[0]
-  status_of(block, reports.outcome_of(datasets.read_dataset(table, draft.roles), block.content))
 }
 
 fn requests_over(period: Period, step: Grain, chart: TrendChart) -> Question {
@@ -290,40 +261,41 @@ fn sixteen_months() -> Text {
 test "a trend isn't flagged for what its period's move alone did" (step: Grain, chart: TrendChart) {
   if step == :day { return }
   question = requests_over(:last_months(each(1, 3, 4, 12)), step, chart)
-  expect status_through(question, [fifteen_months(), sixteen_months()]) == :ready
+  expect Desk(fifteen_months(), question).status_after([sixteen_months()]) == :ready
 }
 
 test "a revision is flagged though the period has moved, even after a second paste" {
   revised = sixteen_months().replace("2026-02,North,20", "2026-02,North,22")
-  texts = [fifteen_months(), revised] + List.filled(each(0, 1), revised)
-  expect status_through(requests_over(:last_months(3), :month, :columns), texts)
+  texts = List.filled(each(1, 2), revised)
+  expect Desk(fifteen_months(), requests_over(:last_months(3), :month, :columns))
+      .status_after(texts)
     == :to_check(["Feb 2026 has been revised from 45 to 47."])
-  expect status_through(requests_over(:last_months(3), :month, :running_total), texts)
+  expect Desk(fifteen_months(), requests_over(:last_months(3), :month, :running_total))
+      .status_after(texts)
     == :to_check(["Feb 2026 has been revised from 45 to 47, along with 1 other point."])
-  expect status_through(requests_over(:last_months(3), :quarter, :columns), texts)
+  expect Desk(fifteen_months(), requests_over(:last_months(3), :quarter, :columns))
+      .status_after(texts)
     == :to_check(["Q1 2026 has been revised from 90 to 92."])
 }
 
 test "a point that the table has lost is flagged if it's still in the period" {
   lost = sixteen_months().replace("2026-02,", "2025-12,")
-  expect status_through(requests_over(:last_months(3), :month, :line), [fifteen_months(), lost])
+  expect Desk(fifteen_months(), requests_over(:last_months(3), :month, :line)).status_after([lost])
     == :to_check(["It uses 4 rows, down from 6.", "No longer shown: Feb 2026."])
 }
 
 test "a period that moves back with an older table has only lost its last point" {
   question = requests_over(:last_months(3), each(Grain.month, Grain.quarter), :running_total)
-  expect status_through(question, [sixteen_months(), fifteen_months()]) is :to_check([notice])
+  expect Desk(sixteen_months(), question).status_after([fifteen_months()]) is :to_check([notice])
     and notice.starts_with("No longer shown: ")
 }
 
 test "the other flags stay when a period moves" {
   (december, _) = fifteen_months().cut_text("\n2026-01")
-  expect status_through(requests_over(:year_to_date, :month, :line), [
-    Text(december),
-    fifteen_months(),
-  ]) == :to_check(["It uses 6 rows, down from 24."])
-  moved = [fifteen_months(), sixteen_months()]
-  expect status_through(requests_over(:last_months(3), :month, :line), moved, caption: "Flat.")
+  desk = Desk(december, requests_over(:year_to_date, :month, :line))
+  expect desk.status_after([fifteen_months()]) == :to_check(["It uses 6 rows, down from 24."])
+  question = requests_over(:last_months(3), :month, :line)
+  expect Desk(fifteen_months(), question, caption: "Flat.").status_after([sixteen_months()])
     == :to_check(["The figures have changed since you wrote its caption. Is that still true?"])
 }
 
@@ -359,8 +331,8 @@ test "a trend whose period has moved is flagged just when a month that it still 
   // A last point that's filling up may change, as it may with no period.
   is_revised =
     changed is some(at) and at >= count + added - months and at / step.months != count / step.months
-  status =
-    status_through(question, [monthly_table(count, none), monthly_table(count + added, changed)])
+  desk = Desk(monthly_table(count, none), question)
+  status = desk.status_after([monthly_table(count + added, changed)])
   expect (status is :to_check(_)) == is_revised
 }
 
@@ -375,11 +347,11 @@ test "a changed comparison counts as changed figures, but only under her own wor
     is_compared: true,
   }
 
-  revised = [fifteen_months(), fifteen_months().replace("2025-02,North,10", "2025-02,North,90")]
-  expect status_through(question, revised) == :ready
-  expect status_through(question, revised, caption: "Up on last year.")
+  revised = [fifteen_months().replace("2025-02,North,10", "2025-02,North,90")]
+  expect Desk(fifteen_months(), question).status_after(revised) == :ready
+  expect Desk(fifteen_months(), question, caption: "Up on last year.").status_after(revised)
     == :to_check(["The figures have changed since you wrote its caption. Is that still true?"])
-  expect status_through(question, [fifteen_months(), fifteen_months()], caption: "Up.") == :ready
+  expect Desk(fifteen_months(), question, caption: "Up.").status_after([fifteen_months()]) == :ready
 }
 
 fn requests_where(filter: Filter) -> Question {
@@ -393,18 +365,20 @@ fn lost(value: Str) -> Text {
 test "a chosen value that the table loses is flagged, though no figure changes" {
   question = requests_where(Filter("Ward", ["East"], mode: :leave_out))
   gone = three_wards.lines().filter(line => not line.contains("East")).join("\n")
-  expect status_through(question, [three_wards, gone]) == :to_check([lost("East")])
-  expect status_through(question, [three_wards, gone, gone]) == :to_check([lost("East")])
-  expect status_through(question, [three_wards, gone, three_wards]) == :ready
-  expect status_through(question, [gone, gone]) == :ready
+  desk = Desk(three_wards, question)
+  expect desk.status_after([gone]) == :to_check([lost("East")])
+  expect desk.status_after([gone, gone]) == :to_check([lost("East")])
+  expect desk.status_after([gone, three_wards]) == :ready
+  expect Desk(gone, question).status_after([gone]) == :ready
 }
 
 test "every lost value is named, unless the block is broken anyway" {
-  capitals = [three_wards, three_wards.replace("East", "EAST").replace("North", "NORTH")]
-  expect status_through(requests_where(Filter("Ward", ["North", "South", "East"])), capitals)
+  capitals = [three_wards.replace("East", "EAST").replace("North", "NORTH")]
+  expect Desk(three_wards, requests_where(Filter("Ward", ["North", "South", "East"])))
+        .status_after(capitals)
       is :to_check([.., notice])
     and notice.starts_with("The filter's “North” and “East” are no longer in the table.")
-  expect status_through(requests_where(Filter("Ward", ["North", "East"])), capitals)
+  expect Desk(three_wards, requests_where(Filter("Ward", ["North", "East"]))).status_after(capitals)
     is :broken(:no_rows(_))
 }
 
@@ -415,22 +389,21 @@ test "a block that a respelling mends is flagged, and is compared with the table
   }
 
   respelled = three_wards.replace("East", "Eastside")
-  expect status_through(question, [three_wards]) is :broken(_)
-  expect status_through(question, [three_wards, respelled]) == :to_check([lost("East")])
-  expect status_through(question, [three_wards, respelled, respelled.replace("55,11", ",11")])
-    == :to_check([
-      "More rows can't be used than before: 1 with Requests blank, 1 with Ward blank.",
-      lost("East"),
-    ])
+  desk = Desk(three_wards, question)
+  expect desk.status() is :broken(_)
+  expect desk.status_after([respelled]) == :to_check([lost("East")])
+  expect desk.status_after([respelled, respelled.replace("55,11", ",11")]) == :to_check([
+    "More rows can't be used than before: 1 with Requests blank, 1 with Ward blank.",
+    lost("East"),
+  ])
 }
 
 type Ward = north | south | east
 type Step = paste(List<Ward>) | approve
 
 // A blank ward keeps each table from being empty.
-fn table_with(present: [Ward]) -> Table {
-  text = "Ward,Requests\n,1{present.map(ward => "\n{ward.name},1").join("")}"
-  tables.read_table(text) catch _ { panic("the sample can be read") }
+fn table_with(present: [Ward]) -> Text {
+  "Ward,Requests\n,1{present.map(ward => "\n{ward.name},1").join("")}"
 }
 
 test "a flag names just the chosen values that have gone since the block was last approved" (
@@ -439,24 +412,22 @@ test "a flag names just the chosen values that have gone since the block was las
 ) {
   chosen = [Ward.north, :east]
   var present: List<Ward> = [:north, :south], seen = List<Ward>()
-  var draft = Draft { roles: Map.of(["Ward"], name => (Text(name), Role { kind: :category })) }
-  draft.roles["Requests"] = Role { kind: :count }
-  draft.add(:question(requests_where(Filter("Ward", ["north", "east"], mode: mode))))
+  var desk =
+    Desk(table_with(present), requests_where(Filter("Ward", ["north", "east"], mode: mode)))
   for step in steps {
     match step {
       :paste(next) => {
-        draft = move_to(draft, table_with(present), table_with(next))
+        desk.paste(table_with(next))
         seen.extend(present)
         present = next
       }
       :approve => {
-        draft.blocks[0].clear_flags()
+        desk.draft.blocks[0].clear_flags()
         seen.clear()
       }
     }
 
-    dataset = datasets.read_dataset(table_with(present), draft.roles)
-    status = status_of(draft.blocks[0], reports.outcome_of(dataset, draft.blocks[0].content))
+    status = desk.status()
     expect (status is :broken(_)) == (mode == :keep and not chosen.any(it => present.has(it)))
     if status is :broken(_) { continue }
     for ward in Ward.all {
