@@ -1,6 +1,6 @@
 import test_tabs { BrowserTab, css, open_tab }
 import ../example/example
-import ./helpers { block_parts, open_block, open_december, update_with }
+import ./helpers { block_parts, open_block, open_december, update_with, why_broken }
 
 with test_tabs
 
@@ -132,4 +132,17 @@ test "a new caption leaves the flag on a title, until it looks right" {
   expect tab.count(css(".notice")) == 0
   tab.click("Undo")
   expect named_parts(tab) == ["title"]
+}
+
+test "a caption that's changed while its block is broken counts as changed" {
+  tab = open_block("Ward,Trees\nNorth,40\nSouth,60", "Headline: Trees")
+  tab.type("Block title", "100 trees")
+  tab.type("Caption", "We planted 100.")
+  update_with(tab, "Ward,Planted\nNorth,50\nSouth,60")
+  tab.click("Headline: 100 trees")
+  expect why_broken(tab) == "“Trees” is no longer in the table."
+  tab.type("Caption", "We planted 110.")
+  tab.click("Reassign Trees")
+  expect block_parts(tab, ".notice li, .pb-number")
+    == ["The figures have changed since you wrote its title. Is that still true?", "110"]
 }

@@ -103,3 +103,6 @@ pub fn block_text(tab: BrowserTab, selector: Str) -> Text { block_parts(tab, sel
 
 // It's empty unless the selected block is broken.
 pub fn why_broken(tab: BrowserTab) -> Text { block_text(tab, ".broken h2 + p") }
+
+// What the page's dictionary says may be done with each column.
+pub fn advice(tab: BrowserTab) -> List<Text> { tab.texts(css(".pb-usage")) }

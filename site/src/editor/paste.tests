@@ -1,6 +1,6 @@
 import test_tabs { css, open_tab }
 import ../samples { wards }
-import ./helpers { block_parts, build_page, paste_table, start_page, update_with }
+import ./helpers { block_parts, build_page, open_block, paste_table, start_page, update_with }
 
 with test_tabs
 
@@ -105,4 +105,14 @@ test "a copy with ditto marks and a wrapped heading has all of its rows" {
   expect tab.texts(css(".pb-number"))[0] == "150"
   expect tab.texts(css(".pb-tally"))[0] == "Used 4 of 4 rows. Omitted 0."
   expect tab.texts(css(".pb-bars li")) == ["West 80", "East 40", "South 20", "North 10"]
+}
+
+test "a ditto mark is ranked as it's written" {
+  tab = open_block(
+    "Ward\tContractor\tRepairs\nNorth\tAcme\t10\nSouth\t\"\t20\nEast\t\"\t40\nWest\tBolt\t80",
+    "Ranking: Repairs by ward",
+  )
+  tab.type("Ranked by", "Contractor")
+  expect block_parts(tab, ".pb-bars li, .pb-tally")
+    == ["Bolt 80", "\" 60", "Acme 10", "Used 4 of 4 rows. Omitted 0."]
 }

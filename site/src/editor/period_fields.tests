@@ -1,10 +1,10 @@
 import test_tabs { BrowserTab, css, open_tab }
 import ../samples { fifteen_months, quarters, visits }
-import ./helpers {
-  block_text, build_page, open_block, open_draft_file, reload_with, save_draft_file, update_with,
-  why_broken,
-}
 import ./old_drafts
+import ./helpers {
+  block_parts, block_text, build_page, filter_by, open_block, open_draft_file, reload_with,
+  save_draft_file, update_with, why_broken,
+}
 
 with test_tabs
 
@@ -94,6 +94,33 @@ test "changing the year's start neither raises a flag nor clears one" {
   tab.click("Headline: Requests")
   tab.type("The page's year starts in", "May")
   expect block_text(tab, ".pb-number, .notice") == "50"
+}
+
+test "a flagged block is still compared with its old figure when the year's start changes" {
+  text = "Month,Ward,Requests\n2026-01,North,100\n2026-02,North,100\n2026-02,East,5"
+  tab = open_block(text, "Headline: Requests")
+  tab.click("Year to date")
+  filter_by(tab, "Ward", ["East"])
+  tab.type("Is or is not", "is not")
+  expect block_text(tab, ".pb-number") == "200"
+
+  update_with(tab, text.replace("East", "Eastside"))
+  tab.click("Headline: Requests (not East)")
+  lost = "The filter's “East” is no longer in the table. It may have been respelled."
+  expect block_parts(tab, ".notice li, .pb-number") == [lost, "205"]
+  tab.type("The page's year starts in", "February")
+  expect block_parts(tab, ".notice li, .pb-number") == ["It has gone from 200 to 105.", lost, "105"]
+}
+
+test "a flag goes if the year's new start brings its figure back within bounds" {
+  text = "Month,Requests\n2026-01,100\n2026-02,100"
+  tab = open_block(text, "Headline: Requests")
+  tab.click("Year to date")
+  update_with(tab, "{text.replace("01,100", "01,900")}\n2026-03,100")
+  tab.click("Headline: Requests")
+  expect block_text(tab, ".notice li") == "It has gone from 200 to 1,100."
+  tab.type("The page's year starts in", "February")
+  expect block_text(tab, ".notice, .pb-number") == "200"
 }
 
 test "a draft from before there were periods covers all dates" {

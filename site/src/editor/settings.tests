@@ -1,11 +1,11 @@
 // What the editor says under Columns about totals, levels and times, and what the page then shows.
 import test_tabs { BrowserTab, css, open_tab }
 import ../samples { cases, citywide, closures, rounds, routes, statutes }
+import ./old_drafts
 import ./helpers {
   block_text, build_page, chips, filter_by, open_draft_file, pick, reload_with, save_draft_file,
   start_page, update_with,
 }
-import ./old_drafts
 
 with test_tabs
 
@@ -237,4 +237,15 @@ test "a total that has no chip, among many, is found by typing and can be unmark
   tab.press("escape")
   tab.click("Confirm all and build the page")
   expect visit_block(tab, "Headline: Trees") == "61 | Used 61 of 120 rows. Omitted 59 total lines."
+}
+
+test "a mark can make the last row the sum of the others" {
+  tab = open_columns("Ward,Requests\nNorth,10\nSouth,20\nCitywide,30\n,30")
+  expect visit_block(tab, "Headline: Requests") == "90 | Used 4 of 4 rows. Omitted 0."
+  tab.click("Columns")
+  pick(tab, "Totals in Ward", "Citywide")
+  tally = "Used 2 of 4 rows. Omitted 2 total lines."
+  expect visit_block(tab, "Headline: Requests") == "30 | {tally}"
+  expect tab.texts(css(".pb-tally")) == List<Text>.filled(4, tally)
+  expect visit_block(tab, "Dictionary: Dictionary") == tally
 }

@@ -2,7 +2,8 @@
 import test_tabs { BrowserTab, css }
 import ../samples { cardholders, doubled_ward, once_doubled_ward }
 import ./helpers {
-  block_parts, filter_by, open_block, refused_choices, start_page, update_with, why_broken,
+  advice, block_parts, block_text, build_page, filter_by, open_block, pick, refused_choices,
+  start_page, update_with, why_broken,
 }
 
 with test_tabs
@@ -52,4 +53,49 @@ test "a repeated row at an earlier date refuses the average and the trend, but n
   expect tab.texts(css(".choice.is-refused small"))[1].contains("over rows 3 and 4,")
   tab.click("Trend: Population by month")
   expect why_broken(tab).contains("over rows 3 and 4,")
+}
+
+test "a repeated row is refused for its level, once it has one" {
+  tab = open_block(
+    "Month,Ward,Population\n2026-01,North,1000\n2026-01,North,1000\n2026-01,South,4000",
+    "Headline: Rows",
+  )
+  tab.type("Show", "Population")
+  expect why_broken(tab)
+    == "“Population” would be added over rows 1 and 2, which may be the same thing counted twice. "
+      + "Mark the column that tells them apart as a Category, put the whole date in one column, "
+      + "or remove the repeated row."
+
+  tab.click("Columns")
+  pick(tab, "What Population is a level of", "Ward")
+  tab.click("Page")
+  expect why_broken(tab)
+    == "“Population” is a level of “Ward”, and would be counted twice, "
+      + "since rows 1 and 2 have the same “Ward”. Add a filter that keeps only one of them."
+  expect advice(tab)[2]
+    == "Never add it across dates. "
+      + "Rows of one date may be the same thing, so don't add Population over them. "
+      + "Count Population only once for each Ward."
+}
+
+test "a rate is advised on its snapshot's copies, until she says that they aren't copies" {
+  tab = build_page("""
+    Month,Ward,Offense,Cases,Population,Cases per 1000
+    2026-01,North,Theft,1,1000,1.00
+    2026-01,North,Fraud,2,1000,2.00
+    2026-01,South,Theft,3,4000,0.75
+    2026-01,South,Fraud,6,4000,1.50
+    """)
+  formula =
+    "Never add or average it. Combine it as Cases ÷ Population (per 1,000), one date at a time."
+  expect advice(tab)[5] == "{formula} Never add Population across Offense."
+
+  tab.click("Columns")
+  tab.click("It isn't repeated: each row has its own value, and they happen to be equal")
+  tab.click("Page")
+  expect advice(tab)[4..]
+    == ["May be added within one date, or averaged. Never add it across dates.", formula]
+  tab.click("Headline: Cases")
+  tab.type("Show", "Cases per 1000")
+  expect block_text(tab, ".pb-number") == "1.20 per 1,000"
 }
