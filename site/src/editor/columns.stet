@@ -111,7 +111,7 @@ view ColumnCard(field: Field) {
 
 fn caution_for(field: Field) -> Str? {
   match field.role.kind {
-    :category if field.looks_like_dates and field.role.is_time is none =>
+    :category if field.looks_like_time and field.role.is_time is none =>
       "This looks like dates, so no snapshot will be added across its values."
     :count | :snapshot if field.cells.any(cell => cell.has('%')) =>
       "These are written as percentages, which can't be added. Is this a rate?"

@@ -55,7 +55,7 @@ pub view Time(field: Field, on.change: Role) {
   fn say(is_time: Bool) {
     on.change(Role {
       ..field.role,
-      is_time: if is_time == field.is_guessed_time() { none } else { is_time },
+      is_time: if is_time == field.looks_like_time { none } else { is_time },
     })
   }
 
@@ -64,7 +64,7 @@ pub view Time(field: Field, on.change: Role) {
       <input
         type="checkbox"
         aria-label="{field.name} is a time"
-        checked={field.holds_dates()}
+        checked={field.is_time()}
         on.change={say(checked)}
       />
       "It's a time, such as a month or a round"

@@ -40,7 +40,7 @@ fn copied_across(snapshot: Field) -> List<Text> {
 
 // Whether the builder can tell which rows have one date, and that they're different things.
 fn is_added_within_date(dataset: Dataset, snapshot: Str) -> Bool {
-  has_whole_dates = dataset.fields.any(it => it.role.kind == :date and it.divided_by is none)
+  has_whole_dates = dataset.fields.any(it => it.is_whole_date())
   (has_whole_dates or not dataset.has_dates()) and not dataset.overlapping.has(snapshot)
 }
 
@@ -71,14 +71,14 @@ fn describe_overlap(dataset: Dataset, snapshots: [Text]) -> Text? {
 // another. A time that's only noticed in a column of another kind may be a fact about each thing,
 // such as Opened on, and the builder adds across that if a Category tells the rows apart.
 fn times_to_name(dataset: Dataset, snapshots: [Text]) -> List<Text> {
-  are_dates_divided =
-    dataset.names_of(:date).size > 1 and dataset.fields.any(it => it.divided_by is not none)
+  are_dates_divided = dataset.names_of(:date).size > 1
+    and dataset.fields.any(it => it.divider_for_snapshots is not none)
   is_added = snapshots.all(name => is_added_within_date(dataset, name))
   dataset.fields.filter_map(field => {
     is_named = match field.role.kind {
       :date => are_dates_divided
-      :category => field.holds_dates()
-      else => field.role.is_called_time() or field.holds_dates() and not is_added
+      :category => field.is_time()
+      else => field.role.is_called_time() or field.is_time() and not is_added
     }
 
     if is_named { field.name } else { none }

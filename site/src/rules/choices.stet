@@ -171,7 +171,7 @@ fn usual_summary(dataset: Dataset, question: Question) -> Summary {
 }
 
 fn best_date(dataset: Dataset) -> read Field? {
-  dataset.fields.first_where(field => field.role.kind == :date and field.divided_by is none)
+  dataset.fields.first_where(field => field.is_whole_date())
     else dataset.fields.first_where(field => field.role.kind == :date)
 }
 
@@ -183,7 +183,7 @@ pub fn new_ranking(dataset: Dataset) -> Shape? {
 }
 
 fn is_worth_ranking(dataset: Dataset, field: Field) -> Bool {
-  field.role.kind == :category and not field.holds_dates() and dataset.values_of(field).size > 1
+  field.role.kind == :category and not field.is_time() and dataset.values_of(field).size > 1
 }
 
 // A trend's shape for a new block, unless the table has no dates.

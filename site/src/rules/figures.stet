@@ -363,7 +363,7 @@ spec fn counts_nothing_twice(dataset: Dataset, figure: Figure) -> Bool {
       if a.row != b.row and a.date == b.date {
         any field in dataset.fields {
           field.role.kind is :category | :other
-            and not field.looks_like_dates
+            and not field.looks_like_time
             and field.cells.get(a.row) != field.cells.get(b.row)
         }
       }

@@ -138,7 +138,7 @@ pub spec fn has_its_period(dataset: Dataset, question: Question, chosen: Plan) -
 // ends with a quarter or a year, if that's all that the column gives.
 spec fn are_bounds_of(dataset: Dataset, date: Field, period: Period, bounds: Bounds) -> Bool {
   spec step = if date.grain == :year { 12 } else if date.grain == :quarter { 3 } else { 1 }
-  date.finer_time is none
+  date.divider_for_periods is none
     and bounds.first_month % step == 0
     and bounds.month_count() % step == 0
     and any latest: Moment {
@@ -218,7 +218,7 @@ pub spec fn adds_snapshot(dataset: Dataset, method: Method) -> Bool {
 pub spec fn goes_by_whole_dates(dataset: Dataset, chosen: Plan) -> Bool {
   at = chosen.date else return false
   date = dataset.fields.get(at) else return false
-  date.role.kind == :date and date.divided_by is none
+  date.role.kind == :date and date.divider_for_snapshots is none
 }
 
 // Refusing everything would keep the rules above, so this says what's always offered.
@@ -227,7 +227,7 @@ pub proof fn plain_questions_are_accepted(dataset: Dataset, name: Text, date: Te
 
   spec kind = dataset.field(name)?.role.kind
   spec is_dated =
-    dataset.field(date) is some(it) and it.role.kind == :date and it.divided_by is none
+    dataset.field(date) is some(it) and it.role.kind == :date and it.divider_for_snapshots is none
   claim if kind == :count {
     refusal(dataset, Question { measure: name, summary: :total }) is none
   }
@@ -254,7 +254,7 @@ pub proof fn periods_are_accepted(dataset: Dataset, all_dates: Question, questio
     and dataset.field(name) is some(date)
     and date.role.kind == :date
     and date.grain is :day | :month
-    and date.finer_time is none
+    and date.divider_for_periods is none
     and any it: Moment { dataset.has_date(date, it) }
   spec is_short =
     question.period is some(period) and not (period is :last_months(count) and count > 12)
@@ -291,7 +291,7 @@ spec fn can_draw(dataset: Dataset, question: Question) -> Bool {
       and question.date is some(name)
       and dataset.field(name) is some(date)
       and date.role.kind == :date
-      and date.divided_by is none
+      and date.divider_for_snapshots is none
       and Int(it.step) >= Int(date.grain)
   }
 }
@@ -402,7 +402,7 @@ fn check_date(dataset: Dataset, date: Field, question: Question, method: Method)
     fail Refusal.step_too_short(date.name, date.grain)
   }
 
-  if snapshot_in(dataset, method) is some(snapshot) and date.divided_by is some(other) {
+  if snapshot_in(dataset, method) is some(snapshot) and date.divider_for_snapshots is some(other) {
     fail Refusal.divided_date(snapshot, date.name, other)
   }
 }
@@ -410,7 +410,7 @@ fn check_date(dataset: Dataset, date: Field, question: Question, method: Method)
 fn bounds_of(dataset: Dataset, date: Field, period: Period) -> Bounds fails Refusal {
   claim if succeeds { are_bounds_of(dataset, date, period, result) }
 
-  if date.finer_time is some(other) { fail Refusal.period_of_divided(date.name, other) }
+  if date.divider_for_periods is some(other) { fail Refusal.period_of_divided(date.name, other) }
   latest = dataset.dates_in(date).max() else fail Refusal.no_readable_date(date.name)
   bounds = period.bounds(latest, date.grain, dataset.year_start)
   if bounds.cuts(date.grain) { fail Refusal.period_cuts(date.name, date.grain) }

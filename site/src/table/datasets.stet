@@ -17,13 +17,12 @@ pub data Field {
   amounts: List<Amount?> = [],
   dates: List<Moment?> = [],
   grain: Grain = :day,
-  looks_like_dates: Bool = false,
-  // Marked as a number, though it has several dates, as "Month number" does.
-  has_dates_for_amounts: Bool = false,
-  // Another column that tells this one's dates apart, as "Month" does for "Year".
-  divided_by: Text? = none,
-  // The same for a column of months, quarters or years, but from among times of every kind.
-  finer_time: Text? = none,
+  // The builder's guess, whatever the editor has said. The rules go by `is_time`.
+  looks_like_time: Bool = false,
+  // For a Date, a time that divides it, as Month does Year, so that it can't date a snapshot.
+  divider_for_snapshots: Text? = none,
+  // For a Date, a time that divides it so that it can't have a period.
+  divider_for_periods: Text? = none,
   // The categories that a snapshot's value seems to be copied across.
   repeated_for: List<Text> = [],
   // The values that the builder takes for totals, whatever the editor has said.
@@ -50,16 +49,15 @@ pub fn Field.with_totals(self, values: [Text]) -> Role {
   }
 }
 
-// Whether the builder takes it for a time, whatever the editor has said.
-pub fn Field.is_guessed_time(self) -> Bool { @looks_like_dates or @has_dates_for_amounts }
+// Whether it says when a row applies. A Date does, and so may a column of any other kind.
+pub fn Field.is_time(self) -> Bool { @role.kind == :date or (@role.is_time else @looks_like_time) }
 
-// Whether it's a time, whatever its kind.
-pub fn Field.holds_dates(self) -> Bool {
-  @role.kind == :date or (@role.is_time else @is_guessed_time())
-}
+// A column that she says isn't a time is a fact about each thing. Like a time, it can't show that
+// two rows are different things.
+pub fn Field.is_time_or_fact(self) -> Bool { @is_time() or @role.is_time == false }
 
-// A column that she says isn't a time still can't show that two rows are different things.
-pub fn Field.may_hold_dates(self) -> Bool { @holds_dates() or @role.is_time == false }
+// Whether it gives a row's whole date, so that a snapshot can be dated by it.
+pub fn Field.is_whole_date(self) -> Bool { @role.kind == :date and @divider_for_snapshots is none }
 
 // Whether a cell has something in it that isn't the number or the date that it should be.
 pub fn Field.is_unreadable(self, row: Int) -> Bool {
@@ -122,7 +120,7 @@ pub fn Dataset.snapshots_behind(self, name: Str) -> List<Text> {
 pub fn Dataset.has_dates(self) -> Bool {
   claim if @fields.any(field => field.role.is_called_time()) { result }
 
-  @fields.any(field => field.holds_dates())
+  @fields.any(field => field.is_time())
 }
 
 // A column that has no role is read as Other.
@@ -143,8 +141,8 @@ pub fn read_dataset(table: Table, roles: Map<Text, Role>, year_start: time.Month
   if find_unlabeled_sum(fields, table.row_count, total_lines) is some(row) { total_lines.add(row) }
   repeated = repeats.find_repeats(fields, total_lines)
   for at in 0..fields.size {
-    fields[at].divided_by = find_divider(fields, fields[at], total_lines)
-    fields[at].finer_time = find_finer_time(fields, fields[at], total_lines)
+    fields[at].divider_for_snapshots = find_divider_for_snapshots(fields, fields[at], total_lines)
+    fields[at].divider_for_periods = find_divider_for_periods(fields, fields[at], total_lines)
     fields[at].repeated_for = repeated[at]
   }
 
@@ -177,7 +175,7 @@ fn dates_for_snapshots(fields: [Field]) -> List<Size?> {
   if not fields.any(field => field.role.kind == :snapshot) { return [] }
   var dates = List<Size?>()
   for at, field in fields {
-    if field.role.kind == :date and field.divided_by is none { dates.push(at) }
+    if field.is_whole_date() { dates.push(at) }
   }
 
   if dates.is_empty() { [none] } else { dates }
@@ -185,15 +183,13 @@ fn dates_for_snapshots(fields: [Field]) -> List<Size?> {
 
 fn read_field(column: Column, role: Role) -> Field {
   var field = Field { name: column.name, role, cells: column.cells }
-  field.looks_like_dates = guesses.looks_like_dates(column, role.kind)
+  field.looks_like_time = guesses.looks_like_time(column, role.kind)
   match role.kind {
     :count | :snapshot | :rate => {
       field.amounts = List.filled_by(column.cells.size, row => column.amount(row))
 
       // A sign that was saved for an earlier table mustn't be put on this one's money.
       if amounts.is_currency_sign(role.unit) { field.role.unit = column.currency else role.unit }
-      field.has_dates_for_amounts =
-        guesses.has_dates_for_amounts(column) and column.cells.any(cell => cell != column.cells[0])
     }
     :date => (field.grain, field.dates) = read_dates(column.cells, role.is_day_first)
     :category | :other => {}
@@ -218,11 +214,11 @@ fn are_months(moments: [Moment?]) -> Bool {
 
 // A second column of dates that's marked Other, such as "Opened on", is no divider. Rows that
 // differ in it are instead checked pair by pair, in doubles.stet.
-fn find_divider(fields: [Field], date: Field, total_lines: Set<Int>) -> Text? {
+fn find_divider_for_snapshots(fields: [Field], date: Field, total_lines: Set<Int>) -> Text? {
   if date.role.kind != :date { return none }
   for other in fields {
-    holds_dates = other.role.kind is :date | :category and other.holds_dates()
-    if holds_dates and other.name != date.name and divides(other, date, total_lines) {
+    may_divide = other.role.kind is :date | :category and other.is_time()
+    if may_divide and other.name != date.name and divides(other, date, total_lines) {
       return other.name
     }
   }
@@ -231,12 +227,12 @@ fn find_divider(fields: [Field], date: Field, total_lines: Set<Int>) -> Text? {
 }
 
 // A period isn't checked pair by pair, so for that a time counts however it's marked.
-fn find_finer_time(fields: [Field], date: Field, total_lines: Set<Int>) -> Text? {
+fn find_divider_for_periods(fields: [Field], date: Field, total_lines: Set<Int>) -> Text? {
   if date.role.kind != :date or date.grain == :day { return none }
-  date.divided_by
+  date.divider_for_snapshots
     else fields.first_where(
       it => it.role.kind is not :date | :category
-        and it.holds_dates()
+        and it.is_time()
         and divides(it, date, total_lines)
     )?.name
 }

@@ -25,13 +25,13 @@ test "dates are noticed whatever their column is marked as" (kind: roles.Kind) {
 
 test "a year is divided by its months, but a month isn't by its year" {
   dataset = dataset_of("Year,Month,Population\n2026,2026-01,5\n2026,2026-02,6")
-  expect dataset.fields.map(field => field.divided_by) == ["Month", none, none]
+  expect dataset.fields.map(field => field.divider_for_snapshots) == ["Month", none, none]
 }
 
 test "months' names divide a year too, unless they're set aside" {
   text = "Year,Month,Population\n2026,Jan,5\n2026,Feb,6"
-  expect dataset_of(text).fields[0].divided_by == "Month"
-  expect dataset_of(text, [("Month", :other)]).fields[0].divided_by is none
+  expect dataset_of(text).fields[0].divider_for_snapshots == "Month"
+  expect dataset_of(text, [("Month", :other)]).fields[0].divider_for_snapshots is none
 }
 
 test "a spreadsheet's total line is found" {
@@ -50,7 +50,7 @@ test "each word for a total is found, in the first column, a category or a date"
 
 test "a year's total line doesn't divide that year" {
   dataset = dataset_of("Year,Month,Population\n2026,2026-01,5\n2026,Total,5", [("Month", :date)])
-  expect dataset.fields[0].divided_by is none
+  expect dataset.fields[0].divider_for_snapshots is none
 }
 
 test "a spreadsheet's subtotals are found, and a total with a colon" {
@@ -88,7 +88,7 @@ test "a table with subtotals put in has the rows that it had without them" (
 
   // Nor does a subtotal pass for a second month of the year.
   has_two_months = is_by_month and groups.any(((group, _)) => group != 0)
-  expect (dataset.fields[1].divided_by is not none) == has_two_months
+  expect (dataset.fields[1].divider_for_snapshots is not none) == has_two_months
 }
 
 test "after any run of marks and unmarks, the total lines are those of the values that are shown" (

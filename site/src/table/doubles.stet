@@ -10,19 +10,19 @@ pub spec fn is_double(fields: [Field], date: Size?, a: Int, b: Int) -> Bool {
     and not are_plainly_different(fields, date, a, b)
 }
 
-// Two spellings of one date are no difference. A Category that may hold dates counts as a column of
-// dates, and not as a Category.
+// Two spellings of one date are no difference. A Category that's a time or a fact doesn't count as
+// a Category.
 pub spec fn are_plainly_different(fields: [Field], date: Size?, a: Int, b: Int) -> Bool {
   spec in_category = any field in fields {
-    field.role.kind == :category and not field.may_hold_dates() and differ(field, a, b)
+    field.role.kind == :category and not field.is_time_or_fact() and differ(field, a, b)
   }
 
   spec in_other = any field in fields { field.role.kind == :other and differ(field, a, b) }
-  spec in_dates = any at, field in fields {
-    date != at and field.may_hold_dates() and differ(field, a, b)
+  spec in_times = any at, field in fields {
+    date != at and field.is_time_or_fact() and differ(field, a, b)
   }
 
-  in_category or in_other and not in_dates
+  in_category or in_other and not in_times
 }
 
 // Whether two rows of one date agree in all the columns that a snapshot is a level of.
@@ -53,19 +53,19 @@ pub fn find_double(fields: [Field], date: Size?, rows: [Int]) -> (Int, Int)? {
     }
   }
 
-  categories = positions_of(fields, it => it.role.kind == :category and not it.may_hold_dates())
+  categories = positions_of(fields, it => it.role.kind == :category and not it.is_time_or_fact())
   others = positions_of(fields, it => it.role.kind == :other)
-  dates = positions_of(fields, it => it.may_hold_dates()).filter(at => date != at)
+  times = positions_of(fields, it => it.is_time_or_fact()).filter(at => date != at)
   prove every a in rows {
     every b in rows {
       are_plainly_different(fields, date, a, b)
         == (differ_in(fields, categories, a, b)
-          or differ_in(fields, others, a, b) and not differ_in(fields, dates, a, b))
+          or differ_in(fields, others, a, b) and not differ_in(fields, times, a, b))
     }
   }
 
-  // Rows with the same date and categories have to agree in every other column of dates, and no two
-  // of them may agree in all the Other columns.
+  // Rows with the same date and categories have to agree in every other time or fact, and no two of
+  // them may agree in all the Other columns.
   var first_in_group = Map<(Moment?, List<Text?>), Int>()
   var first_in_others = Map<(Int, List<Text?>), Int>()
   for at, row in rows {
@@ -83,15 +83,15 @@ pub fn find_double(fields: [Field], date: Size?, rows: [Int]) -> (Int, Int)? {
     invariant every done in rows[..at] {
       first_in_group.get((date_of(fields, date, done), cells_of(fields, categories, done)))
           is some(it)
-        and cells_of(fields, dates, it) == cells_of(fields, dates, done)
+        and cells_of(fields, times, it) == cells_of(fields, times, done)
         and first_in_others.get((it, cells_of(fields, others, done))) == done
     }
 
     group = (date_of(fields, date, row), cells_of(fields, categories, row))
     first = copy first_in_group.get_or_insert(group, row)
-    if cells_of(fields, dates, first) != cells_of(fields, dates, row) {
+    if cells_of(fields, times, first) != cells_of(fields, times, row) {
       proof compare_cells(fields, categories, first, row)
-      proof compare_cells(fields, dates, first, row)
+      proof compare_cells(fields, times, first, row)
       return (first, row)
     }
 
@@ -108,7 +108,7 @@ pub fn find_double(fields: [Field], date: Size?, rows: [Int]) -> (Int, Int)? {
   } by {
     compare_cells(fields, categories, a, b)
     compare_cells(fields, others, a, b)
-    compare_cells(fields, dates, a, b)
+    compare_cells(fields, times, a, b)
   }
 
   none

@@ -64,20 +64,24 @@ fn guess_kind(column: Column) -> Kind {
 
 // Whether a column seems to tell rows apart by time, even if its cells can't be read as dates. A
 // wrong yes only stops a snapshot from being added, so this leans that way.
-pub fn looks_like_dates(column: Column, kind: Kind) -> Bool {
+pub fn looks_like_time(column: Column, kind: Kind) -> Bool {
   cells = sample_of(column)
-  if kind is :count | :snapshot | :rate { return is_numbered_time(column.name, cells) }
+  if kind is :count | :snapshot | :rate {
+    return is_numbered_time(column.name, cells)
+      or is_time_marked_as_number(column) and column.cells.any(cell => cell != column.cells[0])
+  }
+
   words = words_of(column.name)
   mentions(words, date_words)
     or not mentions(words, id_words) and mostly(cells, it => is_date(it) or hints_at_time(it))
 }
 
-// Whether a column that's marked as a count, a snapshot or a rate holds dates all the same. If its
+// Whether a column that's marked as a count, a snapshot or a rate is a time all the same. If its
 // cells are numbers, its name has to say nothing else: "Month number" will do, but not "Day
 // passes".
-pub fn has_dates_for_amounts(column: Column) -> Bool {
+fn is_time_marked_as_number(column: Column) -> Bool {
   if not mostly(sample_of(column), cell => read_amount(cell) is not none) {
-    return looks_like_dates(column, :other)
+    return looks_like_time(column, :other)
   }
 
   words = words_of(column.name)

@@ -22,7 +22,7 @@ test "four digits are a year only if the column's name says so" {
 test "a month with no year is a category, which is known to hold dates" {
   text = each("Month\n1\n2", "Name\nJan\nFeb")
   expect kinds_of(text) == [:category]
-  expect looks_like_dates(tables.read_table(text).columns[0], :category)
+  expect looks_like_time(tables.read_table(text).columns[0], :category)
 }
 
 test "dates in a form that can't be read are still noticed" {
@@ -34,12 +34,12 @@ test "dates in a form that can't be read are still noticed" {
     "Edition\nYear 2025: A\nYear 2026: A",
     "As of\n31.01.26 14:30\n28.02.26 9:05",
   )
-  expect looks_like_dates(tables.read_table(text).columns[0], :category)
+  expect looks_like_time(tables.read_table(text).columns[0], :category)
 }
 
 test "names and codes aren't taken for dates" {
   text = each("Ward\nNorth\nMay Hill", "Postcode\n2000\n2010", "Route\n12\n140")
-  expect not looks_like_dates(tables.read_table(text).columns[0], :category)
+  expect not looks_like_time(tables.read_table(text).columns[0], :category)
 }
 
 test "nor are age bands, streets, numbered sections or wards" {
@@ -53,7 +53,7 @@ test "nor are age bands, streets, numbered sections or wards" {
     "Line\n555-201-1999\n555-201-2001",
     "Class\nYear 7\nYear 8",
   )
-  expect not looks_like_dates(tables.read_table(text).columns[0], :category)
+  expect not looks_like_time(tables.read_table(text).columns[0], :category)
 }
 
 test "the day comes first if any date needs it to" {

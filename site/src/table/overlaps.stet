@@ -53,7 +53,7 @@ type Time = date(Moment) | text(Text)
 
 fn time_of(field: Field, row: Int) -> Time? {
   if field.date(row) is some(moment) { return :date(moment) }
-  if field.holds_dates() { :text(field.cells[row]) } else { none }
+  if field.is_time() { :text(field.cells[row]) } else { none }
 }
 
 // `pair` is a double among `rows`, if they have one. A row with no value adds nothing.

@@ -11,7 +11,7 @@ const least_repeats = 2
 pub fn find_repeats(fields: [Field], total_lines: Set<Int>) -> List<List<Text>> {
   var found = fields.map(_ => List<Text>())
   for category in fields {
-    if category.role.kind != :category or category.holds_dates() { continue }
+    if category.role.kind != :category or category.is_time() { continue }
     var groups = Groups { labels: other_labels(fields, category) }
     for at, field in fields {
       if field.role.kind == :snapshot
