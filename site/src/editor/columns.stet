@@ -1,7 +1,7 @@
 // The screen where the editor confirms what each column is.
 import icons { Icon }
 import ../publish/dictionary
-import ../table/datasets { Field }
+import ../table/fields { Field }
 import ../table/guesses
 import ../table/roles { Kind, Per, Role }
 import ./controls { ColumnSelect }

@@ -1,6 +1,6 @@
 // The fields under Columns where the editor says what no guess could be sure of.
 import ../publish/wording
-import ../table/datasets { Field }
+import ../table/fields { Field }
 import ../table/roles { Role }
 import ./controls { ValuePicker }
 import ./work

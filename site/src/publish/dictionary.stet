@@ -1,7 +1,8 @@
 // Describes each column: what it holds, and what a reader may do with it.
 import ../rules/choices
 import ../rules/questions { Question }
-import ../table/datasets { Dataset, Field }
+import ../table/datasets { Dataset }
+import ../table/fields { Field }
 import ../table/roles { Kind }
 import ./wording
 

@@ -3,6 +3,7 @@ import ../rules/figures { Answer }
 import ../rules/questions { Filter, Question }
 import ../rules/readings { Omission, Reading }
 import ../table/datasets { Dataset }
+import ../table/fields { Field }
 import ./numbers
 
 const values_named = 4
@@ -105,7 +106,7 @@ pub fn span(dataset: Dataset, answer: Answer) -> Text? {
   date_range(field, moments)
 }
 
-pub fn date_range(field: datasets.Field, moments: [Moment]) -> Text? {
+pub fn date_range(field: Field, moments: [Moment]) -> Text? {
   first = field.grain.date_name(try moments.min())
   last = field.grain.date_name(try moments.max())
   if first == last { first } else { "{first} to {last}" }

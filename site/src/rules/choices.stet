@@ -1,5 +1,6 @@
 // Chooses suitable summaries for a question, and keeps them suitable as the editor changes it.
-import ../table/datasets { Dataset, Field }
+import ../table/datasets { Dataset }
+import ../table/fields { Field }
 import ../table/dates { Grain }
 import ./comparisons
 import ./figures

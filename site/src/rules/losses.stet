@@ -1,5 +1,6 @@
 // Refuses a block if a setting that governs it depends on a column that has vanished.
-import ../table/datasets { Dataset, Field }
+import ../table/datasets { Dataset }
+import ../table/fields { Field }
 import ./refusals { Refusal }
 
 // This governs every block.

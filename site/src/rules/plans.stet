@@ -1,6 +1,7 @@
 // Decides from a table's columns whether it can answer a question, and how. The page offers only
 // what `plan` accepts, and computes only what it returns.
-import ../table/datasets { Dataset, Field }
+import ../table/datasets { Dataset }
+import ../table/fields { Field }
 import ../table/roles { Kind, Per }
 import ./losses
 import ./periods { Bounds, Period }

@@ -1,6 +1,7 @@
 // Decides for each row of the table whether a block uses it, and if not, why.
 import ../table/amounts { Amount }
-import ../table/datasets { Dataset, Field }
+import ../table/datasets { Dataset }
+import ../table/fields { Field }
 import ./plans { Plan }
 import ./questions { Question }
 import ./row_rules

@@ -1,6 +1,7 @@
 // Says, from the table alone, which rows a block has to use and where each belongs. Nothing here
 // runs: it's what readings.stet and figures.stet are proved against.
-import ../table/datasets { Dataset, Field }
+import ../table/datasets { Dataset }
+import ../table/fields { Field }
 import ./plans { Plan }
 import ./questions { Filter, Question }
 import ./readings { Omission, Reading }

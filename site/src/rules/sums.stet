@@ -1,5 +1,6 @@
 // Keeps the rows that a block adds together to what the editor has said of its snapshots.
-import ../table/datasets { Dataset, Field }
+import ../table/datasets { Dataset }
+import ../table/fields { Field }
 import ../table/doubles
 import ./figures { Figure }
 import ./plans { Plan }

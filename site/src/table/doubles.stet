@@ -2,7 +2,7 @@
 // both. Any other such pair is a double: it may be one thing, listed twice or at two times.
 //
 // Here `date` is the position of the column that dates the rows, or none in a table with no dates.
-import ./datasets { Field }
+import ./fields { Field }
 
 pub spec fn is_double(fields: [Field], date: Size?, a: Int, b: Int) -> Bool {
   a != b

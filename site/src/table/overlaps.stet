@@ -1,7 +1,7 @@
 // Finds the snapshots that have two rows of one date which may be the same thing. A block is
 // refused only for the rows that it uses, but a reader of the dictionary may add any of them.
-import ./datasets { Field }
 import ./doubles
+import ./fields { Field }
 
 // The names of those snapshots. `dates` are the ways of dating the rows, and those in `free` are
 // known to give no doubles.

@@ -1,7 +1,7 @@
 // Finds a snapshot that's been copied onto several rows. A table of crimes by ward and offense
 // often has the ward's population on every offense's row, and to add those would count each person
 // many times.
-import ./datasets { Field }
+import ./fields { Field }
 
 // With fewer repeats than this, equal values may be chance.
 const least_repeats = 2
