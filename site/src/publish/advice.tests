@@ -3,7 +3,7 @@ import random
 import ../rules/questions { Question }
 import ../samples { dataset_with_roles }
 import ../table/datasets { Dataset }
-import ../table/doubles
+import ../table/pairs
 import ../table/roles { Kind, Role }
 import ./dictionary
 import ./reports
@@ -120,9 +120,8 @@ test "a reader adds no two rows that may be the same thing" (seed: u32) {
       )
     for a in rows {
       for b in rows.filter(b => b > a and advice.allows(dataset, a, b)) {
-        expect doubles.find_double(dataset.fields, date, [a, b]) is none
-        expect doubles.find_same_thing(dataset.fields, date, population.role.level_of, [a, b])
-          is none
+        expect pairs.find_double(dataset.fields, date, [a, b]) is none
+        expect pairs.find_same_thing(dataset.fields, date, population.role.level_of, [a, b]) is none
       }
     }
   }

@@ -8,7 +8,7 @@ import ./periods { Period }
 import ./plans { refusal }
 import ./questions { Question, Ranking, Shape, Summary, Trend }
 import ./refusals { Refusal }
-import ./sums
+import ./snapshots
 
 // A new trend takes the shortest step that gives no more points than this.
 const comfortable_points = 60
@@ -33,16 +33,13 @@ pub fn summary_refusal(dataset: Dataset, question: Question, summary: Summary) -
 // depends on its filter and its shape too.
 pub fn choice_refusal(dataset: Dataset, question: Question, summary: Summary) -> Refusal? {
   summary_refusal(dataset, question, summary)
-    else double_refusal(dataset, with_summary(dataset, question, summary))
+    else pair_refusal(dataset, with_summary(dataset, question, summary))
 }
 
 // The figures are worked out only if two of their rows may be refused.
-fn double_refusal(dataset: Dataset, question: Question) -> Refusal? {
+fn pair_refusal(dataset: Dataset, question: Question) -> Refusal? {
   plan = plans.plan(dataset, question) catch _ { return none }
-  if plans.snapshot_at_risk(dataset, plan) is none and not sums.may_refuse(dataset, plan) {
-    return none
-  }
-
+  if not snapshots.may_refuse_pair(dataset, plan) { return none }
   _ = comparisons.compare(dataset, question, figures.answer(dataset, question)) catch reason {
     return reason
   }
@@ -51,7 +48,7 @@ fn double_refusal(dataset: Dataset, question: Question) -> Refusal? {
 }
 
 fn any_refusal(dataset: Dataset, question: Question) -> Refusal? {
-  refusal(dataset, question) else double_refusal(dataset, question)
+  refusal(dataset, question) else pair_refusal(dataset, question)
 }
 
 // Why a question's figures can't be drawn in this shape's chart. A reason that the plain chart has

@@ -2,14 +2,12 @@
 // it's what comparisons.stet is proved against.
 import ../table/datasets { Dataset }
 import ../table/dates { Grain }
-import ../table/doubles
 import ./comparisons { Counterpart, year_earlier }
 import ./figures { Answer, Figure, times_in, uses_row }
 import ./plans { Plan }
 import ./questions { Question }
 import ./readings { Reading }
 import ./row_rules
-import ./sums
 
 // What `figures.answer` claims, as far as it's needed here.
 pub spec fn is_answer_to(dataset: Dataset, question: Question, now: Answer) -> Bool {
@@ -22,23 +20,6 @@ pub spec fn is_answer_to(dataset: Dataset, question: Question, now: Answer) -> B
     and every row in 0..dataset.row_count {
       figures.times_counted(now, row) == 1
         and (if dataset.is_marked(row) { now.omitted.any(it => it.row == row) })
-    }
-}
-
-pub spec fn adds_nothing_twice(
-  dataset: Dataset,
-  question: Question,
-  plan: Plan,
-  compared: [Figure],
-) -> Bool {
-  sums.never_adds(question, compared, (a, b) => sums.is_counted_twice(dataset, plan, a, b))
-    and if plans.adds_snapshot(dataset, plan.method) {
-      figures.has_no_doubles(dataset, plan, compared)
-        and sums.never_adds(
-          question,
-          compared,
-          (a, b) => doubles.are_at_two_times(dataset.fields, plan.date, a, b),
-        )
     }
 }
 

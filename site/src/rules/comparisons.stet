@@ -9,7 +9,8 @@ import ./plans { Plan }
 import ./questions { Question }
 import ./readings { Reading }
 import ./refusals { Refusal }
-import ./sums
+import ./snapshot_rules
+import ./snapshots
 
 // Why a figure stands alone. An unmatched month has rows, and the month that's a year from it, on
 // the other side, has none.
@@ -69,12 +70,12 @@ pub fn compare(dataset: Dataset, question: Question, now: Answer) -> Comparison?
 
   // An earlier figure adds no snapshot twice, and nothing else refuses a comparison.
   claim if succeeds and result is some(it) {
-    comparison_rules.adds_nothing_twice(dataset, question, now.plan, it.figures())
+    snapshot_rules.adds_nothing_twice(dataset, question, now.plan, it.figures())
   }
 
   claim if fails refusal {
-    figures.names_a_double(dataset, now.plan, refusal)
-      or sums.is_true_refusal(dataset, now.plan, refusal)
+    snapshot_rules.names_a_double(dataset, now.plan, refusal)
+      or snapshot_rules.names_level_or_time(dataset, now.plan, refusal)
   }
 
   // Each row that the block's own figures omit is the comparison's, or is omitted for a true
@@ -104,8 +105,7 @@ pub fn compare(dataset: Dataset, question: Question, now: Answer) -> Comparison?
 
   // As in the block's own figures, the rows that it omits don't matter.
   compared = figures_among(counterparts)
-  sums.check(dataset, question, plan, compared)
-  figures.check_doubles(dataset, plan, compared)
+  snapshots.check_pairs(dataset, question, plan, compared)
 
   (rows, omitted) = account_for(now.omitted, rows_of(compared), earlier.omitted)
   proof comparison_rules.are_apart(dataset, question, now, earlier, compared)

@@ -1,13 +1,14 @@
 // Adds up the rows that a block uses, into the figures that it shows.
 import ../table/amounts { Amount }
 import ../table/datasets { Dataset }
-import ../table/doubles
+import ../table/pairs
 import ./plans { Operation, Plan }
 import ./questions { Question, Ranking, Shape }
 import ./readings { Group, Reading }
 import ./refusals { Refusal }
 import ./row_rules
-import ./sums
+import ./snapshot_rules
+import ./snapshots
 
 // An exact value, which is only rounded when it's shown.
 pub data Fraction { top: i128, bottom: i128 } where bottom > 0
@@ -115,20 +116,20 @@ pub fn answer(dataset: Dataset, question: Question) -> Answer fails Refusal {
 
   // Within a date, or in a table that has none, it's added only over plainly different things.
   claim if succeeds and plans.adds_snapshot(dataset, result.plan.method) {
-    has_no_doubles(dataset, result.plan, result.figures)
+    snapshot_rules.has_no_doubles(dataset, result.plan, result.figures)
   }
 
   // So nothing is counted twice because its row was repeated, or came again with only other dates
   // and numbers.
   claim if succeeds and plans.adds_snapshot(dataset, result.plan.method) {
-    result.figures.all(figure => counts_nothing_twice(dataset, figure))
+    result.figures.all(figure => snapshot_rules.counts_nothing_twice(dataset, figure))
   }
 
   // However many values a filter keeps, no figure or ring adds a snapshot over two of a category
-  // that it's been copied across.
+  // that it's repeated for.
   claim if succeeds and question.filter is some(filter) {
-    if plans.is_copied_across(dataset, result.plan.method, filter.column) {
-      sums.never_adds(
+    if snapshot_rules.is_repeated_for(dataset, result.plan.method, filter.column) {
+      snapshot_rules.never_adds(
         question,
         result.figures,
         (a, b) => dataset.field(filter.column) is some(it) and it.cells.get(a) != it.cells.get(b),
@@ -138,19 +139,19 @@ pub fn answer(dataset: Dataset, question: Question) -> Answer fails Refusal {
 
   // No figure adds a snapshot twice for the thing that it's a level of, and nor does a ring.
   claim if succeeds {
-    sums.never_adds(
+    snapshot_rules.never_adds(
       question,
       result.figures,
-      (a, b) => sums.is_counted_twice(dataset, result.plan, a, b),
+      (a, b) => snapshot_rules.is_counted_twice(dataset, result.plan, a, b),
     )
   }
 
   // Nor does either add one across a column that the editor has called a time.
   claim if succeeds and plans.adds_snapshot(dataset, result.plan.method) {
-    sums.never_adds(
+    snapshot_rules.never_adds(
       question,
       result.figures,
-      (a, b) => doubles.are_at_two_times(dataset.fields, result.plan.date, a, b),
+      (a, b) => pairs.are_at_two_times(dataset.fields, result.plan.date, a, b),
     )
   }
 
@@ -158,7 +159,8 @@ pub fn answer(dataset: Dataset, question: Question) -> Answer fails Refusal {
   // really mustn't be added.
   claim if plans.plan(dataset, question) returns chosen {
     if fails refusal {
-      names_a_double(dataset, chosen, refusal) or sums.is_true_refusal(dataset, chosen, refusal)
+      snapshot_rules.names_a_double(dataset, chosen, refusal)
+        or snapshot_rules.names_level_or_time(dataset, chosen, refusal)
     }
   }
 
@@ -170,9 +172,9 @@ pub fn answer(dataset: Dataset, question: Question) -> Answer fails Refusal {
       (if succeeds { result.figures == shown })
         and (if fails refusal {
           if refusal is :snapshot_doubled(_, _, _) {
-            names_rows_of(shown, refusal)
+            snapshot_rules.names_rows_of(shown, refusal)
           } else {
-            sums.names_rows_added(question, shown, refusal)
+            snapshot_rules.names_rows_added(question, shown, refusal)
           }
         })
     }
@@ -191,9 +193,8 @@ pub fn answer(dataset: Dataset, question: Question) -> Answer fails Refusal {
   var given = answer_in_full(dataset, question, plan)
   given.omitted.append(cut_off(edit given.figures, question.shape))
 
-  // These come last, since it's only now known which rows a ranking omits.
-  sums.check(dataset, question, plan, given.figures)
-  check_doubles(dataset, plan, given.figures)
+  // This comes last, since it's only now known which rows a ranking omits.
+  snapshots.check_pairs(dataset, question, plan, given.figures)
   proof without_doubles(dataset, plan, given.figures)
   given
 }
@@ -213,26 +214,6 @@ pub fn answer_in_full(dataset: Dataset, question: Question, plan: Plan) -> Answe
   var figures = add_up(used, plan.method.operation)
   put_in_order(edit figures, question.shape)
   Answer { plan, figures, omitted: unused }
-}
-
-// The figures are searched together, since shares add them all up once more.
-pub fn check_doubles(dataset: Dataset, plan: Plan, figures: [Figure]) fails Refusal {
-  proved require every figure in figures {
-    every it in figure.readings { it.row < dataset.row_count }
-  }
-
-  claim if succeeds and plans.adds_snapshot(dataset, plan.method) {
-    has_no_doubles(dataset, plan, figures)
-  }
-
-  claim if fails refusal { names_a_double(dataset, plan, refusal) }
-  claim if fails refusal { names_rows_of(figures, refusal) }
-
-  snapshot = plans.snapshot_at_risk(dataset, plan) else return
-  rows: List<Int> = figures.flat_map(figure => figure.readings.map(reading => reading.row))
-  if doubles.find_double(dataset.fields, plan.date, rows) is some((row, other_row)) {
-    fail Refusal.snapshot_doubled(snapshot, row, other_row)
-  }
 }
 
 fn split_by_use(all: [Reading]) -> (List<Reading>, List<Reading>) {
@@ -326,56 +307,17 @@ spec fn share_one_date(dataset: Dataset, plan: Plan, figures: [Figure]) -> Bool 
   }
 }
 
-pub spec fn has_no_doubles(dataset: Dataset, plan: Plan, figures: [Figure]) -> Bool {
-  every one in figures {
-    every other in figures {
-      every a in one.readings {
-        every b in other.readings {
-          not doubles.is_double(dataset.fields, plan.date, a.row, b.row)
-        }
-      }
-    }
-  }
-}
-
-pub spec fn names_a_double(dataset: Dataset, plan: Plan, refusal: Refusal) -> Bool {
-  :snapshot_doubled(_, a, b) = refusal else return false
-  plans.adds_snapshot(dataset, plan.method)
-    and 0 <= a < dataset.row_count
-    and 0 <= b < dataset.row_count
-    and doubles.is_double(dataset.fields, plan.date, a, b)
-}
-
-spec fn names_rows_of(figures: [Figure], refusal: Refusal) -> Bool {
-  :snapshot_doubled(_, a, b) = refusal else return false
-  uses_row(figures, a) and uses_row(figures, b)
-}
-
 pub spec fn uses_row(figures: [Figure], row: Int) -> Bool {
   any figure in figures {
     any it in figure.readings { it.row == row }
   }
 }
 
-spec fn counts_nothing_twice(dataset: Dataset, figure: Figure) -> Bool {
-  every a in figure.readings {
-    every b in figure.readings {
-      if a.row != b.row and a.date == b.date {
-        any field in dataset.fields {
-          field.role.kind is :category | :other
-            and not field.looks_like_time
-            and field.cells.get(a.row) != field.cells.get(b.row)
-        }
-      }
-    }
-  }
-}
-
 proof fn without_doubles(dataset: Dataset, plan: Plan, figures: [Figure]) {
   require figures.all(figure => is_made_from(dataset, plan, figure))
   require if plan.date is some(at) { dataset.fields.get(at)?.role.kind == :date }
-  claim if has_no_doubles(dataset, plan, figures) {
-    figures.all(figure => counts_nothing_twice(dataset, figure))
+  claim if snapshot_rules.has_no_doubles(dataset, plan, figures) {
+    figures.all(figure => snapshot_rules.counts_nothing_twice(dataset, figure))
   }
 }
 

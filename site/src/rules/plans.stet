@@ -5,9 +5,10 @@ import ../table/fields { Field }
 import ../table/roles { Kind, Per }
 import ./losses
 import ./periods { Bounds, Period }
-import ./questions { Filter, Question, Summary }
+import ./questions { Question, Summary }
 import ./refusals { Refusal }
-import ./row_rules
+import ./snapshot_rules
+import ./snapshots
 
 // How the rows of one group become one figure.
 pub type Operation = add | mean_of_rows | mean_of_dates | divide(Per)
@@ -31,8 +32,14 @@ pub fn plan(dataset: Dataset, question: Question) -> Plan fails Refusal {
   claim if succeeds { has_its_period(dataset, question, result) }
   claim if succeeds and question.is_compared { can_be_compared(question, result) }
   claim if succeeds { suits_its_chart(dataset, question, result.method) }
-  claim if succeeds { keeps_copies_apart(dataset, question, result.method.top) }
-  claim if succeeds { keeps_copies_apart(dataset, question, result.method.bottom) }
+  claim if succeeds {
+    snapshot_rules.keeps_repeats_apart(dataset, question, result.method.top)
+  }
+
+  claim if succeeds {
+    snapshot_rules.keeps_repeats_apart(dataset, question, result.method.bottom)
+  }
+
   claim if succeeds and dataset.has_dates() and adds_snapshot(dataset, result.method) {
     goes_by_whole_dates(dataset, result)
       and (question.summary == :latest or result.method.operation == :mean_of_dates)
@@ -59,8 +66,8 @@ pub fn plan(dataset: Dataset, question: Question) -> Plan fails Refusal {
   }
 
   check_comparison(question)
-  check_repeats(dataset, method.top, question)
-  check_repeats(dataset, method.bottom, question)
+  snapshots.check_repeats(dataset, method.top, question)
+  snapshots.check_repeats(dataset, method.bottom, question)
 
   // This comes last, so that the choice of a summary or a date doesn't depend on it.
   check_settings(dataset, method)
@@ -168,46 +175,6 @@ pub spec fn suits_its_chart(dataset: Dataset, question: Question, method: Method
   }
 
   (if question.has_running_total() { builds_up }) and (if question.has_shares() { has_parts })
-}
-
-// A snapshot that's been copied across a category is used, by itself or in a rate, only for one
-// value of that category at a time, unless the editor has said that it isn't a copy.
-spec fn keeps_copies_apart(dataset: Dataset, question: Question, position: Size?) -> Bool {
-  at = position else return true
-  field = dataset.fields.get(at) else return false
-  if field.role.kind == :snapshot and not field.role.is_equal_by_chance {
-    field.repeated_for.all(category => is_one_at_a_time(dataset, question, category))
-  } else {
-    true
-  }
-}
-
-spec fn is_one_at_a_time(dataset: Dataset, question: Question, category: Text) -> Bool {
-  question.filter is some(filter)
-      and filter.column == category
-      and leaves_one_value(dataset, filter)
-    or question.shape is :ranking(it) and it.category == category and it.chart == :bars
-}
-
-// All the rows that it keeps agree in its column, total lines aside. A blank counts as a value.
-spec fn leaves_one_value(dataset: Dataset, filter: Filter) -> Bool {
-  field = dataset.field(filter.column) else return true
-  every a, one in field.cells {
-    every b, other in field.cells {
-      if row_rules.is_kept(filter, one) and row_rules.is_kept(filter, other) {
-        one == other or dataset.total_lines.has(a) or dataset.total_lines.has(b)
-      }
-    }
-  }
-}
-
-pub spec fn is_copied_across(dataset: Dataset, method: Method, category: Text) -> Bool {
-  any at, field in dataset.fields {
-    (method.top == at or method.bottom == at)
-      and field.role.kind == :snapshot
-      and not field.role.is_equal_by_chance
-      and field.repeated_for.has(category)
-  }
 }
 
 pub spec fn adds_snapshot(dataset: Dataset, method: Method) -> Bool {
@@ -384,11 +351,6 @@ fn locate_part(dataset: Dataset, rate: Field, name: Text?) -> Size fails Refusal
   position
 }
 
-// The snapshot that a plan adds up, if there may be a double among its rows.
-pub fn snapshot_at_risk(dataset: Dataset, chosen: Plan) -> Text? {
-  if dataset.free_of_doubles.has(chosen.date) { none } else { snapshot_in(dataset, chosen.method) }
-}
-
 pub fn snapshot_in(dataset: Dataset, method: Method) -> Text? {
   snapshot_at(dataset, method.top) else snapshot_at(dataset, method.bottom)
 }
@@ -422,46 +384,6 @@ pub fn check_comparison(question: Question) fails Refusal {
   if not question.is_compared { return }
   if question.shape is :trend(_) or question.has_shares() { fail Refusal.shape_compared }
   if question.period?.fits_in_a_year() != true { fail Refusal.long_period_compared }
-}
-
-// A repeated snapshot is safe where each figure has just one of the category's values.
-fn check_repeats(dataset: Dataset, position: Size?, question: Question) fails Refusal {
-  claim succeeds == keeps_copies_apart(dataset, question, position)
-
-  field = dataset.fields[position else return]
-  if field.role.kind != :snapshot or field.role.is_equal_by_chance { return }
-  for category in field.repeated_for {
-    is_kept_apart = question.category() == category and not question.has_shares()
-      or question.filter is some(it) and it.column == category and keeps_one_value(dataset, it)
-    if not is_kept_apart { fail Refusal.snapshot_repeated(field.name, category) }
-  }
-}
-
-fn keeps_one_value(dataset: Dataset, filter: Filter) -> Bool {
-  claim result == leaves_one_value(dataset, filter)
-
-  if filter.mode == :keep and filter.values.size == 1 { return true }
-  field = dataset.field(filter.column) else return true
-  var kept: Text? = none
-  for row, cell in field.cells {
-    invariant if kept is some(value) {
-      filter.keeps(value) and any done in 0..row {
-        field.cells[done] == value and not dataset.total_lines.has(done)
-      }
-    }
-
-    invariant every done in 0..row {
-      if filter.keeps(field.cells[done]) and not dataset.total_lines.has(done) {
-        kept == field.cells[done]
-      }
-    }
-
-    if cell == kept or dataset.total_lines.has(row) or not filter.keeps(cell) { continue }
-    if kept is not none { return false }
-    kept = cell
-  }
-
-  true
 }
 
 fn check_settings(dataset: Dataset, method: Method) fails Refusal {

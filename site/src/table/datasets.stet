@@ -1,9 +1,9 @@
 // A table's fields, with what can be found only by looking at them together.
 import time
 import ./dividers
-import ./doubles
 import ./fields { Field, read_field }
 import ./overlaps
+import ./pairs
 import ./repeats
 import ./roles { Role }
 import ./tables { Column, Table }
@@ -26,7 +26,7 @@ pub type Dataset {
 }
   claim every date in @free_of_doubles {
     every a in 0..@row_count {
-      every b in 0..@row_count { not doubles.is_double(@fields, date, a, b) }
+      every b in 0..@row_count { not pairs.is_double(@fields, date, a, b) }
     }
   }
   claim every field in @fields { totals.has_marked_rows(@total_lines, field) }
@@ -83,7 +83,7 @@ pub fn read_dataset(table: Table, roles: Map<Text, Role>, year_start: time.Month
 
   rows = List.filled_by(table.row_count, row => row)
   datings = dates_for_snapshots(fields)
-  free_of_doubles = datings.filter(date => doubles.find_double(fields, date, rows) is none)
+  free_of_doubles = datings.filter(date => pairs.find_double(fields, date, rows) is none)
   overlapping =
     overlaps.find_overlapping(fields, table.row_count, total_lines, datings, free_of_doubles)
   absent = roles.filter((name, _) => not fields.any(field => field.name == name))

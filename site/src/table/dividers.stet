@@ -3,7 +3,7 @@
 import ./fields { Field }
 
 // Only a Date or a Category counts. Rows that differ in a time of another kind, such as "Opened on"
-// marked Other, are instead checked pair by pair, in doubles.stet.
+// marked Other, are instead checked pair by pair, in pairs.stet.
 pub fn for_snapshots(fields: [Field], date: Field, total_lines: Set<Int>) -> Text? {
   if date.role.kind != :date { return none }
   for other in fields {

@@ -1,7 +1,8 @@
-// Finds the snapshots that have two rows of one date which may be the same thing. A block is
-// refused only for the rows that it uses, but a reader of the dictionary may add any of them.
-import ./doubles
+// Finds the snapshots that overlap, which is to have a double or the same thing anywhere in the
+// table. rules/snapshots.stet refuses a block only for the rows that it uses, but a reader of the
+// dictionary may add any of them.
 import ./fields { Field }
+import ./pairs
 
 // The names of those snapshots. `dates` are the ways of dating the rows, and those in `free` are
 // known to give no doubles.
@@ -20,7 +21,7 @@ pub fn find_overlapping(
       .filter(row => not total_lines.has(row) and fields.any(field => has_snapshot(field, row)))
     for group in rows_to_compare(fields, date, rows) {
       // This search is the slow part, so the snapshots share it.
-      pair = if free.has(date) { none } else { doubles.find_double(fields, date, group) }
+      pair = if free.has(date) { none } else { pairs.find_double(fields, date, group) }
       for field in fields {
         if field.role.kind != :snapshot or found.has(field.name) { continue }
         if overlaps(fields, date, field, group, pair) { found.add(field.name) }
@@ -65,6 +66,6 @@ fn overlaps(fields: [Field], date: Size?, snapshot: Field, rows: [Int], pair: (I
   }
 
   own = rows.filter(row => has_snapshot(snapshot, row))
-  doubles.find_same_thing(fields, date, level_of, own) is not none
-    or pair is not none and doubles.find_double(fields, date, own) is not none
+  pairs.find_same_thing(fields, date, level_of, own) is not none
+    or pair is not none and pairs.find_double(fields, date, own) is not none
 }

@@ -1,6 +1,6 @@
-// Finds a snapshot that's been copied onto several rows. A table of crimes by ward and offense
+// Finds a snapshot that seems to be repeated for a category. A table of crimes by ward and offense
 // often has the ward's population on every offense's row, and to add those would count each person
-// many times.
+// many times. rules/snapshots.stet lists the other rows that it mustn't be added over.
 import ./fields { Field }
 
 // With fewer repeats than this, equal values may be chance.

@@ -1,9 +1,10 @@
-// Says when two rows of one date are plainly different things, so that a snapshot may be added over
-// both. Any other such pair is a double: it may be one thing, listed twice or at two times.
+// Finds two rows of one date that a snapshot mustn't be added over: a double, the same thing, or
+// two times. rules/snapshots.stet says how those differ. The spec functions here define them.
 //
 // Here `date` is the position of the column that dates the rows, or none in a table with no dates.
 import ./fields { Field }
 
+// A double may be one thing, listed twice or at two times.
 pub spec fn is_double(fields: [Field], date: Size?, a: Int, b: Int) -> Bool {
   a != b
     and date_of(fields, date, a) == date_of(fields, date, b)
