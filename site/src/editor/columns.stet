@@ -100,7 +100,9 @@ view ColumnCard(field: Field) {
       if field.role.kind == :date and guesses.date_order_matters(field.cells) {
         <DateOrder field={field} on.change={set_role(value)}/>
       }
-      if not field.repeated_for.is_empty() { <Repeats field={field} on.change={set_role(value)}/> }
+      if not field.guessed_repeats.is_empty() {
+        <Repeats field={field} on.change={set_role(value)}/>
+      }
       if field.role.kind != :date { <Time field={field} on.change={set_role(value)}/> }
       if field.role.kind == :snapshot { <Level field={field} on.change={set_role(value)}/> }
       <Totals field={field} on.change={set_role(value)}/>

@@ -203,7 +203,7 @@ pub proof fn plain_questions_are_accepted(dataset: Dataset, name: Text, date: Te
   claim if kind == :snapshot
       and is_dated
       and dataset.field(name) is some(it)
-      and it.repeated_for == []
+      and it.guessed_repeats == []
       and not losses.has_lost_setting(dataset, it) {
     refusal(dataset, Question { measure: name, summary: :latest, date }) is none
   }

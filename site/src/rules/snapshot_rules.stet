@@ -9,12 +9,12 @@ import ./refusals { Refusal }
 import ./row_rules
 
 // A snapshot that's repeated for a category is used, by itself or in a rate, only for one
-// value of that category at a time, unless the editor has said that it isn't a copy.
+// value of that category at a time, unless the editor has said that it isn't repeated.
 pub spec fn keeps_repeats_apart(dataset: Dataset, question: Question, position: Size?) -> Bool {
   at = position else return true
   field = dataset.fields.get(at) else return false
   if field.role.kind == :snapshot and not field.role.is_equal_by_chance {
-    field.repeated_for.all(category => is_one_at_a_time(dataset, question, category))
+    field.guessed_repeats.all(category => is_one_at_a_time(dataset, question, category))
   } else {
     true
   }
@@ -44,7 +44,7 @@ pub spec fn is_repeated_for(dataset: Dataset, method: Method, category: Text) ->
     (method.top == at or method.bottom == at)
       and field.role.kind == :snapshot
       and not field.role.is_equal_by_chance
-      and field.repeated_for.has(category)
+      and field.guessed_repeats.has(category)
   }
 }
 

@@ -28,8 +28,7 @@ pub fn check_repeats(dataset: Dataset, position: Size?, question: Question) fail
   claim succeeds == snapshot_rules.keeps_repeats_apart(dataset, question, position)
 
   field = dataset.fields[position else return]
-  if field.role.kind != :snapshot or field.role.is_equal_by_chance { return }
-  for category in field.repeated_for {
+  for category in field.repeated_for() {
     is_kept_apart = question.category() == category and not question.has_shares()
       or question.filter is some(it) and it.column == category and keeps_one_value(dataset, it)
     if not is_kept_apart { fail Refusal.snapshot_repeated(field.name, category) }

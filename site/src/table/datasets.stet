@@ -78,7 +78,7 @@ pub fn read_dataset(table: Table, roles: Map<Text, Role>, year_start: time.Month
   for at in 0..fields.size {
     fields[at].divider_for_snapshots = dividers.for_snapshots(fields, fields[at], total_lines)
     fields[at].divider_for_periods = dividers.for_periods(fields, fields[at], total_lines)
-    fields[at].repeated_for = repeated[at]
+    fields[at].guessed_repeats = repeated[at]
   }
 
   rows = List.filled_by(table.row_count, row => row)

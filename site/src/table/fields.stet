@@ -20,8 +20,8 @@ pub data Field {
   divider_for_snapshots: Text? = none,
   // For a Date, a time that divides it so that it can't have a period.
   divider_for_periods: Text? = none,
-  // The categories that a snapshot's value seems to be copied across.
-  repeated_for: List<Text> = [],
+  // The categories that a snapshot seems to be repeated for, whatever the editor has said.
+  guessed_repeats: List<Text> = [],
   // The values that the builder takes for totals, whatever the editor has said.
   guessed_totals: List<Text> = [],
 }
@@ -44,6 +44,11 @@ pub fn Field.with_totals(self, values: [Text]) -> Role {
     totals: @role.totals.filter(it => now.has(it)) + values.filter(it => not before.has(it)),
     not_totals: Set.of(@role.not_totals + @guessed_totals).keys().filter(it => not now.has(it)),
   }
+}
+
+// The categories that a snapshot is repeated for, unless she has said that it isn't.
+pub fn Field.repeated_for(self) -> [Text] {
+  if @role.kind == :snapshot and not @role.is_equal_by_chance { @guessed_repeats } else { [] }
 }
 
 // Whether it says when a row applies. A Date does, and so may a column of any other kind.

@@ -1,6 +1,6 @@
 import ../samples { crimes, dataset_of, wards }
 
-fn repeats_in(text: Str) -> List<Text>? { dataset_of(text).field("Population")?.repeated_for }
+fn repeats_in(text: Str) -> List<Text>? { dataset_of(text).field("Population")?.guessed_repeats }
 
 test "a population that's on every offense's row is found" {
   expect repeats_in(crimes) == ["Offense"]
@@ -58,6 +58,7 @@ test "each snapshot's repeats agree with a plain model" (first: Line, rest: List
 
   text = "Month,Ward,Offense,Population,Staff\n{lines.map(line => line.text()).join("\n")}"
   dataset = dataset_of(text, [("Population", :snapshot), ("Staff", :snapshot)])
-  expect dataset.field("Population")?.repeated_for == expected_repeats(lines, it => it.population)
-  expect dataset.field("Staff")?.repeated_for == expected_repeats(lines, it => it.staff)
+  expect dataset.field("Population")?.guessed_repeats
+    == expected_repeats(lines, it => it.population)
+  expect dataset.field("Staff")?.guessed_repeats == expected_repeats(lines, it => it.staff)
 }
