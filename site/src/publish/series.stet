@@ -1,6 +1,7 @@
 // The points that a block draws, with a footnote for anything that could mislead a reader.
 import time
-import ../rules/figures { Answer, Figure, Fraction, is_sum, rows_total }
+import ../rules/figure_rules { is_sum, rows_total }
+import ../rules/figures { Answer, Figure, Fraction }
 import ../rules/plans { Plan }
 import ../rules/questions { Question }
 import ../rules/readings { Group }

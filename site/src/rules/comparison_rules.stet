@@ -3,7 +3,9 @@
 import ../table/datasets { Dataset }
 import ../table/dates { Grain }
 import ./comparisons { Counterpart, year_earlier }
-import ./figures { Answer, Figure, times_in, uses_row }
+import ./figure_rules { times_in, uses_row }
+import ./figures { Answer, Figure }
+import ./plan_rules
 import ./plans { Plan }
 import ./questions { Question }
 import ./readings { Reading }
@@ -11,14 +13,14 @@ import ./row_rules
 
 // What `figures.answer` claims, as far as it's needed here.
 pub spec fn is_answer_to(dataset: Dataset, question: Question, now: Answer) -> Bool {
-  (if question.is_compared { plans.can_be_compared(question, now.plan) })
-    and plans.goes_by_what_was_asked(dataset, question, now.plan)
-    and plans.has_its_period(dataset, question, now.plan)
-    and figures.places_rows_rightly(dataset, question, now)
-    and now.figures.all(figure => figures.is_in_period(dataset, now.plan, figure))
+  (if question.is_compared { plan_rules.can_be_compared(question, now.plan) })
+    and plan_rules.goes_by_what_was_asked(dataset, question, now.plan)
+    and plan_rules.has_its_period(dataset, question, now.plan)
+    and figure_rules.places_rows_rightly(dataset, question, now)
+    and now.figures.all(figure => figure_rules.is_in_period(dataset, now.plan, figure))
     and now.omitted.all(it => it.row < dataset.row_count)
     and every row in 0..dataset.row_count {
-      figures.times_counted(now, row) == 1
+      figure_rules.times_counted(now, row) == 1
         and (if dataset.is_marked(row) { now.omitted.any(it => it.row == row) })
     }
 }
@@ -89,7 +91,7 @@ pub spec fn is_count_for(
 ) -> Bool {
   :compared(past) = counterpart else return not can_compare
   spec is_zero = past.readings.is_empty()
-    and figures.is_sum(past.value, 0)
+    and figure_rules.is_sum(past.value, 0)
     and earlier.all(it => it.group != figure.group)
   can_compare and past.group == figure.group and (earlier.has(past) or is_zero)
 }
@@ -134,7 +136,7 @@ pub proof fn are_apart(
   require question.is_compared and is_answer_to(dataset, question, now)
   require earlier == figures.answer_in_full(dataset, question, year_earlier(now.plan))
   require compared.all(past => earlier.figures.has(past) or past.readings.is_empty())
-  claim compared.all(past => figures.is_in_period(dataset, year_earlier(now.plan), past))
+  claim compared.all(past => figure_rules.is_in_period(dataset, year_earlier(now.plan), past))
   claim every row: Int {
     if uses_row(compared, row) { not uses_row(now.figures, row) }
   }
@@ -150,7 +152,7 @@ pub proof fn are_apart(
   prove every row in 0..dataset.row_count {
     uses_row(now.figures, row) or now.omitted.any(it => it.row == row)
   } by {
-    figures.is_used_or_omitted(now, row)
+    figure_rules.is_used_or_omitted(now, row)
   }
 }
 
@@ -169,6 +171,6 @@ pub proof fn have_true_reasons(
   prove every row in 0..dataset.row_count {
     uses_row(earlier.figures, row) or earlier.omitted.any(it => it.row == row)
   } by {
-    figures.is_used_or_omitted(earlier, row)
+    figure_rules.is_used_or_omitted(earlier, row)
   }
 }

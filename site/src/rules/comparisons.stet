@@ -4,7 +4,8 @@ import ../table/amounts
 import ../table/datasets { Dataset }
 import ../table/dates { Grain }
 import ./comparison_rules
-import ./figures { Answer, Figure, Fraction, uses_row }
+import ./figure_rules { uses_row }
+import ./figures { Answer, Figure, Fraction }
 import ./plans { Plan }
 import ./questions { Question }
 import ./readings { Reading }
@@ -57,7 +58,7 @@ pub fn compare(dataset: Dataset, question: Question, now: Answer) -> Comparison?
 
   // No row is in both a figure and a comparison, or in a comparison from outside its period.
   claim if succeeds and result is some(it) {
-    it.figures().all(past => figures.is_in_period(dataset, year_earlier(now.plan), past))
+    it.figures().all(past => figure_rules.is_in_period(dataset, year_earlier(now.plan), past))
       and every row: Int {
         not (uses_row(now.figures, row) and uses_row(it.figures(), row))
       }
@@ -65,7 +66,7 @@ pub fn compare(dataset: Dataset, question: Question, now: Answer) -> Comparison?
 
   // Nor is a row that the filter leaves out.
   claim if succeeds and result is some(it) {
-    it.figures().all(past => figures.is_in_filter(dataset, question, past))
+    it.figures().all(past => figure_rules.is_in_filter(dataset, question, past))
   }
 
   // An earlier figure adds no snapshot twice, and nothing else refuses a comparison.

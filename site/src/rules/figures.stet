@@ -2,6 +2,8 @@
 import ../table/amounts { Amount }
 import ../table/datasets { Dataset }
 import ../table/pairs
+import ./figure_rules { times_in, times_used }
+import ./plan_rules
 import ./plans { Operation, Plan }
 import ./questions { Question, Ranking, Shape }
 import ./readings { Group, Reading }
@@ -30,7 +32,7 @@ pub fn answer(dataset: Dataset, question: Question) -> Answer fails Refusal {
   }
 
   // Nor does one that's governed by a setting whose column has vanished.
-  claim if succeeds { plans.has_its_settings(dataset, result.plan.method) }
+  claim if succeeds { plan_rules.has_its_settings(dataset, result.plan.method) }
 
   // The counts that a block states add up, and every row is in exactly one place.
   claim if succeeds {
@@ -38,7 +40,7 @@ pub fn answer(dataset: Dataset, question: Question) -> Answer fails Refusal {
   }
 
   claim if succeeds {
-    every row in 0..dataset.row_count { times_counted(result, row) == 1 }
+    every row in 0..dataset.row_count { figure_rules.times_counted(result, row) == 1 }
   }
 
   claim if succeeds {
@@ -49,79 +51,87 @@ pub fn answer(dataset: Dataset, question: Question) -> Answer fails Refusal {
   claim if succeeds {
     every row in 0..dataset.row_count {
       if dataset.is_marked(row) {
-        not uses_row(result.figures, row) and result.omitted.any(it => it.row == row)
+        not figure_rules.uses_row(result.figures, row) and result.omitted.any(it => it.row == row)
       }
     }
   }
 
   // A row is used only if it should be, in the figure of its own category and period. What's said
   // of an omitted row is true, so no good row is omitted.
-  claim if succeeds { places_rows_rightly(dataset, question, result) }
+  claim if succeeds { figure_rules.places_rows_rightly(dataset, question, result) }
 
   // No row that its filter leaves out is in a figure.
   claim if succeeds {
-    result.figures.all(figure => is_in_filter(dataset, question, figure))
+    result.figures.all(figure => figure_rules.is_in_filter(dataset, question, figure))
   }
 
   // Its period is the one that was asked for, and no figure has a row from outside it.
-  claim if succeeds { plans.has_its_period(dataset, question, result.plan) }
+  claim if succeeds { plan_rules.has_its_period(dataset, question, result.plan) }
   claim if succeeds {
-    result.figures.all(figure => is_in_period(dataset, result.plan, figure))
+    result.figures.all(figure => figure_rules.is_in_period(dataset, result.plan, figure))
   }
 
-  claim if succeeds and question.is_compared { plans.can_be_compared(question, result.plan) }
+  claim if succeeds and question.is_compared { plan_rules.can_be_compared(question, result.plan) }
 
   // Each figure is made from the right columns, in the rows that it lists.
   claim if succeeds {
-    plans.measures_what_was_asked(dataset, question, result.plan.method)
+    plan_rules.measures_what_was_asked(dataset, question, result.plan.method)
   }
 
   claim if succeeds {
-    plans.summarizes_as_asked(dataset, question, result.plan.method)
+    plan_rules.summarizes_as_asked(dataset, question, result.plan.method)
   }
 
-  claim if succeeds { plans.goes_by_what_was_asked(dataset, question, result.plan) }
-  claim if succeeds { plans.suits_its_chart(dataset, question, result.plan.method) }
   claim if succeeds {
-    result.figures.all(figure => is_made_from(dataset, result.plan, figure))
+    plan_rules.goes_by_what_was_asked(dataset, question, result.plan)
+  }
+
+  claim if succeeds {
+    plan_rules.suits_its_chart(dataset, question, result.plan.method)
+  }
+
+  claim if succeeds {
+    result.figures.all(figure => figure_rules.is_made_from(dataset, result.plan, figure))
   }
 
   // A running total and shares add the figures once more, so those are plain sums.
   claim if succeeds and (question.has_running_total() or question.has_shares()) {
-    result.figures.all(figure => is_sum(figure.value, rows_total(figure)))
+    result.figures.all(figure => figure_rules.is_sum(figure.value, figure_rules.rows_total(figure)))
   }
 
   claim if succeeds and question.has_shares() {
-    result.figures.all(figure => rows_total(figure) >= 0)
+    result.figures.all(figure => figure_rules.rows_total(figure) >= 0)
   }
 
   // Unless it's being averaged, a snapshot is added only within one date.
-  claim if succeeds and dataset.has_dates() and plans.adds_snapshot(dataset, result.plan.method) {
-    plans.goes_by_whole_dates(dataset, result.plan)
+  claim if succeeds
+      and dataset.has_dates()
+      and plan_rules.adds_snapshot(dataset, result.plan.method) {
+    plan_rules.goes_by_whole_dates(dataset, result.plan)
       and (result.plan.method.operation == :mean_of_dates
-        or result.figures.all(figure => is_of_one_date(dataset, result.plan, figure)))
+        or result.figures.all(figure => figure_rules.is_of_one_date(dataset, result.plan, figure)))
   }
 
   // “Latest date” gives all of a ranking's figures one date, and shares, which add the figures
   // together, never add a snapshot across dates.
   claim if succeeds and question.summary == :latest and question.shape is not :trend(_) {
-    share_one_date(dataset, result.plan, result.figures)
+    figure_rules.share_one_date(dataset, result.plan, result.figures)
   }
 
   claim if succeeds and question.has_shares() and dataset.has_dates() {
-    if plans.adds_snapshot(dataset, result.plan.method) {
-      share_one_date(dataset, result.plan, result.figures)
+    if plan_rules.adds_snapshot(dataset, result.plan.method) {
+      figure_rules.share_one_date(dataset, result.plan, result.figures)
     }
   }
 
   // Within a date, or in a table that has none, it's added only over plainly different things.
-  claim if succeeds and plans.adds_snapshot(dataset, result.plan.method) {
+  claim if succeeds and plan_rules.adds_snapshot(dataset, result.plan.method) {
     snapshot_rules.has_no_doubles(dataset, result.plan, result.figures)
   }
 
   // So nothing is counted twice because its row was repeated, or came again with only other dates
   // and numbers.
-  claim if succeeds and plans.adds_snapshot(dataset, result.plan.method) {
+  claim if succeeds and plan_rules.adds_snapshot(dataset, result.plan.method) {
     result.figures.all(figure => snapshot_rules.counts_nothing_twice(dataset, figure))
   }
 
@@ -147,7 +157,7 @@ pub fn answer(dataset: Dataset, question: Question) -> Answer fails Refusal {
   }
 
   // Nor does either add one across a column that the editor has called a time.
-  claim if succeeds and plans.adds_snapshot(dataset, result.plan.method) {
+  claim if succeeds and plan_rules.adds_snapshot(dataset, result.plan.method) {
     snapshot_rules.never_adds(
       question,
       result.figures,
@@ -168,7 +178,7 @@ pub fn answer(dataset: Dataset, question: Question) -> Answer fails Refusal {
   // for two rows, both are in those figures.
   claim if plans.plan(dataset, question) returns chosen {
     if answer_in_full(dataset, question, chosen) returns full {
-      spec shown = full.figures[..places_for(question.shape, full.figures.size)]
+      spec shown = full.figures[..figure_rules.places_for(question.shape, full.figures.size)]
       (if succeeds { result.figures == shown })
         and (if fails refusal {
           if refusal is :snapshot_doubled(_, _, _) {
@@ -180,12 +190,14 @@ pub fn answer(dataset: Dataset, question: Question) -> Answer fails Refusal {
     }
   }
 
-  claim if succeeds { are_in_order(result.figures, question.shape) }
+  claim if succeeds { figure_rules.are_in_order(result.figures, question.shape) }
 
   // A row is “outside the places shown” only if they're all taken, by other categories.
   claim if succeeds {
     every it in result.omitted {
-      if it.omission == :outranked { has_no_place(it.group, result.figures, question.shape) }
+      if it.omission == :outranked {
+        figure_rules.has_no_place(it.group, result.figures, question.shape)
+      }
     }
   }
 
@@ -195,7 +207,7 @@ pub fn answer(dataset: Dataset, question: Question) -> Answer fails Refusal {
 
   // This comes last, since it's only now known which rows a ranking omits.
   snapshots.check_pairs(dataset, question, plan, given.figures)
-  proof without_doubles(dataset, plan, given.figures)
+  proof figure_rules.without_doubles(dataset, plan, given.figures)
   given
 }
 
@@ -203,12 +215,12 @@ pub fn answer(dataset: Dataset, question: Question) -> Answer fails Refusal {
 pub fn answer_in_full(dataset: Dataset, question: Question, plan: Plan) -> Answer {
   claim result.plan == plan
   claim result.figures.sum(it => it.readings.size) + result.omitted.size == dataset.row_count
-  claim every row in 0..dataset.row_count { times_counted(result, row) == 1 }
+  claim every row in 0..dataset.row_count { figure_rules.times_counted(result, row) == 1 }
   claim result.figures.all(figure => figure.readings.all(it => it.row < dataset.row_count))
-  claim places_rows_rightly(dataset, question, result)
+  claim figure_rules.places_rows_rightly(dataset, question, result)
   claim result.omitted.all(it => it.omission != :outranked and it.row < dataset.row_count)
-  claim result.figures.all(figure => is_made_from(dataset, plan, figure))
-  claim are_in_order(result.figures, question.shape)
+  claim result.figures.all(figure => figure_rules.is_made_from(dataset, plan, figure))
+  claim figure_rules.are_in_order(result.figures, question.shape)
 
   (used, unused) = split_by_use(readings.read_rows(dataset, question, plan))
   var figures = add_up(used, plan.method.operation)
@@ -220,7 +232,7 @@ fn split_by_use(all: [Reading]) -> (List<Reading>, List<Reading>) {
   proved require every at, reading in all { reading.row == at }
   claim result.0.size + result.1.size == all.size
   claim every row in 0..all.size { times_in(result.0, row) + times_in(result.1, row) == 1 } by {
-    appears_once(all, row)
+    figure_rules.appears_once(all, row)
   }
 
   claim every reading in result.0 { reading.is_used() and all.has(reading) }
@@ -229,104 +241,12 @@ fn split_by_use(all: [Reading]) -> (List<Reading>, List<Reading>) {
   (all.filter(it => it.is_used()), all.filter(it => not it.is_used()))
 }
 
-pub proof fn is_used_or_omitted(given: Answer, row: Int) {
-  claim if times_counted(given, row) == 1 {
-    uses_row(given.figures, row) or given.omitted.any(it => it.row == row)
-  }
-}
-
-pub spec fn times_counted(given: Answer, row: Int) -> Int {
-  times_used(given.figures, row) + times_in(given.omitted, row)
-}
-
-spec fn times_used(figures: [Figure], row: Int) -> Int {
-  figures.sum(figure => times_in(figure.readings, row))
-}
-
-pub spec fn times_in(readings: [Reading], row: Int) -> Int { readings.count(it => it.row == row) }
-
-pub spec fn places_rows_rightly(dataset: Dataset, question: Question, given: Answer) -> Bool {
-  spec uses_wanted_rows = every figure in given.figures {
-    figure.readings.size > 0 and every it in figure.readings {
-      it.group == figure.group
-        and row_rules.is_in_own_group(dataset, question, given.plan, it)
-        and row_rules.is_wanted(dataset, question, given.plan, it.row)
-    }
-  }
-
-  uses_wanted_rows and every it in given.omitted {
-    it.omission is some(why)
-      and row_rules.is_in_own_group(dataset, question, given.plan, it)
-      and row_rules.is_true_reason(dataset, question, given.plan, it.row, why)
-  }
-}
-
-spec fn is_made_from(dataset: Dataset, plan: Plan, figure: Figure) -> Bool {
-  is_value_of(figure.value, figure.readings, plan.method.operation)
-    and figure.readings.all(reading => readings.is_true_to_table(dataset, plan, reading))
-}
-
-pub spec fn is_in_filter(dataset: Dataset, question: Question, figure: Figure) -> Bool {
-  filter = question.filter else return true
-  every it in figure.readings {
-    any field in dataset.fields {
-      field.name == filter.column
-        and field.cells.get(it.row) is some(cell)
-        and row_rules.is_kept(filter, cell)
-    }
-  }
-}
-
-pub spec fn is_in_period(dataset: Dataset, plan: Plan, figure: Figure) -> Bool {
-  bounds = plan.bounds else return true
-  every it in figure.readings {
-    row_rules.date_of(dataset, plan, it.row) is some(date) and bounds.has(date)
-  }
-}
-
-spec fn is_of_one_date(dataset: Dataset, plan: Plan, figure: Figure) -> Bool {
-  at = plan.date else return false
-  dates = dataset.fields.get(at) else return false
-  every a in figure.readings {
-    every b in figure.readings {
-      dates.date(a.row) is not none and dates.date(a.row) == dates.date(b.row)
-    }
-  }
-}
-
-spec fn share_one_date(dataset: Dataset, plan: Plan, figures: [Figure]) -> Bool {
-  every one in figures {
-    every other in figures {
-      every a in one.readings {
-        every b in other.readings {
-          row_rules.date_of(dataset, plan, a.row) is not none
-            and row_rules.date_of(dataset, plan, a.row) == row_rules.date_of(dataset, plan, b.row)
-        }
-      }
-    }
-  }
-}
-
-pub spec fn uses_row(figures: [Figure], row: Int) -> Bool {
-  any figure in figures {
-    any it in figure.readings { it.row == row }
-  }
-}
-
-proof fn without_doubles(dataset: Dataset, plan: Plan, figures: [Figure]) {
-  require figures.all(figure => is_made_from(dataset, plan, figure))
-  require if plan.date is some(at) { dataset.fields.get(at)?.role.kind == :date }
-  claim if snapshot_rules.has_no_doubles(dataset, plan, figures) {
-    figures.all(figure => snapshot_rules.counts_nothing_twice(dataset, figure))
-  }
-}
-
 fn add_up(used: [Reading], operation: Operation) -> List<Figure> {
   claim result.sum(figure => figure.readings.size) == used.size
   claim every row: Int { times_used(result, row) == times_in(used, row) }
   claim result.all_distinct(figure => figure.group)
   claim every figure in result {
-    is_value_of(figure.value, figure.readings, operation)
+    figure_rules.is_value_of(figure.value, figure.readings, operation)
       and figure.readings.size > 0
       and every reading in figure.readings { reading.group == figure.group and used.has(reading) }
   }
@@ -347,15 +267,8 @@ fn add_up(used: [Reading], operation: Operation) -> List<Figure> {
   groups.map((group, readings) => Figure { group, readings, value: value_of(readings, operation) })
 }
 
-proof fn appears_once(readings: [Reading], row: Int) {
-  require every at, reading in readings { reading.row == at }
-  claim times_in(readings, row) == if 0 <= row < readings.size { 1 } else { 0 }
-
-  if readings.size > 0 { appears_once(readings[..readings.size - 1], row) }
-}
-
 pub fn value_of(readings: [Reading], operation: Operation) -> Fraction? {
-  claim is_value_of(result, readings, operation)
+  claim figure_rules.is_value_of(result, readings, operation)
 
   top = readings.sum(reading => reading.top)
   match operation {
@@ -366,51 +279,16 @@ pub fn value_of(readings: [Reading], operation: Operation) -> Fraction? {
   }
 }
 
-spec fn is_value_of(value: Fraction?, readings: [Reading], operation: Operation) -> Bool {
-  spec tops = readings.sum(reading => reading.top)
-  spec bottoms = readings.sum(reading => reading.bottom)
-  match operation {
-    :add => is_sum(value, tops)
-    :mean_of_rows => is_mean(value, tops, readings.size)
-    // The sum of all the rows is the sum of each date's sum, so this is the average of those.
-    :mean_of_dates => is_mean(value, tops, different_dates(readings))
-    :divide(per) => if value is some(rate) {
-      rate.top == tops * per.factor and rate.bottom == bottoms
-    } else {
-      bottoms <= 0
-    }
-  }
-}
-
-pub spec fn is_sum(value: Fraction?, total: Int) -> Bool {
-  value is some(sum) and sum.top == total and sum.bottom == amounts.one
-}
-
-pub spec fn rows_total(figure: Figure) -> Int { figure.readings.sum(reading => reading.top) }
-
-spec fn is_mean(value: Fraction?, total: Int, count: Int) -> Bool {
-  mean = value else return count == 0
-  mean.top == total and mean.bottom == count * amounts.one
-}
-
-// Each date counts once, however many rows have it.
-spec fn different_dates(readings: [Reading]) -> Int {
-  last = readings.last() else return 0
-  spec earlier = readings[..readings.size - 1]
-  spec is_new = last.date is not none and earlier.all(it => it.date != last.date)
-  different_dates(earlier) + if is_new { 1 } else { 0 }
-}
-
 fn fraction(top: i128, bottom: i128) -> Fraction? {
   if bottom > 0 { Fraction { top, bottom } } else { none }
 }
 
 pub fn count_dates(readings: [Reading]) -> Int {
-  claim result == different_dates(readings)
+  claim result == figure_rules.different_dates(readings)
 
   var dates = Set<Moment>()
   for at, reading in readings {
-    invariant dates.size == different_dates(readings[..at])
+    invariant dates.size == figure_rules.different_dates(readings[..at])
     invariant every date: Moment { dates.has(date) == readings[..at].any(it => it.date == date) }
 
     if reading.date is some(date) { dates.add(date) }
@@ -422,43 +300,13 @@ pub fn count_dates(readings: [Reading]) -> Int {
 fn put_in_order(edit figures: List<Figure>, shape: Shape) {
   proved require figures.all_distinct(figure => figure.group)
   claim is_permutation(figures, old figures)
-  claim are_in_order(figures, shape)
+  claim figure_rules.are_in_order(figures, shape)
 
   if shape is :ranking(ranking) {
     figures.sort_by(figure => rank_key(figure, ranking))
   } else {
     figures.sort_by(figure => figure.group.period)
   }
-}
-
-// No category or period has two figures.
-spec fn are_in_order(figures: [Figure], shape: Shape) -> Bool {
-  every later in 0..figures.size {
-    every earlier in 0..later {
-      figures[earlier].group != figures[later].group
-        and may_precede(figures[earlier], figures[later], shape)
-    }
-  }
-}
-
-// A ranking compares its figures to the millionth.
-spec fn may_precede(earlier: Figure, later: Figure, shape: Shape) -> Bool {
-  :ranking(ranking) = shape else return earlier.group.period <= later.group.period
-  second = later.value else return true
-  first = earlier.value else return false
-  spec lead = first.top * amounts.one / first.bottom - second.top * amounts.one / second.bottom
-  if ranking.chart == :bars and ranking.is_lowest_first { lead <= 0 } else { lead >= 0 }
-}
-
-spec fn places_for(shape: Shape, count: Int) -> Int {
-  if shape is :ranking(it) and it.chart == :bars { min(count, it.places) } else { count }
-}
-
-spec fn has_no_place(group: Group, figures: [Figure], shape: Shape) -> Bool {
-  :ranking(ranking) = shape else return false
-  ranking.chart == :bars
-    and figures.size == ranking.places
-    and figures.all(figure => figure.group != group)
 }
 
 // A figure with no value comes last, and a tie goes by name.
@@ -477,19 +325,13 @@ fn cut_off(edit figures: List<Figure>, shape: Shape) -> List<Reading> {
   }
 
   claim (old figures).starts_with(figures)
-  claim figures.size == places_for(shape, old figures.size)
+  claim figures.size == figure_rules.places_for(shape, old figures.size)
   claim result.all(reading => reading.omission == :outranked)
-  claim every it in result { is_cut_from((old figures)[figures.size..], it) }
+  claim every it in result { figure_rules.is_cut_from((old figures)[figures.size..], it) }
 
   :ranking(ranking) = shape else return []
   if ranking.chart == :shares or figures.size <= ranking.places { return [] }
   figures.split_off(ranking.places).flat_map(figure => figure.readings.map(as_outranked))
-}
-
-spec fn is_cut_from(figures: [Figure], cut: Reading) -> Bool {
-  any figure in figures {
-    any it in figure.readings { it.row == cut.row and it.group == cut.group }
-  }
 }
 
 fn as_outranked(reading: Reading) -> Reading { Reading { ..reading, omission: :outranked } }

@@ -2,7 +2,9 @@
 // Nothing here runs: it's what that file and its callers are proved against.
 import ../table/datasets { Dataset }
 import ../table/pairs
-import ./figures { Figure, uses_row }
+import ./figure_rules { uses_row }
+import ./figures { Figure }
+import ./plan_rules
 import ./plans { Method, Plan }
 import ./questions { Filter, Question }
 import ./refusals { Refusal }
@@ -55,7 +57,7 @@ pub spec fn adds_nothing_twice(
   compared: [Figure],
 ) -> Bool {
   never_adds(question, compared, (a, b) => is_counted_twice(dataset, plan, a, b))
-    and if plans.adds_snapshot(dataset, plan.method) {
+    and if plan_rules.adds_snapshot(dataset, plan.method) {
       has_no_doubles(dataset, plan, compared)
         and never_adds(
           question,
@@ -119,7 +121,7 @@ pub spec fn counts_nothing_twice(dataset: Dataset, figure: Figure) -> Bool {
 pub spec fn names_level_or_time(dataset: Dataset, plan: Plan, refusal: Refusal) -> Bool {
   match refusal {
     :counted_twice(_, _, a, b) => is_counted_twice(dataset, plan, a, b)
-    :across_time(_, _, a, b) => plans.adds_snapshot(dataset, plan.method)
+    :across_time(_, _, a, b) => plan_rules.adds_snapshot(dataset, plan.method)
       and pairs.are_at_two_times(dataset.fields, plan.date, a, b)
     else => false
   }
@@ -140,7 +142,7 @@ pub spec fn rows_named(refusal: Refusal) -> (Int, Int)? {
 
 pub spec fn names_a_double(dataset: Dataset, plan: Plan, refusal: Refusal) -> Bool {
   :snapshot_doubled(_, a, b) = refusal else return false
-  plans.adds_snapshot(dataset, plan.method)
+  plan_rules.adds_snapshot(dataset, plan.method)
     and 0 <= a < dataset.row_count
     and 0 <= b < dataset.row_count
     and pairs.is_double(dataset.fields, plan.date, a, b)

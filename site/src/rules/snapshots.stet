@@ -18,6 +18,7 @@
 import ../table/datasets { Dataset }
 import ../table/pairs
 import ./figures { Figure }
+import ./plan_rules
 import ./plans { Plan }
 import ./questions { Filter, Question }
 import ./refusals { Refusal }
@@ -93,7 +94,7 @@ fn check_levels_and_times(dataset: Dataset, question: Question, plan: Plan, figu
     )
   }
 
-  claim if succeeds and plans.adds_snapshot(dataset, plan.method) {
+  claim if succeeds and plan_rules.adds_snapshot(dataset, plan.method) {
     snapshot_rules.never_adds(
       question,
       figures,
@@ -134,7 +135,7 @@ fn check_sum(dataset: Dataset, plan: Plan, rows: [Int]) fails Refusal {
     }
   }
 
-  claim if succeeds and plans.adds_snapshot(dataset, plan.method) {
+  claim if succeeds and plan_rules.adds_snapshot(dataset, plan.method) {
     every a in rows {
       every b in rows { not pairs.are_at_two_times(dataset.fields, plan.date, a, b) }
     }
@@ -172,7 +173,7 @@ fn check_doubles(dataset: Dataset, plan: Plan, figures: [Figure]) fails Refusal 
     every it in figure.readings { it.row < dataset.row_count }
   }
 
-  claim if succeeds and plans.adds_snapshot(dataset, plan.method) {
+  claim if succeeds and plan_rules.adds_snapshot(dataset, plan.method) {
     snapshot_rules.has_no_doubles(dataset, plan, figures)
   }
 

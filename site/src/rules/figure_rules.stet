@@ -1,0 +1,180 @@
+// Says what an answer has to be: where its rows go, what each figure comes to, and their order.
+// Nothing here runs: it's what figures.stet is proved against.
+import ../table/amounts
+import ../table/datasets { Dataset }
+import ./figures { Answer, Figure, Fraction }
+import ./plans { Operation, Plan }
+import ./questions { Question, Shape }
+import ./readings { Group, Reading }
+import ./row_rules
+import ./snapshot_rules
+
+pub spec fn times_counted(given: Answer, row: Int) -> Int {
+  times_used(given.figures, row) + times_in(given.omitted, row)
+}
+
+pub spec fn times_used(figures: [Figure], row: Int) -> Int {
+  figures.sum(figure => times_in(figure.readings, row))
+}
+
+pub spec fn times_in(readings: [Reading], row: Int) -> Int { readings.count(it => it.row == row) }
+
+pub spec fn places_rows_rightly(dataset: Dataset, question: Question, given: Answer) -> Bool {
+  spec uses_wanted_rows = every figure in given.figures {
+    figure.readings.size > 0 and every it in figure.readings {
+      it.group == figure.group
+        and row_rules.is_in_own_group(dataset, question, given.plan, it)
+        and row_rules.is_wanted(dataset, question, given.plan, it.row)
+    }
+  }
+
+  uses_wanted_rows and every it in given.omitted {
+    it.omission is some(why)
+      and row_rules.is_in_own_group(dataset, question, given.plan, it)
+      and row_rules.is_true_reason(dataset, question, given.plan, it.row, why)
+  }
+}
+
+pub spec fn is_made_from(dataset: Dataset, plan: Plan, figure: Figure) -> Bool {
+  is_value_of(figure.value, figure.readings, plan.method.operation)
+    and figure.readings.all(reading => readings.is_true_to_table(dataset, plan, reading))
+}
+
+pub spec fn is_in_filter(dataset: Dataset, question: Question, figure: Figure) -> Bool {
+  filter = question.filter else return true
+  every it in figure.readings {
+    any field in dataset.fields {
+      field.name == filter.column
+        and field.cells.get(it.row) is some(cell)
+        and row_rules.is_kept(filter, cell)
+    }
+  }
+}
+
+pub spec fn is_in_period(dataset: Dataset, plan: Plan, figure: Figure) -> Bool {
+  bounds = plan.bounds else return true
+  every it in figure.readings {
+    row_rules.date_of(dataset, plan, it.row) is some(date) and bounds.has(date)
+  }
+}
+
+pub spec fn is_of_one_date(dataset: Dataset, plan: Plan, figure: Figure) -> Bool {
+  at = plan.date else return false
+  dates = dataset.fields.get(at) else return false
+  every a in figure.readings {
+    every b in figure.readings {
+      dates.date(a.row) is not none and dates.date(a.row) == dates.date(b.row)
+    }
+  }
+}
+
+pub spec fn share_one_date(dataset: Dataset, plan: Plan, figures: [Figure]) -> Bool {
+  every one in figures {
+    every other in figures {
+      every a in one.readings {
+        every b in other.readings {
+          row_rules.date_of(dataset, plan, a.row) is not none
+            and row_rules.date_of(dataset, plan, a.row) == row_rules.date_of(dataset, plan, b.row)
+        }
+      }
+    }
+  }
+}
+
+pub spec fn uses_row(figures: [Figure], row: Int) -> Bool {
+  any figure in figures {
+    any it in figure.readings { it.row == row }
+  }
+}
+
+pub spec fn is_value_of(value: Fraction?, readings: [Reading], operation: Operation) -> Bool {
+  spec tops = readings.sum(reading => reading.top)
+  spec bottoms = readings.sum(reading => reading.bottom)
+  match operation {
+    :add => is_sum(value, tops)
+    :mean_of_rows => is_mean(value, tops, readings.size)
+    // The sum of all the rows is the sum of each date's sum, so this is the average of those.
+    :mean_of_dates => is_mean(value, tops, different_dates(readings))
+    :divide(per) => if value is some(rate) {
+      rate.top == tops * per.factor and rate.bottom == bottoms
+    } else {
+      bottoms <= 0
+    }
+  }
+}
+
+pub spec fn is_sum(value: Fraction?, total: Int) -> Bool {
+  value is some(sum) and sum.top == total and sum.bottom == amounts.one
+}
+
+pub spec fn rows_total(figure: Figure) -> Int { figure.readings.sum(reading => reading.top) }
+
+spec fn is_mean(value: Fraction?, total: Int, count: Int) -> Bool {
+  mean = value else return count == 0
+  mean.top == total and mean.bottom == count * amounts.one
+}
+
+// Each date counts once, however many rows have it.
+pub spec fn different_dates(readings: [Reading]) -> Int {
+  last = readings.last() else return 0
+  spec earlier = readings[..readings.size - 1]
+  spec is_new = last.date is not none and earlier.all(it => it.date != last.date)
+  different_dates(earlier) + if is_new { 1 } else { 0 }
+}
+
+// No category or period has two figures.
+pub spec fn are_in_order(figures: [Figure], shape: Shape) -> Bool {
+  every later in 0..figures.size {
+    every earlier in 0..later {
+      figures[earlier].group != figures[later].group
+        and may_precede(figures[earlier], figures[later], shape)
+    }
+  }
+}
+
+// A ranking compares its figures to the millionth.
+spec fn may_precede(earlier: Figure, later: Figure, shape: Shape) -> Bool {
+  :ranking(ranking) = shape else return earlier.group.period <= later.group.period
+  second = later.value else return true
+  first = earlier.value else return false
+  spec lead = first.top * amounts.one / first.bottom - second.top * amounts.one / second.bottom
+  if ranking.chart == :bars and ranking.is_lowest_first { lead <= 0 } else { lead >= 0 }
+}
+
+pub spec fn places_for(shape: Shape, count: Int) -> Int {
+  if shape is :ranking(it) and it.chart == :bars { min(count, it.places) } else { count }
+}
+
+pub spec fn has_no_place(group: Group, figures: [Figure], shape: Shape) -> Bool {
+  :ranking(ranking) = shape else return false
+  ranking.chart == :bars
+    and figures.size == ranking.places
+    and figures.all(figure => figure.group != group)
+}
+
+pub spec fn is_cut_from(figures: [Figure], cut: Reading) -> Bool {
+  any figure in figures {
+    any it in figure.readings { it.row == cut.row and it.group == cut.group }
+  }
+}
+
+pub proof fn is_used_or_omitted(given: Answer, row: Int) {
+  claim if times_counted(given, row) == 1 {
+    uses_row(given.figures, row) or given.omitted.any(it => it.row == row)
+  }
+}
+
+pub proof fn without_doubles(dataset: Dataset, plan: Plan, figures: [Figure]) {
+  require figures.all(figure => is_made_from(dataset, plan, figure))
+  require if plan.date is some(at) { dataset.fields.get(at)?.role.kind == :date }
+  claim if snapshot_rules.has_no_doubles(dataset, plan, figures) {
+    figures.all(figure => snapshot_rules.counts_nothing_twice(dataset, figure))
+  }
+}
+
+pub proof fn appears_once(readings: [Reading], row: Int) {
+  require every at, reading in readings { reading.row == at }
+  claim times_in(readings, row) == if 0 <= row < readings.size { 1 } else { 0 }
+
+  if readings.size > 0 { appears_once(readings[..readings.size - 1], row) }
+}
