@@ -1,7 +1,6 @@
 // Adds up the rows that a block uses, into the figures that it shows.
 import ../table/amounts { Amount }
 import ../table/datasets { Dataset }
-import ../table/pairs
 import ./figure_rules { times_in, times_used }
 import ./plan_rules
 import ./plans { Operation, Plan }
@@ -34,135 +33,23 @@ pub fn answer(dataset: Dataset, question: Question) -> Answer fails Refusal {
   // Nor does one that's governed by a setting whose column has vanished.
   claim if succeeds { plan_rules.has_its_settings(dataset, result.plan.method) }
 
-  // The counts that a block states add up, and every row is in exactly one place.
-  claim if succeeds {
-    result.figures.sum(it => it.readings.size) + result.omitted.size == dataset.row_count
-  }
-
-  claim if succeeds {
-    every row in 0..dataset.row_count { figure_rules.times_counted(result, row) == 1 }
-  }
-
-  claim if succeeds {
-    result.omitted.all(it => it.omission is not none and it.row < dataset.row_count)
-  }
-
-  // A row that's marked as a total is in no figure.
-  claim if succeeds {
-    every row in 0..dataset.row_count {
-      if dataset.is_marked(row) {
-        not figure_rules.uses_row(result.figures, row) and result.omitted.any(it => it.row == row)
-      }
-    }
-  }
-
-  // A row is used only if it should be, in the figure of its own category and period. What's said
-  // of an omitted row is true, so no good row is omitted.
+  claim if succeeds { figure_rules.is_as_asked(dataset, question, result.plan) }
+  claim if succeeds { figure_rules.accounts_for_rows(dataset, result) }
+  claim if succeeds { figure_rules.omits_marked_rows(dataset, result) }
   claim if succeeds { figure_rules.places_rows_rightly(dataset, question, result) }
-
-  // No row that its filter leaves out is in a figure.
+  claim if succeeds { figure_rules.has_right_figures(dataset, question, result) }
+  claim if succeeds { figure_rules.keeps_dates_apart(dataset, question, result) }
+  claim if succeeds { figure_rules.is_ranked_rightly(question, result) }
   claim if succeeds {
-    result.figures.all(figure => figure_rules.is_in_filter(dataset, question, figure))
-  }
-
-  // Its period is the one that was asked for, and no figure has a row from outside it.
-  claim if succeeds { plan_rules.has_its_period(dataset, question, result.plan) }
-  claim if succeeds {
-    result.figures.all(figure => figure_rules.is_in_period(dataset, result.plan, figure))
-  }
-
-  claim if succeeds and question.is_compared { plan_rules.can_be_compared(question, result.plan) }
-
-  // Each figure is made from the right columns, in the rows that it lists.
-  claim if succeeds {
-    plan_rules.measures_what_was_asked(dataset, question, result.plan.method)
+    snapshot_rules.adds_nothing_twice(dataset, question, result.plan, result.figures)
   }
 
   claim if succeeds {
-    plan_rules.summarizes_as_asked(dataset, question, result.plan.method)
+    snapshot_rules.filter_adds_no_repeats(dataset, question, result)
   }
 
-  claim if succeeds {
-    plan_rules.goes_by_what_was_asked(dataset, question, result.plan)
-  }
-
-  claim if succeeds {
-    plan_rules.suits_its_chart(dataset, question, result.plan.method)
-  }
-
-  claim if succeeds {
-    result.figures.all(figure => figure_rules.is_made_from(dataset, result.plan, figure))
-  }
-
-  // A running total and shares add the figures once more, so those are plain sums.
-  claim if succeeds and (question.has_running_total() or question.has_shares()) {
-    result.figures.all(figure => figure_rules.is_sum(figure.value, figure_rules.rows_total(figure)))
-  }
-
-  claim if succeeds and question.has_shares() {
-    result.figures.all(figure => figure_rules.rows_total(figure) >= 0)
-  }
-
-  // Unless it's being averaged, a snapshot is added only within one date.
-  claim if succeeds
-      and dataset.has_dates()
-      and plan_rules.adds_snapshot(dataset, result.plan.method) {
-    plan_rules.goes_by_whole_dates(dataset, result.plan)
-      and (result.plan.method.operation == :mean_of_dates
-        or result.figures.all(figure => figure_rules.is_of_one_date(dataset, result.plan, figure)))
-  }
-
-  // “Latest date” gives all of a ranking's figures one date, and shares, which add the figures
-  // together, never add a snapshot across dates.
-  claim if succeeds and question.summary == :latest and question.shape is not :trend(_) {
-    figure_rules.share_one_date(dataset, result.plan, result.figures)
-  }
-
-  claim if succeeds and question.has_shares() and dataset.has_dates() {
-    if plan_rules.adds_snapshot(dataset, result.plan.method) {
-      figure_rules.share_one_date(dataset, result.plan, result.figures)
-    }
-  }
-
-  // Within a date, or in a table that has none, it's added only over plainly different things.
-  claim if succeeds and plan_rules.adds_snapshot(dataset, result.plan.method) {
-    snapshot_rules.has_no_doubles(dataset, result.plan, result.figures)
-  }
-
-  // So nothing is counted twice because its row was repeated, or came again with only other dates
-  // and numbers.
   claim if succeeds and plan_rules.adds_snapshot(dataset, result.plan.method) {
     result.figures.all(figure => snapshot_rules.counts_nothing_twice(dataset, figure))
-  }
-
-  // However many values a filter keeps, no figure or ring adds a snapshot over two of a category
-  // that it's repeated for.
-  claim if succeeds and question.filter is some(filter) {
-    if snapshot_rules.is_repeated_for(dataset, result.plan.method, filter.column) {
-      snapshot_rules.never_adds(
-        question,
-        result.figures,
-        (a, b) => dataset.field(filter.column) is some(it) and it.cells.get(a) != it.cells.get(b),
-      )
-    }
-  }
-
-  // No figure adds a snapshot twice for the thing that it's a level of, and nor does a ring.
-  claim if succeeds {
-    snapshot_rules.never_adds(
-      question,
-      result.figures,
-      (a, b) => snapshot_rules.is_counted_twice(dataset, result.plan, a, b),
-    )
-  }
-
-  // Nor does either add one across a column that the editor has called a time.
-  claim if succeeds and plan_rules.adds_snapshot(dataset, result.plan.method) {
-    snapshot_rules.never_adds(
-      question,
-      result.figures,
-      (a, b) => pairs.are_at_two_times(dataset.fields, result.plan.date, a, b),
-    )
   }
 
   // What the columns allow is refused only for a snapshot, and only by naming two rows that
@@ -190,17 +77,6 @@ pub fn answer(dataset: Dataset, question: Question) -> Answer fails Refusal {
     }
   }
 
-  claim if succeeds { figure_rules.are_in_order(result.figures, question.shape) }
-
-  // A row is “outside the places shown” only if they're all taken, by other categories.
-  claim if succeeds {
-    every it in result.omitted {
-      if it.omission == :outranked {
-        figure_rules.has_no_place(it.group, result.figures, question.shape)
-      }
-    }
-  }
-
   plan = plans.plan(dataset, question)
   var given = answer_in_full(dataset, question, plan)
   given.omitted.append(cut_off(edit given.figures, question.shape))
@@ -208,6 +84,7 @@ pub fn answer(dataset: Dataset, question: Question) -> Answer fails Refusal {
   // This comes last, since it's only now known which rows a ranking omits.
   snapshots.check_pairs(dataset, question, plan, given.figures)
   proof figure_rules.without_doubles(dataset, plan, given.figures)
+  proof figure_rules.without_repeats(dataset, question, given)
   given
 }
 

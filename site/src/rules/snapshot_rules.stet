@@ -3,7 +3,7 @@
 import ../table/datasets { Dataset }
 import ../table/pairs
 import ./figure_rules { uses_row }
-import ./figures { Figure }
+import ./figures { Answer, Figure }
 import ./plan_rules
 import ./plans { Method, Plan }
 import ./questions { Filter, Question }
@@ -41,7 +41,20 @@ pub spec fn leaves_one_value(dataset: Dataset, filter: Filter) -> Bool {
   }
 }
 
-pub spec fn is_repeated_for(dataset: Dataset, method: Method, category: Text) -> Bool {
+// However many values a filter keeps, no figure or ring adds a snapshot over two of a category that
+// it's repeated for.
+pub spec fn filter_adds_no_repeats(dataset: Dataset, question: Question, given: Answer) -> Bool {
+  filter = question.filter else return true
+  if is_repeated_for(dataset, given.plan.method, filter.column) {
+    never_adds(
+      question,
+      given.figures,
+      (a, b) => dataset.field(filter.column) is some(it) and it.cells.get(a) != it.cells.get(b),
+    )
+  }
+}
+
+spec fn is_repeated_for(dataset: Dataset, method: Method, category: Text) -> Bool {
   any at, field in dataset.fields {
     (method.top == at or method.bottom == at)
       and field.role.kind == :snapshot
@@ -50,6 +63,8 @@ pub spec fn is_repeated_for(dataset: Dataset, method: Method, category: Text) ->
   }
 }
 
+// No figure or ring adds a snapshot over two rows that are the same thing, a double or at two
+// times.
 pub spec fn adds_nothing_twice(
   dataset: Dataset,
   question: Question,
@@ -103,6 +118,8 @@ pub spec fn has_no_doubles(dataset: Dataset, plan: Plan, figures: [Figure]) -> B
   }
 }
 
+// Nothing is counted twice because its row was repeated, or came again with only other dates and
+// numbers.
 pub spec fn counts_nothing_twice(dataset: Dataset, figure: Figure) -> Bool {
   every a in figure.readings {
     every b in figure.readings {
