@@ -1,5 +1,5 @@
 import html
-import ../rules/drafts { Baseline, Words }
+import ../rules/baselines { Baseline, Words }
 import ../samples { dataset_of, wards }
 
 fn starter_page() -> Draft {

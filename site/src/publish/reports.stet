@@ -1,6 +1,7 @@
 // Everything that a block shows, or else the reason that it's broken.
+import ../rules/baselines { Tails }
 import ../rules/comparisons { Comparison }
-import ../rules/drafts { Content, Tails }
+import ../rules/drafts { Content }
 import ../rules/figures { Answer }
 import ../rules/losses
 import ../rules/questions { Question }

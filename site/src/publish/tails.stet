@@ -1,6 +1,6 @@
 // Works out what a trend's points would be if its period started later, so that next month's review
 // can tell the period's move from a revision. The old table is gone by then.
-import ../rules/drafts { PastFigure, Tail, Tails }
+import ../rules/baselines { PastFigure, Tail, Tails }
 import ../rules/figures { Answer, Figure, Fraction }
 import ../rules/plans { Operation }
 import ../rules/questions { Question }

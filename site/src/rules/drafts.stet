@@ -6,6 +6,7 @@ import ../table/datasets { Dataset }
 import ../table/guesses
 import ../table/roles { Kind, Role }
 import ../table/tables { Table }
+import ./baselines { Baseline }
 import ./choices
 import ./questions { Filter, Question, Shape }
 
@@ -38,44 +39,6 @@ pub fn Content.names(self, column: Str) -> Bool {
     :question(question) => question.names(column)
     :dictionary(columns) => columns.any(name => name == column)
   }
-}
-
-// One figure as it was shown. `size` is in millionths, and so is the figure from a year `earlier`
-// that it was compared with.
-pub data PastFigure { label: Text, text: Text, size: i128?, earlier: i128? = none }
-
-// What a trend's point comes to without its rows from before `month`, and with no running total.
-pub data Tail { label: Text, month: Int, size: i128? }
-
-// Enough of a trend that has a period to work out its points if that started later. Each point has
-// a tail for each month that it has rows from, in order of time.
-pub data Tails { first_month: Int, all: List<Tail> }
-
-// The editor's title or her caption, and the figures that it was written for, if those came later
-// than its baseline's.
-pub data Words { text: Text, figures: List<PastFigure>? = none }
-
-// How a block stood before a new table was pasted.
-pub data Baseline {
-  title: Words,
-  caption: Words,
-  used: Int,
-  faults: Int,
-  figures: List<PastFigure>,
-  // The date that its last figure went up to.
-  last_date: Moment? = none,
-  tails: Tails? = none,
-}
-
-// A baseline as it was saved when its `words` were a line of title, and then the caption.
-data BaselineV1 {
-  words: Text,
-  figures_for_words: List<PastFigure>? = none,
-  used: Int,
-  faults: Int,
-  figures: List<PastFigure>,
-  last_date: Moment? = none,
-  tails: Tails? = none,
 }
 
 // With an empty `title`, the builder writes one. A block has a `baseline` from when a new table is
@@ -111,28 +74,6 @@ pub data Draft {
 }
 
 pub Content is Json
-pub PastFigure is Json
-pub Tail is Json
-pub Tails is Json
-pub Words is Json
-pub BaselineV1 is Json
-
-pub Baseline is Json {
-  version = 2
-  fn upgrade(take old: BaselineV1) -> Baseline {
-    (title, caption) = old.words.cut('\n')
-    Baseline {
-      title: Words { text: title, figures: old.figures_for_words },
-      caption: Words { text: caption else "", figures: old.figures_for_words },
-      used: old.used,
-      faults: old.faults,
-      figures: old.figures,
-      last_date: old.last_date,
-      tails: old.tails,
-    }
-  }
-}
-
 pub Block is Json
 pub Draft is Json
 
