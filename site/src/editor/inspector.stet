@@ -51,14 +51,7 @@ view MastheadInspector() {
 view BlockInspector(block: Block) {
   live outcome = work.outcomes.get(block.id)
 
-  // There's nothing to compare a different question with, unless it's mending a broken one.
-  fn show(content: Content) {
-    is_mending = @outcome is some(:broken(_))
-    work.change_block(block.id, it => {
-      it.content = content
-      if not is_mending { it.clear_flags() }
-    })
-  }
+  fn show(content: Content) { work.change_content(block.id, content) }
 
   <header>
     <h2><KindIcon kind={block.content.kind()}/>{block.content.kind().label}</h2>

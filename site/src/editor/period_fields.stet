@@ -76,24 +76,8 @@ pub view ComparisonField(question: Question, on.change: Question) {
 pub view YearStartField() {
   <label>
     "The page's year starts in"
-    <select value={work.draft.year_start} on.change={start_year_in(value)}>
+    <select value={work.draft.year_start} on.change={work.start_year_in(value)}>
       for at, name in time.month_names key at { <option value={at + 1}>{name}</option> }
     </select>
   </label>
-}
-
-// The blocks that this changes have nothing left to be compared with. It's a setting of the whole
-// page, though, so it doesn't clear a flag that she may not have seen.
-fn start_year_in(month: time.Month) {
-  changed = work.draft.blocks.filter_map(it => {
-    follows_year = it.content is :question(question) and question.follows_year()
-    if follows_year and work.status(it.id) == :ready { it.id } else { none }
-  })
-
-  work.change(draft => {
-    draft.year_start = month
-    for edit block in draft.blocks {
-      if changed.has(block.id) { block.baseline = none }
-    }
-  })
 }

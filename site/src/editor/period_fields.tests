@@ -81,7 +81,7 @@ test "a period carries over with the year's start, and outlasts its column" {
   expect block_text(tab, ".pb-number, .notice") == "425"
 }
 
-test "changing the year's start neither raises a flag nor clears one" {
+test "a new start of the year keeps a flagged block's baseline, and raises no flag on a ready one" {
   tab = open_block(fifteen_months(), "Headline: Requests")
   tab.click("Year to date")
   update_with(tab, "{fifteen_months()}\n{april}")

@@ -64,7 +64,7 @@ view Notice(block: Block, notices: [Text]) {
       aria-label="{outline.name_of(block)} looks right"
       on.click={
         event.stop_propagation()
-        work.change_block(block.id, it => it.clear_flags())
+        work.clear_flags(block.id)
       }
     >
       <Icon name={icons.check}/>"Looks right"

@@ -2,11 +2,12 @@
 // change goes through `change`, which saves it in the browser and makes it a step to undo.
 import json { Json }
 import storage
+import time
 import extra/undo { History }
 import ../example/example
 import ../publish/reports
 import ../publish/review { Status }
-import ../rules/drafts { Block, Draft }
+import ../rules/drafts { Block, Content, Draft }
 import ../table/datasets
 import ../table/tables { Table }
 
@@ -66,6 +67,18 @@ pub fn change(make_change: fn(edit Draft), field: Text? = none) {
 
 pub fn change_block(id: Int, make_change: fn(edit Block), field: Text? = none) {
   change(draft => if edit draft.block(id) is some(block) { make_change(edit block) }, field: field)
+}
+
+pub fn change_content(id: Int, content: Content) {
+  before = status(id)
+  change_block(id, block => review.change_content(edit block, content, before))
+}
+
+pub fn clear_flags(id: Int) { change_block(id, block => review.clear_flags(edit block)) }
+
+pub fn start_year_in(month: time.Month) {
+  before = @statuses
+  change(draft => review.start_year_in(edit draft, month, before))
 }
 
 pub fn open(work: Work) { replace_with(work) }

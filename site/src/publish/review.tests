@@ -229,7 +229,7 @@ test "a title or a caption is ready only under the figure that it was written or
         written_for.swap_remove(own)
       }
       :approve if desk.status() is :to_check(_) => {
-        desk.draft.blocks[0].clear_flags()
+        clear_flags(edit desk.draft.blocks[0])
         for _, edit trees in written_for { trees = current }
       }
       :reopen => desk.draft = json.decode<Draft>(json.encode(desk.draft))
@@ -422,7 +422,7 @@ test "a flag names just the chosen values that have gone since the block was las
         present = next
       }
       :approve => {
-        desk.draft.blocks[0].clear_flags()
+        clear_flags(edit desk.draft.blocks[0])
         seen.clear()
       }
     }

@@ -41,8 +41,8 @@ pub fn Content.names(self, column: Str) -> Bool {
   }
 }
 
-// With an empty `title`, the builder writes one. A block has a `baseline` from when a new table is
-// pasted until the editor has looked at what that changed.
+// With an empty `title`, the builder writes one. Its flags are worked out from `baseline` and
+// `past_values`, which only publish/review.stet changes.
 pub data Block {
   key id: Int,
   content: Content,
@@ -52,12 +52,6 @@ pub data Block {
   // The values of its filter that earlier tables had. They're no part of the baseline, since a
   // block that was broken has none of that.
   past_values: Set<Text> = Set(),
-}
-
-// Leaves nothing to compare it with, until the next table.
-pub fn Block.clear_flags(edit self) {
-  @baseline = none
-  @past_values.clear()
 }
 
 // Roles and descriptions outlast their columns, so that they can go to a column's replacement.
