@@ -1,15 +1,13 @@
-// Tells the ditto marks in a table of tabs from the quotes around its cells. A spreadsheet quotes a
-// cell that has two lines, but may leave the quotes in its other cells as they are. Two ditto marks
-// then look like the ends of one long cell.
+// Tells the ditto marks in a table of tabs from the quotes around its cells.
 import unicode
-import ./tables { max_columns }
 
 const cell_ends = ascii_set("\t\r\n")
 const line_ends = ascii_set("\r\n")
 
 // The text with each quote that isn't around a cell written as CSV has it. It's none if there's no
-// ditto mark, since nothing then shows that its quotes were left as they are.
-pub fn escape(text: Str) -> Text? {
+// ditto mark, since nothing then shows that its quotes were left as they are. No line is taken to
+// have room for more than `max_columns` cells.
+pub fn escape(text: Str, max_columns: Int) -> Text? {
   if not text.has('"') { return none }
   var rest = text.trim_prefix("\u{feff}"), escaped = "", has_ditto = false
   var width: Int? = none, column = 0
@@ -40,25 +38,37 @@ fn quoted_cell(text: Str, room: Int?) -> Str? {
   (cell, inside, after) = (text[..=close], text[1..close], text[close + 1..])
   if not after.cut_in(cell_ends).0.is_empty() { return none }
 
-  // A quote is alone if nothing is beside it, up to the next tab or line break.
-  [first, .., last] = inside.split_in(cell_ends) else return cell
-  alone = [first, last].count(it => unicode.trim(it).is_empty())
-  if alone == 0 { return cell }
-
-  // A cell may start or end with a line break or a tab. To take its quote for a ditto mark would
-  // shorten its line in the first case, and lengthen it in the second.
-  (has_break, has_tab) = (inside.find_in(line_ends) is not none, inside.has('\t'))
-  is_cell = match room {
-    _ if alone == 2 or has_break and has_tab => false
-    none => has_break
-    some(..=0) => false
-    some(cells) => {
-      needed = 1 + after.cut_in(line_ends).0.count("\t")
-      if has_break { needed <= cells } else { needed >= cells }
-    }
+  // These are the three cases that README.md gives, under “Ditto marks”.
+  is_cell = match count_lone_ends(inside) {
+    2 => false
+    1 => fits_its_line(inside, after, room)
+    else => true
   }
 
   if is_cell { cell } else { none }
+}
+
+// How many of the two quotes around this text are alone, with nothing beside them up to the next
+// tab or line break.
+fn count_lone_ends(inside: Str) -> Int {
+  [first, .., last] = inside.split_in(cell_ends) else return 0
+  [first, last].count(it => unicode.trim(it).is_empty())
+}
+
+// A cell may start or end with a line break or a tab, which leaves one of its quotes alone. This
+// says whether the length of its line allows for such a cell.
+fn fits_its_line(inside: Str, after: Str, room: Int?) -> Bool {
+  has_break = inside.find_in(line_ends) is not none
+  if has_break and inside.has('\t') { return false }
+
+  // The headings have no length to go by, but they're often wrapped.
+  free = room else return has_break
+  if free <= 0 { return false }
+
+  // A cell with a line break joins two lines, which mustn't come out too long. One with a tab joins
+  // two cells, which mustn't leave their line too short.
+  needed = 1 + after.cut_in(line_ends).0.count("\t")
+  if has_break { needed <= free } else { needed >= free }
 }
 
 // Inside a quoted cell, a quote is written twice.

@@ -89,27 +89,42 @@ fn Row.has_cells_past(self, width: Size) -> Bool {
   @cells[min(width, @cells.size)..].any(cell => not cell.is_empty())
 }
 
-// A spreadsheet's copy is a grid of tabs, whatever commas its cells have. It may leave the quotes
-// in its cells as they are, and then two of them would look like the ends of one long cell.
+// A spreadsheet's copy is split at its tabs, whatever commas its cells have. For any other text,
+// such as CSV or uneven lines of tabs, the separator is guessed.
 fn read_rows(text: Str) -> List<Row> {
-  if text.has('\t') {
-    found = read_with_dittos(text) else read_grid(text, :allow_bare) else read_grid(text, :off)
-    if found is some(rows) { return rows }
+  read_copy(text) else split_rows(text, csv.guess_separator(text), :allow_bare).rows
+}
+
+// A spreadsheet quotes a cell that has two lines, but may leave the quotes in its other cells as
+// they are. Two of those then look like the ends of one long cell, which would swallow the rows
+// between them. So there are three ways to read its quotes.
+fn read_copy(text: Str) -> List<Row>? {
+  if not text.has('\t') { return none }
+
+  // Ditto marks are looked for first, since two in one column swallow a row and still leave a grid.
+  with_dittos = split_with_dittos(text)
+
+  // With no ditto mark, the quotes are around cells if that gives a grid.
+  if with_dittos is none and read_grid(text, :allow_bare) is some(rows) { return rows }
+
+  // If the lines are a grid as they stand, no quotes join two of them, or two of their cells. This
+  // leaves the quotes on every cell, so it gives way to a reading that has joined nothing either.
+  if read_grid(text, :off) is some(lines) {
+    gives_way = with_dittos is some(it) and not it.has_joined_cells and it.rows.size == lines.size
+    if not gives_way { return lines }
   }
 
-  split_rows(text, csv.guess_separator(text), :allow_bare).rows
+  // Otherwise each quote is judged by itself, which allows for short lines and cells of two lines.
+  (try with_dittos).rows
 }
 
 // It's none unless this is a table of tabs that has a ditto mark.
-fn read_with_dittos(text: Str) -> List<Row>? {
-  split = split_rows(try dittos.escape(text), '\t', :allow_bare)
-  if not has_tabbed_names(split.rows) and csv.guess_separator(text) != '\t' { return none }
-
-  // If its lines are a grid as they stand, no quotes join two of them, or two of their cells.
-  lines = read_grid(text, :off) else return split.rows
-  if split.has_joined_cells or lines.size != split.rows.size { lines } else { split.rows }
+fn split_with_dittos(text: Str) -> Split? {
+  split = split_rows(try dittos.escape(text, max_columns), '\t', :allow_bare)
+  if has_tabbed_names(split.rows) or csv.guess_separator(text) == '\t' { split } else { none }
 }
 
+// It's none unless every row has as many cells as the headings, and no cell has a tab in it.
 fn read_grid(text: Str, quotes: csv.QuoteMode) -> List<Row>? {
   split = split_rows(text, '\t', quotes) catch _ { return none }
   if split.has_joined_cells or not has_tabbed_names(split.rows) { return none }
