@@ -219,6 +219,7 @@ fn account_for(
   reasons = Map.of(unused_earlier, it => (it.row, it.omission))
   var rows = List<Int>(), omitted = List<Reading>()
   for at, reading in unused {
+    // Each row so far has gone to just one of the two lists.
     invariant comparison_rules.divides_up(unused[..at], rows, omitted)
 
     if compared.has(reading.row) {
